@@ -1,0 +1,1 @@
+// Decides how to handle a phone plan after a missed payment.
