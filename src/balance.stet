@@ -1,0 +1,94 @@
+// What's owed on one invoice, worked out from reports that may be late, repeated or out of order.
+
+import ./calendar { Day }
+
+// The service's own name for an invoice, a payment, a dispute or a plan.
+pub type Id = Text where not it.is_empty(), "can't be empty"
+
+// Up to a billion reais, so that totals stay far from overflowing.
+pub type Centavos = Int where 0 <= it <= 100_000_000_000
+
+// A report gave a different amount from an earlier report about the same thing.
+pub data ConflictingAmount { recorded: Centavos, reported: Centavos }
+
+pub ConflictingAmount is Shown {
+  fn text(self) -> Text {
+    "{@reported} centavos conflicts with the {@recorded} reported before"
+  }
+}
+
+pub type Payment = clearing(amount: Centavos, since: Day) | confirmed(Centavos) | failed
+
+fn Payment.received(self) -> Centavos {
+  if self is :confirmed(amount) { amount } else { 0 }
+}
+
+pub type Dispute = open(amount: Centavos) | closed(credited: Centavos)
+
+fn Dispute.contested(self) -> Centavos {
+  if self is :open(amount) { amount } else { 0 }
+}
+
+fn Dispute.credited(self) -> Centavos {
+  if self is :closed(credited) { credited } else { 0 }
+}
+
+pub type Balance {
+  // None until a charge is reported to have failed, which may be after its payment is reported.
+  pub readonly total: Centavos? = none,
+  pub readonly payments: Map<Text, Payment> = Map(),
+  pub readonly disputes: Map<Text, Dispute> = Map(),
+}
+
+pub fn Balance.new() -> Balance { Balance {} }
+
+// What's neither paid nor credited, whether or not it's disputed.
+pub fn Balance.owed(self) -> Centavos {
+  total = @total else return 0
+  received = @payments.values().sum(payment => payment.received())
+  credited = @disputes.values().sum(dispute => dispute.credited())
+  max(total - received - credited, 0)
+}
+
+// The part of what's owed that no open dispute covers. Only this is ever collected.
+pub fn Balance.undisputed(self) -> Centavos {
+  max(@owed() - @disputes.values().sum(dispute => dispute.contested()), 0)
+}
+
+fn check_same(recorded: Centavos, reported: Centavos) {
+  if recorded != reported { fail ConflictingAmount { recorded, reported } }
+}
+
+// Returns false if the payment's fate was already known.
+pub fn Balance.fail_payment(edit self, id: Str, total: Centavos) -> Bool {
+  if @total is some(recorded) { check_same(recorded, total) }
+  @total = total
+
+  if @payments.get(id) is some(:confirmed(_) | :failed) { return false }
+  @payments[id] = :failed
+  true
+}
+
+// A repeat doesn't restart the wait, and doesn't undo an outcome that overtook it.
+pub fn Balance.start_payment(edit self, id: Str, amount: Centavos, today: Day) {
+  if not @payments.has(id) { @payments[id] = :clearing(amount, today) }
+}
+
+// Money that has arrived counts, even if the payment was reported to have failed.
+pub fn Balance.confirm_payment(edit self, id: Str, amount: Centavos) {
+  if @payments.get(id) is some(:confirmed(recorded)) { check_same(recorded, amount) }
+  @payments[id] = :confirmed(amount)
+}
+
+pub fn Balance.open_dispute(edit self, id: Str, amount: Centavos) {
+  match @disputes.get(id) {
+    none => @disputes[id] = :open(amount)
+    some(:open(recorded)) => check_same(recorded, amount)
+    some(:closed(_)) => {}
+  }
+}
+
+pub fn Balance.close_dispute(edit self, id: Str, credited: Centavos) {
+  if @disputes.get(id) is some(:closed(recorded)) { check_same(recorded, credited) }
+  @disputes[id] = :closed(credited)
+}
