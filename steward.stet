@@ -1,1 +1,94 @@
-// Decides how to handle a phone plan after a missed payment.
+// Decides how to handle a phone plan after a missed payment. The billing service reports what has
+// happened to an Account, and then asks it to decide what to do.
+
+import ./src/balance { Balance, ConflictingAmount, Id }
+import ./src/calendar { Instant, LocalTime, Zone }
+import ./src/contacts { Contacts }
+import ./src/invoice { Invoice }
+import ./src/messages { Decision, Event, Instruction }
+import ./src/policy { Policy }
+
+// The collection history of one phone plan, across all of its invoices.
+pub type Account {
+  zone: Zone,
+  invoices: Map<Id, Invoice> = Map(),
+  contacts: Contacts = Contacts.new(),
+}
+
+// Starts an account whose line is active, in the customer's time zone.
+export fn Account.new(zone: Zone) -> Account { Account { zone } }
+
+// Records an event that the service has learned of at `now`. One that's refused changes nothing.
+// Report all that's known, and then call `decide`.
+export fn Account.report(edit self, event: Event, now: Instant) fails ConflictingAmount {
+  today = @local(now).day()
+  match event {
+    :charge_failed(id, payment, total) =>
+      @invoices.get_or_insert(id, Invoice.new()).fail_charge(payment, total)
+    :payment_pending(id, payment, amount) =>
+      @change_balance(id, (edit balance) => balance.start_payment(payment, amount, today))
+    :payment_confirmed(id, payment, amount) =>
+      @change_balance(id, (edit balance) => balance.confirm_payment(payment, amount))
+    :dispute_opened(id, dispute, amount) =>
+      @change_balance(id, (edit balance) => balance.open_dispute(dispute, amount))
+    :dispute_closed(id, dispute, credited) =>
+      @change_balance(id, (edit balance) => balance.close_dispute(dispute, credited))
+  }
+}
+
+// Returns what to do now, and records it as done. Save the account and queue the instructions in
+// one transaction.
+export fn Account.decide(edit self, policy: Policy, now: Instant) -> Decision {
+  local = @local(now)
+  var instructions = @close_settled_invoices()
+  if @send_notice(policy, local) is some(notice) { instructions.push(notice) }
+  Decision { instructions, next_check: @next_check(policy, local) }
+}
+
+fn Account.local(self, now: Instant) -> LocalTime { LocalTime { instant: now, zone: @zone } }
+
+// A payment or a dispute may overtake the report of the failed charge, so any of them can be the
+// first news of an invoice.
+fn Account.change_balance<E>(edit self, id: Id, change: fn(edit Balance) fails E) {
+  @invoices.get_or_insert(id, Invoice.new()).change_balance(change)
+}
+
+fn Account.close_settled_invoices(edit self) -> List<Instruction> {
+  var stops = List<Instruction>()
+  for id, edit invoice in @invoices {
+    if invoice.close_if_settled() { stops.push(:stop_collection(id)) }
+  }
+
+  stops
+}
+
+fn Account.send_notice(edit self, policy: Policy, now: LocalTime) -> Instruction? {
+  if not policy.is_open(now) { return none }
+  today = now.day()
+  if @contacts.times.any(sent => @local(sent).day() == today) { return none }
+
+  @send_reminder(policy, now)
+}
+
+fn Account.send_reminder(edit self, policy: Policy, now: LocalTime) -> Instruction? {
+  today = now.day()
+  id = try @find_invoice(invoice => invoice.needs_reminder(policy, today))
+  notice = try @contacts.add(now.instant, policy.weekly_contact_cap)
+  @invoices[id].record_reminder(today)
+  :remind(notice, id, @invoices[id].amount_to_ask())
+}
+
+// Returns the id of the oldest invoice that matches.
+fn Account.find_invoice(self, matches: pure fn(Invoice) -> Bool) -> Id? {
+  for id, invoice in @invoices {
+    if matches(invoice) { return id }
+  }
+
+  none
+}
+
+// Every deadline is a whole day, so a daily check meets them all, and picks up changes of policy.
+fn Account.next_check(self, policy: Policy, now: LocalTime) -> Moment? {
+  if @invoices.all((_, invoice) => invoice.balance.undisputed() == 0) { return none }
+  policy.next_opening(now)
+}

@@ -1,0 +1,32 @@
+// What the billing service and the library tell each other.
+
+import ./balance { Centavos, Id }
+import ./contacts { NoticeId }
+
+// Something that has happened. It's safe to report one twice. The ids of payments and disputes need
+// only be unique within their invoice.
+pub type Event =
+  // A charge failed, or a boleto went unpaid. The first one starts collection of its invoice.
+  | charge_failed(invoice: Id, payment: Id, invoice_total: Centavos)
+  // A payment has been made, and hasn't cleared yet.
+  | payment_pending(invoice: Id, payment: Id, amount: Centavos)
+  // The money has arrived. This overrides a failure of the same payment, whichever comes first.
+  | payment_confirmed(invoice: Id, payment: Id, amount: Centavos)
+  // The customer disputes this much of an invoice.
+  | dispute_opened(invoice: Id, dispute: Id, amount: Centavos)
+  // A dispute is over, and `credited` comes off the invoice. That's 0 if it was rejected.
+  | dispute_closed(invoice: Id, dispute: Id, credited: Centavos)
+
+// Something for the service to do.
+pub type Instruction =
+  // Ask the customer for this amount.
+  | remind(notice: NoticeId, invoice: Id, amount: Centavos)
+  // The invoice is settled. Drop every message and charge that's still queued for it.
+  | stop_collection(invoice: Id)
+
+pub data Decision {
+  // Carry these out in order. Each is given only once.
+  instructions: List<Instruction>,
+  // When to decide again if nothing is reported first. There's none if nothing is being collected.
+  next_check: Moment?,
+}

@@ -1,0 +1,29 @@
+// What the service supplies with each call. None of it is saved with an account.
+
+import time
+import ./calendar { LocalTime }
+
+// Periods are at most a year, so that every deadline is a real date.
+pub type Days = Int where 0 <= it <= 366
+pub type PositiveDays = Int where 1 <= it <= 366
+
+// The company's rules for collection.
+pub data Policy {
+  // The most notices of all kinds that a customer is sent in any seven days.
+  weekly_contact_cap: Size,
+  // Collection starts at this hour of the customer's day.
+  opening_hour: time.Hour,
+  // It stops when this hour begins.
+  closing_hour: Int,
+  // The most reminders for one invoice.
+  max_reminders: Size,
+  // How long to wait after a notice about an invoice before repeating the message.
+  reminder_gap_days: PositiveDays,
+} where opening_hour < closing_hour <= 24
+
+pub fn Policy.is_open(self, now: LocalTime) -> Bool { @opening_hour <= now.hour() < @closing_hour }
+
+pub fn Policy.next_opening(self, now: LocalTime) -> Moment {
+  day = if now.hour() < @opening_hour { now.day() } else { now.day() + 1 }
+  now.zone.moment(day, @opening_hour)
+}

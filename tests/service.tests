@@ -1,0 +1,50 @@
+// A stand-in for the billing service, with one account and a clock. It starts on Monday 1 March
+// 2027.
+
+import /steward { Account }
+import /src/balance { Centavos, Id }
+import /src/calendar { Instant }
+import /src/dates { at }
+import /src/messages { Decision, Event, Instruction }
+import /src/policy { Policy }
+
+pub fn usual_policy() -> Policy {
+  Policy {
+    weekly_contact_cap: 2,
+    opening_hour: 9,
+    closing_hour: 20,
+    max_reminders: 3,
+    reminder_gap_days: 4,
+  }
+}
+
+pub data Service {
+  account: Account = Account.new(:brasilia),
+  policy: Policy = usual_policy(),
+  now: Instant = at("2027-03-01 09:00"),
+}
+
+pub fn Service.report(edit self, event: Event) { @account.report(event, @now) }
+
+pub fn Service.decision(edit self) -> Decision { @account.decide(@policy, @now) }
+
+pub fn Service.decide(edit self) -> List<Instruction> { @decision().instructions }
+
+// Reports that an invoice for R$ 100 wasn't paid.
+pub fn Service.miss(edit self, invoice: Id) { @report(:charge_failed(invoice, "first", 100_00)) }
+
+pub fn Service.pay(edit self, invoice: Id, amount: Centavos) {
+  @report(:payment_confirmed(invoice, "pix-{amount}", amount))
+}
+
+// Decides once a day, up to and including a date such as "03-20". Returns each instruction with
+// its date.
+pub fn Service.run_through(edit self, last: Str) -> List<(Text, Instruction)> {
+  var log = List<(Text, Instruction)>()
+  loop {
+    stamp = "{@now - 3h}"
+    for instruction in @decide() { log.push((stamp[5..10], instruction)) }
+    if @now >= at("2027-{last} 00:00") { return log }
+    @now += 24h
+  }
+}
