@@ -1,6 +1,7 @@
 // Decides how to handle a phone plan after a missed payment. The billing service reports what has
 // happened to an Account, and then asks it to decide what to do.
 
+import json { Json }
 import ./src/balance { Balance, ConflictingAmount, Id }
 import ./src/calendar { Instant, LocalTime, Zone }
 import ./src/contacts { Contacts }
@@ -9,14 +10,21 @@ import ./src/messages { Decision, Event, Instruction }
 import ./src/policy { Policy }
 
 // The collection history of one phone plan, across all of its invoices.
-pub type Account {
-  zone: Zone,
-  invoices: Map<Id, Invoice> = Map(),
-  contacts: Contacts = Contacts.new(),
-}
+pub type Account { zone: Zone, invoices: Map<Id, Invoice>, contacts: Contacts }
+
+// No saved field has a default, so that one that has gone missing is an error.
+Account is Json { is_saved = true }
 
 // Starts an account whose line is active, in the customer's time zone.
-export fn Account.new(zone: Zone) -> Account { Account { zone } }
+export fn Account.new(zone: Zone) -> Account {
+  Account { zone, invoices: Map(), contacts: Contacts.new() }
+}
+
+// Returns the account as JSON, for the service to store.
+export fn Account.save(self) -> Text { json.encode(self) }
+
+// Reads what `save` returned.
+export fn load_account(saved: Str) -> Account fails json.Error { json.decode_saved<Account>(saved) }
 
 // Records an event that the service has learned of at `now`. One that's refused changes nothing.
 // Report all that's known, and then call `decide`.

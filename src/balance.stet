@@ -1,5 +1,6 @@
 // What's owed on one invoice, worked out from reports that may be late, repeated or out of order.
 
+import json { Json }
 import ./calendar { Day }
 
 // The service's own name for an invoice, a payment, a dispute or a plan.
@@ -35,12 +36,14 @@ fn Dispute.credited(self) -> Centavos {
 
 pub type Balance {
   // None until a charge is reported to have failed, which may be after its payment is reported.
-  pub readonly total: Centavos? = none,
-  pub readonly payments: Map<Text, Payment> = Map(),
-  pub readonly disputes: Map<Text, Dispute> = Map(),
+  pub readonly total: Centavos?,
+  pub readonly payments: Map<Text, Payment>,
+  pub readonly disputes: Map<Text, Dispute>,
 }
 
-pub fn Balance.new() -> Balance { Balance {} }
+pub Balance is Json
+
+pub fn Balance.new() -> Balance { Balance { total: none, payments: Map(), disputes: Map() } }
 
 // What's neither paid nor credited, whether or not it's disputed.
 pub fn Balance.owed(self) -> Centavos {

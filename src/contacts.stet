@@ -1,5 +1,6 @@
 // The notices that a customer has been sent, and the weekly cap on them.
 
+import json { Json }
 import ./calendar { Instant }
 
 // An account's notices are numbered from 1.
@@ -7,9 +8,11 @@ pub type NoticeId = Int where it >= 1
 
 const week = 168h
 
-pub type Contacts { pub readonly times: List<Instant> = [] }
+pub type Contacts { pub readonly times: List<Instant> }
 
-pub fn Contacts.new() -> Contacts { Contacts {} }
+pub Contacts is Json
+
+pub fn Contacts.new() -> Contacts { Contacts { times: [] } }
 
 // No seven days that include `now` hold more than `cap` contacts, wherever they start.
 pub spec fn is_within_cap(times: [Instant], now: Instant, cap: Int) -> Bool {

@@ -1,18 +1,23 @@
 // The collection of one invoice: what has been done about it, and what's due next.
 
+import json { Json }
 import ./balance { Balance, Centavos }
 import ./calendar { Day }
 import ./policy { Policy }
 
 pub type Invoice {
-  pub readonly balance: Balance = Balance.new(),
-  reminders: Size = 0,
-  last_notice: Day? = none,
+  pub readonly balance: Balance,
+  reminders: Size,
+  last_notice: Day?,
   // Whether the service has been told to stop collecting.
-  pub readonly is_closed: Bool = false,
+  pub readonly is_closed: Bool,
 }
 
-pub fn Invoice.new() -> Invoice { Invoice {} }
+pub Invoice is Json
+
+pub fn Invoice.new() -> Invoice {
+  Invoice { balance: Balance.new(), reminders: 0, last_notice: none, is_closed: false }
+}
 
 pub fn Invoice.fail_charge(edit self, payment: Str, total: Centavos) {
   _ = @balance.fail_payment(payment, total)
