@@ -1,0 +1,121 @@
+package main
+
+import (
+	"errors"
+	"fmt"
+	"maps"
+	"slices"
+	"sync"
+	"time"
+
+	"stet/steward"
+)
+
+// Billing is a small billing service. Its maps stand for database tables, and its lock for the
+// transaction that saves an account together with its instructions.
+type Billing struct {
+	policy steward.Policy
+
+	mu     sync.Mutex
+	lines  map[string]*line
+	outbox []Job
+}
+
+type line struct {
+	savedAccount string
+	nextCheck    *time.Time
+}
+
+// A Job is an instruction that's waiting to be carried out for a phone number.
+type Job struct {
+	Phone       string
+	Instruction steward.Instruction
+}
+
+func NewBilling(policy steward.Policy) *Billing {
+	return &Billing{policy: policy, lines: map[string]*line{}}
+}
+
+// Open starts an account for a phone number.
+func (b *Billing) Open(phone string, zone steward.Zone) error {
+	b.mu.Lock()
+	defer b.mu.Unlock()
+	if b.lines[phone] != nil {
+		return fmt.Errorf("%s already has an account", phone)
+	}
+
+	account, err := steward.NewAccount(zone)
+	if err != nil {
+		return err
+	}
+	defer account.Close()
+	saved, err := account.Save()
+	if err != nil {
+		return err
+	}
+	b.lines[phone] = &line{savedAccount: saved}
+	return nil
+}
+
+// Report records events and queues whatever they call for. If one is refused, none is kept.
+func (b *Billing) Report(phone string, now time.Time, events ...steward.Event) error {
+	b.mu.Lock()
+	defer b.mu.Unlock()
+	return b.update(phone, now, events)
+}
+
+// RunDue decides for every account whose next check has come.
+func (b *Billing) RunDue(now time.Time) error {
+	b.mu.Lock()
+	defer b.mu.Unlock()
+
+	var errs []error
+	for _, phone := range slices.Sorted(maps.Keys(b.lines)) {
+		if due := b.lines[phone].nextCheck; due != nil && !due.After(now) {
+			errs = append(errs, b.update(phone, now, nil))
+		}
+	}
+	return errors.Join(errs...)
+}
+
+// TakeJobs empties the outbox, oldest first.
+func (b *Billing) TakeJobs() []Job {
+	b.mu.Lock()
+	defer b.mu.Unlock()
+	jobs := b.outbox
+	b.outbox = nil
+	return jobs
+}
+
+func (b *Billing) update(phone string, now time.Time, events []steward.Event) error {
+	row := b.lines[phone]
+	if row == nil {
+		return fmt.Errorf("%s has no account", phone)
+	}
+
+	account, err := steward.LoadAccount(row.savedAccount)
+	if err != nil {
+		return err
+	}
+	defer account.Close()
+
+	for _, event := range events {
+		if err := account.Report(event, now); err != nil {
+			return err
+		}
+	}
+	decision, err := account.Decide(b.policy, now)
+	if err != nil {
+		return err
+	}
+	saved, err := account.Save()
+	if err != nil {
+		return err
+	}
+
+	row.savedAccount, row.nextCheck = saved, decision.NextCheck
+	for _, instruction := range decision.Instructions {
+		b.outbox = append(b.outbox, Job{phone, instruction})
+	}
+	return nil
+}

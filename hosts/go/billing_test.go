@@ -1,0 +1,96 @@
+package main
+
+import (
+	"errors"
+	"slices"
+	"sync"
+	"testing"
+	"time"
+
+	"stet/steward"
+)
+
+const phone = "11 90000-0000"
+
+var missed = steward.EventChargeFailed{Invoice: "mar", Payment: "first", InvoiceTotal: 100_00}
+
+// march returns nine in the morning in Brasília, on a day of March 2027.
+func march(day int) time.Time {
+	return time.Date(2027, time.March, day, 9, 0, 0, 0, time.FixedZone("BRT", -3*60*60))
+}
+
+func must(t testing.TB, err error) {
+	t.Helper()
+	if err != nil {
+		t.Fatal(err)
+	}
+}
+
+func open(t testing.TB, policy steward.Policy) *Billing {
+	t.Helper()
+	billing := NewBilling(policy)
+	must(t, billing.Open(phone, steward.ZoneBrasilia))
+	return billing
+}
+
+func expectJobs(t *testing.T, billing *Billing, want ...steward.Instruction) {
+	t.Helper()
+	var got []steward.Instruction
+	for _, job := range billing.TakeJobs() {
+		got = append(got, job.Instruction)
+	}
+	if !slices.Equal(got, want) {
+		t.Fatalf("got %#v\nwant %#v", got, want)
+	}
+}
+
+func TestRemindersEndWithPayment(t *testing.T) {
+	billing := open(t, samplePolicy())
+	must(t, billing.Report(phone, march(1), missed))
+	expectJobs(t, billing, steward.InstructionRemind{Notice: 1, Invoice: "mar", Amount: 100_00})
+
+	must(t, billing.RunDue(march(5)))
+	expectJobs(t, billing, steward.InstructionRemind{Notice: 2, Invoice: "mar", Amount: 100_00})
+
+	// A real clock has nanoseconds, which the library doesn't keep.
+	paid := steward.EventPaymentConfirmed{Invoice: "mar", Payment: "pix", Amount: 100_00}
+	must(t, billing.Report(phone, march(6).Add(123*time.Nanosecond), paid))
+	must(t, billing.RunDue(march(31)))
+	expectJobs(t, billing, steward.InstructionStopCollection{Invoice: "mar"})
+}
+
+func TestBadArgumentsAreRefused(t *testing.T) {
+	billing := open(t, samplePolicy())
+	negative, unnamed := missed, missed
+	negative.InvoiceTotal = -1
+	unnamed.Invoice = ""
+
+	for name, err := range map[string]error{
+		"negative amount": billing.Report(phone, march(1), negative),
+		"empty id":        billing.Report(phone, march(1), unnamed),
+		"nil event":       billing.Report(phone, march(1), nil),
+		"zero time":       billing.Report(phone, time.Time{}, missed),
+		"zero policy":     open(t, steward.Policy{}).Report(phone, march(1), missed),
+	} {
+		if !errors.Is(err, steward.ErrInvalidArgument) {
+			t.Errorf("%s: got %v", name, err)
+		}
+	}
+	expectJobs(t, billing)
+}
+
+func TestSimultaneousReportsSendOneReminder(t *testing.T) {
+	billing := open(t, samplePolicy())
+	var group sync.WaitGroup
+	for range 16 {
+		group.Add(1)
+		go func() {
+			defer group.Done()
+			if err := billing.Report(phone, march(1), missed); err != nil {
+				t.Error(err)
+			}
+		}()
+	}
+	group.Wait()
+	expectJobs(t, billing, steward.InstructionRemind{Notice: 1, Invoice: "mar", Amount: 100_00})
+}
