@@ -4,20 +4,22 @@
 import json { Json }
 import ./src/balance { Balance, ConflictingAmount, Id }
 import ./src/calendar { Instant, LocalTime, Zone }
-import ./src/contacts { Contacts }
+import ./src/contacts { Contacts, NoticeId }
 import ./src/invoice { Invoice }
-import ./src/messages { Decision, Event, Instruction }
+import ./src/messages { Decision, Event, Instruction, UnknownNotice }
 import ./src/policy { Policy }
 
+pub type Line = active | restricted
+
 // The collection history of one phone plan, across all of its invoices.
-pub type Account { zone: Zone, invoices: Map<Id, Invoice>, contacts: Contacts }
+pub type Account { zone: Zone, line: Line, invoices: Map<Id, Invoice>, contacts: Contacts }
 
 // No saved field has a default, so that one that has gone missing is an error.
 Account is Json { is_saved = true }
 
 // Starts an account whose line is active, in the customer's time zone.
 export fn Account.new(zone: Zone) -> Account {
-  Account { zone, invoices: Map(), contacts: Contacts.new() }
+  Account { zone, line: :active, invoices: Map(), contacts: Contacts.new() }
 }
 
 // Returns the account as JSON, for the service to store.
@@ -28,11 +30,12 @@ export fn load_account(saved: Str) -> Account fails json.Error { json.decode_sav
 
 // Records an event that the service has learned of at `now`. One that's refused changes nothing.
 // Report all that's known, and then call `decide`.
-export fn Account.report(edit self, event: Event, now: Instant) fails ConflictingAmount {
+export fn Account.report(edit self, event: Event, now: Instant)
+    fails ConflictingAmount | UnknownNotice {
   today = @local(now).day()
   match event {
     :charge_failed(id, payment, total) =>
-      @invoices.get_or_insert(id, Invoice.new()).fail_charge(payment, total)
+      @invoices.get_or_insert(id, Invoice.new()).fail_charge(payment, total, today)
     :payment_pending(id, payment, amount) =>
       @change_balance(id, (edit balance) => balance.start_payment(payment, amount, today))
     :payment_confirmed(id, payment, amount) =>
@@ -41,6 +44,7 @@ export fn Account.report(edit self, event: Event, now: Instant) fails Conflictin
       @change_balance(id, (edit balance) => balance.open_dispute(dispute, amount))
     :dispute_closed(id, dispute, credited) =>
       @change_balance(id, (edit balance) => balance.close_dispute(dispute, credited))
+    :notice_delivered(notice) => @record_delivery(notice, now)
   }
 }
 
@@ -48,7 +52,9 @@ export fn Account.report(edit self, event: Event, now: Instant) fails Conflictin
 // one transaction.
 export fn Account.decide(edit self, policy: Policy, now: Instant) -> Decision {
   local = @local(now)
-  var instructions = @close_settled_invoices()
+  var instructions = List<Instruction>()
+  if @update_line(policy, local) is some(change) { instructions.push(change) }
+  instructions.append(@close_settled_invoices())
   if @send_notice(policy, local) is some(notice) { instructions.push(notice) }
   Decision { instructions, next_check: @next_check(policy, local) }
 }
@@ -59,6 +65,28 @@ fn Account.local(self, now: Instant) -> LocalTime { LocalTime { instant: now, zo
 // first news of an invoice.
 fn Account.change_balance<E>(edit self, id: Id, change: fn(edit Balance) fails E) {
   @invoices.get_or_insert(id, Invoice.new()).change_balance(change)
+}
+
+fn Account.record_delivery(edit self, notice: NoticeId, now: Instant) {
+  if notice > @contacts.times.size { fail UnknownNotice { notice } }
+  for _, edit invoice in @invoices { invoice.record_delivery(notice, now) }
+}
+
+fn Account.update_line(edit self, policy: Policy, now: LocalTime) -> Instruction? {
+  match @line {
+    :active => {
+      // Only cut someone off at a time when they can do something about it.
+      if not policy.is_open(now) or not policy.calendar.is_banking_day(now.day()) { return none }
+      id = try @find_invoice(invoice => invoice.protection(policy, now) is none)
+      @line = :restricted
+      :restrict(id)
+    }
+    :restricted => {
+      if @invoices.any((_, invoice) => invoice.protection(policy, now) is none) { return none }
+      @line = :active
+      :restore
+    }
+  }
 }
 
 fn Account.close_settled_invoices(edit self) -> List<Instruction> {
@@ -75,7 +103,14 @@ fn Account.send_notice(edit self, policy: Policy, now: LocalTime) -> Instruction
   today = now.day()
   if @contacts.times.any(sent => @local(sent).day() == today) { return none }
 
-  @send_reminder(policy, now)
+  @send_warning(policy, now) else @send_reminder(policy, now)
+}
+
+fn Account.send_warning(edit self, policy: Policy, now: LocalTime) -> Instruction? {
+  id = try @find_invoice(invoice => invoice.needs_warning(policy, now))
+  notice = try @contacts.add(now.instant, policy.weekly_contact_cap)
+  @invoices[id].record_warning(notice, policy, now)
+  :warn(notice, id, @invoices[id].balance.undisputed(), policy.grace_days)
 }
 
 fn Account.send_reminder(edit self, policy: Policy, now: LocalTime) -> Instruction? {

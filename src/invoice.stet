@@ -2,11 +2,18 @@
 
 import json { Json }
 import ./balance { Balance, Centavos }
-import ./calendar { Day }
+import ./calendar { Day, Instant, LocalTime }
+import ./contacts { NoticeId }
 import ./policy { Policy }
+import ./warning { Warning }
+
+// Why an invoice is no ground for restricting the line.
+pub type Protection = nothing_owed | disputed | small_amount | not_warned | in_grace
 
 pub type Invoice {
   pub readonly balance: Balance,
+  overdue_since: Day?,
+  pub readonly warnings: List<Warning>,
   reminders: Size,
   last_notice: Day?,
   // Whether the service has been told to stop collecting.
@@ -16,15 +23,26 @@ pub type Invoice {
 pub Invoice is Json
 
 pub fn Invoice.new() -> Invoice {
-  Invoice { balance: Balance.new(), reminders: 0, last_notice: none, is_closed: false }
+  Invoice {
+    balance: Balance.new(),
+    overdue_since: none,
+    warnings: [],
+    reminders: 0,
+    last_notice: none,
+    is_closed: false,
+  }
 }
 
-pub fn Invoice.fail_charge(edit self, payment: Str, total: Centavos) {
+pub fn Invoice.fail_charge(edit self, payment: Str, total: Centavos, today: Day) {
   _ = @balance.fail_payment(payment, total)
+  if @overdue_since is none { @overdue_since = today }
 }
 
 pub fn Invoice.change_balance<E>(edit self, change: fn(edit Balance) fails E) {
+  before = @balance.undisputed()
   change(edit @balance)
+  added = max(@balance.undisputed() - before, 0)
+  for edit warning in @warnings { warning.excluded += added }
 }
 
 // Closes the invoice if it's settled. Returns true only the first time.
@@ -45,4 +63,51 @@ pub fn Invoice.needs_reminder(self, policy: Policy, today: Day) -> Bool {
 pub fn Invoice.record_reminder(edit self, today: Day) {
   @reminders += 1
   @last_notice = today
+}
+
+fn Invoice.is_overdue_by(self, days: Int, today: Day) -> Bool {
+  @overdue_since is some(since) and today - since >= days
+}
+
+// A warning is repeated until one is delivered.
+pub fn Invoice.needs_warning(self, policy: Policy, now: LocalTime) -> Bool {
+  today = now.day()
+  if not @is_overdue_by(policy.warn_after_days, today) { return false }
+  if @amount_to_ask() <= policy.tolerated_amount { return false }
+
+  not @warnings.any(warning => {
+    age = today - LocalTime { instant: warning.sent, zone: now.zone }.day()
+    warning.covered(@balance.undisputed()) > policy.tolerated_amount
+      and (warning.delivered is not none or age < policy.reminder_gap_days)
+  })
+}
+
+pub fn Invoice.record_warning(edit self, notice: NoticeId, policy: Policy, now: LocalTime) {
+  grace_days = policy.grace_days
+  @warnings.push(Warning { notice, sent: now.instant, grace_days, delivered: none, excluded: 0 })
+  @last_notice = now.day()
+}
+
+pub fn Invoice.record_delivery(edit self, notice: NoticeId, now: Instant) {
+  for edit warning in @warnings {
+    if warning.notice == notice and warning.delivered is none {
+      warning.delivered = max(now, warning.sent)  // A slow clock mustn't use up the grace.
+    }
+  }
+}
+
+// Returns none if the line may be restricted over this invoice.
+pub fn Invoice.protection(self, policy: Policy, now: LocalTime) -> Protection? {
+  if @balance.owed() == 0 { return :nothing_owed }
+  undisputed = @balance.undisputed()
+  if undisputed == 0 { return :disputed }
+  if undisputed <= policy.tolerated_amount { return :small_amount }
+
+  is_warned = @warnings.any(
+    warning => warning.delivered is not none
+      and warning.covered(undisputed) > policy.tolerated_amount
+  )
+  if not is_warned { return :not_warned }
+  if @warnings.any(warning => warning.is_in_grace(policy, now)) { return :in_grace }
+  none
 }

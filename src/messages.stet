@@ -2,6 +2,7 @@
 
 import ./balance { Centavos, Id }
 import ./contacts { NoticeId }
+import ./policy { PositiveDays }
 
 // Something that has happened. It's safe to report one twice. The ids of payments and disputes need
 // only be unique within their invoice.
@@ -16,11 +17,27 @@ pub type Event =
   | dispute_opened(invoice: Id, dispute: Id, amount: Centavos)
   // A dispute is over, and `credited` comes off the invoice. That's 0 if it was rejected.
   | dispute_closed(invoice: Id, dispute: Id, credited: Centavos)
+  // A notice has reached the customer. If it's a warning, this starts the grace period.
+  | notice_delivered(notice: NoticeId)
+
+// A delivery was reported for a notice that this account never sent.
+pub data UnknownNotice { notice: NoticeId }
+
+pub UnknownNotice is Shown {
+  fn text(self) -> Text { "notice {@notice} was never sent" }
+}
 
 // Something for the service to do.
 pub type Instruction =
   // Ask the customer for this amount.
   | remind(notice: NoticeId, invoice: Id, amount: Centavos)
+  // Tell the customer that the line will be restricted unless this amount is paid within this many
+  // days of their getting the notice. Report its delivery.
+  | warn(notice: NoticeId, invoice: Id, amount: Centavos, grace_days: PositiveDays)
+  // Restrict the line because of this invoice.
+  | restrict(invoice: Id)
+  // Lift the restriction.
+  | restore
   // The invoice is settled. Drop every message and charge that's still queued for it.
   | stop_collection(invoice: Id)
 

@@ -1,7 +1,8 @@
 // What the service supplies with each call. None of it is saved with an account.
 
 import time
-import ./calendar { LocalTime }
+import ./balance { Centavos }
+import ./calendar { Calendar, LocalTime }
 
 // Periods are at most a year, so that every deadline is a real date.
 pub type Days = Int where 0 <= it <= 366
@@ -19,6 +20,15 @@ pub data Policy {
   max_reminders: Size,
   // How long to wait after a notice about an invoice before repeating the message.
   reminder_gap_days: PositiveDays,
+  // How long after an invoice's first failed charge to warn of a restriction.
+  warn_after_days: Days,
+  // How many whole days the customer has to pay, after the day that a warning is delivered.
+  grace_days: PositiveDays,
+  // How many banking days a payment may take to come to the service's notice.
+  clearing_days: Days,
+  // An invoice with this much or less unpaid never leads to a warning or a restriction.
+  tolerated_amount: Centavos,
+  calendar: Calendar,
 } where opening_hour < closing_hour <= 24
 
 pub fn Policy.is_open(self, now: LocalTime) -> Bool { @opening_hour <= now.hour() < @closing_hour }

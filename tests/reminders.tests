@@ -3,6 +3,7 @@ import ./service { Service }
 
 test "reminders are spaced out, and stop at the policy's limit" {
   var service = Service {}
+  service.policy.warn_after_days = 60
   service.miss("mar")
   expect service.run_through("03-31") == [
     ("03-01", :remind(1, "mar", 100_00)),
@@ -14,6 +15,7 @@ test "reminders are spaced out, and stop at the policy's limit" {
 test "invoices share the weekly cap, and one notice a day" {
   var service = Service {}
   service.policy.max_reminders = 1
+  service.policy.warn_after_days = 60
   for invoice in ["jan", "feb", "mar"] { service.miss(invoice) }
   expect service.decide() == [:remind(1, "jan", 100_00)]
   expect service.run_through("03-31")

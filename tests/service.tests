@@ -3,8 +3,8 @@
 
 import /steward { Account }
 import /src/balance { Centavos, Id }
-import /src/calendar { Instant }
-import /src/dates { at }
+import /src/calendar { Calendar, Instant }
+import /src/dates { at, date }
 import /src/messages { Decision, Event, Instruction }
 import /src/policy { Policy }
 
@@ -15,6 +15,11 @@ pub fn usual_policy() -> Policy {
     closing_hour: 20,
     max_reminders: 3,
     reminder_gap_days: 4,
+    warn_after_days: 7,
+    grace_days: 15,
+    clearing_days: 2,
+    tolerated_amount: 5_00,
+    calendar: Calendar { holidays: [date("2027-03-26")] },  // Good Friday.
   }
 }
 
@@ -47,4 +52,23 @@ pub fn Service.run_through(edit self, last: Str) -> List<(Text, Instruction)> {
     if @now >= at("2027-{last} 00:00") { return log }
     @now += 24h
   }
+}
+
+// Sends no reminders, and has just sent notice 1, a warning about the invoice "mar".
+pub fn warned() -> Service {
+  var service = Service {
+    policy: Policy { ..usual_policy(), max_reminders: 0, warn_after_days: 0 },
+  }
+
+  service.miss("mar")
+  expect service.decide() == [:warn(1, "mar", 100_00, 15)]
+  service
+}
+
+// The same, once the warning has led to a restriction on Friday 19 March.
+pub fn restricted() -> Service {
+  var service = warned()
+  service.report(:notice_delivered(1))
+  expect service.run_through("03-19") == [("03-19", :restrict("mar"))]
+  service
 }

@@ -10,5 +10,13 @@ func samplePolicy() steward.Policy {
 		ClosingHour:      20,
 		MaxReminders:     3,
 		ReminderGapDays:  4,
+		WarnAfterDays:    7,
+		GraceDays:        15,
+		ClearingDays:     2,
+		ToleratedAmount:  5_00,
+		Calendar: steward.Calendar{Holidays: []steward.TimeDate{
+			{Year: 2027, Month: 3, Day: 26}, // Good Friday
+			{Year: 2027, Month: 4, Day: 21}, // Tiradentes
+		}},
 	}
 }
