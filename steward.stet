@@ -118,7 +118,7 @@ fn Account.send_reminder(edit self, policy: Policy, now: LocalTime) -> Instructi
   id = try @find_invoice(invoice => invoice.needs_reminder(policy, today))
   notice = try @contacts.add(now.instant, policy.weekly_contact_cap)
   @invoices[id].record_reminder(today)
-  :remind(notice, id, @invoices[id].amount_to_ask())
+  :remind(notice, id, @invoices[id].amount_to_ask(policy, today))
 }
 
 // Returns the id of the oldest invoice that matches.

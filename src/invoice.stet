@@ -8,7 +8,13 @@ import ./policy { Policy }
 import ./warning { Warning }
 
 // Why an invoice is no ground for restricting the line.
-pub type Protection = nothing_owed | disputed | small_amount | not_warned | in_grace
+pub type Protection =
+  | nothing_owed
+  | disputed
+  | small_amount
+  | payment_clearing
+  | not_warned
+  | in_grace
 
 pub type Invoice {
   pub readonly balance: Balance,
@@ -52,12 +58,19 @@ pub fn Invoice.close_if_settled(edit self) -> Bool {
   true
 }
 
-// What the customer may be asked for.
-pub fn Invoice.amount_to_ask(self) -> Centavos { @balance.undisputed() }
+// What the customer may be asked for. A payment that's clearing is taken on trust for a while.
+pub fn Invoice.amount_to_ask(self, policy: Policy, today: Day) -> Centavos {
+  trusted = @balance.payments.values().sum(payment => match payment {
+    :clearing(amount, since) if policy.still_waits(since, today) => amount
+    else => 0
+  })
+
+  max(@balance.undisputed() - trusted, 0)
+}
 
 pub fn Invoice.needs_reminder(self, policy: Policy, today: Day) -> Bool {
   if @last_notice is some(sent) and today - sent < policy.reminder_gap_days { return false }
-  @reminders < policy.max_reminders and @amount_to_ask() > 0
+  @reminders < policy.max_reminders and @amount_to_ask(policy, today) > 0
 }
 
 pub fn Invoice.record_reminder(edit self, today: Day) {
@@ -73,7 +86,7 @@ fn Invoice.is_overdue_by(self, days: Int, today: Day) -> Bool {
 pub fn Invoice.needs_warning(self, policy: Policy, now: LocalTime) -> Bool {
   today = now.day()
   if not @is_overdue_by(policy.warn_after_days, today) { return false }
-  if @amount_to_ask() <= policy.tolerated_amount { return false }
+  if @amount_to_ask(policy, today) <= policy.tolerated_amount { return false }
 
   not @warnings.any(warning => {
     age = today - LocalTime { instant: warning.sent, zone: now.zone }.day()
@@ -102,6 +115,7 @@ pub fn Invoice.protection(self, policy: Policy, now: LocalTime) -> Protection? {
   undisputed = @balance.undisputed()
   if undisputed == 0 { return :disputed }
   if undisputed <= policy.tolerated_amount { return :small_amount }
+  if @amount_to_ask(policy, now.day()) <= policy.tolerated_amount { return :payment_clearing }
 
   is_warned = @warnings.any(
     warning => warning.delivered is not none

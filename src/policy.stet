@@ -2,7 +2,7 @@
 
 import time
 import ./balance { Centavos }
-import ./calendar { Calendar, LocalTime }
+import ./calendar { Calendar, Day, LocalTime }
 
 // Periods are at most a year, so that every deadline is a real date.
 pub type Days = Int where 0 <= it <= 366
@@ -26,6 +26,8 @@ pub data Policy {
   grace_days: PositiveDays,
   // How many banking days a payment may take to come to the service's notice.
   clearing_days: Days,
+  // How many banking days to wait for the outcome of a payment that's known to be under way.
+  pending_days: Days,
   // An invoice with this much or less unpaid never leads to a warning or a restriction.
   tolerated_amount: Centavos,
   calendar: Calendar,
@@ -36,4 +38,9 @@ pub fn Policy.is_open(self, now: LocalTime) -> Bool { @opening_hour <= now.hour(
 pub fn Policy.next_opening(self, now: LocalTime) -> Moment {
   day = if now.hour() < @opening_hour { now.day() } else { now.day() + 1 }
   now.zone.moment(day, @opening_hour)
+}
+
+// Whether to go on waiting for the outcome of a payment that started on `since`.
+pub fn Policy.still_waits(self, since: Day, today: Day) -> Bool {
+  today <= @calendar.clears_by(since, @pending_days)
 }

@@ -18,6 +18,7 @@ pub fn usual_policy() -> Policy {
     warn_after_days: 7,
     grace_days: 15,
     clearing_days: 2,
+    pending_days: 3,
     tolerated_amount: 5_00,
     calendar: Calendar { holidays: [date("2027-03-26")] },  // Good Friday.
   }

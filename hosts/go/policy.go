@@ -13,6 +13,7 @@ func samplePolicy() steward.Policy {
 		WarnAfterDays:    7,
 		GraceDays:        15,
 		ClearingDays:     2,
+		PendingDays:      3,
 		ToleratedAmount:  5_00,
 		Calendar: steward.Calendar{Holidays: []steward.TimeDate{
 			{Year: 2027, Month: 3, Day: 26}, // Good Friday
