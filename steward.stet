@@ -8,6 +8,7 @@ import ./src/contacts { Contacts, NoticeId }
 import ./src/invoice { Invoice }
 import ./src/messages { Decision, Event, Instruction, UnknownNotice }
 import ./src/policy { Policy }
+import ./src/promises { PromiseRefusal }
 
 pub type Line = active | restricted
 
@@ -30,12 +31,14 @@ export fn load_account(saved: Str) -> Account fails json.Error { json.decode_sav
 
 // Records an event that the service has learned of at `now`. One that's refused changes nothing.
 // Report all that's known, and then call `decide`.
-export fn Account.report(edit self, event: Event, now: Instant)
-    fails ConflictingAmount | UnknownNotice {
+export fn Account.report(edit self, policy: Policy, event: Event, now: Instant)
+    fails ConflictingAmount | PromiseRefusal | UnknownNotice {
   today = @local(now).day()
   match event {
     :charge_failed(id, payment, total) =>
-      @invoices.get_or_insert(id, Invoice.new()).fail_charge(payment, total, today)
+      @change_invoice(id, (edit invoice) => invoice.fail_charge(payment, total, today))
+    :payment_promised(id, pay_by) =>
+      @change_invoice(id, (edit invoice) => invoice.promises.add(pay_by, policy, today))
     :payment_pending(id, payment, amount) =>
       @change_balance(id, (edit balance) => balance.start_payment(payment, amount, today))
     :payment_confirmed(id, payment, amount) =>
@@ -62,9 +65,15 @@ export fn Account.decide(edit self, policy: Policy, now: Instant) -> Decision {
 fn Account.local(self, now: Instant) -> LocalTime { LocalTime { instant: now, zone: @zone } }
 
 // A payment or a dispute may overtake the report of the failed charge, so any of them can be the
-// first news of an invoice.
+// first news of an invoice. The change is made to a draft, so that a refusal leaves no trace.
+fn Account.change_invoice<E>(edit self, id: Id, change: fn(edit Invoice) fails E) {
+  var draft = @invoices.get(id) else Invoice.new()
+  change(edit draft)
+  @invoices[id] = draft
+}
+
 fn Account.change_balance<E>(edit self, id: Id, change: fn(edit Balance) fails E) {
-  @invoices.get_or_insert(id, Invoice.new()).change_balance(change)
+  @change_invoice(id, (edit invoice) => invoice.change_balance(change))
 }
 
 fn Account.record_delivery(edit self, notice: NoticeId, now: Instant) {

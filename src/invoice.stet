@@ -5,6 +5,7 @@ import ./balance { Balance, Centavos }
 import ./calendar { Day, Instant, LocalTime }
 import ./contacts { NoticeId }
 import ./policy { Policy }
+import ./promises { Promises }
 import ./warning { Warning }
 
 // Why an invoice is no ground for restricting the line.
@@ -13,6 +14,7 @@ pub type Protection =
   | disputed
   | small_amount
   | payment_clearing
+  | promised
   | not_warned
   | in_grace
 
@@ -20,6 +22,7 @@ pub type Invoice {
   pub readonly balance: Balance,
   overdue_since: Day?,
   pub readonly warnings: List<Warning>,
+  pub promises: Promises,
   reminders: Size,
   last_notice: Day?,
   // Whether the service has been told to stop collecting.
@@ -33,6 +36,7 @@ pub fn Invoice.new() -> Invoice {
     balance: Balance.new(),
     overdue_since: none,
     warnings: [],
+    promises: Promises.new(),
     reminders: 0,
     last_notice: none,
     is_closed: false,
@@ -69,6 +73,7 @@ pub fn Invoice.amount_to_ask(self, policy: Policy, today: Day) -> Centavos {
 }
 
 pub fn Invoice.needs_reminder(self, policy: Policy, today: Day) -> Bool {
+  if @promises.is_running(policy, today) { return false }
   if @last_notice is some(sent) and today - sent < policy.reminder_gap_days { return false }
   @reminders < policy.max_reminders and @amount_to_ask(policy, today) > 0
 }
@@ -86,6 +91,7 @@ fn Invoice.is_overdue_by(self, days: Int, today: Day) -> Bool {
 pub fn Invoice.needs_warning(self, policy: Policy, now: LocalTime) -> Bool {
   today = now.day()
   if not @is_overdue_by(policy.warn_after_days, today) { return false }
+  if @promises.is_running(policy, today) { return false }
   if @amount_to_ask(policy, today) <= policy.tolerated_amount { return false }
 
   not @warnings.any(warning => {
@@ -116,6 +122,7 @@ pub fn Invoice.protection(self, policy: Policy, now: LocalTime) -> Protection? {
   if undisputed == 0 { return :disputed }
   if undisputed <= policy.tolerated_amount { return :small_amount }
   if @amount_to_ask(policy, now.day()) <= policy.tolerated_amount { return :payment_clearing }
+  if @promises.is_running(policy, now.day()) { return :promised }
 
   is_warned = @warnings.any(
     warning => warning.delivered is not none

@@ -1,5 +1,6 @@
 // What the billing service and the library tell each other.
 
+import time { Date }
 import ./balance { Centavos, Id }
 import ./contacts { NoticeId }
 import ./policy { PositiveDays }
@@ -13,6 +14,8 @@ pub type Event =
   | payment_pending(invoice: Id, payment: Id, amount: Centavos)
   // The money has arrived. This overrides a failure of the same payment, whichever comes first.
   | payment_confirmed(invoice: Id, payment: Id, amount: Centavos)
+  // The customer promises to pay by the end of this date. The policy may refuse the promise.
+  | payment_promised(invoice: Id, pay_by: Date)
   // The customer disputes this much of an invoice.
   | dispute_opened(invoice: Id, dispute: Id, amount: Centavos)
   // A dispute is over, and `credited` comes off the invoice. That's 0 if it was rejected.

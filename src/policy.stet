@@ -28,6 +28,10 @@ pub data Policy {
   clearing_days: Days,
   // How many banking days to wait for the outcome of a payment that's known to be under way.
   pending_days: Days,
+  // The most promises to pay that are accepted for one invoice.
+  max_promises: Size,
+  // How far ahead a promised date may be.
+  max_promise_days: Days,
   // An invoice with this much or less unpaid never leads to a warning or a restriction.
   tolerated_amount: Centavos,
   calendar: Calendar,

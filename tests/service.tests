@@ -19,6 +19,8 @@ pub fn usual_policy() -> Policy {
     grace_days: 15,
     clearing_days: 2,
     pending_days: 3,
+    max_promises: 2,
+    max_promise_days: 10,
     tolerated_amount: 5_00,
     calendar: Calendar { holidays: [date("2027-03-26")] },  // Good Friday.
   }
@@ -30,7 +32,7 @@ pub data Service {
   now: Instant = at("2027-03-01 09:00"),
 }
 
-pub fn Service.report(edit self, event: Event) { @account.report(event, @now) }
+pub fn Service.report(edit self, event: Event) { @account.report(@policy, event, @now) }
 
 pub fn Service.decision(edit self) -> Decision { @account.decide(@policy, @now) }
 

@@ -100,7 +100,7 @@ func (b *Billing) update(phone string, now time.Time, events []steward.Event) er
 	defer account.Close()
 
 	for _, event := range events {
-		if err := account.Report(event, now); err != nil {
+		if err := account.Report(b.policy, event, now); err != nil {
 			return err
 		}
 	}

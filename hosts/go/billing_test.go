@@ -94,3 +94,18 @@ func TestSimultaneousReportsSendOneReminder(t *testing.T) {
 	group.Wait()
 	expectJobs(t, billing, steward.InstructionRemind{Notice: 1, Invoice: "mar", Amount: 100_00})
 }
+
+func TestRefusalsAreTypedErrors(t *testing.T) {
+	billing := open(t, samplePolicy())
+	christmas := steward.TimeDate{Year: 2027, Month: 12, Day: 25}
+	err := billing.Report(phone, march(1), steward.EventPaymentPromised{Invoice: "mar", PayBy: christmas})
+	if !errors.Is(err, steward.PromiseRefusalTooFarAhead) {
+		t.Errorf("got %v", err)
+	}
+
+	err = billing.Report(phone, march(1), steward.EventNoticeDelivered{Notice: 7})
+	var unknown steward.UnknownNotice
+	if !errors.As(err, &unknown) || err.Error() != "notice 7 was never sent" {
+		t.Errorf("got %v", err)
+	}
+}

@@ -14,6 +14,8 @@ func samplePolicy() steward.Policy {
 		GraceDays:        15,
 		ClearingDays:     2,
 		PendingDays:      3,
+		MaxPromises:      2,
+		MaxPromiseDays:   10,
 		ToleratedAmount:  5_00,
 		Calendar: steward.Calendar{Holidays: []steward.TimeDate{
 			{Year: 2027, Month: 3, Day: 26}, // Good Friday

@@ -1,0 +1,39 @@
+// The dates by which a customer has promised to pay an invoice.
+
+import json { Json }
+import time { Date }
+import ./calendar { Day }
+import ./policy { Policy }
+
+// Why a promise wasn't accepted. Tell the customer, since it won't protect them.
+pub type PromiseRefusal = date_passed | too_far_ahead | too_many
+
+pub PromiseRefusal is Shown {
+  fn text(self) -> Text {
+    match self {
+      :date_passed => "the promised date has passed"
+      :too_far_ahead => "the promised date is more than max_promise_days ahead"
+      :too_many => "the invoice already has max_promises promises"
+    }
+  }
+}
+
+pub type Promises { pub readonly days: List<Day> }
+
+pub Promises is Json
+
+pub fn Promises.new() -> Promises { Promises { days: [] } }
+
+pub fn Promises.add(edit self, pay_by: Date, policy: Policy, today: Day) fails PromiseRefusal {
+  day = pay_by.day_number()
+  if @days.has(day) { return }
+  if day < today { fail :date_passed }
+  if day - today > policy.max_promise_days { fail :too_far_ahead }
+  if @days.size >= policy.max_promises { fail :too_many }
+  @days.push(day)
+}
+
+// A promise isn't broken until a payment made on its date would have cleared.
+pub fn Promises.is_running(self, policy: Policy, today: Day) -> Bool {
+  @days.any(day => today <= policy.calendar.clears_by(day, policy.clearing_days))
+}
