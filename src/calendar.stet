@@ -42,6 +42,12 @@ pub fn Calendar.is_banking_day(self, day: Day) -> Bool {
   date.weekday() <= 5 and not @holidays.has(date)
 }
 
+// Labor law counts Saturdays too.
+pub fn Calendar.is_working_day(self, day: Day) -> Bool {
+  date = Date.from_day_number(day)
+  date.weekday() <= 6 and not @holidays.has(date)
+}
+
 // Returns the first banking day on or after `day`.
 pub fn Calendar.roll_forward(self, day: Day) -> Day {
   claim result >= day

@@ -1,0 +1,78 @@
+// Predicts a customer's next payday, by finding the monthly schedules that explain the past ones.
+
+import time { Date }
+import ./calendar { Calendar, Day }
+
+// Older paydays may be from another job.
+const history_days = 183
+
+type Schedule =
+  | on_or_after(day_of_month: Int)
+  // With 31, this is the month's last banking day.
+  | on_or_before(day_of_month: Int)
+  // The "quinto dia útil" is the usual one. Some employers count Saturdays, and some don't.
+  | nth_working_day(Int)
+  | nth_banking_day(Int)
+
+// Returns the first banking day from `first` to `last` on which pay is expected to be in the bank.
+pub fn next_payday(paydays: [Date], calendar: Calendar, first: Day, last: Day) -> Day? {
+  days = paydays.map(payday => payday.day_number())
+  recent = days.filter(day => first - history_days <= day <= last)
+  known = Set.of(recent.map(day => calendar.roll_forward(day)))
+  schedules = best_schedules(known.keys(), calendar)
+
+  for day in first..=last {
+    if not calendar.is_banking_day(day) { continue }
+    if known.has(day) or schedules_of(day, calendar).any(each => schedules.has(each)) { return day }
+  }
+
+  none
+}
+
+// Explains each payday by the schedule that explains the most, so a salary and its mid-month
+// advance each get their own. Once any schedule has repeated, one-off payments are left out.
+fn best_schedules(paydays: [Day], calendar: Calendar) -> List<Schedule> {
+  candidates = paydays.map(day => schedules_of(day, calendar))
+  var votes = Map<Schedule, Int>()
+  for schedules in candidates {
+    for schedule in schedules { votes.increment(schedule) }
+  }
+
+  best = candidates.filter_map(schedules => schedules.max_by(schedule => votes[schedule]))
+  repeated = best.filter(schedule => votes[schedule] > 1)
+  if repeated.is_empty() { best } else { repeated }
+}
+
+// Lists the schedules that would pay on this banking day, with the plainest first.
+fn schedules_of(payday: Day, calendar: Calendar) -> List<Schedule> {
+  var first = payday
+  while not calendar.is_banking_day(first - 1) { first -= 1 }
+
+  var schedules = List<Schedule>()
+  for day in reverse first..payday + 1 {
+    for number in days_of_month(day) { schedules.push(:on_or_after(number)) }
+  }
+
+  for day in payday..calendar.roll_forward(payday + 1) {
+    for number in days_of_month(day) { schedules.push(:on_or_before(number)) }
+    if calendar.is_working_day(day) {
+      schedules.push(
+        :nth_working_day(month_through(day).count(each => calendar.is_working_day(each)))
+      )
+    }
+  }
+
+  schedules.push(:nth_banking_day(month_through(payday).count(day => calendar.is_banking_day(day))))
+  schedules
+}
+
+// A month's last day also stands for the days that the month lacks.
+fn days_of_month(day: Day) -> List<Int> {
+  date = Date.from_day_number(day)
+  last = if date == date.year_month().last_day() { 31 } else { date.day }
+  List.filled_by(last - date.day + 1, offset => date.day + offset)
+}
+
+fn month_through(day: Day) -> List<Day> {
+  List.filled_by(Date.from_day_number(day).day, offset => day - offset)
+}
