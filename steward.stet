@@ -67,7 +67,7 @@ fn Account.local(self, now: Instant) -> LocalTime { LocalTime { instant: now, zo
 // A payment or a dispute may overtake the report of the failed charge, so any of them can be the
 // first news of an invoice. The change is made to a draft, so that a refusal leaves no trace.
 fn Account.change_invoice<E>(edit self, id: Id, change: fn(edit Invoice) fails E) {
-  var draft = @invoices.get(id) else Invoice.new()
+  var draft = copy @invoices.get(id) else Invoice.new()
   change(edit draft)
   @invoices[id] = draft
 }
