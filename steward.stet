@@ -7,7 +7,7 @@ import ./src/calendar { Instant, LocalTime, Zone }
 import ./src/contacts { Contacts, NoticeId }
 import ./src/invoice { Invoice }
 import ./src/messages { Decision, Event, Instruction, UnknownNotice }
-import ./src/policy { Policy }
+import ./src/policy { Customer, Policy }
 import ./src/promises { PromiseRefusal }
 
 pub type Line = active | restricted
@@ -35,8 +35,8 @@ export fn Account.report(edit self, policy: Policy, event: Event, now: Instant)
     fails ConflictingAmount | PromiseRefusal | UnknownNotice {
   today = @local(now).day()
   match event {
-    :charge_failed(id, payment, total) =>
-      @change_invoice(id, (edit invoice) => invoice.fail_charge(payment, total, today))
+    :charge_failed(id, payment, total, reason) =>
+      @change_invoice(id, (edit invoice) => invoice.fail_charge(payment, total, reason, today))
     :payment_promised(id, pay_by) =>
       @change_invoice(id, (edit invoice) => invoice.promises.add(pay_by, policy, today))
     :payment_pending(id, payment, amount) =>
@@ -53,11 +53,16 @@ export fn Account.report(edit self, policy: Policy, event: Event, now: Instant)
 
 // Returns what to do now, and records it as done. Save the account and queue the instructions in
 // one transaction.
-export fn Account.decide(edit self, policy: Policy, now: Instant) -> Decision {
+export fn Account.decide(edit self, policy: Policy, customer: Customer, now: Instant) -> Decision {
   local = @local(now)
+
+  // These are decided first, so that a restriction waits for a retry that's due on the same day.
+  retries = @retry_charges(policy, customer, local)
+
   var instructions = List<Instruction>()
   if @update_line(policy, local) is some(change) { instructions.push(change) }
   instructions.append(@close_settled_invoices())
+  instructions.append(retries)
   if @send_notice(policy, local) is some(notice) { instructions.push(notice) }
   Decision { instructions, next_check: @next_check(policy, local) }
 }
@@ -86,7 +91,10 @@ fn Account.update_line(edit self, policy: Policy, now: LocalTime) -> Instruction
     :active => {
       // Only cut someone off at a time when they can do something about it.
       if not policy.is_open(now) or not policy.calendar.is_banking_day(now.day()) { return none }
-      id = try @find_invoice(invoice => invoice.protection(policy, now) is none)
+      id = try @find_invoice(
+        invoice => invoice.protection(policy, now) is none
+          and not invoice.awaits_retry(policy, now.day())
+      )
       @line = :restricted
       :restrict(id)
     }
@@ -105,6 +113,25 @@ fn Account.close_settled_invoices(edit self) -> List<Instruction> {
   }
 
   stops
+}
+
+fn Account.retry_charges(
+  edit self,
+  policy: Policy,
+  customer: Customer,
+  now: LocalTime,
+) -> List<Instruction> {
+  var retries = List<Instruction>()
+  if not policy.is_open(now) { return retries }
+
+  today = now.day()
+  for id, edit invoice in @invoices {
+    if invoice.next_retry(policy, customer, today) != today { continue }
+    payment = invoice.record_retry(id, today)
+    retries.push(:retry_charge(id, payment, invoice.balance.undisputed()))
+  }
+
+  retries
 }
 
 fn Account.send_notice(edit self, policy: Policy, now: LocalTime) -> Instruction? {

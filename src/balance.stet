@@ -18,7 +18,12 @@ pub ConflictingAmount is Shown {
   }
 }
 
-pub type Payment = clearing(amount: Centavos, since: Day) | confirmed(Centavos) | failed
+pub type Payment =
+  // A retry that the library has asked for, and heard nothing about.
+  | requested(amount: Centavos, since: Day)
+  | clearing(amount: Centavos, since: Day)
+  | confirmed(Centavos)
+  | failed
 
 fn Payment.received(self) -> Centavos {
   if self is :confirmed(amount) { amount } else { 0 }
@@ -58,6 +63,24 @@ pub fn Balance.undisputed(self) -> Centavos {
   max(@owed() - @disputes.values().sum(dispute => dispute.contested()), 0)
 }
 
+pub fn Balance.has_unresolved_payment(self) -> Bool {
+  @payments.any((_, payment) => payment is :requested(_, _) | :clearing(_, _))
+}
+
+// Records a charge for all that's undisputed, under an id that no other payment has.
+pub fn Balance.request_payment(edit self, invoice: Str, today: Day) -> Id {
+  var number = 1
+  loop {
+    id = "{invoice}/retry-{number}"
+    if not @payments.has(id) {
+      @payments[id] = :requested(@undisputed(), today)
+      return id
+    }
+
+    number += 1
+  }
+}
+
 fn check_same(recorded: Centavos, reported: Centavos) {
   if recorded != reported { fail ConflictingAmount { recorded, reported } }
 }
@@ -74,7 +97,7 @@ pub fn Balance.fail_payment(edit self, id: Str, total: Centavos) -> Bool {
 
 // A repeat doesn't restart the wait, and doesn't undo an outcome that overtook it.
 pub fn Balance.start_payment(edit self, id: Str, amount: Centavos, today: Day) {
-  if not @payments.has(id) { @payments[id] = :clearing(amount, today) }
+  if @payments.get(id) is none | some(:requested(_, _)) { @payments[id] = :clearing(amount, today) }
 }
 
 // Money that has arrived counts, even if the payment was reported to have failed.

@@ -1,11 +1,12 @@
 // The collection of one invoice: what has been done about it, and what's due next.
 
 import json { Json }
-import ./balance { Balance, Centavos }
+import ./balance { Balance, Centavos, Id }
 import ./calendar { Day, Instant, LocalTime }
 import ./contacts { NoticeId }
-import ./policy { Policy }
+import ./policy { Customer, Policy }
 import ./promises { Promises }
+import ./retries { FailureReason, Retries }
 import ./warning { Warning }
 
 // Why an invoice is no ground for restricting the line.
@@ -23,6 +24,7 @@ pub type Invoice {
   overdue_since: Day?,
   pub readonly warnings: List<Warning>,
   pub promises: Promises,
+  retries: Retries,
   reminders: Size,
   last_notice: Day?,
   // Whether the service has been told to stop collecting.
@@ -37,14 +39,21 @@ pub fn Invoice.new() -> Invoice {
     overdue_since: none,
     warnings: [],
     promises: Promises.new(),
+    retries: Retries.new(),
     reminders: 0,
     last_notice: none,
     is_closed: false,
   }
 }
 
-pub fn Invoice.fail_charge(edit self, payment: Str, total: Centavos, today: Day) {
-  _ = @balance.fail_payment(payment, total)
+pub fn Invoice.fail_charge(
+  edit self,
+  payment: Str,
+  total: Centavos,
+  reason: FailureReason,
+  today: Day,
+) {
+  if @balance.fail_payment(payment, total) { @retries.record_failure(reason, today) }
   if @overdue_since is none { @overdue_since = today }
 }
 
@@ -72,8 +81,36 @@ pub fn Invoice.amount_to_ask(self, policy: Policy, today: Day) -> Centavos {
   max(@balance.undisputed() - trusted, 0)
 }
 
+// Returns the day of the next retry, as things stand.
+pub fn Invoice.next_retry(self, policy: Policy, customer: Customer, today: Day) -> Day? {
+  // However late a payment is, it may still arrive, and the customer would then have paid twice.
+  if @balance.undisputed() == 0 or @balance.has_unresolved_payment() { return none }
+
+  var day = max(try @retries.earliest_day(policy, customer), today)
+  if @promises.last_protected_day(policy) is some(last) { day = max(day, last + 1) }
+  policy.calendar.roll_forward(day)
+}
+
+// Returns the new payment's id.
+pub fn Invoice.record_retry(edit self, invoice: Str, today: Day) -> Id {
+  @retries.record_retry()
+  @balance.request_payment(invoice, today)
+}
+
+// A retry may settle the invoice, so nothing new starts until its outcome is known. It doesn't
+// restore a line, or each failed retry would switch the line on and off.
+pub fn Invoice.awaits_retry(self, policy: Policy, today: Day) -> Bool {
+  @balance.payments.any(
+    (_, payment) => payment is :requested(_, since) and policy.still_waits(since, today)
+  )
+}
+
+fn Invoice.holds_notices(self, policy: Policy, today: Day) -> Bool {
+  @promises.is_running(policy, today) or @awaits_retry(policy, today)
+}
+
 pub fn Invoice.needs_reminder(self, policy: Policy, today: Day) -> Bool {
-  if @promises.is_running(policy, today) { return false }
+  if @holds_notices(policy, today) { return false }
   if @last_notice is some(sent) and today - sent < policy.reminder_gap_days { return false }
   @reminders < policy.max_reminders and @amount_to_ask(policy, today) > 0
 }
@@ -91,7 +128,7 @@ fn Invoice.is_overdue_by(self, days: Int, today: Day) -> Bool {
 pub fn Invoice.needs_warning(self, policy: Policy, now: LocalTime) -> Bool {
   today = now.day()
   if not @is_overdue_by(policy.warn_after_days, today) { return false }
-  if @promises.is_running(policy, today) { return false }
+  if @holds_notices(policy, today) { return false }
   if @amount_to_ask(policy, today) <= policy.tolerated_amount { return false }
 
   not @warnings.any(warning => {

@@ -4,12 +4,13 @@ import time { Date }
 import ./balance { Centavos, Id }
 import ./contacts { NoticeId }
 import ./policy { PositiveDays }
+import ./retries { FailureReason }
 
 // Something that has happened. It's safe to report one twice. The ids of payments and disputes need
 // only be unique within their invoice.
 pub type Event =
   // A charge failed, or a boleto went unpaid. The first one starts collection of its invoice.
-  | charge_failed(invoice: Id, payment: Id, invoice_total: Centavos)
+  | charge_failed(invoice: Id, payment: Id, invoice_total: Centavos, reason: FailureReason)
   // A payment has been made, and hasn't cleared yet.
   | payment_pending(invoice: Id, payment: Id, amount: Centavos)
   // The money has arrived. This overrides a failure of the same payment, whichever comes first.
@@ -32,6 +33,9 @@ pub UnknownNotice is Shown {
 
 // Something for the service to do.
 pub type Instruction =
+  // Charge this amount, and report the outcome under this payment id, which can also serve as the
+  // idempotency key.
+  | retry_charge(invoice: Id, payment: Id, amount: Centavos)
   // Ask the customer for this amount.
   | remind(notice: NoticeId, invoice: Id, amount: Centavos)
   // Tell the customer that the line will be restricted unless this amount is paid within this many

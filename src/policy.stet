@@ -1,12 +1,18 @@
 // What the service supplies with each call. None of it is saved with an account.
 
-import time
+import time { Date }
 import ./balance { Centavos }
 import ./calendar { Calendar, Day, LocalTime }
 
 // Periods are at most a year, so that every deadline is a real date.
 pub type Days = Int where 0 <= it <= 366
 pub type PositiveDays = Int where 1 <= it <= 366
+
+// What the service knows about a customer today.
+pub data Customer {
+  // The dates on which they're known to have been paid, in any order.
+  paydays: List<Date>,
+}
 
 // The company's rules for collection.
 pub data Policy {
@@ -20,6 +26,12 @@ pub data Policy {
   max_reminders: Size,
   // How long to wait after a notice about an invoice before repeating the message.
   reminder_gap_days: PositiveDays,
+  // The most retries for one invoice.
+  max_retries: Size,
+  // How long after a failed charge to retry, when there's no better date.
+  retry_gap_days: PositiveDays,
+  // How long a retry may wait for a payday.
+  max_payday_wait_days: Days,
   // How long after an invoice's first failed charge to warn of a restriction.
   warn_after_days: Days,
   // How many whole days the customer has to pay, after the day that a warning is delivered.

@@ -34,6 +34,10 @@ pub fn Promises.add(edit self, pay_by: Date, policy: Policy, today: Day) fails P
 }
 
 // A promise isn't broken until a payment made on its date would have cleared.
+pub fn Promises.last_protected_day(self, policy: Policy) -> Day? {
+  policy.calendar.clears_by(try @days.max(), policy.clearing_days)
+}
+
 pub fn Promises.is_running(self, policy: Policy, today: Day) -> Bool {
-  @days.any(day => today <= policy.calendar.clears_by(day, policy.clearing_days))
+  @last_protected_day(policy) is some(last) and today <= last
 }

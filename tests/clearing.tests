@@ -24,7 +24,7 @@ test "a payment that fails to clear stops protecting the line" {
   service.report(:payment_pending("mar", "debit", 100_00))
   expect service.decide() == [:restore]
   service.now = at("2027-03-20 09:00")
-  service.report(:charge_failed("mar", "debit", 100_00))
+  service.report(:charge_failed("mar", "debit", 100_00, :not_paid))
   expect service.run_through("03-31") == [("03-22", :restrict("mar"))]
 }
 

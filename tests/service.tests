@@ -6,7 +6,7 @@ import /src/balance { Centavos, Id }
 import /src/calendar { Calendar, Instant }
 import /src/dates { at, date }
 import /src/messages { Decision, Event, Instruction }
-import /src/policy { Policy }
+import /src/policy { Customer, Policy }
 
 pub fn usual_policy() -> Policy {
   Policy {
@@ -15,6 +15,9 @@ pub fn usual_policy() -> Policy {
     closing_hour: 20,
     max_reminders: 3,
     reminder_gap_days: 4,
+    max_retries: 2,
+    retry_gap_days: 5,
+    max_payday_wait_days: 20,
     warn_after_days: 7,
     grace_days: 15,
     clearing_days: 2,
@@ -29,17 +32,20 @@ pub fn usual_policy() -> Policy {
 pub data Service {
   account: Account = Account.new(:brasilia),
   policy: Policy = usual_policy(),
+  customer: Customer = Customer { paydays: [] },
   now: Instant = at("2027-03-01 09:00"),
 }
 
 pub fn Service.report(edit self, event: Event) { @account.report(@policy, event, @now) }
 
-pub fn Service.decision(edit self) -> Decision { @account.decide(@policy, @now) }
+pub fn Service.decision(edit self) -> Decision { @account.decide(@policy, @customer, @now) }
 
 pub fn Service.decide(edit self) -> List<Instruction> { @decision().instructions }
 
 // Reports that an invoice for R$ 100 wasn't paid.
-pub fn Service.miss(edit self, invoice: Id) { @report(:charge_failed(invoice, "first", 100_00)) }
+pub fn Service.miss(edit self, invoice: Id) {
+  @report(:charge_failed(invoice, "first", 100_00, :not_paid))
+}
 
 pub fn Service.pay(edit self, invoice: Id, amount: Centavos) {
   @report(:payment_confirmed(invoice, "pix-{amount}", amount))

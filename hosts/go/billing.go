@@ -22,6 +22,7 @@ type Billing struct {
 }
 
 type line struct {
+	customer     steward.Customer
 	savedAccount string
 	nextCheck    *time.Time
 }
@@ -37,7 +38,7 @@ func NewBilling(policy steward.Policy) *Billing {
 }
 
 // Open starts an account for a phone number.
-func (b *Billing) Open(phone string, zone steward.Zone) error {
+func (b *Billing) Open(phone string, zone steward.Zone, customer steward.Customer) error {
 	b.mu.Lock()
 	defer b.mu.Unlock()
 	if b.lines[phone] != nil {
@@ -53,7 +54,7 @@ func (b *Billing) Open(phone string, zone steward.Zone) error {
 	if err != nil {
 		return err
 	}
-	b.lines[phone] = &line{savedAccount: saved}
+	b.lines[phone] = &line{customer: customer, savedAccount: saved}
 	return nil
 }
 
@@ -104,7 +105,7 @@ func (b *Billing) update(phone string, now time.Time, events []steward.Event) er
 			return err
 		}
 	}
-	decision, err := account.Decide(b.policy, now)
+	decision, err := account.Decide(b.policy, row.customer, now)
 	if err != nil {
 		return err
 	}

@@ -12,7 +12,9 @@ import (
 
 const phone = "11 90000-0000"
 
-var missed = steward.EventChargeFailed{Invoice: "mar", Payment: "first", InvoiceTotal: 100_00}
+var missed = steward.EventChargeFailed{
+	Invoice: "mar", Payment: "first", InvoiceTotal: 100_00, Reason: steward.FailureReasonNotPaid,
+}
 
 // march returns nine in the morning in Brasília, on a day of March 2027.
 func march(day int) time.Time {
@@ -29,7 +31,7 @@ func must(t testing.TB, err error) {
 func open(t testing.TB, policy steward.Policy) *Billing {
 	t.Helper()
 	billing := NewBilling(policy)
-	must(t, billing.Open(phone, steward.ZoneBrasilia))
+	must(t, billing.Open(phone, steward.ZoneBrasilia, steward.Customer{}))
 	return billing
 }
 

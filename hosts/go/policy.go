@@ -5,18 +5,21 @@ import "stet/steward"
 // samplePolicy is only an illustration. A carrier sets its own, within its regulator's rules.
 func samplePolicy() steward.Policy {
 	return steward.Policy{
-		WeeklyContactCap: 2,
-		OpeningHour:      9,
-		ClosingHour:      20,
-		MaxReminders:     3,
-		ReminderGapDays:  4,
-		WarnAfterDays:    7,
-		GraceDays:        15,
-		ClearingDays:     2,
-		PendingDays:      3,
-		MaxPromises:      2,
-		MaxPromiseDays:   10,
-		ToleratedAmount:  5_00,
+		WeeklyContactCap:  2,
+		OpeningHour:       9,
+		ClosingHour:       20,
+		MaxReminders:      3,
+		ReminderGapDays:   4,
+		MaxRetries:        2,
+		RetryGapDays:      5,
+		MaxPaydayWaitDays: 20,
+		WarnAfterDays:     7,
+		GraceDays:         15,
+		ClearingDays:      2,
+		PendingDays:       3,
+		MaxPromises:       2,
+		MaxPromiseDays:    10,
+		ToleratedAmount:   5_00,
 		Calendar: steward.Calendar{Holidays: []steward.TimeDate{
 			{Year: 2027, Month: 3, Day: 26}, // Good Friday
 			{Year: 2027, Month: 4, Day: 21}, // Tiradentes

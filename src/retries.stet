@@ -1,0 +1,60 @@
+// When to try a failed charge again.
+
+import json { Json }
+import ./calendar { Day }
+import ./paydays { next_payday }
+import ./policy { Customer, Policy }
+
+pub type FailureReason =
+  // Retried on the next payday.
+  | insufficient_funds
+  // The bank or the network was down. Retried on the next banking day.
+  | technical
+  // The bank gave no reason. Retried after the policy's gap.
+  | declined
+  // The card has expired or been stolen, or the account is closed. Never retried.
+  | invalid_method
+  // The customer has withdrawn permission to charge. Never retried.
+  | authorization_revoked
+  // The customer's own boleto or Pix didn't arrive, so there's no charge to retry.
+  | not_paid
+
+type State = idle | due(failed_on: Day, reason: FailureReason) | barred
+
+pub type Retries { made: Size, state: State }
+
+pub Retries is Json
+
+pub fn Retries.new() -> Retries { Retries { made: 0, state: :idle } }
+
+pub fn Retries.record_failure(edit self, reason: FailureReason, today: Day) {
+  // A milder failure that's reported afterward may have happened before.
+  if @state is :barred { return }
+
+  match reason {
+    :insufficient_funds | :technical | :declined => @state = :due(today, reason)
+    :invalid_method | :authorization_revoked => @state = :barred
+    :not_paid => {}
+  }
+}
+
+pub fn Retries.record_retry(edit self) {
+  @made += 1
+  @state = :idle
+}
+
+// Returns the earliest day for the next retry, which may not be a banking day.
+pub fn Retries.earliest_day(self, policy: Policy, customer: Customer) -> Day? {
+  :due(failed_on, reason) = @state else return none
+  if @made >= policy.max_retries { return none }
+  if reason is :technical { return failed_on + 1 }
+
+  if reason is :insufficient_funds {
+    last = failed_on + policy.max_payday_wait_days
+    if next_payday(customer.paydays, policy.calendar, failed_on + 1, last) is some(day) {
+      return day
+    }
+  }
+
+  failed_on + policy.retry_gap_days
+}

@@ -1,0 +1,88 @@
+import /src/dates { at, date }
+import /src/retries { FailureReason }
+import ./service { Service, restricted, warned }
+
+// Sends no notices, and has had a charge fail on Monday 1 March.
+fn after_failure(reason: FailureReason) -> Service {
+  var service = Service {}
+  service.policy.weekly_contact_cap = 0
+  service.customer.paydays = [date("2027-01-20"), date("2027-02-19")]
+  service.report(:charge_failed("mar", "first", 100_00, reason))
+  service
+}
+
+test "the reason for a failure picks the date of the retry" {
+  (reason, expected) = each(
+    (FailureReason.technical, "03-02"),
+    (FailureReason.declined, "03-08"),
+    (FailureReason.insufficient_funds, "03-19"),
+  )
+  var service = after_failure(reason)
+  expect service.run_through("05-31") == [(expected, :retry_charge("mar", "mar/retry-1", 100_00))]
+}
+
+test "a payday that's too far off isn't waited for" {
+  var service = after_failure(:insufficient_funds)
+  service.policy.max_payday_wait_days = 17
+  expect service.run_through("05-31") == [("03-08", :retry_charge("mar", "mar/retry-1", 100_00))]
+}
+
+test "a dead card or a revoked authorization is never retried" {
+  var service = after_failure(each(:invalid_method, :authorization_revoked))
+  service.report(:charge_failed("mar", "earlier", 100_00, :technical))
+  expect service.run_through("05-31") == []
+}
+
+test "retries stop at the limit, and a repeated report doesn't add one" {
+  var service = after_failure(:technical)
+  expect service.run_through("03-02") == [("03-02", :retry_charge("mar", "mar/retry-1", 100_00))]
+  service.report(:charge_failed("mar", "mar/retry-1", 100_00, :declined))
+  service.report(:charge_failed("mar", "first", 100_00, :technical))
+  expect service.run_through("03-08") == [("03-08", :retry_charge("mar", "mar/retry-2", 100_00))]
+  service.report(:charge_failed("mar", "mar/retry-2", 100_00, :technical))
+  expect service.run_through("05-31") == []
+}
+
+test "a retry waits for another payment's outcome, however long that takes" {
+  var service = after_failure(:technical)
+  service.report(:payment_pending("mar", "boleto", 100_00))
+  expect service.run_through("05-31") == []
+  service.report(:charge_failed("mar", "boleto", 100_00, :not_paid))
+  expect service.decide() == [:retry_charge("mar", "mar/retry-1", 100_00)]
+}
+
+test "a retry waits until a promise is broken" {
+  var service = after_failure(:technical)
+  service.report(:payment_promised("mar", date("2027-03-10")))
+  expect service.run_through("05-31") == [("03-15", :retry_charge("mar", "mar/retry-1", 100_00))]
+}
+
+test "a retry leaves out what's paid or disputed, and reuses no payment's id" {
+  var service = after_failure(:technical)
+  service.report(:payment_confirmed("mar", "mar/retry-1", 20_00))
+  service.report(:dispute_opened("mar", "roaming", 30_00))
+  expect service.run_through("05-31") == [("03-02", :retry_charge("mar", "mar/retry-2", 50_00))]
+}
+
+test "a late confirmation of the failed charge cancels its retry" {
+  var service = after_failure(:technical)
+  service.report(:payment_confirmed("mar", "first", 100_00))
+  expect service.run_through("05-31") == [("03-01", :stop_collection("mar"))]
+}
+
+test "a restriction waits for a retry, though not forever" {
+  var service = warned()
+  service.report(:notice_delivered(1))
+  service.now = at("2027-03-18 09:00")
+  service.report(:charge_failed("mar", "card", 100_00, :technical))
+  expect service.run_through("05-31")
+    == [("03-19", :retry_charge("mar", "mar/retry-1", 100_00)), ("03-25", :restrict("mar"))]
+}
+
+test "a retry restores a line only once it's clearing" {
+  var service = restricted()
+  service.report(:charge_failed("mar", "card", 100_00, :technical))
+  expect service.run_through("03-22") == [("03-22", :retry_charge("mar", "mar/retry-1", 100_00))]
+  service.report(:payment_pending("mar", "mar/retry-1", 100_00))
+  expect service.decide() == [:restore]
+}
