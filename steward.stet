@@ -10,7 +10,7 @@ import ./src/messages { Decision, Event, Instruction, UnknownNotice }
 import ./src/policy { Customer, Policy }
 import ./src/promises { PromiseRefusal }
 
-pub type Line = active | restricted
+pub type Line = active | restricted | canceling | canceled
 
 // The collection history of one phone plan, across all of its invoices.
 pub type Account { zone: Zone, line: Line, invoices: Map<Id, Invoice>, contacts: Contacts }
@@ -48,6 +48,7 @@ export fn Account.report(edit self, policy: Policy, event: Event, now: Instant)
     :dispute_closed(id, dispute, credited) =>
       @change_balance(id, (edit balance) => balance.close_dispute(dispute, credited))
     :notice_delivered(notice) => @record_delivery(notice, now)
+    :cancellation_requested => if @line is not :canceled { @line = :canceling }
   }
 }
 
@@ -103,6 +104,11 @@ fn Account.update_line(edit self, policy: Policy, now: LocalTime) -> Instruction
       @line = :active
       :restore
     }
+    :canceling => {
+      @line = :canceled
+      :cancel
+    }
+    :canceled => none
   }
 }
 
@@ -139,6 +145,7 @@ fn Account.send_notice(edit self, policy: Policy, now: LocalTime) -> Instruction
   today = now.day()
   if @contacts.times.any(sent => @local(sent).day() == today) { return none }
 
+  if @line is :canceled { return @send_reminder(policy, now) }
   @send_warning(policy, now) else @send_reminder(policy, now)
 }
 

@@ -23,6 +23,8 @@ pub type Event =
   | dispute_closed(invoice: Id, dispute: Id, credited: Centavos)
   // A notice has reached the customer. If it's a warning, this starts the grace period.
   | notice_delivered(notice: NoticeId)
+  // The customer has asked to end the plan.
+  | cancellation_requested
 
 // A delivery was reported for a notice that this account never sent.
 pub data UnknownNotice { notice: NoticeId }
@@ -45,6 +47,8 @@ pub type Instruction =
   | restrict(invoice: Id)
   // Lift the restriction.
   | restore
+  // End the plan, and withdraw any offer or warning. Debts are still collected.
+  | cancel
   // The invoice is settled. Drop every message and charge that's still queued for it.
   | stop_collection(invoice: Id)
 
