@@ -3,24 +3,31 @@
 
 import json { Json }
 import ./src/balance { Balance, ConflictingAmount, Id }
-import ./src/calendar { Instant, LocalTime, Zone }
+import ./src/calendar { Day, Instant, LocalTime, Zone }
 import ./src/contacts { Contacts, NoticeId }
 import ./src/invoice { Invoice }
 import ./src/messages { Decision, Event, Instruction, UnknownNotice }
+import ./src/offers { cheaper_plan }
 import ./src/policy { Customer, Policy }
 import ./src/promises { PromiseRefusal }
 
 pub type Line = active | restricted | canceling | canceled
 
 // The collection history of one phone plan, across all of its invoices.
-pub type Account { zone: Zone, line: Line, invoices: Map<Id, Invoice>, contacts: Contacts }
+pub type Account {
+  zone: Zone,
+  line: Line,
+  invoices: Map<Id, Invoice>,
+  contacts: Contacts,
+  last_offer: Day?,
+}
 
 // No saved field has a default, so that one that has gone missing is an error.
 Account is Json { is_saved = true }
 
 // Starts an account whose line is active, in the customer's time zone.
 export fn Account.new(zone: Zone) -> Account {
-  Account { zone, line: :active, invoices: Map(), contacts: Contacts.new() }
+  Account { zone, line: :active, invoices: Map(), contacts: Contacts.new(), last_offer: none }
 }
 
 // Returns the account as JSON, for the service to store.
@@ -64,7 +71,7 @@ export fn Account.decide(edit self, policy: Policy, customer: Customer, now: Ins
   if @update_line(policy, local) is some(change) { instructions.push(change) }
   instructions.append(@close_settled_invoices())
   instructions.append(retries)
-  if @send_notice(policy, local) is some(notice) { instructions.push(notice) }
+  if @send_notice(policy, customer, local) is some(notice) { instructions.push(notice) }
   Decision { instructions, next_check: @next_check(policy, local) }
 }
 
@@ -140,13 +147,20 @@ fn Account.retry_charges(
   retries
 }
 
-fn Account.send_notice(edit self, policy: Policy, now: LocalTime) -> Instruction? {
+fn Account.send_notice(
+  edit self,
+  policy: Policy,
+  customer: Customer,
+  now: LocalTime,
+) -> Instruction? {
   if not policy.is_open(now) { return none }
   today = now.day()
   if @contacts.times.any(sent => @local(sent).day() == today) { return none }
 
   if @line is :canceled { return @send_reminder(policy, now) }
-  @send_warning(policy, now) else @send_reminder(policy, now)
+  @send_warning(policy, now)
+    else @send_offer(policy, customer, now)
+    else @send_reminder(policy, now)
 }
 
 fn Account.send_warning(edit self, policy: Policy, now: LocalTime) -> Instruction? {
@@ -154,6 +168,22 @@ fn Account.send_warning(edit self, policy: Policy, now: LocalTime) -> Instructio
   notice = try @contacts.add(now.instant, policy.weekly_contact_cap)
   @invoices[id].record_warning(notice, policy, now)
   :warn(notice, id, @invoices[id].balance.undisputed(), policy.grace_days)
+}
+
+fn Account.send_offer(
+  edit self,
+  policy: Policy,
+  customer: Customer,
+  now: LocalTime,
+) -> Instruction? {
+  today = now.day()
+  if @last_offer is some(sent) and today - sent < policy.offer_gap_days { return none }
+  if not @invoices.any((_, invoice) => invoice.calls_for_offer(policy, today)) { return none }
+
+  plan = try cheaper_plan(policy.plans, customer.monthly_price, customer.monthly_megabytes)
+  notice = try @contacts.add(now.instant, policy.weekly_contact_cap)
+  @last_offer = today
+  :offer(notice, plan)
 }
 
 fn Account.send_reminder(edit self, policy: Policy, now: LocalTime) -> Instruction? {

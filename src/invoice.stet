@@ -22,6 +22,8 @@ pub type Protection =
 pub type Invoice {
   pub readonly balance: Balance,
   overdue_since: Day?,
+  // Whether a payment has failed in a way that a cheaper plan might help with.
+  shows_hardship: Bool,
   pub readonly warnings: List<Warning>,
   pub promises: Promises,
   retries: Retries,
@@ -37,6 +39,7 @@ pub fn Invoice.new() -> Invoice {
   Invoice {
     balance: Balance.new(),
     overdue_since: none,
+    shows_hardship: false,
     warnings: [],
     promises: Promises.new(),
     retries: Retries.new(),
@@ -55,6 +58,7 @@ pub fn Invoice.fail_charge(
 ) {
   if @balance.fail_payment(payment, total) { @retries.record_failure(reason, today) }
   if @overdue_since is none { @overdue_since = today }
+  if reason is :insufficient_funds | :not_paid { @shows_hardship = true }
 }
 
 pub fn Invoice.change_balance<E>(edit self, change: fn(edit Balance) fails E) {
@@ -122,6 +126,13 @@ pub fn Invoice.record_reminder(edit self, today: Day) {
 
 fn Invoice.is_overdue_by(self, days: Int, today: Day) -> Bool {
   @overdue_since is some(since) and today - since >= days
+}
+
+pub fn Invoice.calls_for_offer(self, policy: Policy, today: Day) -> Bool {
+  @shows_hardship
+    and @is_overdue_by(policy.offer_after_days, today)
+    and @amount_to_ask(policy, today) > policy.tolerated_amount
+    and not @holds_notices(policy, today)
 }
 
 // A warning is repeated until one is delivered.

@@ -3,6 +3,7 @@
 import time { Date }
 import ./balance { Centavos, Id }
 import ./contacts { NoticeId }
+import ./offers { Plan }
 import ./policy { PositiveDays }
 import ./retries { FailureReason }
 
@@ -43,6 +44,8 @@ pub type Instruction =
   // Tell the customer that the line will be restricted unless this amount is paid within this many
   // days of their getting the notice. Report its delivery.
   | warn(notice: NoticeId, invoice: Id, amount: Centavos, grace_days: PositiveDays)
+  // Offer this plan for future invoices. Nothing waits for an answer.
+  | offer(notice: NoticeId, plan: Plan)
   // Restrict the line because of this invoice.
   | restrict(invoice: Id)
   // Lift the restriction.

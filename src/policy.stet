@@ -3,6 +3,7 @@
 import time { Date }
 import ./balance { Centavos }
 import ./calendar { Calendar, Day, LocalTime }
+import ./offers { Plan }
 
 // Periods are at most a year, so that every deadline is a real date.
 pub type Days = Int where 0 <= it <= 366
@@ -12,6 +13,10 @@ pub type PositiveDays = Int where 1 <= it <= 366
 pub data Customer {
   // The dates on which they're known to have been paid, in any order.
   paydays: List<Date>,
+  // What their plan costs.
+  monthly_price: Centavos,
+  // How much data they use in a usual month.
+  monthly_megabytes: Size,
 }
 
 // The company's rules for collection.
@@ -44,8 +49,14 @@ pub data Policy {
   max_promises: Size,
   // How far ahead a promised date may be.
   max_promise_days: Days,
-  // An invoice with this much or less unpaid never leads to a warning or a restriction.
+  // An invoice with this much or less unpaid never leads to an offer, a warning or a restriction.
   tolerated_amount: Centavos,
+  // The plans that may be offered to someone who is short of money.
+  plans: List<Plan>,
+  // How long after an invoice's first failed charge to make an offer.
+  offer_after_days: Days,
+  // The least time between two offers to one customer.
+  offer_gap_days: PositiveDays,
   calendar: Calendar,
 } where opening_hour < closing_hour <= 24
 

@@ -25,6 +25,9 @@ pub fn usual_policy() -> Policy {
     max_promises: 2,
     max_promise_days: 10,
     tolerated_amount: 5_00,
+    plans: [],
+    offer_after_days: 3,
+    offer_gap_days: 90,
     calendar: Calendar { holidays: [date("2027-03-26")] },  // Good Friday.
   }
 }
@@ -32,7 +35,7 @@ pub fn usual_policy() -> Policy {
 pub data Service {
   account: Account = Account.new(:brasilia),
   policy: Policy = usual_policy(),
-  customer: Customer = Customer { paydays: [] },
+  customer: Customer = Customer { paydays: [], monthly_price: 100_00, monthly_megabytes: 8_000 },
   now: Instant = at("2027-03-01 09:00"),
 }
 

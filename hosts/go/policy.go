@@ -20,6 +20,12 @@ func samplePolicy() steward.Policy {
 		MaxPromises:       2,
 		MaxPromiseDays:    10,
 		ToleratedAmount:   5_00,
+		Plans: []steward.Plan{
+			{ID: "Controle 5 GB", MonthlyPrice: 39_90, MonthlyMegabytes: 5_000},
+			{ID: "Controle 15 GB", MonthlyPrice: 59_90, MonthlyMegabytes: 15_000},
+		},
+		OfferAfterDays: 3,
+		OfferGapDays:   90,
 		Calendar: steward.Calendar{Holidays: []steward.TimeDate{
 			{Year: 2027, Month: 3, Day: 26}, // Good Friday
 			{Year: 2027, Month: 4, Day: 21}, // Tiradentes
