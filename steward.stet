@@ -2,16 +2,15 @@
 // happened to an Account, and then asks it to decide what to do.
 
 import json { Json }
+import time { Date }
 import ./src/balance { Balance, ConflictingAmount, Id }
 import ./src/calendar { Day, Instant, LocalTime, Zone }
 import ./src/contacts { Contacts, NoticeId }
 import ./src/invoice { Invoice }
-import ./src/messages { Decision, Event, Instruction, UnknownNotice }
+import ./src/messages { Decision, Event, Instruction, Line, Status, UnknownNotice, UnpaidInvoice }
 import ./src/offers { cheaper_plan }
 import ./src/policy { Customer, Policy }
 import ./src/promises { PromiseRefusal }
-
-pub type Line = active | restricted | canceling | canceled
 
 // The collection history of one phone plan, across all of its invoices.
 pub type Account {
@@ -73,6 +72,25 @@ export fn Account.decide(edit self, policy: Policy, customer: Customer, now: Ins
   instructions.append(retries)
   if @send_notice(policy, customer, local) is some(notice) { instructions.push(notice) }
   Decision { instructions, next_check: @next_check(policy, local) }
+}
+
+// Says where the account stands, as for a support agent's screen.
+export fn Account.status(self, policy: Policy, customer: Customer, now: Instant) -> Status {
+  local = @local(now)
+  var unpaid = List<UnpaidInvoice>()
+  for id, invoice in @invoices {
+    if invoice.balance.owed() == 0 { continue }
+    unpaid.push(UnpaidInvoice {
+      id,
+      owed: invoice.balance.owed(),
+      undisputed: invoice.balance.undisputed(),
+      protection: invoice.protection(policy, local),
+      next_retry: invoice.next_retry(policy, customer, local.day())
+        .map(day => Date.from_day_number(day)),
+    })
+  }
+
+  Status { line: @line, unpaid }
 }
 
 fn Account.local(self, now: Instant) -> LocalTime { LocalTime { instant: now, zone: @zone } }

@@ -3,6 +3,7 @@
 import time { Date }
 import ./balance { Centavos, Id }
 import ./contacts { NoticeId }
+import ./invoice { Protection }
 import ./offers { Plan }
 import ./policy { PositiveDays }
 import ./retries { FailureReason }
@@ -60,4 +61,19 @@ pub data Decision {
   instructions: List<Instruction>,
   // When to decide again if nothing is reported first. There's none if nothing is being collected.
   next_check: Moment?,
+}
+
+// A line is `canceling` from the customer's request until the next decision.
+pub type Line = active | restricted | canceling | canceled
+
+pub data Status { line: Line, unpaid: List<UnpaidInvoice> }
+
+pub data UnpaidInvoice {
+  id: Id,
+  owed: Centavos,
+  // The part of `owed` that's being collected.
+  undisputed: Centavos,
+  // Why the invoice is no ground for a restriction. There's none if it is one.
+  protection: Protection?,
+  next_retry: Date?,
 }

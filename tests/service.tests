@@ -5,7 +5,7 @@ import /steward { Account }
 import /src/balance { Centavos, Id }
 import /src/calendar { Calendar, Instant }
 import /src/dates { at, date }
-import /src/messages { Decision, Event, Instruction }
+import /src/messages { Decision, Event, Instruction, Status }
 import /src/policy { Customer, Policy }
 
 pub fn usual_policy() -> Policy {
@@ -44,6 +44,8 @@ pub fn Service.report(edit self, event: Event) { @account.report(@policy, event,
 pub fn Service.decision(edit self) -> Decision { @account.decide(@policy, @customer, @now) }
 
 pub fn Service.decide(edit self) -> List<Instruction> { @decision().instructions }
+
+pub fn Service.status(self) -> Status { @account.status(@policy, @customer, @now) }
 
 // Reports that an invoice for R$ 100 wasn't paid.
 pub fn Service.miss(edit self, invoice: Id) {
