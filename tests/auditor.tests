@@ -1,0 +1,126 @@
+// Checks the rules in NOTES.md from outside. It sees only events and instructions, and uses none of
+// the library's logic.
+
+import /src/messages { Event, Instruction }
+import /src/policy { Policy }
+
+pub data Bill {
+  total: Int = 0,
+  paid: Map<Text, Int> = Map(),
+  failed: Set<Text> = Set(),
+  retried: Set<Text> = Set(),
+  pending: Map<Text, (Int, Moment)> = Map(),
+  disputed: Map<Text, Int> = Map(),
+  credited: Map<Text, Int> = Map(),
+  promise_ends: List<Moment> = [],
+  grace_ends: Map<Int, Moment> = Map(),
+  is_stopped: Bool = false,
+}
+
+fn Bill.owed(self) -> Int { @total - @paid.values().sum() - @credited.values().sum() }
+
+fn Bill.undisputed(self) -> Int {
+  @owed() - @disputed.map((id, amount) => if @credited.has(id) { 0 } else { amount }).sum()
+}
+
+fn Bill.is_resolved(self, payment: Str) -> Bool { @paid.has(payment) or @failed.has(payment) }
+
+fn Bill.justifies_restriction(self, policy: Policy, now: Moment) -> Bool {
+  var clearing = 0
+  for id, (amount, since) in @pending {
+    if not @is_resolved(id) and now <= since + 24h * policy.pending_days { clearing += amount }
+  }
+
+  @undisputed() - clearing > policy.tolerated_amount
+    and not @grace_ends.is_empty()
+    and (@grace_ends.values() + @promise_ends).all(end => now >= end)
+}
+
+pub data Auditor {
+  bills: Map<Text, Bill> = Map(),
+  warnings: Map<Int, (Text, Int)> = Map(),
+  contacts: List<Moment> = [],
+  is_restricted: Bool = false,
+  wants_to_cancel: Bool = false,
+  is_canceled: Bool = false,
+}
+
+fn Auditor.bill(edit self, id: Str) -> edit Bill { @bills.get_or_insert(id, Bill {}) }
+
+// Notes an event that the library accepted, for a customer in Brasília.
+pub fn Auditor.note(edit self, event: Event, now: Moment) {
+  match event {
+    :charge_failed(id, payment, total, _) => {
+      @bill(id).total = total
+      @bill(id).failed.add(payment)
+    }
+    :payment_pending(id, payment, amount) =>
+      _ = @bill(id).pending.get_or_insert(payment, (amount, now))
+    :payment_confirmed(id, payment, amount) => @bill(id).paid[payment] = amount
+    :payment_promised(id, date) => @bill(id).promise_ends.push(date.start_of_day() + 3h + 24h)
+    :dispute_opened(id, dispute, amount) => @bill(id).disputed[dispute] = amount
+    :dispute_closed(id, dispute, amount) => @bill(id).credited[dispute] = amount
+    :notice_delivered(notice) => if @warnings.get(notice) is some((id, days)) {
+      _ = @bill(id).grace_ends.get_or_insert(notice, now + 24h * days)
+    }
+    :cancellation_requested => @wants_to_cancel = true
+  }
+}
+
+pub fn Auditor.check(edit self, instructions: [Instruction], policy: Policy, now: Moment) {
+  if @wants_to_cancel and not @is_canceled { expect instructions.first() is some(:cancel) }
+  for instruction in instructions { @check_instruction(instruction, policy, now) }
+
+  if @is_restricted and not @is_canceled {
+    expect @bills.any((_, bill) => bill.justifies_restriction(policy, now))
+  }
+
+  for _, bill in @bills {
+    expect bill.is_stopped == (bill.total > 0 and bill.owed() <= 0)
+  }
+
+  expect @contacts.count(sent => sent > now - 24h * 7) <= policy.weekly_contact_cap
+}
+
+fn Auditor.check_instruction(edit self, instruction: Instruction, policy: Policy, now: Moment) {
+  match instruction {
+    :retry_charge(id, payment, amount) => {
+      edit bill = @bills[id]
+      expect 0 < amount <= bill.undisputed() and not bill.is_resolved(payment)
+      expect (bill.pending.keys() + bill.retried.keys()).all(other => bill.is_resolved(other))
+      bill.retried.add(payment)
+      expect bill.retried.size <= policy.max_retries
+    }
+    :remind(_, id, amount) => {
+      expect 0 < amount <= @bills[id].undisputed()
+      @contacts.push(now)
+    }
+    :warn(notice, id, amount, days) => {
+      expect 0 < amount <= @bills[id].undisputed() and days == policy.grace_days
+      expect not @wants_to_cancel
+      @warnings[notice] = (id, days)
+      @contacts.push(now)
+    }
+    :offer(_, _) => {
+      expect not @wants_to_cancel and @bills.any((_, bill) => bill.undisputed() > 0)
+      @contacts.push(now)
+    }
+    :restrict(id) => {
+      expect not @is_restricted and not @wants_to_cancel
+      expect @bills[id].justifies_restriction(policy, now)
+      @is_restricted = true
+    }
+    :restore => {
+      expect @is_restricted and not @wants_to_cancel
+      @is_restricted = false
+    }
+    :cancel => {
+      expect @wants_to_cancel and not @is_canceled
+      @is_canceled = true
+    }
+    :stop_collection(id) => {
+      expect not @bills[id].is_stopped
+      @bills[id].is_stopped = true
+    }
+  }
+}

@@ -1,0 +1,92 @@
+// Months of random events, with repeats and reports out of order, under the auditor's eye.
+
+import random { Rng }
+import time
+import /steward { load_account }
+import /src/messages { Event, Instruction }
+import /src/offers { Plan }
+import /src/policy { Policy }
+import /src/retries { FailureReason }
+import ./auditor { Auditor }
+import ./service { Service, usual_policy }
+
+fn pick<T: Copy + Owned>(edit rng: Rng, choices: [T]) -> T { choices[rng.below(choices.size)] }
+
+fn random_policy(edit rng: Rng) -> Policy {
+  Policy {
+    ..usual_policy(),
+    weekly_contact_cap: rng.below(4),
+    opening_hour: pick(edit rng, [0, 9]),
+    closing_hour: pick(edit rng, [20, 24]),
+    reminder_gap_days: 1 + rng.below(5),
+    warn_after_days: rng.below(8),
+    grace_days: 1 + rng.below(15),
+    clearing_days: rng.below(3),
+    pending_days: rng.below(5),
+    tolerated_amount: pick(edit rng, [0, 30_00]),
+    plans: [Plan { id: "small", monthly_price: 50_00, monthly_megabytes: 9_000 }],
+  }
+}
+
+fn random_event(edit rng: Rng, last_notice: Int, now: Moment) -> Event {
+  invoice = "invoice-{rng.below(2)}"
+  part = rng.below(3)
+  amount = [30_00, 70_00, 100_00][part]
+  id = if rng.below(2) == 0 { "own-{part}" } else { "{invoice}/retry-{part}" }
+  match rng.below(100) {
+    0..=24 => :charge_failed(invoice, id, 100_00, pick(edit rng, FailureReason.all))
+    25..=34 => :payment_pending(invoice, id, amount)
+    35..=39 => :payment_confirmed(invoice, id, amount)
+    40..=47 => :payment_promised(invoice, time.date(now + 24h * rng.below(13)))
+    48..=54 => :dispute_opened(invoice, "dispute-{part}", amount)
+    55..=60 => :dispute_closed(invoice, "dispute-{part}", pick(edit rng, [0, 0, amount]))
+    61 => :cancellation_requested
+    else => :notice_delivered(max(last_notice - rng.below(3), 1))
+  }
+}
+
+// Returns every instruction that the history led to.
+fn audit_history(seed: u32) -> List<Instruction> {
+  var rng = random.new(seed), auditor = Auditor {}, log = List<Instruction>()
+  var service = Service { policy: random_policy(edit rng) }
+  for _ in 0..150 {
+    while rng.below(4) == 0 {
+      event = random_event(edit rng, auditor.contacts.size, service.now)
+      before = copy service.account
+      service.report(event) catch _ {
+        expect service.account == before
+        continue
+      }
+
+      auditor.note(event, service.now)
+      once = copy service.account
+      service.report(event)
+      expect service.account == once
+    }
+
+    instructions = service.decide()
+    auditor.check(instructions, service.policy, service.now)
+    log.append(instructions)
+    expect service.decide() == []
+    expect load_account(service.account.save()) == service.account
+    service.now += 1h * rng.below(40)
+  }
+
+  log
+}
+
+test "no history breaks a rule" (seed: u32) { _ = audit_history(seed) }
+
+test "the histories reach every instruction" {
+  var log = List<Instruction>()
+  for seed in 0..40 { log.append(audit_history(u32(seed))) }
+
+  expect log.count(step => step is :retry_charge(_, _, _)) >= 10
+  expect log.count(step => step is :remind(_, _, _)) >= 10
+  expect log.count(step => step is :warn(_, _, _, _)) >= 10
+  expect log.count(step => step is :offer(_, _)) >= 10
+  expect log.count(step => step is :restrict(_)) >= 10
+  expect log.count(step => step is :restore) >= 10
+  expect log.count(step => step is :cancel) >= 10
+  expect log.count(step => step is :stop_collection(_)) >= 10
+}
