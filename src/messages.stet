@@ -8,19 +8,22 @@ import ./offers { Plan }
 import ./policy { PositiveDays }
 import ./retries { FailureReason }
 
+// Zero is what Go sends for a field that was left out, and a dispute of zero would protect nothing.
+pub type Amount = Centavos where it > 0
+
 // Something that has happened. It's safe to report one twice. The ids of payments and disputes need
 // only be unique within their invoice.
 pub type Event =
   // A charge failed, or a boleto went unpaid. The first one starts collection of its invoice.
-  | charge_failed(invoice: Id, payment: Id, invoice_total: Centavos, reason: FailureReason)
+  | charge_failed(invoice: Id, payment: Id, invoice_total: Amount, reason: FailureReason)
   // A payment has been made, and hasn't cleared yet.
-  | payment_pending(invoice: Id, payment: Id, amount: Centavos)
+  | payment_pending(invoice: Id, payment: Id, amount: Amount)
   // The money has arrived. This overrides a failure of the same payment, whichever comes first.
-  | payment_confirmed(invoice: Id, payment: Id, amount: Centavos)
+  | payment_confirmed(invoice: Id, payment: Id, amount: Amount)
   // The customer promises to pay by the end of this date. The policy may refuse the promise.
   | payment_promised(invoice: Id, pay_by: Date)
   // The customer disputes this much of an invoice.
-  | dispute_opened(invoice: Id, dispute: Id, amount: Centavos)
+  | dispute_opened(invoice: Id, dispute: Id, amount: Amount)
   // A dispute is over, and `credited` comes off the invoice. That's 0 if it was rejected.
   | dispute_closed(invoice: Id, dispute: Id, credited: Centavos)
   // A notice has reached the customer. If it's a warning, this starts the grace period.

@@ -69,6 +69,7 @@ func TestBadArgumentsAreRefused(t *testing.T) {
 
 	for name, err := range map[string]error{
 		"negative amount": billing.Report(phone, march(1), negative),
+		"missing amount":  billing.Report(phone, march(1), steward.EventDisputeOpened{Invoice: "mar", Dispute: "fee"}),
 		"empty id":        billing.Report(phone, march(1), unnamed),
 		"nil event":       billing.Report(phone, march(1), nil),
 		"zero time":       billing.Report(phone, time.Time{}, missed),
