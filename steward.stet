@@ -196,12 +196,12 @@ fn Account.send_offer(
 ) -> Instruction? {
   today = now.day()
   if @last_offer is some(sent) and today - sent < policy.offer_gap_days { return none }
-  if not @invoices.any((_, invoice) => invoice.calls_for_offer(policy, today)) { return none }
 
+  id = try @find_invoice(invoice => invoice.calls_for_offer(policy, today))
   plan = try cheaper_plan(policy.plans, customer.monthly_price, customer.monthly_megabytes)
   notice = try @contacts.add(now.instant, policy.weekly_contact_cap)
   @last_offer = today
-  :offer(notice, plan)
+  :offer(notice, id, plan)
 }
 
 fn Account.send_reminder(edit self, policy: Policy, now: LocalTime) -> Instruction? {

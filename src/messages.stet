@@ -48,8 +48,9 @@ pub type Instruction =
   // Tell the customer that the line will be restricted unless this amount is paid within this many
   // days of their getting the notice. Report its delivery.
   | warn(notice: NoticeId, invoice: Id, amount: Centavos, grace_days: PositiveDays)
-  // Offer this plan for future invoices. Nothing waits for an answer.
-  | offer(notice: NoticeId, plan: Plan)
+  // Offer this plan for the months to come, since this invoice went unpaid. Nothing waits for an
+  // answer.
+  | offer(notice: NoticeId, invoice: Id, plan: Plan)
   // Restrict the line because of this invoice.
   | restrict(invoice: Id)
   // Lift the restriction.

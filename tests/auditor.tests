@@ -101,8 +101,8 @@ fn Auditor.check_instruction(edit self, instruction: Instruction, policy: Policy
       @warnings[notice] = (id, days)
       @contacts.push(now)
     }
-    :offer(_, _) => {
-      expect not @wants_to_cancel and @bills.any((_, bill) => bill.undisputed() > 0)
+    :offer(_, id, _) => {
+      expect not @wants_to_cancel and @bills[id].undisputed() > 0
       @contacts.push(now)
     }
     :restrict(id) => {

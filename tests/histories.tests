@@ -84,7 +84,7 @@ test "the histories reach every instruction" {
   expect log.count(step => step is :retry_charge(_, _, _)) >= 10
   expect log.count(step => step is :remind(_, _, _)) >= 10
   expect log.count(step => step is :warn(_, _, _, _)) >= 10
-  expect log.count(step => step is :offer(_, _)) >= 10
+  expect log.count(step => step is :offer(_, _, _)) >= 10
   expect log.count(step => step is :restrict(_)) >= 10
   expect log.count(step => step is :restore) >= 10
   expect log.count(step => step is :cancel) >= 10

@@ -22,7 +22,8 @@ test "the cheapest plan that fits is offered, and not again until the gap has pa
   var service = with_plans()
   service.miss("feb")
   service.miss("mar")
-  expect service.run_through("06-30") == [("03-04", :offer(1, best)), ("06-02", :offer(2, best))]
+  expect service.run_through("06-30")
+    == [("03-04", :offer(1, "feb", best)), ("06-02", :offer(2, "feb", best))]
 }
 
 test "there's no offer that saves nothing" {
@@ -45,7 +46,7 @@ test "an offer counts toward the cap" {
   service.miss("mar")
   expect service.run_through("03-31") == [
     ("03-01", :remind(1, "mar", 100_00)),
-    ("03-08", :offer(2, best)),
+    ("03-08", :offer(2, "mar", best)),
     ("03-15", :remind(3, "mar", 100_00)),
   ]
 }
@@ -54,7 +55,7 @@ test "an offer that's due, or already made, doesn't delay a cancellation" {
   var service = with_plans()
   service.miss("mar")
   service.now += 72h
-  if each(false, true) { expect service.decide() == [:offer(1, best)] }
+  if each(false, true) { expect service.decide() == [:offer(1, "mar", best)] }
   service.report(:cancellation_requested)
   expect service.run_through("06-30") == [("03-04", :cancel)]
 }
