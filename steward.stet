@@ -11,6 +11,7 @@ import ./src/messages { Decision, Event, Instruction, Line, Status, UnknownNotic
 import ./src/offers { cheaper_plan }
 import ./src/policy { Customer, Policy }
 import ./src/promises { PromiseRefusal }
+import ./src/rules
 
 // The collection history of one phone plan, across all of its invoices.
 pub type Account {
@@ -39,6 +40,15 @@ export fn load_account(saved: Str) -> Account fails json.Error { json.decode_sav
 // Report all that's known, and then call `decide`.
 export fn Account.report(edit self, policy: Policy, event: Event, now: Instant)
     fails ConflictingAmount | PromiseRefusal | UnknownNotice {
+  claim if fails { identical(self, old self) }
+
+  // A request to cancel is never refused, and no other event can undo it.
+  claim if event is :cancellation_requested {
+    succeeds and @line == if old @line is :canceled { Line.canceled } else { Line.canceling }
+  } else {
+    @line == old @line
+  }
+
   today = @local(now).day()
   match event {
     :charge_failed(id, payment, total, reason) =>
@@ -61,15 +71,34 @@ export fn Account.report(edit self, policy: Policy, event: Event, now: Instant)
 // Returns what to do now, and records it as done. Save the account and queue the instructions in
 // one transaction.
 export fn Account.decide(edit self, policy: Policy, customer: Customer, now: Instant) -> Decision {
+  spec time = LocalTime { instant: now, zone: old @zone }
+
+  // A line is restricted only over an invoice that justifies it, and only for as long as one does.
+  claim every instruction in result.instructions {
+    if instruction is :restrict(id) {
+      @line is :restricted
+        and (old @invoices).get(id) is some(invoice)
+        and rules.justifies_restriction(invoice, policy, time)
+    }
+  }
+
+  claim if @line is :restricted {
+    any _, invoice in old @invoices { rules.justifies_restriction(invoice, policy, time) }
+  }
+
+  claim result.instructions.has(:restore) == (old @line is :restricted and @line is :active)
+
+  // A requested cancellation comes first, whatever else is going on, and is final.
+  claim result.instructions.has(:cancel) == (old @line is :canceling)
+  claim if old @line is :canceling { result.instructions.first() is some(:cancel) }
+  claim (@line is :canceling | :canceled) == (old @line is :canceling | :canceled)
+  claim @line is not :canceling
+
   local = @local(now)
-
-  // These are decided first, so that a restriction waits for a retry that's due on the same day.
-  retries = @retry_charges(policy, customer, local)
-
   var instructions = List<Instruction>()
-  if @update_line(policy, local) is some(change) { instructions.push(change) }
+  if @update_line(policy, customer, local) is some(change) { instructions.push(change) }
   instructions.append(@close_settled_invoices())
-  instructions.append(retries)
+  instructions.append(@retry_charges(policy, customer, local))
   if @send_notice(policy, customer, local) is some(notice) { instructions.push(notice) }
   Decision { instructions, next_check: @next_check(policy, local) }
 }
@@ -112,14 +141,24 @@ fn Account.record_delivery(edit self, notice: NoticeId, now: Instant) {
   for _, edit invoice in @invoices { invoice.record_delivery(notice, now) }
 }
 
-fn Account.update_line(edit self, policy: Policy, now: LocalTime) -> Instruction? {
+fn Account.update_line(
+  edit self,
+  policy: Policy,
+  customer: Customer,
+  now: LocalTime,
+) -> Instruction? {
   match @line {
     :active => {
+      today = now.day()
+
       // Only cut someone off at a time when they can do something about it.
-      if not policy.is_open(now) or not policy.calendar.is_banking_day(now.day()) { return none }
+      if not policy.is_open(now) or not policy.calendar.is_banking_day(today) { return none }
+
+      // A retry gets its chance first.
       id = try @find_invoice(
         invoice => invoice.protection(policy, now) is none
-          and not invoice.awaits_retry(policy, now.day())
+          and not invoice.awaits_retry(policy, today)
+          and invoice.next_retry(policy, customer, today) != today
       )
       @line = :restricted
       :restrict(id)

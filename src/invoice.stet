@@ -7,6 +7,7 @@ import ./contacts { NoticeId }
 import ./policy { Customer, Policy }
 import ./promises { Promises }
 import ./retries { FailureReason, Retries }
+import ./rules
 import ./warning { Warning }
 
 // Why an invoice is no ground for restricting the line.
@@ -165,6 +166,8 @@ pub fn Invoice.record_delivery(edit self, notice: NoticeId, now: Instant) {
 
 // Returns none if the line may be restricted over this invoice.
 pub fn Invoice.protection(self, policy: Policy, now: LocalTime) -> Protection? {
+  claim if result is none { rules.justifies_restriction(self, policy, now) }
+
   if @balance.owed() == 0 { return :nothing_owed }
   undisputed = @balance.undisputed()
   if undisputed == 0 { return :disputed }
