@@ -5,7 +5,7 @@ import json { Json }
 import time { Date }
 import ./src/balance { Balance, ConflictingAmount, Id }
 import ./src/calendar { Day, Instant, LocalTime, Zone }
-import ./src/contacts { Contacts, NoticeId }
+import ./src/contacts { Contacts, NoticeId, is_within_cap }
 import ./src/invoice { Invoice }
 import ./src/messages { Decision, Event, Instruction, Line, Status, UnknownNotice, UnpaidInvoice }
 import ./src/offers { cheaper_plan }
@@ -41,6 +41,10 @@ export fn load_account(saved: Str) -> Account fails json.Error { json.decode_sav
 export fn Account.report(edit self, policy: Policy, event: Event, now: Instant)
     fails ConflictingAmount | PromiseRefusal | UnknownNotice {
   claim if fails { identical(self, old self) }
+  claim @contacts == old @contacts
+
+  // What protects a customer is recorded as it was reported.
+  claim if succeeds { rules.is_recorded(event, @invoices) }
 
   // A request to cancel is never refused, and no other event can undo it.
   claim if event is :cancellation_requested {
@@ -87,6 +91,25 @@ export fn Account.decide(edit self, policy: Policy, customer: Customer, now: Ins
   }
 
   claim result.instructions.has(:restore) == (old @line is :restricted and @line is :active)
+
+  // Nothing that's paid or disputed is collected, and the service is told to drop what it has
+  // queued.
+  claim every instruction in result.instructions { rules.fits_the_debt(instruction, old @invoices) }
+  claim every id, invoice in old @invoices {
+    if rules.is_settled(invoice) and not invoice.is_closed {
+      result.instructions.has(:stop_collection(id))
+    }
+  }
+
+  // Every notice is logged as a contact, and none takes a week over the cap.
+  spec notices = result.instructions.count(instruction => rules.is_contact(instruction))
+  claim if notices == 0 {
+    @contacts.times == old @contacts.times
+  } else {
+    notices == 1
+      and @contacts.times == old @contacts.times + [now]
+      and is_within_cap(@contacts.times, now, policy.weekly_contact_cap)
+  }
 
   // A requested cancellation comes first, whatever else is going on, and is final.
   claim result.instructions.has(:cancel) == (old @line is :canceling)
@@ -177,6 +200,18 @@ fn Account.update_line(
 }
 
 fn Account.close_settled_invoices(edit self) -> List<Instruction> {
+  claim every stop in result {
+    stop is :stop_collection(_) and rules.fits_the_debt(stop, old @invoices)
+  }
+
+  claim every id, invoice in old @invoices {
+    if rules.is_settled(invoice) and not invoice.is_closed { result.has(:stop_collection(id)) }
+  }
+
+  claim every id, invoice in @invoices {
+    (old @invoices).get(id) is some(was) and identical(was.balance, invoice.balance)
+  }
+
   var stops = List<Instruction>()
   for id, edit invoice in @invoices {
     if invoice.close_if_settled() { stops.push(:stop_collection(id)) }
@@ -191,6 +226,15 @@ fn Account.retry_charges(
   customer: Customer,
   now: LocalTime,
 ) -> List<Instruction> {
+  claim every retry in result {
+    retry is :retry_charge(_, _, _) and rules.fits_the_debt(retry, old @invoices)
+  }
+
+  claim every id, invoice in @invoices {
+    (old @invoices).get(id) is some(was)
+      and rules.undisputed_debt(was.balance) == rules.undisputed_debt(invoice.balance)
+  }
+
   var retries = List<Instruction>()
   if not policy.is_open(now) { return retries }
 
@@ -210,6 +254,16 @@ fn Account.send_notice(
   customer: Customer,
   now: LocalTime,
 ) -> Instruction? {
+  claim if result is some(notice) {
+    rules.is_contact(notice) and rules.fits_the_debt(notice, old @invoices)
+  }
+
+  claim @contacts.times
+    == if result is none { old @contacts.times } else { old @contacts.times + [now.instant] }
+  claim if result is not none {
+    is_within_cap(@contacts.times, now.instant, policy.weekly_contact_cap)
+  }
+
   if not policy.is_open(now) { return none }
   today = now.day()
   if @contacts.times.any(sent => @local(sent).day() == today) { return none }

@@ -2,6 +2,7 @@
 
 import json { Json }
 import ./calendar { Day }
+import ./rules
 
 // The service's own name for an invoice, a payment, a dispute or a plan.
 pub type Id = Text where not it.is_empty(), "can't be empty"
@@ -52,6 +53,8 @@ pub fn Balance.new() -> Balance { Balance { total: none, payments: Map(), disput
 
 // What's neither paid nor credited, whether or not it's disputed.
 pub fn Balance.owed(self) -> Centavos {
+  claim result == max(rules.debt(self), 0)
+
   total = @total else return 0
   received = @payments.values().sum(payment => payment.received())
   credited = @disputes.values().sum(dispute => dispute.credited())
@@ -60,6 +63,8 @@ pub fn Balance.owed(self) -> Centavos {
 
 // The part of what's owed that no open dispute covers. Only this is ever collected.
 pub fn Balance.undisputed(self) -> Centavos {
+  claim result == max(rules.undisputed_debt(self), 0)
+
   max(@owed() - @disputes.values().sum(dispute => dispute.contested()), 0)
 }
 

@@ -98,6 +98,8 @@ pub fn Invoice.next_retry(self, policy: Policy, customer: Customer, today: Day) 
 
 // Returns the new payment's id.
 pub fn Invoice.record_retry(edit self, invoice: Str, today: Day) -> Id {
+  claim rules.undisputed_debt(@balance) == rules.undisputed_debt(old @balance)
+
   @retries.record_retry()
   @balance.request_payment(invoice, today)
 }

@@ -1,8 +1,9 @@
 // The rules in NOTES.md, as terms for claims. They call none of the code that they judge.
 
-import ./balance { Balance }
+import ./balance { Balance, Id }
 import ./calendar { LocalTime }
 import ./invoice { Invoice }
+import ./messages { Event, Instruction }
 import ./policy { Policy }
 
 const hour = 3_600_000_000
@@ -47,4 +48,50 @@ pub spec fn justifies_restriction(invoice: Invoice, policy: Policy, now: LocalTi
     and undisputed_debt(invoice.balance) - on_its_way(invoice.balance, policy, today)
       > policy.tolerated_amount
     and every promised in invoice.promises.days { promised < today }
+}
+
+spec fn may_ask(invoice: Invoice, amount: Int) -> Bool {
+  0 < amount <= undisputed_debt(invoice.balance)
+}
+
+spec fn may_charge(invoice: Invoice, amount: Int) -> Bool {
+  may_ask(invoice, amount)
+    and every _, payment in invoice.balance.payments { payment is :confirmed(_) | :failed }
+}
+
+pub spec fn is_settled(invoice: Invoice) -> Bool {
+  invoice.balance.total is not none and debt(invoice.balance) <= 0
+}
+
+// Rules 4 and 7: each step of collection is for money that's still owed, and not disputed.
+pub spec fn fits_the_debt(instruction: Instruction, invoices: Map<Id, Invoice>) -> Bool {
+  match instruction {
+    :retry_charge(id, _, amount) =>
+      invoices.get(id) is some(invoice) and may_charge(invoice, amount)
+    :remind(_, id, amount) | :warn(_, id, amount, _) =>
+      invoices.get(id) is some(invoice) and may_ask(invoice, amount)
+    :offer(_, id, _) | :restrict(id) => invoices.get(id) is some(invoice) and may_ask(invoice, 1)
+    :stop_collection(id) => invoices.get(id) is some(invoice) and is_settled(invoice)
+    :restore | :cancel => true
+  }
+}
+
+pub spec fn is_contact(instruction: Instruction) -> Bool {
+  match instruction {
+    :remind(_, _, _) | :warn(_, _, _, _) | :offer(_, _, _) => true
+    :retry_charge(_, _, _) | :restrict(_) | :restore | :cancel | :stop_collection(_) => false
+  }
+}
+
+pub spec fn is_recorded(event: Event, invoices: Map<Id, Invoice>) -> Bool {
+  match event {
+    :payment_confirmed(id, payment, amount) => invoices.get(id) is some(invoice)
+      and invoice.balance.payments.get(payment) == :confirmed(amount)
+    :payment_promised(id, date) =>
+      invoices.get(id) is some(invoice) and invoice.promises.days.has(date.day_number())
+    :dispute_opened(id, dispute, amount) => invoices.get(id) is some(invoice)
+      and invoice.balance.disputes.get(dispute) is some(state)
+      and (state == :open(amount) or state is :closed(_))
+    else => true
+  }
 }
