@@ -31,7 +31,11 @@ export fn Account.new(zone: Zone) -> Account {
 }
 
 // Returns the account as JSON, for the service to store.
-export fn Account.save(self) -> Text { json.encode(self) }
+export fn Account.save(self) -> Text {
+  claim json.spells(result, self)
+
+  json.encode(self)
+}
 
 // Reads what `save` returned.
 export fn load_account(saved: Str) -> Account fails json.Error { json.decode_saved<Account>(saved) }
@@ -45,6 +49,16 @@ export fn Account.report(edit self, policy: Policy, event: Event, now: Instant)
 
   // What protects a customer is recorded as it was reported.
   claim if succeeds { rules.is_recorded(event, @invoices) }
+
+  // A warning counts as delivered only by its own receipt, and from no earlier than that.
+  claim every id, invoice in @invoices {
+    every warning in invoice.warnings {
+      if warning.delivered is some(at) {
+        rules.was_delivered(old @invoices, id, warning.notice, at)
+          or (event == :notice_delivered(warning.notice) and at >= now)
+      }
+    }
+  }
 
   // A request to cancel is never refused, and no other event can undo it.
   claim if event is :cancellation_requested {
@@ -90,6 +104,16 @@ export fn Account.decide(edit self, policy: Policy, customer: Customer, now: Ins
     any _, invoice in old @invoices { rules.justifies_restriction(invoice, policy, time) }
   }
 
+  // Deciding never marks a warning as delivered.
+  claim every id, invoice in @invoices {
+    every warning in invoice.warnings {
+      if warning.delivered is some(at) {
+        rules.was_delivered(old @invoices, id, warning.notice, at)
+      }
+    }
+  }
+
+  // The service is told whenever a restriction ends.
   claim result.instructions.has(:restore) == (old @line is :restricted and @line is :active)
 
   // Nothing that's paid or disputed is collected, and the service is told to drop what it has

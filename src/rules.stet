@@ -87,6 +87,8 @@ pub spec fn is_recorded(event: Event, invoices: Map<Id, Invoice>) -> Bool {
   match event {
     :payment_confirmed(id, payment, amount) => invoices.get(id) is some(invoice)
       and invoice.balance.payments.get(payment) == :confirmed(amount)
+    :payment_pending(id, payment, _) => invoices.get(id) is some(invoice)
+      and invoice.balance.payments.get(payment) is some(:clearing(_, _) | :confirmed(_) | :failed)
     :payment_promised(id, date) =>
       invoices.get(id) is some(invoice) and invoice.promises.days.has(date.day_number())
     :dispute_opened(id, dispute, amount) => invoices.get(id) is some(invoice)
@@ -94,4 +96,9 @@ pub spec fn is_recorded(event: Event, invoices: Map<Id, Invoice>) -> Bool {
       and (state == :open(amount) or state is :closed(_))
     else => true
   }
+}
+
+pub spec fn was_delivered(invoices: Map<Id, Invoice>, id: Id, notice: Int, at: Moment) -> Bool {
+  invoices.get(id) is some(invoice)
+    and any warning in invoice.warnings { warning.notice == notice and warning.delivered == at }
 }
