@@ -16,11 +16,6 @@ var missed = steward.EventChargeFailed{
 	Invoice: "mar", Payment: "first", InvoiceTotal: 100_00, Reason: steward.FailureReasonNotPaid,
 }
 
-// march returns nine in the morning in Brasília, on a day of March 2027.
-func march(day int) time.Time {
-	return time.Date(2027, time.March, day, 9, 0, 0, 0, time.FixedZone("BRT", -3*60*60))
-}
-
 func must(t testing.TB, err error) {
 	t.Helper()
 	if err != nil {

@@ -1,0 +1,33 @@
+package main
+
+func Example() {
+	main()
+	// Output:
+	// Mon 01 Mar  Ana   is short of funds
+	// Mon 01 Mar  Bruno has an expired card
+	// Mon 01 Mar  Carla hasn't paid her boleto
+	// Mon 01 Mar  Ana   -> remind about R$ 89,90
+	// Mon 01 Mar  Bruno -> remind about R$ 89,90
+	// Mon 01 Mar  Carla -> remind about R$ 89,90
+	// Tue 02 Mar  Bruno disputes R$ 30,00
+	// Thu 04 Mar  Ana   -> offer Controle 5 GB at R$ 39,90
+	// Thu 04 Mar  Carla -> offer Controle 15 GB at R$ 59,90
+	// Fri 05 Mar  Carla asks to cancel
+	// Fri 05 Mar  Carla -> cancel the plan
+	// Fri 05 Mar  Ana   -> charge R$ 89,90 as mar/retry-1
+	// Fri 05 Mar  Bruno -> remind about R$ 59,90
+	// Sat 06 Mar  Ana   has paid by the retry
+	// Sat 06 Mar  Carla promises to pay by 12 March
+	// Sat 06 Mar  Ana   -> stop collecting
+	// Mon 08 Mar  Bruno -> warn: pay R$ 59,90 within 15 days
+	// Tue 09 Mar  Bruno gets the warning
+	// Fri 12 Mar  Bruno -> remind about R$ 59,90
+	// Mon 15 Mar  Carla has paid
+	// Mon 15 Mar  Carla -> stop collecting
+	// Tue 30 Mar  Bruno -> restrict the line
+	// Wed 31 Mar  Bruno pays a boleto
+	// Wed 31 Mar  Bruno -> restore the line
+	// Fri 02 Apr  Bruno has paid, now that it has cleared
+	// Wed 07 Apr  Bruno wins the dispute
+	// Wed 07 Apr  Bruno -> stop collecting
+}
