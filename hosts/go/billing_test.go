@@ -4,6 +4,7 @@ import (
 	"errors"
 	"slices"
 	"sync"
+	"sync/atomic"
 	"testing"
 	"time"
 
@@ -105,5 +106,34 @@ func TestRefusalsAreTypedErrors(t *testing.T) {
 	var unknown steward.UnknownNotice
 	if !errors.As(err, &unknown) || err.Error() != "notice 7 was never sent" {
 		t.Errorf("got %v", err)
+	}
+}
+
+func TestGoroutinesThatShareAnAccountChargeOnce(t *testing.T) {
+	account, err := steward.NewAccount(steward.ZoneBrasilia)
+	must(t, err)
+	defer account.Close()
+
+	var group sync.WaitGroup
+	var charges atomic.Int32
+	for range 16 {
+		group.Add(1)
+		go func() {
+			defer group.Done()
+			reportErr := account.Report(samplePolicy(), failure(steward.FailureReasonTechnical), march(1))
+			decision, err := account.Decide(samplePolicy(), steward.Customer{}, march(2))
+			if err := errors.Join(reportErr, err); err != nil {
+				t.Error(err)
+			}
+			for _, instruction := range decision.Instructions {
+				if _, ok := instruction.(steward.InstructionRetryCharge); ok {
+					charges.Add(1)
+				}
+			}
+		}()
+	}
+	group.Wait()
+	if charges.Load() != 1 {
+		t.Errorf("charged %d times", charges.Load())
 	}
 }

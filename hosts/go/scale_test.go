@@ -1,0 +1,59 @@
+package main
+
+import (
+	"fmt"
+	"testing"
+
+	"stet/steward"
+)
+
+// lapseMonthly misses an invoice every 30 days, and delivers every warning. If the customer pays,
+// it's on the last of those days. It returns how many times the line was restricted.
+func lapseMonthly(t testing.TB, billing *Billing, months int, pays bool) (restrictions int) {
+	for day := range months * 30 {
+		now, invoice := march(1+day), fmt.Sprint("invoice-", day/30)
+		if day%30 == 0 {
+			event := missed
+			event.Invoice = invoice
+			must(t, billing.Report(phone, now, event))
+		}
+		must(t, billing.RunDue(now))
+		if pays && day%30 == 29 {
+			must(t, billing.Report(phone, now, steward.EventPaymentConfirmed{Invoice: invoice, Payment: "pix", Amount: 100_00}))
+		}
+
+		for _, job := range billing.TakeJobs() {
+			switch it := job.Instruction.(type) {
+			case steward.InstructionWarn:
+				must(t, billing.Report(phone, now, steward.EventNoticeDelivered{Notice: it.Notice}))
+			case steward.InstructionRestrict:
+				restrictions++
+			}
+		}
+	}
+	return restrictions
+}
+
+func TestTenYearsOfMissedPayments(t *testing.T) {
+	policy := samplePolicy()
+	policy.GraceDays = 10
+	for pays, want := range map[bool]int{true: 120, false: 1} {
+		billing := open(t, policy)
+		if got := lapseMonthly(t, billing, 120, pays); got != want {
+			t.Errorf("pays %v: restricted %d times, want %d", pays, got, want)
+		}
+		t.Logf("pays %v: the account takes %d bytes", pays, len(billing.lines[phone].savedAccount))
+	}
+}
+
+func BenchmarkLoadDecideSave(b *testing.B) {
+	for _, months := range []int{1, 120} {
+		b.Run(fmt.Sprint(months, " unpaid"), func(b *testing.B) {
+			billing := open(b, samplePolicy())
+			lapseMonthly(b, billing, months, false)
+			for b.Loop() {
+				must(b, billing.Report(phone, march(1+months*30)))
+			}
+		})
+	}
+}
