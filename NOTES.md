@@ -20,3 +20,34 @@
 5. I'm never contacted more often in a week than the cap allows.
 6. When I ask to cancel, the plan is canceled at once, whatever I've been offered.
 7. I'm never charged again while an earlier payment's fate is unknown, or for more than I owe.
+
+## Other rules
+Timing
+- Notices, retries and restrictions start only in the policy's hours, in the customer's time zone.
+  Retries and restrictions also need a banking day. Restoring and canceling happen at any time.
+- A customer gets at most one notice a day. Warnings go first, then offers, then reminders.
+- A warning is repeated every `reminder_gap_days` until one is delivered.
+- Grace starts on the day after delivery. If two warnings about an invoice arrive, the later grace
+  holds. A new policy can lengthen a grace period, and can't shorten one.
+- A grace period or a promise that ends while the banks are closed runs to the next banking day.
+  Both then run for `clearing_days` more, in case of a payment that nobody has seen yet.
+
+Money
+- Each invoice stands alone. An overpayment isn't moved to another, and `tolerated_amount` and the
+  limits on reminders, retries and promises apply to each.
+- A confirmation is final, and overrides a failure. Report a chargeback as a new invoice, a
+  write-off as a confirmed payment, and each new attempt to pay under a new id.
+- An amount that comes out of a dispute needs a new warning and a new grace period.
+- A promise restores the line, and holds its invoice's notices and retries. A later promise never
+  shortens an earlier one.
+- A payment that's clearing counts for its own amount, so a token payment doesn't restore a line.
+
+Retries and offers
+- A retry that's due today or unanswered holds off a new restriction, for up to `pending_days`. It
+  restores a line only once it's reported as pending or confirmed.
+- An invalid method or a revoked authorization ends the retries of that invoice for good.
+- Paydays are predicted from the last six months, as a fixed date, the end of the month or its nth
+  working day. With none expected within `max_payday_wait_days`, the retry uses `retry_gap_days`.
+- A plan is offered only after a lack of funds or an unpaid boleto. It's the cheapest that costs
+  less than the customer's and covers their data. If they accept, the service changes the plan, and
+  what they already owe stays the same.

@@ -329,7 +329,7 @@ fn Account.send_reminder(edit self, policy: Policy, now: LocalTime) -> Instructi
   :remind(notice, id, @invoices[id].amount_to_ask(policy, today))
 }
 
-// Returns the id of the oldest invoice that matches.
+// Returns the id of the earliest reported invoice that matches.
 fn Account.find_invoice(self, matches: pure fn(Invoice) -> Bool) -> Id? {
   for id, invoice in @invoices {
     if matches(invoice) { return id }

@@ -40,8 +40,8 @@ pub UnknownNotice is Shown {
 
 // Something for the service to do.
 pub type Instruction =
-  // Charge this amount, and report the outcome under this payment id, which can also serve as the
-  // idempotency key.
+  // Charge this amount, and report the outcome under this payment id. With the account's own id, it
+  // makes an idempotency key.
   | retry_charge(invoice: Id, payment: Id, amount: Centavos)
   // Ask the customer for this amount.
   | remind(notice: NoticeId, invoice: Id, amount: Centavos)
