@@ -86,3 +86,37 @@ pub fn restricted() -> Service {
   expect service.run_through("03-19") == [("03-19", :restrict("mar"))]
   service
 }
+
+// Sends no reminders, and has just heard that the boleto for the invoice "mar" wasn't paid. Left
+// alone, it warns on 8 March, and restricts on 29 March if the warning is delivered at once.
+pub fn unpaid_boleto() -> Service {
+  var service = Service { policy: Policy { ..usual_policy(), max_reminders: 0 } }
+  service.policy.calendar.holidays.push(date("2027-04-21"))  // Tiradentes.
+  service.report(:charge_failed("mar", "boleto", 100_00, :not_paid))
+  service
+}
+
+// Like `run_through`, but it reports each event before the decision of its date, and delivers each
+// warning at once.
+pub fn Service.follow_through(
+  edit self,
+  last: Str,
+  events: [(Str, Event)],
+) -> List<(Text, Instruction)> {
+  var log = List<(Text, Instruction)>()
+  loop {
+    stamp = "{@now - 3h}"
+    today = stamp[5..10]
+    for (day, event) in events {
+      if day == today { @report(event) }
+    }
+
+    for instruction in @decide() {
+      if instruction is :warn(notice, _, _, _) { @report(:notice_delivered(notice)) }
+      log.push((today, instruction))
+    }
+
+    if today >= last { return log }
+    @now += 24h
+  }
+}
