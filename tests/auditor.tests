@@ -7,7 +7,9 @@ import /src/policy { Policy }
 pub data Bill {
   total: Int = 0,
   paid: Map<Text, Int> = Map(),
+  // The payments whose failure is final, and those that went unpaid before they were ever pending.
   failed: Set<Text> = Set(),
+  unpaid: Set<Text> = Set(),
   retried: Set<Text> = Set(),
   pending: Map<Text, (Int, Moment)> = Map(),
   disputed: Map<Text, Int> = Map(),
@@ -23,7 +25,9 @@ fn Bill.undisputed(self) -> Int {
   @owed() - @disputed.map((id, amount) => if @credited.has(id) { 0 } else { amount }).sum()
 }
 
-fn Bill.is_resolved(self, payment: Str) -> Bool { @paid.has(payment) or @failed.has(payment) }
+fn Bill.is_resolved(self, payment: Str) -> Bool {
+  @paid.has(payment) or @failed.has(payment) or (@unpaid.has(payment) and not @pending.has(payment))
+}
 
 fn Bill.justifies_restriction(self, policy: Policy, now: Moment) -> Bool {
   var clearing = 0
@@ -50,9 +54,12 @@ fn Auditor.bill(edit self, id: Str) -> edit Bill { @bills.get_or_insert(id, Bill
 // Notes an event that the library accepted, for a customer in Brasília.
 pub fn Auditor.note(edit self, event: Event, now: Moment) {
   match event {
-    :charge_failed(id, payment, total, _) => {
-      @bill(id).total = total
-      @bill(id).failed.add(payment)
+    :charge_failed(id, payment, total, reason) => {
+      edit bill = @bill(id)
+      bill.total = total
+      can_be_paid =
+        reason is :not_paid and (bill.unpaid.has(payment) or not bill.pending.has(payment))
+      if can_be_paid { bill.unpaid.add(payment) } else { bill.failed.add(payment) }
     }
     :payment_pending(id, payment, amount) =>
       _ = @bill(id).pending.get_or_insert(payment, (amount, now))

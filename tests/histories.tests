@@ -48,7 +48,7 @@ fn random_event(edit rng: Rng, last_notice: Int, now: Moment) -> Event {
 // Returns every instruction that the history led to.
 fn audit_history(seed: u32) -> List<Instruction> {
   var rng = random.new(seed), auditor = Auditor {}, log = List<Instruction>()
-  var service = Service { policy: random_policy(edit rng) }
+  var service = Service { policy: random_policy(edit rng) }, accepted = List<Event>()
   for _ in 0..150 {
     while rng.below(4) == 0 {
       event = random_event(edit rng, auditor.contacts.size, service.now)
@@ -62,6 +62,14 @@ fn audit_history(seed: u32) -> List<Instruction> {
       once = copy service.account
       service.report(event)
       expect service.account == once
+      accepted.push(event)
+    }
+
+    // A repeat changes nothing, however much has happened since.
+    if not accepted.is_empty() {
+      before = copy service.account
+      service.report(pick(edit rng, accepted))
+      expect service.account == before
     }
 
     instructions = service.decide()
