@@ -20,6 +20,8 @@
 5. I'm never contacted more often in a week than the cap allows.
 6. When I ask to cancel, the plan is canceled at once, whatever I've been offered.
 7. I'm never charged again while an earlier payment's fate is unknown, or for more than I owe.
+8. Repeating a report that was accepted, however much later, never shortens or lengthens my
+   protection.
 
 ## Other rules
 Timing
@@ -36,7 +38,8 @@ Money
 - Each invoice stands alone. An overpayment isn't moved to another, and `tolerated_amount` and the
   limits on reminders, retries and promises apply to each.
 - A confirmation is final, and overrides a failure. Report a chargeback as a new invoice, a
-  write-off as a confirmed payment, and each new attempt to pay under a new id.
+  write-off as a confirmed payment, and each new attempt to pay under a new id. A boleto that's paid
+  late keeps its id, and if it then fails, it's retried as any pending payment would be.
 - An amount that comes out of a dispute needs a new warning and a new grace period.
 - A promise restores the line, and holds its invoice's notices and retries. A later promise never
   shortens an earlier one.

@@ -34,6 +34,15 @@ saved, _ := account.Save()
 repeated, late or out of order. `Status` shows what's owed, what protects the line and when the next
 retry is. [NOTES.md](NOTES.md) has the finer rules, and the open questions.
 
+A boleto that went unpaid can still be paid. If a payment has only ever been reported as not paid, a
+pending report under its id counts like any other, for its own amount and from the day it's
+reported. Every other pending report that follows a failure is stale. There are two limits:
+- Once that boleto is pending, another "not paid" can't be told from a repeat, so it changes
+  nothing. The line stays protected until `PendingDays` run out, and the invoice's retries stay on
+  hold even after that. A failure for any other reason ends both at once.
+- Earlier versions saved no reason for a failure, so the failures that they recorded are final.
+  Report a late payment of such a boleto, and its confirmation, under one new id.
+
 The service has to do its part:
 - Call `Decide` after reporting, and again at `decision.NextCheck`.
 - Store `saved` and queue `decision.Instructions` in one transaction, one at a time for each account.

@@ -2,6 +2,7 @@
 
 import json { Json }
 import ./calendar { Day }
+import ./retries { FailureReason }
 import ./rules
 
 // The service's own name for an invoice, a payment, a dispute or a plan.
@@ -24,7 +25,12 @@ pub type Payment =
   | requested(amount: Centavos, since: Day)
   | clearing(amount: Centavos, since: Day)
   | confirmed(Centavos)
+  // Only a confirmation changes this.
   | failed
+  // It has only ever been reported as not paid, so it can still be paid, as an overdue boleto can.
+  | unpaid
+  // It was unpaid, and is now clearing.
+  | clearing_late(amount: Centavos, since: Day)
 
 fn Payment.received(self) -> Centavos {
   if self is :confirmed(amount) { amount } else { 0 }
@@ -69,7 +75,9 @@ pub fn Balance.undisputed(self) -> Centavos {
 }
 
 pub fn Balance.has_unresolved_payment(self) -> Bool {
-  @payments.any((_, payment) => payment is :requested(_, _) | :clearing(_, _))
+  @payments.any(
+    (_, payment) => payment is :requested(_, _) | :clearing(_, _) | :clearing_late(_, _)
+  )
 }
 
 // Records a charge for all that's undisputed, under an id that no other payment has.
@@ -91,18 +99,33 @@ fn check_same(recorded: Centavos, reported: Centavos) {
 }
 
 // Returns false if the payment's fate was already known.
-pub fn Balance.fail_payment(edit self, id: Str, total: Centavos) -> Bool {
+pub fn Balance.fail_payment(edit self, id: Str, total: Centavos, reason: FailureReason) -> Bool {
   if @total is some(recorded) { check_same(recorded, total) }
   @total = total
 
-  if @payments.get(id) is some(:confirmed(_) | :failed) { return false }
-  @payments[id] = :failed
+  match @payments.get(id) {
+    none | some(:requested(_, _)) if reason is :not_paid => @payments[id] = :unpaid
+    // This can't be told from a repeat, which mustn't end the wait for a late payment.
+    some(:unpaid | :clearing_late(_, _)) if reason is :not_paid => return false
+    some(:confirmed(_) | :failed) => return false
+    some(:unpaid) => {
+      @payments[id] = :failed
+      return false
+    }
+    none | some(:requested(_, _) | :clearing(_, _) | :clearing_late(_, _)) =>
+      @payments[id] = :failed
+  }
+
   true
 }
 
 // A repeat doesn't restart the wait, and doesn't undo an outcome that overtook it.
 pub fn Balance.start_payment(edit self, id: Str, amount: Centavos, today: Day) {
-  if @payments.get(id) is none | some(:requested(_, _)) { @payments[id] = :clearing(amount, today) }
+  match @payments.get(id) {
+    none | some(:requested(_, _)) => @payments[id] = :clearing(amount, today)
+    some(:unpaid) => @payments[id] = :clearing_late(amount, today)
+    some(:clearing(_, _) | :clearing_late(_, _) | :confirmed(_) | :failed) => {}
+  }
 }
 
 // Money that has arrived counts, even if the payment was reported to have failed.

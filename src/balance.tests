@@ -1,6 +1,6 @@
 fn overdue(total: Centavos) -> Balance {
   var balance = Balance.new()
-  _ = balance.fail_payment("card", total)
+  _ = balance.fail_payment("card", total, :declined)
   balance
 }
 
@@ -30,7 +30,11 @@ test "a report that contradicts an earlier one is refused" {
   balance.close_dispute("fee", 5_00)
   before = copy balance
 
-  expect balance.fail_payment("other", 1) fails ConflictingAmount { recorded: 100_00, reported: 1 }
+  expect balance.fail_payment("other", 1, :declined) fails ConflictingAmount {
+    recorded: 100_00,
+    reported: 1,
+  }
+
   expect balance.confirm_payment("pix", 1) fails ConflictingAmount { recorded: 10_00, .. }
   expect balance.open_dispute("roaming", 1) fails ConflictingAmount { recorded: 20_00, .. }
   expect balance.close_dispute("fee", 1) fails ConflictingAmount { recorded: 5_00, .. }
@@ -43,7 +47,7 @@ test "neither the order of reports nor their repeats change what's owed" (first:
   var balance = Balance.new()
   for report in first + Report.all.filter(report => not first.has(report)) {
     match report {
-      :card_failed => _ = balance.fail_payment("card", 100_00)
+      :card_failed => _ = balance.fail_payment("card", 100_00, :declined)
       :card_pending => balance.start_payment("card", 45_00, 0)
       :card_confirmed => balance.confirm_payment("card", 40_00)
       :fee_opened => balance.open_dispute("fee", 8_00)

@@ -57,7 +57,7 @@ pub fn Invoice.fail_charge(
   reason: FailureReason,
   today: Day,
 ) {
-  if @balance.fail_payment(payment, total) { @retries.record_failure(reason, today) }
+  if @balance.fail_payment(payment, total, reason) { @retries.record_failure(reason, today) }
   if @overdue_since is none { @overdue_since = today }
   if reason is :insufficient_funds | :not_paid { @shows_hardship = true }
 }
@@ -79,7 +79,8 @@ pub fn Invoice.close_if_settled(edit self) -> Bool {
 // What the customer may be asked for. A payment that's clearing is taken on trust for a while.
 pub fn Invoice.amount_to_ask(self, policy: Policy, today: Day) -> Centavos {
   trusted = @balance.payments.values().sum(payment => match payment {
-    :clearing(amount, since) if policy.still_waits(since, today) => amount
+    :clearing(amount, since) | :clearing_late(amount, since) if policy.still_waits(since, today) =>
+      amount
     else => 0
   })
 

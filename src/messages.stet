@@ -16,7 +16,8 @@ pub type Amount = Centavos where it > 0
 pub type Event =
   // A charge failed, or a boleto went unpaid. The first one starts collection of its invoice.
   | charge_failed(invoice: Id, payment: Id, invoice_total: Amount, reason: FailureReason)
-  // A payment has been made, and hasn't cleared yet.
+  // A payment has been made, and hasn't cleared yet. It may be a boleto that was reported as not
+  // paid.
   | payment_pending(invoice: Id, payment: Id, amount: Amount)
   // The money has arrived. This overrides a failure of the same payment, whichever comes first.
   | payment_confirmed(invoice: Id, payment: Id, amount: Amount)

@@ -23,12 +23,12 @@ pub spec fn debt(balance: Balance) -> Int {
 
 // The payments that have been clearing for no longer than the policy allows.
 pub spec fn on_its_way(balance: Balance, policy: Policy, today: Int) -> Int {
-  balance.payments.values()
-    .sum(each => if each is :clearing(amount, since) and today <= since + policy.pending_days {
-      amount
-    } else {
-      0
-    })
+  balance.payments.values().sum(each => match each {
+    :clearing(amount, since) | :clearing_late(amount, since) => {
+      if today <= since + policy.pending_days { amount } else { 0 }
+    }
+    :requested(_, _) | :confirmed(_) | :failed | :unpaid => 0
+  })
 }
 
 // A warning has been delivered, and the grace of every delivered one has passed.
@@ -55,8 +55,9 @@ spec fn may_ask(invoice: Invoice, amount: Int) -> Bool {
 }
 
 spec fn may_charge(invoice: Invoice, amount: Int) -> Bool {
-  may_ask(invoice, amount)
-    and every _, payment in invoice.balance.payments { payment is :confirmed(_) | :failed }
+  may_ask(invoice, amount) and every _, payment in invoice.balance.payments {
+    payment is :confirmed(_) | :failed | :unpaid
+  }
 }
 
 pub spec fn is_settled(invoice: Invoice) -> Bool {
@@ -88,7 +89,8 @@ pub spec fn is_recorded(event: Event, invoices: Map<Id, Invoice>) -> Bool {
     :payment_confirmed(id, payment, amount) => invoices.get(id) is some(invoice)
       and invoice.balance.payments.get(payment) == :confirmed(amount)
     :payment_pending(id, payment, _) => invoices.get(id) is some(invoice)
-      and invoice.balance.payments.get(payment) is some(:clearing(_, _) | :confirmed(_) | :failed)
+      and invoice.balance.payments.get(payment)
+        is some(:clearing(_, _) | :clearing_late(_, _) | :confirmed(_) | :failed)
     :payment_promised(id, date) =>
       invoices.get(id) is some(invoice) and invoice.promises.days.has(date.day_number())
     :dispute_opened(id, dispute, amount) => invoices.get(id) is some(invoice)

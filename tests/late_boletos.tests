@@ -37,6 +37,13 @@ test "a late boleto restores the line until it fails for another reason" {
   ]
 }
 
+test "a late boleto counts for its own amount" {
+  (amount, expected) = each((95_00, "04-01"), (94_99, "03-29"))
+  var service = unpaid_boleto()
+  log = service.follow_through("04-30", [("03-25", :payment_pending("mar", "boleto", amount))])
+  expect log == [("03-08", :warn(1, "mar", 100_00, 15)), (expected, :restrict("mar"))]
+}
+
 test "a payment that was pending before it went unpaid stays failed" {
   var service = unpaid_boleto()
   log = service.follow_through("04-30", [

@@ -51,6 +51,16 @@ test "a retry waits for another payment's outcome, however long that takes" {
   expect service.decide() == [:retry_charge("mar", "mar/retry-1", 100_00)]
 }
 
+test "a retry waits for a late boleto's outcome, and a second report of not paid isn't one" {
+  var service = after_failure(:technical)
+  service.report(:charge_failed("mar", "boleto", 100_00, :not_paid))
+  service.report(:payment_pending("mar", "boleto", 100_00))
+  service.report(:charge_failed("mar", "boleto", 100_00, :not_paid))
+  expect service.run_through("05-31") == []
+  service.report(:charge_failed("mar", "boleto", 100_00, :technical))
+  expect service.run_through("06-30") == [("06-01", :retry_charge("mar", "mar/retry-1", 100_00))]
+}
+
 test "a retry waits until a promise is broken" {
   var service = after_failure(:technical)
   service.report(:payment_promised("mar", date("2027-03-10")))

@@ -1,5 +1,6 @@
 import json
 import /steward { load_account }
+import /src/dates { at }
 import ./service { Service }
 
 test "an account reads back exactly" {
@@ -9,6 +10,16 @@ test "an account reads back exactly" {
   service.report(:dispute_opened("março", "roaming", 30_00))
   _ = service.decide()
   expect load_account(service.account.save()) == service.account
+}
+
+// On 23 March, R$ 70 is clearing. The boleto went unpaid, and a dispute over R$ 30 was rejected.
+const first_layout: Str = embed "first_layout.json"
+
+test "an account in the first layout still loads, and its failures are final" {
+  var service = Service { account: load_account(first_layout), now: at("2027-03-25 09:00") }
+  service.report(:charge_failed("mar", "boleto", 100_00, :not_paid))
+  service.report(:payment_pending("mar", "boleto", 100_00))
+  expect service.account.save() == first_layout.trim()
 }
 
 test "a damaged account is refused" {
