@@ -22,6 +22,12 @@ test "an account in the first layout still loads, and its failures are final" {
   expect service.account.save() == first_layout.trim()
 }
 
+test "a payment that was saved in the first layout protects the line while it clears" {
+  var service = Service { account: load_account(first_layout), now: at("2027-03-25 09:00") }
+  service.policy.max_reminders = 0
+  expect service.run_through("04-30") == [("03-30", :restrict("mar"))]
+}
+
 test "a damaged account is refused" {
   var service = Service {}
   service.miss("mar")
