@@ -22,6 +22,8 @@
 7. I'm never charged again while an earlier payment's fate is unknown, or for more than I owe.
 8. Repeating a report that was accepted, however much later, never shortens or lengthens my
    protection.
+9. My line is never restricted over an amount that came out of a dispute until a warning that covers
+   it has reached me and its grace has passed.
 
 ## Other rules
 Timing

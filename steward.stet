@@ -60,6 +60,11 @@ export fn Account.report(edit self, policy: Policy, event: Event, now: Instant)
     }
   }
 
+  // What comes out of a dispute isn't covered by a warning that was sent before.
+  claim if event is :dispute_closed(id, _, _) and (old @invoices).get(id) is some(was) {
+    @invoices.get(id) is some(invoice) and rules.widens_no_warning(was, invoice)
+  }
+
   // A request to cancel is never refused, and no other event can undo it.
   claim if event is :cancellation_requested {
     succeeds and @line == if old @line is :canceled { Line.canceled } else { Line.canceling }

@@ -5,6 +5,7 @@ import ./calendar { LocalTime }
 import ./invoice { Invoice }
 import ./messages { Event, Instruction }
 import ./policy { Policy }
+import ./warning { Warning }
 
 const hour = 3_600_000_000
 const day = 24 * hour
@@ -31,23 +32,40 @@ pub spec fn on_its_way(balance: Balance, policy: Policy, today: Int) -> Int {
   })
 }
 
-// A warning has been delivered, and the grace of every delivered one has passed.
-spec fn has_had_grace(invoice: Invoice, policy: Policy, now: LocalTime) -> Bool {
-  (any warning in invoice.warnings { warning.delivered is not none })
-    and every warning in invoice.warnings {
-      if warning.delivered is some(at) {
-        now.instant.micros() - at.micros() >= max(warning.grace_days, policy.grace_days) * day
-      }
-    }
+// What's left of the debt that a warning was about.
+spec fn warned_debt(balance: Balance, warning: Warning) -> Int {
+  undisputed_debt(balance) - warning.excluded
 }
 
-// Rules 1, 2 and 3.
+// The grace of every delivered warning has passed.
+spec fn has_had_grace(invoice: Invoice, policy: Policy, now: LocalTime) -> Bool {
+  every warning in invoice.warnings {
+    if warning.delivered is some(at) {
+      now.instant.micros() - at.micros() >= max(warning.grace_days, policy.grace_days) * day
+    }
+  }
+}
+
+// Rules 1, 2, 3 and 9.
 pub spec fn justifies_restriction(invoice: Invoice, policy: Policy, now: LocalTime) -> Bool {
   today = (now.instant.micros() - now.zone.hours_behind_utc * hour).floor_div(day)
-  has_had_grace(invoice, policy, now)
-    and undisputed_debt(invoice.balance) - on_its_way(invoice.balance, policy, today)
-      > policy.tolerated_amount
+  clearing = on_its_way(invoice.balance, policy, today)
+  has_ignored_warning = any warning in invoice.warnings {
+    warning.delivered is not none
+      and warned_debt(invoice.balance, warning) - clearing > policy.tolerated_amount
+  }
+
+  has_ignored_warning
+    and has_had_grace(invoice, policy, now)
     and every promised in invoice.promises.days { promised < today }
+}
+
+// Rule 9: no warning comes to cover more than it did.
+pub spec fn widens_no_warning(was: Invoice, invoice: Invoice) -> Bool {
+  invoice.warnings.size == was.warnings.size and every at in 0..was.warnings.size {
+    warned_debt(invoice.balance, invoice.warnings[at])
+      <= max(warned_debt(was.balance, was.warnings[at]), 0)
+  }
 }
 
 spec fn may_ask(invoice: Invoice, amount: Int) -> Bool {

@@ -14,6 +14,8 @@ pub data Bill {
   pending: Map<Text, (Int, Moment)> = Map(),
   disputed: Map<Text, Int> = Map(),
   credited: Map<Text, Int> = Map(),
+  // The disputes that were already over when each warning was sent.
+  closed_before: Map<Int, List<Text>> = Map(),
   promise_ends: List<Moment> = [],
   grace_ends: Map<Int, Moment> = Map(),
   is_stopped: Bool = false,
@@ -23,6 +25,18 @@ fn Bill.owed(self) -> Int { @total - @paid.values().sum() - @credited.values().s
 
 fn Bill.undisputed(self) -> Int {
   @owed() - @disputed.map((id, amount) => if @credited.has(id) { 0 } else { amount }).sum()
+}
+
+// A warning isn't about anything that has been in dispute since it was sent.
+fn Bill.warned_of(self, notice: Int) -> Int {
+  var amount = @owed()
+  for id, disputed in @disputed {
+    if not @closed_before[notice].has(id) {
+      amount -= max(disputed - (@credited.get(id) else 0), 0)
+    }
+  }
+
+  amount
 }
 
 fn Bill.is_resolved(self, payment: Str) -> Bool {
@@ -35,8 +49,7 @@ fn Bill.justifies_restriction(self, policy: Policy, now: Moment) -> Bool {
     if not @is_resolved(id) and now <= since + 24h * policy.pending_days { clearing += amount }
   }
 
-  @undisputed() - clearing > policy.tolerated_amount
-    and not @grace_ends.is_empty()
+  @grace_ends.any((notice, _) => @warned_of(notice) - clearing > policy.tolerated_amount)
     and (@grace_ends.values() + @promise_ends).all(end => now >= end)
 }
 
@@ -65,7 +78,9 @@ pub fn Auditor.note(edit self, event: Event, now: Moment) {
       _ = @bill(id).pending.get_or_insert(payment, (amount, now))
     :payment_confirmed(id, payment, amount) => @bill(id).paid[payment] = amount
     :payment_promised(id, date) => @bill(id).promise_ends.push(date.start_of_day() + 3h + 24h)
-    :dispute_opened(id, dispute, amount) => @bill(id).disputed[dispute] = amount
+    :dispute_opened(id, dispute, amount) => if not @bill(id).credited.has(dispute) {
+      @bill(id).disputed[dispute] = amount
+    }
     :dispute_closed(id, dispute, amount) => @bill(id).credited[dispute] = amount
     :notice_delivered(notice) => if @warnings.get(notice) is some((id, days)) {
       _ = @bill(id).grace_ends.get_or_insert(notice, now + 24h * days)
@@ -106,6 +121,7 @@ fn Auditor.check_instruction(edit self, instruction: Instruction, policy: Policy
       expect 0 < amount <= @bills[id].undisputed() and days == policy.grace_days
       expect not @wants_to_cancel
       @warnings[notice] = (id, days)
+      @bills[id].closed_before[notice] = @bills[id].credited.keys()
       @contacts.push(now)
     }
     :offer(_, id, _) => {

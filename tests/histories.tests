@@ -45,13 +45,28 @@ fn random_event(edit rng: Rng, last_notice: Int, now: Moment) -> Event {
   }
 }
 
+// One invoice, with many partial payments that seldom arrive, and disputes that are lost.
+fn contested_event(edit rng: Rng, last_notice: Int, now: Moment) -> Event {
+  part = rng.below(3)
+  amount = [20_00, 50_00, 80_00][part]
+  payment = "own-{part}-{time.date(now).day_number() / 10}"
+  match rng.below(100) {
+    0..=24 => :charge_failed("mar", payment, 100_00, pick(edit rng, [:not_paid, :technical]))
+    25..=54 => :payment_pending("mar", payment, amount)
+    55..=56 => :payment_confirmed("mar", payment, amount)
+    57..=68 => :dispute_opened("mar", "dispute-{part}", 20_00)
+    69..=78 => :dispute_closed("mar", "dispute-{part}", 0)
+    else => :notice_delivered(max(last_notice, 1))
+  }
+}
+
 // Returns every instruction that the history led to.
-fn audit_history(seed: u32) -> List<Instruction> {
+fn audit_history(seed: u32, draw_event: fn(edit Rng, Int, Moment) -> Event) -> List<Instruction> {
   var rng = random.new(seed), auditor = Auditor {}, log = List<Instruction>()
   var service = Service { policy: random_policy(edit rng) }, accepted = List<Event>()
   for _ in 0..150 {
     while rng.below(4) == 0 {
-      event = random_event(edit rng, auditor.contacts.size, service.now)
+      event = draw_event(edit rng, auditor.contacts.size, service.now)
       before = copy service.account
       service.report(event) catch _ {
         expect service.account == before
@@ -83,11 +98,15 @@ fn audit_history(seed: u32) -> List<Instruction> {
   log
 }
 
-test "no history breaks a rule" (seed: u32) { _ = audit_history(seed) }
+test "no history breaks a rule" (seed: u32) { _ = audit_history(seed, random_event) }
+
+test "no history of disputes and partial payments breaks a rule" (seed: u32) {
+  _ = audit_history(seed, contested_event)
+}
 
 test "the histories reach every instruction" {
   var log = List<Instruction>()
-  for seed in 0..40 { log.append(audit_history(u32(seed))) }
+  for seed in 0..40 { log.append(audit_history(u32(seed), random_event)) }
 
   expect log.count(step => step is :retry_charge(_, _, _)) >= 10
   expect log.count(step => step is :remind(_, _, _)) >= 10
