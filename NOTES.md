@@ -42,10 +42,15 @@ Money
 - A confirmation is final, and overrides a failure. Report a chargeback as a new invoice, a
   write-off as a confirmed payment, and each new attempt to pay under a new id. A boleto that's paid
   late keeps its id, and if it then fails, it's retried as any pending payment would be.
-- An amount that comes out of a dispute needs a new warning and a new grace period.
+- An amount that comes out of a dispute needs a new warning and a new grace period. A dispute whose
+  end is reported before its opening gives only its credit, and the earlier warning stands.
 - A promise restores the line, and holds its invoice's notices and retries. A later promise never
   shortens an earlier one.
 - A payment that's clearing counts for its own amount, so a token payment doesn't restore a line.
+- Money that's clearing goes first to what was warned of, whenever a dispute over the rest ends, and
+  `tolerated_amount` applies to what's left of that. The status names the payment as the protection,
+  ahead of a promise or a grace period. If it fails or its wait runs out, the warning stands, with no
+  new grace. What came out of the dispute gets its own warning once the payment is confirmed.
 
 Retries and offers
 - A retry that's due today or unanswered holds off a new restriction, for up to `pending_days`. It

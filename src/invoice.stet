@@ -167,6 +167,13 @@ pub fn Invoice.record_delivery(edit self, notice: NoticeId, now: Instant) {
   }
 }
 
+// Whether a delivered warning covers more of this debt than is tolerated.
+fn Invoice.has_warned_of(self, debt: Centavos, policy: Policy) -> Bool {
+  @warnings.any(
+    warning => warning.delivered is not none and warning.covered(debt) > policy.tolerated_amount
+  )
+}
+
 // Returns none if the line may be restricted over this invoice.
 pub fn Invoice.protection(self, policy: Policy, now: LocalTime) -> Protection? {
   claim if result is none { rules.justifies_restriction(self, policy, now) }
@@ -175,13 +182,14 @@ pub fn Invoice.protection(self, policy: Policy, now: LocalTime) -> Protection? {
   undisputed = @balance.undisputed()
   if undisputed == 0 { return :disputed }
   if undisputed <= policy.tolerated_amount { return :small_amount }
-  if @amount_to_ask(policy, now.day()) <= policy.tolerated_amount { return :payment_clearing }
-  if @promises.is_running(policy, now.day()) { return :promised }
+  to_ask = @amount_to_ask(policy, now.day())
+  if to_ask <= policy.tolerated_amount { return :payment_clearing }
 
-  is_warned = @warnings.any(
-    warning => warning.delivered is not none
-      and warning.covered(undisputed) > policy.tolerated_amount
-  )
+  // Money that's clearing goes first to what was warned of, as confirmed money does.
+  is_warned = @has_warned_of(undisputed, policy)
+  if is_warned and not @has_warned_of(to_ask, policy) { return :payment_clearing }
+
+  if @promises.is_running(policy, now.day()) { return :promised }
   if not is_warned { return :not_warned }
   if @warnings.any(warning => warning.is_in_grace(policy, now)) { return :in_grace }
   none
