@@ -96,3 +96,32 @@ test "a retry restores a line only once it's clearing" {
   service.report(:payment_pending("mar", "mar/retry-1", 100_00))
   expect service.decide() == [:restore]
 }
+
+// Grace is over, and a retry falls due today, on Friday 19 March.
+fn retry_due_after_grace() -> Service {
+  var service = warned()
+  service.report(:notice_delivered(1))
+  service.now = at("2027-03-18 09:00")
+  service.report(:charge_failed("mar", "card", 100_00, :technical))
+  service.now = at("2027-03-19 09:00")
+  service
+}
+
+test "a restriction waits for a retry that a clearing payment holds up" {
+  var service = retry_due_after_grace()
+  confirmed_on = each("03-19", "03-23")
+  log = service.follow_through("03-24", [
+    ("03-19", :payment_pending("mar", "pix", 40_00)),
+    (confirmed_on, :payment_confirmed("mar", "pix", 40_00)),
+  ])
+  expect log == [(confirmed_on, :retry_charge("mar", "mar/retry-1", 60_00))]
+}
+
+test "a retry that's held up delays a restriction only until the payment's wait runs out" {
+  var service = retry_due_after_grace()
+  log = service.follow_through("05-31", [
+    ("03-19", :payment_pending("mar", "pix", 40_00)),
+    ("03-24", :payment_pending("mar", "token", 1)),
+  ])
+  expect log == [("03-25", :restrict("mar"))]
+}
