@@ -24,6 +24,8 @@
    protection.
 9. My line is never restricted over an amount that came out of a dispute until a warning that covers
    it has reached me and its grace has passed.
+10. While my payment is clearing, within the policy's wait, my line is never restricted or kept
+    restricted where that same payment, confirmed, would have spared it.
 
 ## Other rules
 Timing

@@ -43,12 +43,18 @@ fn Bill.is_resolved(self, payment: Str) -> Bool {
   @paid.has(payment) or @failed.has(payment) or (@unpaid.has(payment) and not @pending.has(payment))
 }
 
-fn Bill.justifies_restriction(self, policy: Policy, now: Moment) -> Bool {
-  var clearing = 0
+// The amount of each payment that's clearing, within the policy's wait.
+pub fn Bill.clearing(self, policy: Policy, now: Moment) -> Map<Text, Int> {
+  var amounts = Map<Text, Int>()
   for id, (amount, since) in @pending {
-    if not @is_resolved(id) and now <= since + 24h * policy.pending_days { clearing += amount }
+    if not @is_resolved(id) and now <= since + 24h * policy.pending_days { amounts[id] = amount }
   }
 
+  amounts
+}
+
+fn Bill.justifies_restriction(self, policy: Policy, now: Moment) -> Bool {
+  clearing = @clearing(policy, now).values().sum()
   @grace_ends.any((notice, _) => @warned_of(notice) - clearing > policy.tolerated_amount)
     and (@grace_ends.values() + @promise_ends).all(end => now >= end)
 }

@@ -3,7 +3,8 @@
 import random { Rng }
 import time
 import /steward { load_account }
-import /src/messages { Event, Instruction }
+import /src/dates { at }
+import /src/messages { Event, Instruction, Line }
 import /src/offers { Plan }
 import /src/policy { Policy }
 import /src/retries { FailureReason }
@@ -60,6 +61,31 @@ fn contested_event(edit rng: Rng, last_notice: Int, now: Moment) -> Event {
   }
 }
 
+// What the next decision would make of the line, if all that's clearing were confirmed first.
+fn line_if_confirmed(take service: Service, auditor: Auditor) -> Line {
+  for invoice, bill in auditor.bills {
+    for payment, amount in bill.clearing(service.policy, service.now) {
+      service.report(:payment_confirmed(invoice, payment, amount))
+    }
+  }
+
+  _ = service.decide()
+  service.status().line
+}
+
+fn audit_decision(edit service: Service, edit auditor: Auditor) -> List<Instruction> {
+  would_be_spared = line_if_confirmed(service, auditor) is :active
+  instructions = service.decide()
+  if would_be_spared { expect service.status().line == :active }
+  auditor.check(instructions, service.policy, service.now)
+  instructions
+}
+
+fn audit_report(edit service: Service, edit auditor: Auditor, event: Event) {
+  service.report(event)
+  auditor.note(event, service.now)
+}
+
 // Returns every instruction that the history led to.
 fn audit_history(seed: u32, draw_event: fn(edit Rng, Int, Moment) -> Event) -> List<Instruction> {
   var rng = random.new(seed), auditor = Auditor {}, log = List<Instruction>()
@@ -68,12 +94,11 @@ fn audit_history(seed: u32, draw_event: fn(edit Rng, Int, Moment) -> Event) -> L
     while rng.below(4) == 0 {
       event = draw_event(edit rng, auditor.contacts.size, service.now)
       before = copy service.account
-      service.report(event) catch _ {
+      audit_report(edit service, edit auditor, event) catch _ {
         expect service.account == before
         continue
       }
 
-      auditor.note(event, service.now)
       once = copy service.account
       service.report(event)
       expect service.account == once
@@ -87,9 +112,7 @@ fn audit_history(seed: u32, draw_event: fn(edit Rng, Int, Moment) -> Event) -> L
       expect service.account == before
     }
 
-    instructions = service.decide()
-    auditor.check(instructions, service.policy, service.now)
-    log.append(instructions)
+    log.append(audit_decision(edit service, edit auditor))
     expect service.decide() == []
     expect load_account(service.account.save()) == service.account
     service.now += 1h * rng.below(40)
@@ -102,6 +125,30 @@ test "no history breaks a rule" (seed: u32) { _ = audit_history(seed, random_eve
 
 test "no history of disputes and partial payments breaks a rule" (seed: u32) {
   _ = audit_history(seed, contested_event)
+}
+
+// Random histories seldom have much going on just as a restriction falls due.
+test "no run of four events at the end of grace breaks a rule" {
+  var service = Service {}, auditor = Auditor {}
+  service.policy.warn_after_days = 0
+  audit_report(edit service, edit auditor, :charge_failed("mar", "boleto", 100_00, :not_paid))
+  audit_report(edit service, edit auditor, :dispute_opened("mar", "roaming", 30_00))
+  expect audit_decision(edit service, edit auditor) == [:warn(1, "mar", 70_00, 15)]
+  audit_report(edit service, edit auditor, :notice_delivered(1))
+
+  for day in ["03-17", "03-18", "03-19", "03-22"] {
+    service.now = at("2027-{day} 09:00")
+    event = each(
+      Event.payment_pending("mar", "boleto", 70_00),
+      Event.payment_pending("mar", "pix", 40_00),
+      Event.payment_confirmed("mar", "cash", 30_00),
+      Event.charge_failed("mar", "boleto", 100_00, :not_paid),
+      Event.charge_failed("mar", "card", 100_00, :technical),
+      Event.dispute_closed("mar", "roaming", 0),
+    )
+    audit_report(edit service, edit auditor, event)
+    _ = audit_decision(edit service, edit auditor)
+  }
 }
 
 test "the histories reach every instruction" {
