@@ -1,6 +1,9 @@
 # Notes
 
 ## Open questions
+- **Should a partial payment that holds up a retry also hold off a restriction?** Here it does,
+  because rule 10 needs it: confirmed, that payment would let the retry go first. So a chain of small
+  payments, each pending before the last is resolved, can put off both for as long as it goes on.
 - **Does a dispute over part of an invoice protect all of it?** Here it doesn't. The undisputed
   rest is still collected, and can lead to a restriction.
 - **How long may a payment stay unconfirmed?** Here, for the policy's `pending_days`. After that
@@ -57,6 +60,8 @@ Money
 Retries and offers
 - A retry that's due today or unanswered holds off a new restriction, for up to `pending_days`. It
   restores a line only once it's reported as pending or confirmed.
+- A retry that's due, but waits for clearing payments, holds off a new restriction too, until the
+  wait for one of them runs out.
 - An invalid method or a revoked authorization ends the retries of that invoice for good.
 - Paydays are predicted from the last six months, as a fixed date, the end of the month or its nth
   working day. With none expected within `max_payday_wait_days`, the retry uses `retry_gap_days`.

@@ -210,7 +210,7 @@ fn Account.update_line(
       id = try @find_invoice(
         invoice => invoice.protection(policy, now) is none
           and not invoice.awaits_retry(policy, today)
-          and invoice.next_retry(policy, customer, today) != today
+          and not invoice.is_retry_due(policy, customer, today)
       )
       @line = :restricted
       :restrict(id)

@@ -36,6 +36,14 @@ fn Payment.received(self) -> Centavos {
   if self is :confirmed(amount) { amount } else { 0 }
 }
 
+// Returns the day on which the payment started, if its outcome isn't known yet.
+pub fn Payment.unresolved_since(self) -> Day? {
+  match self {
+    :requested(_, since) | :clearing(_, since) | :clearing_late(_, since) => since
+    :confirmed(_) | :failed | :unpaid => none
+  }
+}
+
 pub type Dispute = open(amount: Centavos) | closed(credited: Centavos)
 
 fn Dispute.contested(self) -> Centavos {
@@ -75,9 +83,7 @@ pub fn Balance.undisputed(self) -> Centavos {
 }
 
 pub fn Balance.has_unresolved_payment(self) -> Bool {
-  @payments.any(
-    (_, payment) => payment is :requested(_, _) | :clearing(_, _) | :clearing_late(_, _)
-  )
+  @payments.any((_, payment) => payment.unresolved_since() is not none)
 }
 
 // Records a charge for all that's undisputed, under an id that no other payment has.

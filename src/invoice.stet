@@ -90,7 +90,22 @@ pub fn Invoice.amount_to_ask(self, policy: Policy, today: Day) -> Centavos {
 // Returns the day of the next retry, as things stand.
 pub fn Invoice.next_retry(self, policy: Policy, customer: Customer, today: Day) -> Day? {
   // However late a payment is, it may still arrive, and the customer would then have paid twice.
-  if @balance.undisputed() == 0 or @balance.has_unresolved_payment() { return none }
+  if @balance.has_unresolved_payment() { return none }
+  @retry_day(policy, customer, today)
+}
+
+// Whether a retry is due today, even if it's held up by payments whose wait hasn't run out.
+pub fn Invoice.is_retry_due(self, policy: Policy, customer: Customer, today: Day) -> Bool {
+  has_stalled_payment = @balance.payments.any(
+    (_, payment) => payment.unresolved_since() is some(since)
+      and not policy.still_waits(since, today)
+  )
+  not has_stalled_payment and @retry_day(policy, customer, today) == today
+}
+
+// Returns the day of the next retry, supposing that no other payment holds it up.
+fn Invoice.retry_day(self, policy: Policy, customer: Customer, today: Day) -> Day? {
+  if @balance.undisputed() == 0 { return none }
 
   var day = max(try @retries.earliest_day(policy, customer), today)
   if @promises.last_protected_day(policy) is some(last) { day = max(day, last + 1) }
