@@ -55,7 +55,9 @@ These hold for every decision, whatever the policy and whatever the account has 
 - A line is restricted, or left restricted, only over an invoice that has a delivered warning whose
   grace has passed. Only a warning's own receipt marks it as delivered.
 - That invoice has no promised date still to come. It owes more than the tolerated amount, leaving
-  out open disputes and any payment that has been clearing for up to `PendingDays` calendar days.
+  out open disputes, what's on record as having come out of a dispute since that warning was sent,
+  and any payment that has been clearing for up to `PendingDays` calendar days.
+- The end of a dispute never adds to what an earlier warning covers.
 - No retry, reminder, warning or offer is for an invoice that's paid or wholly disputed, and none
   asks for more than the undisputed debt. When an invoice is settled, the service is told to stop
   collecting it, unless it's on record as already told.
@@ -70,9 +72,12 @@ These hold for every decision, whatever the policy and whatever the account has 
 - That the rest of the record is kept correctly from call to call, such as the grace that each
   warning stated, and the amounts and dates of pending payments. An independent auditor checks
   random histories for that, from the events and instructions alone.
+- Which pending reports count after a failure, and that a repeated report changes nothing, however
+  late it comes.
+- That a clearing payment spares the line whenever confirming it would, as when it holds up a retry.
 - That retries, notices and restrictions do happen, and on the right dates. That covers paydays,
   holidays, hours, the extra banking days for clearing, and the new warning after a lost dispute.
-- Which plan is offered, `Status`, `NextCheck` and the Go caller.
+- Which plan is offered, `Status`, `NextCheck`, loading older accounts and the Go caller.
 
 Arguments are checked on every call, and a bad one gives `ErrInvalidArgument`. An amount is at most
 a billion reais, and a period in the policy at most 366 days. Arithmetic is checked at run time too.
