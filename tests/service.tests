@@ -116,7 +116,7 @@ pub fn Service.follow_through(
       log.push((today, instruction))
     }
 
-    if today >= last { return log }
+    if @now >= at("2027-{last} 00:00") { return log }
     @now += 24h
   }
 }
