@@ -1,6 +1,7 @@
 // Local days in Brazil, and the days on which banks move money.
 
 import time { Date }
+import ./rules
 
 // From 1970 to the end of 8999. That refuses Go's zero time, and leaves room for deadlines.
 pub type Instant = Moment where 0 <= it.micros() < 221_845_392_000_000_000
@@ -25,7 +26,11 @@ fn LocalTime.hours_since_1970(self) -> Int {
   @instant.micros() / micros_per_hour - @zone.hours_behind_utc
 }
 
-pub fn LocalTime.day(self) -> Day { @hours_since_1970().floor_div(24) }
+pub fn LocalTime.day(self) -> Day {
+  claim result == rules.day_of(@instant, @zone)
+
+  @hours_since_1970().floor_div(24)
+}
 
 pub fn LocalTime.hour(self) -> Int { @hours_since_1970().floor_mod(24) }
 
@@ -38,6 +43,15 @@ pub fn Zone.moment(self, day: Day, hour: time.Hour) -> Moment {
 pub data Calendar { holidays: List<Date> = [] }
 
 pub fn Calendar.is_banking_day(self, day: Day) -> Bool {
+  claim result == rules.banks_open(self, day)
+
+  proof time.date_round_trip_from_day(day)
+  prove every holiday in @holidays {
+    time.date_of_epoch_day(time.epoch_day(holiday)) == holiday
+  } by {
+    time.epoch_day_round_trip(holiday)
+  }
+
   date = Date.from_day_number(day)
   date.weekday() <= 5 and not @holidays.has(date)
 }
@@ -51,9 +65,15 @@ pub fn Calendar.is_working_day(self, day: Day) -> Bool {
 // Returns the first banking day on or after `day`.
 pub fn Calendar.roll_forward(self, day: Day) -> Day {
   claim result >= day
+  claim rules.banks_open(self, result) and rules.banking_days(self, day, result) == 0
 
   var found = day
-  while not @is_banking_day(found) { found += 1 }
+  while not @is_banking_day(found) {
+    invariant found >= day and rules.banking_days(self, day, found) == 0
+
+    found += 1
+  }
+
   found
 }
 
@@ -61,8 +81,27 @@ pub fn Calendar.roll_forward(self, day: Day) -> Day {
 // one that's made while they're closed as made on the day that they open.
 pub fn Calendar.clears_by(self, paid: Day, banking_days: Size) -> Day {
   claim result >= paid + banking_days
+  claim every today: Day {
+    (today <= result) == rules.may_be_clearing(self, paid, banking_days, today)
+  }
 
   var day = @roll_forward(paid)
-  for _ in 0..banking_days { day = @roll_forward(day + 1) }
+  for done in 0..banking_days {
+    invariant day >= paid + done
+      and rules.banks_open(self, day)
+      and rules.banking_days(self, paid, day) == done
+
+    next = @roll_forward(day + 1)
+    proof rules.banking_days_add_up(self, paid, day + 1, next)
+    day = next
+  }
+
+  prove every today: Day {
+    (today <= day) == rules.may_be_clearing(self, paid, banking_days, today)
+  } by {
+    rules.banking_days_add_up(self, paid, today, day)
+    rules.banking_days_add_up(self, paid, day + 1, today)
+  }
+
   day
 }

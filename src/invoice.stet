@@ -78,6 +78,9 @@ pub fn Invoice.close_if_settled(edit self) -> Bool {
 
 // What the customer may be asked for. A payment that's clearing is taken on trust for a while.
 pub fn Invoice.amount_to_ask(self, policy: Policy, today: Day) -> Centavos {
+  claim result
+    == max(rules.undisputed_debt(@balance) - rules.on_its_way(@balance, policy, today), 0)
+
   trusted = @balance.payments.values().sum(payment => match payment {
     :clearing(amount, since) | :clearing_late(amount, since) if policy.still_waits(since, today) =>
       amount
@@ -191,7 +194,7 @@ fn Invoice.has_warned_of(self, debt: Centavos, policy: Policy) -> Bool {
 
 // Returns none if the line may be restricted over this invoice.
 pub fn Invoice.protection(self, policy: Policy, now: LocalTime) -> Protection? {
-  claim if result is none { rules.justifies_restriction(self, policy, now) }
+  claim (result is none) == rules.justifies_restriction(self, policy, now)
 
   if @balance.owed() == 0 { return :nothing_owed }
   undisputed = @balance.undisputed()

@@ -1,7 +1,8 @@
 // The rules in NOTES.md, as terms for claims. They call none of the code that they judge.
 
+import time
 import ./balance { Balance, Id }
-import ./calendar { LocalTime }
+import ./calendar { Calendar, LocalTime, Zone }
 import ./invoice { Invoice }
 import ./messages { Event, Instruction }
 import ./policy { Policy }
@@ -9,6 +10,38 @@ import ./warning { Warning }
 
 const hour = 3_600_000_000
 const day = 24 * hour
+
+pub spec fn day_of(instant: Moment, zone: Zone) -> Int {
+  (instant.micros() - zone.hours_behind_utc * hour).floor_div(day)
+}
+
+// Day 4 was Monday 5 January 1970.
+pub spec fn banks_open(calendar: Calendar, on: Int) -> Bool {
+  (on - 4).floor_mod(7) < 5 and every holiday in calendar.holidays { time.epoch_day(holiday) != on }
+}
+
+// How many banking days there are, from the start of one day to the start of another.
+pub spec fn banking_days(calendar: Calendar, from: Int, to: Int) -> Int {
+  decreases to - from
+  claim 0 <= result <= max(to - from, 0)
+
+  if to <= from { return 0 }
+  banking_days(calendar, from, to - 1) + if banks_open(calendar, to - 1) { 1 } else { 0 }
+}
+
+pub proof fn banking_days_add_up(calendar: Calendar, from: Int, middle: Int, to: Int) {
+  claim if from <= middle <= to {
+    banking_days(calendar, from, to)
+      == banking_days(calendar, from, middle) + banking_days(calendar, middle, to)
+  }
+}
+
+// The banks have the banking day on which they get a payment, and `wait` more.
+pub spec fn may_be_clearing(calendar: Calendar, paid: Int, wait: Int, today: Int) -> Bool {
+  claim if wait >= 0 and today <= paid + wait { result }
+
+  banking_days(calendar, paid, today) <= wait
+}
 
 // What's left of an invoice after its payments, its credits and its open disputes.
 pub spec fn undisputed_debt(balance: Balance) -> Int {
@@ -26,7 +59,7 @@ pub spec fn debt(balance: Balance) -> Int {
 pub spec fn on_its_way(balance: Balance, policy: Policy, today: Int) -> Int {
   balance.payments.values().sum(each => match each {
     :clearing(amount, since) | :clearing_late(amount, since) => {
-      if today <= since + policy.pending_days { amount } else { 0 }
+      if may_be_clearing(policy.calendar, since, policy.pending_days, today) { amount } else { 0 }
     }
     :requested(_, _) | :confirmed(_) | :failed | :unpaid => 0
   })
@@ -37,18 +70,25 @@ spec fn warned_debt(balance: Balance, warning: Warning) -> Int {
   undisputed_debt(balance) - warning.excluded
 }
 
-// The grace of every delivered warning has passed.
+// A payment that was made by the end of `deadline` would have been seen by now.
+spec fn would_have_cleared(deadline: Int, policy: Policy, today: Int) -> Bool {
+  deadline < today and not may_be_clearing(policy.calendar, deadline, policy.clearing_days, today)
+}
+
+// The grace of every delivered warning has passed, and so has the time for a payment to clear.
 spec fn has_had_grace(invoice: Invoice, policy: Policy, now: LocalTime) -> Bool {
   every warning in invoice.warnings {
     if warning.delivered is some(at) {
-      now.instant.micros() - at.micros() >= max(warning.grace_days, policy.grace_days) * day
+      grace = max(warning.grace_days, policy.grace_days)
+      now.instant.micros() - at.micros() >= grace * day
+        and would_have_cleared(day_of(at, now.zone) + grace, policy, day_of(now.instant, now.zone))
     }
   }
 }
 
 // Rules 1, 2, 3 and 9.
 pub spec fn justifies_restriction(invoice: Invoice, policy: Policy, now: LocalTime) -> Bool {
-  today = (now.instant.micros() - now.zone.hours_behind_utc * hour).floor_div(day)
+  today = day_of(now.instant, now.zone)
   clearing = on_its_way(invoice.balance, policy, today)
   has_ignored_warning = any warning in invoice.warnings {
     warning.delivered is not none
@@ -57,7 +97,7 @@ pub spec fn justifies_restriction(invoice: Invoice, policy: Policy, now: LocalTi
 
   has_ignored_warning
     and has_had_grace(invoice, policy, now)
-    and every promised in invoice.promises.days { promised < today }
+    and every promised in invoice.promises.days { would_have_cleared(promised, policy, today) }
 }
 
 // Rule 9: no warning comes to cover more than it did.
