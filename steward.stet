@@ -11,6 +11,7 @@ import ./src/messages { Decision, Event, Instruction, Line, Status, UnknownNotic
 import ./src/offers { cheaper_plan }
 import ./src/policy { Customer, Policy }
 import ./src/promises { PromiseRefusal }
+import ./src/record
 import ./src/rules
 
 // The collection history of one phone plan, across all of its invoices.
@@ -27,6 +28,9 @@ Account is Json { is_saved = true }
 
 // Starts an account whose line is active, in the customer's time zone.
 export fn Account.new(zone: Zone) -> Account {
+  claim result.zone == zone and result.line is :active
+  claim result.invoices.is_empty() and result.contacts.times.is_empty()
+
   Account { zone, line: :active, invoices: Map(), contacts: Contacts.new(), last_offer: none }
 }
 
@@ -44,8 +48,44 @@ export fn load_account(saved: Str) -> Account fails json.Error { json.decode_sav
 // Report all that's known, and then call `decide`.
 export fn Account.report(edit self, policy: Policy, event: Event, now: Instant)
     fails ConflictingAmount | PromiseRefusal | UnknownNotice {
+  spec was = old @invoices
+  spec day = rules.day_of(now, old @zone)
+
+  claim fails == record.is_refused(event, was, (old @contacts).times.size, policy, day)
   claim if fails { identical(self, old self) }
-  claim @contacts == old @contacts
+  claim @contacts == old @contacts and @zone == old @zone and @last_offer == old @last_offer
+
+  // The record changes just as the event says, and the rest of it is kept.
+  claim every id: Id {
+    if succeeds {
+      record.total_of(@invoices, id) == record.total_after(event, was, id)
+    }
+  }
+
+  claim every id: Id, payment: Text {
+    if succeeds {
+      record.payment_of(@invoices, id, payment)
+        == record.payment_after(event, was, id, payment, day)
+    }
+  }
+
+  claim every id: Id, dispute: Text {
+    if succeeds {
+      record.dispute_of(@invoices, id, dispute) == record.dispute_after(event, was, id, dispute)
+    }
+  }
+
+  claim every id: Id {
+    if succeeds {
+      record.promises_of(@invoices, id) == record.promises_after(event, was, id)
+    }
+  }
+
+  claim every id: Id {
+    if succeeds { record.keeps_warnings(event, was, @invoices, id, now) }
+  }
+
+  claim every id: Id { record.is_closed(@invoices, id) == record.is_closed(was, id) }
 
   // What protects a customer is recorded as it was reported.
   claim if succeeds { rules.is_recorded(event, @invoices) }
@@ -61,8 +101,8 @@ export fn Account.report(edit self, policy: Policy, event: Event, now: Instant)
   }
 
   // What comes out of a dispute isn't covered by a warning that was sent before.
-  claim if event is :dispute_closed(id, _, _) and (old @invoices).get(id) is some(was) {
-    @invoices.get(id) is some(invoice) and rules.widens_no_warning(was, invoice)
+  claim if event is :dispute_closed(id, _, _) and was.get(id) is some(before) {
+    @invoices.get(id) is some(invoice) and rules.widens_no_warning(before, invoice)
   }
 
   // A request to cancel is never refused, and no other event can undo it.

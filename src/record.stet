@@ -1,0 +1,152 @@
+// What an account's record has to hold, as terms for claims. The rules judge a decision by the
+// record, so these tie the record to what was reported and what was instructed. They call none of
+// the code that they judge.
+
+import time
+import ./balance { Centavos, Dispute, Id, Payment }
+import ./calendar { Day, Instant }
+import ./invoice { Invoice }
+import ./messages { Event }
+import ./policy { Policy }
+import ./retries { FailureReason }
+import ./rules
+import ./warning { Warning }
+
+pub type Invoices = Map<Id, Invoice>
+
+// An invoice that nobody has mentioned has nothing on record.
+pub spec fn total_of(invoices: Invoices, id: Id) -> Centavos? {
+  (try invoices.get(id)).balance.total
+}
+
+pub spec fn payment_of(invoices: Invoices, id: Id, payment: Text) -> Payment? {
+  (try invoices.get(id)).balance.payments.get(payment)
+}
+
+pub spec fn dispute_of(invoices: Invoices, id: Id, dispute: Text) -> Dispute? {
+  (try invoices.get(id)).balance.disputes.get(dispute)
+}
+
+pub spec fn promises_of(invoices: Invoices, id: Id) -> [Day] {
+  if invoices.get(id) is some(invoice) { invoice.promises.days } else { [] }
+}
+
+pub spec fn warnings_of(invoices: Invoices, id: Id) -> [Warning] {
+  if invoices.get(id) is some(invoice) { invoice.warnings } else { [] }
+}
+
+pub spec fn is_closed(invoices: Invoices, id: Id) -> Bool {
+  invoices.get(id) is some(invoice) and invoice.is_closed
+}
+
+spec fn collectible(invoices: Invoices, id: Id) -> Int {
+  if invoices.get(id) is some(invoice) { max(rules.undisputed_debt(invoice.balance), 0) } else { 0 }
+}
+
+// An event is refused only if it contradicts the record, or is a promise outside the policy.
+pub spec fn is_refused(
+  event: Event,
+  was: Invoices,
+  notices: Int,
+  policy: Policy,
+  today: Int,
+) -> Bool {
+  match event {
+    :charge_failed(id, _, total, _) => total_of(was, id) is some(known) and known != total
+    :payment_confirmed(id, payment, amount) =>
+      payment_of(was, id, payment) is some(:confirmed(known)) and known != amount
+    :dispute_opened(id, dispute, amount) =>
+      dispute_of(was, id, dispute) is some(:open(known)) and known != amount
+    :dispute_closed(id, dispute, credited) =>
+      dispute_of(was, id, dispute) is some(:closed(known)) and known != credited
+    :payment_promised(id, date) => {
+      day = time.epoch_day(date)
+      is_allowed = today <= day <= today + policy.max_promise_days
+        and promises_of(was, id).size < policy.max_promises
+      not is_allowed and every promised in promises_of(was, id) { promised != day }
+    }
+    :notice_delivered(notice) => notice > notices
+    :payment_pending(_, _, _) | :cancellation_requested => false
+  }
+}
+
+pub spec fn total_after(event: Event, was: Invoices, id: Id) -> Centavos? {
+  if event is :charge_failed(about, _, total, _) and about == id {
+    total
+  } else {
+    total_of(was, id)
+  }
+}
+
+pub spec fn payment_after(
+  event: Event,
+  was: Invoices,
+  id: Id,
+  payment: Text,
+  today: Day,
+) -> Payment? {
+  state = payment_of(was, id, payment)
+  match event {
+    :payment_confirmed(about, which, amount) if about == id and which == payment =>
+      :confirmed(amount)
+    :payment_pending(about, which, amount) if about == id and which == payment => match state {
+      none | some(:requested(_, _)) => :clearing(amount, today)
+      some(:unpaid) => :clearing_late(amount, today)
+      else => state
+    }
+    :charge_failed(about, which, _, reason) if about == id and which == payment => match state {
+      some(:confirmed(_)) => state
+      some(:clearing_late(_, _)) if reason is :not_paid => state
+      none | some(:requested(_, _) | :unpaid) if reason is :not_paid => :unpaid
+      else => :failed
+    }
+    else => state
+  }
+}
+
+pub spec fn dispute_after(event: Event, was: Invoices, id: Id, dispute: Text) -> Dispute? {
+  state = dispute_of(was, id, dispute)
+  match event {
+    :dispute_opened(about, which, amount) if about == id and which == dispute and state is none =>
+      :open(amount)
+    :dispute_closed(about, which, credited) if about == id and which == dispute => :closed(credited)
+    else => state
+  }
+}
+
+pub spec fn promises_after(event: Event, was: Invoices, id: Id) -> [Day] {
+  days = promises_of(was, id)
+  if event is :payment_promised(about, date) and about == id and not days.has(date.day_number()) {
+    return days + [date.day_number()]
+  }
+
+  days
+}
+
+// An event changes a warning in only two ways: its first receipt marks it as delivered, and the end
+// of a dispute excludes from it all that this adds to the debt.
+pub spec fn keeps_warnings(
+  event: Event,
+  was: Invoices,
+  invoices: Invoices,
+  id: Id,
+  now: Instant,
+) -> Bool {
+  before = warnings_of(was, id)
+  after = warnings_of(invoices, id)
+  released = if event is :dispute_closed(about, _, _) and about == id {
+    max(collectible(invoices, id) - collectible(was, id), 0)
+  } else {
+    0
+  }
+
+  after.size == before.size and every at, warning in before {
+    is_first_receipt = event == :notice_delivered(warning.notice) and warning.delivered is none
+    after[at].notice == warning.notice
+      and after[at].sent == warning.sent
+      and after[at].grace_days == warning.grace_days
+      and after[at].excluded == warning.excluded + released
+      and after[at].delivered
+        == if is_first_receipt { some(max(now, warning.sent)) } else { warning.delivered }
+  }
+}
