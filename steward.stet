@@ -158,12 +158,34 @@ export fn Account.decide(edit self, policy: Policy, customer: Customer, now: Ins
     }
   }
 
-  // The service is told whenever a restriction ends.
+  // The record gains just what the service is told to do, and the rest of it is kept.
+  claim @zone == old @zone and record.keeps_reports(old @invoices, @invoices)
+  claim record.records_retries(
+    result.instructions,
+    old @invoices,
+    @invoices,
+    rules.day_of(now, old @zone),
+  )
+  claim record.records_warnings(result.instructions, old @invoices, @invoices, now)
+  claim every id: Id {
+    was_closed = record.is_closed(old @invoices, id)
+    is_closed = record.is_closed(@invoices, id)
+    if result.instructions.has(:stop_collection(id)) {
+      is_closed and not was_closed
+    } else {
+      is_closed == was_closed
+    }
+  }
+
+  // The service is told whenever a restriction starts or ends.
+  claim result.instructions.any(instruction => instruction is :restrict(_))
+    == (old @line is not :restricted and @line is :restricted)
   claim result.instructions.has(:restore) == (old @line is :restricted and @line is :active)
 
   // Nothing that's paid or disputed is collected, and the service is told to drop what it has
   // queued.
   claim every instruction in result.instructions { rules.fits_the_debt(instruction, old @invoices) }
+  claim rules.charges_once(result.instructions)
   claim every id, invoice in old @invoices {
     if rules.is_settled(invoice) and not invoice.is_closed {
       result.instructions.has(:stop_collection(id))
@@ -178,6 +200,11 @@ export fn Account.decide(edit self, policy: Policy, customer: Customer, now: Ins
     notices == 1
       and @contacts.times == old @contacts.times + [now]
       and is_within_cap(@contacts.times, now, policy.weekly_contact_cap)
+  }
+
+  // Each notice has the next number, so that no receipt can be taken for another notice's.
+  claim every instruction in result.instructions {
+    if rules.notice_of(instruction) is some(notice) { notice == @contacts.times.size }
   }
 
   // A requested cancellation comes first, whatever else is going on, and is final.
@@ -281,6 +308,21 @@ fn Account.close_settled_invoices(edit self) -> List<Instruction> {
     (old @invoices).get(id) is some(was) and identical(was.balance, invoice.balance)
   }
 
+  claim record.keeps_reports(old @invoices, @invoices)
+  claim every id: Id {
+    record.warnings_of(@invoices, id) == record.warnings_of(old @invoices, id)
+  }
+
+  claim every id: Id {
+    was_closed = record.is_closed(old @invoices, id)
+    is_closed = record.is_closed(@invoices, id)
+    if result.has(:stop_collection(id)) {
+      is_closed and not was_closed
+    } else {
+      is_closed == was_closed
+    }
+  }
+
   var stops = List<Instruction>()
   for id, edit invoice in @invoices {
     if invoice.close_if_settled() { stops.push(:stop_collection(id)) }
@@ -303,6 +345,18 @@ fn Account.retry_charges(
     (old @invoices).get(id) is some(was)
       and rules.undisputed_debt(was.balance) == rules.undisputed_debt(invoice.balance)
   }
+
+  claim record.keeps_reports(old @invoices, @invoices)
+  claim every id: Id {
+    record.warnings_of(@invoices, id) == record.warnings_of(old @invoices, id)
+  }
+
+  claim every id: Id {
+    record.is_closed(@invoices, id) == record.is_closed(old @invoices, id)
+  }
+
+  claim record.records_retries(result, old @invoices, @invoices, now.day())
+  claim rules.charges_once(result)
 
   var retries = List<Instruction>()
   if not policy.is_open(now) { return retries }
@@ -332,6 +386,23 @@ fn Account.send_notice(
   claim if result is not none {
     is_within_cap(@contacts.times, now.instant, policy.weekly_contact_cap)
   }
+
+  claim if result is some(notice) { rules.notice_of(notice) == @contacts.times.size }
+  claim record.keeps_reports(old @invoices, @invoices)
+  claim every id: Id {
+    record.is_closed(@invoices, id) == record.is_closed(old @invoices, id)
+  }
+
+  claim every id: Id, payment: Text {
+    record.payment_of(@invoices, id, payment) == record.payment_of(old @invoices, id, payment)
+  }
+
+  claim record.records_warnings(
+    if result is some(notice) { [notice] } else { [] },
+    old @invoices,
+    @invoices,
+    now.instant,
+  )
 
   if not policy.is_open(now) { return none }
   today = now.day()

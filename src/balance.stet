@@ -88,6 +88,14 @@ pub fn Balance.has_unresolved_payment(self) -> Bool {
 
 // Records a charge for all that's undisputed, under an id that no other payment has.
 pub fn Balance.request_payment(edit self, invoice: Str, today: Day) -> Id {
+  claim not (old @payments).has(result)
+  claim @payments.get(result) is some(:requested(amount, since))
+    and amount == max(rules.undisputed_debt(old self), 0)
+    and since == today
+  claim every other: Text {
+    other == result or @payments.get(other) == (old @payments).get(other)
+  }
+
   var number = 1
   loop {
     id = "{invoice}/retry-{number}"

@@ -6,7 +6,7 @@ import time
 import ./balance { Centavos, Dispute, Id, Payment }
 import ./calendar { Day, Instant }
 import ./invoice { Invoice }
-import ./messages { Event }
+import ./messages { Event, Instruction }
 import ./policy { Policy }
 import ./retries { FailureReason }
 import ./rules
@@ -148,5 +148,65 @@ pub spec fn keeps_warnings(
       and after[at].excluded == warning.excluded + released
       and after[at].delivered
         == if is_first_receipt { some(max(now, warning.sent)) } else { warning.delivered }
+  }
+}
+
+// The only change to the payments is that each retry is added, under a new id.
+pub spec fn records_retries(
+  instructions: [Instruction],
+  was: Invoices,
+  invoices: Invoices,
+  today: Int,
+) -> Bool {
+  are_added = every instruction in instructions {
+    if instruction is :retry_charge(id, payment, amount) {
+      payment_of(was, id, payment) is none
+        and payment_of(invoices, id, payment) is some(:requested(recorded, since))
+        and recorded == amount
+        and since == today
+    }
+  }
+
+  are_added and every id: Id, payment: Id {
+    payment_of(invoices, id, payment) == payment_of(was, id, payment)
+      or (payment_of(invoices, id, payment) is some(:requested(amount, _))
+        and instructions.has(:retry_charge(id, payment, amount)))
+  }
+}
+
+// The only change to the warnings is that each new one is added as it was worded, undelivered. It's
+// about all of the undisputed debt, which is what it asks for.
+pub spec fn records_warnings(
+  instructions: [Instruction],
+  was: Invoices,
+  invoices: Invoices,
+  now: Instant,
+) -> Bool {
+  are_added = every instruction in instructions {
+    if instruction is :warn(notice, id, amount, grace_days) {
+      amount == collectible(was, id)
+        and warnings_of(invoices, id)
+          == warnings_of(was, id)
+            + [Warning { notice, sent: now, grace_days, delivered: none, excluded: 0 }]
+    }
+  }
+
+  are_added and every id: Id {
+    warnings_of(invoices, id) == warnings_of(was, id)
+      or any instruction in instructions { instruction is :warn(_, about, _, _) and about == id }
+  }
+}
+
+// No invoice comes or goes, and what the service has reported of each is kept.
+pub spec fn keeps_reports(was: Invoices, invoices: Invoices) -> Bool {
+  every id: Id {
+    invoices.has(id) == was.has(id)
+      and if was.get(id) is some(before) and invoices.get(id) is some(after) {
+        after.balance.total == before.balance.total
+          and identical(after.balance.disputes, before.balance.disputes)
+          and after.promises == before.promises
+      } else {
+        true
+      }
   }
 }

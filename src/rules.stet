@@ -142,6 +142,24 @@ pub spec fn is_contact(instruction: Instruction) -> Bool {
   }
 }
 
+pub spec fn notice_of(instruction: Instruction) -> Int? {
+  match instruction {
+    :remind(notice, _, _) | :warn(notice, _, _, _) | :offer(notice, _, _) => notice
+    :retry_charge(_, _, _) | :restrict(_) | :restore | :cancel | :stop_collection(_) => none
+  }
+}
+
+// Rule 7, for the retries of a single decision.
+pub spec fn charges_once(instructions: [Instruction]) -> Bool {
+  every i in 0..instructions.size {
+    every j in 0..i {
+      if instructions[i] is :retry_charge(a, _, _) and instructions[j] is :retry_charge(b, _, _) {
+        a != b
+      }
+    }
+  }
+}
+
 pub spec fn is_recorded(event: Event, invoices: Map<Id, Invoice>) -> Bool {
   match event {
     :payment_confirmed(id, payment, amount) => invoices.get(id) is some(invoice)
