@@ -1,6 +1,8 @@
 // Decides how to handle a phone plan after a missed payment. The billing service reports what has
 // happened to an Account, and then asks it to decide what to do.
 
+part laws
+
 import json { Json }
 import time { Date }
 import ./src/balance { Balance, ConflictingAmount, Id }
@@ -52,6 +54,7 @@ export fn Account.report(edit self, policy: Policy, event: Event, now: Instant)
   spec day = rules.day_of(now, old @zone)
 
   claim fails == record.is_refused(event, was, (old @contacts).times.size, policy, day)
+
   claim if fails { identical(self, old self) }
   claim @contacts == old @contacts and @zone == old @zone and @last_offer == old @last_offer
 
@@ -87,8 +90,14 @@ export fn Account.report(edit self, policy: Policy, event: Event, now: Instant)
 
   claim every id: Id { record.is_closed(@invoices, id) == record.is_closed(was, id) }
 
-  // What protects a customer is recorded as it was reported.
-  claim if succeeds { rules.is_recorded(event, @invoices) }
+  claim every id: Id {
+    if succeeds { record.keeps_arrears(event, was, @invoices, id) }
+  }
+
+  // Repeating an event that's on the record changes nothing, not even the order of the invoices.
+  claim if (old self).has_recorded(event) {
+    succeeds and self == old self and @invoices.keys() == was.keys()
+  }
 
   // A warning counts as delivered only by its own receipt, and from no earlier than that.
   claim every id, invoice in @invoices {
@@ -245,13 +254,14 @@ fn Account.local(self, now: Instant) -> LocalTime { LocalTime { instant: now, zo
 
 // A payment or a dispute may overtake the report of the failed charge, so any of them can be the
 // first news of an invoice. The change is made to a draft, so that a refusal leaves no trace.
-fn Account.change_invoice<E>(edit self, id: Id, change: fn(edit Invoice) fails E) {
+// This and both `change_balance`s are inline so that the proof of `report` follows each change.
+inline fn Account.change_invoice<E>(edit self, id: Id, change: fn(edit Invoice) fails E) {
   var draft = copy @invoices.get(id) else Invoice.new()
   change(edit draft)
   @invoices[id] = draft
 }
 
-fn Account.change_balance<E>(edit self, id: Id, change: fn(edit Balance) fails E) {
+inline fn Account.change_balance<E>(edit self, id: Id, change: fn(edit Balance) fails E) {
   @change_invoice(id, (edit invoice) => invoice.change_balance(change))
 }
 

@@ -135,6 +135,8 @@ pub fn Balance.fail_payment(edit self, id: Str, total: Centavos, reason: Failure
 
 // A repeat doesn't restart the wait, and doesn't undo an outcome that overtook it.
 pub fn Balance.start_payment(edit self, id: Str, amount: Centavos, today: Day) {
+  claim rules.undisputed_debt(self) == rules.undisputed_debt(old self)
+
   match @payments.get(id) {
     none | some(:requested(_, _)) => @payments[id] = :clearing(amount, today)
     some(:unpaid) => @payments[id] = :clearing_late(amount, today)
@@ -144,11 +146,15 @@ pub fn Balance.start_payment(edit self, id: Str, amount: Centavos, today: Day) {
 
 // Money that has arrived counts, even if the payment was reported to have failed.
 pub fn Balance.confirm_payment(edit self, id: Str, amount: Centavos) {
+  claim rules.undisputed_debt(self) <= rules.undisputed_debt(old self)
+
   if @payments.get(id) is some(:confirmed(recorded)) { check_same(recorded, amount) }
   @payments[id] = :confirmed(amount)
 }
 
 pub fn Balance.open_dispute(edit self, id: Str, amount: Centavos) {
+  claim rules.undisputed_debt(self) <= rules.undisputed_debt(old self)
+
   match @disputes.get(id) {
     none => @disputes[id] = :open(amount)
     some(:open(recorded)) => check_same(recorded, amount)

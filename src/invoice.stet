@@ -6,6 +6,7 @@ import ./calendar { Day, Instant, LocalTime }
 import ./contacts { NoticeId }
 import ./policy { Customer, Policy }
 import ./promises { Promises }
+import ./record
 import ./retries { FailureReason, Retries }
 import ./rules
 import ./warning { Warning }
@@ -22,9 +23,9 @@ pub type Protection =
 
 pub type Invoice {
   pub readonly balance: Balance,
-  overdue_since: Day?,
+  pub readonly overdue_since: Day?,
   // Whether a payment has failed in a way that a cheaper plan might help with.
-  shows_hardship: Bool,
+  pub readonly shows_hardship: Bool,
   pub readonly warnings: List<Warning>,
   pub promises: Promises,
   retries: Retries,
@@ -62,7 +63,16 @@ pub fn Invoice.fail_charge(
   if reason is :insufficient_funds | :not_paid { @shows_hardship = true }
 }
 
-pub fn Invoice.change_balance<E>(edit self, change: fn(edit Balance) fails E) {
+pub inline fn Invoice.change_balance<E>(edit self, change: fn(edit Balance) fails E) {
+  claim if succeeds {
+    released = max(rules.undisputed_debt(@balance), 0) - max(rules.undisputed_debt(old @balance), 0)
+    if released > 0 {
+      record.excludes(released, old @warnings, @warnings)
+    } else {
+      @warnings == old @warnings
+    }
+  }
+
   before = @balance.undisputed()
   change(edit @balance)
   added = max(@balance.undisputed() - before, 0)

@@ -6,7 +6,7 @@ import time
 import ./balance { Centavos, Dispute, Id, Payment }
 import ./calendar { Day, Instant }
 import ./invoice { Invoice }
-import ./messages { Event, Instruction }
+import ./messages { Event, Instruction, Line }
 import ./policy { Policy }
 import ./retries { FailureReason }
 import ./rules
@@ -70,12 +70,55 @@ pub spec fn is_refused(
   }
 }
 
+// The record shows this event, or an outcome that has overtaken it.
+pub spec fn is_recorded(event: Event, invoices: Invoices, notices: Int, line: Line) -> Bool {
+  match event {
+    :charge_failed(id, payment, total, reason) => total_of(invoices, id) == total
+      and is_overdue(invoices, id)
+      and (shows_hardship(invoices, id) or reason is not :insufficient_funds | :not_paid)
+      and match payment_of(invoices, id, payment) {
+        some(:confirmed(_) | :failed) => true
+        some(:unpaid | :clearing_late(_, _)) => reason is :not_paid
+        none | some(:requested(_, _) | :clearing(_, _)) => false
+      }
+    :payment_pending(id, payment, _) => payment_of(invoices, id, payment)
+      is some(:clearing(_, _) | :clearing_late(_, _) | :confirmed(_) | :failed)
+    :payment_confirmed(id, payment, amount) =>
+      payment_of(invoices, id, payment) == :confirmed(amount)
+    :payment_promised(id, date) => promises_of(invoices, id).has(date.day_number())
+    :dispute_opened(id, dispute, amount) => dispute_of(invoices, id, dispute) is some(state)
+      and (state == :open(amount) or state is :closed(_))
+    :dispute_closed(id, dispute, credited) => dispute_of(invoices, id, dispute) == :closed(credited)
+    :notice_delivered(notice) => notice <= notices and every id: Id {
+      every warning in warnings_of(invoices, id) {
+        warning.notice != notice or warning.delivered is not none
+      }
+    }
+    :cancellation_requested => line is :canceling | :canceled
+  }
+}
+
 pub spec fn total_after(event: Event, was: Invoices, id: Id) -> Centavos? {
   if event is :charge_failed(about, _, total, _) and about == id {
     total
   } else {
     total_of(was, id)
   }
+}
+
+spec fn is_overdue(invoices: Invoices, id: Id) -> Bool {
+  invoices.get(id) is some(invoice) and invoice.overdue_since is not none
+}
+
+spec fn shows_hardship(invoices: Invoices, id: Id) -> Bool {
+  invoices.get(id) is some(invoice) and invoice.shows_hardship
+}
+
+pub spec fn keeps_arrears(event: Event, was: Invoices, invoices: Invoices, id: Id) -> Bool {
+  has_failed = event is :charge_failed(about, _, _, _) and about == id
+  is_short = event is :charge_failed(_, _, _, :insufficient_funds | :not_paid)
+  is_overdue(invoices, id) == (is_overdue(was, id) or has_failed)
+    and shows_hardship(invoices, id) == (shows_hardship(was, id) or (has_failed and is_short))
 }
 
 pub spec fn payment_after(
@@ -134,20 +177,26 @@ pub spec fn keeps_warnings(
 ) -> Bool {
   before = warnings_of(was, id)
   after = warnings_of(invoices, id)
-  released = if event is :dispute_closed(about, _, _) and about == id {
-    max(collectible(invoices, id) - collectible(was, id), 0)
-  } else {
-    0
+  match event {
+    :notice_delivered(notice) => after.size == before.size and every at, warning in before {
+      is_first_receipt = warning.notice == notice and warning.delivered is none
+      after[at]
+        == if is_first_receipt {
+          Warning { ..warning, delivered: max(now, warning.sent) }
+        } else {
+          warning
+        }
+    }
+    :dispute_closed(about, _, _) if about == id =>
+      excludes(max(collectible(invoices, id) - collectible(was, id), 0), before, after)
+    else => after == before
   }
+}
 
+pub spec fn excludes(amount: Int, before: [Warning], after: [Warning]) -> Bool {
   after.size == before.size and every at, warning in before {
-    is_first_receipt = event == :notice_delivered(warning.notice) and warning.delivered is none
-    after[at].notice == warning.notice
-      and after[at].sent == warning.sent
-      and after[at].grace_days == warning.grace_days
-      and after[at].excluded == warning.excluded + released
-      and after[at].delivered
-        == if is_first_receipt { some(max(now, warning.sent)) } else { warning.delivered }
+    after[at].excluded == warning.excluded + amount
+      and after[at] == Warning { ..warning, excluded: after[at].excluded }
   }
 }
 
@@ -205,6 +254,8 @@ pub spec fn keeps_reports(was: Invoices, invoices: Invoices) -> Bool {
         after.balance.total == before.balance.total
           and identical(after.balance.disputes, before.balance.disputes)
           and after.promises == before.promises
+          and after.overdue_since == before.overdue_since
+          and after.shows_hardship == before.shows_hardship
       } else {
         true
       }

@@ -4,7 +4,7 @@ import time
 import ./balance { Balance, Id }
 import ./calendar { Calendar, LocalTime, Zone }
 import ./invoice { Invoice }
-import ./messages { Event, Instruction }
+import ./messages { Instruction }
 import ./policy { Policy }
 import ./warning { Warning }
 
@@ -45,11 +45,13 @@ pub spec fn may_be_clearing(calendar: Calendar, paid: Int, wait: Int, today: Int
 
 // What's left of an invoice after its payments, its credits and its open disputes.
 pub spec fn undisputed_debt(balance: Balance) -> Int {
+  opaque
   debt(balance)
     - balance.disputes.values().sum(each => if each is :open(amount) { amount } else { 0 })
 }
 
 pub spec fn debt(balance: Balance) -> Int {
+  opaque
   paid = balance.payments.values().sum(each => if each is :confirmed(amount) { amount } else { 0 })
   credited = balance.disputes.values().sum(each => if each is :closed(amount) { amount } else { 0 })
   (balance.total else 0) - paid - credited
@@ -157,22 +159,6 @@ pub spec fn charges_once(instructions: [Instruction]) -> Bool {
         a != b
       }
     }
-  }
-}
-
-pub spec fn is_recorded(event: Event, invoices: Map<Id, Invoice>) -> Bool {
-  match event {
-    :payment_confirmed(id, payment, amount) => invoices.get(id) is some(invoice)
-      and invoice.balance.payments.get(payment) == :confirmed(amount)
-    :payment_pending(id, payment, _) => invoices.get(id) is some(invoice)
-      and invoice.balance.payments.get(payment)
-        is some(:clearing(_, _) | :clearing_late(_, _) | :confirmed(_) | :failed)
-    :payment_promised(id, date) =>
-      invoices.get(id) is some(invoice) and invoice.promises.days.has(date.day_number())
-    :dispute_opened(id, dispute, amount) => invoices.get(id) is some(invoice)
-      and invoice.balance.disputes.get(dispute) is some(state)
-      and (state == :open(amount) or state is :closed(_))
-    else => true
   }
 }
 
