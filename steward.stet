@@ -158,6 +158,9 @@ export fn Account.decide(edit self, policy: Policy, customer: Customer, now: Ins
     any _, invoice in old @invoices { rules.justifies_restriction(invoice, policy, time) }
   }
 
+  // Such an invoice does restrict the line, unless it's the wrong time or a retry goes first.
+  claim (@line is :restricted) == (old self).calls_for_restriction(policy, customer, time)
+
   // Deciding never marks a warning as delivered.
   claim every id, invoice in @invoices {
     every warning in invoice.warnings {
@@ -191,6 +194,13 @@ export fn Account.decide(edit self, policy: Policy, customer: Customer, now: Ins
     == (old @line is not :restricted and @line is :restricted)
   claim result.instructions.has(:restore) == (old @line is :restricted and @line is :active)
 
+  // Each notice and each retry is within the policy's hours.
+  claim every instruction in result.instructions {
+    if rules.is_contact(instruction) or instruction is :retry_charge(_, _, _) {
+      rules.is_in_hours(policy, time)
+    }
+  }
+
   // Nothing that's paid or disputed is collected, and the service is told to drop what it has
   // queued.
   claim every instruction in result.instructions { rules.fits_the_debt(instruction, old @invoices) }
@@ -221,6 +231,9 @@ export fn Account.decide(edit self, policy: Policy, customer: Customer, now: Ins
   claim if old @line is :canceling { result.instructions.first() is some(:cancel) }
   claim (@line is :canceling | :canceled) == (old @line is :canceling | :canceled)
   claim @line is not :canceling
+  claim every instruction in result.instructions {
+    if instruction is :warn(_, _, _, _) | :offer(_, _, _) { @line is not :canceled }
+  }
 
   local = @local(now)
   var instructions = List<Instruction>()
@@ -250,6 +263,22 @@ export fn Account.status(self, policy: Policy, customer: Customer, now: Instant)
   Status { line: @line, unpaid }
 }
 
+spec fn Account.calls_for_restriction(
+  self,
+  policy: Policy,
+  customer: Customer,
+  now: LocalTime,
+) -> Bool {
+  match @line {
+    :active => rules.is_business_time(policy, now) and any _, invoice in @invoices {
+      rules.justifies_restriction(invoice, policy, now)
+        and not invoice.waits_on_retry(policy, customer, now.day())
+    }
+    :restricted => any _, invoice in @invoices { rules.justifies_restriction(invoice, policy, now) }
+    :canceling | :canceled => false
+  }
+}
+
 fn Account.local(self, now: Instant) -> LocalTime { LocalTime { instant: now, zone: @zone } }
 
 // A payment or a dispute may overtake the report of the failed charge, so any of them can be the
@@ -276,6 +305,8 @@ fn Account.update_line(
   customer: Customer,
   now: LocalTime,
 ) -> Instruction? {
+  claim (@line is :restricted) == (old self).calls_for_restriction(policy, customer, now)
+
   match @line {
     :active => {
       today = now.day()
@@ -283,11 +314,9 @@ fn Account.update_line(
       // Only cut someone off at a time when they can do something about it.
       if not policy.is_open(now) or not policy.calendar.is_banking_day(today) { return none }
 
-      // A retry gets its chance first.
       id = try @find_invoice(
         invoice => invoice.protection(policy, now) is none
-          and not invoice.awaits_retry(policy, today)
-          and not invoice.is_retry_due(policy, customer, today)
+          and not invoice.waits_on_retry(policy, customer, today)
       )
       @line = :restricted
       :restrict(id)
@@ -367,6 +396,7 @@ fn Account.retry_charges(
 
   claim record.records_retries(result, old @invoices, @invoices, now.day())
   claim rules.charges_once(result)
+  claim result.is_empty() or rules.is_in_hours(policy, now)
 
   var retries = List<Instruction>()
   if not policy.is_open(now) { return retries }
@@ -397,7 +427,11 @@ fn Account.send_notice(
     is_within_cap(@contacts.times, now.instant, policy.weekly_contact_cap)
   }
 
-  claim if result is some(notice) { rules.notice_of(notice) == @contacts.times.size }
+  claim if result is some(notice) {
+    rules.notice_of(notice) == @contacts.times.size and rules.is_in_hours(policy, now)
+  }
+
+  claim if result is some(:warn(_, _, _, _) | :offer(_, _, _)) { @line is not :canceled }
   claim record.keeps_reports(old @invoices, @invoices)
   claim every id: Id {
     record.is_closed(@invoices, id) == record.is_closed(old @invoices, id)

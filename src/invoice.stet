@@ -108,7 +108,7 @@ pub fn Invoice.next_retry(self, policy: Policy, customer: Customer, today: Day) 
 }
 
 // Whether a retry is due today, even if it's held up by payments whose wait hasn't run out.
-pub fn Invoice.is_retry_due(self, policy: Policy, customer: Customer, today: Day) -> Bool {
+fn Invoice.is_retry_due(self, policy: Policy, customer: Customer, today: Day) -> Bool {
   has_stalled_payment = @balance.payments.any(
     (_, payment) => payment.unresolved_since() is some(since)
       and not policy.still_waits(since, today)
@@ -135,7 +135,7 @@ pub fn Invoice.record_retry(edit self, invoice: Str, today: Day) -> Id {
 
 // A retry may settle the invoice, so nothing new starts until its outcome is known. It doesn't
 // restore a line, or each failed retry would switch the line on and off.
-pub fn Invoice.awaits_retry(self, policy: Policy, today: Day) -> Bool {
+fn Invoice.awaits_retry(self, policy: Policy, today: Day) -> Bool {
   @balance.payments.any(
     (_, payment) => payment is :requested(_, since) and policy.still_waits(since, today)
   )
@@ -200,6 +200,14 @@ fn Invoice.has_warned_of(self, debt: Centavos, policy: Policy) -> Bool {
   @warnings.any(
     warning => warning.delivered is not none and warning.covered(debt) > policy.tolerated_amount
   )
+}
+
+// Whether a retry should get its chance before the line is restricted.
+pub fn Invoice.waits_on_retry(self, policy: Policy, customer: Customer, today: Day) -> Bool {
+  claim result
+    == rules.waits_on_retry(@balance, @retry_day(policy, customer, today) == today, policy, today)
+
+  @awaits_retry(policy, today) or @is_retry_due(policy, customer, today)
 }
 
 // Returns none if the line may be restricted over this invoice.

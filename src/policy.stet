@@ -4,6 +4,7 @@ import time { Date }
 import ./balance { Centavos }
 import ./calendar { Calendar, Day, LocalTime }
 import ./offers { Plan }
+import ./rules
 
 // Periods are at most a year, so that every deadline is a real date.
 pub type Days = Int where 0 <= it <= 366
@@ -60,7 +61,11 @@ pub data Policy {
   calendar: Calendar,
 } where opening_hour < closing_hour <= 24
 
-pub fn Policy.is_open(self, now: LocalTime) -> Bool { @opening_hour <= now.hour() < @closing_hour }
+pub fn Policy.is_open(self, now: LocalTime) -> Bool {
+  claim result == rules.is_in_hours(self, now)
+
+  @opening_hour <= now.hour() < @closing_hour
+}
 
 pub fn Policy.next_opening(self, now: LocalTime) -> Moment {
   day = if now.hour() < @opening_hour { now.day() } else { now.day() + 1 }

@@ -61,7 +61,7 @@ pub spec fn debt(balance: Balance) -> Int {
 pub spec fn on_its_way(balance: Balance, policy: Policy, today: Int) -> Int {
   balance.payments.values().sum(each => match each {
     :clearing(amount, since) | :clearing_late(amount, since) => {
-      if may_be_clearing(policy.calendar, since, policy.pending_days, today) { amount } else { 0 }
+      if is_in_wait(since, policy, today) { amount } else { 0 }
     }
     :requested(_, _) | :confirmed(_) | :failed | :unpaid => 0
   })
@@ -100,6 +100,35 @@ pub spec fn justifies_restriction(invoice: Invoice, policy: Policy, now: LocalTi
   has_ignored_warning
     and has_had_grace(invoice, policy, now)
     and every promised in invoice.promises.days { would_have_cleared(promised, policy, today) }
+}
+
+// A restriction or a retry starts only when the customer can do something about it.
+pub spec fn is_business_time(policy: Policy, now: LocalTime) -> Bool {
+  is_in_hours(policy, now) and banks_open(policy.calendar, day_of(now.instant, now.zone))
+}
+
+pub spec fn is_in_hours(policy: Policy, now: LocalTime) -> Bool {
+  since_midnight = (now.instant.micros() - now.zone.hours_behind_utc * hour).floor_mod(day)
+  policy.opening_hour * hour <= since_midnight < policy.closing_hour * hour
+}
+
+spec fn is_in_wait(since: Int, policy: Policy, today: Int) -> Bool {
+  may_be_clearing(policy.calendar, since, policy.pending_days, today)
+}
+
+// A retry holds off a new restriction while it's unanswered, or due. Neither outlasts the wait for
+// a payment. Which day a retry is due isn't judged here.
+pub spec fn waits_on_retry(balance: Balance, is_due: Bool, policy: Policy, today: Int) -> Bool {
+  is_unanswered = any _, payment in balance.payments {
+    payment is :requested(_, since) and is_in_wait(since, policy, today)
+  }
+
+  is_unanswered
+    or (is_due and every _, payment in balance.payments {
+      if payment is :requested(_, since) | :clearing(_, since) | :clearing_late(_, since) {
+        is_in_wait(since, policy, today)
+      }
+    })
 }
 
 // Rule 9: no warning comes to cover more than it did.
