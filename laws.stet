@@ -38,3 +38,54 @@ pub fn decision_forgets_nothing(
 
   _ = account.decide(policy, customer, now)
 }
+
+// Rule 10, for each payment by itself. Returns the line after a decision, and what it would have
+// been if that payment had been confirmed first.
+pub fn lines_with_and_without_confirmation(
+  account: Account,
+  id: Id,
+  payment: Id,
+  amount: messages.Amount,
+  policy: Policy,
+  customer: Customer,
+  now: Instant,
+) -> (Line, Line) {
+  claim if account.invoices.get(id) is some(invoice)
+      and rules.is_clearing(
+        invoice.balance,
+        payment,
+        amount,
+        policy,
+        rules.day_of(now, account.zone),
+      ) {
+    succeeds and (result.0 is :restricted) == (result.1 is :restricted)
+  }
+
+  var waiting = copy account, confirmed = copy account
+  confirmed.report(policy, :payment_confirmed(id, payment, amount), now)
+  spec time = LocalTime { instant: now, zone: account.zone }
+  if account.invoices.get(id) is some(before) and confirmed.invoices.get(id) is some(after) {
+    proof confirming_changes_no_ground(before, after, payment, amount, policy, customer, time)
+  }
+
+  _ = waiting.decide(policy, customer, now)
+  _ = confirmed.decide(policy, customer, now)
+  (waiting.line, confirmed.line)
+}
+
+proof fn confirming_changes_no_ground(
+  before: Invoice,
+  after: Invoice,
+  payment: Id,
+  amount: Int,
+  policy: Policy,
+  customer: Customer,
+  now: LocalTime,
+) {
+  claim if record.is_confirmation(before, after, payment, amount, policy, now.day()) {
+    rules.justifies_restriction(before, policy, now)
+        == rules.justifies_restriction(after, policy, now)
+      and before.calls_for_restriction(policy, customer, now)
+        == after.calls_for_restriction(policy, customer, now)
+  }
+}

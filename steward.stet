@@ -94,6 +94,17 @@ export fn Account.report(edit self, policy: Policy, event: Event, now: Instant)
     if succeeds { record.keeps_arrears(event, was, @invoices, id) }
   }
 
+  // Money that was clearing counts for just as much once it's confirmed.
+  claim if event is :payment_confirmed(id, payment, amount)
+      and was.get(id) is some(before)
+      and rules.is_clearing(before.balance, payment, amount, policy, day) {
+    @invoices.get(id) is some(after)
+      and record.is_confirmation(before, after, payment, amount, policy, day)
+      and every other: Id {
+        other == id or identical(@invoices.get(other), was.get(other))
+      }
+  }
+
   // Repeating an event that's on the record changes nothing, not even the order of the invoices.
   claim if (old self).has_recorded(event) {
     succeeds and self == old self and @invoices.keys() == was.keys()
@@ -270,10 +281,8 @@ spec fn Account.calls_for_restriction(
   now: LocalTime,
 ) -> Bool {
   match @line {
-    :active => rules.is_business_time(policy, now) and any _, invoice in @invoices {
-      rules.justifies_restriction(invoice, policy, now)
-        and not invoice.waits_on_retry(policy, customer, now.day())
-    }
+    :active => rules.is_business_time(policy, now)
+      and any _, invoice in @invoices { invoice.calls_for_restriction(policy, customer, now) }
     :restricted => any _, invoice in @invoices { rules.justifies_restriction(invoice, policy, now) }
     :canceling | :canceled => false
   }

@@ -28,7 +28,7 @@ pub type Invoice {
   pub readonly shows_hardship: Bool,
   pub readonly warnings: List<Warning>,
   pub promises: Promises,
-  retries: Retries,
+  pub readonly retries: Retries,
   reminders: Size,
   last_notice: Day?,
   // Whether the service has been told to stop collecting.
@@ -204,10 +204,19 @@ fn Invoice.has_warned_of(self, debt: Centavos, policy: Policy) -> Bool {
 
 // Whether a retry should get its chance before the line is restricted.
 pub fn Invoice.waits_on_retry(self, policy: Policy, customer: Customer, today: Day) -> Bool {
-  claim result
-    == rules.waits_on_retry(@balance, @retry_day(policy, customer, today) == today, policy, today)
+  claim result == rules.waits_on_retry(self, @retries.earliest_day(policy, customer), policy, today)
 
   @awaits_retry(policy, today) or @is_retry_due(policy, customer, today)
+}
+
+pub spec fn Invoice.calls_for_restriction(
+  self,
+  policy: Policy,
+  customer: Customer,
+  now: LocalTime,
+) -> Bool {
+  rules.justifies_restriction(self, policy, now)
+    and not rules.waits_on_retry(self, @retries.earliest_day(policy, customer), policy, now.day())
 }
 
 // Returns none if the line may be restricted over this invoice.

@@ -261,3 +261,25 @@ pub spec fn keeps_reports(was: Invoices, invoices: Invoices) -> Bool {
       }
   }
 }
+
+// One payment that was clearing is now confirmed, and nothing else that bears on the line differs.
+pub spec fn is_confirmation(
+  before: Invoice,
+  after: Invoice,
+  payment: Text,
+  amount: Int,
+  policy: Policy,
+  today: Int,
+) -> Bool {
+  rules.is_clearing(before.balance, payment, amount, policy, today)
+    and after.balance.payments.get(payment) is some(:confirmed(_))
+    and (every other: Text {
+      other == payment or after.balance.payments.get(other) == before.balance.payments.get(other)
+    })
+    and rules.undisputed_debt(after.balance) == rules.undisputed_debt(before.balance) - amount
+    and rules.on_its_way(after.balance, policy, today)
+      == rules.on_its_way(before.balance, policy, today) - amount
+    and after.warnings == before.warnings
+    and after.promises == before.promises
+    and after.retries == before.retries
+}

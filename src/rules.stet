@@ -2,7 +2,7 @@
 
 import time
 import ./balance { Balance, Id }
-import ./calendar { Calendar, LocalTime, Zone }
+import ./calendar { Calendar, Day, LocalTime, Zone }
 import ./invoice { Invoice }
 import ./messages { Instruction }
 import ./policy { Policy }
@@ -116,9 +116,29 @@ spec fn is_in_wait(since: Int, policy: Policy, today: Int) -> Bool {
   may_be_clearing(policy.calendar, since, policy.pending_days, today)
 }
 
+pub spec fn is_clearing(
+  balance: Balance,
+  payment: Text,
+  amount: Int,
+  policy: Policy,
+  today: Int,
+) -> Bool {
+  balance.payments.get(payment)
+      is some(:clearing(recorded, since) | :clearing_late(recorded, since))
+    and recorded == amount
+    and is_in_wait(since, policy, today)
+}
+
 // A retry holds off a new restriction while it's unanswered, or due. Neither outlasts the wait for
-// a payment. Which day a retry is due isn't judged here.
-pub spec fn waits_on_retry(balance: Balance, is_due: Bool, policy: Policy, today: Int) -> Bool {
+// a payment. The earliest day for a retry is taken as given.
+pub spec fn waits_on_retry(invoice: Invoice, earliest: Day?, policy: Policy, today: Int) -> Bool {
+  balance = invoice.balance
+  is_due = earliest is some(first)
+    and first <= today
+    and banks_open(policy.calendar, today)
+    and undisputed_debt(balance) > 0
+    and every promised in invoice.promises.days { would_have_cleared(promised, policy, today) }
+
   is_unanswered = any _, payment in balance.payments {
     payment is :requested(_, since) and is_in_wait(since, policy, today)
   }
