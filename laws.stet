@@ -89,3 +89,10 @@ proof fn confirming_changes_no_ground(
         == after.calls_for_restriction(policy, customer, now)
   }
 }
+
+// Saving loses nothing.
+pub fn saved_and_loaded(account: Account) -> Account {
+  claim succeeds and result == account and result.invoices.keys() == account.invoices.keys()
+
+  load_account(account.save())
+}

@@ -44,7 +44,14 @@ export fn Account.save(self) -> Text {
 }
 
 // Reads what `save` returned.
-export fn load_account(saved: Str) -> Account fails json.Error { json.decode_saved<Account>(saved) }
+export fn load_account(saved: Str) -> Account fails json.Error {
+  // What was saved always loads, and has the same contents in the same order.
+  claim every account: Account {
+    if json.spells(saved, account) { succeeds and json.is_copy(result, account) }
+  }
+
+  json.decode_saved<Account>(saved)
+}
 
 // Records an event that the service has learned of at `now`. One that's refused changes nothing.
 // Report all that's known, and then call `decide`.
