@@ -2,7 +2,7 @@
 // the library's logic.
 
 import /src/messages { Event, Instruction }
-import /src/policy { Policy }
+import ./almanac { Almanac }
 
 pub data Bill {
   total: Int = 0,
@@ -16,8 +16,9 @@ pub data Bill {
   credited: Map<Text, Int> = Map(),
   // The disputes that were already over when each warning was sent.
   closed_before: Map<Int, List<Text>> = Map(),
-  promise_ends: List<Moment> = [],
-  grace_ends: Map<Int, Moment> = Map(),
+  promised_days: List<Int> = [],
+  // When each warning was delivered, and the days of grace that it stated.
+  delivered: Map<Int, (Moment, Int)> = Map(),
   is_stopped: Bool = false,
 }
 
@@ -44,19 +45,30 @@ fn Bill.is_resolved(self, payment: Str) -> Bool {
 }
 
 // The amount of each payment that's clearing, within the policy's wait.
-pub fn Bill.clearing(self, policy: Policy, now: Moment) -> Map<Text, Int> {
+pub fn Bill.clearing(self, almanac: Almanac) -> Map<Text, Int> {
   var amounts = Map<Text, Int>()
   for id, (amount, since) in @pending {
-    if not @is_resolved(id) and now <= since + 24h * policy.pending_days { amounts[id] = amount }
+    if not @is_resolved(id) and almanac.is_in_wait(since) { amounts[id] = amount }
   }
 
   amounts
 }
 
-fn Bill.justifies_restriction(self, policy: Policy, now: Moment) -> Bool {
-  clearing = @clearing(policy, now).values().sum()
-  @grace_ends.any((notice, _) => @warned_of(notice) - clearing > policy.tolerated_amount)
-    and (@grace_ends.values() + @promise_ends).all(end => now >= end)
+fn Bill.is_promised(self, almanac: Almanac) -> Bool {
+  @promised_days.any(day => not almanac.has_run_out(day))
+}
+
+fn Bill.is_in_grace(self, almanac: Almanac) -> Bool {
+  @delivered.values().any(((at, days)) => {
+    not almanac.has_run_out(almanac.day_of(at) + max(days, almanac.policy.grace_days))
+  })
+}
+
+fn Bill.justifies_restriction(self, almanac: Almanac) -> Bool {
+  clearing = @clearing(almanac).values().sum()
+  @delivered.any((notice, _) => @warned_of(notice) - clearing > almanac.policy.tolerated_amount)
+    and not @is_in_grace(almanac)
+    and not @is_promised(almanac)
 }
 
 pub data Auditor {
@@ -70,7 +82,7 @@ pub data Auditor {
 
 fn Auditor.bill(edit self, id: Str) -> edit Bill { @bills.get_or_insert(id, Bill {}) }
 
-// Notes an event that the library accepted, for a customer in Brasília.
+// Notes an event that the library accepted.
 pub fn Auditor.note(edit self, event: Event, now: Moment) {
   match event {
     :charge_failed(id, payment, total, reason) => {
@@ -83,60 +95,70 @@ pub fn Auditor.note(edit self, event: Event, now: Moment) {
     :payment_pending(id, payment, amount) =>
       _ = @bill(id).pending.get_or_insert(payment, (amount, now))
     :payment_confirmed(id, payment, amount) => @bill(id).paid[payment] = amount
-    :payment_promised(id, date) => @bill(id).promise_ends.push(date.start_of_day() + 3h + 24h)
+    :payment_promised(id, date) => @bill(id).promised_days.push(date.day_number())
     :dispute_opened(id, dispute, amount) => if not @bill(id).credited.has(dispute) {
       @bill(id).disputed[dispute] = amount
     }
     :dispute_closed(id, dispute, amount) => @bill(id).credited[dispute] = amount
     :notice_delivered(notice) => if @warnings.get(notice) is some((id, days)) {
-      _ = @bill(id).grace_ends.get_or_insert(notice, now + 24h * days)
+      _ = @bill(id).delivered.get_or_insert(notice, (now, days))
     }
     :cancellation_requested => @wants_to_cancel = true
   }
 }
 
-pub fn Auditor.check(edit self, instructions: [Instruction], policy: Policy, now: Moment) {
+pub fn Auditor.check(edit self, instructions: [Instruction], almanac: Almanac) {
   if @wants_to_cancel and not @is_canceled { expect instructions.first() is some(:cancel) }
-  for instruction in instructions { @check_instruction(instruction, policy, now) }
+  for instruction in instructions { @check_instruction(instruction, almanac) }
 
   if @is_restricted and not @is_canceled {
-    expect @bills.any((_, bill) => bill.justifies_restriction(policy, now))
+    expect @bills.any((_, bill) => bill.justifies_restriction(almanac))
   }
 
   for _, bill in @bills {
     expect bill.is_stopped == (bill.total > 0 and bill.owed() <= 0)
   }
 
-  expect @contacts.count(sent => sent > now - 24h * 7) <= policy.weekly_contact_cap
+  expect @contacts.count(sent => sent > almanac.now - 24h * 7) <= almanac.policy.weekly_contact_cap
 }
 
-fn Auditor.check_instruction(edit self, instruction: Instruction, policy: Policy, now: Moment) {
+fn Auditor.check_notice(edit self, notice: Int, id: Str, almanac: Almanac) {
+  expect almanac.is_in_hours() and not @bills[id].is_promised(almanac)
+  expect @contacts.all(sent => almanac.day_of(sent) != almanac.today())
+  @contacts.push(almanac.now)
+  expect notice == @contacts.size
+}
+
+fn Auditor.check_instruction(edit self, instruction: Instruction, almanac: Almanac) {
+  policy = almanac.policy
   match instruction {
     :retry_charge(id, payment, amount) => {
       edit bill = @bills[id]
+      expect almanac.is_business_time() and not bill.is_promised(almanac)
       expect 0 < amount <= bill.undisputed() and not bill.is_resolved(payment)
       expect (bill.pending.keys() + bill.retried.keys()).all(other => bill.is_resolved(other))
       bill.retried.add(payment)
       expect bill.retried.size <= policy.max_retries
     }
-    :remind(_, id, amount) => {
-      expect 0 < amount <= @bills[id].undisputed()
-      @contacts.push(now)
+    :remind(notice, id, amount) => {
+      expect 0 < amount
+        and amount == @bills[id].undisputed() - @bills[id].clearing(almanac).values().sum()
+      @check_notice(notice, id, almanac)
     }
     :warn(notice, id, amount, days) => {
       expect 0 < amount <= @bills[id].undisputed() and days == policy.grace_days
       expect not @wants_to_cancel
       @warnings[notice] = (id, days)
       @bills[id].closed_before[notice] = @bills[id].credited.keys()
-      @contacts.push(now)
+      @check_notice(notice, id, almanac)
     }
-    :offer(_, id, _) => {
+    :offer(notice, id, _) => {
       expect not @wants_to_cancel and @bills[id].undisputed() > 0
-      @contacts.push(now)
+      @check_notice(notice, id, almanac)
     }
     :restrict(id) => {
       expect not @is_restricted and not @wants_to_cancel
-      expect @bills[id].justifies_restriction(policy, now)
+      expect almanac.is_business_time() and @bills[id].justifies_restriction(almanac)
       @is_restricted = true
     }
     :restore => {

@@ -8,6 +8,7 @@ import /src/messages { Event, Instruction, Line }
 import /src/offers { Plan }
 import /src/policy { Policy }
 import /src/retries { FailureReason }
+import ./almanac { Almanac }
 import ./auditor { Auditor }
 import ./service { Service, usual_policy }
 
@@ -61,23 +62,32 @@ fn contested_event(edit rng: Rng, last_notice: Int, now: Moment) -> Event {
   }
 }
 
-// What the next decision would make of the line, if all that's clearing were confirmed first.
-fn line_if_confirmed(take service: Service, auditor: Auditor) -> Line {
-  for invoice, bill in auditor.bills {
-    for payment, amount in bill.clearing(service.policy, service.now) {
-      service.report(:payment_confirmed(invoice, payment, amount))
-    }
-  }
-
+// What the next decision would make of the line, if these were reported first.
+fn line_after(take service: Service, events: [Event]) -> Line {
+  for event in events { service.report(event) }
   _ = service.decide()
   service.status().line
 }
 
+// Whether confirming any one payment that's clearing, or all of them, would spare the line.
+fn confirming_would_spare(service: Service, auditor: Auditor, almanac: Almanac) -> Bool {
+  var confirmations = List<Event>()
+  for invoice, bill in auditor.bills {
+    for payment, amount in bill.clearing(almanac) {
+      confirmations.push(:payment_confirmed(invoice, payment, amount))
+    }
+  }
+
+  line_after(service, confirmations) is :active
+    or confirmations.any(confirmation => line_after(service, [confirmation]) is :active)
+}
+
 fn audit_decision(edit service: Service, edit auditor: Auditor) -> List<Instruction> {
-  would_be_spared = line_if_confirmed(service, auditor) is :active
+  almanac = Almanac { policy: service.policy, zone: :brasilia, now: service.now }
+  would_be_spared = confirming_would_spare(service, auditor, almanac)
   instructions = service.decide()
   if would_be_spared { expect service.status().line == :active }
-  auditor.check(instructions, service.policy, service.now)
+  auditor.check(instructions, almanac)
   instructions
 }
 
