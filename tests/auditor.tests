@@ -1,6 +1,7 @@
 // Checks the rules in NOTES.md from outside. It sees only events and instructions, and uses none of
 // the library's logic.
 
+import /src/calendar { Zone }
 import /src/messages { Event, Instruction }
 import ./almanac { Almanac }
 
@@ -72,6 +73,7 @@ fn Bill.justifies_restriction(self, almanac: Almanac) -> Bool {
 }
 
 pub data Auditor {
+  zone: Zone = :brasilia,
   bills: Map<Text, Bill> = Map(),
   warnings: Map<Int, (Text, Int)> = Map(),
   contacts: List<Moment> = [],
@@ -101,7 +103,8 @@ pub fn Auditor.note(edit self, event: Event, now: Moment) {
     }
     :dispute_closed(id, dispute, amount) => @bill(id).credited[dispute] = amount
     :notice_delivered(notice) => if @warnings.get(notice) is some((id, days)) {
-      _ = @bill(id).delivered.get_or_insert(notice, (now, days))
+      // Whatever the clock says, it can't have arrived before it was sent.
+      _ = @bill(id).delivered.get_or_insert(notice, (max(now, @contacts[notice - 1]), days))
     }
     :cancellation_requested => @wants_to_cancel = true
   }
@@ -118,8 +121,6 @@ pub fn Auditor.check(edit self, instructions: [Instruction], almanac: Almanac) {
   for _, bill in @bills {
     expect bill.is_stopped == (bill.total > 0 and bill.owed() <= 0)
   }
-
-  expect @contacts.count(sent => sent > almanac.now - 24h * 7) <= almanac.policy.weekly_contact_cap
 }
 
 fn Auditor.check_notice(edit self, notice: Int, id: Str, almanac: Almanac) {
@@ -127,6 +128,12 @@ fn Auditor.check_notice(edit self, notice: Int, id: Str, almanac: Almanac) {
   expect @contacts.all(sent => almanac.day_of(sent) != almanac.today())
   @contacts.push(almanac.now)
   expect notice == @contacts.size
+
+  // The clock may have been set back, so this needn't be the last contact of its week.
+  for start in @contacts.filter(sent => almanac.now - 168h < sent <= almanac.now) {
+    expect @contacts.count(sent => start <= sent < start + 168h)
+      <= almanac.policy.weekly_contact_cap
+  }
 }
 
 fn Auditor.check_instruction(edit self, instruction: Instruction, almanac: Almanac) {

@@ -1,9 +1,11 @@
-// Months of random events, with repeats and reports out of order, under the auditor's eye.
+// Months of random events, with repeats and reports out of order, under the auditor's eye. Now and
+// then the policy changes, or the clock is set back.
 
 import random { Rng }
-import time
-import /steward { load_account }
-import /src/dates { at }
+import time { Date }
+import /steward { Account, load_account }
+import /src/calendar { Calendar, Zone }
+import /src/dates { at, day }
 import /src/messages { Event, Instruction, Line }
 import /src/offers { Plan }
 import /src/policy { Policy }
@@ -13,6 +15,17 @@ import ./auditor { Auditor }
 import ./service { Service, usual_policy }
 
 fn pick<T: Copy + Owned>(edit rng: Rng, choices: [T]) -> T { choices[rng.below(choices.size)] }
+
+// A few breaks in March to June, of up to five days each.
+fn random_calendar(edit rng: Rng) -> Calendar {
+  var holidays = List<Date>()
+  for _ in 0..rng.below(6) {
+    first = day("2027-03-01") + rng.below(120)
+    for offset in 0..=rng.below(5) { holidays.push(Date.from_day_number(first + offset)) }
+  }
+
+  Calendar { holidays }
+}
 
 fn random_policy(edit rng: Rng) -> Policy {
   Policy {
@@ -27,6 +40,7 @@ fn random_policy(edit rng: Rng) -> Policy {
     pending_days: rng.below(5),
     tolerated_amount: pick(edit rng, [0, 30_00]),
     plans: [Plan { id: "small", monthly_price: 50_00, monthly_megabytes: 9_000 }],
+    calendar: random_calendar(edit rng),
   }
 }
 
@@ -83,7 +97,7 @@ fn confirming_would_spare(service: Service, auditor: Auditor, almanac: Almanac) 
 }
 
 fn audit_decision(edit service: Service, edit auditor: Auditor) -> List<Instruction> {
-  almanac = Almanac { policy: service.policy, zone: :brasilia, now: service.now }
+  almanac = Almanac { policy: service.policy, zone: auditor.zone, now: service.now }
   would_be_spared = confirming_would_spare(service, auditor, almanac)
   instructions = service.decide()
   if would_be_spared { expect service.status().line == :active }
@@ -98,8 +112,11 @@ fn audit_report(edit service: Service, edit auditor: Auditor, event: Event) {
 
 // Returns every instruction that the history led to.
 fn audit_history(seed: u32, draw_event: fn(edit Rng, Int, Moment) -> Event) -> List<Instruction> {
-  var rng = random.new(seed), auditor = Auditor {}, log = List<Instruction>()
-  var service = Service { policy: random_policy(edit rng) }, accepted = List<Event>()
+  var rng = random.new(seed), log = List<Instruction>(), accepted = List<Event>()
+  zone = pick(edit rng, Zone.all)
+  var auditor = Auditor { zone }
+  var service = Service { account: Account.new(zone), policy: random_policy(edit rng) }
+  is_steady = rng.below(2) == 0
   for _ in 0..150 {
     while rng.below(4) == 0 {
       event = draw_event(edit rng, auditor.contacts.size, service.now)
@@ -126,6 +143,9 @@ fn audit_history(seed: u32, draw_event: fn(edit Rng, Int, Moment) -> Event) -> L
     expect service.decide() == []
     expect load_account(service.account.save()) == service.account
     service.now += 1h * rng.below(40)
+    if is_steady { continue }
+    if rng.below(20) == 0 { service.policy = random_policy(edit rng) }
+    if rng.below(20) == 0 { service.now -= 1m * rng.below(10 * 24 * 60) }
   }
 
   log
@@ -146,8 +166,8 @@ test "no run of four events at the end of grace breaks a rule" {
   expect audit_decision(edit service, edit auditor) == [:warn(1, "mar", 70_00, 15)]
   audit_report(edit service, edit auditor, :notice_delivered(1))
 
-  for day in ["03-17", "03-18", "03-19", "03-22"] {
-    service.now = at("2027-{day} 09:00")
+  for date in ["03-17", "03-18", "03-19", "03-22"] {
+    service.now = at("2027-{date} 09:00")
     event = each(
       Event.payment_pending("mar", "boleto", 70_00),
       Event.payment_pending("mar", "pix", 40_00),
