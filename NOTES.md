@@ -62,7 +62,8 @@ Retries and offers
   restores a line only once it's reported as pending or confirmed.
 - A retry that's due, but waits for clearing payments, holds off a new restriction too, until the
   wait for one of them runs out.
-- An invalid method or a revoked authorization ends the retries of that invoice for good.
+- An invalid method or a revoked authorization ends the retries of that invoice for good, even if
+  that payment had already failed or been confirmed.
 - Paydays are predicted from the last six months, as a fixed date, the end of the month or its nth
   working day. With none expected within `max_payday_wait_days`, the retry uses `retry_gap_days`.
 - A plan is offered only after a lack of funds or an unpaid boleto. It's the cheapest that costs

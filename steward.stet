@@ -98,7 +98,7 @@ export fn Account.report(edit self, policy: Policy, event: Event, now: Instant)
   claim every id: Id { record.is_closed(@invoices, id) == record.is_closed(was, id) }
 
   claim every id: Id {
-    if succeeds { record.keeps_arrears(event, was, @invoices, id) }
+    if succeeds { record.notes_failure(event, was, @invoices, id) }
   }
 
   // Money that was clearing counts for just as much once it's confirmed.

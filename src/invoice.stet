@@ -58,7 +58,11 @@ pub fn Invoice.fail_charge(
   reason: FailureReason,
   today: Day,
 ) {
-  if @balance.fail_payment(payment, total, reason) { @retries.record_failure(reason, today) }
+  is_new_outcome = @balance.fail_payment(payment, total, reason)
+
+  // These are news about the means of payment, even if this payment's fate was already known.
+  ends_retries = reason is :invalid_method | :authorization_revoked
+  if is_new_outcome or ends_retries { @retries.record_failure(reason, today) }
   if @overdue_since is none { @overdue_since = today }
   if reason is :insufficient_funds | :not_paid { @shows_hardship = true }
 }

@@ -75,6 +75,7 @@ pub spec fn is_recorded(event: Event, invoices: Invoices, notices: Int, line: Li
   match event {
     :charge_failed(id, payment, total, reason) => total_of(invoices, id) == total
       and is_overdue(invoices, id)
+      and (is_barred(invoices, id) or reason is not :invalid_method | :authorization_revoked)
       and (shows_hardship(invoices, id) or reason is not :insufficient_funds | :not_paid)
       and match payment_of(invoices, id, payment) {
         some(:confirmed(_) | :failed) => true
@@ -114,11 +115,18 @@ spec fn shows_hardship(invoices: Invoices, id: Id) -> Bool {
   invoices.get(id) is some(invoice) and invoice.shows_hardship
 }
 
-pub spec fn keeps_arrears(event: Event, was: Invoices, invoices: Invoices, id: Id) -> Bool {
+spec fn is_barred(invoices: Invoices, id: Id) -> Bool {
+  invoices.get(id) is some(invoice) and invoice.retries.is_barred()
+}
+
+// What a failure shows about an invoice is noted for good, and nothing else shows it.
+pub spec fn notes_failure(event: Event, was: Invoices, invoices: Invoices, id: Id) -> Bool {
   has_failed = event is :charge_failed(about, _, _, _) and about == id
   is_short = event is :charge_failed(_, _, _, :insufficient_funds | :not_paid)
+  is_final = event is :charge_failed(_, _, _, :invalid_method | :authorization_revoked)
   is_overdue(invoices, id) == (is_overdue(was, id) or has_failed)
     and shows_hardship(invoices, id) == (shows_hardship(was, id) or (has_failed and is_short))
+    and is_barred(invoices, id) == (is_barred(was, id) or (has_failed and is_final))
 }
 
 pub spec fn payment_after(
@@ -256,6 +264,7 @@ pub spec fn keeps_reports(was: Invoices, invoices: Invoices) -> Bool {
           and after.promises == before.promises
           and after.overdue_since == before.overdue_since
           and after.shows_hardship == before.shows_hardship
+          and after.retries.is_barred() == before.retries.is_barred()
       } else {
         true
       }

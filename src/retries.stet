@@ -27,6 +27,8 @@ pub Retries is Json
 
 pub fn Retries.new() -> Retries { Retries { made: 0, state: :idle } }
 
+pub spec fn Retries.is_barred(self) -> Bool { @state is :barred }
+
 pub fn Retries.record_failure(edit self, reason: FailureReason, today: Day) {
   // A milder failure that's reported afterward may have happened before.
   if @state is :barred { return }
@@ -45,6 +47,8 @@ pub fn Retries.record_retry(edit self) {
 
 // Returns the earliest day for the next retry, which may not be a banking day.
 pub fn Retries.earliest_day(self, policy: Policy, customer: Customer) -> Day? {
+  claim if @is_barred() { result is none }
+
   :due(failed_on, reason) = @state else return none
   if @made >= policy.max_retries { return none }
   if reason is :technical { return failed_on + 1 }

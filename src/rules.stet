@@ -164,9 +164,11 @@ spec fn may_ask(invoice: Invoice, amount: Int) -> Bool {
 }
 
 spec fn may_charge(invoice: Invoice, amount: Int) -> Bool {
-  may_ask(invoice, amount) and every _, payment in invoice.balance.payments {
-    payment is :confirmed(_) | :failed | :unpaid
-  }
+  may_ask(invoice, amount)
+    and not invoice.retries.is_barred()
+    and every _, payment in invoice.balance.payments {
+      payment is :confirmed(_) | :failed | :unpaid
+    }
 }
 
 pub spec fn is_settled(invoice: Invoice) -> Bool {

@@ -1,4 +1,5 @@
 import /src/dates { at, date }
+import /src/messages { Event }
 import /src/retries { FailureReason }
 import ./service { Service, restricted, warned }
 
@@ -30,6 +31,18 @@ test "a payday that's too far off isn't waited for" {
 test "a dead card or a revoked authorization is never retried" {
   var service = after_failure(each(:invalid_method, :authorization_revoked))
   service.report(:charge_failed("mar", "earlier", 100_00, :technical))
+  expect service.run_through("05-31") == []
+}
+
+test "a dead card or a revoked authorization ends retries, whatever was known of that payment" {
+  earlier = each(
+    Event.charge_failed("mar", "card", 100_00, :declined),
+    Event.charge_failed("mar", "card", 100_00, :not_paid),
+    Event.payment_confirmed("mar", "card", 40_00),
+  )
+  final = Event.charge_failed("mar", "card", 100_00, each(:invalid_method, :authorization_revoked))
+  var service = after_failure(:technical)
+  for event in each([earlier, final], [final, earlier]) { service.report(event) }
   expect service.run_through("05-31") == []
 }
 
