@@ -2,6 +2,7 @@
 
 import time { Date }
 import /src/calendar { Zone }
+import /src/dates { date }
 import /src/policy { Policy }
 
 table utc_offset(zone: Zone) -> Duration {
@@ -26,8 +27,8 @@ pub fn Almanac.is_in_hours(self) -> Bool {
 }
 
 pub fn Almanac.banks_open(self, day: Int) -> Bool {
-  date = Date.from_day_number(day)
-  date.weekday() is 1..=5 and not @policy.calendar.holidays.has(date)
+  as_date = Date.from_day_number(day)
+  as_date.weekday() is 1..=5 and not @policy.calendar.holidays.has(as_date)
 }
 
 pub fn Almanac.is_business_time(self) -> Bool { @is_in_hours() and @banks_open(@today()) }
@@ -50,4 +51,17 @@ pub fn Almanac.is_in_wait(self, since: Moment) -> Bool {
 // Whether a payment that was made on the last day of a grace period or a promise would be known.
 pub fn Almanac.has_run_out(self, last_day: Int) -> Bool {
   @has_waited(last_day, @policy.clearing_days)
+}
+
+// When someone who is paid on this day of each month has had their pay, from August 2026 up to
+// `last`. If the banks are closed, it comes when they open.
+pub fn Almanac.paydays(self, day_of_month: Int, last: Int) -> List<Int> {
+  var days = List<Int>(), month = date("2026-08-01")
+  loop {
+    var day = month.day_number() + day_of_month - 1
+    while not @banks_open(day) { day += 1 }
+    if day > last { return days }
+    days.push(day)
+    month = Date.from_day_number(month.year_month().last_day().day_number() + 1)
+  }
 }

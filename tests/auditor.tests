@@ -3,6 +3,7 @@
 
 import /src/calendar { Zone }
 import /src/messages { Event, Instruction }
+import /src/retries { FailureReason }
 import ./almanac { Almanac }
 
 pub data Bill {
@@ -21,6 +22,11 @@ pub data Bill {
   // When each warning was delivered, and the days of grace that it stated.
   delivered: Map<Int, (Moment, Int)> = Map(),
   is_stopped: Bool = false,
+  overdue_since: Moment? = none,
+  // The latest failure that calls for a retry, until that retry is made.
+  to_retry: (Moment, FailureReason)? = none,
+  is_barred: Bool = false,
+  reminders: Int = 0,
 }
 
 fn Bill.owed(self) -> Int { @total - @paid.values().sum() - @credited.values().sum() }
@@ -72,8 +78,46 @@ fn Bill.justifies_restriction(self, almanac: Almanac) -> Bool {
     and not @is_promised(almanac)
 }
 
+fn Bill.to_ask(self, almanac: Almanac) -> Int { @undisputed() - @clearing(almanac).values().sum() }
+
+fn Bill.has_unknown_fate(self) -> Bool {
+  (@pending.keys() + @retried.keys()).any(payment => not @is_resolved(payment))
+}
+
+fn Bill.is_due_for_retry(self, pay_date: Int?, almanac: Almanac) -> Bool {
+  policy = almanac.policy
+  (failed_at, reason) = @to_retry else return false
+  if @is_barred or @retried.size >= policy.max_retries or @undisputed() <= 0 { return false }
+  if @has_unknown_fate() or @is_promised(almanac) or not almanac.is_business_time() { return false }
+
+  failed_on = almanac.day_of(failed_at)
+  if reason is :technical { return almanac.today() > failed_on }
+  if reason is :insufficient_funds and pay_date is some(day_of_month) {
+    paydays = almanac.paydays(day_of_month, failed_on + policy.max_payday_wait_days)
+    if paydays.first_where(day => day > failed_on) is some(day) { return almanac.today() >= day }
+  }
+
+  almanac.today() >= failed_on + policy.retry_gap_days
+}
+
+// Whether it's overdue enough for a warning, and nothing holds one up.
+fn Bill.may_be_warned(self, almanac: Almanac) -> Bool {
+  since = @overdue_since else return false
+  almanac.today() >= almanac.day_of(since) + almanac.policy.warn_after_days
+    and @to_ask(almanac) > almanac.policy.tolerated_amount
+    and not @is_promised(almanac)
+}
+
+fn Bill.is_due_for_first_warning(self, almanac: Almanac) -> Bool {
+  @closed_before.is_empty()
+    and @retried.all(payment => @is_resolved(payment))
+    and @may_be_warned(almanac)
+}
+
 pub data Auditor {
   zone: Zone = :brasilia,
+  // The day of the month on which the customer is paid, if the service knows of one.
+  pay_date: Int? = none,
   bills: Map<Text, Bill> = Map(),
   warnings: Map<Int, (Text, Int)> = Map(),
   contacts: List<Moment> = [],
@@ -90,6 +134,15 @@ pub fn Auditor.note(edit self, event: Event, now: Moment) {
     :charge_failed(id, payment, total, reason) => {
       edit bill = @bill(id)
       bill.total = total
+      if bill.overdue_since is none { bill.overdue_since = now }
+      match reason {
+        :invalid_method | :authorization_revoked => bill.is_barred = true
+        :insufficient_funds | :technical | :declined => if not bill.is_resolved(payment) {
+          bill.to_retry = (now, reason)
+        }
+        :not_paid => {}
+      }
+
       can_be_paid =
         reason is :not_paid and (bill.unpaid.has(payment) or not bill.pending.has(payment))
       if can_be_paid { bill.unpaid.add(payment) } else { bill.failed.add(payment) }
@@ -112,7 +165,14 @@ pub fn Auditor.note(edit self, event: Event, now: Moment) {
 
 pub fn Auditor.check(edit self, instructions: [Instruction], almanac: Almanac) {
   if @wants_to_cancel and not @is_canceled { expect instructions.first() is some(:cancel) }
+  had_room = @has_room_for_notice(almanac)
   for instruction in instructions { @check_instruction(instruction, almanac) }
+
+  // Nothing that's due is left undone.
+  expect not @bills.any((_, bill) => bill.is_due_for_retry(@pay_date, almanac))
+  if had_room and not @is_canceled and not instructions.any(each => each is :warn(_, _, _, _)) {
+    expect not @bills.any((_, bill) => bill.is_due_for_first_warning(almanac))
+  }
 
   if @is_restricted and not @is_canceled {
     expect @bills.any((_, bill) => bill.justifies_restriction(almanac))
@@ -121,6 +181,12 @@ pub fn Auditor.check(edit self, instructions: [Instruction], almanac: Almanac) {
   for _, bill in @bills {
     expect bill.is_stopped == (bill.total > 0 and bill.owed() <= 0)
   }
+}
+
+fn Auditor.has_room_for_notice(self, almanac: Almanac) -> Bool {
+  almanac.is_in_hours()
+    and @contacts.all(sent => almanac.day_of(sent) != almanac.today())
+    and @contacts.count(sent => sent > almanac.now - 168h) < almanac.policy.weekly_contact_cap
 }
 
 fn Auditor.check_notice(edit self, notice: Int, id: Str, almanac: Almanac) {
@@ -140,21 +206,22 @@ fn Auditor.check_instruction(edit self, instruction: Instruction, almanac: Alman
   policy = almanac.policy
   match instruction {
     :retry_charge(id, payment, amount) => {
+      expect @bills[id].is_due_for_retry(@pay_date, almanac)
       edit bill = @bills[id]
-      expect almanac.is_business_time() and not bill.is_promised(almanac)
-      expect 0 < amount <= bill.undisputed() and not bill.is_resolved(payment)
-      expect (bill.pending.keys() + bill.retried.keys()).all(other => bill.is_resolved(other))
+      expect amount == bill.undisputed() and not bill.is_resolved(payment)
+      bill.to_retry = none
       bill.retried.add(payment)
       expect bill.retried.size <= policy.max_retries
     }
     :remind(notice, id, amount) => {
-      expect 0 < amount
-        and amount == @bills[id].undisputed() - @bills[id].clearing(almanac).values().sum()
+      expect 0 < amount and amount == @bills[id].to_ask(almanac)
+      @bills[id].reminders += 1
+      expect @bills[id].reminders <= policy.max_reminders
       @check_notice(notice, id, almanac)
     }
     :warn(notice, id, amount, days) => {
       expect 0 < amount <= @bills[id].undisputed() and days == policy.grace_days
-      expect not @wants_to_cancel
+      expect not @wants_to_cancel and @bills[id].may_be_warned(almanac)
       @warnings[notice] = (id, days)
       @bills[id].closed_before[notice] = @bills[id].credited.keys()
       @check_notice(notice, id, almanac)

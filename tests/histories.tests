@@ -34,6 +34,9 @@ fn random_policy(edit rng: Rng) -> Policy {
     opening_hour: pick(edit rng, [0, 9]),
     closing_hour: pick(edit rng, [20, 24]),
     reminder_gap_days: 1 + rng.below(5),
+    max_retries: 1 + rng.below(4),
+    retry_gap_days: 1 + rng.below(7),
+    max_payday_wait_days: rng.below(35),
     warn_after_days: rng.below(8),
     grace_days: 1 + rng.below(15),
     clearing_days: rng.below(3),
@@ -67,7 +70,12 @@ fn contested_event(edit rng: Rng, last_notice: Int, now: Moment) -> Event {
   amount = [20_00, 50_00, 80_00][part]
   payment = "own-{part}-{time.date(now).day_number() / 10}"
   match rng.below(100) {
-    0..=24 => :charge_failed("mar", payment, 100_00, pick(edit rng, [:not_paid, :technical]))
+    0..=24 => :charge_failed("mar", payment, 100_00, pick(edit rng, [
+      :not_paid,
+      :not_paid,
+      :technical,
+      :insufficient_funds,
+    ]))
     25..=54 => :payment_pending("mar", payment, amount)
     55..=56 => :payment_confirmed("mar", payment, amount)
     57..=68 => :dispute_opened("mar", "dispute-{part}", 20_00)
@@ -98,6 +106,11 @@ fn confirming_would_spare(service: Service, auditor: Auditor, almanac: Almanac) 
 
 fn audit_decision(edit service: Service, edit auditor: Auditor) -> List<Instruction> {
   almanac = Almanac { policy: service.policy, zone: auditor.zone, now: service.now }
+  if auditor.pay_date is some(day_of_month) {
+    service.customer.paydays =
+      almanac.paydays(day_of_month, almanac.today()).map(payday => Date.from_day_number(payday))
+  }
+
   would_be_spared = confirming_would_spare(service, auditor, almanac)
   instructions = service.decide()
   if would_be_spared { expect service.status().line == :active }
@@ -114,7 +127,7 @@ fn audit_report(edit service: Service, edit auditor: Auditor, event: Event) {
 fn audit_history(seed: u32, draw_event: fn(edit Rng, Int, Moment) -> Event) -> List<Instruction> {
   var rng = random.new(seed), log = List<Instruction>(), accepted = List<Event>()
   zone = pick(edit rng, Zone.all)
-  var auditor = Auditor { zone }
+  var auditor = Auditor { zone, pay_date: if rng.below(4) == 0 { none } else { 1 + rng.below(28) } }
   var service = Service { account: Account.new(zone), policy: random_policy(edit rng) }
   is_steady = rng.below(2) == 0
   for _ in 0..150 {
