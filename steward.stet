@@ -197,15 +197,7 @@ export fn Account.decide(edit self, policy: Policy, customer: Customer, now: Ins
     rules.day_of(now, old @zone),
   )
   claim record.records_warnings(result.instructions, old @invoices, @invoices, now)
-  claim every id: Id {
-    was_closed = record.is_closed(old @invoices, id)
-    is_closed = record.is_closed(@invoices, id)
-    if result.instructions.has(:stop_collection(id)) {
-      is_closed and not was_closed
-    } else {
-      is_closed == was_closed
-    }
-  }
+  claim record.records_stops(result.instructions, old @invoices, @invoices)
 
   // The service is told whenever a restriction starts or ends.
   claim result.instructions.any(instruction => instruction is :restrict(_))
@@ -368,15 +360,7 @@ fn Account.close_settled_invoices(edit self) -> List<Instruction> {
     record.warnings_of(@invoices, id) == record.warnings_of(old @invoices, id)
   }
 
-  claim every id: Id {
-    was_closed = record.is_closed(old @invoices, id)
-    is_closed = record.is_closed(@invoices, id)
-    if result.has(:stop_collection(id)) {
-      is_closed and not was_closed
-    } else {
-      is_closed == was_closed
-    }
-  }
+  claim record.records_stops(result, old @invoices, @invoices)
 
   var stops = List<Instruction>()
   for id, edit invoice in @invoices {

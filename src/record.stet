@@ -129,6 +129,8 @@ pub spec fn notes_failure(event: Event, was: Invoices, invoices: Invoices, id: I
     and is_barred(invoices, id) == (is_barred(was, id) or (has_failed and is_final))
 }
 
+// A confirmation is final, and overrides a failure. After a failure, a pending report counts only
+// if the payment has only ever gone unpaid.
 pub spec fn payment_after(
   event: Event,
   was: Invoices,
@@ -251,6 +253,17 @@ pub spec fn records_warnings(
   are_added and every id: Id {
     warnings_of(invoices, id) == warnings_of(was, id)
       or any instruction in instructions { instruction is :warn(_, about, _, _) and about == id }
+  }
+}
+
+// An invoice is closed just when the service is told to stop collecting it, which happens once.
+pub spec fn records_stops(instructions: [Instruction], was: Invoices, invoices: Invoices) -> Bool {
+  every id: Id {
+    if instructions.has(:stop_collection(id)) {
+      is_closed(invoices, id) and not is_closed(was, id)
+    } else {
+      is_closed(invoices, id) == is_closed(was, id)
+    }
   }
 }
 
