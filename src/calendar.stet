@@ -45,13 +45,6 @@ pub data Calendar { holidays: List<Date> = [] }
 pub fn Calendar.is_banking_day(self, day: Day) -> Bool {
   claim result == rules.banks_open(self, day)
 
-  proof time.date_round_trip_from_day(day)
-  prove every holiday in @holidays {
-    time.date_of_epoch_day(time.epoch_day(holiday)) == holiday
-  } by {
-    time.epoch_day_round_trip(holiday)
-  }
-
   date = Date.from_day_number(day)
   date.weekday() <= 5 and not @holidays.has(date)
 }
@@ -68,11 +61,7 @@ pub fn Calendar.roll_forward(self, day: Day) -> Day {
   claim rules.banks_open(self, result) and rules.banking_days(self, day, result) == 0
 
   var found = day
-  while not @is_banking_day(found) {
-    invariant found >= day and rules.banking_days(self, day, found) == 0
-
-    found += 1
-  }
+  while not @is_banking_day(found) { found += 1 }
 
   found
 }
@@ -94,13 +83,6 @@ pub fn Calendar.clears_by(self, paid: Day, banking_days: Size) -> Day {
     next = @roll_forward(day + 1)
     proof rules.banking_days_add_up(self, paid, day + 1, next)
     day = next
-  }
-
-  prove every today: Day {
-    (today <= day) == rules.may_be_clearing(self, paid, banking_days, today)
-  } by {
-    rules.banking_days_add_up(self, paid, today, day)
-    rules.banking_days_add_up(self, paid, day + 1, today)
   }
 
   day
