@@ -68,6 +68,13 @@ pub fn lines_with_and_without_confirmation(
     proof confirming_changes_no_ground(before, after, payment, amount, policy, customer, time)
   }
 
+  // The other invoices are untouched, so the same holds of the whole account.
+  prove if account.invoices.get(id) is some(invoice)
+      and rules.is_clearing(invoice.balance, payment, amount, policy, time.day()) {
+    account.calls_for_restriction(policy, customer, time)
+      == confirmed.calls_for_restriction(policy, customer, time)
+  }
+
   _ = waiting.decide(policy, customer, now)
   _ = confirmed.decide(policy, customer, now)
   (waiting.line, confirmed.line)

@@ -88,6 +88,7 @@ pub fn Balance.has_unresolved_payment(self) -> Bool {
 
 // Records a charge for all that's undisputed, under an id that no other payment has.
 pub fn Balance.request_payment(edit self, invoice: Str, today: Day) -> Id {
+  claim rules.undisputed_debt(self) == rules.undisputed_debt(old self)
   claim not (old @payments).has(result)
   claim @payments.get(result) is some(:requested(amount, since))
     and amount == max(rules.undisputed_debt(old self), 0)
@@ -146,6 +147,7 @@ pub fn Balance.start_payment(edit self, id: Str, amount: Centavos, today: Day) {
 
 // Money that has arrived counts, even if the payment was reported to have failed.
 pub fn Balance.confirm_payment(edit self, id: Str, amount: Centavos) {
+  claim fails == ((old @payments).get(id) is some(:confirmed(known)) and known != amount)
   claim rules.undisputed_debt(self) <= rules.undisputed_debt(old self)
 
   if @payments.get(id) is some(:confirmed(recorded)) { check_same(recorded, amount) }
@@ -153,6 +155,7 @@ pub fn Balance.confirm_payment(edit self, id: Str, amount: Centavos) {
 }
 
 pub fn Balance.open_dispute(edit self, id: Str, amount: Centavos) {
+  claim fails == ((old @disputes).get(id) is some(:open(known)) and known != amount)
   claim rules.undisputed_debt(self) <= rules.undisputed_debt(old self)
 
   match @disputes.get(id) {
@@ -163,6 +166,8 @@ pub fn Balance.open_dispute(edit self, id: Str, amount: Centavos) {
 }
 
 pub fn Balance.close_dispute(edit self, id: Str, credited: Centavos) {
+  claim fails == ((old @disputes).get(id) is some(:closed(known)) and known != credited)
+
   if @disputes.get(id) is some(:closed(recorded)) { check_same(recorded, credited) }
   @disputes[id] = :closed(credited)
 }

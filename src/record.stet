@@ -2,7 +2,6 @@
 // record, so these tie the record to what was reported and what was instructed. They call none of
 // the code that they judge.
 
-import time
 import ./balance { Centavos, Dispute, Id, Payment }
 import ./calendar { Day, Instant }
 import ./invoice { Invoice }
@@ -60,10 +59,10 @@ pub spec fn is_refused(
     :dispute_closed(id, dispute, credited) =>
       dispute_of(was, id, dispute) is some(:closed(known)) and known != credited
     :payment_promised(id, date) => {
-      day = time.epoch_day(date)
+      day = date.day_number()
       is_allowed = today <= day <= today + policy.max_promise_days
         and promises_of(was, id).size < policy.max_promises
-      not is_allowed and every promised in promises_of(was, id) { promised != day }
+      not is_allowed and not promises_of(was, id).has(day)
     }
     :notice_delivered(notice) => notice > notices
     :payment_pending(_, _, _) | :cancellation_requested => false
