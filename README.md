@@ -51,33 +51,62 @@ The service has to do its part:
   warning's delivery.
 
 ## What's proved
-These hold for every decision, whatever the policy and whatever the account has on record.
-- A line is restricted, or left restricted, only over an invoice that has a delivered warning whose
-  grace has passed. Only a warning's own receipt marks it as delivered.
-- That invoice has no promised date still to come. It owes more than the tolerated amount, leaving
-  out open disputes, what's on record as having come out of a dispute since that warning was sent,
-  and any payment that has been clearing for up to `PendingDays` calendar days.
-- The end of a dispute never adds to what an earlier warning covers.
+These hold for every call that returns, whatever the policy, the time zone, the clock and the record.
+
+Restrictions
+- A line is restricted, or left restricted, only over an invoice that has a delivered warning. Only
+  a warning's own receipt marks it as delivered.
+- The grace of each of its delivered warnings has passed, and so has each promised date, with
+  `ClearingDays` more banking days after each. Weekends and the policy's holidays don't count.
+- It owes more than the tolerated amount, leaving out open disputes, what has come out of a dispute
+  since that warning was sent, and any payment that's within its `PendingDays` banking days.
+- Such an invoice does restrict an active line, in the policy's hours on a banking day, unless a
+  retry goes first. The line is restored as soon as there's no such invoice. It never becomes
+  restricted or restored without that instruction.
+- Confirming a payment that's clearing, for the same amount and within its wait, makes no difference
+  to whether a decision at that moment leaves the line restricted.
+
+Collection
 - No retry, reminder, warning or offer is for an invoice that's paid or wholly disputed, and none
-  asks for more than the undisputed debt. When an invoice is settled, the service is told to stop
-  collecting it, unless it's on record as already told.
-- No retry is made while another payment of the invoice has no outcome.
-- Every notice is counted, and none takes any seven days over the cap.
+  asks for more than the undisputed debt. When an invoice is settled, the next decision tells the
+  service to stop collecting it, and no later one does.
+- No retry is made while another payment or retry of the invoice has no outcome, or after an invalid
+  method or a revoked authorization was reported for it.
+- Every notice is counted, and none takes any seven days over the cap. Notices and retries keep to
+  the policy's hours.
 - A request to cancel is never refused, and is the first instruction of the next decision. A
-  canceled line is never restricted or restored.
-- An accepted confirmation, promise or dispute goes on the record as it was reported, unless that
-  dispute is already closed. A refused event changes nothing, and saving loses nothing.
+  canceled line is never restricted, restored, warned or made an offer.
+
+The record, which those rules go by
+- An event is refused only if its amount conflicts with the record, it's a promise outside the
+  policy, or it's a receipt for a notice that wasn't sent. A refused event changes nothing.
+- An accepted event goes on the record with its own amount and date, unless it's stale or a repeat.
+  Every other total, payment, dispute, promise and warning is kept, except that what comes out of a
+  dispute is excluded from earlier warnings.
+- A decision records each retry and warning as it instructed it, with the amount of the one and the
+  grace of the other, and changes nothing that was reported.
+- Repeating an accepted event changes nothing, whatever has been reported or decided since.
+- What `Save` returns always loads, and gives the same account.
+
+The proofs stop in these places:
+- They take the earliest day for a retry from the code, so they don't show that it's the right day.
+- They compare a clearing payment with a confirmed one for a single decision, and not over the days
+  that follow.
+- They don't cover what an earlier version recorded or saved. In particular, it could ignore an
+  invalid method or a revocation for a payment that already had an outcome. Reporting that again
+  ends the invoice's retries.
+- They take the service's word for the time, the holidays and what has happened.
 
 ## What's only tested
-- That the rest of the record is kept correctly from call to call, such as the grace that each
-  warning stated, and the amounts and dates of pending payments. An independent auditor checks
-  random histories for that, from the events and instructions alone.
-- Which pending reports count after a failure, and that a repeated report changes nothing, however
-  late it comes.
-- That a clearing payment spares the line whenever confirming it would, as when it holds up a retry.
-- That retries, notices and restrictions do happen, and on the right dates. That covers paydays,
-  holidays, hours, the extra banking days for clearing, and the new warning after a lost dispute.
-- Which plan is offered, `Status`, `NextCheck`, loading older accounts and the Go caller.
+- That retries happen, on the right dates and within their limit, and that a first warning is sent
+  when it's due. An independent auditor checks those, and most of the rules above, from the events
+  and instructions alone. Its random histories have every time zone, holidays, a payday on a fixed
+  date, changes of policy and a clock that's set back.
+- That a customer gets at most one notice a day and a limited number of reminders, that a promise
+  holds notices and retries, and that a reminder leaves out what's clearing. The auditor checks
+  these too.
+- By examples alone: other kinds of payday, when reminders, offers and later warnings are sent,
+  which plan is offered, `Status`, `NextCheck`, loading older accounts and the Go caller.
 
 Arguments are checked on every call, and a bad one gives `ErrInvalidArgument`. An amount is at most
 a billion reais, and a period in the policy at most 366 days. Arithmetic is checked at run time too.

@@ -1,5 +1,5 @@
-// The rules that are about several calls. Each function here makes the real calls, for a claim to
-// judge them. Nothing calls these functions.
+// The rules that are about several calls. Each `pub fn` here makes the real calls, for a claim to
+// judge them, and nothing calls it.
 
 part of steward
 
