@@ -47,6 +47,8 @@ The service has to do its part:
 - Call `Decide` after reporting, and again at `decision.NextCheck`.
 - Store `saved` and queue `decision.Instructions` in one transaction, one at a time for each account.
   An instruction is given only once.
+- Skip each queued job that a later instruction calls off, as `TakeJobs` in billing.go does.
+  Otherwise a customer who has just paid can still be charged.
 - Carry the instructions out promptly and in order, and report each retry's outcome and each
   warning's delivery.
 

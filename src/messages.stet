@@ -54,7 +54,7 @@ pub type Instruction =
   | offer(notice: NoticeId, invoice: Id, plan: Plan)
   // Restrict the line because of this invoice.
   | restrict(invoice: Id)
-  // Lift the restriction.
+  // Lift the restriction, or drop it if it's still queued.
   | restore
   // End the plan, and withdraw any offer or warning. Debts are still collected.
   | cancel

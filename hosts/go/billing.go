@@ -79,11 +79,21 @@ func (b *Billing) RunDue(now time.Time) error {
 	return errors.Join(errs...)
 }
 
-// TakeJobs empties the outbox, oldest first.
+// TakeJobs empties the outbox, oldest first. It leaves out the jobs that a later one calls off.
 func (b *Billing) TakeJobs() []Job {
 	b.mu.Lock()
 	defer b.mu.Unlock()
-	jobs := b.outbox
+
+	var jobs []Job
+	later := map[string][]steward.Instruction{}
+	for _, job := range slices.Backward(b.outbox) {
+		callsOff := func(next steward.Instruction) bool { return withdraws(next, job.Instruction) }
+		if !slices.ContainsFunc(later[job.Phone], callsOff) {
+			jobs = append(jobs, job)
+		}
+		later[job.Phone] = append(later[job.Phone], job.Instruction)
+	}
+	slices.Reverse(jobs)
 	b.outbox = nil
 	return jobs
 }
@@ -119,4 +129,25 @@ func (b *Billing) update(phone string, now time.Time, events []steward.Event) er
 		b.outbox = append(b.outbox, Job{phone, instruction})
 	}
 	return nil
+}
+
+// withdraws reports whether a new instruction calls off one that hasn't been carried out yet.
+func withdraws(instruction, queued steward.Instruction) bool {
+	stops := func(invoice string) bool {
+		return instruction == steward.InstructionStopCollection{Invoice: invoice}
+	}
+	switch it := queued.(type) {
+	case steward.InstructionRetryCharge:
+		return stops(it.Invoice)
+	case steward.InstructionRemind:
+		return stops(it.Invoice)
+	case steward.InstructionWarn:
+		return stops(it.Invoice) || instruction == steward.InstructionCancel{}
+	case steward.InstructionOffer:
+		return stops(it.Invoice) || instruction == steward.InstructionCancel{}
+	case steward.InstructionRestrict:
+		// Settling its invoice isn't enough, since another may keep the line restricted.
+		return instruction == steward.InstructionRestore{}
+	}
+	return false
 }
