@@ -75,3 +75,14 @@ test "the status names the clearing payment ahead of a promise or a grace period
   service.report(pending(70_00))
   expect service.status().unpaid[0].protection == :payment_clearing
 }
+
+test "a lost dispute needs a new warning, even if its end is reported before its opening" {
+  var service = unpaid_boleto()
+  opening = Event.dispute_opened("mar", "roaming", 100_00)
+  (first, second) = each((opening, rejection), (rejection, opening))
+  expect service.follow_through("04-30", [("03-25", first), ("03-25", second)]) == [
+    ("03-08", :warn(1, "mar", 100_00, 15)),
+    ("03-25", :warn(2, "mar", 100_00, 15)),
+    ("04-14", :restrict("mar")),
+  ]
+}
