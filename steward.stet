@@ -132,6 +132,12 @@ export fn Account.report(edit self, policy: Policy, event: Event, now: Instant)
     @invoices.get(id) is some(invoice) and rules.widens_no_warning(before, invoice)
   }
 
+  // A dispute may have been over any of the debt, for all that's known before its opening is.
+  claim if event is :dispute_closed(id, dispute, _)
+      and record.dispute_of(was, id, dispute) is none {
+    @invoices.get(id) is some(invoice) and rules.has_warned_of_nothing(invoice)
+  }
+
   // A request to cancel is never refused, and no other event can undo it.
   claim if event is :cancellation_requested {
     succeeds and @line == if old @line is :canceled { Line.canceled } else { Line.canceling }

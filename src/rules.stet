@@ -159,6 +159,10 @@ pub spec fn widens_no_warning(was: Invoice, invoice: Invoice) -> Bool {
   }
 }
 
+pub spec fn has_warned_of_nothing(invoice: Invoice) -> Bool {
+  every warning in invoice.warnings { warned_debt(invoice.balance, warning) <= 0 }
+}
+
 spec fn may_ask(invoice: Invoice, amount: Int) -> Bool {
   0 < amount <= undisputed_debt(invoice.balance)
 }

@@ -151,9 +151,7 @@ pub fn Auditor.note(edit self, event: Event, now: Moment) {
       _ = @bill(id).pending.get_or_insert(payment, (amount, now))
     :payment_confirmed(id, payment, amount) => @bill(id).paid[payment] = amount
     :payment_promised(id, date) => @bill(id).promised_days.push(date.day_number())
-    :dispute_opened(id, dispute, amount) => if not @bill(id).credited.has(dispute) {
-      @bill(id).disputed[dispute] = amount
-    }
+    :dispute_opened(id, dispute, amount) => @bill(id).disputed[dispute] = amount
     :dispute_closed(id, dispute, amount) => @bill(id).credited[dispute] = amount
     :notice_delivered(notice) => if @warnings.get(notice) is some((id, days)) {
       // Whatever the clock says, it can't have arrived before it was sent.
