@@ -47,8 +47,9 @@ Money
 - A confirmation is final, and overrides a failure. Report a chargeback as a new invoice, a
   write-off as a confirmed payment, and each new attempt to pay under a new id. A boleto that's paid
   late keeps its id, and if it then fails, it's retried as any pending payment would be.
-- An amount that comes out of a dispute needs a new warning and a new grace period. A dispute whose
-  end is reported before its opening gives only its credit, and the earlier warning stands.
+- An amount that comes out of a dispute needs a new warning and a new grace period. If a
+  dispute's end is reported before its opening, its amount isn't known, so that goes for all that's
+  still owed on the invoice.
 - A promise restores the line, and holds its invoice's notices and retries. A later promise never
   shortens an earlier one.
 - A payment that's clearing counts for its own amount, so a token payment doesn't restore a line.

@@ -158,7 +158,7 @@ export fn Account.report(edit self, policy: Policy, event: Event, now: Instant)
     :dispute_opened(id, dispute, amount) =>
       @change_balance(id, (edit balance) => balance.open_dispute(dispute, amount))
     :dispute_closed(id, dispute, credited) =>
-      @change_balance(id, (edit balance) => balance.close_dispute(dispute, credited))
+      @change_invoice(id, (edit invoice) => invoice.close_dispute(dispute, credited))
     :notice_delivered(notice) => @record_delivery(notice, now)
     :cancellation_requested => if @line is not :canceled { @line = :canceling }
   }

@@ -68,19 +68,16 @@ pub fn Invoice.fail_charge(
 }
 
 pub inline fn Invoice.change_balance<E>(edit self, change: fn(edit Balance) fails E) {
-  claim if succeeds {
-    released = max(rules.undisputed_debt(@balance), 0) - max(rules.undisputed_debt(old @balance), 0)
-    if released > 0 {
-      record.excludes(released, old @warnings, @warnings)
-    } else {
-      @warnings == old @warnings
-    }
-  }
-
-  before = @balance.undisputed()
   change(edit @balance)
-  added = max(@balance.undisputed() - before, 0)
-  for edit warning in @warnings { warning.excluded += added }
+}
+
+// What comes out of the dispute is excluded from the warnings that were sent before. If its opening
+// hasn't been reported, that may be all of the debt.
+pub inline fn Invoice.close_dispute(edit self, dispute: Str, credited: Centavos) {
+  before = if @balance.disputes.has(dispute) { @balance.undisputed() } else { 0 }
+  @balance.close_dispute(dispute, credited)
+  released = max(@balance.undisputed() - before, 0)
+  for edit warning in @warnings { warning.excluded += released }
 }
 
 // Closes the invoice if it's settled. Returns true only the first time.

@@ -176,7 +176,8 @@ pub spec fn promises_after(event: Event, was: Invoices, id: Id) -> [Day] {
 }
 
 // An event changes a warning in only two ways: its first receipt marks it as delivered, and the end
-// of a dispute excludes from it all that this adds to the debt.
+// of a dispute excludes from it all that this adds to the debt, or all of the debt if the dispute's
+// opening isn't on the record.
 pub spec fn keeps_warnings(
   event: Event,
   was: Invoices,
@@ -196,13 +197,15 @@ pub spec fn keeps_warnings(
           warning
         }
     }
-    :dispute_closed(about, _, _) if about == id =>
-      excludes(max(collectible(invoices, id) - collectible(was, id), 0), before, after)
+    :dispute_closed(about, dispute, _) if about == id => {
+      never_disputed = if dispute_of(was, id, dispute) is none { 0 } else { collectible(was, id) }
+      excludes(max(collectible(invoices, id) - never_disputed, 0), before, after)
+    }
     else => after == before
   }
 }
 
-pub spec fn excludes(amount: Int, before: [Warning], after: [Warning]) -> Bool {
+spec fn excludes(amount: Int, before: [Warning], after: [Warning]) -> Bool {
   after.size == before.size and every at, warning in before {
     after[at].excluded == warning.excluded + amount
       and after[at] == Warning { ..warning, excluded: after[at].excluded }

@@ -76,6 +76,22 @@ test "the status names the clearing payment ahead of a promise or a grace period
   expect service.status().unpaid[0].protection == :payment_clearing
 }
 
+test "a dispute that ends with no known amount restarts the warning for all that's owed, once" {
+  var service = unpaid_boleto()
+  log = service.follow_through("04-30", [
+    ("03-30", :dispute_closed("mar", "roaming", 10_00)),
+    ("04-22", :dispute_opened("mar", "roaming", 30_00)),
+    ("04-26", :dispute_closed("mar", "roaming", 10_00)),
+  ])
+  expect log == [
+    ("03-08", :warn(1, "mar", 100_00, 15)),
+    ("03-29", :restrict("mar")),
+    ("03-30", :restore),
+    ("03-30", :warn(2, "mar", 90_00, 15)),
+    ("04-19", :restrict("mar")),
+  ]
+}
+
 test "a lost dispute needs a new warning, even if its end is reported before its opening" {
   var service = unpaid_boleto()
   opening = Event.dispute_opened("mar", "roaming", 100_00)
