@@ -1,3 +1,4 @@
+import /src/balance { ConflictingAmount }
 import /src/dates { at }
 import ./service { Service, restricted, warned }
 
@@ -32,6 +33,19 @@ test "a token payment doesn't restore the line" {
   var service = restricted()
   service.report(:payment_pending("mar", "boleto", 1))
   expect service.decide() == []
+}
+
+test "another amount for a payment that's clearing is refused, and not ignored" {
+  var service = restricted()
+  payment = each("pix", "first")  // The second is the boleto that went unpaid.
+  service.report(:payment_pending("mar", payment, 1_00))
+  expect service.report(:payment_pending("mar", payment, 100_00)) fails ConflictingAmount {
+    recorded: 1_00,
+    reported: 100_00,
+  }
+
+  service.report(:payment_pending("mar", "rest", 99_00))
+  expect service.decide() == [:restore]
 }
 
 test "nobody is asked for money that's already on its way" {
