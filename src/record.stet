@@ -81,8 +81,11 @@ pub spec fn is_recorded(event: Event, invoices: Invoices, notices: Int, line: Li
         some(:unpaid | :clearing_late(_, _)) => reason is :not_paid
         none | some(:requested(_, _) | :clearing(_, _)) => false
       }
-    :payment_pending(id, payment, _) => payment_of(invoices, id, payment)
-      is some(:clearing(_, _) | :clearing_late(_, _) | :confirmed(_) | :failed)
+    :payment_pending(id, payment, amount) => match payment_of(invoices, id, payment) {
+      some(:clearing(known, _) | :clearing_late(known, _)) => known == amount
+      some(:confirmed(_) | :failed) => true
+      none | some(:requested(_, _) | :unpaid) => false
+    }
     :payment_confirmed(id, payment, amount) =>
       payment_of(invoices, id, payment) == :confirmed(amount)
     :payment_promised(id, date) => promises_of(invoices, id).has(date.day_number())

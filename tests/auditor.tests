@@ -147,11 +147,14 @@ pub fn Auditor.note(edit self, event: Event, now: Moment) {
         reason is :not_paid and (bill.unpaid.has(payment) or not bill.pending.has(payment))
       if can_be_paid { bill.unpaid.add(payment) } else { bill.failed.add(payment) }
     }
-    :payment_pending(id, payment, amount) =>
-      _ = @bill(id).pending.get_or_insert(payment, (amount, now))
+    :payment_pending(id, payment, amount) => {
+      edit bill = @bill(id)
+      _ = bill.pending.get_or_insert(payment, (amount, now))
+      expect bill.is_resolved(payment) or bill.pending[payment].0 == amount
+    }
     :payment_confirmed(id, payment, amount) => @bill(id).paid[payment] = amount
     :payment_promised(id, date) => @bill(id).promised_days.push(date.day_number())
-    :dispute_opened(id, dispute, amount) => @bill(id).disputed[dispute] = amount
+    :dispute_opened(id, dispute, amount) => _ = @bill(id).disputed.get_or_insert(dispute, amount)
     :dispute_closed(id, dispute, amount) => @bill(id).credited[dispute] = amount
     :notice_delivered(notice) => if @warnings.get(notice) is some((id, days)) {
       // Whatever the clock says, it can't have arrived before it was sent.

@@ -50,7 +50,9 @@ fn random_policy(edit rng: Rng) -> Policy {
 fn random_event(edit rng: Rng, last_notice: Int, now: Moment) -> Event {
   invoice = "invoice-{rng.below(2)}"
   part = rng.below(3)
-  amount = [30_00, 70_00, 100_00][part]
+
+  // Now and then an amount conflicts with the usual one for its id.
+  amount = [30_00, 70_00, 100_00][if rng.below(8) == 0 { rng.below(3) } else { part }]
   id = if rng.below(2) == 0 { "own-{part}" } else { "{invoice}/retry-{part}" }
   match rng.below(100) {
     0..=24 => :charge_failed(invoice, id, 100_00, pick(edit rng, FailureReason.all))
