@@ -53,8 +53,8 @@ Money
 - A promise restores the line, and holds its invoice's notices and retries. A later promise never
   shortens an earlier one.
 - A payment that's clearing counts for its own amount, so a token payment doesn't restore a line.
-  Its first pending report fixes that amount. A later one with another amount is accepted, and
-  changes nothing.
+  Its first pending report fixes that amount. While it's clearing, one with another amount is
+  refused, so report any more money under a new id. A confirmation may be for any amount.
 - Money that's clearing goes first to what was warned of, whenever a dispute over the rest ends, and
   `tolerated_amount` applies to what's left of that. The status names the payment as the protection,
   ahead of a promise or a grace period. If it fails or its wait runs out, the warning stands, with no

@@ -136,12 +136,16 @@ pub fn Balance.fail_payment(edit self, id: Str, total: Centavos, reason: Failure
 
 // A repeat doesn't restart the wait, and doesn't undo an outcome that overtook it.
 pub fn Balance.start_payment(edit self, id: Str, amount: Centavos, today: Day) {
+  claim fails
+    == ((old @payments).get(id) is some(:clearing(known, _) | :clearing_late(known, _))
+      and known != amount)
   claim rules.undisputed_debt(self) == rules.undisputed_debt(old self)
 
   match @payments.get(id) {
     none | some(:requested(_, _)) => @payments[id] = :clearing(amount, today)
     some(:unpaid) => @payments[id] = :clearing_late(amount, today)
-    some(:clearing(_, _) | :clearing_late(_, _) | :confirmed(_) | :failed) => {}
+    some(:clearing(recorded, _) | :clearing_late(recorded, _)) => check_same(recorded, amount)
+    some(:confirmed(_) | :failed) => {}
   }
 }
 

@@ -52,6 +52,9 @@ pub spec fn is_refused(
 ) -> Bool {
   match event {
     :charge_failed(id, _, total, _) => total_of(was, id) is some(known) and known != total
+    :payment_pending(id, payment, amount) => payment_of(was, id, payment)
+        is some(:clearing(known, _) | :clearing_late(known, _))
+      and known != amount
     :payment_confirmed(id, payment, amount) =>
       payment_of(was, id, payment) is some(:confirmed(known)) and known != amount
     :dispute_opened(id, dispute, amount) =>
@@ -65,7 +68,7 @@ pub spec fn is_refused(
       not is_allowed and not promises_of(was, id).has(day)
     }
     :notice_delivered(notice) => notice > notices
-    :payment_pending(_, _, _) | :cancellation_requested => false
+    :cancellation_requested => false
   }
 }
 
