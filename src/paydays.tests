@@ -32,6 +32,17 @@ test "a salary and an advance, unsorted, with a bonus that was listed twice" {
   expect predict(paydays, "2027-03-06") == "2027-03-19"
 }
 
+test "a one-off payment just before a payday doesn't bring the next one forward" {
+  salary = ["2026-09-08", "2026-10-05", "2026-11-05", "2026-12-07", "2027-01-05"]
+  expect predict(salary, "2027-01-14") == "2027-02-05"
+  expect predict(salary + ["2027-01-04"], "2027-01-14") == "2027-02-05"
+}
+
+test "a fixed date is preferred to a count of working days that happens to fit as well" {
+  paydays = ["2026-11-19", "2026-12-18", "2027-01-20"]
+  expect predict(paydays, "2027-01-21") == "2027-02-19"
+}
+
 test "a single payday is expected on the same date" {
   expect predict(["2027-01-11"], "2027-03-01") == "2027-03-11"
 }
