@@ -68,7 +68,8 @@ Retries and offers
 - An invalid method or a revoked authorization ends the retries of that invoice for good, even if
   that payment had already failed or been confirmed.
 - Paydays are predicted from the last six months, as a fixed date, the end of the month or its nth
-  working day. With none expected within `max_payday_wait_days`, the retry uses `retry_gap_days`.
+  working day. A fixed date is preferred where both fit, and once any schedule has repeated, one-off
+  payments are left out. With none expected within `max_payday_wait_days`, the retry uses `retry_gap_days`.
 - A plan is offered only after a lack of funds or an unpaid boleto. It's the cheapest that costs
   less than the customer's and covers their data. If they accept, the service changes the plan, and
   what they already owe stays the same.

@@ -30,7 +30,8 @@ saved, _ := account.Save()
 ```
 
 [src/messages.stet](src/messages.stet) lists the events and instructions, and
-[src/policy.stet](src/policy.stet) the settings, which include the bank holidays. Events may be
+[src/policy.stet](src/policy.stet) the settings, which include the bank holidays. List those of the
+last six months too, since paydays are predicted from them. Events may be
 repeated, late or out of order. `Status` shows what's owed, what protects the line and when the next
 retry is. [NOTES.md](NOTES.md) has the finer rules, and the open questions.
 

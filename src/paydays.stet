@@ -29,21 +29,33 @@ pub fn next_payday(paydays: [Date], calendar: Calendar, first: Day, last: Day) -
   none
 }
 
-// Explains each payday by the schedule that explains the most, so a salary and its mid-month
-// advance each get their own. Once any schedule has repeated, one-off payments are left out.
+// Takes the schedule that explains the most paydays, and then does the same for those that are
+// left, so a salary and its mid-month advance each get their own. Once any schedule has repeated,
+// one-off payments are left out.
 fn best_schedules(paydays: [Day], calendar: Calendar) -> List<Schedule> {
-  candidates = paydays.map(day => schedules_of(day, calendar))
+  var unexplained = paydays.sorted().map(day => schedules_of(day, calendar))
+  var repeated = List<Schedule>()
+  while most_common(unexplained) is some((schedule, count)) and count > 1 {
+    repeated.push(schedule)
+    unexplained.retain(schedules => not schedules.has(schedule))
+  }
+
+  if repeated.is_empty() { unexplained.map(schedules => schedules[0]) } else { repeated }
+}
+
+// Returns the schedule that's in the most lists, and in how many. A fixed date wins a tie.
+fn most_common(lists: [List<Schedule>]) -> (Schedule, Int)? {
   var votes = Map<Schedule, Int>()
-  for schedules in candidates {
+  for schedules in lists {
     for schedule in schedules { votes.increment(schedule) }
   }
 
-  best = candidates.filter_map(schedules => schedules.max_by(schedule => votes[schedule]))
-  repeated = best.filter(schedule => votes[schedule] > 1)
-  if repeated.is_empty() { best } else { repeated }
+  votes
+    .map((schedule, count) => (schedule, count))
+    .max_by(((schedule, count)) => (count, schedule is :on_or_after(_) | :on_or_before(_)))
 }
 
-// Lists the schedules that would pay on this banking day, with the plainest first.
+// Lists the schedules that would pay on this banking day, starting with its own date.
 fn schedules_of(payday: Day, calendar: Calendar) -> List<Schedule> {
   var first = payday
   while not calendar.is_banking_day(first - 1) { first -= 1 }

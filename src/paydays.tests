@@ -63,13 +63,15 @@ test "no paydays, or only distant ones, predict nothing" {
   expect predict(["0000-01-01", "2026-01-05", "9999-12-31"], "2027-03-01") is none
 }
 
-// The day on which an employer pays for the month that starts on `first`.
-fn Schedule.pays_on(self, first: Day, calendar: Calendar) -> Day {
+// The day on which an employer pays for the month that starts on `first`, if it has that day.
+fn Schedule.pays_on(self, first: Day, calendar: Calendar) -> Day? {
   month = List.filled_by(Date.from_day_number(first).year_month().last_day().day, at => first + at)
   var due = match self {
     :on_or_after(number) | :on_or_before(number) => month[min(number, month.size) - 1]
-    :nth_working_day(number) => month.filter(each => calendar.is_working_day(each))[number - 1]
-    :nth_banking_day(number) => month.filter(each => calendar.is_banking_day(each))[number - 1]
+    :nth_working_day(number) =>
+      try month.filter(each => calendar.is_working_day(each)).get(number - 1)
+    :nth_banking_day(number) =>
+      try month.filter(each => calendar.is_banking_day(each)).get(number - 1)
   }
 
   while not calendar.is_banking_day(due) {
@@ -84,7 +86,7 @@ fn Schedule.paydays(self, first: Day, last: Day) -> List<Day> {
   calendar = usual_calendar()
   var days = List<Day>(), month = day("2026-04-01")
   for _ in 0..24 {
-    days.push(@pays_on(month, calendar))
+    if @pays_on(month, calendar) is some(due) { days.push(due) }
     month = Date.from_day_number(month).year_month().last_day().day_number() + 1
   }
 
@@ -97,9 +99,10 @@ fn likeliest(schedules: [(Schedule, List<Day>)], past: [Day]) -> List<List<Day>>
     (days.count(each => past.has(each)), schedule is :on_or_after(_) | :on_or_before(_))
   })
 
+  best = scores.max()
   var found = List<List<Day>>()
   for at, (_, days) in schedules {
-    if scores[at] == scores.max() { found.push(days) }
+    if scores[at] == best { found.push(days) }
   }
 
   found
@@ -110,10 +113,12 @@ test "the next payday fits six months of pay, whatever one-off payment came betw
   from = day("2026-11-01") + rng.below(365)
   kinds = List.filled_by(31, at => Schedule.on_or_after(at + 1))
     + List.filled_by(31, at => Schedule.on_or_before(at + 1))
-    + List.filled_by(10, at => Schedule.nth_working_day(at + 1))
-    + List.filled_by(10, at => Schedule.nth_banking_day(at + 1))
+    + List.filled_by(31, at => Schedule.nth_working_day(at + 1))
+    + List.filled_by(31, at => Schedule.nth_banking_day(at + 1))
   schedules = kinds.map(each => (each, each.paydays(from - 183, from + 40)))
-  salary = schedules[rng.below(schedules.size)].1.filter(each => each < from)
+  salaries =
+    schedules.map(((_, days)) => days.filter(each => each < from)).filter(days => days.size >= 5)
+  salary = salaries[rng.below(salaries.size)]
 
   // The first of these is a payday already, which leaves the salary by itself.
   for one_off in salary[0]..salary[salary.size - 1] {
