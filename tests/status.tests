@@ -1,4 +1,4 @@
-import /src/dates { date }
+import /src/dates { at, date }
 import /src/invoice { Protection }
 import /src/messages { Event, UnpaidInvoice }
 import ./service { Service, restricted, warned }
@@ -18,6 +18,16 @@ test "the status lists unpaid invoices, with their retry dates" {
       next_retry: date("2027-03-08"),
     },
   ]
+}
+
+test "after closing time, the next retry is on the next banking day" {
+  (now, expected) = each(("08:59", "03-05"), ("19:59", "03-05"), ("20:00", "03-08"))
+  var service = Service {}
+  service.report(:charge_failed("mar", "first", 100_00, :technical))
+  service.report(:payment_pending("mar", "boleto", 100_00))
+  service.now = at("2027-03-05 {now}")  // A Friday.
+  service.report(:charge_failed("mar", "boleto", 100_00, :not_paid))
+  expect service.status().unpaid[0].next_retry == date("2027-{expected}")
 }
 
 test "the status follows a warning through to the restriction" {
