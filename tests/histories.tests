@@ -113,11 +113,35 @@ fn audit_decision(edit service: Service, edit auditor: Auditor) -> List<Instruct
       almanac.paydays(day_of_month, almanac.today()).map(payday => Date.from_day_number(payday))
   }
 
+  audit_retry_dates(service, auditor.zone)
   would_be_spared = confirming_would_spare(service, auditor, almanac)
   instructions = service.decide()
   if would_be_spared { expect service.status().line == :active }
   auditor.check(instructions, almanac)
   instructions
+}
+
+// If nothing more is reported, and the service decides at each `next_check`, every retry is made on
+// the date that the status gives now.
+fn audit_retry_dates(take service: Service, zone: Zone) {
+  var expected = Map<Text, Int>(), made = Map<Text, Int>()
+  for invoice in service.status().unpaid {
+    if invoice.next_retry is some(date) { expected[invoice.id] = date.day_number() }
+  }
+
+  last = expected.values().max() else return
+  loop {
+    today = Almanac { policy: service.policy, zone, now: service.now }.today()
+    if today > last { break }
+    decision = service.decision()
+    for instruction in decision.instructions {
+      if instruction is :retry_charge(id, _, _) { made[id] = today }
+    }
+
+    service.now = decision.next_check else break
+  }
+
+  expect made == expected
 }
 
 fn audit_report(edit service: Service, edit auditor: Auditor, event: Event) {
