@@ -271,7 +271,7 @@ export fn Account.status(self, policy: Policy, customer: Customer, now: Instant)
       owed: invoice.balance.owed(),
       undisputed: invoice.balance.undisputed(),
       protection: invoice.protection(policy, local),
-      next_retry: invoice.next_retry(policy, customer, local.day())
+      next_retry: invoice.next_retry(policy, customer, policy.first_open_day(local))
         .map(day => Date.from_day_number(day)),
     })
   }

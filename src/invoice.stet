@@ -101,11 +101,11 @@ pub fn Invoice.amount_to_ask(self, policy: Policy, today: Day) -> Centavos {
   max(@balance.undisputed() - trusted, 0)
 }
 
-// Returns the day of the next retry, as things stand.
-pub fn Invoice.next_retry(self, policy: Policy, customer: Customer, today: Day) -> Day? {
+// Returns the day of the next retry, as things stand. It's `from` at the earliest.
+pub fn Invoice.next_retry(self, policy: Policy, customer: Customer, from: Day) -> Day? {
   // However late a payment is, it may still arrive, and the customer would then have paid twice.
   if @balance.has_unresolved_payment() { return none }
-  @retry_day(policy, customer, today)
+  @retry_day(policy, customer, from)
 }
 
 // Whether a retry is due today, even if it's held up by payments whose wait hasn't run out.

@@ -67,6 +67,11 @@ pub fn Policy.is_open(self, now: LocalTime) -> Bool {
   @opening_hour <= now.hour() < @closing_hour
 }
 
+// Returns today, or tomorrow once today's hours are over.
+pub fn Policy.first_open_day(self, now: LocalTime) -> Day {
+  if now.hour() < @closing_hour { now.day() } else { now.day() + 1 }
+}
+
 pub fn Policy.next_opening(self, now: LocalTime) -> Moment {
   day = if now.hour() < @opening_hour { now.day() } else { now.day() + 1 }
   now.zone.moment(day, @opening_hour)
