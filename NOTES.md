@@ -1,9 +1,29 @@
 # Notes
 
 ## Open questions
+- **Should a revoked authorization or a dead card end the retries of every invoice?** Here it ends
+  only those of the invoice that it was reported for, since the library doesn't know which card pays
+  which invoice. A customer who revokes over March's invoice is still charged for February's.
+- **Should a queued retry be called off by a pending payment, a partial one or a dispute?** Here
+  only a settled invoice calls it off, so until the service carries it out, it can break rule 7.
+  Calling it off would need a new instruction.
+- **Can a boleto be paid a second time, after its payment bounced as "not paid"?** Here a second
+  pending report under its id is ignored, so the line can be restricted while it clears. If the
+  boleto had been overdue, the bounce also leaves the invoice's retries on hold. Telling these
+  reports from repeats would need a date or a number on each.
+- **Does rule 10 look back to earlier days?** Here it compares one decision. If a clearing payment
+  holds up a retry, and another failure then postpones or ends that retry, the line is restricted.
+  Confirmed at once, the payment would have let the retry go, and the line would wait for its
+  answer.
 - **Should a partial payment that holds up a retry also hold off a restriction?** Here it does,
-  because rule 10 needs it: confirmed, that payment would let the retry go first. So a chain of small
-  payments, each pending before the last is resolved, can put off both for as long as it goes on.
+  because rule 10 needs it: confirmed, that payment would let the retry go first. So a chain of
+  small payments, each pending before the last is resolved, can put off both for as long as it goes
+  on. One centavo every three days is enough.
+- **Should a warning leave out money that's clearing?** Here it doesn't, so that it still stands if
+  that payment fails. A customer with R$ 40 of R$ 100 on its way is told to pay R$ 100.
+- **Does the service ever end a dispute that it never reports as opened, as to give a credit?** Here
+  that restores the line and starts a new warning, since rule 9 needs it when the opening is only
+  late. If the report of the end gave the disputed amount, the rest could stay warned of.
 - **Does a dispute over part of an invoice protect all of it?** Here it doesn't. The undisputed
   rest is still collected, and can lead to a restriction.
 - **How long may a payment stay unconfirmed?** Here, for the policy's `pending_days`. After that
@@ -50,6 +70,7 @@ Money
 - An amount that comes out of a dispute needs a new warning and a new grace period. If a
   dispute's end is reported before its opening, its amount isn't known, so that goes for all that's
   still owed on the invoice.
+- A promise is refused if its date has passed by the time that it's reported.
 - A promise restores the line, and holds its invoice's notices and retries. A later promise never
   shortens an earlier one.
 - A payment that's clearing counts for its own amount, so a token payment doesn't restore a line.
@@ -57,8 +78,8 @@ Money
   refused, so report any more money under a new id. A confirmation may be for any amount.
 - Money that's clearing goes first to what was warned of, whenever a dispute over the rest ends, and
   `tolerated_amount` applies to what's left of that. The status names the payment as the protection,
-  ahead of a promise or a grace period. If it fails or its wait runs out, the warning stands, with no
-  new grace. What came out of the dispute gets its own warning once the payment is confirmed.
+  ahead of a promise or a grace period. If it fails or its wait runs out, the warning stands, with
+  no new grace. What came out of the dispute gets its own warning once the payment is confirmed.
 
 Retries and offers
 - A retry that's due today or unanswered holds off a new restriction, for up to `pending_days`. It
@@ -69,7 +90,8 @@ Retries and offers
   that payment had already failed or been confirmed.
 - Paydays are predicted from the last six months, as a fixed date, the end of the month or its nth
   working day. A fixed date is preferred where both fit, and once any schedule has repeated, one-off
-  payments are left out. With none expected within `max_payday_wait_days`, the retry uses `retry_gap_days`.
+  payments are left out. With none expected within `max_payday_wait_days`, the retry uses
+  `retry_gap_days`.
 - A plan is offered only after a lack of funds or an unpaid boleto. It's the cheapest that costs
   less than the customer's and covers their data. If they accept, the service changes the plan, and
   what they already owe stays the same.

@@ -31,9 +31,9 @@ saved, _ := account.Save()
 
 [src/messages.stet](src/messages.stet) lists the events and instructions, and
 [src/policy.stet](src/policy.stet) the settings, which include the bank holidays. List those of the
-last six months too, since paydays are predicted from them. Events may be
-repeated, late or out of order. `Status` shows what's owed, what protects the line and when the next
-retry is. [NOTES.md](NOTES.md) has the finer rules, and the open questions.
+last six months too, since paydays are predicted from them. Events may be repeated, late or out of
+order. `Status` shows what's owed, what protects the line and when the next retry is.
+[NOTES.md](NOTES.md) has the finer rules, and the open questions.
 
 A boleto that went unpaid can still be paid. If a payment has only ever been reported as not paid, a
 pending report under its id counts like any other, for its own amount and from the day it's
@@ -46,8 +46,8 @@ reported. Every other pending report that follows a failure is stale. There are 
 
 The service has to do its part:
 - Call `Decide` after reporting, and again at `decision.NextCheck`.
-- Store `saved` and queue `decision.Instructions` in one transaction, one at a time for each account.
-  An instruction is given only once.
+- Store `saved` and queue `decision.Instructions` in one transaction, one at a time for each
+  account. An instruction is given only once.
 - Skip each queued job that a later instruction calls off, as `TakeJobs` in billing.go does.
   Otherwise a customer who has just paid can still be charged.
 - Carry the instructions out promptly and in order, and report each retry's outcome and each
@@ -62,7 +62,8 @@ Restrictions
 - The grace of each of its delivered warnings has passed, and so has each promised date, with
   `ClearingDays` more banking days after each. Weekends and the policy's holidays don't count.
 - It owes more than the tolerated amount, leaving out open disputes, what has come out of a dispute
-  since that warning was sent, and any payment that's within its `PendingDays` banking days.
+  since that warning was sent, and any payment that's within its `PendingDays` banking days. If a
+  dispute's end is reported before its opening, the whole debt counts as having come out of it.
 - Such an invoice does restrict an active line, in the policy's hours on a banking day, unless a
   retry goes first. The line is restored as soon as there's no such invoice. It never becomes
   restricted or restored without that instruction.
@@ -97,7 +98,9 @@ The proofs stop in these places:
   that follow.
 - They don't cover what an earlier version recorded or saved. In particular, it could ignore an
   invalid method or a revocation for a payment that already had an outcome. Reporting that again
-  ends the invoice's retries.
+  ends the invoice's retries. It also left a warning standing if a dispute's end came before its
+  opening, and those warnings still stand.
+- They end at the instructions, and say nothing of a job that's waiting in the service's queue.
 - They take the service's word for the time, the holidays and what has happened.
 
 ## What's only tested
@@ -108,8 +111,13 @@ The proofs stop in these places:
 - That a customer gets at most one notice a day and a limited number of reminders, that a promise
   holds notices and retries, and that a reminder leaves out what's clearing. The auditor checks
   these too.
-- By examples alone: other kinds of payday, when reminders, offers and later warnings are sent,
-  which plan is offered, `Status`, `NextCheck`, loading older accounts and the Go caller.
+- That each retry is made on the date that `Status` gives, if the service follows `NextCheck`.
+- That the predicted payday follows a schedule that best fits six months of pay, with or without a
+  one-off payment. Where two schedules fit equally well, it may be the wrong one.
+- That the Go caller skips just the queued jobs that were called off, in random backlogs.
+- By examples alone: two paydays a month, when reminders, offers and later warnings are sent, which
+  plan is offered, the rest of `Status` and `NextCheck`, loading older accounts and the rest of the
+  Go caller.
 
 Arguments are checked on every call, and a bad one gives `ErrInvalidArgument`. An amount is at most
 a billion reais, and a period in the policy at most 366 days. Arithmetic is checked at run time too.
