@@ -6,7 +6,6 @@ import ./calendar { Day, Instant, LocalTime }
 import ./contacts { NoticeId }
 import ./policy { Customer, Policy }
 import ./promises { Promises }
-import ./record
 import ./retries { FailureReason, Retries }
 import ./rules
 import ./warning { Warning }
