@@ -16,6 +16,8 @@ type Schedule =
 
 // Returns the first banking day from `first` to `last` on which pay is expected to be in the bank.
 pub fn next_payday(paydays: [Date], calendar: Calendar, first: Day, last: Day) -> Day? {
+  require first >= 0  // It follows a failure, and no `Instant` is before 1970.
+
   days = paydays.map(payday => payday.day_number())
   recent = days.filter(day => first - history_days <= day <= last)
   known = Set.of(recent.map(day => calendar.roll_forward(day)))
