@@ -119,6 +119,7 @@ pub data Auditor {
   // The day of the month on which the customer is paid, if the service knows of one.
   pay_date: Int? = none,
   bills: Map<Text, Bill> = Map(),
+  heard: List<Event> = [],
   warnings: Map<Int, (Text, Int)> = Map(),
   contacts: List<Moment> = [],
   is_restricted: Bool = false,
@@ -130,22 +131,26 @@ fn Auditor.bill(edit self, id: Str) -> edit Bill { @bills.get_or_insert(id, Bill
 
 // Notes an event that the library accepted.
 pub fn Auditor.note(edit self, event: Event, now: Moment) {
+  is_repeat = @heard.has(event)
+  @heard.push(event)
   match event {
     :charge_failed(id, payment, total, reason) => {
       edit bill = @bill(id)
       bill.total = total
       if bill.overdue_since is none { bill.overdue_since = now }
       match reason {
-        :invalid_method | :authorization_revoked => bill.is_barred = true
         :insufficient_funds | :technical | :declined => if not bill.is_resolved(payment) {
           bill.to_retry = (now, reason)
         }
-        :not_paid => {}
+        :invalid_method | :authorization_revoked | :not_paid => {}
       }
 
       can_be_paid =
         reason is :not_paid and (bill.unpaid.has(payment) or not bill.pending.has(payment))
       if can_be_paid { bill.unpaid.add(payment) } else { bill.failed.add(payment) }
+      if reason is :invalid_method | :authorization_revoked and not is_repeat {
+        for _, edit known in @bills { known.is_barred = true }
+      }
     }
     :payment_pending(id, payment, amount) => {
       edit bill = @bill(id)

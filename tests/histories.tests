@@ -86,6 +86,26 @@ fn contested_event(edit rng: Rng, last_notice: Int, now: Moment) -> Event {
   }
 }
 
+// A new invoice every ten days, whose charges fail in ways that are mostly worth a retry. Now and
+// then the card dies, or the customer revokes it, which may be reported over an older invoice.
+fn card_event(edit rng: Rng, last_notice: Int, now: Moment) -> Event {
+  latest = time.date(now).day_number() / 10
+  invoice = "invoice-{latest - rng.below(2)}"
+  id = pick(edit rng, ["own-0", "own-1", "own-2", "{invoice}/retry-1", "{invoice}/retry-2"])
+  match rng.below(100) {
+    0..=39 => :charge_failed(invoice, id, 100_00, pick(edit rng, [:technical, :declined]))
+    40..=49 => :charge_failed("invoice-{latest - rng.below(4)}", "own-0", 100_00, pick(edit rng, [
+      :invalid_method,
+      :authorization_revoked,
+    ]))
+    50..=64 => :payment_pending(invoice, id, 40_00)
+    65..=79 => :payment_confirmed(invoice, id, 40_00)
+    80..=84 => :dispute_opened(invoice, "roaming", 30_00)
+    85..=89 => :dispute_closed(invoice, "roaming", 0)
+    else => :notice_delivered(max(last_notice, 1))
+  }
+}
+
 // What the next decision would make of the line, if these were reported first.
 fn line_after(take service: Service, events: [Event]) -> Line {
   for event in events { service.report(event) }
@@ -194,6 +214,10 @@ test "no history breaks a rule" (seed: u32) { _ = audit_history(seed, random_eve
 
 test "no history of disputes and partial payments breaks a rule" (seed: u32) {
   _ = audit_history(seed, contested_event)
+}
+
+test "no history of failed cards across many invoices breaks a rule" (seed: u32) {
+  _ = audit_history(seed, card_event)
 }
 
 // Random histories seldom have much going on just as a restriction falls due.
