@@ -1,9 +1,9 @@
 # Notes
 
 ## Open questions
-- **Should a revoked authorization or a dead card end the retries of every invoice?** Here it ends
-  only those of the invoice that it was reported for, since the library doesn't know which card pays
-  which invoice. A customer who revokes over March's invoice is still charged for February's.
+- **Should a revocation that an earlier version saved reach the invoices that came after its own?**
+  Here it doesn't, since the record doesn't show whether they were known by then. README.md says how
+  the service can end their retries.
 - **Should a queued retry be called off by a pending payment, a partial one or a dispute?** Here
   only a settled invoice calls it off, so until the service carries it out, it can break rule 7.
   Calling it off would need a new instruction.
@@ -43,12 +43,12 @@
 5. I'm never contacted more often in a week than the cap allows.
 6. When I ask to cancel, the plan is canceled at once, whatever I've been offered.
 7. I'm never charged again while an earlier payment's fate is unknown, or for more than I owe.
-8. Repeating a report that was accepted, however much later, never shortens or lengthens my
-   protection.
+8. Repeating a report that was accepted, however much later, changes nothing.
 9. My line is never restricted over an amount that came out of a dispute until a warning that covers
    it has reached me and its grace has passed.
 10. While my payment is clearing, within the policy's wait, my line is never restricted or kept
     restricted where that same payment, confirmed, would have spared it.
+11. Once I've revoked permission, no invoice already on my account is retried.
 
 ## Other rules
 Timing
@@ -86,8 +86,9 @@ Retries and offers
   restores a line only once it's reported as pending or confirmed.
 - A retry that's due, but waits for clearing payments, holds off a new restriction too, until the
   wait for one of them runs out.
-- An invalid method or a revoked authorization ends the retries of that invoice for good, even if
-  that payment had already failed or been confirmed.
+- An invalid method or a revoked authorization counts even if that payment had already failed or
+  been confirmed. It's a repeat only if it has the same invoice, payment and reason as an earlier
+  one. The account knows of an invoice from the first accepted report that names it.
 - Paydays are predicted from the last six months, as a fixed date, the end of the month or its nth
   working day. A fixed date is preferred where both fit, and once any schedule has repeated, one-off
   payments are left out. With none expected within `max_payday_wait_days`, the retry uses

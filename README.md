@@ -44,6 +44,14 @@ reported. Every other pending report that follows a failure is stale. There are 
 - Earlier versions saved no reason for a failure, so the failures that they recorded are final.
   Report a late payment of such a boleto, and its confirmation, under one new id.
 
+A revoked authorization or an invalid method ends, for good, the retries of every invoice that the
+account knows of at that moment. There are two limits:
+- An invoice that's first reported afterward is retried as usual, and a repeat of that report
+  doesn't reach it. If permission is still withdrawn, report that as the reason for its own failure.
+- Earlier versions ended only the retries of the invoice that was named. Loading such an account
+  also ends those of the invoices that were first reported before that one. To reach the rest,
+  report the revocation again under a new payment id.
+
 The service has to do its part:
 - Call `Decide` after reporting, and again at `decision.NextCheck`.
 - Store `saved` and queue `decision.Instructions` in one transaction, one at a time for each
@@ -74,8 +82,9 @@ Collection
 - No retry, reminder, warning or offer is for an invoice that's paid or wholly disputed, and none
   asks for more than the undisputed debt. When an invoice is settled, the next decision tells the
   service to stop collecting it, and no later one does.
-- No retry is made while another payment or retry of the invoice has no outcome, or after an invalid
-  method or a revoked authorization was reported for it.
+- No retry is made while another payment or retry of the invoice has no outcome.
+- After an invalid method or a revoked authorization, no invoice that was on the account at its
+  first report is ever retried. Nothing else bars an invoice's retries.
 - Every notice is counted, and none takes any seven days over the cap. Notices and retries keep to
   the policy's hours.
 - A request to cancel is never refused, and is the first instruction of the next decision. A
@@ -98,7 +107,7 @@ The proofs stop in these places:
   that follow.
 - They don't cover what an earlier version recorded or saved. In particular, it could ignore an
   invalid method or a revocation for a payment that already had an outcome. Reporting that again
-  ends the invoice's retries. It also left a warning standing if a dispute's end came before its
+  ends the retries. It also left a warning standing if a dispute's end came before its
   opening, and those warnings still stand.
 - They end at the instructions, and say nothing of a job that's waiting in the service's queue.
 - They take the service's word for the time, the holidays and what has happened.

@@ -5,6 +5,8 @@ part of steward
 
 spec fn Account.has_recorded(self, event: Event) -> Bool {
   record.is_recorded(event, @invoices, @contacts.times.size, @line)
+    and (record.final_failure_of(event) is not some(failure)
+      or record.has_heard(@final_failures, failure))
 }
 
 // Rule 8. `report` claims that repeating an event that's on the record changes nothing. These three
@@ -99,7 +101,9 @@ proof fn confirming_changes_no_ground(
 
 // Saving loses nothing.
 pub fn saved_and_loaded(account: Account) -> Account {
-  claim succeeds and result == account and result.invoices.keys() == account.invoices.keys()
+  claim if account.is_current() {
+    succeeds and result == account and result.invoices.keys() == account.invoices.keys()
+  }
 
   load_account(account.save())
 }

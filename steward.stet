@@ -1,7 +1,7 @@
 // Decides how to handle a phone plan after a missed payment. The billing service reports what has
 // happened to an Account, and then asks it to decide what to do.
 
-part laws
+part laws, upgrade
 
 import json { Json }
 import time { Date }
@@ -14,6 +14,7 @@ import ./src/offers { cheaper_plan }
 import ./src/policy { Customer, Policy }
 import ./src/promises { PromiseRefusal }
 import ./src/record
+import ./src/retries { FailureReason, FinalFailure }
 import ./src/rules
 
 // The collection history of one phone plan, across all of its invoices.
@@ -23,17 +24,31 @@ pub type Account {
   invoices: Map<Id, Invoice>,
   contacts: Contacts,
   last_offer: Day?,
+  // Kept so that a repeat of one doesn't reach the invoices that have come since. Earlier versions
+  // saved none, and `load_account` fills it in.
+  final_failures: Set<FinalFailure>?,
 }
 
 // No saved field has a default, so that one that has gone missing is an error.
 Account is Json { is_saved = true }
 
+// Every account that a caller holds is, since each call that makes or edits one claims so.
+spec fn Account.is_current(self) -> Bool { @final_failures is not none }
+
 // Starts an account whose line is active, in the customer's time zone.
 export fn Account.new(zone: Zone) -> Account {
   claim result.zone == zone and result.line is :active
   claim result.invoices.is_empty() and result.contacts.times.is_empty()
+  claim result.final_failures is some(failures) and failures.is_empty()
 
-  Account { zone, line: :active, invoices: Map(), contacts: Contacts.new(), last_offer: none }
+  Account {
+    zone,
+    line: :active,
+    invoices: Map(),
+    contacts: Contacts.new(),
+    last_offer: none,
+    final_failures: Set<FinalFailure>(),
+  }
 }
 
 // Returns the account as JSON, for the service to store.
@@ -47,10 +62,16 @@ export fn Account.save(self) -> Text {
 export fn load_account(saved: Str) -> Account fails json.Error {
   // What was saved always loads, and has the same contents in the same order.
   claim every account: Account {
-    if json.spells(saved, account) { succeeds and json.is_copy(result, account) }
+    if account.is_current() and json.spells(saved, account) {
+      succeeds and json.is_copy(result, account)
+    }
   }
 
-  json.decode_saved<Account>(saved)
+  claim if succeeds { result.is_current() }
+
+  var account = json.decode_saved<Account>(saved)
+  if account.final_failures is none { account.recover_final_failures() }
+  account
 }
 
 // Records an event that the service has learned of at `now`. One that's refused changes nothing.
@@ -64,6 +85,7 @@ export fn Account.report(edit self, policy: Policy, event: Event, now: Instant)
 
   claim if fails { identical(self, old self) }
   claim @contacts == old @contacts and @zone == old @zone and @last_offer == old @last_offer
+  claim @is_current() == (old self).is_current()
 
   // The record changes just as the event says, and the rest of it is kept.
   claim every id: Id {
@@ -98,7 +120,17 @@ export fn Account.report(edit self, policy: Policy, event: Event, now: Instant)
   claim every id: Id { record.is_closed(@invoices, id) == record.is_closed(was, id) }
 
   claim every id: Id {
-    if succeeds { record.notes_failure(event, was, @invoices, id) }
+    if succeeds {
+      record.notes_failure(event, was, old @final_failures, @invoices, id)
+    }
+  }
+
+  claim every failure: FinalFailure {
+    if succeeds {
+      record.has_heard(@final_failures, failure)
+        == (record.has_heard(old @final_failures, failure)
+          or record.final_failure_of(event) == failure)
+    }
   }
 
   // Money that was clearing counts for just as much once it's confirmed.
@@ -147,8 +179,10 @@ export fn Account.report(edit self, policy: Policy, event: Event, now: Instant)
 
   today = @local(now).day()
   match event {
-    :charge_failed(id, payment, total, reason) =>
+    :charge_failed(id, payment, total, reason) => {
       @change_invoice(id, (edit invoice) => invoice.fail_charge(payment, total, reason, today))
+      if reason.ends_retries() { @end_retries(FinalFailure { invoice: id, payment, reason }) }
+    }
     :payment_promised(id, pay_by) =>
       @change_invoice(id, (edit invoice) => invoice.promises.add(pay_by, policy, today))
     :payment_pending(id, payment, amount) =>
@@ -196,6 +230,7 @@ export fn Account.decide(edit self, policy: Policy, customer: Customer, now: Ins
 
   // The record gains just what the service is told to do, and the rest of it is kept.
   claim @zone == old @zone and record.keeps_reports(old @invoices, @invoices)
+  claim @final_failures == old @final_failures
   claim record.records_retries(
     result.instructions,
     old @invoices,
@@ -306,6 +341,14 @@ inline fn Account.change_invoice<E>(edit self, id: Id, change: fn(edit Invoice) 
 
 inline fn Account.change_balance<E>(edit self, id: Id, change: fn(edit Balance) fails E) {
   @change_invoice(id, (edit invoice) => invoice.change_balance(change))
+}
+
+// The library doesn't know which card pays which invoice, so the news reaches them all.
+fn Account.end_retries(edit self, failure: FinalFailure) {
+  edit heard = @final_failures else panic("load_account fills this in")
+  if heard.has(failure) { return }
+  heard.add(failure)
+  for _, edit invoice in @invoices { invoice.end_retries() }
 }
 
 fn Account.record_delivery(edit self, notice: NoticeId, now: Instant) {

@@ -59,12 +59,13 @@ pub fn Invoice.fail_charge(
 ) {
   is_new_outcome = @balance.fail_payment(payment, total, reason)
 
-  // These are news about the means of payment, even if this payment's fate was already known.
-  ends_retries = reason is :invalid_method | :authorization_revoked
-  if is_new_outcome or ends_retries { @retries.record_failure(reason, today) }
+  // News about the means of payment counts even if this payment's fate was already known.
+  if is_new_outcome or reason.ends_retries() { @retries.record_failure(reason, today) }
   if @overdue_since is none { @overdue_since = today }
   if reason is :insufficient_funds | :not_paid { @shows_hardship = true }
 }
+
+pub fn Invoice.end_retries(edit self) { @retries.bar() }
 
 pub inline fn Invoice.change_balance<E>(edit self, change: fn(edit Balance) fails E) {
   change(edit @balance)

@@ -15,6 +15,7 @@ pub type Amount = Centavos where it > 0
 // only be unique within their invoice.
 pub type Event =
   // A charge failed, or a boleto went unpaid. The first one starts collection of its invoice.
+  // An invalid method or a revoked authorization ends the retries of every known invoice.
   | charge_failed(invoice: Id, payment: Id, invoice_total: Amount, reason: FailureReason)
   // A payment has been made, and hasn't cleared yet. It may be a boleto that was reported as not
   // paid.

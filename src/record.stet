@@ -7,7 +7,7 @@ import ./calendar { Day, Instant }
 import ./invoice { Invoice }
 import ./messages { Event, Instruction, Line }
 import ./policy { Policy }
-import ./retries { FailureReason }
+import ./retries { FinalFailure }
 import ./rules
 import ./warning { Warning }
 
@@ -124,14 +124,32 @@ spec fn is_barred(invoices: Invoices, id: Id) -> Bool {
   invoices.get(id) is some(invoice) and invoice.retries.is_barred()
 }
 
-// What a failure shows about an invoice is noted for good, and nothing else shows it.
-pub spec fn notes_failure(event: Event, was: Invoices, invoices: Invoices, id: Id) -> Bool {
+pub spec fn final_failure_of(event: Event) -> FinalFailure? {
+  :charge_failed(invoice, payment, _, reason) = event else return none
+  if reason is not :invalid_method | :authorization_revoked { return none }
+  FinalFailure { invoice, payment, reason }
+}
+
+pub spec fn has_heard(heard: Set<FinalFailure>?, failure: FinalFailure) -> Bool {
+  heard is some(failures) and failures.has(failure)
+}
+
+// What a failure shows about an invoice is noted for good, and nothing else shows it. Rule 11: the
+// first report of a final one bars every invoice that was known.
+pub spec fn notes_failure(
+  event: Event,
+  was: Invoices,
+  heard: Set<FinalFailure>?,
+  invoices: Invoices,
+  id: Id,
+) -> Bool {
   has_failed = event is :charge_failed(about, _, _, _) and about == id
   is_short = event is :charge_failed(_, _, _, :insufficient_funds | :not_paid)
-  is_final = event is :charge_failed(_, _, _, :invalid_method | :authorization_revoked)
+  is_reached = final_failure_of(event) is some(failure)
+    and (has_failed or (was.has(id) and not has_heard(heard, failure)))
   is_overdue(invoices, id) == (is_overdue(was, id) or has_failed)
     and shows_hardship(invoices, id) == (shows_hardship(was, id) or (has_failed and is_short))
-    and is_barred(invoices, id) == (is_barred(was, id) or (has_failed and is_final))
+    and is_barred(invoices, id) == (is_barred(was, id) or is_reached)
 }
 
 // A confirmation is final, and overrides a failure. After a failure, a pending report counts only

@@ -1,6 +1,7 @@
 // When to try a failed charge again.
 
 import json { Json }
+import ./balance { Id }
 import ./calendar { Day }
 import ./paydays { next_payday }
 import ./policy { Customer, Policy }
@@ -19,6 +20,12 @@ pub type FailureReason =
   // The customer's own boleto or Pix didn't arrive, so there's no charge to retry.
   | not_paid
 
+// Whether it's news about the means of payment, and not about one charge.
+pub fn FailureReason.ends_retries(self) -> Bool { self is :invalid_method | :authorization_revoked }
+
+// The report of a failure that ends retries.
+pub data FinalFailure { invoice: Id, payment: Text, reason: FailureReason }
+
 type State = idle | due(failed_on: Day, reason: FailureReason) | barred
 
 pub type Retries { made: Size, state: State }
@@ -27,7 +34,9 @@ pub Retries is Json
 
 pub fn Retries.new() -> Retries { Retries { made: 0, state: :idle } }
 
-pub spec fn Retries.is_barred(self) -> Bool { @state is :barred }
+pub fn Retries.is_barred(self) -> Bool { @state is :barred }
+
+pub fn Retries.bar(edit self) { @state = :barred }
 
 pub fn Retries.record_failure(edit self, reason: FailureReason, today: Day) {
   // A milder failure that's reported afterward may have happened before.
@@ -35,7 +44,7 @@ pub fn Retries.record_failure(edit self, reason: FailureReason, today: Day) {
 
   match reason {
     :insufficient_funds | :technical | :declined => @state = :due(today, reason)
-    :invalid_method | :authorization_revoked => @state = :barred
+    :invalid_method | :authorization_revoked => @bar()
     :not_paid => {}
   }
 }

@@ -22,3 +22,28 @@ test "a revocation ends the retries of every known invoice, and its repeat reach
   ])
   expect log == [("04-06", :retry_charge("apr", "apr/retry-1", 100_00))]
 }
+
+test "a second revocation isn't taken for a repeat of the first" {
+  second = each(
+    Event.charge_failed("feb", "card", 100_00, :invalid_method),
+    Event.charge_failed("mar", "other", 100_00, :invalid_method),
+    Event.charge_failed("mar", "card", 100_00, :authorization_revoked),
+  )
+  var service = february_declined()
+  log = service.follow_through("05-31", [
+    ("03-02", :charge_failed("mar", "card", 100_00, :invalid_method)),
+    ("04-01", :charge_failed("apr", "card", 100_00, :declined)),
+    ("04-02", second),
+  ])
+  expect log == []
+}
+
+test "a revocation reaches an invoice that's known only by a payment, and fails afterward" {
+  var service = february_declined()
+  log = service.follow_through("05-31", [
+    ("03-01", :payment_pending("apr", "card", 100_00)),
+    ("03-02", :charge_failed("mar", "card", 100_00, :authorization_revoked)),
+    ("03-03", :charge_failed("apr", "card", 100_00, :declined)),
+  ])
+  expect log == []
+}

@@ -19,13 +19,32 @@ test "an account in the first layout still loads, and its failures are final" {
   var service = Service { account: load_account(first_layout), now: at("2027-03-25 09:00") }
   service.report(:charge_failed("mar", "boleto", 100_00, :not_paid))
   service.report(:payment_pending("mar", "boleto", 100_00))
-  expect service.account.save() == first_layout.trim()
+  expect service.account.save() == first_layout.trim().trim_suffix("}") + `,"final_failures":[]}`
 }
 
 test "a payment that was saved in the first layout protects the line while it clears" {
   var service = Service { account: load_account(first_layout), now: at("2027-03-25 09:00") }
   service.policy.max_reminders = 0
   expect service.run_through("04-30") == [("03-30", :restrict("mar"))]
+}
+
+// "feb" was declined on 1 March, "mar" revoked on the 2nd and "apr" declined on the 3rd. Only "mar"
+// had its retries ended.
+const revoked_layout: Str = embed "revoked_layout.json"
+
+test "a revocation that was saved earlier reaches the older invoices, and its repeat no others" {
+  var service = Service { account: load_account(revoked_layout), now: at("2027-03-04 09:00") }
+  service.policy.weekly_contact_cap = 0
+  service.report(:charge_failed("mar", "card", 100_00, :authorization_revoked))
+  expect service.account == load_account(revoked_layout)
+  expect service.run_through("05-31") == [("03-08", :retry_charge("apr", "apr/retry-1", 100_00))]
+}
+
+test "a revocation that was saved earlier reaches every invoice if it's reported under a new id" {
+  var service = Service { account: load_account(revoked_layout), now: at("2027-03-04 09:00") }
+  service.policy.weekly_contact_cap = 0
+  service.report(:charge_failed("mar", "again", 100_00, :authorization_revoked))
+  expect service.run_through("05-31") == []
 }
 
 test "a damaged account is refused" {
