@@ -89,6 +89,11 @@ Retries and offers
 - An invalid method or a revoked authorization counts even if that payment had already failed or
   been confirmed. It's a repeat only if it has the same invoice, payment and reason as an earlier
   one. The account knows of an invoice from the first accepted report that names it.
+- A dropped retry doesn't count toward the limit. It falls due again that day, under a new id and for
+  what's left, unless another failure has set a date. Whatever holds up a retry holds up this one.
+- A report of a drop changes nothing unless that retry is unanswered. If the invoice has no payment
+  with that id, it's also refused, or its repeat could drop a later retry, against rule 8. If the
+  bank reports on a dropped retry after all, that counts as for any payment.
 - Paydays are predicted from the last six months, as a fixed date, the end of the month or its nth
   working day. A fixed date is preferred where both fit, and once any schedule has repeated, one-off
   payments are left out. With none expected within `max_payday_wait_days`, the retry uses

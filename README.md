@@ -92,7 +92,8 @@ Collection
 
 The record, which those rules go by
 - An event is refused only if its amount conflicts with the record, it's a promise outside the
-  policy, or it's a receipt for a notice that wasn't sent. A refused event changes nothing.
+  policy, a receipt for a notice that wasn't sent or a drop under an id that its invoice doesn't
+  have. A refused event changes nothing, and nor does the drop of anything but an unanswered retry.
 - An accepted event goes on the record with its own amount and date, unless it's stale or a repeat.
   Every other total, payment, dispute, promise and warning is kept, except that what comes out of a
   dispute is excluded from earlier warnings.

@@ -9,7 +9,9 @@ import ./src/balance { Balance, ConflictingAmount, Id }
 import ./src/calendar { Day, Instant, LocalTime, Zone }
 import ./src/contacts { Contacts, NoticeId, is_within_cap }
 import ./src/invoice { Invoice }
-import ./src/messages { Decision, Event, Instruction, Line, Status, UnknownNotice, UnpaidInvoice }
+import ./src/messages {
+  Decision, Event, Instruction, Line, Status, UnknownNotice, UnknownRetry, UnpaidInvoice,
+}
 import ./src/offers { cheaper_plan }
 import ./src/policy { Customer, Policy }
 import ./src/promises { PromiseRefusal }
@@ -77,7 +79,7 @@ export fn load_account(saved: Str) -> Account fails json.Error {
 // Records an event that the service has learned of at `now`. One that's refused changes nothing.
 // Report all that's known, and then call `decide`.
 export fn Account.report(edit self, policy: Policy, event: Event, now: Instant)
-    fails ConflictingAmount | PromiseRefusal | UnknownNotice {
+    fails ConflictingAmount | PromiseRefusal | UnknownNotice | UnknownRetry {
   spec was = old @invoices
   spec day = rules.day_of(now, old @zone)
 
@@ -149,6 +151,12 @@ export fn Account.report(edit self, policy: Policy, event: Event, now: Instant)
     succeeds and self == old self and @invoices.keys() == was.keys()
   }
 
+  // Nor does the drop of anything but an unanswered retry.
+  claim if event is :retry_dropped(id, payment)
+      and record.payment_of(was, id, payment) is not some(:requested(_, _)) {
+    self == old self and @invoices.keys() == was.keys()
+  }
+
   // A warning counts as delivered only by its own receipt, and from no earlier than that.
   claim every id, invoice in @invoices {
     every warning in invoice.warnings {
@@ -183,6 +191,10 @@ export fn Account.report(edit self, policy: Policy, event: Event, now: Instant)
       @change_invoice(id, (edit invoice) => invoice.fail_charge(payment, total, reason, today))
       if reason.ends_retries() { @end_retries(FinalFailure { invoice: id, payment, reason }) }
     }
+    :retry_dropped(id, payment) => @change_invoice(id, (edit invoice) => {
+      if not invoice.balance.payments.has(payment) { fail UnknownRetry { payment } }
+      invoice.drop_retry(payment, today)
+    })
     :payment_promised(id, pay_by) =>
       @change_invoice(id, (edit invoice) => invoice.promises.add(pay_by, policy, today))
     :payment_pending(id, payment, amount) =>

@@ -31,6 +31,8 @@ pub type Payment =
   | unpaid
   // It was unpaid, and is now clearing.
   | clearing_late(amount: Centavos, since: Day)
+  // A retry that never reached the bank. If the bank reports on it after all, that counts.
+  | dropped
 
 fn Payment.received(self) -> Centavos {
   if self is :confirmed(amount) { amount } else { 0 }
@@ -40,7 +42,7 @@ fn Payment.received(self) -> Centavos {
 pub fn Payment.unresolved_since(self) -> Day? {
   match self {
     :requested(_, since) | :clearing(_, since) | :clearing_late(_, since) => since
-    :confirmed(_) | :failed | :unpaid => none
+    :confirmed(_) | :failed | :unpaid | :dropped => none
   }
 }
 
@@ -109,6 +111,13 @@ pub fn Balance.request_payment(edit self, invoice: Str, today: Day) -> Id {
   }
 }
 
+// Returns false, and changes nothing, unless it's a retry that's unanswered.
+pub fn Balance.drop_payment(edit self, id: Str) -> Bool {
+  if @payments.get(id) is not some(:requested(_, _)) { return false }
+  @payments[id] = :dropped
+  true
+}
+
 fn check_same(recorded: Centavos, reported: Centavos) {
   if recorded != reported { fail ConflictingAmount { recorded, reported } }
 }
@@ -119,7 +128,7 @@ pub fn Balance.fail_payment(edit self, id: Str, total: Centavos, reason: Failure
   @total = total
 
   match @payments.get(id) {
-    none | some(:requested(_, _)) if reason is :not_paid => @payments[id] = :unpaid
+    none | some(:requested(_, _) | :dropped) if reason is :not_paid => @payments[id] = :unpaid
     // This can't be told from a repeat, which mustn't end the wait for a late payment.
     some(:unpaid | :clearing_late(_, _)) if reason is :not_paid => return false
     some(:confirmed(_) | :failed) => return false
@@ -127,7 +136,7 @@ pub fn Balance.fail_payment(edit self, id: Str, total: Centavos, reason: Failure
       @payments[id] = :failed
       return false
     }
-    none | some(:requested(_, _) | :clearing(_, _) | :clearing_late(_, _)) =>
+    none | some(:requested(_, _) | :dropped | :clearing(_, _) | :clearing_late(_, _)) =>
       @payments[id] = :failed
   }
 
@@ -142,7 +151,7 @@ pub fn Balance.start_payment(edit self, id: Str, amount: Centavos, today: Day) {
   claim rules.undisputed_debt(self) == rules.undisputed_debt(old self)
 
   match @payments.get(id) {
-    none | some(:requested(_, _)) => @payments[id] = :clearing(amount, today)
+    none | some(:requested(_, _) | :dropped) => @payments[id] = :clearing(amount, today)
     some(:unpaid) => @payments[id] = :clearing_late(amount, today)
     some(:clearing(recorded, _) | :clearing_late(recorded, _)) => check_same(recorded, amount)
     some(:confirmed(_) | :failed) => {}

@@ -134,6 +134,10 @@ pub fn Invoice.record_retry(edit self, invoice: Str, today: Day) -> Id {
   @balance.request_payment(invoice, today)
 }
 
+pub fn Invoice.drop_retry(edit self, payment: Str, today: Day) {
+  if @balance.drop_payment(payment) { @retries.record_drop(today) }
+}
+
 // A retry may settle the invoice, so nothing new starts until its outcome is known. It doesn't
 // restore a line, or each failed retry would switch the line on and off.
 fn Invoice.awaits_retry(self, policy: Policy, today: Day) -> Bool {

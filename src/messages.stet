@@ -22,6 +22,9 @@ pub type Event =
   | payment_pending(invoice: Id, payment: Id, amount: Amount)
   // The money has arrived. This overrides a failure of the same payment, whichever comes first.
   | payment_confirmed(invoice: Id, payment: Id, amount: Amount)
+  // A retry was taken out of the queue, and never reached the bank. It doesn't count toward the
+  // limit, and falls due again. This changes nothing unless the retry is unanswered.
+  | retry_dropped(invoice: Id, payment: Id)
   // The customer promises to pay by the end of this date. The policy may refuse the promise.
   | payment_promised(invoice: Id, pay_by: Date)
   // The customer disputes this much of an invoice.
@@ -38,6 +41,14 @@ pub data UnknownNotice { notice: NoticeId }
 
 pub UnknownNotice is Shown {
   fn text(self) -> Text { "notice {@notice} was never sent" }
+}
+
+// A drop was reported under an id that its invoice doesn't have. A later retry may take that id,
+// and a repeat of the report would then drop it.
+pub data UnknownRetry { payment: Id }
+
+pub UnknownRetry is Shown {
+  fn text(self) -> Text { "retry {@payment} was never made" }
 }
 
 // Something for the service to do.

@@ -67,6 +67,7 @@ pub spec fn is_refused(
         and promises_of(was, id).size < policy.max_promises
       not is_allowed and not promises_of(was, id).has(day)
     }
+    :retry_dropped(id, payment) => payment_of(was, id, payment) is none
     :notice_delivered(notice) => notice > notices
     :cancellation_requested => false
   }
@@ -82,15 +83,17 @@ pub spec fn is_recorded(event: Event, invoices: Invoices, notices: Int, line: Li
       and match payment_of(invoices, id, payment) {
         some(:confirmed(_) | :failed) => true
         some(:unpaid | :clearing_late(_, _)) => reason is :not_paid
-        none | some(:requested(_, _) | :clearing(_, _)) => false
+        none | some(:requested(_, _) | :dropped | :clearing(_, _)) => false
       }
     :payment_pending(id, payment, amount) => match payment_of(invoices, id, payment) {
       some(:clearing(known, _) | :clearing_late(known, _)) => known == amount
       some(:confirmed(_) | :failed) => true
-      none | some(:requested(_, _) | :unpaid) => false
+      none | some(:requested(_, _) | :dropped | :unpaid) => false
     }
     :payment_confirmed(id, payment, amount) =>
       payment_of(invoices, id, payment) == :confirmed(amount)
+    :retry_dropped(id, payment) =>
+      payment_of(invoices, id, payment) is some(state) and state is not :requested(_, _)
     :payment_promised(id, date) => promises_of(invoices, id).has(date.day_number())
     :dispute_opened(id, dispute, amount) => dispute_of(invoices, id, dispute) is some(state)
       and (state == :open(amount) or state is :closed(_))
@@ -166,15 +169,19 @@ pub spec fn payment_after(
     :payment_confirmed(about, which, amount) if about == id and which == payment =>
       :confirmed(amount)
     :payment_pending(about, which, amount) if about == id and which == payment => match state {
-      none | some(:requested(_, _)) => :clearing(amount, today)
+      none | some(:requested(_, _) | :dropped) => :clearing(amount, today)
       some(:unpaid) => :clearing_late(amount, today)
       else => state
     }
     :charge_failed(about, which, _, reason) if about == id and which == payment => match state {
       some(:confirmed(_)) => state
       some(:clearing_late(_, _)) if reason is :not_paid => state
-      none | some(:requested(_, _) | :unpaid) if reason is :not_paid => :unpaid
+      none | some(:requested(_, _) | :dropped | :unpaid) if reason is :not_paid => :unpaid
       else => :failed
+    }
+    :retry_dropped(about, which) if about == id and which == payment => match state {
+      some(:requested(_, _)) => :dropped
+      else => state
     }
     else => state
   }

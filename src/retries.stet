@@ -26,7 +26,7 @@ pub fn FailureReason.ends_retries(self) -> Bool { self is :invalid_method | :aut
 // The report of a failure that ends retries.
 pub data FinalFailure { invoice: Id, payment: Text, reason: FailureReason }
 
-type State = idle | due(failed_on: Day, reason: FailureReason) | barred
+type State = idle | due(failed_on: Day, reason: FailureReason) | due_again(dropped_on: Day) | barred
 
 pub type Retries { made: Size, state: State }
 
@@ -54,12 +54,19 @@ pub fn Retries.record_retry(edit self) {
   @state = :idle
 }
 
+// A failure that was reported while the retry was queued keeps the date that it set.
+pub fn Retries.record_drop(edit self, today: Day) {
+  @made -= 1
+  if @state is :idle { @state = :due_again(today) }
+}
+
 // Returns the earliest day for the next retry, which may not be a banking day.
 pub fn Retries.earliest_day(self, policy: Policy, customer: Customer) -> Day? {
   claim if @is_barred() { result is none }
 
-  :due(failed_on, reason) = @state else return none
   if @made >= policy.max_retries { return none }
+  if @state is :due_again(dropped_on) { return dropped_on }
+  :due(failed_on, reason) = @state else return none
   if reason is :technical { return failed_on + 1 }
 
   if reason is :insufficient_funds {

@@ -63,7 +63,7 @@ pub spec fn on_its_way(balance: Balance, policy: Policy, today: Int) -> Int {
     :clearing(amount, since) | :clearing_late(amount, since) => {
       if is_in_wait(since, policy, today) { amount } else { 0 }
     }
-    :requested(_, _) | :confirmed(_) | :failed | :unpaid => 0
+    :requested(_, _) | :confirmed(_) | :failed | :unpaid | :dropped => 0
   })
 }
 
@@ -171,7 +171,7 @@ spec fn may_charge(invoice: Invoice, amount: Int) -> Bool {
   may_ask(invoice, amount)
     and not invoice.retries.is_barred()
     and every _, payment in invoice.balance.payments {
-      payment is :confirmed(_) | :failed | :unpaid
+      payment is :confirmed(_) | :failed | :unpaid | :dropped
     }
 }
 

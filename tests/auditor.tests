@@ -12,7 +12,9 @@ pub data Bill {
   // The payments whose failure is final, and those that went unpaid before they were ever pending.
   failed: Set<Text> = Set(),
   unpaid: Set<Text> = Set(),
+  // The retries that count toward the limit, and those that were dropped.
   retried: Set<Text> = Set(),
+  dropped: Set<Text> = Set(),
   pending: Map<Text, (Int, Moment)> = Map(),
   disputed: Map<Text, Int> = Map(),
   credited: Map<Text, Int> = Map(),
@@ -25,6 +27,8 @@ pub data Bill {
   overdue_since: Moment? = none,
   // The latest failure that calls for a retry, until that retry is made.
   to_retry: (Moment, FailureReason)? = none,
+  // When a retry was dropped, until the next is made.
+  dropped_at: Moment? = none,
   is_barred: Bool = false,
   reminders: Int = 0,
 }
@@ -49,6 +53,10 @@ fn Bill.warned_of(self, notice: Int) -> Int {
 
 fn Bill.is_resolved(self, payment: Str) -> Bool {
   @paid.has(payment) or @failed.has(payment) or (@unpaid.has(payment) and not @pending.has(payment))
+}
+
+fn Bill.is_unanswered(self, payment: Str) -> Bool {
+  @retried.has(payment) and not @pending.has(payment) and not @is_resolved(payment)
 }
 
 // The amount of each payment that's clearing, within the policy's wait.
@@ -86,9 +94,11 @@ fn Bill.has_unknown_fate(self) -> Bool {
 
 fn Bill.is_due_for_retry(self, pay_date: Int?, almanac: Almanac) -> Bool {
   policy = almanac.policy
-  (failed_at, reason) = @to_retry else return false
   if @is_barred or @retried.size >= policy.max_retries or @undisputed() <= 0 { return false }
   if @has_unknown_fate() or @is_promised(almanac) or not almanac.is_business_time() { return false }
+
+  (failed_at, reason) =
+    @to_retry else return @dropped_at is some(at) and almanac.today() >= almanac.day_of(at)
 
   failed_on = almanac.day_of(failed_at)
   if reason is :technical { return almanac.today() > failed_on }
@@ -158,6 +168,12 @@ pub fn Auditor.note(edit self, event: Event, now: Moment) {
       expect bill.is_resolved(payment) or bill.pending[payment].0 == amount
     }
     :payment_confirmed(id, payment, amount) => @bill(id).paid[payment] = amount
+    :retry_dropped(id, payment) => if @bills[id].is_unanswered(payment) {
+      edit bill = @bills[id]
+      _ = bill.retried.swap_remove(payment)
+      bill.dropped.add(payment)
+      bill.dropped_at = now
+    }
     :payment_promised(id, date) => @bill(id).promised_days.push(date.day_number())
     :dispute_opened(id, dispute, amount) => _ = @bill(id).disputed.get_or_insert(dispute, amount)
     :dispute_closed(id, dispute, amount) => @bill(id).credited[dispute] = amount
@@ -215,7 +231,9 @@ fn Auditor.check_instruction(edit self, instruction: Instruction, almanac: Alman
       expect @bills[id].is_due_for_retry(@pay_date, almanac)
       edit bill = @bills[id]
       expect amount == bill.undisputed() and not bill.is_resolved(payment)
+      expect not bill.dropped.has(payment)
       bill.to_retry = none
+      bill.dropped_at = none
       bill.retried.add(payment)
       expect bill.retried.size <= policy.max_retries
     }

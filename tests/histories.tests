@@ -62,6 +62,7 @@ fn random_event(edit rng: Rng, last_notice: Int, now: Moment) -> Event {
     48..=54 => :dispute_opened(invoice, "dispute-{part}", amount)
     55..=60 => :dispute_closed(invoice, "dispute-{part}", pick(edit rng, [0, 0, amount]))
     61 => :cancellation_requested
+    62..=69 => :retry_dropped(invoice, id)
     else => :notice_delivered(max(last_notice - rng.below(3), 1))
   }
 }
@@ -102,6 +103,7 @@ fn card_event(edit rng: Rng, last_notice: Int, now: Moment) -> Event {
     65..=79 => :payment_confirmed(invoice, id, 40_00)
     80..=84 => :dispute_opened(invoice, "roaming", 30_00)
     85..=89 => :dispute_closed(invoice, "roaming", 0)
+    90..=94 => :retry_dropped(invoice, id)
     else => :notice_delivered(max(last_notice, 1))
   }
 }
