@@ -89,6 +89,10 @@ Retries and offers
 - An invalid method or a revoked authorization counts even if that payment had already failed or
   been confirmed. It's a repeat only if it has the same invoice, payment and reason as an earlier
   one. The account knows of an invoice from the first accepted report that names it.
+- A decision, at any hour, calls off an unanswered retry if another payment of its invoice is
+  pending, however long for, if it's for more than is now undisputed, or if the invoice's retries
+  have been ended. It says so once, before any new retry. A settled invoice gets only its stop. The
+  retry stays unanswered until its outcome or its drop is reported.
 - A dropped retry doesn't count toward the limit. It falls due again that day, under a new id and for
   what's left, unless another failure has set a date. Whatever holds up a retry holds up this one.
 - A report of a drop changes nothing unless that retry is unanswered. If the invoice has no payment

@@ -31,7 +31,8 @@ pub type Account {
   final_failures: Set<FinalFailure>?,
 }
 
-// No saved field has a default, so that one that has gone missing is an error.
+// Only a field that earlier versions didn't save has a default, so that any other that has gone
+// missing is an error.
 Account is Json { is_saved = true }
 
 // Every account that a caller holds is, since each call that makes or edits one claims so.
@@ -120,6 +121,7 @@ export fn Account.report(edit self, policy: Policy, event: Event, now: Instant)
   }
 
   claim every id: Id { record.is_closed(@invoices, id) == record.is_closed(was, id) }
+  claim record.keeps_call_offs(was, @invoices)
 
   claim every id: Id {
     if succeeds {
@@ -251,6 +253,7 @@ export fn Account.decide(edit self, policy: Policy, customer: Customer, now: Ins
   )
   claim record.records_warnings(result.instructions, old @invoices, @invoices, now)
   claim record.records_stops(result.instructions, old @invoices, @invoices)
+  claim record.records_call_offs(result.instructions, old @invoices, @invoices)
 
   // The service is told whenever a restriction starts or ends.
   claim result.instructions.any(instruction => instruction is :restrict(_))
@@ -273,6 +276,9 @@ export fn Account.decide(edit self, policy: Policy, customer: Customer, now: Ins
       result.instructions.has(:stop_collection(id))
     }
   }
+
+  // Just the retries that would now charge wrongly are called off, at any hour, and only once.
+  claim rules.calls_off_stale_retries(result.instructions, old @invoices)
 
   // Every notice is logged as a contact, and none takes a week over the cap.
   spec notices = result.instructions.count(instruction => rules.is_contact(instruction))
@@ -302,6 +308,7 @@ export fn Account.decide(edit self, policy: Policy, customer: Customer, now: Ins
   var instructions = List<Instruction>()
   if @update_line(policy, customer, local) is some(change) { instructions.push(change) }
   instructions.append(@close_settled_invoices())
+  instructions.append(@call_off_retries())
   instructions.append(@retry_charges(policy, customer, local))
   if @send_notice(policy, customer, local) is some(notice) { instructions.push(notice) }
   Decision { instructions, next_check: @next_check(policy, local) }
@@ -429,6 +436,15 @@ fn Account.close_settled_invoices(edit self) -> List<Instruction> {
   }
 
   stops
+}
+
+fn Account.call_off_retries(edit self) -> List<Instruction> {
+  var call_offs = List<Instruction>()
+  for id, edit invoice in @invoices {
+    for payment in invoice.call_off_retries() { call_offs.push(:call_off_retry(id, payment)) }
+  }
+
+  call_offs
 }
 
 fn Account.retry_charges(

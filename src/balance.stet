@@ -84,6 +84,12 @@ pub fn Balance.undisputed(self) -> Centavos {
   max(@owed() - @disputes.values().sum(dispute => dispute.contested()), 0)
 }
 
+pub fn Balance.is_settled(self) -> Bool { @total is not none and @owed() == 0 }
+
+pub fn Balance.has_pending_payment(self) -> Bool {
+  @payments.any((_, payment) => payment is :clearing(_, _) | :clearing_late(_, _))
+}
+
 pub fn Balance.has_unresolved_payment(self) -> Bool {
   @payments.any((_, payment) => payment.unresolved_since() is not none)
 }

@@ -28,6 +28,8 @@ pub type Invoice {
   pub readonly warnings: List<Warning>,
   pub promises: Promises,
   pub readonly retries: Retries,
+  // The retries that the service has been told to drop if it still can.
+  pub readonly called_off: List<Id> = [],
   reminders: Size,
   last_notice: Day?,
   // Whether the service has been told to stop collecting.
@@ -82,7 +84,7 @@ pub inline fn Invoice.close_dispute(edit self, dispute: Str, credited: Centavos)
 
 // Closes the invoice if it's settled. Returns true only the first time.
 pub fn Invoice.close_if_settled(edit self) -> Bool {
-  if @is_closed or @balance.total is none or @balance.owed() > 0 { return false }
+  if @is_closed or not @balance.is_settled() { return false }
   @is_closed = true
   true
 }
@@ -132,6 +134,25 @@ pub fn Invoice.record_retry(edit self, invoice: Str, today: Day) -> Id {
 
   @retries.record_retry()
   @balance.request_payment(invoice, today)
+}
+
+// Calls off the unanswered retries that would now charge the customer wrongly, and returns their
+// ids. Each is returned only once.
+pub fn Invoice.call_off_retries(edit self) -> List<Id> {
+  var ids = List<Id>()
+  for key, payment in @balance.payments {
+    :requested(amount, _) = payment else continue
+    id = Id(key)
+    if @must_call_off(amount) and not @called_off.has(id) { ids.push(id) }
+  }
+
+  @called_off.extend(ids)
+  ids
+}
+
+fn Invoice.must_call_off(self, amount: Centavos) -> Bool {
+  if @balance.is_settled() { return false }  // Its stop calls off everything.
+  @balance.has_pending_payment() or amount > @balance.undisputed() or @retries.is_barred()
 }
 
 pub fn Invoice.drop_retry(edit self, payment: Str, today: Day) {

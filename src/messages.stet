@@ -56,6 +56,9 @@ pub type Instruction =
   // Charge this amount, and report the outcome under this payment id. With the account's own id, it
   // makes an idempotency key.
   | retry_charge(invoice: Id, payment: Id, amount: Centavos)
+  // If this retry is still queued, drop it and report that. If it has gone to the bank, report its
+  // outcome as usual.
+  | call_off_retry(invoice: Id, payment: Id)
   // Ask the customer for this amount.
   | remind(notice: NoticeId, invoice: Id, amount: Centavos)
   // Tell the customer that the line will be restricted unless this amount is paid within this many

@@ -300,6 +300,28 @@ pub spec fn records_stops(instructions: [Instruction], was: Invoices, invoices: 
   }
 }
 
+pub spec fn is_called_off(invoices: Invoices, id: Id, payment: Id) -> Bool {
+  invoices.get(id) is some(invoice) and invoice.called_off.has(payment)
+}
+
+// A retry is marked as called off just when the service is told so, and stays marked.
+pub spec fn records_call_offs(
+  instructions: [Instruction],
+  was: Invoices,
+  invoices: Invoices,
+) -> Bool {
+  every id: Id, payment: Id {
+    is_called_off(invoices, id, payment)
+      == (is_called_off(was, id, payment) or instructions.has(:call_off_retry(id, payment)))
+  }
+}
+
+pub spec fn keeps_call_offs(was: Invoices, invoices: Invoices) -> Bool {
+  every id: Id, payment: Id {
+    is_called_off(invoices, id, payment) == is_called_off(was, id, payment)
+  }
+}
+
 // No invoice comes or goes, and what the service has reported of each is kept.
 pub spec fn keeps_reports(was: Invoices, invoices: Invoices) -> Bool {
   every id: Id {

@@ -179,6 +179,33 @@ pub spec fn is_settled(invoice: Invoice) -> Bool {
   invoice.balance.total is not none and debt(invoice.balance) <= 0
 }
 
+// Rules 11 and 12: carried out now, this unanswered retry would wrong the customer.
+spec fn is_stale_retry(invoice: Invoice, payment: Id) -> Bool {
+  invoice.balance.payments.get(payment) is some(:requested(amount, _))
+    and (amount > max(undisputed_debt(invoice.balance), 0)
+      or invoice.retries.is_barred()
+      or any _, other in invoice.balance.payments {
+        other is :clearing(_, _) | :clearing_late(_, _)
+      })
+}
+
+// A settled invoice has its stop instead.
+pub spec fn needs_call_off(invoice: Invoice, payment: Id) -> Bool {
+  is_stale_retry(invoice, payment)
+    and not is_settled(invoice)
+    and not invoice.called_off.has(payment)
+}
+
+pub spec fn calls_off_stale_retries(
+  instructions: [Instruction],
+  invoices: Map<Id, Invoice>,
+) -> Bool {
+  every id: Id, payment: Id {
+    instructions.has(:call_off_retry(id, payment))
+      == (invoices.get(id) is some(invoice) and needs_call_off(invoice, payment))
+  }
+}
+
 // Rules 4 and 7: each step of collection is for money that's still owed, and not disputed.
 pub spec fn fits_the_debt(instruction: Instruction, invoices: Map<Id, Invoice>) -> Bool {
   match instruction {
@@ -188,21 +215,23 @@ pub spec fn fits_the_debt(instruction: Instruction, invoices: Map<Id, Invoice>) 
       invoices.get(id) is some(invoice) and may_ask(invoice, amount)
     :offer(_, id, _) | :restrict(id) => invoices.get(id) is some(invoice) and may_ask(invoice, 1)
     :stop_collection(id) => invoices.get(id) is some(invoice) and is_settled(invoice)
-    :restore | :cancel => true
+    :call_off_retry(_, _) | :restore | :cancel => true
   }
 }
 
 pub spec fn is_contact(instruction: Instruction) -> Bool {
   match instruction {
     :remind(_, _, _) | :warn(_, _, _, _) | :offer(_, _, _) => true
-    :retry_charge(_, _, _) | :restrict(_) | :restore | :cancel | :stop_collection(_) => false
+    :retry_charge(_, _, _) | :call_off_retry(_, _) | :stop_collection(_) => false
+    :restrict(_) | :restore | :cancel => false
   }
 }
 
 pub spec fn notice_of(instruction: Instruction) -> Int? {
   match instruction {
     :remind(notice, _, _) | :warn(notice, _, _, _) | :offer(notice, _, _) => notice
-    :retry_charge(_, _, _) | :restrict(_) | :restore | :cancel | :stop_collection(_) => none
+    :retry_charge(_, _, _) | :call_off_retry(_, _) | :stop_collection(_) => none
+    :restrict(_) | :restore | :cancel => none
   }
 }
 

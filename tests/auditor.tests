@@ -15,6 +15,8 @@ pub data Bill {
   // The retries that count toward the limit, and those that were dropped.
   retried: Set<Text> = Set(),
   dropped: Set<Text> = Set(),
+  // The amount of each retry, until it's called off.
+  standing: Map<Text, Int> = Map(),
   pending: Map<Text, (Int, Moment)> = Map(),
   disputed: Map<Text, Int> = Map(),
   credited: Map<Text, Int> = Map(),
@@ -90,6 +92,12 @@ fn Bill.to_ask(self, almanac: Almanac) -> Int { @undisputed() - @clearing(almana
 
 fn Bill.has_unknown_fate(self) -> Bool {
   (@pending.keys() + @retried.keys()).any(payment => not @is_resolved(payment))
+}
+
+fn Bill.needs_call_off(self, retry: Str) -> Bool {
+  amount = @standing.get(retry) else return false
+  is_paying = @pending.any((payment, _) => not @is_resolved(payment))
+  @is_unanswered(retry) and @owed() > 0 and (is_paying or amount > @undisputed() or @is_barred)
 }
 
 fn Bill.is_due_for_retry(self, pay_date: Int?, almanac: Almanac) -> Bool {
@@ -201,6 +209,7 @@ pub fn Auditor.check(edit self, instructions: [Instruction], almanac: Almanac) {
   }
 
   for _, bill in @bills {
+    expect not bill.retried.any(retry => bill.needs_call_off(retry))
     expect bill.is_stopped == (bill.total > 0 and bill.owed() <= 0)
   }
 }
@@ -229,13 +238,19 @@ fn Auditor.check_instruction(edit self, instruction: Instruction, almanac: Alman
   match instruction {
     :retry_charge(id, payment, amount) => {
       expect @bills[id].is_due_for_retry(@pay_date, almanac)
+      expect @bills.all((_, bill) => not bill.retried.any(retry => bill.needs_call_off(retry)))
       edit bill = @bills[id]
       expect amount == bill.undisputed() and not bill.is_resolved(payment)
       expect not bill.dropped.has(payment)
       bill.to_retry = none
       bill.dropped_at = none
       bill.retried.add(payment)
+      bill.standing[payment] = amount
       expect bill.retried.size <= policy.max_retries
+    }
+    :call_off_retry(id, payment) => {
+      expect @bills[id].needs_call_off(payment)
+      _ = @bills[id].standing.swap_remove(payment)
     }
     :remind(notice, id, amount) => {
       expect 0 < amount and amount == @bills[id].to_ask(almanac)

@@ -200,7 +200,18 @@ fn audit_history(seed: u32, draw_event: fn(edit Rng, Int, Moment) -> Event) -> L
       expect service.account == before
     }
 
-    log.append(audit_decision(edit service, edit auditor))
+    instructions = audit_decision(edit service, edit auditor)
+    log.extend(instructions)
+
+    // Half of the retries that are called off are still in the queue.
+    for instruction in instructions {
+      if instruction is :call_off_retry(id, payment) and rng.below(2) == 0 {
+        audit_report(edit service, edit auditor, :retry_dropped(id, payment))
+        accepted.push(:retry_dropped(id, payment))
+        log.append(audit_decision(edit service, edit auditor))
+      }
+    }
+
     expect service.decide() == []
     expect load_account(service.account.save()) == service.account
     service.now += 1h * rng.below(40)
@@ -251,6 +262,7 @@ test "the histories reach every instruction" {
   for seed in 0..40 { log.append(audit_history(u32(seed), random_event)) }
 
   expect log.count(step => step is :retry_charge(_, _, _)) >= 10
+  expect log.count(step => step is :call_off_retry(_, _)) >= 10
   expect log.count(step => step is :remind(_, _, _)) >= 10
   expect log.count(step => step is :warn(_, _, _, _)) >= 10
   expect log.count(step => step is :offer(_, _, _)) >= 10

@@ -19,7 +19,10 @@ test "an account in the first layout still loads, and its failures are final" {
   var service = Service { account: load_account(first_layout), now: at("2027-03-25 09:00") }
   service.report(:charge_failed("mar", "boleto", 100_00, :not_paid))
   service.report(:payment_pending("mar", "boleto", 100_00))
-  expect service.account.save() == first_layout.trim().trim_suffix("}") + `,"final_failures":[]}`
+  with_new_fields = first_layout
+    .replace(`"reminders"`, `"called_off":[],"reminders"`)
+    .replace("]}}\n", `]},"final_failures":[]}`)
+  expect service.account.save() == with_new_fields
 }
 
 test "a payment that was saved in the first layout protects the line while it clears" {

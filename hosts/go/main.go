@@ -74,6 +74,8 @@ func describe(instruction steward.Instruction) string {
 	switch it := instruction.(type) {
 	case steward.InstructionRetryCharge:
 		return fmt.Sprintf("charge %s as %s", reais(it.Amount), it.Payment)
+	case steward.InstructionCallOffRetry:
+		return "call off " + it.Payment
 	case steward.InstructionRemind:
 		return "remind about " + reais(it.Amount)
 	case steward.InstructionWarn:
