@@ -4,9 +4,6 @@
 - **Should a revocation that an earlier version saved reach the invoices that came after its own?**
   Here it doesn't, since the record doesn't show whether they were known by then. README.md says how
   the service can end their retries.
-- **Should a queued retry be called off by a pending payment, a partial one or a dispute?** Here
-  only a settled invoice calls it off, so until the service carries it out, it can break rule 7.
-  Calling it off would need a new instruction.
 - **Can a boleto be paid a second time, after its payment bounced as "not paid"?** Here a second
   pending report under its id is ignored, so the line can be restricted while it clears. If the
   boleto had been overdue, the bounce also leaves the invoice's retries on hold. Telling these
@@ -49,6 +46,8 @@
 10. While my payment is clearing, within the policy's wait, my line is never restricted or kept
     restricted where that same payment, confirmed, would have spared it.
 11. Once I've revoked permission, no invoice already on my account is retried.
+12. A retry that's still queued never charges me while another payment of that invoice is pending,
+    or for more than my undisputed debt.
 
 ## Other rules
 Timing

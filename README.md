@@ -58,6 +58,9 @@ The service has to do its part:
   account. An instruction is given only once.
 - Skip each queued job that a later instruction calls off, as `TakeJobs` in billing.go does.
   Otherwise a customer who has just paid can still be charged.
+- When a decision calls off a retry that's still queued, report `RetryDropped` and decide again in
+  the same transaction, as `decide` in billing.go does. If the retry has gone to the bank, report
+  only its outcome.
 - Carry the instructions out promptly and in order, and report each retry's outcome and each
   warning's delivery.
 
@@ -85,6 +88,9 @@ Collection
 - No retry is made while another payment or retry of the invoice has no outcome.
 - After an invalid method or a revoked authorization, no invoice that was on the account at its
   first report is ever retried. Nothing else bars an invoice's retries.
+- A decision, at any hour, calls off an unanswered retry just if another payment of its invoice is
+  pending, it's for more than the undisputed debt or the invoice's retries have ended, unless the
+  invoice is settled or an earlier decision has called it off.
 - Every notice is counted, and none takes any seven days over the cap. Notices and retries keep to
   the policy's hours.
 - A request to cancel is never refused, and is the first instruction of the next decision. A
@@ -124,6 +130,10 @@ The proofs stop in these places:
 - That each retry is made on the date that `Status` gives, if the service follows `NextCheck`.
 - That the predicted payday follows a schedule that best fits six months of pay, with or without a
   one-off payment. Where two schedules fit equally well, it may be the wrong one.
+- That a dropped retry falls due again and doesn't count toward the limit, and that a call-off comes
+  before any new retry and only once in a decision. The auditor checks these too.
+- That no charge leaves the Go caller's queue after a revocation, while another payment is pending
+  or for more than is undisputed, in random histories.
 - That the Go caller skips just the queued jobs that were called off, in random backlogs.
 - By examples alone: two paydays a month, when reminders, offers and later warnings are sent, which
   plan is offered, the rest of `Status` and `NextCheck`, loading older accounts and the rest of the

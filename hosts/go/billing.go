@@ -115,7 +115,7 @@ func (b *Billing) update(phone string, now time.Time, events []steward.Event) er
 			return err
 		}
 	}
-	decision, err := account.Decide(b.policy, row.customer, now)
+	decision, err := b.decide(phone, account, now)
 	if err != nil {
 		return err
 	}
@@ -131,6 +131,36 @@ func (b *Billing) update(phone string, now time.Time, events []steward.Event) er
 	return nil
 }
 
+// decide makes a decision. If that calls off retries that are still queued, TakeJobs will leave them
+// out, so it reports them as dropped and decides again.
+func (b *Billing) decide(phone string, account *steward.Account, now time.Time) (steward.Decision, error) {
+	customer := b.lines[phone].customer
+	first, err := account.Decide(b.policy, customer, now)
+	if err != nil {
+		return first, err
+	}
+
+	hasDropped := false
+	for _, instruction := range first.Instructions {
+		callOff, ok := instruction.(steward.InstructionCallOffRetry)
+		isItsRetry := func(job Job) bool { return job.Phone == phone && withdraws(callOff, job.Instruction) }
+		if ok && slices.ContainsFunc(b.outbox, isItsRetry) {
+			drop := steward.EventRetryDropped{Invoice: callOff.Invoice, Payment: callOff.Payment}
+			if err := account.Report(b.policy, drop, now); err != nil {
+				return first, err
+			}
+			hasDropped = true
+		}
+	}
+	if !hasDropped {
+		return first, nil
+	}
+
+	second, err := account.Decide(b.policy, customer, now)
+	second.Instructions = append(first.Instructions, second.Instructions...)
+	return second, err
+}
+
 // withdraws reports whether a new instruction calls off one that hasn't been carried out yet.
 func withdraws(instruction, queued steward.Instruction) bool {
 	stops := func(invoice string) bool {
@@ -138,7 +168,7 @@ func withdraws(instruction, queued steward.Instruction) bool {
 	}
 	switch it := queued.(type) {
 	case steward.InstructionRetryCharge:
-		return stops(it.Invoice)
+		return stops(it.Invoice) || instruction == steward.InstructionCallOffRetry{Invoice: it.Invoice, Payment: it.Payment}
 	case steward.InstructionRemind:
 		return stops(it.Invoice)
 	case steward.InstructionWarn:

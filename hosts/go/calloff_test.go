@@ -1,6 +1,9 @@
 package main
 
 import (
+	"fmt"
+	"slices"
+	"sync"
 	"testing"
 	"time"
 
@@ -21,18 +24,106 @@ func declined(payment string) steward.Event {
 	return steward.EventChargeFailed{Invoice: "mar", Payment: payment, InvoiceTotal: 100_00, Reason: steward.FailureReasonDeclined}
 }
 
-func TestAQueuedRetryDoesNotChargeSomeoneWhoHasJustPaid(t *testing.T) {
-	stale := steward.InstructionRetryCharge{Invoice: "mar", Payment: "mar/retry-1", Amount: 100_00}
-	for _, event := range []steward.Event{
-		steward.EventPaymentPending{Invoice: "mar", Payment: "pix", Amount: 100_00},
-		steward.EventPaymentConfirmed{Invoice: "mar", Payment: "pix", Amount: 40_00},
-	} {
+func retry(number, amount int) steward.Instruction {
+	return steward.InstructionRetryCharge{Invoice: "mar", Payment: fmt.Sprint("mar/retry-", number), Amount: amount}
+}
+
+var (
+	firstCalledOff = steward.InstructionCallOffRetry{Invoice: "mar", Payment: "mar/retry-1"}
+	partPaid       = steward.EventPaymentConfirmed{Invoice: "mar", Payment: "pix", Amount: 40_00}
+	justAfter      = march(8).Add(time.Minute)
+)
+
+// expectRetries empties the outbox, and compares the retries and call-offs that were in it.
+func expectRetries(t *testing.T, billing *Billing, want ...steward.Instruction) {
+	t.Helper()
+	if got := takeRetries(billing); !slices.Equal(got, want) {
+		t.Fatalf("got %#v\nwant %#v", got, want)
+	}
+}
+
+func takeRetries(billing *Billing) (got []steward.Instruction) {
+	for _, job := range billing.TakeJobs() {
+		switch job.Instruction.(type) {
+		case steward.InstructionRetryCharge, steward.InstructionCallOffRetry:
+			got = append(got, job.Instruction)
+		}
+	}
+	return got
+}
+
+// expectNextRetry decides daily from one day to another, and expects just that retry, on the last.
+func expectNextRetry(t *testing.T, billing *Billing, from, to int, want ...steward.Instruction) {
+	t.Helper()
+	for day := from; day <= to; day++ {
+		expectRetries(t, billing)
+		must(t, billing.RunDue(march(day)))
+	}
+	expectRetries(t, billing, want...)
+}
+
+func TestAPartialPaymentReplacesAQueuedRetry(t *testing.T) {
+	billing := retryQueued(t)
+	must(t, billing.Report(phone, justAfter, partPaid))
+	expectRetries(t, billing, firstCalledOff, retry(2, 60_00))
+
+	must(t, billing.Report(phone, march(9), declined("mar/retry-2")))
+	must(t, billing.Report(phone, march(10), steward.EventRetryDropped{Invoice: "mar", Payment: "mar/retry-1"}))
+	expectNextRetry(t, billing, 11, 15, retry(3, 60_00))
+	must(t, billing.Report(phone, march(16), declined("mar/retry-3")))
+	expectNextRetry(t, billing, 17, 90)
+}
+
+func TestAPendingPaymentDropsAQueuedRetry(t *testing.T) {
+	billing := retryQueued(t)
+	must(t, billing.Report(phone, justAfter, steward.EventPaymentPending{Invoice: "mar", Payment: "pix", Amount: 100_00}))
+	expectRetries(t, billing, firstCalledOff)
+	expectNextRetry(t, billing, 9, 9)
+	must(t, billing.Report(phone, march(10), declined("pix")))
+	expectNextRetry(t, billing, 11, 15, retry(2, 100_00))
+}
+
+func TestADisputeReplacesAQueuedRetry(t *testing.T) {
+	billing := retryQueued(t)
+	must(t, billing.Report(phone, justAfter, steward.EventDisputeOpened{Invoice: "mar", Dispute: "roaming", Amount: 30_00}))
+	expectRetries(t, billing, firstCalledOff, retry(2, 70_00))
+}
+
+func TestARevocationDropsAQueuedRetry(t *testing.T) {
+	billing := retryQueued(t)
+	must(t, billing.Report(phone, justAfter, steward.EventChargeFailed{
+		Invoice: "feb", Payment: "first", InvoiceTotal: 100_00, Reason: steward.FailureReasonAuthorizationRevoked,
+	}))
+	expectRetries(t, billing, firstCalledOff)
+	expectNextRetry(t, billing, 9, 90)
+}
+
+func TestARetryAtTheBankIsNotDropped(t *testing.T) {
+	billing := retryQueued(t)
+	expectRetries(t, billing, retry(1, 100_00))
+	must(t, billing.Report(phone, justAfter, partPaid))
+	expectRetries(t, billing, firstCalledOff)
+	expectNextRetry(t, billing, 9, 16)
+	must(t, billing.Report(phone, march(17), declined("mar/retry-1")))
+	expectNextRetry(t, billing, 18, 22, retry(2, 60_00))
+}
+
+func TestAPaymentThatRacesTheQueueIsChargedOnce(t *testing.T) {
+	sent := []steward.Instruction{retry(1, 100_00), firstCalledOff}
+	dropped := []steward.Instruction{firstCalledOff, retry(2, 60_00)}
+	for range 200 {
 		billing := retryQueued(t)
-		must(t, billing.Report(phone, march(8).Add(time.Minute), event))
-		for _, job := range billing.TakeJobs() {
-			if job.Instruction == stale {
-				t.Errorf("charged R$ 100 after %#v", event)
-			}
+		var got []steward.Instruction
+		var err error
+		var group sync.WaitGroup
+		group.Add(2)
+		go func() { defer group.Done(); got = takeRetries(billing) }()
+		go func() { defer group.Done(); err = billing.Report(phone, justAfter, partPaid) }()
+		group.Wait()
+
+		must(t, err)
+		if got = append(got, takeRetries(billing)...); !slices.Equal(got, sent) && !slices.Equal(got, dropped) {
+			t.Fatalf("got %#v", got)
 		}
 	}
 }
