@@ -1,7 +1,7 @@
 import /src/dates { at, date }
 import /src/messages { Event }
 import /src/retries { FailureReason }
-import ./service { Service, restricted, warned }
+import ./service { Service, restricted, unpaid_boleto, warned }
 
 // Sends no notices, and has had a charge fail on Monday 1 March.
 fn after_failure(reason: FailureReason) -> Service {
@@ -137,4 +137,28 @@ test "a retry that's held up delays a restriction only until the payment's wait 
     ("03-24", :payment_pending("mar", "token", 1)),
   ])
   expect log == [("03-25", :restrict("mar"))]
+}
+
+test "a centavo every three days holds off a restriction for one wait only" {
+  var service = unpaid_boleto()
+  var events: List<(Str, Event)> = [("03-25", :charge_failed("mar", "card", 100_00, :technical))]
+  days = ["03-25", "03-28", "03-31", "04-03", "04-06", "04-09", "04-12"]
+  for at, day in days {
+    events.push((day, :payment_pending("mar", day, 1)))
+    if at > 0 {
+      events.push((day, :payment_confirmed("mar", days[at - 1], 1)))
+    }
+  }
+
+  expect service.follow_through("04-14", events)
+    == [("03-08", :warn(1, "mar", 100_00, 15)), ("04-02", :restrict("mar"))]
+}
+
+test "one centavo that's never confirmed holds it off only for its own wait" {
+  var service = unpaid_boleto()
+  log = service.follow_through("04-30", [
+    ("03-25", :charge_failed("mar", "card", 100_00, :technical)),
+    ("03-25", :payment_pending("mar", "centavo", 1)),
+  ])
+  expect log == [("03-08", :warn(1, "mar", 100_00, 15)), ("04-01", :restrict("mar"))]
 }
