@@ -129,12 +129,23 @@ pub spec fn is_clearing(
     and is_in_wait(since, policy, today)
 }
 
-// A retry holds off a new restriction while it's unanswered, or due. Neither outlasts the wait for
-// a payment. The earliest day for a retry is taken as given.
+// It's within one wait of the day on which a retry fell due. That's its earliest day, or the first
+// banking day after a promise would have cleared.
+spec fn is_newly_due(invoice: Invoice, earliest: Int, policy: Policy, today: Int) -> Bool {
+  after_promise = policy.clearing_days + 1 + policy.pending_days
+  is_in_wait(earliest, policy, today) or any promised in invoice.promises.days {
+    may_be_clearing(policy.calendar, promised, after_promise, today)
+  }
+}
+
+// A retry holds off a new restriction while it's unanswered, or due. Neither outlasts its own wait,
+// and one that's due doesn't outlast that of a payment that holds it up. The earliest day for a
+// retry is taken as given.
 pub spec fn waits_on_retry(invoice: Invoice, earliest: Day?, policy: Policy, today: Int) -> Bool {
   balance = invoice.balance
   is_due = earliest is some(first)
     and first <= today
+    and is_newly_due(invoice, first, policy, today)
     and banks_open(policy.calendar, today)
     and undisputed_debt(balance) > 0
     and every promised in invoice.promises.days { would_have_cleared(promised, policy, today) }

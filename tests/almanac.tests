@@ -44,13 +44,26 @@ fn Almanac.has_waited(self, paid: Int, wait: Int) -> Bool {
   false
 }
 
-pub fn Almanac.is_in_wait(self, since: Moment) -> Bool {
-  not @has_waited(@day_of(since), @policy.pending_days)
+pub fn Almanac.is_in_wait(self, since: Moment) -> Bool { @is_in_wait_from(@day_of(since)) }
+
+pub fn Almanac.is_in_wait_from(self, day: Int) -> Bool {
+  not @has_waited(day, @policy.pending_days)
 }
 
 // Whether a payment that was made on the last day of a grace period or a promise would be known.
 pub fn Almanac.has_run_out(self, last_day: Int) -> Bool {
   @has_waited(last_day, @policy.clearing_days)
+}
+
+// The first day on which that's so.
+pub fn Almanac.runs_out_on(self, last_day: Int) -> Int {
+  var day = last_day, banking_days = 0
+  while banking_days <= @policy.clearing_days {
+    if @banks_open(day) { banking_days += 1 }
+    day += 1
+  }
+
+  day
 }
 
 // When someone who is paid on this day of each month has had their pay, from August 2026 up to

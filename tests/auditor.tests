@@ -12,8 +12,8 @@ pub data Bill {
   // The payments whose failure is final, and those that went unpaid before they were ever pending.
   failed: Set<Text> = Set(),
   unpaid: Set<Text> = Set(),
-  // The retries that count toward the limit, and those that were dropped.
-  retried: Set<Text> = Set(),
+  // When each retry that counts toward the limit was made.
+  retried: Map<Text, Moment> = Map(),
   dropped: Set<Text> = Set(),
   // The amount of each retry, until it's called off.
   standing: Map<Text, Int> = Map(),
@@ -100,22 +100,53 @@ fn Bill.needs_call_off(self, retry: Str) -> Bool {
   @is_unanswered(retry) and @owed() > 0 and (is_paying or amount > @undisputed() or @is_barred)
 }
 
-fn Bill.is_due_for_retry(self, pay_date: Int?, almanac: Almanac) -> Bool {
+fn Bill.has_retry_to_call_off(self) -> Bool { @retried.any((retry, _) => @needs_call_off(retry)) }
+
+// The day that the latest failure or drop has set for a retry.
+fn Bill.retry_set_for(self, pay_date: Int?, almanac: Almanac) -> Int? {
   policy = almanac.policy
-  if @is_barred or @retried.size >= policy.max_retries or @undisputed() <= 0 { return false }
-  if @has_unknown_fate() or @is_promised(almanac) or not almanac.is_business_time() { return false }
-
-  (failed_at, reason) =
-    @to_retry else return @dropped_at is some(at) and almanac.today() >= almanac.day_of(at)
-
+  (failed_at, reason) = @to_retry else return almanac.day_of(try @dropped_at)
   failed_on = almanac.day_of(failed_at)
-  if reason is :technical { return almanac.today() > failed_on }
+  if reason is :technical { return failed_on + 1 }
   if reason is :insufficient_funds and pay_date is some(day_of_month) {
     paydays = almanac.paydays(day_of_month, failed_on + policy.max_payday_wait_days)
-    if paydays.first_where(day => day > failed_on) is some(day) { return almanac.today() >= day }
+    if paydays.first_where(day => day > failed_on) is some(day) { return day }
   }
 
-  almanac.today() >= failed_on + policy.retry_gap_days
+  failed_on + policy.retry_gap_days
+}
+
+// The day on which the next retry fell due, if it has, whether or not a payment holds it up.
+fn Bill.retry_due_since(self, pay_date: Int?, almanac: Almanac) -> Int? {
+  if @is_barred or @retried.size >= almanac.policy.max_retries or @undisputed() <= 0 { return none }
+  var day = try @retry_set_for(pay_date, almanac)
+  for promised in @promised_days { day = max(day, almanac.runs_out_on(promised)) }
+  if day <= almanac.today() { day } else { none }
+}
+
+fn Bill.is_due_for_retry(self, pay_date: Int?, almanac: Almanac) -> Bool {
+  almanac.is_business_time()
+    and not @has_unknown_fate()
+    and @retry_due_since(pay_date, almanac) is not none
+}
+
+// Whether a retry goes before a new restriction.
+fn Bill.has_retry_first(self, pay_date: Int?, almanac: Almanac) -> Bool {
+  unanswered = @retried.filter((retry, _) => @is_unanswered(retry))
+  if unanswered.any((_, made) => almanac.is_in_wait(made)) { return true }
+
+  @retry_due_since(pay_date, almanac) is some(day)
+    and almanac.is_in_wait_from(day)
+    and unanswered.is_empty()
+    and @pending.all((payment, (_, since)) => @is_resolved(payment) or almanac.is_in_wait(since))
+}
+
+// After a dispute, the library may wait for a new warning where the rules wouldn't make it.
+fn Bill.is_due_for_restriction(self, pay_date: Int?, almanac: Almanac) -> Bool {
+  almanac.is_business_time()
+    and @credited.is_empty()
+    and @justifies_restriction(almanac)
+    and not @has_retry_first(pay_date, almanac)
 }
 
 // Whether it's overdue enough for a warning, and nothing holds one up.
@@ -128,7 +159,7 @@ fn Bill.may_be_warned(self, almanac: Almanac) -> Bool {
 
 fn Bill.is_due_for_first_warning(self, almanac: Almanac) -> Bool {
   @closed_before.is_empty()
-    and @retried.all(payment => @is_resolved(payment))
+    and @retried.all((payment, _) => @is_resolved(payment))
     and @may_be_warned(almanac)
 }
 
@@ -196,9 +227,11 @@ pub fn Auditor.note(edit self, event: Event, now: Moment) {
 pub fn Auditor.check(edit self, instructions: [Instruction], almanac: Almanac) {
   if @wants_to_cancel and not @is_canceled { expect instructions.first() is some(:cancel) }
   had_room = @has_room_for_notice(almanac)
+  had_ground = @bills.any((_, bill) => bill.is_due_for_restriction(@pay_date, almanac))
   for instruction in instructions { @check_instruction(instruction, almanac) }
 
   // Nothing that's due is left undone.
+  if had_ground and not @is_canceled { expect @is_restricted }
   expect not @bills.any((_, bill) => bill.is_due_for_retry(@pay_date, almanac))
   if had_room and not @is_canceled and not instructions.any(each => each is :warn(_, _, _, _)) {
     expect not @bills.any((_, bill) => bill.is_due_for_first_warning(almanac))
@@ -209,7 +242,7 @@ pub fn Auditor.check(edit self, instructions: [Instruction], almanac: Almanac) {
   }
 
   for _, bill in @bills {
-    expect not bill.retried.any(retry => bill.needs_call_off(retry))
+    expect not bill.has_retry_to_call_off()
     expect bill.is_stopped == (bill.total > 0 and bill.owed() <= 0)
   }
 }
@@ -238,13 +271,13 @@ fn Auditor.check_instruction(edit self, instruction: Instruction, almanac: Alman
   match instruction {
     :retry_charge(id, payment, amount) => {
       expect @bills[id].is_due_for_retry(@pay_date, almanac)
-      expect @bills.all((_, bill) => not bill.retried.any(retry => bill.needs_call_off(retry)))
+      expect @bills.all((_, bill) => not bill.has_retry_to_call_off())
       edit bill = @bills[id]
       expect amount == bill.undisputed() and not bill.is_resolved(payment)
       expect not bill.dropped.has(payment)
       bill.to_retry = none
       bill.dropped_at = none
-      bill.retried.add(payment)
+      bill.retried[payment] = almanac.now
       bill.standing[payment] = amount
       expect bill.retried.size <= policy.max_retries
     }
@@ -272,6 +305,7 @@ fn Auditor.check_instruction(edit self, instruction: Instruction, almanac: Alman
     :restrict(id) => {
       expect not @is_restricted and not @wants_to_cancel
       expect almanac.is_business_time() and @bills[id].justifies_restriction(almanac)
+      expect not @bills[id].has_retry_first(@pay_date, almanac)
       @is_restricted = true
     }
     :restore => {

@@ -257,6 +257,45 @@ test "no run of four events at the end of grace breaks a rule" {
   }
 }
 
+// Nor do they keep a chain going, with each payment pending before the last is confirmed.
+test "no chain of token payments breaks a rule" (seed: u32) {
+  var rng = random.new(seed), auditor = Auditor {}
+  var service = Service {
+    policy: Policy { ..random_policy(edit rng), weekly_contact_cap: 1, warn_after_days: 0 },
+  }
+
+  audit_report(edit service, edit auditor, :charge_failed("mar", "boleto", 100_00, :not_paid))
+  _ = audit_decision(edit service, edit auditor)
+  audit_report(edit service, edit auditor, :notice_delivered(1))
+
+  fails_on = rng.below(20)
+  promises_on = rng.below(40)
+  links = 1 + rng.below(20)
+  gap = 1 + rng.below(4)
+  for day in 0..50 {
+    service.now += 24h
+    var events = List<Event>()
+    if day == fails_on {
+      events.push(:charge_failed("mar", "card", 100_00, :technical))
+    }
+
+    if day == promises_on {
+      events.push(:payment_promised("mar", time.date(service.now)))
+    }
+
+    if day % gap == 0 {
+      link = day / gap
+      if link < links { events.push(:payment_pending("mar", "token-{link}", 1)) }
+      if 0 < link <= links {
+        events.push(:payment_confirmed("mar", "token-{link - 1}", 1))
+      }
+    }
+
+    for event in events { audit_report(edit service, edit auditor, event) }
+    _ = audit_decision(edit service, edit auditor)
+  }
+}
+
 test "the histories reach every instruction" {
   var log = List<Instruction>()
   for seed in 0..40 { log.append(audit_history(u32(seed), random_event)) }
