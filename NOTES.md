@@ -12,10 +12,9 @@
   holds up a retry, and another failure then postpones or ends that retry, the line is restricted.
   Confirmed at once, the payment would have let the retry go, and the line would wait for its
   answer.
-- **Should a partial payment that holds up a retry also hold off a restriction?** Here it does,
-  because rule 10 needs it: confirmed, that payment would let the retry go first. So a chain of
-  small payments, each pending before the last is resolved, can put off both for as long as it goes
-  on. One centavo every three days is enough.
+- **Should the wait for a due retry start again when it gets a new date?** Here it does, after a
+  drop or another failure. So a customer who gets each retry dropped, with a token payment while
+  it's queued, can put off a restriction for as long as they keep that up.
 - **Should a warning leave out money that's clearing?** Here it doesn't, so that it still stands if
   that payment fails. A customer with R$ 40 of R$ 100 on its way is told to pay R$ 100.
 - **Does the service ever end a dispute that it never reports as opened, as to give a credit?** Here
@@ -81,10 +80,12 @@ Money
   no new grace. What came out of the dispute gets its own warning once the payment is confirmed.
 
 Retries and offers
-- A retry that's due today or unanswered holds off a new restriction, for up to `pending_days`. It
-  restores a line only once it's reported as pending or confirmed.
-- A retry that's due, but waits for clearing payments, holds off a new restriction too, until the
-  wait for one of them runs out.
+- An unanswered retry holds off a new restriction, for up to `pending_days`. It restores a line only
+  once it's reported as pending or confirmed.
+- A retry that's due, and hasn't been made, holds off a new restriction too, for one such wait from
+  the day on which it fell due, after any promise. After that it holds off nothing, even if it's
+  made in that same decision. If clearing payments hold it up, it also stops counting when the wait
+  for one of them runs out.
 - An invalid method or a revoked authorization counts even if that payment had already failed or
   been confirmed. It's a repeat only if it has the same invoice, payment and reason as an earlier
   one. The account knows of an invoice from the first accepted report that names it.

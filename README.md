@@ -76,8 +76,10 @@ Restrictions
   since that warning was sent, and any payment that's within its `PendingDays` banking days. If a
   dispute's end is reported before its opening, the whole debt counts as having come out of it.
 - Such an invoice does restrict an active line, in the policy's hours on a banking day, unless a
-  retry goes first. The line is restored as soon as there's no such invoice. It never becomes
-  restricted or restored without that instruction.
+  retry goes first. A retry does so for at most `PendingDays` from the day it fell due, after any
+  promise, and as long again from the day it's made.
+- The line is restored as soon as there's no such invoice. It never becomes restricted or restored
+  without that instruction.
 - Confirming a payment that's clearing, for the same amount and within its wait, makes no difference
   to whether a decision at that moment leaves the line restricted.
 

@@ -70,6 +70,7 @@ pub fn Calendar.roll_forward(self, day: Day) -> Day {
 // one that's made while they're closed as made on the day that they open.
 pub fn Calendar.clears_by(self, paid: Day, banking_days: Size) -> Day {
   claim result >= paid + banking_days
+  claim rules.banking_days(self, paid, result + 1) == banking_days + 1
   claim every today: Day {
     (today <= result) == rules.may_be_clearing(self, paid, banking_days, today)
   }

@@ -107,25 +107,29 @@ pub fn Invoice.amount_to_ask(self, policy: Policy, today: Day) -> Centavos {
 pub fn Invoice.next_retry(self, policy: Policy, customer: Customer, from: Day) -> Day? {
   // However late a payment is, it may still arrive, and the customer would then have paid twice.
   if @balance.has_unresolved_payment() { return none }
-  @retry_day(policy, customer, from)
+  policy.calendar.roll_forward(max(try @retry_falls_due(policy, customer), from))
 }
 
-// Whether a retry is due today, even if it's held up by payments whose wait hasn't run out.
-fn Invoice.is_retry_due(self, policy: Policy, customer: Customer, today: Day) -> Bool {
+// Whether a retry is due today, even if it's held up by payments whose wait hasn't run out. It has
+// only one wait of its own, or a chain of small payments could keep it due for ever.
+fn Invoice.is_retry_newly_due(self, policy: Policy, customer: Customer, today: Day) -> Bool {
+  due = @retry_falls_due(policy, customer) else return false
   has_stalled_payment = @balance.payments.any(
     (_, payment) => payment.unresolved_since() is some(since)
       and not policy.still_waits(since, today)
   )
-  not has_stalled_payment and @retry_day(policy, customer, today) == today
+  due <= today
+    and policy.calendar.is_banking_day(today)
+    and policy.still_waits(due, today)
+    and not has_stalled_payment
 }
 
-// Returns the day of the next retry, supposing that no other payment holds it up.
-fn Invoice.retry_day(self, policy: Policy, customer: Customer, today: Day) -> Day? {
+// Returns the day on which the next retry falls due, which may be past, or not a banking day.
+fn Invoice.retry_falls_due(self, policy: Policy, customer: Customer) -> Day? {
   if @balance.undisputed() == 0 { return none }
 
-  var day = max(try @retries.earliest_day(policy, customer), today)
-  if @promises.last_protected_day(policy) is some(last) { day = max(day, last + 1) }
-  policy.calendar.roll_forward(day)
+  day = try @retries.earliest_day(policy, customer)
+  if @promises.last_protected_day(policy) is some(last) { max(day, last + 1) } else { day }
 }
 
 // Returns the new payment's id.
@@ -232,7 +236,7 @@ fn Invoice.has_warned_of(self, debt: Centavos, policy: Policy) -> Bool {
 pub fn Invoice.waits_on_retry(self, policy: Policy, customer: Customer, today: Day) -> Bool {
   claim result == rules.waits_on_retry(self, @retries.earliest_day(policy, customer), policy, today)
 
-  @awaits_retry(policy, today) or @is_retry_due(policy, customer, today)
+  @awaits_retry(policy, today) or @is_retry_newly_due(policy, customer, today)
 }
 
 pub spec fn Invoice.calls_for_restriction(

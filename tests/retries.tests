@@ -1,5 +1,5 @@
 import /src/dates { at, date }
-import /src/messages { Event }
+import /src/messages { Event, Instruction }
 import /src/retries { FailureReason }
 import ./service { Service, restricted, unpaid_boleto, warned }
 
@@ -161,4 +161,29 @@ test "one centavo that's never confirmed holds it off only for its own wait" {
     ("03-25", :payment_pending("mar", "centavo", 1)),
   ])
   expect log == [("03-08", :warn(1, "mar", 100_00, 15)), ("04-01", :restrict("mar"))]
+}
+
+test "a retry that has had its wait holds off nothing, unless it was made by then" {
+  retry = Instruction.retry_charge("mar", "mar/retry-1", 60_00)
+  (confirmed_on, expected) = each(
+    ("03-24", [("03-24", retry), ("03-31", Instruction.restrict("mar"))]),
+    ("03-25", [("03-25", Instruction.restrict("mar")), ("03-25", retry)]),
+  )
+  var service = retry_due_after_grace()
+  log = service.follow_through("04-30", [
+    ("03-19", :payment_pending("mar", "pix", 40_00)),
+    (confirmed_on, :payment_confirmed("mar", "pix", 40_00)),
+  ])
+  expect log == expected.map(((day, instruction)) => ("{day}", instruction))
+}
+
+test "the wait for a retry that's due starts after a promise" {
+  var service = retry_due_after_grace()
+  log = service.follow_through("04-30", [
+    ("03-19", :payment_promised("mar", date("2027-03-19"))),  // It protects through the 23rd.
+    ("03-24", :payment_pending("mar", "first token", 1)),
+    ("03-29", :payment_pending("mar", "second token", 1)),
+    ("03-29", :payment_confirmed("mar", "first token", 1)),
+  ])
+  expect log == [("03-31", :restrict("mar"))]
 }
