@@ -72,3 +72,20 @@ func TestClearingPaymentsProtectTheLine(t *testing.T) {
 		}
 	}
 }
+
+func TestAWarningAsksOnlyForWhatIsNotOnItsWay(t *testing.T) {
+	for pendingOn, want := range map[int]string{
+		4: "warn: pay R$ 40,00 within 15 days, or R$ 100,00 if the R$ 60,00 on its way doesn't arrive",
+		2: "warn: pay R$ 100,00 within 15 days",
+	} {
+		policy := samplePolicy()
+		policy.MaxReminders, policy.Plans = 0, nil
+		billing := open(t, policy)
+		must(t, billing.Report(phone, march(1), missed))
+		must(t, billing.Report(phone, march(pendingOn), steward.EventPaymentPending{Invoice: "mar", Payment: "pix", Amount: 60_00}))
+		must(t, billing.RunDue(march(8)))
+		if jobs := billing.TakeJobs(); len(jobs) != 1 || describe(jobs[0].Instruction) != want {
+			t.Errorf("pending on %d March: got %#v\nwant %s", pendingOn, jobs, want)
+		}
+	}
+}
