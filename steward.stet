@@ -277,6 +277,11 @@ export fn Account.decide(edit self, policy: Policy, customer: Customer, now: Ins
     }
   }
 
+  // A warning says how much is on its way, so that nobody is asked for it twice.
+  claim every instruction in result.instructions {
+    rules.tells_what_is_clearing(instruction, old @invoices, policy, rules.day_of(now, old @zone))
+  }
+
   // Just the retries that would now charge wrongly are called off, at any hour, and only once.
   claim rules.calls_off_stale_retries(result.instructions, old @invoices)
 
@@ -301,7 +306,7 @@ export fn Account.decide(edit self, policy: Policy, customer: Customer, now: Ins
   claim (@line is :canceling | :canceled) == (old @line is :canceling | :canceled)
   claim @line is not :canceling
   claim every instruction in result.instructions {
-    if instruction is :warn(_, _, _, _) | :offer(_, _, _) { @line is not :canceled }
+    if instruction is :warn(_, _, _, _, _) | :offer(_, _, _) { @line is not :canceled }
   }
 
   local = @local(now)
@@ -498,6 +503,10 @@ fn Account.send_notice(
     rules.is_contact(notice) and rules.fits_the_debt(notice, old @invoices)
   }
 
+  claim if result is some(notice) {
+    rules.tells_what_is_clearing(notice, old @invoices, policy, now.day())
+  }
+
   claim @contacts.times
     == if result is none { old @contacts.times } else { old @contacts.times + [now.instant] }
   claim if result is not none {
@@ -508,7 +517,7 @@ fn Account.send_notice(
     rules.notice_of(notice) == @contacts.times.size and rules.is_in_hours(policy, now)
   }
 
-  claim if result is some(:warn(_, _, _, _) | :offer(_, _, _)) { @line is not :canceled }
+  claim if result is some(:warn(_, _, _, _, _) | :offer(_, _, _)) { @line is not :canceled }
   claim record.keeps_reports(old @invoices, @invoices)
   claim every id: Id {
     record.is_closed(@invoices, id) == record.is_closed(old @invoices, id)
@@ -539,7 +548,7 @@ fn Account.send_warning(edit self, policy: Policy, now: LocalTime) -> Instructio
   id = try @find_invoice(invoice => invoice.needs_warning(policy, now))
   notice = try @contacts.add(now.instant, policy.weekly_contact_cap)
   @invoices[id].record_warning(notice, policy, now)
-  :warn(notice, id, @invoices[id].balance.undisputed(), policy.grace_days)
+  :warn(notice, id, @invoices[id].balance.undisputed(), policy.grace_days, 0)
 }
 
 fn Account.send_offer(

@@ -62,8 +62,15 @@ pub type Instruction =
   // Ask the customer for this amount.
   | remind(notice: NoticeId, invoice: Id, amount: Centavos)
   // Tell the customer that the line will be restricted unless this amount is paid within this many
-  // days of their getting the notice. Report its delivery.
-  | warn(notice: NoticeId, invoice: Id, amount: Centavos, grace_days: PositiveDays)
+  // days of their getting the notice. `clearing` of it is already on its way, so ask for the rest,
+  // and say that the whole is due if that fails. Report its delivery.
+  | warn(
+    notice: NoticeId,
+    invoice: Id,
+    amount: Centavos,
+    grace_days: PositiveDays,
+    clearing: Centavos,
+  )
   // Offer this plan for the months to come, since this invoice went unpaid. Nothing waits for an
   // answer.
   | offer(notice: NoticeId, invoice: Id, plan: Plan)

@@ -275,7 +275,7 @@ pub spec fn records_warnings(
   now: Instant,
 ) -> Bool {
   are_added = every instruction in instructions {
-    if instruction is :warn(notice, id, amount, grace_days) {
+    if instruction is :warn(notice, id, amount, grace_days, _) {
       amount == collectible(was, id)
         and warnings_of(invoices, id)
           == warnings_of(was, id)
@@ -285,7 +285,7 @@ pub spec fn records_warnings(
 
   are_added and every id: Id {
     warnings_of(invoices, id) == warnings_of(was, id)
-      or any instruction in instructions { instruction is :warn(_, about, _, _) and about == id }
+      or any instruction in instructions { instruction is :warn(_, about, _, _, _) and about == id }
   }
 }
 

@@ -222,7 +222,7 @@ pub spec fn fits_the_debt(instruction: Instruction, invoices: Map<Id, Invoice>) 
   match instruction {
     :retry_charge(id, _, amount) =>
       invoices.get(id) is some(invoice) and may_charge(invoice, amount)
-    :remind(_, id, amount) | :warn(_, id, amount, _) =>
+    :remind(_, id, amount) | :warn(_, id, amount, _, _) =>
       invoices.get(id) is some(invoice) and may_ask(invoice, amount)
     :offer(_, id, _) | :restrict(id) => invoices.get(id) is some(invoice) and may_ask(invoice, 1)
     :stop_collection(id) => invoices.get(id) is some(invoice) and is_settled(invoice)
@@ -230,9 +230,22 @@ pub spec fn fits_the_debt(instruction: Instruction, invoices: Map<Id, Invoice>) 
   }
 }
 
+// Something is always left to ask for.
+pub spec fn tells_what_is_clearing(
+  instruction: Instruction,
+  invoices: Map<Id, Invoice>,
+  policy: Policy,
+  today: Int,
+) -> Bool {
+  :warn(_, id, amount, _, clearing) = instruction else return true
+  invoices.get(id) is some(invoice)
+    and clearing == on_its_way(invoice.balance, policy, today)
+    and clearing < amount
+}
+
 pub spec fn is_contact(instruction: Instruction) -> Bool {
   match instruction {
-    :remind(_, _, _) | :warn(_, _, _, _) | :offer(_, _, _) => true
+    :remind(_, _, _) | :warn(_, _, _, _, _) | :offer(_, _, _) => true
     :retry_charge(_, _, _) | :call_off_retry(_, _) | :stop_collection(_) => false
     :restrict(_) | :restore | :cancel => false
   }
@@ -240,7 +253,7 @@ pub spec fn is_contact(instruction: Instruction) -> Bool {
 
 pub spec fn notice_of(instruction: Instruction) -> Int? {
   match instruction {
-    :remind(notice, _, _) | :warn(notice, _, _, _) | :offer(notice, _, _) => notice
+    :remind(notice, _, _) | :warn(notice, _, _, _, _) | :offer(notice, _, _) => notice
     :retry_charge(_, _, _) | :call_off_retry(_, _) | :stop_collection(_) => none
     :restrict(_) | :restore | :cancel => none
   }

@@ -233,7 +233,7 @@ pub fn Auditor.check(edit self, instructions: [Instruction], almanac: Almanac) {
   // Nothing that's due is left undone.
   if had_ground and not @is_canceled { expect @is_restricted }
   expect not @bills.any((_, bill) => bill.is_due_for_retry(@pay_date, almanac))
-  if had_room and not @is_canceled and not instructions.any(each => each is :warn(_, _, _, _)) {
+  if had_room and not @is_canceled and not instructions.any(each => each is :warn(_, _, _, _, _)) {
     expect not @bills.any((_, bill) => bill.is_due_for_first_warning(almanac))
   }
 
@@ -291,7 +291,8 @@ fn Auditor.check_instruction(edit self, instruction: Instruction, almanac: Alman
       expect @bills[id].reminders <= policy.max_reminders
       @check_notice(notice, id, almanac)
     }
-    :warn(notice, id, amount, days) => {
+    :warn(notice, id, amount, days, clearing) => {
+      expect amount - clearing == @bills[id].to_ask(almanac)
       expect 0 < amount <= @bills[id].undisputed() and days == policy.grace_days
       expect not @wants_to_cancel and @bills[id].may_be_warned(almanac)
       @warnings[notice] = (id, days)

@@ -56,5 +56,5 @@ test "nobody is asked for money that's already on its way" {
   service.now = at("2027-03-04 09:00")
   service.report(:payment_confirmed("mar", "part", 40_00))
   service.report(:payment_pending("mar", "rest", 60_00))
-  expect service.run_through("03-10") == [("03-10", :warn(2, "mar", 60_00, 15))]
+  expect service.run_through("03-10") == [("03-10", :warn(2, "mar", 60_00, 15, 0))]
 }

@@ -239,7 +239,7 @@ test "no run of four events at the end of grace breaks a rule" {
   service.policy.warn_after_days = 0
   audit_report(edit service, edit auditor, :charge_failed("mar", "boleto", 100_00, :not_paid))
   audit_report(edit service, edit auditor, :dispute_opened("mar", "roaming", 30_00))
-  expect audit_decision(edit service, edit auditor) == [:warn(1, "mar", 70_00, 15)]
+  expect audit_decision(edit service, edit auditor) == [:warn(1, "mar", 70_00, 15, 0)]
   audit_report(edit service, edit auditor, :notice_delivered(1))
 
   for date in ["03-17", "03-18", "03-19", "03-22"] {
@@ -303,7 +303,7 @@ test "the histories reach every instruction" {
   expect log.count(step => step is :retry_charge(_, _, _)) >= 10
   expect log.count(step => step is :call_off_retry(_, _)) >= 10
   expect log.count(step => step is :remind(_, _, _)) >= 10
-  expect log.count(step => step is :warn(_, _, _, _)) >= 10
+  expect log.count(step => step is :warn(_, _, _, _, _)) >= 10
   expect log.count(step => step is :offer(_, _, _)) >= 10
   expect log.count(step => step is :restrict(_)) >= 10
   expect log.count(step => step is :restore) >= 10

@@ -8,7 +8,7 @@ test "an overdue boleto that's paid late protects the line while it clears" {
     ("03-25", :payment_pending("mar", "boleto", 100_00)),
     ("03-30", :payment_confirmed("mar", "boleto", 100_00)),
   ])
-  expect log == [("03-08", :warn(1, "mar", 100_00, 15)), ("03-30", :stop_collection("mar"))]
+  expect log == [("03-08", :warn(1, "mar", 100_00, 15, 0)), ("03-30", :stop_collection("mar"))]
 }
 
 test "repeated reports neither end nor restart the wait for a late boleto" {
@@ -18,7 +18,7 @@ test "repeated reports neither end nor restart the wait for a late boleto" {
     ("03-29", :charge_failed("mar", "boleto", 100_00, :not_paid)),
     ("03-30", :payment_pending("mar", "boleto", 100_00)),
   ])
-  expect log == [("03-08", :warn(1, "mar", 100_00, 15)), ("04-01", :restrict("mar"))]
+  expect log == [("03-08", :warn(1, "mar", 100_00, 15, 0)), ("04-01", :restrict("mar"))]
 }
 
 test "a late boleto restores the line until it fails for another reason" {
@@ -29,7 +29,7 @@ test "a late boleto restores the line until it fails for another reason" {
     ("04-01", :payment_pending("mar", "boleto", 100_00)),
   ])
   expect log == [
-    ("03-08", :warn(1, "mar", 100_00, 15)),
+    ("03-08", :warn(1, "mar", 100_00, 15, 0)),
     ("03-29", :restrict("mar")),
     ("03-30", :restore),
     ("03-31", :restrict("mar")),
@@ -41,7 +41,7 @@ test "a late boleto counts for its own amount" {
   (amount, expected) = each((95_00, "04-01"), (94_99, "03-29"))
   var service = unpaid_boleto()
   log = service.follow_through("04-30", [("03-25", :payment_pending("mar", "boleto", amount))])
-  expect log == [("03-08", :warn(1, "mar", 100_00, 15)), (expected, :restrict("mar"))]
+  expect log == [("03-08", :warn(1, "mar", 100_00, 15, 0)), (expected, :restrict("mar"))]
 }
 
 test "a payment that was pending before it went unpaid stays failed" {
@@ -51,7 +51,7 @@ test "a payment that was pending before it went unpaid stays failed" {
     ("03-25", :charge_failed("mar", "pix", 100_00, :not_paid)),
     ("03-26", :payment_pending("mar", "pix", 100_00)),
   ])
-  expect log == [("03-08", :warn(1, "mar", 100_00, 15)), ("03-29", :restrict("mar"))]
+  expect log == [("03-08", :warn(1, "mar", 100_00, 15, 0)), ("03-29", :restrict("mar"))]
 }
 
 test "an unpaid boleto that also fails for another reason stays failed, and isn't retried" {
@@ -61,5 +61,5 @@ test "an unpaid boleto that also fails for another reason stays failed, and isn'
     ("03-11", :charge_failed("mar", "boleto", 100_00, :not_paid)),
     ("03-25", :payment_pending("mar", "boleto", 100_00)),
   ])
-  expect log == [("03-08", :warn(1, "mar", 100_00, 15)), ("03-29", :restrict("mar"))]
+  expect log == [("03-08", :warn(1, "mar", 100_00, 15, 0)), ("03-29", :restrict("mar"))]
 }

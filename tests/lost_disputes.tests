@@ -10,7 +10,7 @@ const rejection = Event.dispute_closed("mar", "roaming", 0)
 fn warned_of_part() -> Service {
   var service = unpaid_boleto()
   service.report(:dispute_opened("mar", "roaming", 30_00))
-  expect service.follow_through("03-08", []) == [("03-08", :warn(1, "mar", 70_00, 15))]
+  expect service.follow_through("03-08", []) == [("03-08", :warn(1, "mar", 70_00, 15, 0))]
   service
 }
 
@@ -26,7 +26,7 @@ test "money that's clearing goes to what was warned of, whenever the dispute end
   expect service.status().line == :active
   expect service.status().unpaid[0].protection == :payment_clearing
   expect service.follow_through("04-30", [("03-30", confirmed(70_00))])
-    == [("03-30", :warn(2, "mar", 30_00, 15)), ("04-19", :restrict("mar"))]
+    == [("03-30", :warn(2, "mar", 30_00, 15, 0)), ("04-19", :restrict("mar"))]
 }
 
 test "the tolerated amount applies to what's left, and the first warning stands after the wait" {
@@ -56,7 +56,7 @@ test "a line that a clearing payment restored stays active when the dispute is l
   expect log == [
     ("03-29", :restrict("mar")),
     ("03-30", :restore),
-    ("04-02", :warn(2, "mar", 30_00, 15)),
+    ("04-02", :warn(2, "mar", 30_00, 15, 0)),
     ("04-23", :restrict("mar")),
   ]
 }
@@ -84,10 +84,10 @@ test "a dispute that ends with no known amount restarts the warning for all that
     ("04-26", :dispute_closed("mar", "roaming", 10_00)),
   ])
   expect log == [
-    ("03-08", :warn(1, "mar", 100_00, 15)),
+    ("03-08", :warn(1, "mar", 100_00, 15, 0)),
     ("03-29", :restrict("mar")),
     ("03-30", :restore),
-    ("03-30", :warn(2, "mar", 90_00, 15)),
+    ("03-30", :warn(2, "mar", 90_00, 15, 0)),
     ("04-19", :restrict("mar")),
   ]
 }
@@ -97,8 +97,8 @@ test "a lost dispute needs a new warning, even if its end is reported before its
   opening = Event.dispute_opened("mar", "roaming", 100_00)
   (first, second) = each((opening, rejection), (rejection, opening))
   expect service.follow_through("04-30", [("03-25", first), ("03-25", second)]) == [
-    ("03-08", :warn(1, "mar", 100_00, 15)),
-    ("03-25", :warn(2, "mar", 100_00, 15)),
+    ("03-08", :warn(1, "mar", 100_00, 15, 0)),
+    ("03-25", :warn(2, "mar", 100_00, 15, 0)),
     ("04-14", :restrict("mar")),
   ]
 }

@@ -8,7 +8,7 @@ test "a warning waits for room under the cap, and then goes before a reminder" {
   service.policy.warn_after_days = 2
   service.miss("mar")
   expect service.run_through("03-14")
-    == [("03-01", :remind(1, "mar", 100_00)), ("03-08", :warn(2, "mar", 100_00, 15))]
+    == [("03-01", :remind(1, "mar", 100_00)), ("03-08", :warn(2, "mar", 100_00, 15, 0))]
 }
 
 test "a warning that's never delivered is repeated, and never leads to a restriction" {
@@ -17,8 +17,8 @@ test "a warning that's never delivered is repeated, and never leads to a restric
   expect service.decide() == [:remind(1, "mar", 100_00)]
   service.report(:notice_delivered(1))
   log = service.run_through("12-31")
-  expect log.all(((_, instruction)) => instruction is :remind(_, _, _) | :warn(_, _, _, _))
-  expect log.last() is some((_, :warn(_, _, _, _)))
+  expect log.all(((_, instruction)) => instruction is :remind(_, _, _) | :warn(_, _, _, _, _))
+  expect log.last() is some((_, :warn(_, _, _, _, _)))
 }
 
 test "grace runs from delivery, and the restriction waits out Easter" {
@@ -32,7 +32,7 @@ test "grace runs from delivery, and the restriction waits out Easter" {
 
 test "if two warnings arrive, the later one's grace is honored" {
   var service = warned()
-  expect service.run_through("03-05") == [("03-05", :warn(2, "mar", 100_00, 15))]
+  expect service.run_through("03-05") == [("03-05", :warn(2, "mar", 100_00, 15, 0))]
   service.report(:notice_delivered(2))
   service.now = at("2027-03-08 09:00")
   service.report(:notice_delivered(1))
@@ -84,7 +84,7 @@ test "a dispute restores the line, and losing it takes a new warning and a new g
   service.report(:dispute_opened("mar", "all", 100_00))
   expect service.run_through("04-05") == [("03-19", :restore)]
   service.report(:dispute_closed("mar", "all", 0))
-  expect service.decide() == [:warn(2, "mar", 100_00, 15)]
+  expect service.decide() == [:warn(2, "mar", 100_00, 15, 0)]
   service.report(:notice_delivered(2))
   expect service.run_through("04-30") == [("04-23", :restrict("mar"))]
 }
@@ -100,7 +100,7 @@ test "only the undisputed part of an invoice has to be paid to restore the line"
 test "a line isn't kept restricted over an invoice whose grace hasn't ended" {
   var service = restricted()
   service.miss("apr")
-  expect service.decide() == [:warn(2, "apr", 100_00, 15)]
+  expect service.decide() == [:warn(2, "apr", 100_00, 15, 0)]
   service.report(:notice_delivered(2))
   service.pay("mar", 100_00)
   expect service.run_through("04-30")

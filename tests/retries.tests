@@ -151,7 +151,7 @@ test "a centavo every three days holds off a restriction for one wait only" {
   }
 
   expect service.follow_through("04-14", events)
-    == [("03-08", :warn(1, "mar", 100_00, 15)), ("04-02", :restrict("mar"))]
+    == [("03-08", :warn(1, "mar", 100_00, 15, 0)), ("04-02", :restrict("mar"))]
 }
 
 test "one centavo that's never confirmed holds it off only for its own wait" {
@@ -160,7 +160,7 @@ test "one centavo that's never confirmed holds it off only for its own wait" {
     ("03-25", :charge_failed("mar", "card", 100_00, :technical)),
     ("03-25", :payment_pending("mar", "centavo", 1)),
   ])
-  expect log == [("03-08", :warn(1, "mar", 100_00, 15)), ("04-01", :restrict("mar"))]
+  expect log == [("03-08", :warn(1, "mar", 100_00, 15, 0)), ("04-01", :restrict("mar"))]
 }
 
 test "a retry that has had its wait holds off nothing, unless it was made by then" {

@@ -75,7 +75,7 @@ pub fn warned() -> Service {
   }
 
   service.miss("mar")
-  expect service.decide() == [:warn(1, "mar", 100_00, 15)]
+  expect service.decide() == [:warn(1, "mar", 100_00, 15, 0)]
   service
 }
 
@@ -112,7 +112,7 @@ pub fn Service.follow_through(
     }
 
     for instruction in @decide() {
-      if instruction is :warn(notice, _, _, _) { @report(:notice_delivered(notice)) }
+      if instruction is :warn(notice, _, _, _, _) { @report(:notice_delivered(notice)) }
       log.push((today, instruction))
     }
 
