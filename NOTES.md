@@ -15,8 +15,6 @@
 - **Should the wait for a due retry start again when it gets a new date?** Here it does, after a
   drop or another failure. So a customer who gets each retry dropped, with a token payment while
   it's queued, can put off a restriction for as long as they keep that up.
-- **Should a warning leave out money that's clearing?** Here it doesn't, so that it still stands if
-  that payment fails. A customer with R$ 40 of R$ 100 on its way is told to pay R$ 100.
 - **Does the service ever end a dispute that it never reports as opened, as to give a credit?** Here
   that restores the line and starts a new warning, since rule 9 needs it when the opening is only
   late. If the report of the end gave the disputed amount, the rest could stay warned of.
@@ -74,6 +72,8 @@ Money
 - A payment that's clearing counts for its own amount, so a token payment doesn't restore a line.
   Its first pending report fixes that amount. While it's clearing, one with another amount is
   refused, so report any more money under a new id. A confirmation may be for any amount.
+- A warning is for the whole undisputed debt, so that it stands if a payment fails. It also says how
+  much of that is clearing within its wait, so that the message can ask for the rest.
 - Money that's clearing goes first to what was warned of, whenever a dispute over the rest ends, and
   `tolerated_amount` applies to what's left of that. The status names the payment as the protection,
   ahead of a promise or a grace period. If it fails or its wait runs out, the warning stands, with

@@ -61,6 +61,7 @@ The service has to do its part:
 - When a decision calls off a retry that's still queued, report `RetryDropped` and decide again in
   the same transaction, as `decide` in billing.go does. If the retry has gone to the bank, report
   only its outcome.
+- Word a warning to ask for its `Amount` less its `Clearing`, and for all of it if that fails.
 - Carry the instructions out promptly and in order, and report each retry's outcome and each
   warning's delivery.
 
@@ -93,6 +94,7 @@ Collection
 - A decision, at any hour, calls off an unanswered retry just if another payment of its invoice is
   pending, it's for more than the undisputed debt or the invoice's retries have ended, unless the
   invoice is settled or an earlier decision has called it off.
+- A warning says exactly how much of its amount is clearing within its wait, which is never all.
 - Every notice is counted, and none takes any seven days over the cap. Notices and retries keep to
   the policy's hours.
 - A request to cancel is never refused, and is the first instruction of the next decision. A

@@ -548,7 +548,9 @@ fn Account.send_warning(edit self, policy: Policy, now: LocalTime) -> Instructio
   id = try @find_invoice(invoice => invoice.needs_warning(policy, now))
   notice = try @contacts.add(now.instant, policy.weekly_contact_cap)
   @invoices[id].record_warning(notice, policy, now)
-  :warn(notice, id, @invoices[id].balance.undisputed(), policy.grace_days, 0)
+  amount = @invoices[id].balance.undisputed()
+  clearing = amount - @invoices[id].amount_to_ask(policy, now.day())
+  :warn(notice, id, amount, policy.grace_days, clearing)
 }
 
 fn Account.send_offer(

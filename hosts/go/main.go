@@ -79,7 +79,11 @@ func describe(instruction steward.Instruction) string {
 	case steward.InstructionRemind:
 		return "remind about " + reais(it.Amount)
 	case steward.InstructionWarn:
-		return fmt.Sprintf("warn: pay %s within %d days", reais(it.Amount), it.GraceDays)
+		text := fmt.Sprintf("warn: pay %s within %d days", reais(it.Amount-it.Clearing), it.GraceDays)
+		if it.Clearing > 0 {
+			text += fmt.Sprintf(", or %s if the %s on its way doesn't arrive", reais(it.Amount), reais(it.Clearing))
+		}
+		return text
 	case steward.InstructionOffer:
 		return fmt.Sprintf("offer %s at %s", it.Plan.ID, reais(it.Plan.MonthlyPrice))
 	case steward.InstructionRestrict:
