@@ -105,3 +105,7 @@ Retries and offers
 - A plan is offered only after a lack of funds or an unpaid boleto. It's the cheapest that costs
   less than the customer's and covers their data. If they accept, the service changes the plan, and
   what they already owe stays the same.
+
+The sample service
+- A refused event drops only itself, as does one with a bad argument. The others are kept, the
+  decision is made, and every refusal is returned.

@@ -53,7 +53,8 @@ account knows of at that moment. There are two limits:
   report the revocation again under a new payment id.
 
 The service has to do its part:
-- Call `Decide` after reporting, and again at `decision.NextCheck`.
+- Call `Decide` after reporting, and again at `decision.NextCheck`. If an event is refused, go on
+  with the others, and decide all the same.
 - Store `saved` and queue `decision.Instructions` in one transaction, one at a time for each
   account. An instruction is given only once.
 - Skip each queued job that a later instruction calls off, as `TakeJobs` in billing.go does.
@@ -138,6 +139,7 @@ The proofs stop in these places:
   before any new retry and only once in a decision. The auditor checks these too.
 - That no charge leaves the Go caller's queue after a revocation, while another payment is pending
   or for more than is undisputed, in random histories.
+- That a refused event drops only itself in the Go caller, in random calls.
 - That the Go caller skips just the queued jobs that were called off, in random backlogs.
 - By examples alone: two paydays a month, when reminders, offers and later warnings are sent, which
   plan is offered, the rest of `Status` and `NextCheck`, loading older accounts and the rest of the

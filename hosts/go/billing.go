@@ -58,7 +58,8 @@ func (b *Billing) Open(phone string, zone steward.Zone, customer steward.Custome
 	return nil
 }
 
-// Report records events and queues whatever they call for. If one is refused, none is kept.
+// Report records events and queues whatever they call for. One that's refused drops only itself,
+// and the error joins every refusal.
 func (b *Billing) Report(phone string, now time.Time, events ...steward.Event) error {
 	b.mu.Lock()
 	defer b.mu.Unlock()
@@ -110,25 +111,24 @@ func (b *Billing) update(phone string, now time.Time, events []steward.Event) er
 	}
 	defer account.Close()
 
+	var errs []error
 	for _, event := range events {
-		if err := account.Report(b.policy, event, now); err != nil {
-			return err
-		}
+		errs = append(errs, account.Report(b.policy, event, now))
 	}
 	decision, err := b.decide(phone, account, now)
 	if err != nil {
-		return err
+		return errors.Join(append(errs, err)...)
 	}
 	saved, err := account.Save()
 	if err != nil {
-		return err
+		return errors.Join(append(errs, err)...)
 	}
 
 	row.savedAccount, row.nextCheck = saved, decision.NextCheck
 	for _, instruction := range decision.Instructions {
 		b.outbox = append(b.outbox, Job{phone, instruction})
 	}
-	return nil
+	return errors.Join(errs...)
 }
 
 // decide makes a decision. If that calls off retries that are still queued, TakeJobs will leave them
