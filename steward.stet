@@ -369,6 +369,21 @@ inline fn Account.change_balance<E>(edit self, id: Id, change: fn(edit Balance) 
 
 // The library doesn't know which card pays which invoice, so the news reaches them all.
 fn Account.end_retries(edit self, failure: FinalFailure) {
+  claim if record.has_heard(old @final_failures, failure) {
+    identical(self, old self)
+  } else {
+    every _, invoice in @invoices { invoice.retries.is_barred() }
+  }
+
+  claim @is_current() and (old self).is_current()
+  claim every other: FinalFailure {
+    record.has_heard(@final_failures, other)
+      == (record.has_heard(old @final_failures, other) or other == failure)
+  }
+
+  claim @invoices.keys() == (old @invoices).keys()
+  claim every id, invoice in @invoices { invoice.differs_only_in_retries((old @invoices)[id]) }
+
   edit heard = @final_failures else panic("load_account fills this in")
   if heard.has(failure) { return }
   heard.add(failure)
@@ -376,6 +391,15 @@ fn Account.end_retries(edit self, failure: FinalFailure) {
 }
 
 fn Account.record_delivery(edit self, notice: NoticeId, now: Instant) {
+  claim fails == (notice > @contacts.times.size)
+  claim if fails { identical(self, old self) }
+  claim @invoices.keys() == (old @invoices).keys()
+  claim every id, invoice in @invoices {
+    was = (old @invoices)[id]
+    invoice.differs_only_in_warnings(was)
+      and (fails or record.marks_delivered(notice, now, was.warnings, invoice.warnings))
+  }
+
   if notice > @contacts.times.size { fail UnknownNotice { notice } }
   for _, edit invoice in @invoices { invoice.record_delivery(notice, now) }
 }
@@ -434,6 +458,7 @@ fn Account.close_settled_invoices(edit self) -> List<Instruction> {
   }
 
   claim record.records_stops(result, old @invoices, @invoices)
+  claim record.keeps_call_offs(old @invoices, @invoices)
 
   var stops = List<Instruction>()
   for id, edit invoice in @invoices {
@@ -444,9 +469,28 @@ fn Account.close_settled_invoices(edit self) -> List<Instruction> {
 }
 
 fn Account.call_off_retries(edit self) -> List<Instruction> {
+  claim every call_off in result { call_off is :call_off_retry(_, _) }
+  claim rules.calls_off_stale_retries(result, old @invoices)
+  claim record.records_call_offs(result, old @invoices, @invoices)
+  claim record.keeps_reports(old @invoices, @invoices)
+  claim every id, invoice in @invoices {
+    (old @invoices).get(id) is some(was)
+      and identical(was.balance, invoice.balance)
+      and was.warnings == invoice.warnings
+      and was.is_closed == invoice.is_closed
+  }
+
   var call_offs = List<Instruction>()
   for id, edit invoice in @invoices {
-    for payment in invoice.call_off_retries() { call_offs.push(:call_off_retry(id, payment)) }
+    invariant every done: Id, payment: Id {
+      call_offs.has(:call_off_retry(done, payment))
+        == (not _rest.has(done)
+          and (old @invoices).get(done) is some(was)
+          and rules.needs_call_off(was, payment))
+    }
+
+    payments = invoice.call_off_retries()
+    call_offs.append(payments.map(payment => :call_off_retry(id, payment)))
   }
 
   call_offs
@@ -465,6 +509,8 @@ fn Account.retry_charges(
   claim every id, invoice in @invoices {
     (old @invoices).get(id) is some(was)
       and rules.undisputed_debt(was.balance) == rules.undisputed_debt(invoice.balance)
+      and rules.on_its_way(was.balance, policy, now.day())
+        == rules.on_its_way(invoice.balance, policy, now.day())
   }
 
   claim record.keeps_reports(old @invoices, @invoices)
@@ -477,6 +523,7 @@ fn Account.retry_charges(
   }
 
   claim record.records_retries(result, old @invoices, @invoices, now.day())
+  claim record.keeps_call_offs(old @invoices, @invoices)
   claim rules.charges_once(result)
   claim result.is_empty() or rules.is_in_hours(policy, now)
 
@@ -519,6 +566,7 @@ fn Account.send_notice(
 
   claim if result is some(:warn(_, _, _, _, _) | :offer(_, _, _)) { @line is not :canceled }
   claim record.keeps_reports(old @invoices, @invoices)
+  claim record.keeps_call_offs(old @invoices, @invoices)
   claim every id: Id {
     record.is_closed(@invoices, id) == record.is_closed(old @invoices, id)
   }

@@ -2,6 +2,7 @@
 
 import json { Json }
 import ./calendar { Day }
+import ./policy { Policy }
 import ./retries { FailureReason }
 import ./rules
 
@@ -97,6 +98,10 @@ pub fn Balance.has_unresolved_payment(self) -> Bool {
 // Records a charge for all that's undisputed, under an id that no other payment has.
 pub fn Balance.request_payment(edit self, invoice: Str, today: Day) -> Id {
   claim rules.undisputed_debt(self) == rules.undisputed_debt(old self)
+  claim every policy: Policy, day: Int {
+    rules.on_its_way(self, policy, day) == rules.on_its_way(old self, policy, day)
+  }
+
   claim not (old @payments).has(result)
   claim @payments.get(result) is some(:requested(amount, since))
     and amount == max(rules.undisputed_debt(old self), 0)

@@ -6,6 +6,7 @@ import ./calendar { Day, Instant, LocalTime }
 import ./contacts { NoticeId }
 import ./policy { Customer, Policy }
 import ./promises { Promises }
+import ./record
 import ./retries { FailureReason, Retries }
 import ./rules
 import ./warning { Warning }
@@ -50,6 +51,14 @@ pub fn Invoice.new() -> Invoice {
     last_notice: none,
     is_closed: false,
   }
+}
+
+pub spec fn Invoice.differs_only_in_retries(self, was: Invoice) -> Bool {
+  identical(self, Invoice { ..was, retries: @retries })
+}
+
+pub spec fn Invoice.differs_only_in_warnings(self, was: Invoice) -> Bool {
+  identical(self, Invoice { ..was, warnings: @warnings })
 }
 
 pub fn Invoice.fail_charge(
@@ -143,6 +152,10 @@ pub fn Invoice.record_retry(edit self, invoice: Str, today: Day) -> Id {
 // Calls off the unanswered retries that would now charge the customer wrongly, and returns their
 // ids. Each is returned only once.
 pub fn Invoice.call_off_retries(edit self) -> List<Id> {
+  claim every id: Id { result.has(id) == rules.needs_call_off(old self, id) }
+  claim identical(self, Invoice { ..old self, called_off: @called_off })
+  claim @called_off == old @called_off + result
+
   var ids = List<Id>()
   for key, payment in @balance.payments {
     :requested(amount, _) = payment else continue
@@ -155,6 +168,8 @@ pub fn Invoice.call_off_retries(edit self) -> List<Id> {
 }
 
 fn Invoice.must_call_off(self, amount: Centavos) -> Bool {
+  claim result == (rules.would_charge_wrongly(self, amount) and not rules.is_settled(self))
+
   if @balance.is_settled() { return false }  // Its stop calls off everything.
   @balance.has_pending_payment() or amount > @balance.undisputed() or @retries.is_barred()
 }
@@ -218,6 +233,9 @@ pub fn Invoice.record_warning(edit self, notice: NoticeId, policy: Policy, now: 
 }
 
 pub fn Invoice.record_delivery(edit self, notice: NoticeId, now: Instant) {
+  claim @differs_only_in_warnings(old self)
+  claim record.marks_delivered(notice, now, old @warnings, @warnings)
+
   for edit warning in @warnings {
     if warning.notice == notice and warning.delivered is none {
       warning.delivered = max(now, warning.sent)  // A slow clock mustn't use up the grace.

@@ -219,20 +219,29 @@ pub spec fn keeps_warnings(
   before = warnings_of(was, id)
   after = warnings_of(invoices, id)
   match event {
-    :notice_delivered(notice) => after.size == before.size and every at, warning in before {
-      is_first_receipt = warning.notice == notice and warning.delivered is none
-      after[at]
-        == if is_first_receipt {
-          Warning { ..warning, delivered: max(now, warning.sent) }
-        } else {
-          warning
-        }
-    }
+    :notice_delivered(notice) => marks_delivered(notice, now, before, after)
     :dispute_closed(about, dispute, _) if about == id => {
       never_disputed = if dispute_of(was, id, dispute) is none { 0 } else { collectible(was, id) }
       excludes(max(collectible(invoices, id) - never_disputed, 0), before, after)
     }
     else => after == before
+  }
+}
+
+pub spec fn marks_delivered(
+  notice: Int,
+  now: Instant,
+  before: [Warning],
+  after: [Warning],
+) -> Bool {
+  after.size == before.size and every at, warning in before {
+    is_first_receipt = warning.notice == notice and warning.delivered is none
+    after[at]
+      == if is_first_receipt {
+        Warning { ..warning, delivered: max(now, warning.sent) }
+      } else {
+        warning
+      }
   }
 }
 

@@ -190,19 +190,17 @@ pub spec fn is_settled(invoice: Invoice) -> Bool {
   invoice.balance.total is not none and debt(invoice.balance) <= 0
 }
 
-// Rules 11 and 12: carried out now, this unanswered retry would wrong the customer.
-spec fn is_stale_retry(invoice: Invoice, payment: Id) -> Bool {
-  invoice.balance.payments.get(payment) is some(:requested(amount, _))
-    and (amount > max(undisputed_debt(invoice.balance), 0)
-      or invoice.retries.is_barred()
-      or any _, other in invoice.balance.payments {
-        other is :clearing(_, _) | :clearing_late(_, _)
-      })
+// Rules 11 and 12: a retry for this amount mustn't be carried out now.
+pub spec fn would_charge_wrongly(invoice: Invoice, amount: Int) -> Bool {
+  amount > max(undisputed_debt(invoice.balance), 0)
+    or invoice.retries.is_barred()
+    or any _, other in invoice.balance.payments { other is :clearing(_, _) | :clearing_late(_, _) }
 }
 
 // A settled invoice has its stop instead.
 pub spec fn needs_call_off(invoice: Invoice, payment: Id) -> Bool {
-  is_stale_retry(invoice, payment)
+  invoice.balance.payments.get(payment) is some(:requested(amount, _))
+    and would_charge_wrongly(invoice, amount)
     and not is_settled(invoice)
     and not invoice.called_off.has(payment)
 }
