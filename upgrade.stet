@@ -11,9 +11,9 @@ fn Account.recover_final_failures(edit self) {
 
   // Invoices are in the order of their first reports, so those that come before a barred one were
   // known when it was barred. Those that come after may not have been.
-  var barred_ahead = @invoices.count((_, invoice) => invoice.retries.is_barred())
+  var barred_ahead = @invoices.count((_, invoice) => invoice.retries.have_ended())
   for id, edit invoice in @invoices {
-    if invoice.retries.is_barred() {
+    if invoice.retries.have_ended() {
       barred_ahead -= 1
 
       // It may have been over any payment that has an outcome, and a repeat has to change nothing.

@@ -76,7 +76,7 @@ pub fn Invoice.fail_charge(
   if reason is :insufficient_funds | :not_paid { @shows_hardship = true }
 }
 
-pub fn Invoice.end_retries(edit self) { @retries.bar() }
+pub fn Invoice.end_retries(edit self) { @retries.end() }
 
 pub inline fn Invoice.change_balance<E>(edit self, change: fn(edit Balance) fails E) {
   change(edit @balance)
@@ -171,7 +171,7 @@ fn Invoice.must_call_off(self, amount: Centavos) -> Bool {
   claim result == (rules.would_charge_wrongly(self, amount) and not rules.is_settled(self))
 
   if @balance.is_settled() { return false }  // Its stop calls off everything.
-  @balance.has_pending_payment() or amount > @balance.undisputed() or @retries.is_barred()
+  @balance.has_pending_payment() or amount > @balance.undisputed() or @retries.have_ended()
 }
 
 pub fn Invoice.drop_retry(edit self, payment: Str, today: Day) {

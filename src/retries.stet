@@ -34,9 +34,12 @@ pub Retries is Json
 
 pub fn Retries.new() -> Retries { Retries { made: 0, state: :idle } }
 
-pub fn Retries.is_barred(self) -> Bool { @state is :barred }
+// For claims, which mustn't share `have_ended` with the code that they judge.
+pub spec fn Retries.is_barred(self) -> Bool { @state is :barred }
 
-pub fn Retries.bar(edit self) { @state = :barred }
+pub fn Retries.have_ended(self) -> Bool { @state is :barred }
+
+pub fn Retries.end(edit self) { @state = :barred }
 
 pub fn Retries.record_failure(edit self, reason: FailureReason, today: Day) {
   // A milder failure that's reported afterward may have happened before.
@@ -44,7 +47,7 @@ pub fn Retries.record_failure(edit self, reason: FailureReason, today: Day) {
 
   match reason {
     :insufficient_funds | :technical | :declined => @state = :due(today, reason)
-    :invalid_method | :authorization_revoked => @bar()
+    :invalid_method | :authorization_revoked => @end()
     :not_paid => {}
   }
 }
