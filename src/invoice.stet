@@ -135,6 +135,13 @@ fn Invoice.is_retry_newly_due(self, policy: Policy, customer: Customer, today: D
 
 // Returns the day on which the next retry falls due, which may be past, or not a banking day.
 fn Invoice.retry_falls_due(self, policy: Policy, customer: Customer) -> Day? {
+  claim every today: Day {
+    (result is some(due) and due <= today and rules.is_in_wait(due, policy, today))
+      == (rules.undisputed_debt(@balance) > 0
+        and @retries.earliest_day(policy, customer) is some(first)
+        and rules.is_newly_due(first, @promises.days, policy, today))
+  }
+
   if @balance.undisputed() == 0 { return none }
 
   day = try @retries.earliest_day(policy, customer)

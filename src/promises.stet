@@ -4,6 +4,7 @@ import json { Json }
 import time { Date }
 import ./calendar { Day }
 import ./policy { Policy }
+import ./rules
 
 // Why a promise wasn't accepted. Tell the customer, since it won't protect them.
 pub type PromiseRefusal = date_passed | too_far_ahead | too_many
@@ -35,6 +36,15 @@ pub fn Promises.add(edit self, pay_by: Date, policy: Policy, today: Day) fails P
 
 // A promise isn't broken until a payment made on its date would have cleared.
 pub fn Promises.last_protected_day(self, policy: Policy) -> Day? {
+  claim every today: Day {
+    rules.are_broken(@days, policy, today) == (result is not some(last) or last < today)
+  }
+
+  claim every today: Day {
+    rules.is_in_wait_after(@days, policy, today)
+      == (result is some(last) and rules.is_in_wait(last + 1, policy, today))
+  }
+
   policy.calendar.clears_by(try @days.max(), policy.clearing_days)
 }
 

@@ -99,7 +99,7 @@ pub spec fn justifies_restriction(invoice: Invoice, policy: Policy, now: LocalTi
 
   has_ignored_warning
     and has_had_grace(invoice, policy, now)
-    and every promised in invoice.promises.days { would_have_cleared(promised, policy, today) }
+    and are_broken(invoice.promises.days, policy, today)
 }
 
 // A restriction or a retry starts only when the customer can do something about it.
@@ -112,7 +112,7 @@ pub spec fn is_in_hours(policy: Policy, now: LocalTime) -> Bool {
   policy.opening_hour * hour <= since_midnight < policy.closing_hour * hour
 }
 
-spec fn is_in_wait(since: Int, policy: Policy, today: Int) -> Bool {
+pub spec fn is_in_wait(since: Int, policy: Policy, today: Int) -> Bool {
   may_be_clearing(policy.calendar, since, policy.pending_days, today)
 }
 
@@ -129,13 +129,21 @@ pub spec fn is_clearing(
     and is_in_wait(since, policy, today)
 }
 
-// It's within one wait of the day on which a retry fell due. That's its earliest day, or the first
-// banking day after a promise would have cleared.
-spec fn is_newly_due(invoice: Invoice, earliest: Int, policy: Policy, today: Int) -> Bool {
-  after_promise = policy.clearing_days + 1 + policy.pending_days
-  is_in_wait(earliest, policy, today) or any promised in invoice.promises.days {
-    may_be_clearing(policy.calendar, promised, after_promise, today)
-  }
+pub spec fn are_broken(promises: [Day], policy: Policy, today: Int) -> Bool {
+  every promised in promises { would_have_cleared(promised, policy, today) }
+}
+
+// It's within one wait of the first banking day after a promise would have cleared.
+pub spec fn is_in_wait_after(promises: [Day], policy: Policy, today: Int) -> Bool {
+  wait = policy.clearing_days + 1 + policy.pending_days
+  any promised in promises { may_be_clearing(policy.calendar, promised, wait, today) }
+}
+
+// A retry has fallen due, after any promise, and no more than one wait ago.
+pub spec fn is_newly_due(earliest: Int, promises: [Day], policy: Policy, today: Int) -> Bool {
+  earliest <= today
+    and are_broken(promises, policy, today)
+    and (is_in_wait(earliest, policy, today) or is_in_wait_after(promises, policy, today))
 }
 
 // A retry holds off a new restriction while it's unanswered, or due. Neither outlasts its own wait,
@@ -144,11 +152,9 @@ spec fn is_newly_due(invoice: Invoice, earliest: Int, policy: Policy, today: Int
 pub spec fn waits_on_retry(invoice: Invoice, earliest: Day?, policy: Policy, today: Int) -> Bool {
   balance = invoice.balance
   is_due = earliest is some(first)
-    and first <= today
-    and is_newly_due(invoice, first, policy, today)
+    and is_newly_due(first, invoice.promises.days, policy, today)
     and banks_open(policy.calendar, today)
     and undisputed_debt(balance) > 0
-    and every promised in invoice.promises.days { would_have_cleared(promised, policy, today) }
 
   is_unanswered = any _, payment in balance.payments {
     payment is :requested(_, since) and is_in_wait(since, policy, today)
