@@ -4,30 +4,9 @@
 - **Should a revocation that an earlier version saved reach the invoices that came after its own?**
   Here it doesn't, since the record doesn't show whether they were known by then. README.md says how
   the service can end their retries.
-- **Can a boleto be paid a second time, after its payment bounced as "not paid"?** Here a second
-  pending report under its id is ignored, so the line can be restricted while it clears. If the
-  boleto had been overdue, the bounce also leaves the invoice's retries on hold. Telling these
-  reports from repeats would need a date or a number on each.
-- **Does rule 10 look back to earlier days?** Here it compares one decision. If a clearing payment
-  holds up a retry, and another failure then postpones or ends that retry, the line is restricted.
-  Confirmed at once, the payment would have let the retry go, and the line would wait for its
-  answer.
 - **Should the wait for a due retry start again when it gets a new date?** Here it does, after a
   drop or another failure. So a customer who gets each retry dropped, with a token payment while
   it's queued, can put off a restriction for as long as they keep that up.
-- **Does the service ever end a dispute that it never reports as opened, as to give a credit?** Here
-  that restores the line and starts a new warning, since rule 9 needs it when the opening is only
-  late. If the report of the end gave the disputed amount, the rest could stay warned of.
-- **Does a dispute over part of an invoice protect all of it?** Here it doesn't. The undisputed
-  rest is still collected, and can lead to a restriction.
-- **How long may a payment stay unconfirmed?** Here, for the policy's `pending_days`. After that
-  the line can be restricted, though the customer isn't charged again until the payment's fate is
-  known.
-- **Does a cancellation end collection?** Here it ends the plan and not the debt. Reminders and
-  retries go on, and warnings, offers and restrictions stop.
-- **What is a week, and when does a contact count?** Here a week is any 168 hours, and a notice
-  counts when the library asks for it. A service that holds messages back could deliver them closer
-  together.
 
 ## Rules that must always hold
 1. My line is restricted only after a warning has reached me, and all the grace it gave has passed.
@@ -41,7 +20,8 @@
 9. My line is never restricted over an amount that came out of a dispute until a warning that covers
    it has reached me and its grace has passed.
 10. While my payment is clearing, within the policy's wait, my line is never restricted or kept
-    restricted where that same payment, confirmed, would have spared it.
+    restricted where that same payment, confirmed, would have spared it. This compares one decision,
+    and doesn't look back to earlier days.
 11. Once I've revoked permission, no invoice already on my account is retried.
 12. A retry that's still queued never charges me while another payment of that invoice is pending,
     or for more than my undisputed debt.
@@ -51,6 +31,7 @@ Timing
 - Notices, retries and restrictions start only in the policy's hours, in the customer's time zone.
   Retries and restrictions also need a banking day. Restoring and canceling happen at any time.
 - A customer gets at most one notice a day. Warnings go first, then offers, then reminders.
+- A week is any 168 hours, and a notice counts when the library asks for it.
 - A warning is repeated every `reminder_gap_days` until one is delivered.
 - Grace starts on the day after delivery. If two warnings about an invoice arrive, the later grace
   holds. A new policy can lengthen a grace period, and can't shorten one.
@@ -60,9 +41,17 @@ Timing
 Money
 - Each invoice stands alone. An overpayment isn't moved to another, and `tolerated_amount` and the
   limits on reminders, retries and promises apply to each.
-- A confirmation is final, and overrides a failure. Report a chargeback as a new invoice, a
-  write-off as a confirmed payment, and each new attempt to pay under a new id. A boleto that's paid
-  late keeps its id, and if it then fails, it's retried as any pending payment would be.
+- A confirmation is final, and overrides a failure. Report a chargeback as a new invoice, and each
+  new attempt to pay under a new id. A boleto that's paid late keeps its id, and if it then fails,
+  it's retried as any pending payment would be. One that's paid again after a bounce takes a new id.
+- Report a credit or a write-off as a confirmed payment, and never by ending a dispute that wasn't
+  opened.
+- A dispute protects only its own amount. The rest is still collected, and can lead to a
+  restriction.
+- A cancellation ends the plan and not the debt. Reminders and retries go on, and warnings, offers
+  and restrictions stop.
+- A payment may stay unconfirmed for `pending_days`. After that the line can be restricted, though
+  the customer isn't charged again until the payment's fate is known.
 - An amount that comes out of a dispute needs a new warning and a new grace period. If a
   dispute's end is reported before its opening, its amount isn't known, so that goes for all that's
   still owed on the invoice.
@@ -93,8 +82,8 @@ Retries and offers
   pending, however long for, if it's for more than is now undisputed, or if the invoice's retries
   have been ended. It says so once, before any new retry. A settled invoice gets only its stop. The
   retry stays unanswered until its outcome or its drop is reported.
-- A dropped retry doesn't count toward the limit. It falls due again that day, under a new id and for
-  what's left, unless another failure has set a date. Whatever holds up a retry holds up this one.
+- A dropped retry doesn't count toward the limit. It falls due again that day, under a new id and
+  for what's left, unless another failure has set a date. Whatever holds up a retry holds it up.
 - A report of a drop changes nothing unless that retry is unanswered. If the invoice has no payment
   with that id, it's also refused, or its repeat could drop a later retry, against rule 8. If the
   bank reports on a dropped retry after all, that counts as for any payment.

@@ -40,7 +40,8 @@ pending report under its id counts like any other, for its own amount and from t
 reported. Every other pending report that follows a failure is stale. There are two limits:
 - Once that boleto is pending, another "not paid" can't be told from a repeat, so it changes
   nothing. The line stays protected until `PendingDays` run out, and the invoice's retries stay on
-  hold even after that. A failure for any other reason ends both at once.
+  hold even after that. A failure for any other reason ends both at once. If it's paid again after a
+  bounce, report that under a new id.
 - Earlier versions saved no reason for a failure, so the failures that they recorded are final.
   Report a late payment of such a boleto, and its confirmation, under one new id.
 
