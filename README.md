@@ -79,8 +79,8 @@ Restrictions
   since that warning was sent, and any payment that's within its `PendingDays` banking days. If a
   dispute's end is reported before its opening, the whole debt counts as having come out of it.
 - Such an invoice does restrict an active line, in the policy's hours on a banking day, unless a
-  retry goes first. A retry does so for at most `PendingDays` from the day it fell due, after any
-  promise, and as long again from the day it's made.
+  retry goes first. A retry does so for at most `PendingDays` banking days from the day it fell
+  due, after any promise, and as long again from the day it's made.
 - The line is restored as soon as there's no such invoice. It never becomes restricted or restored
   without that instruction.
 - Confirming a payment that's clearing, for the same amount and within its wait, makes no difference
@@ -120,8 +120,8 @@ The proofs stop in these places:
   that follow.
 - They don't cover what an earlier version recorded or saved. In particular, it could ignore an
   invalid method or a revocation for a payment that already had an outcome. Reporting that again
-  ends the retries. It also left a warning standing if a dispute's end came before its
-  opening, and those warnings still stand.
+  ends the retries. It also left a warning standing if a dispute's end came before its opening, and
+  those warnings still stand.
 - They end at the instructions, and say nothing of a job that's waiting in the service's queue.
 - They take the service's word for the time, the holidays and what has happened.
 
@@ -138,8 +138,8 @@ The proofs stop in these places:
   one-off payment. Where two schedules fit equally well, it may be the wrong one.
 - That a dropped retry falls due again and doesn't count toward the limit, and that a call-off comes
   before any new retry and only once in a decision. The auditor checks these too.
-- That no charge leaves the Go caller's queue after a revocation, while another payment is pending
-  or for more than is undisputed, in random histories.
+- That no charge leaves the Go caller's queue for an invoice whose retries have ended, while another
+  payment is pending or for more than is undisputed, in random histories.
 - That a refused event drops only itself in the Go caller, in random calls.
 - That the Go caller skips just the queued jobs that were called off, in random backlogs.
 - By examples alone: two paydays a month, when reminders, offers and later warnings are sent, which

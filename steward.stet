@@ -314,7 +314,18 @@ export fn Account.decide(edit self, policy: Policy, customer: Customer, now: Ins
   if @update_line(policy, customer, local) is some(change) { instructions.push(change) }
   instructions.append(@close_settled_invoices())
   instructions.append(@call_off_retries())
+
+  // Without this step, the claim that each instruction fits the debt needs the longer search.
+  prove every id, invoice in @invoices {
+    (old @invoices).get(id) is some(was)
+      and identical(was.balance, invoice.balance)
+      and was.retries.is_barred() == invoice.retries.is_barred()
+  }
+
   instructions.append(@retry_charges(policy, customer, local))
+
+  // Without this one, so does the claim that each retry is recorded.
+  prove record.records_retries(instructions, old @invoices, @invoices, local.day())
   if @send_notice(policy, customer, local) is some(notice) { instructions.push(notice) }
   Decision { instructions, next_check: @next_check(policy, local) }
 }
@@ -478,6 +489,10 @@ fn Account.call_off_retries(edit self) -> List<Instruction> {
       and identical(was.balance, invoice.balance)
       and was.warnings == invoice.warnings
       and was.is_closed == invoice.is_closed
+  }
+
+  claim every id: Id, payment: Text {
+    record.payment_of(@invoices, id, payment) == record.payment_of(old @invoices, id, payment)
   }
 
   var call_offs = List<Instruction>()
