@@ -1,12 +1,9 @@
 # Notes
 
 ## Open questions
-- **Should a revocation that an earlier version saved reach the invoices that came after its own?**
-  Here it doesn't, since the record doesn't show whether they were known by then. README.md says how
-  the service can end their retries.
-- **Should the wait for a due retry start again when it gets a new date?** Here it does, after a
-  drop or another failure. So a customer who gets each retry dropped, with a token payment while
-  it's queued, can put off a restriction for as long as they keep that up.
+- **When an agreement breaks, should a retry that it held up go before a restriction?** Here that
+  retry's wait still runs from the day on which it fell due, since the ticket gives no new grace. So
+  one decision can both restrict the line and make the retry. After a promise, the retry goes first.
 
 ## Rules that must always hold
 1. My line is restricted only after a warning has reached me, and all the grace it gave has passed.
@@ -25,12 +22,19 @@
 11. Once I've revoked permission, no invoice already on my account is retried.
 12. A retry that's still queued never charges me while another payment of that invoice is pending,
     or for more than my undisputed debt.
+13. While I meet my installments on time, those invoices are never retried and never get my line
+    restricted. Once I've met the first, they don't keep it restricted.
+14. My installments add up to exactly the agreed total, and while the agreement runs, I'm never
+    asked to pay more on it than an installment's remainder.
+15. If I pay the first installment and miss a later one, those invoices restrict my line only after
+    a new warning and all its grace.
 
 ## Other rules
 Timing
 - Notices, retries and restrictions start only in the policy's hours, in the customer's time zone.
   Retries and restrictions also need a banking day. Restoring and canceling happen at any time.
-- A customer gets at most one notice a day. Warnings go first, then offers, then reminders.
+- A customer gets at most one notice a day. Warnings go first, then notices of installments, then
+  offers, then reminders.
 - A week is any 168 hours, and a notice counts when the library asks for it.
 - A warning is repeated every `reminder_gap_days` until one is delivered.
 - Grace starts on the day after delivery. If two warnings about an invoice arrive, the later grace
@@ -48,8 +52,8 @@ Money
   opened.
 - A dispute protects only its own amount. The rest is still collected, and can lead to a
   restriction.
-- A cancellation ends the plan and not the debt. Reminders and retries go on, and warnings, offers
-  and restrictions stop.
+- A cancellation ends the plan and not the debt. Reminders, retries, agreements and their notices go
+  on, and warnings, offers and restrictions stop.
 - A payment may stay unconfirmed for `pending_days`. After that the line can be restricted, though
   the customer isn't charged again until the payment's fate is known.
 - An amount that comes out of a dispute needs a new warning and a new grace period. If a
@@ -74,14 +78,14 @@ Retries and offers
 - A retry that's due, and hasn't been made, holds off a new restriction too, for one such wait from
   the day on which it fell due, after any promise. After that it holds off nothing, even if it's
   made in that same decision. If clearing payments hold it up, it also stops counting when the wait
-  for one of them runs out.
+  for one of them runs out. A drop or another failure gives it a new date, and so a new wait.
 - An invalid method or a revoked authorization counts even if that payment had already failed or
   been confirmed. It's a repeat only if it has the same invoice, payment and reason as an earlier
   one. The account knows of an invoice from the first accepted report that names it.
 - A decision, at any hour, calls off an unanswered retry if another payment of its invoice is
-  pending, however long for, if it's for more than is now undisputed, or if the invoice's retries
-  have been ended. It says so once, before any new retry. A settled invoice gets only its stop. The
-  retry stays unanswered until its outcome or its drop is reported.
+  pending, however long for, if it's for more than is now undisputed, if the invoice's retries have
+  been ended, or if it's in a running agreement. It says so once, before any new retry. A settled
+  invoice gets only its stop. The retry stays unanswered until its outcome or its drop is reported.
 - A dropped retry doesn't count toward the limit. It falls due again that day, under a new id and
   for what's left, unless another failure has set a date. Whatever holds up a retry holds it up.
 - A report of a drop changes nothing unless that retry is unanswered. If the invoice has no payment
@@ -95,6 +99,39 @@ Retries and offers
   less than the customer's and covers their data. If they accept, the service changes the plan, and
   what they already owe stays the same.
 
+Agreements
+- An agreement runs until it's broken or all of its invoices are settled. Its installments are
+  equal, with the odd centavos in the first. They fall monthly on the first one's day, or on a
+  shorter month's last.
+- It's refused if it has fewer than two installments, more than `max_installments`, one below
+  `min_installment` or one after the year 9999; if its first date has passed or is more than
+  `max_promise_days` ahead; if it names no invoice, one twice, one with no failed charge or one that
+  has been in an agreement; if its total is less than they owe or more than they were billed; or if
+  its id was accepted with other terms. The order of its invoices is one of the terms.
+- An installment's remainder is what the invoices owe, less what's clearing within its wait, less
+  the later installments, so it includes what's left of the earlier ones. It's never more than
+  what's undisputed and not clearing. Money that's clearing counts only toward its own invoice.
+- An installment is met while its remainder is at most `tolerated_amount`. It's overdue once a
+  promise for its date would have run out.
+- While it runs, its invoices get no retry, reminder, warning or offer, and start no restriction.
+  They can keep a line restricted only while the first installment isn't met. A new promise is
+  refused, and an earlier one still counts.
+- Each installment with a remainder, however small, gets one notice, from `reminder_gap_days` before
+  its date until it's overdue. The remainder is divided among the invoices in the agreement's order,
+  each taking all it has that's undisputed and not clearing. One that takes nothing is left out.
+- That notice keeps to the hours and the weekly cap, and an installment falls due even if they left
+  no room for it. No promise or unanswered retry holds it up. It doesn't count toward the limit on
+  reminders, or put off the next one.
+- The status gives the schedule of each running agreement. Once the first installment is met, it
+  names the agreement as the protection of an invoice that has no other.
+- A decision, at any hour, that finds an overdue installment not met breaks the agreement for good.
+  It says so once, just after any change to the line, and collection resumes in that decision. If
+  the first installment is met at that moment, earlier warnings about its invoices no longer count,
+  whenever they're delivered. Otherwise they stand, with no new grace.
+
 The sample service
 - A refused event drops only itself, as does one with a bad argument. The others are kept, the
   decision is made, and every refusal is returned.
+- An agreement drops the reminders, warnings and offers that are still queued for its invoices. A
+  queued notice of an installment loses the share of an invoice that's settled, and is dropped if
+  nothing is left or the agreement breaks.

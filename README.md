@@ -65,7 +65,8 @@ The service has to do its part:
   only its outcome.
 - Word a warning to ask for its `Amount` less its `Clearing`, and for all of it if that fails.
 - Carry the instructions out promptly and in order, and report each retry's outcome and each
-  warning's delivery.
+  warning's delivery. A retry's wait starts again after a drop, so empty the queue promptly.
+  Otherwise a customer who keeps getting queued retries dropped can put off a restriction.
 
 ## What's proved
 These hold for every call that returns, whatever the policy, the time zone, the clock and the record.
