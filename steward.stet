@@ -5,12 +5,14 @@ part laws, upgrade
 
 import json { Json }
 import time { Date }
+import ./src/agreements { AgreementRefusal, Agreements }
 import ./src/balance { Balance, ConflictingAmount, Id }
 import ./src/calendar { Day, Instant, LocalTime, Zone }
 import ./src/contacts { Contacts, NoticeId, is_within_cap }
 import ./src/invoice { Invoice }
 import ./src/messages {
-  Decision, Event, Instruction, Line, Status, UnknownNotice, UnknownRetry, UnpaidInvoice,
+  Decision, Event, Instruction, Line, RunningAgreement, Status, UnknownNotice, UnknownRetry,
+  UnpaidInvoice,
 }
 import ./src/offers { cheaper_plan }
 import ./src/policy { Customer, Policy }
@@ -29,6 +31,7 @@ pub type Account {
   // Kept so that a repeat of one doesn't reach the invoices that have come since. Earlier versions
   // saved none, and `load_account` fills it in.
   final_failures: Set<FinalFailure>?,
+  agreements: Agreements = Agreements.new(),
 }
 
 // Only a field that earlier versions didn't save has a default, so that any other that has gone
@@ -80,7 +83,7 @@ export fn load_account(saved: Str) -> Account fails json.Error {
 // Records an event that the service has learned of at `now`. One that's refused changes nothing.
 // Report all that's known, and then call `decide`.
 export fn Account.report(edit self, policy: Policy, event: Event, now: Instant)
-    fails ConflictingAmount | PromiseRefusal | UnknownNotice | UnknownRetry {
+    fails AgreementRefusal | ConflictingAmount | PromiseRefusal | UnknownNotice | UnknownRetry {
   spec was = old @invoices
   spec day = rules.day_of(now, old @zone)
 
@@ -199,6 +202,7 @@ export fn Account.report(edit self, policy: Policy, event: Event, now: Instant)
     })
     :payment_promised(id, pay_by) =>
       @change_invoice(id, (edit invoice) => invoice.promises.add(pay_by, policy, today))
+    :agreement_made(id, terms) => @agreements.add(id, terms, @invoices, policy, today)
     :payment_pending(id, payment, amount) =>
       @change_balance(id, (edit balance) => balance.start_payment(payment, amount, today))
     :payment_confirmed(id, payment, amount) =>
@@ -346,7 +350,14 @@ export fn Account.status(self, policy: Policy, customer: Customer, now: Instant)
     })
   }
 
-  Status { line: @line, unpaid }
+  var agreements = List<RunningAgreement>()
+  for id, agreement in @agreements.by_id {
+    if not agreement.is_running(@invoices) { continue }
+    schedule = agreement.schedule(@invoices, policy, local.day())
+    agreements.push(RunningAgreement { id, invoices: agreement.terms.invoices, schedule })
+  }
+
+  Status { line: @line, unpaid, agreements }
 }
 
 spec fn Account.calls_for_restriction(

@@ -39,6 +39,8 @@ pub type Invoice {
 
 pub Invoice is Json
 
+pub type Invoices = Map<Id, Invoice>
+
 pub fn Invoice.new() -> Invoice {
   Invoice {
     balance: Balance.new(),
@@ -103,13 +105,20 @@ pub fn Invoice.amount_to_ask(self, policy: Policy, today: Day) -> Centavos {
   claim result
     == max(rules.undisputed_debt(@balance) - rules.on_its_way(@balance, policy, today), 0)
 
-  trusted = @balance.payments.values().sum(payment => match payment {
+  max(@balance.undisputed() - @trusted(policy, today), 0)
+}
+
+// The same, with what's disputed.
+pub fn Invoice.amount_to_come(self, policy: Policy, today: Day) -> Centavos {
+  max(@balance.owed() - @trusted(policy, today), 0)
+}
+
+fn Invoice.trusted(self, policy: Policy, today: Day) -> Int {
+  @balance.payments.values().sum(payment => match payment {
     :clearing(amount, since) | :clearing_late(amount, since) if policy.still_waits(since, today) =>
       amount
     else => 0
   })
-
-  max(@balance.undisputed() - trusted, 0)
 }
 
 // Returns the day of the next retry, as things stand. It's `from` at the earliest.

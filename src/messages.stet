@@ -1,6 +1,7 @@
 // What the billing service and the library tell each other.
 
 import time { Date }
+import ./agreements { Installment, Terms }
 import ./balance { Centavos, Id }
 import ./contacts { NoticeId }
 import ./invoice { Protection }
@@ -27,6 +28,9 @@ pub type Event =
   | retry_dropped(invoice: Id, payment: Id)
   // The customer promises to pay by the end of this date. The policy may refuse the promise.
   | payment_promised(invoice: Id, pay_by: Date)
+  // The customer agrees to pay off some invoices in installments. It may be refused. Their payments
+  // are still reported against the invoices.
+  | agreement_made(agreement: Id, terms: Terms)
   // The customer disputes this much of an invoice.
   | dispute_opened(invoice: Id, dispute: Id, amount: Amount)
   // A dispute is over, and `credited` comes off the invoice. That's 0 if it was rejected.
@@ -93,7 +97,9 @@ pub data Decision {
 // A line is `canceling` from the customer's request until the next decision.
 pub type Line = active | restricted | canceling | canceled
 
-pub data Status { line: Line, unpaid: List<UnpaidInvoice> }
+pub data Status { line: Line, unpaid: List<UnpaidInvoice>, agreements: List<RunningAgreement> }
+
+pub data RunningAgreement { id: Id, invoices: List<Id>, schedule: List<Installment> }
 
 pub data UnpaidInvoice {
   id: Id,

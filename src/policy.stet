@@ -48,8 +48,12 @@ pub data Policy {
   pending_days: Days,
   // The most promises to pay that are accepted for one invoice.
   max_promises: Size,
-  // How far ahead a promised date may be.
+  // How far ahead a promised date, or an agreement's first installment, may be.
   max_promise_days: Days,
+  // The most installments that an agreement may have.
+  max_installments: Size,
+  // The least that an installment may be.
+  min_installment: Centavos,
   // An invoice with this much or less unpaid never leads to an offer, a warning or a restriction.
   tolerated_amount: Centavos,
   // The plans that may be offered to someone who is short of money.

@@ -4,14 +4,12 @@
 
 import ./balance { Centavos, Dispute, Id, Payment }
 import ./calendar { Day, Instant }
-import ./invoice { Invoice }
+import ./invoice { Invoice, Invoices }
 import ./messages { Event, Instruction, Line }
 import ./policy { Policy }
 import ./retries { FinalFailure }
 import ./rules
 import ./warning { Warning }
-
-pub type Invoices = Map<Id, Invoice>
 
 // An invoice that nobody has mentioned has nothing on record.
 pub spec fn total_of(invoices: Invoices, id: Id) -> Centavos? {
@@ -69,7 +67,7 @@ pub spec fn is_refused(
     }
     :retry_dropped(id, payment) => payment_of(was, id, payment) is none
     :notice_delivered(notice) => notice > notices
-    :cancellation_requested => false
+    :agreement_made(_, _) | :cancellation_requested => false
   }
 }
 
@@ -103,6 +101,7 @@ pub spec fn is_recorded(event: Event, invoices: Invoices, notices: Int, line: Li
         warning.notice != notice or warning.delivered is not none
       }
     }
+    :agreement_made(_, _) => false
     :cancellation_requested => line is :canceling | :canceled
   }
 }

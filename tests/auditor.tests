@@ -220,6 +220,7 @@ pub fn Auditor.note(edit self, event: Event, now: Moment) {
       // Whatever the clock says, it can't have arrived before it was sent.
       _ = @bill(id).delivered.get_or_insert(notice, (max(now, @contacts[notice - 1]), days))
     }
+    :agreement_made(_, _) => {}
     :cancellation_requested => @wants_to_cancel = true
   }
 }

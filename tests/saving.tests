@@ -21,7 +21,7 @@ test "an account in the first layout still loads, and its failures are final" {
   service.report(:payment_pending("mar", "boleto", 100_00))
   with_new_fields = first_layout
     .replace(`"reminders"`, `"called_off":[],"reminders"`)
-    .replace("]}}\n", `]},"final_failures":[]}`)
+    .replace("]}}\n", `]},"final_failures":[],"agreements":{"by_id":{}}}`)
   expect service.account.save() == with_new_fields
 }
 

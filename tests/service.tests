@@ -2,6 +2,7 @@
 // 2027.
 
 import /steward { Account }
+import /src/agreements { Terms }
 import /src/balance { Centavos, Id }
 import /src/calendar { Calendar, Instant }
 import /src/dates { at, date }
@@ -24,6 +25,8 @@ pub fn usual_policy() -> Policy {
     pending_days: 3,
     max_promises: 2,
     max_promise_days: 10,
+    max_installments: 6,
+    min_installment: 20_00,
     tolerated_amount: 5_00,
     plans: [],
     offer_after_days: 3,
@@ -94,6 +97,22 @@ pub fn unpaid_boleto() -> Service {
   service.policy.calendar.holidays.push(date("2027-04-21"))  // Tiradentes.
   service.report(:charge_failed("mar", "boleto", 100_00, :not_paid))
   service
+}
+
+// The same, on 5 April. The line has been restricted, and "apr" wasn't paid on the 1st.
+pub fn two_behind() -> Service {
+  var service = unpaid_boleto()
+  log = service.follow_through("04-04", [
+    ("04-01", :charge_failed("apr", "boleto", 100_00, :not_paid)),
+  ])
+  expect log == [("03-08", :warn(1, "mar", 100_00, 15, 0)), ("03-29", :restrict("mar"))]
+  service.now += 24h
+  service
+}
+
+// R$ 66.68 on 12 April, and R$ 66.66 on 12 May and on 12 June.
+pub fn two_bills() -> Terms {
+  Terms { invoices: ["mar", "apr"], total: 200_00, installments: 3, first_date: date("2027-04-12") }
 }
 
 // Like `run_through`, but it reports each event before the decision of its date, and delivers each

@@ -19,6 +19,8 @@ func samplePolicy() steward.Policy {
 		PendingDays:       3,
 		MaxPromises:       2,
 		MaxPromiseDays:    10,
+		MaxInstallments:   6,
+		MinInstallment:    20_00,
 		ToleratedAmount:   5_00,
 		Plans: []steward.Plan{
 			{ID: "Controle 5 GB", MonthlyPrice: 39_90, MonthlyMegabytes: 5_000},

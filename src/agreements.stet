@@ -1,0 +1,162 @@
+// Agreements to pay off several invoices in monthly installments.
+
+import json { Json }
+import time { Date }
+import ./balance { Centavos, Id }
+import ./calendar { Day }
+import ./invoice { Invoices }
+import ./policy { Policy }
+
+// What a customer has agreed to.
+pub data Terms {
+  // Each installment goes to these in order.
+  invoices: List<Id>,
+  total: Centavos,
+  // How many there are. They're equal, with the odd centavos in the first.
+  installments: Int,
+  // The others fall monthly on the same day, or on a shorter month's last.
+  first_date: Date,
+}
+
+// Why an agreement wasn't accepted. Tell the customer, since it won't protect them.
+pub type AgreementRefusal =
+  | other_terms
+  | too_few_installments
+  | too_many_installments
+  | installment_too_small
+  | first_date_passed
+  | first_date_too_far
+  | no_invoice
+  | invoice_named_twice
+  | no_failed_charge
+  | invoice_agreed_before
+  | less_than_owed
+  | more_than_billed
+
+pub AgreementRefusal is Shown {
+  fn text(self) -> Text {
+    match self {
+      :other_terms => "the agreement's id was accepted with other terms"
+      :too_few_installments => "the agreement has fewer than two installments"
+      :too_many_installments => "the agreement has too many installments"
+      :installment_too_small => "an installment is less than min_installment"
+      :first_date_passed => "the first date has passed"
+      :first_date_too_far => "the first date is more than max_promise_days ahead"
+      :no_invoice => "the agreement names no invoice"
+      :invoice_named_twice => "the agreement names an invoice twice"
+      :no_failed_charge => "an invoice has no failed charge"
+      :invoice_agreed_before => "an invoice has already been in an agreement"
+      :less_than_owed => "the total is less than the invoices owe"
+      :more_than_billed => "the total is more than the invoices were billed"
+    }
+  }
+}
+
+fn Terms.check_schedule(self, policy: Policy, today: Day) fails AgreementRefusal {
+  if @installments < 2 { fail :too_few_installments }
+  if @installments > policy.max_installments { fail :too_many_installments }
+
+  // The calendar ends with the year 9999.
+  if @first_date.plus_months(@installments - 1) is none { fail :too_many_installments }
+  if @total / @installments < policy.min_installment { fail :installment_too_small }
+
+  day = @first_date.day_number()
+  if day < today { fail :first_date_passed }
+  if day - today > policy.max_promise_days { fail :first_date_too_far }
+}
+
+pub data Installment {
+  date: Date,
+  amount: Centavos,
+  // What's still to pay by this date, which includes what's left of the earlier installments.
+  remainder: Centavos,
+}
+
+// What an agreement's invoices have left to pay, with and without what's disputed. Both leave out
+// what's clearing within its wait.
+data Debt { owed: Size, to_ask: Size }
+
+// Its installments are numbered from 0.
+pub type Agreement { pub readonly terms: Terms } where terms.installments >= 2
+
+pub Agreement is Json
+
+pub fn Agreement.is_running(self, invoices: Invoices) -> Bool {
+  @terms.invoices.any(id => not invoices[id].balance.is_settled())
+}
+
+fn Agreement.date(self, number: Int) -> Date {
+  @terms.first_date.plus_months(number) else panic("the last date was checked")
+}
+
+fn Agreement.amount(self, number: Int) -> Centavos {
+  odd_centavos = if number == 0 { @terms.total % @terms.installments } else { 0 }
+  @terms.total / @terms.installments + odd_centavos
+}
+
+fn Agreement.debt(self, invoices: Invoices, policy: Policy, today: Day) -> Debt {
+  Debt {
+    owed: @terms.invoices.sum(id => invoices[id].amount_to_come(policy, today)),
+    to_ask: @terms.invoices.sum(id => invoices[id].amount_to_ask(policy, today)),
+  }
+}
+
+fn Agreement.remainder(self, number: Int, debt: Debt) -> Centavos {
+  later = (@terms.installments - 1 - number) * (@terms.total / @terms.installments)
+  min(max(debt.owed - later, 0), debt.to_ask)
+}
+
+pub fn Agreement.schedule(
+  self,
+  invoices: Invoices,
+  policy: Policy,
+  today: Day,
+) -> List<Installment> {
+  debt = @debt(invoices, policy, today)
+  List.filled_by(@terms.installments, number => Installment {
+    date: @date(number),
+    amount: @amount(number),
+    remainder: @remainder(number, debt),
+  })
+}
+
+// Every agreement that an account has accepted, whether or not it still runs.
+pub type Agreements { pub readonly by_id: Map<Id, Agreement> }
+
+pub Agreements is Json
+
+pub fn Agreements.new() -> Agreements { Agreements { by_id: Map() } }
+
+pub fn Agreements.add(
+  edit self,
+  id: Id,
+  terms: Terms,
+  invoices: Invoices,
+  policy: Policy,
+  today: Day,
+) fails AgreementRefusal {
+  if @by_id.get(id) is some(known) {
+    if known.terms != terms { fail :other_terms }
+    return
+  }
+
+  terms.check_schedule(policy, today)
+  if terms.invoices.is_empty() { fail :no_invoice }
+
+  var named = Set<Id>(), owed = 0, billed = 0
+  for name in terms.invoices {
+    if named.has(name) { fail :invoice_named_twice }
+    named.add(name)
+    invoice = invoices.get(name) else fail :no_failed_charge
+    billed += invoice.balance.total else fail :no_failed_charge
+    owed += invoice.balance.owed()
+  }
+
+  if @by_id.any((_, earlier) => earlier.terms.invoices.any(name => named.has(name))) {
+    fail :invoice_agreed_before
+  }
+
+  if terms.total < owed { fail :less_than_owed }
+  if terms.total > billed { fail :more_than_billed }
+  @by_id[id] = Agreement { terms }
+}
