@@ -9,7 +9,7 @@ import ./src/agreements { AgreementRefusal, Agreements }
 import ./src/balance { Balance, ConflictingAmount, Id }
 import ./src/calendar { Day, Instant, LocalTime, Zone }
 import ./src/contacts { Contacts, NoticeId, is_within_cap }
-import ./src/invoice { Invoice }
+import ./src/invoice { Invoice, Protection }
 import ./src/messages {
   Decision, Event, Instruction, Line, RunningAgreement, Status, UnknownNotice, UnknownRetry,
   UnpaidInvoice,
@@ -200,8 +200,13 @@ export fn Account.report(edit self, policy: Policy, event: Event, now: Instant)
       if not invoice.balance.payments.has(payment) { fail UnknownRetry { payment } }
       invoice.drop_retry(payment, today)
     })
-    :payment_promised(id, pay_by) =>
-      @change_invoice(id, (edit invoice) => invoice.promises.add(pay_by, policy, today))
+    :payment_promised(id, pay_by) => {
+      is_in_agreement = @agreements.is_running_for(id, @invoices)
+      @change_invoice(
+        id,
+        (edit invoice) => invoice.promises.add(pay_by, is_in_agreement, policy, today),
+      )
+    }
     :agreement_made(id, terms) => @agreements.add(id, terms, @invoices, policy, today)
     :payment_pending(id, payment, amount) =>
       @change_balance(id, (edit balance) => balance.start_payment(payment, amount, today))
@@ -314,10 +319,11 @@ export fn Account.decide(edit self, policy: Policy, customer: Customer, now: Ins
   }
 
   local = @local(now)
+  held = @agreements.held_invoices()
   var instructions = List<Instruction>()
-  if @update_line(policy, customer, local) is some(change) { instructions.push(change) }
+  if @update_line(held, policy, customer, local) is some(change) { instructions.push(change) }
   instructions.append(@close_settled_invoices())
-  instructions.append(@call_off_retries())
+  instructions.append(@call_off_retries(held))
 
   // Without this step, the claim that each instruction fits the debt needs the longer search.
   prove every id, invoice in @invoices {
@@ -326,27 +332,35 @@ export fn Account.decide(edit self, policy: Policy, customer: Customer, now: Ins
       and was.retries.is_barred() == invoice.retries.is_barred()
   }
 
-  instructions.append(@retry_charges(policy, customer, local))
+  instructions.append(@retry_charges(held, policy, customer, local))
 
   // Without this one, so does the claim that each retry is recorded.
   prove record.records_retries(instructions, old @invoices, @invoices, local.day())
-  if @send_notice(policy, customer, local) is some(notice) { instructions.push(notice) }
+  if @send_notice(held, policy, customer, local) is some(notice) { instructions.push(notice) }
   Decision { instructions, next_check: @next_check(policy, local) }
 }
 
 // Says where the account stands, as for a support agent's screen.
 export fn Account.status(self, policy: Policy, customer: Customer, now: Instant) -> Status {
   local = @local(now)
+  held = @agreements.held_invoices()
+  protected = @agreements.protected_invoices(@invoices, policy, local.day())
   var unpaid = List<UnpaidInvoice>()
   for id, invoice in @invoices {
     if invoice.balance.owed() == 0 { continue }
+    agreed = if protected.has(id) { Protection.in_agreement } else { none }
+    retry_day = if held.has(id) {
+      none
+    } else {
+      invoice.next_retry(policy, customer, policy.first_open_day(local))
+    }
+
     unpaid.push(UnpaidInvoice {
       id,
       owed: invoice.balance.owed(),
       undisputed: invoice.balance.undisputed(),
-      protection: invoice.protection(policy, local),
-      next_retry: invoice.next_retry(policy, customer, policy.first_open_day(local))
-        .map(day => Date.from_day_number(day)),
+      protection: invoice.protection(policy, local) else agreed,
+      next_retry: retry_day.map(day => Date.from_day_number(day)),
     })
   }
 
@@ -428,6 +442,7 @@ fn Account.record_delivery(edit self, notice: NoticeId, now: Instant) {
 
 fn Account.update_line(
   edit self,
+  held: Set<Id>,
   policy: Policy,
   customer: Customer,
   now: LocalTime,
@@ -442,14 +457,17 @@ fn Account.update_line(
       if not policy.is_open(now) or not policy.calendar.is_banking_day(today) { return none }
 
       id = try @find_invoice(
+        held,
         invoice => invoice.protection(policy, now) is none
-          and not invoice.waits_on_retry(policy, customer, today)
+          and not invoice.waits_on_retry(policy, customer, today),
       )
       @line = :restricted
       :restrict(id)
     }
     :restricted => {
-      if @invoices.any((_, invoice) => invoice.protection(policy, now) is none) { return none }
+      protected = @agreements.protected_invoices(@invoices, policy, now.day())
+      ground = @find_invoice(protected, invoice => invoice.protection(policy, now) is none)
+      if ground is not none { return none }
       @line = :active
       :restore
     }
@@ -490,7 +508,7 @@ fn Account.close_settled_invoices(edit self) -> List<Instruction> {
   stops
 }
 
-fn Account.call_off_retries(edit self) -> List<Instruction> {
+fn Account.call_off_retries(edit self, held: Set<Id>) -> List<Instruction> {
   claim every call_off in result { call_off is :call_off_retry(_, _) }
   claim rules.calls_off_stale_retries(result, old @invoices)
   claim record.records_call_offs(result, old @invoices, @invoices)
@@ -515,7 +533,7 @@ fn Account.call_off_retries(edit self) -> List<Instruction> {
           and rules.needs_call_off(was, payment))
     }
 
-    payments = invoice.call_off_retries()
+    payments = invoice.call_off_retries(held.has(id))
     call_offs.append(payments.map(payment => :call_off_retry(id, payment)))
   }
 
@@ -524,6 +542,7 @@ fn Account.call_off_retries(edit self) -> List<Instruction> {
 
 fn Account.retry_charges(
   edit self,
+  held: Set<Id>,
   policy: Policy,
   customer: Customer,
   now: LocalTime,
@@ -558,7 +577,7 @@ fn Account.retry_charges(
 
   today = now.day()
   for id, edit invoice in @invoices {
-    if invoice.next_retry(policy, customer, today) != today { continue }
+    if held.has(id) or invoice.next_retry(policy, customer, today) != today { continue }
     payment = invoice.record_retry(id, today)
     retries.push(:retry_charge(id, payment, invoice.balance.undisputed()))
   }
@@ -568,6 +587,7 @@ fn Account.retry_charges(
 
 fn Account.send_notice(
   edit self,
+  held: Set<Id>,
   policy: Policy,
   customer: Customer,
   now: LocalTime,
@@ -612,14 +632,14 @@ fn Account.send_notice(
   today = now.day()
   if @contacts.times.any(sent => @local(sent).day() == today) { return none }
 
-  if @line is :canceled { return @send_reminder(policy, now) }
-  @send_warning(policy, now)
-    else @send_offer(policy, customer, now)
-    else @send_reminder(policy, now)
+  if @line is :canceled { return @send_reminder(held, policy, now) }
+  @send_warning(held, policy, now)
+    else @send_offer(held, policy, customer, now)
+    else @send_reminder(held, policy, now)
 }
 
-fn Account.send_warning(edit self, policy: Policy, now: LocalTime) -> Instruction? {
-  id = try @find_invoice(invoice => invoice.needs_warning(policy, now))
+fn Account.send_warning(edit self, held: Set<Id>, policy: Policy, now: LocalTime) -> Instruction? {
+  id = try @find_invoice(held, invoice => invoice.needs_warning(policy, now))
   notice = try @contacts.add(now.instant, policy.weekly_contact_cap)
   @invoices[id].record_warning(notice, policy, now)
   amount = @invoices[id].balance.undisputed()
@@ -629,6 +649,7 @@ fn Account.send_warning(edit self, policy: Policy, now: LocalTime) -> Instructio
 
 fn Account.send_offer(
   edit self,
+  held: Set<Id>,
   policy: Policy,
   customer: Customer,
   now: LocalTime,
@@ -636,25 +657,25 @@ fn Account.send_offer(
   today = now.day()
   if @last_offer is some(sent) and today - sent < policy.offer_gap_days { return none }
 
-  id = try @find_invoice(invoice => invoice.calls_for_offer(policy, today))
+  id = try @find_invoice(held, invoice => invoice.calls_for_offer(policy, today))
   plan = try cheaper_plan(policy.plans, customer.monthly_price, customer.monthly_megabytes)
   notice = try @contacts.add(now.instant, policy.weekly_contact_cap)
   @last_offer = today
   :offer(notice, id, plan)
 }
 
-fn Account.send_reminder(edit self, policy: Policy, now: LocalTime) -> Instruction? {
+fn Account.send_reminder(edit self, held: Set<Id>, policy: Policy, now: LocalTime) -> Instruction? {
   today = now.day()
-  id = try @find_invoice(invoice => invoice.needs_reminder(policy, today))
+  id = try @find_invoice(held, invoice => invoice.needs_reminder(policy, today))
   notice = try @contacts.add(now.instant, policy.weekly_contact_cap)
   @invoices[id].record_reminder(today)
   :remind(notice, id, @invoices[id].amount_to_ask(policy, today))
 }
 
-// Returns the id of the earliest reported invoice that matches.
-fn Account.find_invoice(self, matches: pure fn(Invoice) -> Bool) -> Id? {
+// Returns the id of the earliest reported invoice that matches, apart from those that are skipped.
+fn Account.find_invoice(self, skipped: Set<Id>, matches: pure fn(Invoice) -> Bool) -> Id? {
   for id, invoice in @invoices {
-    if matches(invoice) { return id }
+    if not skipped.has(id) and matches(invoice) { return id }
   }
 
   none

@@ -106,6 +106,10 @@ fn Agreement.remainder(self, number: Int, debt: Debt) -> Centavos {
   min(max(debt.owed - later, 0), debt.to_ask)
 }
 
+fn Agreement.is_met(self, number: Int, debt: Debt, policy: Policy) -> Bool {
+  @remainder(number, debt) <= policy.tolerated_amount
+}
+
 pub fn Agreement.schedule(
   self,
   invoices: Invoices,
@@ -159,4 +163,33 @@ pub fn Agreements.add(
   if terms.total < owed { fail :less_than_owed }
   if terms.total > billed { fail :more_than_billed }
   @by_id[id] = Agreement { terms }
+}
+
+pub fn Agreements.is_running_for(self, id: Id, invoices: Invoices) -> Bool {
+  @by_id.any((_, agreement) => agreement.terms.invoices.has(id) and agreement.is_running(invoices))
+}
+
+// The invoices whose collection is on hold. Those of an agreement that was paid off stay among
+// them, since they have nothing to collect.
+pub fn Agreements.held_invoices(self) -> Set<Id> {
+  var held = Set<Id>()
+  for _, agreement in @by_id { held.extend(agreement.terms.invoices) }
+  held
+}
+
+// Those of them that can't keep the line restricted, since the first installment is met.
+pub fn Agreements.protected_invoices(
+  self,
+  invoices: Invoices,
+  policy: Policy,
+  today: Day,
+) -> Set<Id> {
+  var protected = Set<Id>()
+  for _, agreement in @by_id {
+    if agreement.is_met(0, agreement.debt(invoices, policy, today), policy) {
+      protected.extend(agreement.terms.invoices)
+    }
+  }
+
+  protected
 }

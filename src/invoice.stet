@@ -20,6 +20,8 @@ pub type Protection =
   | promised
   | not_warned
   | in_grace
+  // It's in an agreement whose first installment is met, and has no other protection.
+  | in_agreement
 
 pub type Invoice {
   pub readonly balance: Balance,
@@ -167,7 +169,7 @@ pub fn Invoice.record_retry(edit self, invoice: Str, today: Day) -> Id {
 
 // Calls off the unanswered retries that would now charge the customer wrongly, and returns their
 // ids. Each is returned only once.
-pub fn Invoice.call_off_retries(edit self) -> List<Id> {
+pub fn Invoice.call_off_retries(edit self, is_held: Bool) -> List<Id> {
   claim every id: Id { result.has(id) == rules.needs_call_off(old self, id) }
   claim identical(self, Invoice { ..old self, called_off: @called_off })
   claim @called_off == old @called_off + result
@@ -176,18 +178,21 @@ pub fn Invoice.call_off_retries(edit self) -> List<Id> {
   for key, payment in @balance.payments {
     :requested(amount, _) = payment else continue
     id = Id(key)
-    if @must_call_off(amount) and not @called_off.has(id) { ids.push(id) }
+    if @must_call_off(amount, is_held) and not @called_off.has(id) { ids.push(id) }
   }
 
   @called_off.extend(ids)
   ids
 }
 
-fn Invoice.must_call_off(self, amount: Centavos) -> Bool {
+fn Invoice.must_call_off(self, amount: Centavos, is_held: Bool) -> Bool {
   claim result == (rules.would_charge_wrongly(self, amount) and not rules.is_settled(self))
 
   if @balance.is_settled() { return false }  // Its stop calls off everything.
-  @balance.has_pending_payment() or amount > @balance.undisputed() or @retries.have_ended()
+  is_held
+    or @balance.has_pending_payment()
+    or amount > @balance.undisputed()
+    or @retries.have_ended()
 }
 
 pub fn Invoice.drop_retry(edit self, payment: Str, today: Day) {

@@ -106,7 +106,8 @@ pub data UnpaidInvoice {
   owed: Centavos,
   // The part of `owed` that's being collected.
   undisputed: Centavos,
-  // Why the invoice is no ground for a restriction. There's none if it is one.
+  // Why the invoice is no ground for a restriction. There's none if it is one, though an invoice
+  // in a running agreement can only keep a restriction going, and can't start one.
   protection: Protection?,
   next_retry: Date?,
 }

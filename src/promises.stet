@@ -7,7 +7,7 @@ import ./policy { Policy }
 import ./rules
 
 // Why a promise wasn't accepted. Tell the customer, since it won't protect them.
-pub type PromiseRefusal = date_passed | too_far_ahead | too_many
+pub type PromiseRefusal = date_passed | too_far_ahead | too_many | in_agreement
 
 pub PromiseRefusal is Shown {
   fn text(self) -> Text {
@@ -15,6 +15,7 @@ pub PromiseRefusal is Shown {
       :date_passed => "the promised date has passed"
       :too_far_ahead => "the promised date is more than max_promise_days ahead"
       :too_many => "the invoice already has max_promises promises"
+      :in_agreement => "the invoice is being paid in installments"
     }
   }
 }
@@ -25,9 +26,11 @@ pub Promises is Json
 
 pub fn Promises.new() -> Promises { Promises { days: [] } }
 
-pub fn Promises.add(edit self, pay_by: Date, policy: Policy, today: Day) fails PromiseRefusal {
+pub fn Promises.add(edit self, pay_by: Date, is_in_agreement: Bool, policy: Policy, today: Day)
+    fails PromiseRefusal {
   day = pay_by.day_number()
   if @days.has(day) { return }
+  if is_in_agreement { fail :in_agreement }
   if day < today { fail :date_passed }
   if day - today > policy.max_promise_days { fail :too_far_ahead }
   if @days.size >= policy.max_promises { fail :too_many }

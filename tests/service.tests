@@ -115,6 +115,13 @@ pub fn two_bills() -> Terms {
   Terms { invoices: ["mar", "apr"], total: 200_00, installments: 3, first_date: date("2027-04-12") }
 }
 
+// It's 5 April, and the customer who is two behind has just agreed to those terms.
+pub fn agreed() -> Service {
+  var service = two_behind()
+  service.report(:agreement_made("deal", two_bills()))
+  service
+}
+
 // Like `run_through`, but it reports each event before the decision of its date, and delivers each
 // warning at once.
 pub fn Service.follow_through(
