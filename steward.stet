@@ -319,9 +319,11 @@ export fn Account.decide(edit self, policy: Policy, customer: Customer, now: Ins
   }
 
   local = @local(now)
+  breaks = @break_agreements(policy, local.day())
   held = @agreements.held_invoices()
   var instructions = List<Instruction>()
   if @update_line(held, policy, customer, local) is some(change) { instructions.push(change) }
+  instructions.append(breaks)
   instructions.append(@close_settled_invoices())
   instructions.append(@call_off_retries(held))
 
@@ -438,6 +440,12 @@ fn Account.record_delivery(edit self, notice: NoticeId, now: Instant) {
 
   if notice > @contacts.times.size { fail UnknownNotice { notice } }
   for _, edit invoice in @invoices { invoice.record_delivery(notice, now) }
+}
+
+fn Account.break_agreements(edit self, policy: Policy, today: Day) -> List<Instruction> {
+  (broken, unwarned) = @agreements.break_missed(@invoices, policy, today)
+  for id in unwarned { @invoices[id].forget_warnings() }
+  broken.map(id => :break_agreement(id))
 }
 
 fn Account.update_line(

@@ -77,12 +77,13 @@ pub data Installment {
 data Debt { owed: Size, to_ask: Size }
 
 // Its installments are numbered from 0.
-pub type Agreement { pub readonly terms: Terms } where terms.installments >= 2
+pub type Agreement { pub readonly terms: Terms, pub readonly is_broken: Bool }
+  where terms.installments >= 2
 
 pub Agreement is Json
 
 pub fn Agreement.is_running(self, invoices: Invoices) -> Bool {
-  @terms.invoices.any(id => not invoices[id].balance.is_settled())
+  not @is_broken and @terms.invoices.any(id => not invoices[id].balance.is_settled())
 }
 
 fn Agreement.date(self, number: Int) -> Date {
@@ -108,6 +109,20 @@ fn Agreement.remainder(self, number: Int, debt: Debt) -> Centavos {
 
 fn Agreement.is_met(self, number: Int, debt: Debt, policy: Policy) -> Bool {
   @remainder(number, debt) <= policy.tolerated_amount
+}
+
+// As with a promise, a payment that was made on its date would have been seen by now.
+fn Agreement.is_overdue(self, number: Int, policy: Policy, today: Day) -> Bool {
+  day = @date(number).day_number()
+  day < today and policy.calendar.clears_by(day, policy.clearing_days) < today
+}
+
+fn Agreement.has_missed_installment(self, debt: Debt, policy: Policy, today: Day) -> Bool {
+  for number in 0..@terms.installments {
+    if not @is_met(number, debt, policy) and @is_overdue(number, policy, today) { return true }
+  }
+
+  false
 }
 
 pub fn Agreement.schedule(
@@ -162,7 +177,7 @@ pub fn Agreements.add(
 
   if terms.total < owed { fail :less_than_owed }
   if terms.total > billed { fail :more_than_billed }
-  @by_id[id] = Agreement { terms }
+  @by_id[id] = Agreement { terms, is_broken: false }
 }
 
 pub fn Agreements.is_running_for(self, id: Id, invoices: Invoices) -> Bool {
@@ -173,7 +188,10 @@ pub fn Agreements.is_running_for(self, id: Id, invoices: Invoices) -> Bool {
 // them, since they have nothing to collect.
 pub fn Agreements.held_invoices(self) -> Set<Id> {
   var held = Set<Id>()
-  for _, agreement in @by_id { held.extend(agreement.terms.invoices) }
+  for _, agreement in @by_id {
+    if not agreement.is_broken { held.extend(agreement.terms.invoices) }
+  }
+
   held
 }
 
@@ -186,10 +204,32 @@ pub fn Agreements.protected_invoices(
 ) -> Set<Id> {
   var protected = Set<Id>()
   for _, agreement in @by_id {
+    if agreement.is_broken { continue }
     if agreement.is_met(0, agreement.debt(invoices, policy, today), policy) {
       protected.extend(agreement.terms.invoices)
     }
   }
 
   protected
+}
+
+// Breaks each agreement that has an overdue installment that isn't met. Returns their ids, and the
+// invoices whose warnings no longer count.
+pub fn Agreements.break_missed(
+  edit self,
+  invoices: Invoices,
+  policy: Policy,
+  today: Day,
+) -> (List<Id>, Set<Id>) {
+  var broken = List<Id>(), unwarned = Set<Id>()
+  for id, edit agreement in @by_id {
+    if agreement.is_broken { continue }
+    debt = agreement.debt(invoices, policy, today)
+    if not agreement.has_missed_installment(debt, policy, today) { continue }
+    agreement.is_broken = true
+    broken.push(id)
+    if agreement.is_met(0, debt, policy) { unwarned.extend(agreement.terms.invoices) }
+  }
+
+  (broken, unwarned)
 }

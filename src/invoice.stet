@@ -253,6 +253,9 @@ pub fn Invoice.record_warning(edit self, notice: NoticeId, policy: Policy, now: 
   @last_notice = now.day()
 }
 
+// A receipt for one of them then has nothing to mark.
+pub fn Invoice.forget_warnings(edit self) { @warnings.clear() }
+
 pub fn Invoice.record_delivery(edit self, notice: NoticeId, now: Instant) {
   claim @differs_only_in_warnings(old self)
   claim record.marks_delivered(notice, now, old @warnings, @warnings)

@@ -78,6 +78,8 @@ pub type Instruction =
   // Offer this plan for the months to come, since this invoice went unpaid. Nothing waits for an
   // answer.
   | offer(notice: NoticeId, invoice: Id, plan: Plan)
+  // An installment was missed, so this agreement is over, and its invoices are collected as usual.
+  | break_agreement(agreement: Id)
   // Restrict the line because of this invoice.
   | restrict(invoice: Id)
   // Lift the restriction, or drop it if it's still queued.

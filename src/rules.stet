@@ -230,7 +230,7 @@ pub spec fn fits_the_debt(instruction: Instruction, invoices: Map<Id, Invoice>) 
       invoices.get(id) is some(invoice) and may_ask(invoice, amount)
     :offer(_, id, _) | :restrict(id) => invoices.get(id) is some(invoice) and may_ask(invoice, 1)
     :stop_collection(id) => invoices.get(id) is some(invoice) and is_settled(invoice)
-    :call_off_retry(_, _) | :restore | :cancel => true
+    :call_off_retry(_, _) | :break_agreement(_) | :restore | :cancel => true
   }
 }
 
@@ -251,7 +251,7 @@ pub spec fn is_contact(instruction: Instruction) -> Bool {
   match instruction {
     :remind(_, _, _) | :warn(_, _, _, _, _) | :offer(_, _, _) => true
     :retry_charge(_, _, _) | :call_off_retry(_, _) | :stop_collection(_) => false
-    :restrict(_) | :restore | :cancel => false
+    :break_agreement(_) | :restrict(_) | :restore | :cancel => false
   }
 }
 
@@ -259,7 +259,7 @@ pub spec fn notice_of(instruction: Instruction) -> Int? {
   match instruction {
     :remind(notice, _, _) | :warn(notice, _, _, _, _) | :offer(notice, _, _) => notice
     :retry_charge(_, _, _) | :call_off_retry(_, _) | :stop_collection(_) => none
-    :restrict(_) | :restore | :cancel => none
+    :break_agreement(_) | :restrict(_) | :restore | :cancel => none
   }
 }
 

@@ -122,6 +122,17 @@ pub fn agreed() -> Service {
   service
 }
 
+// The same, on 13 April. The first installment was pending on the 12th, and is now confirmed.
+pub fn first_paid() -> Service {
+  var service = agreed()
+  log = service.follow_through("04-13", [
+    ("04-12", :payment_pending("mar", "one", 66_68)),
+    ("04-13", :payment_confirmed("mar", "one", 66_68)),
+  ])
+  expect log == [("04-12", :restore)]
+  service
+}
+
 // Like `run_through`, but it reports each event before the decision of its date, and delivers each
 // warning at once.
 pub fn Service.follow_through(

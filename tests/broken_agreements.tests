@@ -1,0 +1,143 @@
+// Missing an installment.
+
+import /src/agreements { AgreementRefusal, Terms }
+import /src/dates { at, date }
+import /src/promises { PromiseRefusal }
+import ./service { Service, agreed, first_paid, two_bills, unpaid_boleto }
+
+test "with nothing paid, the line stays restricted and collection resumes" {
+  var service = agreed()
+  expect service.follow_through("06-30", [])
+    == [("04-15", :break_agreement("deal")), ("04-15", :warn(2, "apr", 100_00, 15, 0))]
+  expect service.status().line == :restricted and service.status().agreements == []
+}
+
+test "a first installment that never clears leaves the old warning standing" {
+  var service = agreed()
+  expect service.follow_through("06-30", [("04-12", :payment_pending("mar", "one", 66_68))]) == [
+    ("04-12", :restore),
+    ("04-16", :restrict("mar")),
+    ("04-16", :break_agreement("deal")),
+    ("04-16", :warn(2, "apr", 100_00, 15, 0)),
+  ]
+}
+
+test "missing a later installment takes a new warning and all its grace" {
+  var service = first_paid()
+  expect service.follow_through("05-11", []) == []
+  expect service.report(
+    :payment_promised("apr", date("2027-05-20"))
+  ) fails PromiseRefusal.in_agreement
+  expect service.follow_through("05-20", []) == [
+    ("05-15", :break_agreement("deal")),
+    ("05-15", :warn(2, "mar", 33_32, 15, 0)),
+    ("05-16", :warn(3, "apr", 100_00, 15, 0)),
+  ]
+
+  before = copy service.account
+  service.report(:agreement_made("deal", two_bills()))
+  again = Terms {
+    invoices: ["apr"],
+    total: 100_00,
+    installments: 2,
+    first_date: date("2027-05-25"),
+  }
+
+  expect service.report(
+    :agreement_made("again", again)
+  ) fails AgreementRefusal.invoice_agreed_before
+  expect service.account == before
+  expect service.follow_through("06-30", []) == [("06-03", :restrict("mar"))]
+}
+
+test "an installment is missed by more than is tolerated, or if it overpays one invoice" {
+  (to_mar, to_apr, is_broken) = each((33_32, 28_34, false), (33_32, 28_33, true), (66_66, 0, true))
+  var service = first_paid()
+  _ = service.follow_through("05-12", [])
+  service.pay("mar", to_mar)
+  if to_apr > 0 { service.pay("apr", to_apr) }
+  breaks = service.follow_through("06-16", []).filter(((_, step)) => step is :break_agreement(_))
+  expect breaks.map(((day, _)) => day) == if is_broken { ["05-15"] } else { [] }
+}
+
+test "a retry that an agreement called off is made when it breaks" {
+  var service = Service {}
+  service.policy.max_reminders = 0
+  service.report(:charge_failed("mar", "card", 100_00, :declined))
+  expect service.run_through("03-08") == [("03-08", :retry_charge("mar", "mar/retry-1", 100_00))]
+  service.now += 1m
+  terms = Terms {
+    invoices: ["mar"],
+    total: 100_00,
+    installments: 2,
+    first_date: date("2027-03-15"),
+  }
+
+  service.report(:agreement_made("deal", terms))
+  expect service.decide() == [:call_off_retry("mar", "mar/retry-1")]
+  service.report(:retry_dropped("mar", "mar/retry-1"))
+  expect service.decide() == []
+  service.now = at("2027-03-09 09:00")
+  expect service.run_through("03-18")
+    == [("03-18", :break_agreement("deal")), ("03-18", :retry_charge("mar", "mar/retry-2", 100_00))]
+}
+
+test "an agreement breaks on a Saturday, and the restriction waits for the banks" {
+  var service = unpaid_boleto()
+  terms = Terms {
+    invoices: ["mar"],
+    total: 100_00,
+    installments: 3,
+    first_date: date("2027-03-31"),
+  }
+
+  expect service.follow_through("04-30", [("03-25", :agreement_made("deal", terms))]) == [
+    ("03-08", :warn(1, "mar", 100_00, 15, 0)),
+    ("04-03", :break_agreement("deal")),
+    ("04-05", :restrict("mar")),
+  ]
+}
+
+test "an agreement breaks at any hour, after a cancellation, and for good" {
+  var service = agreed()
+  service.now = at("2027-04-14 23:59")
+  expect service.decide() == []
+  service.now += 1m
+  service.report(:cancellation_requested)
+  expect service.decide() == [:cancel, :break_agreement("deal")]
+  service.pay("mar", 66_68)
+  expect service.decide() == [] and service.status().agreements == []
+  service.report(:payment_promised("apr", date("2027-04-20")))
+}
+
+test "a payment that's reported before the decision saves an overdue installment" {
+  var service = agreed()
+  service.now = at("2027-04-20 09:00")
+  service.pay("mar", 66_68)
+  expect service.decide() == [:restore]
+}
+
+test "a line that's still restricted is restored by the decision that finds a later one missed" {
+  var service = agreed()
+  service.pay("mar", 66_68)
+  service.now = at("2027-05-17 08:00")
+  expect service.decide() == [:restore, :break_agreement("deal")]
+}
+
+test "a warning from before the agreement doesn't count if it's delivered after the break" {
+  var service = unpaid_boleto()
+  expect service.run_through("03-08") == [("03-08", :warn(1, "mar", 100_00, 15, 0))]
+  terms = Terms {
+    invoices: ["mar"],
+    total: 100_00,
+    installments: 2,
+    first_date: date("2027-03-08"),
+  }
+
+  service.report(:agreement_made("deal", terms))
+  service.pay("mar", 50_00)
+  service.policy.weekly_contact_cap = 0
+  expect service.run_through("04-13") == [("04-13", :break_agreement("deal"))]
+  service.report(:notice_delivered(1))
+  expect service.run_through("06-30") == []
+}
