@@ -640,8 +640,12 @@ fn Account.send_notice(
   today = now.day()
   if @contacts.times.any(sent => @local(sent).day() == today) { return none }
 
-  if @line is :canceled { return @send_reminder(held, policy, now) }
+  if @line is :canceled {
+    return @send_request(policy, now) else @send_reminder(held, policy, now)
+  }
+
   @send_warning(held, policy, now)
+    else @send_request(policy, now)
     else @send_offer(held, policy, customer, now)
     else @send_reminder(held, policy, now)
 }
@@ -653,6 +657,10 @@ fn Account.send_warning(edit self, held: Set<Id>, policy: Policy, now: LocalTime
   amount = @invoices[id].balance.undisputed()
   clearing = amount - @invoices[id].amount_to_ask(policy, now.day())
   :warn(notice, id, amount, policy.grace_days, clearing)
+}
+
+fn Account.send_request(edit self, policy: Policy, now: LocalTime) -> Instruction? {
+  @agreements.send_request(edit @contacts, @invoices, policy, now)
 }
 
 fn Account.send_offer(

@@ -3,8 +3,10 @@
 import json { Json }
 import time { Date }
 import ./balance { Centavos, Id }
-import ./calendar { Day }
+import ./calendar { Day, LocalTime }
+import ./contacts { Contacts }
 import ./invoice { Invoices }
+import ./messages { Instruction }
 import ./policy { Policy }
 
 // What a customer has agreed to.
@@ -72,13 +74,20 @@ pub data Installment {
   remainder: Centavos,
 }
 
+// The part of a remainder that's to be paid on one invoice.
+pub data Share { invoice: Id, amount: Centavos }
+
 // What an agreement's invoices have left to pay, with and without what's disputed. Both leave out
 // what's clearing within its wait.
 data Debt { owed: Size, to_ask: Size }
 
 // Its installments are numbered from 0.
-pub type Agreement { pub readonly terms: Terms, pub readonly is_broken: Bool }
-  where terms.installments >= 2
+pub type Agreement {
+  pub readonly terms: Terms,
+  // The installments that have had their notice.
+  pub readonly requested: List<Int>,
+  pub readonly is_broken: Bool,
+} where terms.installments >= 2
 
 pub Agreement is Json
 
@@ -123,6 +132,35 @@ fn Agreement.has_missed_installment(self, debt: Debt, policy: Policy, today: Day
   }
 
   false
+}
+
+// Returns the earliest installment that's due for its notice.
+fn Agreement.next_to_request(self, debt: Debt, policy: Policy, today: Day) -> Int? {
+  for number in 0..@terms.installments {
+    if @date(number).day_number() - today > policy.reminder_gap_days { break }
+    if @remainder(number, debt) == 0 or @is_overdue(number, policy, today) { continue }
+    if not @requested.has(number) { return number }
+  }
+
+  none
+}
+
+// Each invoice in turn takes all that it can.
+fn Agreement.divide(
+  self,
+  amount: Centavos,
+  invoices: Invoices,
+  policy: Policy,
+  today: Day,
+) -> List<Share> {
+  var shares = List<Share>(), left = amount
+  for id in @terms.invoices {
+    share = min(left, invoices[id].amount_to_ask(policy, today))
+    if share > 0 { shares.push(Share { invoice: id, amount: share }) }
+    left -= share
+  }
+
+  shares
 }
 
 pub fn Agreement.schedule(
@@ -177,7 +215,7 @@ pub fn Agreements.add(
 
   if terms.total < owed { fail :less_than_owed }
   if terms.total > billed { fail :more_than_billed }
-  @by_id[id] = Agreement { terms, is_broken: false }
+  @by_id[id] = Agreement { terms, requested: [], is_broken: false }
 }
 
 pub fn Agreements.is_running_for(self, id: Id, invoices: Invoices) -> Bool {
@@ -211,6 +249,29 @@ pub fn Agreements.protected_invoices(
   }
 
   protected
+}
+
+// Returns the notice of an installment, if one is due and `contacts` has room for it.
+pub fn Agreements.send_request(
+  edit self,
+  edit contacts: Contacts,
+  invoices: Invoices,
+  policy: Policy,
+  now: LocalTime,
+) -> Instruction? {
+  today = now.day()
+  for id, edit agreement in @by_id {
+    if agreement.is_broken { continue }
+    debt = agreement.debt(invoices, policy, today)
+    number = agreement.next_to_request(debt, policy, today) else continue
+    notice = try contacts.add(now.instant, policy.weekly_contact_cap)
+    agreement.requested.push(number)
+    remainder = agreement.remainder(number, debt)
+    shares = agreement.divide(remainder, invoices, policy, today)
+    return :request_installment(notice, id, agreement.date(number), remainder, shares)
+  }
+
+  none
 }
 
 // Breaks each agreement that has an overdue installment that isn't met. Returns their ids, and the

@@ -1,7 +1,7 @@
 // What the billing service and the library tell each other.
 
 import time { Date }
-import ./agreements { Installment, Terms }
+import ./agreements { Installment, Share, Terms }
 import ./balance { Centavos, Id }
 import ./contacts { NoticeId }
 import ./invoice { Protection }
@@ -78,6 +78,15 @@ pub type Instruction =
   // Offer this plan for the months to come, since this invoice went unpaid. Nothing waits for an
   // answer.
   | offer(notice: NoticeId, invoice: Id, plan: Plan)
+  // Ask the customer to pay `remainder` by this date, to keep this agreement. The shares say how
+  // much of it to pay on each invoice.
+  | request_installment(
+    notice: NoticeId,
+    agreement: Id,
+    date: Date,
+    remainder: Centavos,
+    shares: List<Share>,
+  )
   // An installment was missed, so this agreement is over, and its invoices are collected as usual.
   | break_agreement(agreement: Id)
   // Restrict the line because of this invoice.

@@ -30,7 +30,8 @@ pub data Policy {
   closing_hour: Int,
   // The most reminders for one invoice.
   max_reminders: Size,
-  // How long to wait after a notice about an invoice before repeating the message.
+  // How long to wait after a notice about an invoice before repeating the message, and how long
+  // before an installment's date to send its notice.
   reminder_gap_days: PositiveDays,
   // The most retries for one invoice.
   max_retries: Size,

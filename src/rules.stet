@@ -230,6 +230,9 @@ pub spec fn fits_the_debt(instruction: Instruction, invoices: Map<Id, Invoice>) 
       invoices.get(id) is some(invoice) and may_ask(invoice, amount)
     :offer(_, id, _) | :restrict(id) => invoices.get(id) is some(invoice) and may_ask(invoice, 1)
     :stop_collection(id) => invoices.get(id) is some(invoice) and is_settled(invoice)
+    :request_installment(_, _, _, _, shares) => every share in shares {
+      invoices.get(share.invoice) is some(invoice) and may_ask(invoice, share.amount)
+    }
     :call_off_retry(_, _) | :break_agreement(_) | :restore | :cancel => true
   }
 }
@@ -250,6 +253,7 @@ pub spec fn tells_what_is_clearing(
 pub spec fn is_contact(instruction: Instruction) -> Bool {
   match instruction {
     :remind(_, _, _) | :warn(_, _, _, _, _) | :offer(_, _, _) => true
+    :request_installment(_, _, _, _, _) => true
     :retry_charge(_, _, _) | :call_off_retry(_, _) | :stop_collection(_) => false
     :break_agreement(_) | :restrict(_) | :restore | :cancel => false
   }
@@ -258,6 +262,7 @@ pub spec fn is_contact(instruction: Instruction) -> Bool {
 pub spec fn notice_of(instruction: Instruction) -> Int? {
   match instruction {
     :remind(notice, _, _) | :warn(notice, _, _, _, _) | :offer(notice, _, _) => notice
+    :request_installment(notice, _, _, _, _) => notice
     :retry_charge(_, _, _) | :call_off_retry(_, _) | :stop_collection(_) => none
     :break_agreement(_) | :restrict(_) | :restore | :cancel => none
   }

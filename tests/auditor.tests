@@ -304,7 +304,8 @@ fn Auditor.check_instruction(edit self, instruction: Instruction, almanac: Alman
       expect not @wants_to_cancel and @bills[id].undisputed() > 0
       @check_notice(notice, id, almanac)
     }
-    :break_agreement(_) => panic("these histories make no agreement")
+    :request_installment(_, _, _, _, _) | :break_agreement(_) =>
+      panic("these histories make no agreement")
     :restrict(id) => {
       expect not @is_restricted and not @wants_to_cancel
       expect almanac.is_business_time() and @bills[id].justifies_restriction(almanac)

@@ -3,35 +3,40 @@
 import /src/agreements { AgreementRefusal, Terms }
 import /src/dates { at, date }
 import /src/promises { PromiseRefusal }
-import ./service { Service, agreed, first_paid, two_bills, unpaid_boleto }
+import ./service { Service, agreed, first_paid, request, two_bills, unpaid_boleto }
 
 test "with nothing paid, the line stays restricted and collection resumes" {
   var service = agreed()
-  expect service.follow_through("06-30", [])
-    == [("04-15", :break_agreement("deal")), ("04-15", :warn(2, "apr", 100_00, 15, 0))]
+  expect service.follow_through("06-30", []) == [
+    ("04-08", request(2, "04-12", [("mar", 66_68)])),
+    ("04-15", :break_agreement("deal")),
+    ("04-15", :warn(3, "apr", 100_00, 15, 0)),
+  ]
   expect service.status().line == :restricted and service.status().agreements == []
 }
 
 test "a first installment that never clears leaves the old warning standing" {
   var service = agreed()
   expect service.follow_through("06-30", [("04-12", :payment_pending("mar", "one", 66_68))]) == [
+    ("04-08", request(2, "04-12", [("mar", 66_68)])),
     ("04-12", :restore),
     ("04-16", :restrict("mar")),
     ("04-16", :break_agreement("deal")),
-    ("04-16", :warn(2, "apr", 100_00, 15, 0)),
+    ("04-16", :warn(3, "apr", 100_00, 15, 0)),
   ]
 }
 
 test "missing a later installment takes a new warning and all its grace" {
   var service = first_paid()
-  expect service.follow_through("05-11", []) == []
+  expect service.follow_through("05-11", [])
+    == [("05-08", request(3, "05-12", [("mar", 33_32), ("apr", 33_34)]))]
   expect service.report(
     :payment_promised("apr", date("2027-05-20"))
   ) fails PromiseRefusal.in_agreement
   expect service.follow_through("05-20", []) == [
     ("05-15", :break_agreement("deal")),
-    ("05-15", :warn(2, "mar", 33_32, 15, 0)),
-    ("05-16", :warn(3, "apr", 100_00, 15, 0)),
+    ("05-15", :warn(4, "mar", 33_32, 15, 0)),
+    ("05-16", :warn(5, "apr", 100_00, 15, 0)),
   ]
 
   before = copy service.account
@@ -78,8 +83,11 @@ test "a retry that an agreement called off is made when it breaks" {
   service.report(:retry_dropped("mar", "mar/retry-1"))
   expect service.decide() == []
   service.now = at("2027-03-09 09:00")
-  expect service.run_through("03-18")
-    == [("03-18", :break_agreement("deal")), ("03-18", :retry_charge("mar", "mar/retry-2", 100_00))]
+  expect service.run_through("03-18") == [
+    ("03-11", request(1, "03-15", [("mar", 50_00)])),
+    ("03-18", :break_agreement("deal")),
+    ("03-18", :retry_charge("mar", "mar/retry-2", 100_00)),
+  ]
 }
 
 test "an agreement breaks on a Saturday, and the restriction waits for the banks" {
@@ -93,6 +101,7 @@ test "an agreement breaks on a Saturday, and the restriction waits for the banks
 
   expect service.follow_through("04-30", [("03-25", :agreement_made("deal", terms))]) == [
     ("03-08", :warn(1, "mar", 100_00, 15, 0)),
+    ("03-27", request(2, "03-31", [("mar", 33_34)])),
     ("04-03", :break_agreement("deal")),
     ("04-05", :restrict("mar")),
   ]

@@ -2,7 +2,7 @@
 // 2027.
 
 import /steward { Account }
-import /src/agreements { Terms }
+import /src/agreements { Share, Terms }
 import /src/balance { Centavos, Id }
 import /src/calendar { Calendar, Instant }
 import /src/dates { at, date }
@@ -129,8 +129,20 @@ pub fn first_paid() -> Service {
     ("04-12", :payment_pending("mar", "one", 66_68)),
     ("04-13", :payment_confirmed("mar", "one", 66_68)),
   ])
-  expect log == [("04-12", :restore)]
+  expect log == [("04-08", request(2, "04-12", [("mar", 66_68)])), ("04-12", :restore)]
   service
+}
+
+// The notice of an installment of the agreement "deal", for a date such as "04-12".
+pub fn request(notice: Int, due: Str, amounts: [(Str, Int)]) -> Instruction {
+  shares = amounts.map(((invoice, amount)) => Share { invoice, amount })
+  :request_installment(
+    notice,
+    "deal",
+    date("2027-{due}"),
+    shares.sum(share => share.amount),
+    shares,
+  )
 }
 
 // Like `run_through`, but it reports each event before the decision of its date, and delivers each
