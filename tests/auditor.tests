@@ -1,10 +1,13 @@
 // Checks the rules in NOTES.md from outside. It sees only events and instructions, and uses none of
 // the library's logic.
 
+import time { Date }
+import /src/agreements { Share, Terms }
 import /src/calendar { Zone }
-import /src/messages { Event, Instruction }
+import /src/messages { Event, Instruction, Status }
 import /src/retries { FailureReason }
 import ./almanac { Almanac }
+import ./deal { Deal }
 
 pub data Bill {
   total: Int = 0,
@@ -33,6 +36,8 @@ pub data Bill {
   dropped_at: Moment? = none,
   is_barred: Bool = false,
   reminders: Int = 0,
+  // Whether it's in an agreement that hasn't been broken.
+  is_agreed: Bool = false,
 }
 
 fn Bill.owed(self) -> Int { @total - @paid.values().sum() - @credited.values().sum() }
@@ -97,7 +102,8 @@ fn Bill.has_unknown_fate(self) -> Bool {
 fn Bill.needs_call_off(self, retry: Str) -> Bool {
   amount = @standing.get(retry) else return false
   is_paying = @pending.any((payment, _) => not @is_resolved(payment))
-  @is_unanswered(retry) and @owed() > 0 and (is_paying or amount > @undisputed() or @is_barred)
+  is_wrong = is_paying or amount > @undisputed() or @is_barred or @is_agreed
+  @is_unanswered(retry) and @owed() > 0 and is_wrong
 }
 
 fn Bill.has_retry_to_call_off(self) -> Bool { @retried.any((retry, _) => @needs_call_off(retry)) }
@@ -126,6 +132,7 @@ fn Bill.retry_due_since(self, pay_date: Int?, almanac: Almanac) -> Int? {
 
 fn Bill.is_due_for_retry(self, pay_date: Int?, almanac: Almanac) -> Bool {
   almanac.is_business_time()
+    and not @is_agreed
     and not @has_unknown_fate()
     and @retry_due_since(pay_date, almanac) is not none
 }
@@ -144,6 +151,7 @@ fn Bill.has_retry_first(self, pay_date: Int?, almanac: Almanac) -> Bool {
 // After a dispute, the library may wait for a new warning where the rules wouldn't make it.
 fn Bill.is_due_for_restriction(self, pay_date: Int?, almanac: Almanac) -> Bool {
   almanac.is_business_time()
+    and not @is_agreed
     and @credited.is_empty()
     and @justifies_restriction(almanac)
     and not @has_retry_first(pay_date, almanac)
@@ -155,6 +163,7 @@ fn Bill.may_be_warned(self, almanac: Almanac) -> Bool {
   almanac.today() >= almanac.day_of(since) + almanac.policy.warn_after_days
     and @to_ask(almanac) > almanac.policy.tolerated_amount
     and not @is_promised(almanac)
+    and not @is_agreed
 }
 
 fn Bill.is_due_for_first_warning(self, almanac: Almanac) -> Bool {
@@ -168,6 +177,7 @@ pub data Auditor {
   // The day of the month on which the customer is paid, if the service knows of one.
   pay_date: Int? = none,
   bills: Map<Text, Bill> = Map(),
+  deals: Map<Text, Deal> = Map(),
   heard: List<Event> = [],
   warnings: Map<Int, (Text, Int)> = Map(),
   contacts: List<Moment> = [],
@@ -213,20 +223,28 @@ pub fn Auditor.note(edit self, event: Event, now: Moment) {
       bill.dropped.add(payment)
       bill.dropped_at = now
     }
-    :payment_promised(id, date) => @bill(id).promised_days.push(date.day_number())
+    :payment_promised(id, date) => {
+      expect is_repeat
+        or not @deals.any((_, deal) => deal.terms.invoices.has(id) and @is_running(deal))
+      @bill(id).promised_days.push(date.day_number())
+    }
     :dispute_opened(id, dispute, amount) => _ = @bill(id).disputed.get_or_insert(dispute, amount)
     :dispute_closed(id, dispute, amount) => @bill(id).credited[dispute] = amount
     :notice_delivered(notice) => if @warnings.get(notice) is some((id, days)) {
       // Whatever the clock says, it can't have arrived before it was sent.
       _ = @bill(id).delivered.get_or_insert(notice, (max(now, @contacts[notice - 1]), days))
     }
-    :agreement_made(_, _) => {}
+    :agreement_made(id, terms) => if not is_repeat {
+      @deals[id] = Deal { terms }
+      for invoice in terms.invoices { @bills[invoice].is_agreed = true }
+    }
     :cancellation_requested => @wants_to_cancel = true
   }
 }
 
 pub fn Auditor.check(edit self, instructions: [Instruction], almanac: Almanac) {
   if @wants_to_cancel and not @is_canceled { expect instructions.first() is some(:cancel) }
+  @check_breaks(instructions, almanac)
   had_room = @has_room_for_notice(almanac)
   had_ground = @bills.any((_, bill) => bill.is_due_for_restriction(@pay_date, almanac))
   for instruction in instructions { @check_instruction(instruction, almanac) }
@@ -238,8 +256,17 @@ pub fn Auditor.check(edit self, instructions: [Instruction], almanac: Almanac) {
     expect not @bills.any((_, bill) => bill.is_due_for_first_warning(almanac))
   }
 
+  if had_room
+      and not instructions.any(
+        each => each is :warn(_, _, _, _, _) | :request_installment(_, _, _, _, _)
+      ) {
+    expect @deals.all((_, deal) => @due_for_notice(deal, almanac) is none)
+  }
+
   if @is_restricted and not @is_canceled {
-    expect @bills.any((_, bill) => bill.justifies_restriction(almanac))
+    expect @bills.any(
+      (id, bill) => bill.justifies_restriction(almanac) and not @has_met_first(id, almanac)
+    )
   }
 
   for _, bill in @bills {
@@ -255,7 +282,12 @@ fn Auditor.has_room_for_notice(self, almanac: Almanac) -> Bool {
 }
 
 fn Auditor.check_notice(edit self, notice: Int, id: Str, almanac: Almanac) {
-  expect almanac.is_in_hours() and not @bills[id].is_promised(almanac)
+  expect not @bills[id].is_promised(almanac) and not @bills[id].is_agreed
+  @check_contact(notice, almanac)
+}
+
+fn Auditor.check_contact(edit self, notice: Int, almanac: Almanac) {
+  expect almanac.is_in_hours()
   expect @contacts.all(sent => almanac.day_of(sent) != almanac.today())
   @contacts.push(almanac.now)
   expect notice == @contacts.size
@@ -304,12 +336,18 @@ fn Auditor.check_instruction(edit self, instruction: Instruction, almanac: Alman
       expect not @wants_to_cancel and @bills[id].undisputed() > 0
       @check_notice(notice, id, almanac)
     }
-    :request_installment(_, _, _, _, _) | :break_agreement(_) =>
-      panic("these histories make no agreement")
+    :request_installment(notice, id, date, remainder, shares) => {
+      expect @due_for_notice(@deals[id], almanac) == (date, Int(remainder))
+      expect @wants_to_cancel or not @bills.any((_, bill) => bill.is_due_for_first_warning(almanac))
+      @check_shares(@deals[id], remainder, shares, almanac)
+      @deals[id].noticed.push(date)
+      @check_contact(notice, almanac)
+    }
+    :break_agreement(_) => {}  // `check_breaks` has seen to it.
     :restrict(id) => {
       expect not @is_restricted and not @wants_to_cancel
       expect almanac.is_business_time() and @bills[id].justifies_restriction(almanac)
-      expect not @bills[id].has_retry_first(@pay_date, almanac)
+      expect not @bills[id].has_retry_first(@pay_date, almanac) and not @bills[id].is_agreed
       @is_restricted = true
     }
     :restore => {
@@ -323,6 +361,110 @@ fn Auditor.check_instruction(edit self, instruction: Instruction, almanac: Alman
     :stop_collection(id) => {
       expect not @bills[id].is_stopped
       @bills[id].is_stopped = true
+    }
+  }
+}
+
+pub fn Auditor.would_accept(self, id: Str, terms: Terms, almanac: Almanac) -> Bool {
+  if @deals.get(id) is some(deal) { return deal.terms == terms }
+  bills = @bills.filter_map((name, bill) => if terms.invoices.has(name) and bill.total > 0 {
+    bill
+  } else {
+    none
+  })
+
+  Deal { terms }.is_within_policy(almanac)
+    and 0 < bills.size
+    and bills.size == terms.invoices.size
+    and @deals.all((_, deal) => not deal.terms.invoices.any(name => terms.invoices.has(name)))
+    and bills.sum(bill => max(bill.owed(), 0)) <= terms.total <= bills.sum(bill => bill.total)
+}
+
+fn Auditor.is_running(self, deal: Deal) -> Bool {
+  not deal.is_broken and deal.terms.invoices.any(id => @bills[id].owed() > 0)
+}
+
+// Each installment's date and remainder. What has been paid fills the installments from the first.
+fn Auditor.remainders(self, deal: Deal, almanac: Almanac) -> List<(Date, Int)> {
+  var paid = Int(deal.terms.total), to_ask = 0
+  for id in deal.terms.invoices {
+    bill = @bills[id]
+    paid -= max(bill.owed() - bill.clearing(almanac).values().sum(), 0)
+    to_ask += max(bill.to_ask(almanac), 0)
+  }
+
+  amounts = deal.amounts()
+  dates = deal.dates()
+  List.filled_by(dates.size, at => (dates[at], (amounts[..at + 1].sum() - paid).clamp(0, to_ask)))
+}
+
+fn Auditor.has_met_first(self, id: Str, almanac: Almanac) -> Bool {
+  @deals.any((_, deal) => {
+    @is_running(deal)
+      and deal.terms.invoices.any(name => name == id)
+      and @remainders(deal, almanac)[0].1 <= almanac.policy.tolerated_amount
+  })
+}
+
+fn Auditor.due_for_notice(self, deal: Deal, almanac: Almanac) -> (Date, Int)? {
+  if not @is_running(deal) { return none }
+  @remainders(deal, almanac).first_where(((date, remainder)) => {
+    remainder > 0
+      and not deal.noticed.has(date)
+      and almanac.today() >= date.day_number() - almanac.policy.reminder_gap_days
+      and not almanac.has_run_out(date.day_number())
+  })
+}
+
+// Only the last invoice that gets a share may get less than all it has.
+fn Auditor.check_shares(self, deal: Deal, remainder: Int, shares: [Share], almanac: Almanac) {
+  expect shares.sum(share => share.amount) == remainder
+  open = deal.terms.invoices.filter(id => @bills[id].to_ask(almanac) > 0)
+  for at, share in shares {
+    most = @bills[share.invoice].to_ask(almanac)
+    expect share.invoice == open[at] and 0 < share.amount <= most
+    expect share.amount == most or at == shares.size - 1
+  }
+}
+
+fn Auditor.check_breaks(edit self, instructions: [Instruction], almanac: Almanac) {
+  for id in @deals.keys() {
+    deal = copy @deals[id]
+    is_missed = @is_running(deal) and @remainders(deal, almanac).any(((date, remainder)) => {
+      remainder > almanac.policy.tolerated_amount and almanac.has_run_out(date.day_number())
+    })
+
+    breaks = instructions.count(each => each is :break_agreement(which) and which == id)
+    expect breaks == if is_missed { 1 } else { 0 }
+    if not is_missed { continue }
+
+    for invoice in deal.terms.invoices {
+      @bills[invoice].is_agreed = false
+      if not @has_met_first(invoice, almanac) { continue }
+      @warnings.retain((_, (about, _)) => about != invoice)
+      @bills[invoice].delivered.clear()
+      @bills[invoice].closed_before.clear()
+    }
+
+    @deals[id].is_broken = true
+  }
+}
+
+pub fn Auditor.check_status(self, status: Status, almanac: Almanac) {
+  expect status.agreements.size == @deals.count((_, deal) => @is_running(deal))
+  for shown in status.agreements {
+    deal = @deals[shown.id]
+    expect @is_running(deal) and shown.invoices == deal.terms.invoices
+    expect shown.schedule.map(each => Int(each.amount)) == deal.amounts()
+    expect shown.schedule.map(each => (each.date, Int(each.remainder)))
+      == @remainders(deal, almanac)
+  }
+
+  for invoice in status.unpaid {
+    if @has_met_first(invoice.id, almanac) {
+      expect invoice.protection is not none
+    } else {
+      expect invoice.protection is not some(:in_agreement)
     }
   }
 }

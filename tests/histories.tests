@@ -4,6 +4,8 @@
 import random { Rng }
 import time { Date }
 import /steward { Account, load_account }
+import /src/agreements { Terms }
+import /src/balance { Id }
 import /src/calendar { Calendar, Zone }
 import /src/dates { at, day }
 import /src/messages { Event, Instruction, Line }
@@ -108,6 +110,35 @@ fn card_event(edit rng: Rng, last_notice: Int, now: Moment) -> Event {
   }
 }
 
+// Two new invoices every six weeks, with agreements that are often out of bounds or left unpaid.
+fn installment_event(edit rng: Rng, last_notice: Int, now: Moment) -> Event {
+  latest = time.date(now).day_number() / 42 * 2
+  invoice = "invoice-{latest + rng.below(2)}"
+  part = rng.below(4)
+  amount = [20_00, 34_00, 50_00, 110_00][part]
+  id = pick(edit rng, ["own-{part}", "own-{part}", "{invoice}/retry-1"])
+  match rng.below(100) {
+    0..=24 => :charge_failed(invoice, id, 100_00, pick(edit rng, [:not_paid, :technical]))
+    25..=49 => {
+      var invoices = List<Id>()
+      for _ in 0..=rng.below(2) { invoices.push("invoice-{latest + 1 - rng.below(3)}") }
+      :agreement_made("deal-{latest + rng.below(2)}", Terms {
+        invoices,
+        total: invoices.size * 100_00 + pick(edit rng, [0, 0, 0, 1, -20_01]),
+        installments: pick(edit rng, [1, 2, 2, 2, 3, 3, 6, 7]),
+        first_date: time.date(now + 24h * (rng.below(13) - 1)),
+      })
+    }
+    50..=59 => :payment_pending(invoice, id, amount)
+    60..=69 => :payment_confirmed(invoice, id, amount)
+    70..=73 => :payment_promised(invoice, time.date(now + 24h * rng.below(11)))
+    74..=76 => :dispute_opened(invoice, "fee", 60_00)
+    77..=79 => :dispute_closed(invoice, "fee", pick(edit rng, [0, 30_00]))
+    80 => if rng.below(3) == 0 { :cancellation_requested } else { :retry_dropped(invoice, id) }
+    else => :notice_delivered(max(last_notice - rng.below(3), 1))
+  }
+}
+
 // What the next decision would make of the line, if these were reported first.
 fn line_after(take service: Service, events: [Event]) -> Line {
   for event in events { service.report(event) }
@@ -136,6 +167,7 @@ fn audit_decision(edit service: Service, edit auditor: Auditor) -> List<Instruct
   }
 
   audit_retry_dates(service, auditor.zone)
+  auditor.check_status(service.status(), almanac)
   would_be_spared = confirming_would_spare(service, auditor, almanac)
   instructions = service.decide()
   if would_be_spared { expect service.status().line == :active }
@@ -144,7 +176,7 @@ fn audit_decision(edit service: Service, edit auditor: Auditor) -> List<Instruct
 }
 
 // If nothing more is reported, and the service decides at each `next_check`, every retry is made on
-// the date that the status gives now.
+// the date that the status gives now. It gives none for an invoice until its agreement is broken.
 fn audit_retry_dates(take service: Service, zone: Zone) {
   var expected = Map<Text, Int>(), made = Map<Text, Int>()
   for invoice in service.status().unpaid {
@@ -152,12 +184,18 @@ fn audit_retry_dates(take service: Service, zone: Zone) {
   }
 
   last = expected.values().max() else return
+  agreements = service.status().agreements
+  var released = List<Id>()
   loop {
     today = Almanac { policy: service.policy, zone, now: service.now }.today()
     if today > last { break }
     decision = service.decision()
     for instruction in decision.instructions {
-      if instruction is :retry_charge(id, _, _) { made[id] = today }
+      if instruction is :break_agreement(id) {
+        released.append(agreements.filter(each => each.id == id).flat_map(each => each.invoices))
+      }
+
+      if instruction is :retry_charge(id, _, _) and not released.has(id) { made[id] = today }
     }
 
     service.now = decision.next_check else break
@@ -167,6 +205,13 @@ fn audit_retry_dates(take service: Service, zone: Zone) {
 }
 
 fn audit_report(edit service: Service, edit auditor: Auditor, event: Event) {
+  if event is :agreement_made(id, terms) {
+    almanac = Almanac { policy: service.policy, zone: auditor.zone, now: service.now }
+    var trial = copy service, is_accepted = true
+    trial.report(event) catch _ { is_accepted = false }
+    expect is_accepted == auditor.would_accept(id, terms, almanac)
+  }
+
   service.report(event)
   auditor.note(event, service.now)
 }
@@ -223,6 +268,65 @@ fn audit_history(seed: u32, draw_event: fn(edit Rng, Int, Moment) -> Event) -> L
   log
 }
 
+// Three invoices lapse, and two go into an agreement. Returns every instruction.
+fn audit_agreement(seed: u32) -> List<Instruction> {
+  var rng = random.new(seed), auditor = Auditor {}, log = List<Instruction>()
+  var service = Service { policy: Policy { ..random_policy(edit rng), weekly_contact_cap: 3 } }
+  var coming = List<(Int, Event)>()
+  for invoice in ["jan", "feb", "mar"] {
+    coming.push(
+      (0, :charge_failed(invoice, "card", 100_00, pick(edit rng, [:not_paid, :declined])))
+    )
+  }
+
+  agreed_on = rng.below(40)
+  coming.push(
+    (
+      agreed_on,
+      :agreement_made("deal", Terms {
+        invoices: ["mar", "feb"],
+        total: 200_00,
+        installments: 2 + rng.below(3),
+        first_date: time.date(service.now + 24h * (agreed_on + rng.below(11))),
+      }),
+    )
+  )
+  coming.push((rng.below(60), :payment_confirmed("jan", "pix", 100_00)))
+  if rng.below(3) == 0 {
+    coming.push((rng.below(60), :dispute_opened("feb", "fee", 1 + rng.below(100_00))))
+    coming.push((60 + rng.below(60), :dispute_closed("feb", "fee", 0)))
+  }
+
+  for day in 0..150 {
+    for (on, event) in coming {
+      if on == day { audit_report(edit service, edit auditor, event) }
+    }
+
+    for instruction in audit_decision(edit service, edit auditor) {
+      log.push(instruction)
+      if instruction is :warn(notice, _, _, _, _) {
+        coming.push((day + pick(edit rng, [1, 1, 2, 50]), :notice_delivered(notice)))
+      }
+
+      :request_installment(notice, _, _, _, shares) = instruction else continue
+      for share in shares {
+        if rng.below(8) == 0 { continue }
+        paid_on = day + 1 + rng.below(4)
+        payment = "boleto-{notice}"
+        coming.push((paid_on, :payment_pending(share.invoice, payment, share.amount)))
+        if rng.below(8) == 0 { continue }
+        coming.push(
+          (paid_on + rng.below(4), :payment_confirmed(share.invoice, payment, share.amount))
+        )
+      }
+    }
+
+    service.now += 24h
+  }
+
+  log
+}
+
 test "no history breaks a rule" (seed: u32) { _ = audit_history(seed, random_event) }
 
 test "no history of disputes and partial payments breaks a rule" (seed: u32) {
@@ -232,6 +336,13 @@ test "no history of disputes and partial payments breaks a rule" (seed: u32) {
 test "no history of failed cards across many invoices breaks a rule" (seed: u32) {
   _ = audit_history(seed, card_event)
 }
+
+test "no history of agreements breaks a rule" (seed: u32) {
+  _ = audit_history(seed, installment_event)
+}
+
+// They seldom get far into an agreement, so this customer mostly pays what each notice asks.
+test "no agreement that's mostly kept breaks a rule" (seed: u32) { _ = audit_agreement(seed) }
 
 // Random histories seldom have much going on just as a restriction falls due.
 test "no run of four events at the end of grace breaks a rule" {
@@ -309,4 +420,21 @@ test "the histories reach every instruction" {
   expect log.count(step => step is :restore) >= 10
   expect log.count(step => step is :cancel) >= 10
   expect log.count(step => step is :stop_collection(_)) >= 10
+}
+
+test "the histories of agreements reach their notices, their breaks and their ends" {
+  var log = List<Instruction>(), paid_off = 0, late_breaks = 0
+  for seed in 0..40 {
+    log.append(audit_history(u32(seed), installment_event))
+    steps = audit_agreement(u32(seed))
+    if not steps.has(:break_agreement("deal")) {
+      if steps.has(:stop_collection("feb")) { paid_off += 1 }
+    } else if steps.count(step => step is :request_installment(_, _, _, _, _)) >= 2 {
+      late_breaks += 1
+    }
+  }
+
+  expect log.count(step => step is :request_installment(_, _, _, _, _)) >= 10
+  expect log.count(step => step is :break_agreement(_)) >= 10
+  expect paid_off >= 5 and late_breaks >= 5
 }
