@@ -88,6 +88,9 @@ func (b *Billing) TakeJobs() []Job {
 	var jobs []Job
 	later := map[string][]steward.Instruction{}
 	for _, job := range slices.Backward(b.outbox) {
+		if request, ok := job.Instruction.(steward.InstructionRequestInstallment); ok {
+			job.Instruction = withoutStoppedShares(request, later[job.Phone])
+		}
 		callsOff := func(next steward.Instruction) bool { return withdraws(next, job.Instruction) }
 		if !slices.ContainsFunc(later[job.Phone], callsOff) {
 			jobs = append(jobs, job)
@@ -122,6 +125,14 @@ func (b *Billing) update(phone string, now time.Time, events []steward.Event) er
 	saved, err := account.Save()
 	if err != nil {
 		return errors.Join(append(errs, err)...)
+	}
+
+	if slices.ContainsFunc(events, isAgreement) {
+		status, err := account.Status(b.policy, row.customer, now)
+		if err != nil {
+			return errors.Join(append(errs, err)...)
+		}
+		b.dropAgreedNotices(phone, status.Agreements)
 	}
 
 	row.savedAccount, row.nextCheck = saved, decision.NextCheck
@@ -161,6 +172,50 @@ func (b *Billing) decide(phone string, account *steward.Account, now time.Time) 
 	return second, err
 }
 
+func isAgreement(event steward.Event) bool {
+	_, ok := event.(steward.EventAgreementMade)
+	return ok
+}
+
+// dropAgreedNotices drops the notices that were queued before their invoices went into an agreement.
+// They would ask for the whole debt.
+func (b *Billing) dropAgreedNotices(phone string, running []steward.RunningAgreement) {
+	agreed := map[string]bool{}
+	for _, agreement := range running {
+		for _, invoice := range agreement.Invoices {
+			agreed[invoice] = true
+		}
+	}
+	b.outbox = slices.DeleteFunc(b.outbox, func(job Job) bool {
+		var invoice string
+		switch it := job.Instruction.(type) {
+		case steward.InstructionRemind:
+			invoice = it.Invoice
+		case steward.InstructionWarn:
+			invoice = it.Invoice
+		case steward.InstructionOffer:
+			invoice = it.Invoice
+		}
+		return job.Phone == phone && agreed[invoice]
+	})
+}
+
+// withoutStoppedShares takes the invoices that have since been settled out of an installment's notice.
+// The rest is still due, and gets no other notice.
+func withoutStoppedShares(request steward.InstructionRequestInstallment, later []steward.Instruction) steward.Instruction {
+	var kept []steward.Share
+	for _, share := range request.Shares {
+		var stop steward.Instruction = steward.InstructionStopCollection{Invoice: share.Invoice}
+		if slices.Contains(later, stop) {
+			request.Remainder -= share.Amount
+		} else {
+			kept = append(kept, share)
+		}
+	}
+	request.Shares = kept
+	return request
+}
+
 // withdraws reports whether a new instruction calls off one that hasn't been carried out yet.
 func withdraws(instruction, queued steward.Instruction) bool {
 	stops := func(invoice string) bool {
@@ -175,6 +230,8 @@ func withdraws(instruction, queued steward.Instruction) bool {
 		return stops(it.Invoice) || instruction == steward.InstructionCancel{}
 	case steward.InstructionOffer:
 		return stops(it.Invoice) || instruction == steward.InstructionCancel{}
+	case steward.InstructionRequestInstallment:
+		return len(it.Shares) == 0 || instruction == steward.InstructionBreakAgreement{Agreement: it.Agreement}
 	case steward.InstructionRestrict:
 		// Settling its invoice isn't enough, since another may keep the line restricted.
 		return instruction == steward.InstructionRestore{}

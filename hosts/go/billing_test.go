@@ -2,7 +2,7 @@ package main
 
 import (
 	"errors"
-	"slices"
+	"reflect"
 	"sync"
 	"sync/atomic"
 	"testing"
@@ -37,7 +37,7 @@ func expectJobs(t *testing.T, billing *Billing, want ...steward.Instruction) {
 	for _, job := range billing.TakeJobs() {
 		got = append(got, job.Instruction)
 	}
-	if !slices.Equal(got, want) {
+	if !reflect.DeepEqual(got, want) {
 		t.Fatalf("got %#v\nwant %#v", got, want)
 	}
 }

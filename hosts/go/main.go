@@ -1,9 +1,10 @@
-// This demo follows three customers whose payments fail on 1 March 2027.
+// This demo follows four customers whose payments fail on 1 March 2027.
 package main
 
 import (
 	"fmt"
 	"log"
+	"strings"
 	"time"
 
 	"stet/steward"
@@ -22,6 +23,7 @@ var customers = map[string]steward.Customer{
 	}},
 	"Bruno": {MonthlyPrice: 89_90, MonthlyMegabytes: 30_000},
 	"Carla": {MonthlyPrice: 89_90, MonthlyMegabytes: 12_000},
+	"Davi":  {MonthlyPrice: 89_90, MonthlyMegabytes: 30_000},
 }
 
 func failure(reason steward.FailureReason) steward.Event {
@@ -36,11 +38,17 @@ var story = []struct {
 	{1, "Ana", "is short of funds", failure(steward.FailureReasonInsufficientFunds)},
 	{1, "Bruno", "has an expired card", failure(steward.FailureReasonInvalidMethod)},
 	{1, "Carla", "hasn't paid her boleto", failure(steward.FailureReasonNotPaid)},
+	{1, "Davi", "hasn't paid February's boleto", steward.EventChargeFailed{Invoice: "feb", Payment: "first", InvoiceTotal: 89_90, Reason: steward.FailureReasonNotPaid}},
+	{1, "Davi", "hasn't paid March's either", failure(steward.FailureReasonNotPaid)},
 	{2, "Bruno", "disputes R$ 30,00", steward.EventDisputeOpened{Invoice: "mar", Dispute: "roaming", Amount: 30_00}},
+	{2, "Davi", "agrees to pay both in three installments", steward.EventAgreementMade{Agreement: "deal", Terms: steward.Terms{
+		Invoices: []string{"feb", "mar"}, Total: 179_80, Installments: 3, FirstDate: steward.TimeDate{Year: 2027, Month: 3, Day: 11},
+	}}},
 	{5, "Carla", "asks to cancel", steward.EventCancellationRequested{}},
 	{6, "Ana", "has paid by the retry", steward.EventPaymentConfirmed{Invoice: "mar", Payment: "mar/retry-1", Amount: 89_90}},
 	{6, "Carla", "promises to pay by 12 March", steward.EventPaymentPromised{Invoice: "mar", PayBy: steward.TimeDate{Year: 2027, Month: 3, Day: 12}}},
 	{9, "Bruno", "gets the warning", steward.EventNoticeDelivered{Notice: 3}},
+	{11, "Davi", "pays the first installment", steward.EventPaymentConfirmed{Invoice: "feb", Payment: "pix", Amount: 59_94}},
 	{15, "Carla", "has paid", steward.EventPaymentConfirmed{Invoice: "mar", Payment: "boleto", Amount: 89_90}},
 	{31, "Bruno", "pays a boleto", steward.EventPaymentPending{Invoice: "mar", Payment: "boleto", Amount: 59_90}},
 	{33, "Bruno", "has paid, now that it has cleared", steward.EventPaymentConfirmed{Invoice: "mar", Payment: "boleto", Amount: 59_90}},
@@ -53,7 +61,7 @@ func main() {
 		check(billing.Open(name, steward.ZoneBrasilia, customer))
 	}
 
-	for day := 1; day <= 45; day++ {
+	for day := 1; day <= 46; day++ {
 		now := march(day)
 		for _, scene := range story {
 			if scene.day == day {
@@ -86,6 +94,15 @@ func describe(instruction steward.Instruction) string {
 		return text
 	case steward.InstructionOffer:
 		return fmt.Sprintf("offer %s at %s", it.Plan.ID, reais(it.Plan.MonthlyPrice))
+	case steward.InstructionRequestInstallment:
+		var shares []string
+		for _, share := range it.Shares {
+			shares = append(shares, reais(share.Amount)+" on "+share.Invoice)
+		}
+		return fmt.Sprintf("installment of %s: pay %s by %02d/%02d (%s)",
+			it.Agreement, reais(it.Remainder), it.Date.Day, it.Date.Month, strings.Join(shares, " and "))
+	case steward.InstructionBreakAgreement:
+		return "mark " + it.Agreement + " as broken"
 	case steward.InstructionRestrict:
 		return "restrict the line"
 	case steward.InstructionRestore:

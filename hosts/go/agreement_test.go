@@ -1,0 +1,115 @@
+package main
+
+import (
+	"errors"
+	"testing"
+	"time"
+
+	"stet/steward"
+)
+
+var march10 = steward.TimeDate{Year: 2027, Month: 3, Day: 10}
+
+func agreement(installments int, invoices ...string) steward.Event {
+	return steward.EventAgreementMade{Agreement: "deal", Terms: steward.Terms{
+		Invoices: invoices, Total: len(invoices) * 100_00, Installments: installments, FirstDate: march10,
+	}}
+}
+
+func missedInvoice(invoice string) steward.Event {
+	event := missed
+	event.Invoice = invoice
+	return event
+}
+
+func payment(invoice string, amount int) steward.Event {
+	return steward.EventPaymentConfirmed{Invoice: invoice, Payment: "pix", Amount: amount}
+}
+
+// queuedRequest has a notice queued on 6 March, for R$ 100 on "jan" and R$ 50 on "feb".
+func queuedRequest(t *testing.T) *Billing {
+	billing := open(t, samplePolicy())
+	must(t, billing.Report(phone, march(1),
+		missedInvoice("jan"), missedInvoice("feb"), missed, agreement(2, "jan", "feb", "mar")))
+	must(t, billing.RunDue(march(6)))
+	return billing
+}
+
+func TestAnAgreementDropsAQueuedRetry(t *testing.T) {
+	policy := samplePolicy()
+	policy.MaxReminders = 0
+	billing := open(t, policy)
+	must(t, billing.Report(phone, march(1), declined("card")))
+	must(t, billing.RunDue(march(8)))
+	must(t, billing.Report(phone, march(8).Add(time.Minute), agreement(2, "mar")))
+	expectJobs(t, billing,
+		steward.InstructionCallOffRetry{Invoice: "mar", Payment: "mar/retry-1"},
+		steward.InstructionRequestInstallment{
+			Notice: 1, Agreement: "deal", Date: march10, Remainder: 50_00,
+			Shares: []steward.Share{{Invoice: "mar", Amount: 50_00}},
+		},
+	)
+
+	must(t, billing.RunDue(march(15)))
+	expectJobs(t, billing,
+		steward.InstructionBreakAgreement{Agreement: "deal"},
+		steward.InstructionRetryCharge{Invoice: "mar", Payment: "mar/retry-2", Amount: 100_00},
+	)
+}
+
+func TestAnAgreementDropsJustItsInvoicesQueuedNotices(t *testing.T) {
+	policy := samplePolicy()
+	policy.WeeklyContactCap, policy.WarnAfterDays, policy.OfferAfterDays = 7, 3, 2
+	billing := NewBilling(policy)
+	for _, who := range []string{phone, "other"} {
+		must(t, billing.Open(who, steward.ZoneBrasilia, customers["Ana"]))
+		must(t, billing.Report(who, march(1), missed, missedInvoice("feb")))
+	}
+	for day := 2; day <= 4; day++ {
+		must(t, billing.RunDue(march(day)))
+	}
+
+	err := billing.Report(phone, march(4), agreement(1, "mar"))
+	if !errors.Is(err, steward.AgreementRefusalTooFewInstallments) || len(billing.outbox) != 8 {
+		t.Fatalf("got %v, and %#v", err, billing.outbox)
+	}
+
+	must(t, billing.Report(phone, march(4), agreement(2, "mar")))
+	aboutFeb := steward.InstructionRemind{Notice: 2, Invoice: "feb", Amount: 100_00}
+	expectJobs(t, billing,
+		steward.InstructionRemind{Notice: 1, Invoice: "mar", Amount: 100_00},
+		aboutFeb,
+		aboutFeb,
+		steward.InstructionOffer{Notice: 3, Invoice: "mar", Plan: policy.Plans[0]},
+		steward.InstructionWarn{Notice: 4, Invoice: "mar", Amount: 100_00, GraceDays: 15},
+	)
+}
+
+func TestABreakDropsAQueuedRequestAndARepeatDropsNothing(t *testing.T) {
+	billing := queuedRequest(t)
+	must(t, billing.RunDue(march(15)))
+	must(t, billing.Report(phone, march(15), agreement(2, "jan", "feb", "mar")))
+	expectJobs(t, billing,
+		steward.InstructionBreakAgreement{Agreement: "deal"},
+		steward.InstructionWarn{Notice: 2, Invoice: "jan", Amount: 100_00, GraceDays: 15},
+	)
+}
+
+func TestAQueuedRequestLosesTheShareOfASettledInvoice(t *testing.T) {
+	billing := queuedRequest(t)
+	must(t, billing.Report(phone, march(7), payment("jan", 100_00)))
+	expectJobs(t, billing,
+		steward.InstructionRequestInstallment{
+			Notice: 1, Agreement: "deal", Date: march10, Remainder: 50_00,
+			Shares: []steward.Share{{Invoice: "feb", Amount: 50_00}},
+		},
+		steward.InstructionStopCollection{Invoice: "jan"},
+	)
+
+	billing = queuedRequest(t)
+	must(t, billing.Report(phone, march(7), payment("jan", 100_00), payment("feb", 100_00)))
+	expectJobs(t, billing,
+		steward.InstructionStopCollection{Invoice: "jan"},
+		steward.InstructionStopCollection{Invoice: "feb"},
+	)
+}
