@@ -4,7 +4,7 @@
 part of steward
 
 spec fn Account.has_recorded(self, event: Event) -> Bool {
-  record.is_recorded(event, @invoices, @contacts.times.size, @line)
+  record.is_recorded(event, @invoices, @agreements, @contacts.times.size, @line)
     and (record.final_failure_of(event) is not some(failure)
       or record.has_heard(@final_failures, failure))
 }
@@ -68,6 +68,14 @@ pub fn lines_with_and_without_confirmation(
   spec time = LocalTime { instant: now, zone: account.zone }
   if account.invoices.get(id) is some(before) and confirmed.invoices.get(id) is some(after) {
     proof confirming_changes_no_ground(before, after, payment, amount, policy, customer, time)
+  }
+
+  spec day = time.day()
+  proof if account.invoices.get(id) is some(before)
+      and rules.is_clearing(before.balance, payment, amount, policy, day) {
+    agreement_rules.same_debts_give_same_standing(
+      account.agreements, account.invoices, confirmed.invoices, policy, day,
+    )
   }
 
   // The other invoices are untouched, so the same holds of the whole account.

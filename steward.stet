@@ -5,6 +5,7 @@ part laws, upgrade
 
 import json { Json }
 import time { Date }
+import ./src/agreement_rules
 import ./src/agreements { AgreementRefusal, Agreements }
 import ./src/balance { Balance, ConflictingAmount, Id }
 import ./src/calendar { Day, Instant, LocalTime, Zone }
@@ -45,6 +46,7 @@ spec fn Account.is_current(self) -> Bool { @final_failures is not none }
 export fn Account.new(zone: Zone) -> Account {
   claim result.zone == zone and result.line is :active
   claim result.invoices.is_empty() and result.contacts.times.is_empty()
+  claim result.agreements.by_id.is_empty()
   claim result.final_failures is some(failures) and failures.is_empty()
 
   Account {
@@ -87,7 +89,8 @@ export fn Account.report(edit self, policy: Policy, event: Event, now: Instant)
   spec was = old @invoices
   spec day = rules.day_of(now, old @zone)
 
-  claim fails == record.is_refused(event, was, (old @contacts).times.size, policy, day)
+  claim fails
+    == record.is_refused(event, was, old @agreements, (old @contacts).times.size, policy, day)
 
   claim if fails { identical(self, old self) }
   claim @contacts == old @contacts and @zone == old @zone and @last_offer == old @last_offer
@@ -125,6 +128,12 @@ export fn Account.report(edit self, policy: Policy, event: Event, now: Instant)
 
   claim every id: Id { record.is_closed(@invoices, id) == record.is_closed(was, id) }
   claim record.keeps_call_offs(was, @invoices)
+
+  claim if succeeds and event is :agreement_made(id, terms) {
+    agreement_rules.records_agreement(id, terms, old @agreements, @agreements)
+  } else {
+    identical(@agreements, old @agreements)
+  }
 
   claim every id: Id {
     if succeeds {
@@ -225,6 +234,7 @@ export fn Account.report(edit self, policy: Policy, event: Event, now: Instant)
 // one transaction.
 export fn Account.decide(edit self, policy: Policy, customer: Customer, now: Instant) -> Decision {
   spec time = LocalTime { instant: now, zone: old @zone }
+  spec day = rules.day_of(now, old @zone)
 
   // A line is restricted only over an invoice that justifies it, and only for as long as one does.
   claim every instruction in result.instructions {
@@ -232,6 +242,7 @@ export fn Account.decide(edit self, policy: Policy, customer: Customer, now: Ins
       @line is :restricted
         and (old @invoices).get(id) is some(invoice)
         and rules.justifies_restriction(invoice, policy, time)
+        and not agreement_rules.needs_new_warning(old @agreements, old @invoices, id, policy, day)
     }
   }
 
@@ -254,15 +265,51 @@ export fn Account.decide(edit self, policy: Policy, customer: Customer, now: Ins
   // The record gains just what the service is told to do, and the rest of it is kept.
   claim @zone == old @zone and record.keeps_reports(old @invoices, @invoices)
   claim @final_failures == old @final_failures
-  claim record.records_retries(
-    result.instructions,
-    old @invoices,
-    @invoices,
-    rules.day_of(now, old @zone),
-  )
-  claim record.records_warnings(result.instructions, old @invoices, @invoices, now)
+  claim record.records_retries(result.instructions, old @invoices, @invoices, day)
   claim record.records_stops(result.instructions, old @invoices, @invoices)
   claim record.records_call_offs(result.instructions, old @invoices, @invoices)
+
+  // The only warnings to go are those of a customer who met the first installment and missed
+  // another.
+  claim every id: Id {
+    is_forgotten =
+      agreement_rules.needs_new_warning(old @agreements, old @invoices, id, policy, day)
+    kept = if is_forgotten { [] } else { record.warnings_of(old @invoices, id) }
+    record.records_warnings(result.instructions, id, kept, old @invoices, @invoices, now)
+  }
+
+  // Just the agreements with a missed installment are broken, for good, and the service is told
+  // once.
+  claim every id: Id {
+    result.instructions.has(:break_agreement(id))
+      == agreement_rules.must_break(old @agreements, old @invoices, id, policy, day)
+  }
+
+  claim every id: Id {
+    agreement_rules.is_broken(@agreements, id)
+      == (agreement_rules.is_broken(old @agreements, id)
+        or agreement_rules.must_break(old @agreements, old @invoices, id, policy, day))
+  }
+
+  claim agreement_rules.keeps_terms(old @agreements, @agreements)
+
+  // A customer who keeps to an agreement is asked for its installments, and for nothing else on it.
+  claim every instruction in result.instructions {
+    if agreement_rules.collects(instruction) is some(id) {
+      not agreement_rules.is_on_time(old @agreements, old @invoices, id, policy, day)
+    }
+  }
+
+  claim every instruction in result.instructions {
+    agreement_rules.asks_for_remainder(
+      instruction,
+      old @agreements,
+      @agreements,
+      old @invoices,
+      policy,
+      day,
+    )
+  }
 
   // The service is told whenever a restriction starts or ends.
   claim result.instructions.any(instruction => instruction is :restrict(_))
@@ -288,11 +335,16 @@ export fn Account.decide(edit self, policy: Policy, customer: Customer, now: Ins
 
   // A warning says how much is on its way, so that nobody is asked for it twice.
   claim every instruction in result.instructions {
-    rules.tells_what_is_clearing(instruction, old @invoices, policy, rules.day_of(now, old @zone))
+    rules.tells_what_is_clearing(instruction, old @invoices, policy, day)
   }
 
   // Just the retries that would now charge wrongly are called off, at any hour, and only once.
-  claim rules.calls_off_stale_retries(result.instructions, old @invoices)
+  claim every id: Id, payment: Id {
+    is_held = agreement_rules.is_on_time(old @agreements, old @invoices, id, policy, day)
+    result.instructions.has(:call_off_retry(id, payment))
+      == ((old @invoices).get(id) is some(invoice)
+        and rules.needs_call_off(invoice, payment, is_held))
+  }
 
   // Every notice is logged as a contact, and none takes a week over the cap.
   spec notices = result.instructions.count(instruction => rules.is_contact(instruction))
@@ -334,16 +386,30 @@ export fn Account.decide(edit self, policy: Policy, customer: Customer, now: Ins
       and was.retries.is_barred() == invoice.retries.is_barred()
   }
 
+  prove every instruction in instructions { rules.fits_the_debt(instruction, old @invoices) }
   instructions.append(@retry_charges(held, policy, customer, local))
+  prove every instruction in instructions { rules.fits_the_debt(instruction, old @invoices) }
 
   // Without this one, so does the claim that each retry is recorded.
   prove record.records_retries(instructions, old @invoices, @invoices, local.day())
+  proof agreement_rules.same_debts_add_up(old @invoices, @invoices, policy, day)
   if @send_notice(held, policy, customer, local) is some(notice) { instructions.push(notice) }
   Decision { instructions, next_check: @next_check(policy, local) }
 }
 
 // Says where the account stands, as for a support agent's screen.
 export fn Account.status(self, policy: Policy, customer: Customer, now: Instant) -> Status {
+  claim every running in result.agreements {
+    @agreements.by_id.get(running.id) is some(agreement)
+      and agreement_rules.is_schedule(
+        running.schedule,
+        agreement,
+        @invoices,
+        policy,
+        rules.day_of(now, @zone),
+      )
+  }
+
   local = @local(now)
   held = @agreements.held_invoices()
   protected = @agreements.protected_invoices(@invoices, policy, local.day())
@@ -382,10 +448,17 @@ spec fn Account.calls_for_restriction(
   customer: Customer,
   now: LocalTime,
 ) -> Bool {
+  today = rules.day_of(now.instant, now.zone)
   match @line {
-    :active => rules.is_business_time(policy, now)
-      and any _, invoice in @invoices { invoice.calls_for_restriction(policy, customer, now) }
-    :restricted => any _, invoice in @invoices { rules.justifies_restriction(invoice, policy, now) }
+    :active => rules.is_business_time(policy, now) and any id, invoice in @invoices {
+      invoice.calls_for_restriction(policy, customer, now)
+        and not agreement_rules.is_on_time(@agreements, @invoices, id, policy, today)
+        and not agreement_rules.needs_new_warning(@agreements, @invoices, id, policy, today)
+    }
+    :restricted => any id, invoice in @invoices {
+      rules.justifies_restriction(invoice, policy, now)
+        and not agreement_rules.has_met_first(@agreements, @invoices, id, policy, today)
+    }
     :canceling | :canceled => false
   }
 }
@@ -443,9 +516,89 @@ fn Account.record_delivery(edit self, notice: NoticeId, now: Instant) {
 }
 
 fn Account.break_agreements(edit self, policy: Policy, today: Day) -> List<Instruction> {
+  spec was = old @agreements
+
+  claim every each in result { each is :break_agreement(_) }
+  claim every id: Id {
+    result.has(:break_agreement(id))
+      == agreement_rules.must_break(was, old @invoices, id, policy, today)
+  }
+
+  claim every id: Id {
+    agreement_rules.is_broken(@agreements, id)
+      == (agreement_rules.is_broken(was, id)
+        or agreement_rules.must_break(was, old @invoices, id, policy, today))
+  }
+
+  claim agreement_rules.differ_only_in_breaks(was, @agreements)
+  claim every id: Id {
+    agreement_rules.is_held(@agreements, id)
+      == agreement_rules.is_on_time(was, old @invoices, id, policy, today)
+  }
+
+  claim every id: Id {
+    agreement_rules.has_met_first(was, old @invoices, id, policy, today)
+      == (agreement_rules.has_met_first(@agreements, @invoices, id, policy, today)
+        or agreement_rules.needs_new_warning(was, old @invoices, id, policy, today))
+  }
+
+  claim record.keeps_reports(old @invoices, @invoices)
+  claim record.keeps_call_offs(old @invoices, @invoices)
+  claim every id: Id {
+    record.is_closed(@invoices, id) == record.is_closed(old @invoices, id)
+  }
+
+  claim every id: Id, payment: Text {
+    record.payment_of(@invoices, id, payment) == record.payment_of(old @invoices, id, payment)
+  }
+
+  claim every id: Id {
+    is_forgotten = agreement_rules.needs_new_warning(was, old @invoices, id, policy, today)
+    record.warnings_of(@invoices, id)
+      == if is_forgotten { [] } else { record.warnings_of(old @invoices, id) }
+  }
+
+  claim every id, invoice in @invoices {
+    (old @invoices).get(id) is some(before) and invoice.differs_only_in_warnings(before)
+  }
+
   (broken, unwarned) = @agreements.break_missed(@invoices, policy, today)
-  for id in unwarned { @invoices[id].forget_warnings() }
+  @forget_warnings(unwarned)
+  proof agreement_rules.same_debts_give_same_standing(
+    @agreements,
+    old @invoices,
+    @invoices,
+    policy,
+    today,
+  )
   broken.map(id => :break_agreement(id))
+}
+
+fn Account.forget_warnings(edit self, ids: Set<Id>) {
+  claim every id: Id { @invoices.has(id) == (old @invoices).has(id) }
+  claim every id, invoice in @invoices { invoice.differs_only_in_warnings((old @invoices)[id]) }
+  claim every id, invoice in @invoices {
+    if ids.has(id) {
+      invoice.warnings.is_empty()
+    } else {
+      invoice.warnings == (old @invoices)[id].warnings
+    }
+  }
+
+  for id in ids {
+    invariant every other: Id { @invoices.has(other) == (old @invoices).has(other) }
+    invariant every other, invoice in @invoices {
+      was = (old @invoices)[other]
+      invoice.differs_only_in_warnings(was)
+        and if ids.has(other) and not _rest.has(other) {
+          invoice.warnings.is_empty()
+        } else {
+          invoice.warnings == was.warnings
+        }
+    }
+
+    @invoices[id].forget_warnings()
+  }
 }
 
 fn Account.update_line(
@@ -455,7 +608,31 @@ fn Account.update_line(
   customer: Customer,
   now: LocalTime,
 ) -> Instruction? {
-  claim (@line is :restricted) == (old self).calls_for_restriction(policy, customer, now)
+  claim match result {
+    none => @line == old @line and @line is not :canceling
+    some(:restrict(_)) => old @line is :active and @line is :restricted
+    some(:restore) => old @line is :restricted and @line is :active
+    some(:cancel) => old @line is :canceling and @line is :canceled
+    else => false
+  }
+
+  claim if result is some(:restrict(id)) {
+    not held.has(id)
+      and @invoices.get(id) is some(invoice)
+      and rules.justifies_restriction(invoice, policy, now)
+      and rules.undisputed_debt(invoice.balance) > 0
+  }
+
+  claim (@line is :restricted) == match old @line {
+    :active => rules.is_business_time(policy, now) and any id, invoice in @invoices {
+      invoice.calls_for_restriction(policy, customer, now) and not held.has(id)
+    }
+    :restricted => any id, invoice in @invoices {
+      rules.justifies_restriction(invoice, policy, now)
+        and not agreement_rules.has_met_first(@agreements, @invoices, id, policy, now.day())
+    }
+    :canceling | :canceled => false
+  }
 
   match @line {
     :active => {
@@ -518,7 +695,12 @@ fn Account.close_settled_invoices(edit self) -> List<Instruction> {
 
 fn Account.call_off_retries(edit self, held: Set<Id>) -> List<Instruction> {
   claim every call_off in result { call_off is :call_off_retry(_, _) }
-  claim rules.calls_off_stale_retries(result, old @invoices)
+  claim every id: Id, payment: Id {
+    result.has(:call_off_retry(id, payment))
+      == ((old @invoices).get(id) is some(invoice)
+        and rules.needs_call_off(invoice, payment, held.has(id)))
+  }
+
   claim record.records_call_offs(result, old @invoices, @invoices)
   claim record.keeps_reports(old @invoices, @invoices)
   claim every id, invoice in @invoices {
@@ -538,7 +720,7 @@ fn Account.call_off_retries(edit self, held: Set<Id>) -> List<Instruction> {
       call_offs.has(:call_off_retry(done, payment))
         == (not _rest.has(done)
           and (old @invoices).get(done) is some(was)
-          and rules.needs_call_off(was, payment))
+          and rules.needs_call_off(was, payment, held.has(done)))
     }
 
     payments = invoice.call_off_retries(held.has(id))
@@ -556,11 +738,14 @@ fn Account.retry_charges(
   now: LocalTime,
 ) -> List<Instruction> {
   claim every retry in result {
-    retry is :retry_charge(_, _, _) and rules.fits_the_debt(retry, old @invoices)
+    retry is :retry_charge(id, _, _)
+      and not held.has(id)
+      and rules.fits_the_debt(retry, old @invoices)
   }
 
   claim every id, invoice in @invoices {
     (old @invoices).get(id) is some(was)
+      and rules.debt(was.balance) == rules.debt(invoice.balance)
       and rules.undisputed_debt(was.balance) == rules.undisputed_debt(invoice.balance)
       and rules.on_its_way(was.balance, policy, now.day())
         == rules.on_its_way(invoice.balance, policy, now.day())
@@ -629,12 +814,36 @@ fn Account.send_notice(
     record.payment_of(@invoices, id, payment) == record.payment_of(old @invoices, id, payment)
   }
 
-  claim record.records_warnings(
-    if result is some(notice) { [notice] } else { [] },
-    old @invoices,
-    @invoices,
-    now.instant,
-  )
+  claim every id: Id {
+    record.records_warnings(
+      if result is some(notice) { [notice] } else { [] },
+      id,
+      record.warnings_of(old @invoices, id),
+      old @invoices,
+      @invoices,
+      now.instant,
+    )
+  }
+
+  claim if result is some(notice) and agreement_rules.collects(notice) is some(id) {
+    not held.has(id)
+  }
+
+  claim if result is some(notice) {
+    agreement_rules.asks_for_remainder(
+      notice,
+      old @agreements,
+      @agreements,
+      old @invoices,
+      policy,
+      now.day(),
+    )
+  }
+
+  claim agreement_rules.keeps_terms(old @agreements, @agreements)
+  claim every id: Id {
+    agreement_rules.is_broken(@agreements, id) == agreement_rules.is_broken(old @agreements, id)
+  }
 
   if not policy.is_open(now) { return none }
   today = now.day()

@@ -2,9 +2,10 @@
 
 import json { Json }
 import time { Date }
+import ./agreement_rules
 import ./balance { Centavos, Id }
 import ./calendar { Day, LocalTime }
-import ./contacts { Contacts }
+import ./contacts { Contacts, is_within_cap }
 import ./invoice { Invoices }
 import ./messages { Instruction }
 import ./policy { Policy }
@@ -55,6 +56,8 @@ pub AgreementRefusal is Shown {
 }
 
 fn Terms.check_schedule(self, policy: Policy, today: Day) fails AgreementRefusal {
+  claim succeeds == agreement_rules.has_allowed_schedule(self, policy, today)
+
   if @installments < 2 { fail :too_few_installments }
   if @installments > policy.max_installments { fail :too_many_installments }
 
@@ -96,6 +99,9 @@ pub fn Agreement.is_running(self, invoices: Invoices) -> Bool {
 }
 
 fn Agreement.date(self, number: Int) -> Date {
+  require 0 <= number < @terms.installments
+  claim agreement_rules.date_of(@terms, number) == result
+
   @terms.first_date.plus_months(number) else panic("the last date was checked")
 }
 
@@ -105,6 +111,9 @@ fn Agreement.amount(self, number: Int) -> Centavos {
 }
 
 fn Agreement.debt(self, invoices: Invoices, policy: Policy, today: Day) -> Debt {
+  claim result.owed == agreement_rules.all_to_come(@terms.invoices, invoices, policy, today)
+  claim result.to_ask == agreement_rules.all_to_ask(@terms.invoices, invoices, policy, today)
+
   Debt {
     owed: @terms.invoices.sum(id => invoices[id].amount_to_come(policy, today)),
     to_ask: @terms.invoices.sum(id => invoices[id].amount_to_ask(policy, today)),
@@ -112,6 +121,8 @@ fn Agreement.debt(self, invoices: Invoices, policy: Policy, today: Day) -> Debt 
 }
 
 fn Agreement.remainder(self, number: Int, debt: Debt) -> Centavos {
+  claim result == min(max(debt.owed - agreement_rules.later(self, number), 0), debt.to_ask)
+
   later = (@terms.installments - 1 - number) * (@terms.total / @terms.installments)
   min(max(debt.owed - later, 0), debt.to_ask)
 }
@@ -122,11 +133,23 @@ fn Agreement.is_met(self, number: Int, debt: Debt, policy: Policy) -> Bool {
 
 // As with a promise, a payment that was made on its date would have been seen by now.
 fn Agreement.is_overdue(self, number: Int, policy: Policy, today: Day) -> Bool {
+  claim result == agreement_rules.is_overdue(@terms, number, policy, today)
+
   day = @date(number).day_number()
   day < today and policy.calendar.clears_by(day, policy.clearing_days) < today
 }
 
-fn Agreement.has_missed_installment(self, debt: Debt, policy: Policy, today: Day) -> Bool {
+fn Agreement.has_met_first(self, invoices: Invoices, policy: Policy, today: Day) -> Bool {
+  claim result == agreement_rules.is_met(self, 0, invoices, policy, today)
+
+  @is_met(0, @debt(invoices, policy, today), policy)
+}
+
+fn Agreement.is_missed(self, invoices: Invoices, policy: Policy, today: Day) -> Bool {
+  claim result == agreement_rules.is_missed(self, invoices, policy, today)
+
+  if @is_broken { return false }
+  debt = @debt(invoices, policy, today)
   for number in 0..@terms.installments {
     if not @is_met(number, debt, policy) and @is_overdue(number, policy, today) { return true }
   }
@@ -136,6 +159,11 @@ fn Agreement.has_missed_installment(self, debt: Debt, policy: Policy, today: Day
 
 // Returns the earliest installment that's due for its notice.
 fn Agreement.next_to_request(self, debt: Debt, policy: Policy, today: Day) -> Int? {
+  claim if result is some(number) {
+    agreement_rules.is_due_for_request(self, number, policy, today)
+      and min(debt.owed - agreement_rules.later(self, number), debt.to_ask) > 0
+  }
+
   for number in 0..@terms.installments {
     if @date(number).day_number() - today > policy.reminder_gap_days { break }
     if @remainder(number, debt) == 0 or @is_overdue(number, policy, today) { continue }
@@ -153,8 +181,19 @@ fn Agreement.divide(
   policy: Policy,
   today: Day,
 ) -> List<Share> {
+  claim if amount <= agreement_rules.all_to_ask(@terms.invoices, invoices, policy, today) {
+    agreement_rules.divides(result, amount, @terms.invoices, invoices, policy, today)
+  }
+
   var shares = List<Share>(), left = amount
-  for id in @terms.invoices {
+  for at, id in @terms.invoices {
+    invariant shares.sum(each => each.amount) == amount - left
+    invariant left == max(
+      amount
+        - @terms.invoices[..at].sum(done => agreement_rules.to_ask(invoices, done, policy, today)),
+      0,
+    )
+
     share = min(left, invoices[id].amount_to_ask(policy, today))
     if share > 0 { shares.push(Share { invoice: id, amount: share }) }
     left -= share
@@ -169,12 +208,20 @@ pub fn Agreement.schedule(
   policy: Policy,
   today: Day,
 ) -> List<Installment> {
+  claim agreement_rules.is_schedule(result, self, invoices, policy, today)
+
   debt = @debt(invoices, policy, today)
-  List.filled_by(@terms.installments, number => Installment {
-    date: @date(number),
-    amount: @amount(number),
-    remainder: @remainder(number, debt),
-  })
+  var schedule = List<Installment>()
+  for number in 0..@terms.installments {
+    invariant schedule.sum(each => each.amount)
+      == number * (@terms.total / @terms.installments)
+        + if number == 0 { 0 } else { @terms.total % @terms.installments }
+
+    remainder = @remainder(number, debt)
+    schedule.push(Installment { date: @date(number), amount: @amount(number), remainder })
+  }
+
+  schedule
 }
 
 // Every agreement that an account has accepted, whether or not it still runs.
@@ -192,6 +239,15 @@ pub fn Agreements.add(
   policy: Policy,
   today: Day,
 ) fails AgreementRefusal {
+  claim succeeds == agreement_rules.accepts(id, terms, old self, invoices, policy, today)
+  claim if fails {
+    identical(self, old self)
+  } else {
+    agreement_rules.records_agreement(id, terms, old self, self)
+  }
+
+  claim if agreement_rules.terms_of(old self, id) is some(known) { succeeds == (known == terms) }
+
   if @by_id.get(id) is some(known) {
     if known.terms != terms { fail :other_terms }
     return
@@ -201,7 +257,12 @@ pub fn Agreements.add(
   if terms.invoices.is_empty() { fail :no_invoice }
 
   var named = Set<Id>(), owed = 0, billed = 0
-  for name in terms.invoices {
+  for at, name in terms.invoices {
+    invariant every other: Id { named.has(other) == terms.invoices[..at].has(other) }
+    invariant agreement_rules.has_no_repeat(terms.invoices[..at])
+    invariant owed == terms.invoices[..at].sum(done => agreement_rules.owed(invoices, done))
+    invariant billed == terms.invoices[..at].sum(done => agreement_rules.billed(invoices, done))
+
     if named.has(name) { fail :invoice_named_twice }
     named.add(name)
     invoice = invoices.get(name) else fail :no_failed_charge
@@ -219,12 +280,16 @@ pub fn Agreements.add(
 }
 
 pub fn Agreements.is_running_for(self, id: Id, invoices: Invoices) -> Bool {
+  claim result == agreement_rules.is_running_for(self, invoices, id)
+
   @by_id.any((_, agreement) => agreement.terms.invoices.has(id) and agreement.is_running(invoices))
 }
 
 // The invoices whose collection is on hold. Those of an agreement that was paid off stay among
 // them, since they have nothing to collect.
 pub fn Agreements.held_invoices(self) -> Set<Id> {
+  claim every id: Id { result.has(id) == agreement_rules.is_held(self, id) }
+
   var held = Set<Id>()
   for _, agreement in @by_id {
     if not agreement.is_broken { held.extend(agreement.terms.invoices) }
@@ -240,10 +305,14 @@ pub fn Agreements.protected_invoices(
   policy: Policy,
   today: Day,
 ) -> Set<Id> {
+  claim every id: Id {
+    result.has(id) == agreement_rules.has_met_first(self, invoices, id, policy, today)
+  }
+
   var protected = Set<Id>()
   for _, agreement in @by_id {
     if agreement.is_broken { continue }
-    if agreement.is_met(0, agreement.debt(invoices, policy, today), policy) {
+    if agreement.has_met_first(invoices, policy, today) {
       protected.extend(agreement.terms.invoices)
     }
   }
@@ -259,6 +328,21 @@ pub fn Agreements.send_request(
   policy: Policy,
   now: LocalTime,
 ) -> Instruction? {
+  claim if result is some(request) {
+    request is :request_installment(notice, _, _, _, _)
+      and notice == contacts.times.size
+      and contacts.times == (old contacts).times + [now.instant]
+      and is_within_cap(contacts.times, now.instant, policy.weekly_contact_cap)
+      and agreement_rules.asks_for_remainder(request, old self, self, invoices, policy, now.day())
+  } else {
+    identical(self, old self) and contacts == old contacts
+  }
+
+  claim agreement_rules.keeps_terms(old self, self)
+  claim every id: Id {
+    agreement_rules.is_broken(self, id) == agreement_rules.is_broken(old self, id)
+  }
+
   today = now.day()
   for id, edit agreement in @by_id {
     if agreement.is_broken { continue }
@@ -282,14 +366,72 @@ pub fn Agreements.break_missed(
   policy: Policy,
   today: Day,
 ) -> (List<Id>, Set<Id>) {
+  claim @by_id.keys() == (old @by_id).keys()
+  claim every id, agreement in @by_id {
+    was = (old @by_id)[id]
+    agreement.terms == was.terms
+      and agreement.requested == was.requested
+      and agreement.is_broken
+        == (was.is_broken or agreement_rules.is_missed(was, invoices, policy, today))
+  }
+
+  claim every id: Id {
+    result.0.has(id)
+      == ((old @by_id).get(id) is some(was)
+        and agreement_rules.is_missed(was, invoices, policy, today))
+  }
+
+  claim every id: Id {
+    result.1.has(id) == agreement_rules.needs_new_warning(old self, invoices, id, policy, today)
+  }
+
+  claim every id: Id {
+    agreement_rules.is_held(self, id)
+      == agreement_rules.is_on_time(old self, invoices, id, policy, today)
+  }
+
+  claim every id: Id {
+    agreement_rules.has_met_first(old self, invoices, id, policy, today)
+      == (agreement_rules.has_met_first(self, invoices, id, policy, today) or result.1.has(id))
+  }
+
   var broken = List<Id>(), unwarned = Set<Id>()
-  for id, edit agreement in @by_id {
-    if agreement.is_broken { continue }
-    debt = agreement.debt(invoices, policy, today)
-    if not agreement.has_missed_installment(debt, policy, today) { continue }
-    agreement.is_broken = true
+  for id, agreement in @by_id {
+    invariant every done: Id {
+      broken.has(done)
+        == (not _rest.has(done) and agreement_rules.must_break(self, invoices, done, policy, today))
+    }
+
+    invariant every name: Id {
+      unwarned.has(name) == any done, each in @by_id {
+        not _rest.has(done)
+          and agreement_rules.is_missed(each, invoices, policy, today)
+          and each.terms.invoices.has(name)
+          and agreement_rules.is_met(each, 0, invoices, policy, today)
+      }
+    }
+
+    if not agreement.is_missed(invoices, policy, today) { continue }
     broken.push(id)
-    if agreement.is_met(0, debt, policy) { unwarned.extend(agreement.terms.invoices) }
+    if agreement.has_met_first(invoices, policy, today) {
+      unwarned.extend(agreement.terms.invoices)
+    }
+  }
+
+  for at, id in broken {
+    invariant every other, agreement in @by_id {
+      was = (old @by_id)[other]
+      agreement.terms == was.terms
+        and agreement.requested == was.requested
+        and agreement.is_broken == (was.is_broken or broken[..at].has(other))
+    }
+
+    @by_id[id].is_broken = true
+  }
+
+  prove every id, agreement in @by_id {
+    agreement_rules.is_met(agreement, 0, invoices, policy, today)
+      == agreement_rules.is_met((old @by_id)[id], 0, invoices, policy, today)
   }
 
   (broken, unwarned)

@@ -97,6 +97,7 @@ pub fn Balance.has_unresolved_payment(self) -> Bool {
 
 // Records a charge for all that's undisputed, under an id that no other payment has.
 pub fn Balance.request_payment(edit self, invoice: Str, today: Day) -> Id {
+  claim rules.debt(self) == rules.debt(old self)
   claim rules.undisputed_debt(self) == rules.undisputed_debt(old self)
   claim every policy: Policy, day: Int {
     rules.on_its_way(self, policy, day) == rules.on_its_way(old self, policy, day)

@@ -112,6 +112,8 @@ pub fn Invoice.amount_to_ask(self, policy: Policy, today: Day) -> Centavos {
 
 // The same, with what's disputed.
 pub fn Invoice.amount_to_come(self, policy: Policy, today: Day) -> Centavos {
+  claim result == max(rules.debt(@balance) - rules.on_its_way(@balance, policy, today), 0)
+
   max(@balance.owed() - @trusted(policy, today), 0)
 }
 
@@ -170,7 +172,10 @@ pub fn Invoice.record_retry(edit self, invoice: Str, today: Day) -> Id {
 // Calls off the unanswered retries that would now charge the customer wrongly, and returns their
 // ids. Each is returned only once.
 pub fn Invoice.call_off_retries(edit self, is_held: Bool) -> List<Id> {
-  claim every id: Id { result.has(id) == rules.needs_call_off(old self, id) }
+  claim every id: Id {
+    result.has(id) == rules.needs_call_off(old self, id, is_held)
+  }
+
   claim identical(self, Invoice { ..old self, called_off: @called_off })
   claim @called_off == old @called_off + result
 
@@ -186,7 +191,8 @@ pub fn Invoice.call_off_retries(edit self, is_held: Bool) -> List<Id> {
 }
 
 fn Invoice.must_call_off(self, amount: Centavos, is_held: Bool) -> Bool {
-  claim result == (rules.would_charge_wrongly(self, amount) and not rules.is_settled(self))
+  claim result
+    == ((is_held or rules.would_charge_wrongly(self, amount)) and not rules.is_settled(self))
 
   if @balance.is_settled() { return false }  // Its stop calls off everything.
   is_held

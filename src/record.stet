@@ -2,6 +2,8 @@
 // record, so these tie the record to what was reported and what was instructed. They call none of
 // the code that they judge.
 
+import ./agreement_rules
+import ./agreements { Agreements }
 import ./balance { Centavos, Dispute, Id, Payment }
 import ./calendar { Day, Instant }
 import ./invoice { Invoice, Invoices }
@@ -40,10 +42,12 @@ spec fn collectible(invoices: Invoices, id: Id) -> Int {
   if invoices.get(id) is some(invoice) { max(rules.undisputed_debt(invoice.balance), 0) } else { 0 }
 }
 
-// An event is refused only if it contradicts the record, or is a promise outside the policy.
+// An event is refused only if it contradicts the record, or is a promise or an agreement that isn't
+// allowed.
 pub spec fn is_refused(
   event: Event,
   was: Invoices,
+  agreements: Agreements,
   notices: Int,
   policy: Policy,
   today: Int,
@@ -63,16 +67,25 @@ pub spec fn is_refused(
       day = date.day_number()
       is_allowed = today <= day <= today + policy.max_promise_days
         and promises_of(was, id).size < policy.max_promises
+        and not agreement_rules.is_running_for(agreements, was, id)
       not is_allowed and not promises_of(was, id).has(day)
     }
     :retry_dropped(id, payment) => payment_of(was, id, payment) is none
     :notice_delivered(notice) => notice > notices
-    :agreement_made(_, _) | :cancellation_requested => false
+    :agreement_made(id, terms) =>
+      not agreement_rules.accepts(id, terms, agreements, was, policy, today)
+    :cancellation_requested => false
   }
 }
 
 // The record shows this event, or an outcome that has overtaken it.
-pub spec fn is_recorded(event: Event, invoices: Invoices, notices: Int, line: Line) -> Bool {
+pub spec fn is_recorded(
+  event: Event,
+  invoices: Invoices,
+  agreements: Agreements,
+  notices: Int,
+  line: Line,
+) -> Bool {
   match event {
     :charge_failed(id, payment, total, reason) => total_of(invoices, id) == total
       and is_overdue(invoices, id)
@@ -101,7 +114,7 @@ pub spec fn is_recorded(event: Event, invoices: Invoices, notices: Int, line: Li
         warning.notice != notice or warning.delivered is not none
       }
     }
-    :agreement_made(_, _) => false
+    :agreement_made(id, terms) => agreement_rules.terms_of(agreements, id) == terms
     :cancellation_requested => line is :canceling | :canceled
   }
 }
@@ -274,27 +287,28 @@ pub spec fn records_retries(
   }
 }
 
-// The only change to the warnings is that each new one is added as it was worded, undelivered. It's
-// about all of the undisputed debt, which is what it asks for.
+// The invoice has the warnings that are `kept`, and any new one as it was worded, undelivered.
+// That's about all of the undisputed debt, which is what it asks for.
 pub spec fn records_warnings(
   instructions: [Instruction],
+  id: Id,
+  kept: [Warning],
   was: Invoices,
   invoices: Invoices,
   now: Instant,
 ) -> Bool {
   are_added = every instruction in instructions {
-    if instruction is :warn(notice, id, amount, grace_days, _) {
+    if instruction is :warn(notice, about, amount, grace_days, _) and about == id {
       amount == collectible(was, id)
         and warnings_of(invoices, id)
-          == warnings_of(was, id)
-            + [Warning { notice, sent: now, grace_days, delivered: none, excluded: 0 }]
+          == kept + [Warning { notice, sent: now, grace_days, delivered: none, excluded: 0 }]
     }
   }
 
-  are_added and every id: Id {
-    warnings_of(invoices, id) == warnings_of(was, id)
-      or any instruction in instructions { instruction is :warn(_, about, _, _, _) and about == id }
-  }
+  are_added
+    and (warnings_of(invoices, id) == kept or any instruction in instructions {
+      instruction is :warn(_, about, _, _, _) and about == id
+    })
 }
 
 // An invoice is closed just when the service is told to stop collecting it, which happens once.
@@ -361,6 +375,7 @@ pub spec fn is_confirmation(
     and (every other: Text {
       other == payment or after.balance.payments.get(other) == before.balance.payments.get(other)
     })
+    and rules.debt(after.balance) == rules.debt(before.balance) - amount
     and rules.undisputed_debt(after.balance) == rules.undisputed_debt(before.balance) - amount
     and rules.on_its_way(after.balance, policy, today)
       == rules.on_its_way(before.balance, policy, today) - amount

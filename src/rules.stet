@@ -73,7 +73,7 @@ spec fn warned_debt(balance: Balance, warning: Warning) -> Int {
 }
 
 // A payment that was made by the end of `deadline` would have been seen by now.
-spec fn would_have_cleared(deadline: Int, policy: Policy, today: Int) -> Bool {
+pub spec fn would_have_cleared(deadline: Int, policy: Policy, today: Int) -> Bool {
   deadline < today and not may_be_clearing(policy.calendar, deadline, policy.clearing_days, today)
 }
 
@@ -203,22 +203,12 @@ pub spec fn would_charge_wrongly(invoice: Invoice, amount: Int) -> Bool {
     or any _, other in invoice.balance.payments { other is :clearing(_, _) | :clearing_late(_, _) }
 }
 
-// A settled invoice has its stop instead.
-pub spec fn needs_call_off(invoice: Invoice, payment: Id) -> Bool {
+// An agreement calls it off too. A settled invoice has its stop instead.
+pub spec fn needs_call_off(invoice: Invoice, payment: Id, is_held: Bool) -> Bool {
   invoice.balance.payments.get(payment) is some(:requested(amount, _))
-    and would_charge_wrongly(invoice, amount)
+    and (is_held or would_charge_wrongly(invoice, amount))
     and not is_settled(invoice)
     and not invoice.called_off.has(payment)
-}
-
-pub spec fn calls_off_stale_retries(
-  instructions: [Instruction],
-  invoices: Map<Id, Invoice>,
-) -> Bool {
-  every id: Id, payment: Id {
-    instructions.has(:call_off_retry(id, payment))
-      == (invoices.get(id) is some(invoice) and needs_call_off(invoice, payment))
-  }
 }
 
 // Rules 4 and 7: each step of collection is for money that's still owed, and not disputed.
