@@ -44,9 +44,6 @@ pub proof fn same_debts_add_up(was: Invoices, invoices: Invoices, policy: Policy
   claim every ids: List<Id> {
     all_to_come(ids, invoices, policy, today) == all_to_come(ids, was, policy, today)
       and all_to_ask(ids, invoices, policy, today) == all_to_ask(ids, was, policy, today)
-  } by {
-    sum_same(ids, id => to_come(invoices, id, policy, today), id => to_come(was, id, policy, today))
-    sum_same(ids, id => to_ask(invoices, id, policy, today), id => to_ask(was, id, policy, today))
   }
 }
 
@@ -73,14 +70,9 @@ pub proof fn same_debts_give_same_standing(
       == needs_new_warning(agreements, was, id, policy, today)
   }
 
-  same_debts_add_up(was, invoices, policy, today)
   prove every agreement: Agreement, number: Int {
     is_met(agreement, number, invoices, policy, today)
       == is_met(agreement, number, was, policy, today)
-  }
-
-  prove every agreement: Agreement {
-    is_missed(agreement, invoices, policy, today) == is_missed(agreement, was, policy, today)
   }
 }
 

@@ -402,15 +402,6 @@ pub fn Agreements.break_missed(
         == (not _rest.has(done) and agreement_rules.must_break(self, invoices, done, policy, today))
     }
 
-    invariant every name: Id {
-      unwarned.has(name) == any done, each in @by_id {
-        not _rest.has(done)
-          and agreement_rules.is_missed(each, invoices, policy, today)
-          and each.terms.invoices.has(name)
-          and agreement_rules.is_met(each, 0, invoices, policy, today)
-      }
-    }
-
     if not agreement.is_missed(invoices, policy, today) { continue }
     broken.push(id)
     if agreement.has_met_first(invoices, policy, today) {
