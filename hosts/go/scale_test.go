@@ -3,6 +3,7 @@ package main
 import (
 	"fmt"
 	"testing"
+	"time"
 
 	"stet/steward"
 )
@@ -43,6 +44,40 @@ func TestTenYearsOfMissedPayments(t *testing.T) {
 			t.Errorf("pays %v: restricted %d times, want %d", pays, got, want)
 		}
 		t.Logf("pays %v: the account takes %d bytes", pays, len(billing.lines[phone].savedAccount))
+	}
+}
+
+// The last shape has as many installments as the calendar has months left.
+func TestHugeAgreements(t *testing.T) {
+	policy := samplePolicy()
+	policy.MaxInstallments, policy.MinInstallment, policy.ToleratedAmount = 1_000_000, 0, 0
+	for _, shape := range []struct{ agreements, invoices, installments int }{
+		{1, 10_000, 6}, {2_000, 1, 2}, {1, 1_000, 95_674},
+	} {
+		var events []steward.Event
+		for deal := range shape.agreements {
+			var invoices []string
+			for at := range shape.invoices {
+				invoices = append(invoices, fmt.Sprint(deal, "-", at))
+				events = append(events, missedInvoice(invoices[at]))
+			}
+			event := agreement(shape.installments, invoices...).(steward.EventAgreementMade)
+			event.Agreement = fmt.Sprint(deal)
+			events = append(events, event)
+		}
+
+		billing := open(t, policy)
+		start := time.Now()
+		must(t, billing.Report(phone, march(6), events...))
+		reported := time.Now()
+		if jobs := billing.TakeJobs(); len(jobs) != 1 {
+			t.Fatalf("%+v: %d notices", shape, len(jobs))
+		}
+		must(t, billing.RunDue(march(15)))
+		t.Logf("%+v: reported in %v, broken in %v", shape, reported.Sub(start), time.Since(reported))
+		if jobs := billing.TakeJobs(); len(jobs) != shape.agreements+1 {
+			t.Errorf("%+v: %d jobs, want each break and one warning", shape, len(jobs))
+		}
 	}
 }
 
