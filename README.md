@@ -1,7 +1,8 @@
 # Lapsing Subscription Steward
 A library for a Go billing service, which decides how to handle a phone plan after a missed payment.
 The service reports what has happened, and the library says when to retry, remind, warn, offer a
-cheaper plan, restrict, restore or cancel. The service keeps the money, the messages and the clock.
+cheaper plan, ask for an installment, restrict, restore or cancel. The service keeps the money, the
+messages and the clock.
 
 ## Build it and run the demo
 The library is written in Stet, and compiles to a plain Go package, with no cgo.
@@ -11,7 +12,7 @@ The library is written in Stet, and compiles to a plain Go package, with no cgo.
     go run .
     go test .
 
-hosts/go is a small billing service, and its demo follows three customers for six weeks. To start
+hosts/go is a small billing service, and its demo follows four customers for six weeks. To start
 your own, copy the `require` and `replace` lines from its go.mod, and its policy.go and billing.go.
 
 ## Call it
@@ -32,8 +33,23 @@ saved, _ := account.Save()
 [src/messages.stet](src/messages.stet) lists the events and instructions, and
 [src/policy.stet](src/policy.stet) the settings, which include the bank holidays. List those of the
 last six months too, since paydays are predicted from them. Events may be repeated, late or out of
-order. `Status` shows what's owed, what protects the line and when the next retry is.
-[NOTES.md](NOTES.md) has the finer rules, and the open questions.
+order. `Status` shows what's owed, what protects the line, when the next retry is and the schedule of
+each running agreement. [NOTES.md](NOTES.md) has the finer rules, and any open question.
+
+A customer who's behind can agree to pay off several invoices in monthly installments, within the
+policy's `MaxInstallments` and `MinInstallment`:
+
+```go
+err := account.Report(policy, steward.EventAgreementMade{Agreement: "deal", Terms: steward.Terms{
+	Invoices: []string{"mar", "apr"}, Total: 200_00, Installments: 3,
+	FirstDate: steward.TimeDate{Year: 2027, Month: 4, Day: 12},
+}}, now) // If it's refused, err is an AgreementRefusal that says why.
+```
+
+Those invoices are then collected only by `RequestInstallment`, whose `Shares` say how much to pay on
+each. Report the payments against the invoices, since an overpayment isn't moved. If an installment
+is missed, a decision says `BreakAgreement`, and the usual collection resumes. An earlier release
+would lose an account's agreements, so don't roll back once one has been accepted.
 
 A boleto that went unpaid can still be paid. If a payment has only ever been reported as not paid, a
 pending report under its id counts like any other, for its own amount and from the day it's
@@ -63,6 +79,8 @@ The service has to do its part:
 - When a decision calls off a retry that's still queued, report `RetryDropped` and decide again in
   the same transaction, as `decide` in billing.go does. If the retry has gone to the bank, report
   only its outcome.
+- When an agreement is accepted, drop the reminders, warnings and offers that are still queued for
+  its invoices, as `dropAgreedNotices` in billing.go does. They ask for the whole debt.
 - Word a warning to ask for its `Amount` less its `Clearing`, and for all of it if that fails.
 - Carry the instructions out promptly and in order, and report each retry's outcome and each
   warning's delivery. A retry's wait starts again after a drop, so empty the queue promptly.
@@ -79,39 +97,56 @@ Restrictions
 - It owes more than the tolerated amount, leaving out open disputes, what has come out of a dispute
   since that warning was sent, and any payment that's within its `PendingDays` banking days. If a
   dispute's end is reported before its opening, the whole debt counts as having come out of it.
-- Such an invoice does restrict an active line, in the policy's hours on a banking day, unless a
-  retry goes first. A retry does so for at most `PendingDays` banking days from the day it fell
-  due, after any promise, and as long again from the day it's made.
-- The line is restored as soon as there's no such invoice. It never becomes restricted or restored
-  without that instruction.
+- Such an invoice does restrict an active line, in the policy's hours on a banking day, unless an
+  agreement spares it or a retry goes first. A retry does so for at most `PendingDays` banking days
+  from the day it fell due, after any promise, and as long again from the day it's made.
+- The line is restored as soon as there's no such invoice, apart from those in an agreement whose
+  first installment is met. It never becomes restricted or restored without that instruction.
 - Confirming a payment that's clearing, for the same amount and within its wait, makes no difference
   to whether a decision at that moment leaves the line restricted.
 
 Collection
-- No retry, reminder, warning or offer is for an invoice that's paid or wholly disputed, and none
-  asks for more than the undisputed debt. When an invoice is settled, the next decision tells the
-  service to stop collecting it, and no later one does.
+- No retry or notice is for an invoice that's paid or wholly disputed, and none asks for more than
+  the undisputed debt. When an invoice is settled, the next decision tells the service to stop
+  collecting it, and no later one does.
 - No retry is made while another payment or retry of the invoice has no outcome.
 - After an invalid method or a revoked authorization, no invoice that was on the account at its
   first report is ever retried. Nothing else bars an invoice's retries.
 - A decision, at any hour, calls off an unanswered retry just if another payment of its invoice is
-  pending, it's for more than the undisputed debt or the invoice's retries have ended, unless the
-  invoice is settled or an earlier decision has called it off.
+  pending, it's for more than the undisputed debt, the invoice's retries have ended or it's in an
+  agreement that goes on, unless the invoice is settled or an earlier decision has called it off.
 - A warning says exactly how much of its amount is clearing within its wait, which is never all.
 - Every notice is counted, and none takes any seven days over the cap. Notices and retries keep to
   the policy's hours.
 - A request to cancel is never refused, and is the first instruction of the next decision. A
   canceled line is never restricted, restored, warned or made an offer.
 
+Agreements
+- The installments that `Status` gives add up to exactly the agreed total, are equal but for the odd
+  centavos in the first, and have the dates and remainders that NOTES.md describes.
+- While every overdue installment is met, the agreement's invoices get no retry, reminder, warning
+  or offer, and start no restriction. While the first is met, they don't keep the line restricted.
+- A notice of an installment gives its date, and asks for exactly its remainder. Its shares add up to
+  that, and each is within what an invoice of the agreement has that's undisputed and not clearing.
+  It's sent only from the reminder gap before that date until the installment is overdue, never twice
+  and never once the agreement is broken.
+- A decision, at any hour, breaks an agreement just if an overdue installment isn't met. It tells the
+  service, no later decision does, and the agreement stays broken.
+- If the first installment is met at that moment, every earlier warning about its invoices is taken
+  off the record, so they restrict the line only after a new one and all its grace. Otherwise the
+  warnings stay as they were.
+
 The record, which those rules go by
-- An event is refused only if its amount conflicts with the record, it's a promise outside the
-  policy, a receipt for a notice that wasn't sent or a drop under an id that its invoice doesn't
-  have. A refused event changes nothing, and nor does the drop of anything but an unanswered retry.
+- An event is refused only if its amount conflicts with the record, it's a new promise outside the
+  policy or during an agreement, a receipt for a notice that wasn't sent or a drop under an id that
+  its invoice doesn't have. An agreement is refused in just the cases that NOTES.md lists. A refused
+  event changes nothing, and nor does the drop of anything but an unanswered retry.
 - An accepted event goes on the record with its own amount and date, unless it's stale or a repeat.
-  Every other total, payment, dispute, promise and warning is kept, except that what comes out of a
-  dispute is excluded from earlier warnings.
+  Every other total, payment, dispute, promise, agreement and warning is kept, except that what
+  comes out of a dispute is excluded from earlier warnings.
 - A decision records each retry and warning as it instructed it, with the amount of the one and the
-  grace of the other, and changes nothing that was reported.
+  grace of the other, and changes nothing that was reported, apart from the warnings that a broken
+  agreement takes off.
 - Repeating an accepted event changes nothing, whatever has been reported or decided since.
 - What `Save` returns always loads, and gives the same account.
 
@@ -132,20 +167,25 @@ The proofs stop in these places:
   and instructions alone. Its random histories have every time zone, holidays, a payday on a fixed
   date, changes of policy and a clock that's set back.
 - That a customer gets at most one notice a day and a limited number of reminders, that a promise
-  holds notices and retries, and that a reminder leaves out what's clearing. The auditor checks
-  these too.
-- That each retry is made on the date that `Status` gives, if the service follows `NextCheck`.
+  holds retries, reminders, warnings and offers, and that a reminder leaves out what's clearing. The
+  auditor checks these too.
+- That each retry is made on the date that `Status` gives, if the service follows `NextCheck`. It
+  gives none while the invoice's agreement runs.
 - That the predicted payday follows a schedule that best fits six months of pay, with or without a
   one-off payment. Where two schedules fit equally well, it may be the wrong one.
 - That a dropped retry falls due again and doesn't count toward the limit, and that a call-off comes
   before any new retry and only once in a decision. The auditor checks these too.
+- That each installment does get its notice, after any first warning that's due, with the remainder
+  divided in the agreement's order. That a decision names each broken agreement only once, and that
+  `Status` lists just the running ones. The auditor checks these too.
 - That no charge leaves the Go caller's queue for an invoice whose retries have ended, while another
   payment is pending or for more than is undisputed, in random histories.
 - That a refused event drops only itself in the Go caller, in random calls.
 - That the Go caller skips just the queued jobs that were called off, in random backlogs.
 - By examples alone: two paydays a month, when reminders, offers and later warnings are sent, which
-  plan is offered, the rest of `Status` and `NextCheck`, loading older accounts and the rest of the
-  Go caller.
+  plan is offered, which reason a refusal gives, that an installment's notice goes before an offer,
+  the rest of `Status` and `NextCheck`, loading older accounts and the rest of the Go caller,
+  including what an agreement drops from its queue.
 
 Arguments are checked on every call, and a bad one gives `ErrInvalidArgument`. An amount is at most
 a billion reais, and a period in the policy at most 366 days. Arithmetic is checked at run time too.
