@@ -1,9 +1,11 @@
 # Notes
 
 ## Open questions
-- **When an agreement breaks, should a retry that it held up go before a restriction?** Here that
-  retry's wait still runs from the day on which it fell due, since the ticket gives no new grace. So
-  one decision can both restrict the line and make the retry. After a promise, the retry goes first.
+- **Should a new card also undo a revoked authorization?** Here it doesn't, by rule 11. Nor does it
+  undo an invalid method that an earlier version saved in a way that can't be told from a
+  revocation. Rules 11 and 16 clash there, and 11 is kept. README.md says which accounts those are.
+- **Should there be a limit on new cards?** The ticket gives none. Each one gives a retry a new wait,
+  so a customer who keeps giving new cards can put off a restriction.
 
 ## Rules that must always hold
 1. My line is restricted only after a warning has reached me, and all the grace it gave has passed.
@@ -28,6 +30,9 @@
     asked to pay more on it than an installment's remainder.
 15. If I pay the first installment and miss a later one, those invoices restrict my line only after
     a new warning and all its grace.
+16. Once I've given a new card, an invalid method that was reported before it no longer stops my
+    retries.
+17. A new card never gets me charged for an invoice that has only been reported as not paid.
 
 ## Other rules
 Timing
@@ -78,7 +83,8 @@ Retries and offers
 - A retry that's due, and hasn't been made, holds off a new restriction too, for one such wait from
   the day on which it fell due, after any promise. After that it holds off nothing, even if it's
   made in that same decision. If clearing payments hold it up, it also stops counting when the wait
-  for one of them runs out. A drop or another failure gives it a new date, and so a new wait.
+  for one of them runs out. A drop, another failure or a new card gives it a new date, and so a new
+  wait. The break of an agreement that held it up doesn't, so one decision can restrict and retry.
 - An invalid method or a revoked authorization counts even if that payment had already failed or
   been confirmed. It's a repeat only if it has the same invoice, payment and reason as an earlier
   one. The account knows of an invoice from the first accepted report that names it.
@@ -91,6 +97,14 @@ Retries and offers
 - A report of a drop changes nothing unless that retry is unanswered. If the invoice has no payment
   with that id, it's also refused, or its repeat could drop a later retry, against rule 8. If the
   bank reports on a dropped retry after all, that counts as for any payment.
+- A new card is always accepted, and is a repeat if the account has ever had its id. For each invoice
+  that the account knows of, it undoes an invalid method and starts the count of retries again. If a
+  charge of the invoice has failed, a retry falls due that day, in place of any other date. Whatever
+  holds up a retry holds it up. The card restores no line, and changes no warning or grace.
+- A charge has failed if a failure was reported for any reason but "not paid". A stale report, of a
+  payment that was already confirmed or had failed for good, counts only if it ends retries.
+- A retry that's unanswered when a new card comes isn't called off for that, and doesn't count toward
+  the new limit. The card's retry waits for it, and takes the date that its failure or drop sets.
 - Paydays are predicted from the last six months, as a fixed date, the end of the month or its nth
   working day. A fixed date is preferred where both fit, and once any schedule has repeated, one-off
   payments are left out. With none expected within `max_payday_wait_days`, the retry uses
