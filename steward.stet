@@ -33,6 +33,8 @@ pub type Account {
   // saved none, and `load_account` fills it in.
   final_failures: Set<FinalFailure>?,
   agreements: Agreements = Agreements.new(),
+  // The id of each new card, so that a repeat changes nothing. `load_account` fills this in too.
+  cards: Set<Id>?,
 }
 
 // Only a field that earlier versions didn't save has a default, so that any other that has gone
@@ -40,7 +42,7 @@ pub type Account {
 Account is Json { is_saved = true }
 
 // Every account that a caller holds is, since each call that makes or edits one claims so.
-spec fn Account.is_current(self) -> Bool { @final_failures is not none }
+spec fn Account.is_current(self) -> Bool { @final_failures is not none and @cards is not none }
 
 // Starts an account whose line is active, in the customer's time zone.
 export fn Account.new(zone: Zone) -> Account {
@@ -48,6 +50,7 @@ export fn Account.new(zone: Zone) -> Account {
   claim result.invoices.is_empty() and result.contacts.times.is_empty()
   claim result.agreements.by_id.is_empty()
   claim result.final_failures is some(failures) and failures.is_empty()
+  claim result.cards is some(cards) and cards.is_empty()
 
   Account {
     zone,
@@ -56,6 +59,7 @@ export fn Account.new(zone: Zone) -> Account {
     contacts: Contacts.new(),
     last_offer: none,
     final_failures: Set<FinalFailure>(),
+    cards: Set<Id>(),
   }
 }
 
@@ -79,6 +83,7 @@ export fn load_account(saved: Str) -> Account fails json.Error {
 
   var account = json.decode_saved<Account>(saved)
   if account.final_failures is none { account.recover_final_failures() }
+  if account.cards is none { account.prepare_for_cards() }
   account
 }
 
@@ -209,6 +214,7 @@ export fn Account.report(edit self, policy: Policy, event: Event, now: Instant)
       if not invoice.balance.payments.has(payment) { fail UnknownRetry { payment } }
       invoice.drop_retry(payment, today)
     })
+    :card_added(card) => @restart_retries(card, today)
     :payment_promised(id, pay_by) => {
       is_in_agreement = @agreements.is_running_for(id, @invoices)
       @change_invoice(
@@ -478,7 +484,8 @@ inline fn Account.change_balance<E>(edit self, id: Id, change: fn(edit Balance) 
   @change_invoice(id, (edit invoice) => invoice.change_balance(change))
 }
 
-// The library doesn't know which card pays which invoice, so the news reaches them all.
+// The library doesn't know which card pays which invoice, so the news reaches them all. It counts
+// even if that payment's fate was already known.
 fn Account.end_retries(edit self, failure: FinalFailure) {
   claim if record.has_heard(old @final_failures, failure) {
     identical(self, old self)
@@ -498,7 +505,17 @@ fn Account.end_retries(edit self, failure: FinalFailure) {
   edit heard = @final_failures else panic("load_account fills this in")
   if heard.has(failure) { return }
   heard.add(failure)
-  for _, edit invoice in @invoices { invoice.end_retries() }
+  for id, edit invoice in @invoices {
+    if failure.reason is :invalid_method { invoice.retries.end() } else { invoice.retries.revoke() }
+    if id == failure.invoice { invoice.retries.note_failed_charge() }
+  }
+}
+
+fn Account.restart_retries(edit self, card: Id, today: Day) {
+  edit cards = @cards else panic("load_account fills this in")
+  if cards.has(card) { return }
+  cards.add(card)
+  for _, edit invoice in @invoices { invoice.retries.restart(today) }
 }
 
 fn Account.record_delivery(edit self, notice: NoticeId, now: Instant) {

@@ -25,8 +25,18 @@ fn Account.recover_final_failures(edit self) {
       }
     }
 
-    if barred_ahead > 0 { invoice.end_retries() }
+    if barred_ahead > 0 { invoice.retries.end() }
   }
 
   @final_failures = failures
+}
+
+// Invoices didn't record whether a charge had failed, or why their retries had ended.
+fn Account.prepare_for_cards(edit self) {
+  for _, edit invoice in @invoices {
+    if invoice.retries.have_ended() { invoice.retries.revoke() }
+    if invoice.retries.is_due() or invoice.retries.made > 0 { invoice.retries.note_failed_charge() }
+  }
+
+  @cards = Set<Id>()
 }

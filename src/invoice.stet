@@ -30,7 +30,7 @@ pub type Invoice {
   pub readonly shows_hardship: Bool,
   pub readonly warnings: List<Warning>,
   pub promises: Promises,
-  pub readonly retries: Retries,
+  pub retries: Retries,
   // The retries that the service has been told to drop if it still can.
   pub readonly called_off: List<Id> = [],
   reminders: Size,
@@ -72,15 +72,13 @@ pub fn Invoice.fail_charge(
   reason: FailureReason,
   today: Day,
 ) {
+  is_stale = @balance.payments.get(payment) is some(:confirmed(_) | :failed)
   is_new_outcome = @balance.fail_payment(payment, total, reason)
-
-  // News about the means of payment counts even if this payment's fate was already known.
-  if is_new_outcome or reason.ends_retries() { @retries.record_failure(reason, today) }
+  if is_new_outcome { @retries.record_failure(reason, today) }
+  if not is_stale and reason is not :not_paid { @retries.note_failed_charge() }
   if @overdue_since is none { @overdue_since = today }
   if reason is :insufficient_funds | :not_paid { @shows_hardship = true }
 }
-
-pub fn Invoice.end_retries(edit self) { @retries.end() }
 
 pub inline fn Invoice.change_balance<E>(edit self, change: fn(edit Balance) fails E) {
   change(edit @balance)

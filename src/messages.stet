@@ -26,6 +26,9 @@ pub type Event =
   // A retry was taken out of the queue, and never reached the bank. It doesn't count toward the
   // limit, and falls due again. This changes nothing unless the retry is unanswered.
   | retry_dropped(invoice: Id, payment: Id)
+  // The customer has given a new card, and an id that the account has had before is a repeat. Each
+  // known invoice's retries start again, unless a revoked authorization has ended them.
+  | card_added(card: Id)
   // The customer promises to pay by the end of this date. The policy may refuse the promise.
   | payment_promised(invoice: Id, pay_by: Date)
   // The customer agrees to pay off some invoices in installments. It may be refused. Their payments

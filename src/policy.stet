@@ -33,7 +33,7 @@ pub data Policy {
   // How long to wait after a notice about an invoice before repeating the message, and how long
   // before an installment's date to send its notice.
   reminder_gap_days: PositiveDays,
-  // The most retries for one invoice.
+  // The most retries for one invoice. A new card starts the count again.
   max_retries: Size,
   // How long after a failed charge to retry, when there's no better date.
   retry_gap_days: PositiveDays,

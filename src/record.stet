@@ -74,7 +74,7 @@ pub spec fn is_refused(
     :notice_delivered(notice) => notice > notices
     :agreement_made(id, terms) =>
       not agreement_rules.accepts(id, terms, agreements, was, policy, today)
-    :cancellation_requested => false
+    :card_added(_) | :cancellation_requested => false
   }
 }
 
@@ -115,6 +115,7 @@ pub spec fn is_recorded(
       }
     }
     :agreement_made(id, terms) => agreement_rules.terms_of(agreements, id) == terms
+    :card_added(_) => true
     :cancellation_requested => line is :canceling | :canceled
   }
 }

@@ -13,7 +13,8 @@ pub type FailureReason =
   | technical
   // The bank gave no reason. Retried after the policy's gap.
   | declined
-  // The card has expired or been stolen, or the account is closed. Never retried.
+  // The card has expired or been stolen, or the account is closed. Not retried until there's a new
+  // card.
   | invalid_method
   // The customer has withdrawn permission to charge. Never retried.
   | authorization_revoked
@@ -26,9 +27,22 @@ pub fn FailureReason.ends_retries(self) -> Bool { self is :invalid_method | :aut
 // The report of a failure that ends retries.
 pub data FinalFailure { invoice: Id, payment: Text, reason: FailureReason }
 
-type State = idle | due(failed_on: Day, reason: FailureReason) | due_again(dropped_on: Day) | barred
+type State =
+  | idle
+  | due(failed_on: Day, reason: FailureReason)
+  // A retry was dropped on this day, or the customer gave a new card.
+  | due_again(day: Day)
+  | barred
 
-pub type Retries { made: Size, state: State }
+pub type Retries {
+  // Since the latest new card.
+  pub readonly made: Size,
+  state: State,
+  // Whether they're barred for good, and not just until there's a new card.
+  pub readonly is_revoked: Bool = false,
+  // Whether there's a charge to retry, and not just a payment that didn't arrive.
+  pub readonly has_failed_charge: Bool = false,
+}
 
 pub Retries is Json
 
@@ -39,7 +53,23 @@ pub spec fn Retries.is_barred(self) -> Bool { @state is :barred }
 
 pub fn Retries.have_ended(self) -> Bool { @state is :barred }
 
+pub fn Retries.is_due(self) -> Bool { @state is :due(_, _) | :due_again(_) }
+
 pub fn Retries.end(edit self) { @state = :barred }
+
+pub fn Retries.revoke(edit self) {
+  @end()
+  @is_revoked = true
+}
+
+pub fn Retries.note_failed_charge(edit self) { @has_failed_charge = true }
+
+// The customer has given a new card, which is no new permission to charge.
+pub fn Retries.restart(edit self, today: Day) {
+  @made = 0
+  if @is_revoked { return }
+  @state = if @has_failed_charge { :due_again(today) } else { :idle }
+}
 
 pub fn Retries.record_failure(edit self, reason: FailureReason, today: Day) {
   // A milder failure that's reported afterward may have happened before.
@@ -47,8 +77,8 @@ pub fn Retries.record_failure(edit self, reason: FailureReason, today: Day) {
 
   match reason {
     :insufficient_funds | :technical | :declined => @state = :due(today, reason)
-    :invalid_method | :authorization_revoked => @end()
-    :not_paid => {}
+    // The account ends the retries, since only it can tell a repeat.
+    :invalid_method | :authorization_revoked | :not_paid => {}
   }
 }
 
@@ -59,16 +89,17 @@ pub fn Retries.record_retry(edit self) {
 
 // A failure that was reported while the retry was queued keeps the date that it set.
 pub fn Retries.record_drop(edit self, today: Day) {
-  @made -= 1
-  if @state is :idle { @state = :due_again(today) }
+  // Only the latest retry can be unanswered, so if none is counted, it came before a new card.
+  if @made > 0 { @made -= 1 }
+  if @state is :idle | :due_again(_) { @state = :due_again(today) }
 }
 
 // Returns the earliest day for the next retry, which may not be a banking day.
 pub fn Retries.earliest_day(self, policy: Policy, customer: Customer) -> Day? {
   claim if @is_barred() { result is none }
 
-  if @made >= policy.max_retries { return none }
-  if @state is :due_again(dropped_on) { return dropped_on }
+  if not @has_failed_charge or @made >= policy.max_retries { return none }
+  if @state is :due_again(day) { return day }
   :due(failed_on, reason) = @state else return none
   if reason is :technical { return failed_on + 1 }
 

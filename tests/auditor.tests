@@ -238,6 +238,7 @@ pub fn Auditor.note(edit self, event: Event, now: Moment) {
       @deals[id] = Deal { terms }
       for invoice in terms.invoices { @bills[invoice].is_agreed = true }
     }
+    :card_added(_) => {}
     :cancellation_requested => @wants_to_cancel = true
   }
 }

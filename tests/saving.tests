@@ -20,8 +20,9 @@ test "an account in the first layout still loads, and its failures are final" {
   service.report(:charge_failed("mar", "boleto", 100_00, :not_paid))
   service.report(:payment_pending("mar", "boleto", 100_00))
   with_new_fields = first_layout
+    .replace(`"idle"`, `"idle","is_revoked":false,"has_failed_charge":false`)
     .replace(`"reminders"`, `"called_off":[],"reminders"`)
-    .replace("]}}\n", `]},"final_failures":[],"agreements":{"by_id":{}}}`)
+    .replace("]}}\n", `]},"final_failures":[],"agreements":{"by_id":{}},"cards":[]}`)
   expect service.account.save() == with_new_fields
 }
 
