@@ -31,12 +31,28 @@ fn Account.recover_final_failures(edit self) {
   @final_failures = failures
 }
 
-// Invoices didn't record whether a charge had failed, or why their retries had ended.
+// Invoices didn't record whether a charge had failed, or why their retries had ended. Where the
+// record can't tell, a new card doesn't get the invoice charged (rules 11 and 17).
 fn Account.prepare_for_cards(edit self) {
-  for _, edit invoice in @invoices {
-    if invoice.retries.have_ended() { invoice.retries.revoke() }
-    if invoice.retries.is_due() or invoice.retries.made > 0 { invoice.retries.note_failed_charge() }
+  failures = @final_failures else panic("load_account fills this in first")
+
+  // Nothing says which invoices were known at a revocation, so it may have reached any that's
+  // barred.
+  has_revoked = failures.any(failure => failure.reason is :authorization_revoked)
+  named = Set.of(failures.map(failure => failure.invoice))
+  for id, edit invoice in @invoices {
+    if has_revoked and invoice.retries.have_ended() { invoice.retries.revoke() }
+    if named.has(id) or shows_failed_charge(invoice) { invoice.retries.note_failed_charge() }
   }
 
   @cards = Set<Id>()
+}
+
+// A failed payment may be a boleto that was pending and then not paid, but that shows hardship.
+fn shows_failed_charge(invoice: Invoice) -> Bool {
+  invoice.retries.is_due()
+    or invoice.retries.made > 0
+    or invoice.balance.payments.any(
+      (_, payment) => payment is :dropped or (payment is :failed and not invoice.shows_hardship)
+    )
 }

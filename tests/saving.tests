@@ -1,6 +1,7 @@
 import json
 import /steward { load_account }
 import /src/dates { at }
+import /src/messages { Event }
 import ./service { Service }
 
 test "an account reads back exactly" {
@@ -49,6 +50,47 @@ test "a revocation that was saved earlier reaches every invoice if it's reported
   service.policy.weekly_contact_cap = 0
   service.report(:charge_failed("mar", "again", 100_00, :authorization_revoked))
   expect service.run_through("05-31") == []
+}
+
+// Returns the invoices that are retried at once if these are reported on 10 March.
+fn retried_after(saved: Str, events: [Event]) -> List<Text> {
+  var service = Service { account: load_account(saved), now: at("2027-03-10 09:00") }
+  for event in events { service.report(event) }
+  service.decide().filter_map(step => if step is :retry_charge(id, _, _) { Text(id) } else { none })
+}
+
+// Saved before there were new cards. An invalid method on "expired" ended the retries of all but
+// "later". "unpaid" and "bounced" were only reported as not paid, the second after it was pending.
+// "declined" was declined, and the rest failed for lack of funds. Two of those had had a retry.
+const expired_layout: Str = embed "expired_layout.json"
+
+test "an account that was saved before new cards is treated as it was until it has one" {
+  var service = Service { account: load_account(expired_layout), now: at("2027-03-09 09:00") }
+  service.policy.weekly_contact_cap = 0
+  service.report(:charge_failed("expired", "card", 100_00, :invalid_method))
+  service.report(:charge_failed("short", "card", 100_00, :insufficient_funds))
+  expect service.account == load_account(expired_layout)
+  expect service.run_through("05-31")
+    == [("03-15", :retry_charge("later", "later/retry-1", 100_00))]
+}
+
+test "a new card reaches the invoices whose saved record shows a failed charge" {
+  expect retried_after(expired_layout, [:card_added("visa")])
+    == ["retried", "dropped", "declined", "expired", "later"]
+}
+
+test "a lack of funds that was saved just like a bounced boleto has to be reported again" {
+  again = Event.charge_failed("short", "again", 100_00, :insufficient_funds)
+  expect retried_after(expired_layout, [again, :card_added("visa")]).has("short")
+}
+
+// Saved before there were new cards. "jan" was revoked, "feb" then failed with an invalid method,
+// and "mar" was then declined. The record would be the same if "feb" had been pending before.
+const mixed_layout: Str = embed "mixed_layout.json"
+
+test "a new card reaches no invoice that a saved revocation may have reached" {
+  expect retried_after(mixed_layout, [:card_added("visa")]) == ["mar"]
+  expect retried_after(revoked_layout, [:card_added("visa")]) == ["apr"]
 }
 
 test "a damaged account is refused" {
