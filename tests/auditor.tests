@@ -15,8 +15,9 @@ pub data Bill {
   // The payments whose failure is final, and those that went unpaid before they were ever pending.
   failed: Set<Text> = Set(),
   unpaid: Set<Text> = Set(),
-  // When each retry that counts toward the limit was made.
+  // When each retry that wasn't dropped was made, and those that came after the latest new card.
   retried: Map<Text, Moment> = Map(),
+  counted: Set<Text> = Set(),
   dropped: Set<Text> = Set(),
   // The amount of each retry, until it's called off.
   standing: Map<Text, Int> = Map(),
@@ -32,13 +33,17 @@ pub data Bill {
   overdue_since: Moment? = none,
   // The latest failure that calls for a retry, until that retry is made.
   to_retry: (Moment, FailureReason)? = none,
-  // When a retry was dropped, until the next is made.
-  dropped_at: Moment? = none,
-  is_barred: Bool = false,
+  // When a retry was dropped or a new card called for one, until the next is made.
+  renewed_at: Moment? = none,
+  has_failed_charge: Bool = false,
+  has_invalid_method: Bool = false,
+  is_revoked: Bool = false,
   reminders: Int = 0,
   // Whether it's in an agreement that hasn't been broken.
   is_agreed: Bool = false,
 }
+
+fn Bill.is_barred(self) -> Bool { @has_invalid_method or @is_revoked }
 
 fn Bill.owed(self) -> Int { @total - @paid.values().sum() - @credited.values().sum() }
 
@@ -102,16 +107,16 @@ fn Bill.has_unknown_fate(self) -> Bool {
 fn Bill.needs_call_off(self, retry: Str) -> Bool {
   amount = @standing.get(retry) else return false
   is_paying = @pending.any((payment, _) => not @is_resolved(payment))
-  is_wrong = is_paying or amount > @undisputed() or @is_barred or @is_agreed
+  is_wrong = is_paying or amount > @undisputed() or @is_barred() or @is_agreed
   @is_unanswered(retry) and @owed() > 0 and is_wrong
 }
 
 fn Bill.has_retry_to_call_off(self) -> Bool { @retried.any((retry, _) => @needs_call_off(retry)) }
 
-// The day that the latest failure or drop has set for a retry.
+// The day that the latest failure, drop or card has set for a retry.
 fn Bill.retry_set_for(self, pay_date: Int?, almanac: Almanac) -> Int? {
   policy = almanac.policy
-  (failed_at, reason) = @to_retry else return almanac.day_of(try @dropped_at)
+  (failed_at, reason) = @to_retry else return almanac.day_of(try @renewed_at)
   failed_on = almanac.day_of(failed_at)
   if reason is :technical { return failed_on + 1 }
   if reason is :insufficient_funds and pay_date is some(day_of_month) {
@@ -124,7 +129,10 @@ fn Bill.retry_set_for(self, pay_date: Int?, almanac: Almanac) -> Int? {
 
 // The day on which the next retry fell due, if it has, whether or not a payment holds it up.
 fn Bill.retry_due_since(self, pay_date: Int?, almanac: Almanac) -> Int? {
-  if @is_barred or @retried.size >= almanac.policy.max_retries or @undisputed() <= 0 { return none }
+  if @is_barred() or @counted.size >= almanac.policy.max_retries or @undisputed() <= 0 {
+    return none
+  }
+
   var day = try @retry_set_for(pay_date, almanac)
   for promised in @promised_days { day = max(day, almanac.runs_out_on(promised)) }
   if day <= almanac.today() { day } else { none }
@@ -204,11 +212,29 @@ pub fn Auditor.note(edit self, event: Event, now: Moment) {
         :invalid_method | :authorization_revoked | :not_paid => {}
       }
 
+      is_final = reason is :invalid_method | :authorization_revoked and not is_repeat
+      is_stale = bill.paid.has(payment) or bill.failed.has(payment)
+      if is_final or (reason is not :not_paid and not is_stale) { bill.has_failed_charge = true }
+
       can_be_paid =
         reason is :not_paid and (bill.unpaid.has(payment) or not bill.pending.has(payment))
       if can_be_paid { bill.unpaid.add(payment) } else { bill.failed.add(payment) }
-      if reason is :invalid_method | :authorization_revoked and not is_repeat {
-        for _, edit known in @bills { known.is_barred = true }
+      if not is_final { return }
+      for _, edit known in @bills {
+        if reason is :invalid_method {
+          known.has_invalid_method = true
+        } else {
+          known.is_revoked = true
+        }
+      }
+    }
+    :card_added(_) => if not is_repeat {
+      for _, edit known in @bills {
+        known.has_invalid_method = false
+        known.counted.clear()
+        if known.owed() <= 0 or not known.has_failed_charge { continue }
+        known.to_retry = none
+        known.renewed_at = now
       }
     }
     :payment_pending(id, payment, amount) => {
@@ -220,8 +246,9 @@ pub fn Auditor.note(edit self, event: Event, now: Moment) {
     :retry_dropped(id, payment) => if @bills[id].is_unanswered(payment) {
       edit bill = @bills[id]
       _ = bill.retried.swap_remove(payment)
+      _ = bill.counted.swap_remove(payment)
       bill.dropped.add(payment)
-      bill.dropped_at = now
+      bill.renewed_at = now
     }
     :payment_promised(id, date) => {
       expect is_repeat
@@ -238,7 +265,6 @@ pub fn Auditor.note(edit self, event: Event, now: Moment) {
       @deals[id] = Deal { terms }
       for invoice in terms.invoices { @bills[invoice].is_agreed = true }
     }
-    :card_added(_) => {}
     :cancellation_requested => @wants_to_cancel = true
   }
 }
@@ -310,10 +336,16 @@ fn Auditor.check_instruction(edit self, instruction: Instruction, almanac: Alman
       expect amount == bill.undisputed() and not bill.is_resolved(payment)
       expect not bill.dropped.has(payment)
       bill.to_retry = none
-      bill.dropped_at = none
+      bill.renewed_at = none
       bill.retried[payment] = almanac.now
       bill.standing[payment] = amount
-      expect bill.retried.size <= policy.max_retries
+      bill.counted.add(payment)
+      expect bill.counted.size <= policy.max_retries
+      expect @heard.any(
+        event => event is :charge_failed(about, _, _, reason)
+          and about == id
+          and reason is not :not_paid
+      )
     }
     :call_off_retry(id, payment) => {
       expect @bills[id].needs_call_off(payment)

@@ -139,6 +139,11 @@ fn installment_event(edit rng: Rng, last_notice: Int, now: Moment) -> Event {
   }
 }
 
+// A new card, whose id may have been given before, or else an event that's drawn as usual.
+fn card_or(edit rng: Rng, take usual: Event) -> Event {
+  if rng.below(6) == 0 { :card_added("card-{rng.below(20)}") } else { usual }
+}
+
 // What the next decision would make of the line, if these were reported first.
 fn line_after(take service: Service, events: [Event]) -> Line {
   for event in events { service.report(event) }
@@ -341,6 +346,55 @@ test "no history of agreements breaks a rule" (seed: u32) {
   _ = audit_history(seed, installment_event)
 }
 
+test "no history with new cards breaks a rule" (seed: u32) {
+  _ = audit_history(seed, (edit rng, last_notice, now) => {
+    usual = match seed % 4 {
+      0 => random_event(edit rng, last_notice, now)
+      1 => contested_event(edit rng, last_notice, now)
+      2 => card_event(edit rng, last_notice, now)
+      else => installment_event(edit rng, last_notice, now)
+    }
+
+    card_or(edit rng, usual)
+  })
+}
+
+// Returns what the version before new cards would have saved.
+fn without_cards(saved: Str) -> Text {
+  var older = saved.replace(`,"cards":[]`, "")
+  for field in ["is_revoked", "has_failed_charge"] {
+    for value in [true, false] { older = older.replace(",\"{field}\":{value}", "") }
+  }
+
+  older
+}
+
+test "an older save decides as it did, and a new card charges it for nothing more" (seed: u32) {
+  var rng = random.new(seed), service = Service {}
+  for _ in 0..60 {
+    draw = if seed % 2 == 0 {
+      random_event(edit rng, 1, service.now)
+    } else {
+      card_event(edit rng, 1, service.now)
+    }
+
+    service.report(draw) catch _ { continue }
+
+    var loaded = Service { ..service, account: load_account(without_cards(service.account.save())) }
+    expect loaded.status() == service.status()
+    expect loaded.decide() == service.decide()
+
+    var kept = copy service
+    kept.report(:card_added("visa"))
+    loaded.report(:card_added("visa"))
+    for at, invoice in loaded.status().unpaid {
+      expect invoice.next_retry is none or invoice.next_retry == kept.status().unpaid[at].next_retry
+    }
+
+    service.now += 1h * rng.below(80)
+  }
+}
+
 // They seldom get far into an agreement, so this customer mostly pays what each notice asks.
 test "no agreement that's mostly kept breaks a rule" (seed: u32) { _ = audit_agreement(seed) }
 
@@ -362,6 +416,29 @@ test "no run of four events at the end of grace breaks a rule" {
       Event.charge_failed("mar", "boleto", 100_00, :not_paid),
       Event.charge_failed("mar", "card", 100_00, :technical),
       Event.dispute_closed("mar", "roaming", 0),
+    )
+    audit_report(edit service, edit auditor, event)
+    _ = audit_decision(edit service, edit auditor)
+  }
+}
+
+// Nor do they often answer a retry, so this tries each order of cards and answers.
+test "no run of five cards, failures and drops breaks a rule" {
+  var service = Service {}, auditor = Auditor {}, latest = "first"
+  service.policy.max_retries = 1
+  audit_report(edit service, edit auditor, :charge_failed("mar", latest, 100_00, :technical))
+  for step in 0..5 {
+    service.now += 24h
+    for instruction in audit_decision(edit service, edit auditor) {
+      if instruction is :retry_charge(_, payment, _) { latest = payment }
+    }
+
+    event = each(
+      Event.card_added("card-{step}"),
+      Event.charge_failed("mar", latest, 100_00, :technical),
+      Event.charge_failed("mar", latest, 100_00, :invalid_method),
+      Event.charge_failed("feb", "card", 100_00, :authorization_revoked),
+      Event.retry_dropped("mar", latest),
     )
     audit_report(edit service, edit auditor, event)
     _ = audit_decision(edit service, edit auditor)
