@@ -67,6 +67,7 @@ func TestBadArgumentsAreRefused(t *testing.T) {
 		"negative amount": billing.Report(phone, march(1), negative),
 		"missing amount":  billing.Report(phone, march(1), steward.EventDisputeOpened{Invoice: "mar", Dispute: "fee"}),
 		"empty id":        billing.Report(phone, march(1), unnamed),
+		"empty card id":   billing.Report(phone, march(1), steward.EventCardAdded{}),
 		"nil event":       billing.Report(phone, march(1), nil),
 		"zero time":       billing.Report(phone, time.Time{}, missed),
 		"zero policy":     open(t, steward.Policy{}).Report(phone, march(1), missed),

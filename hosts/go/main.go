@@ -1,4 +1,4 @@
-// This demo follows four customers whose payments fail on 1 March 2027.
+// This demo follows five customers whose payments fail on 1 March 2027.
 package main
 
 import (
@@ -24,6 +24,7 @@ var customers = map[string]steward.Customer{
 	"Bruno": {MonthlyPrice: 89_90, MonthlyMegabytes: 30_000},
 	"Carla": {MonthlyPrice: 89_90, MonthlyMegabytes: 12_000},
 	"Davi":  {MonthlyPrice: 89_90, MonthlyMegabytes: 30_000},
+	"Elisa": {MonthlyPrice: 89_90, MonthlyMegabytes: 30_000},
 }
 
 func failure(reason steward.FailureReason) steward.Event {
@@ -40,6 +41,7 @@ var story = []struct {
 	{1, "Carla", "hasn't paid her boleto", failure(steward.FailureReasonNotPaid)},
 	{1, "Davi", "hasn't paid February's boleto", steward.EventChargeFailed{Invoice: "feb", Payment: "first", InvoiceTotal: 89_90, Reason: steward.FailureReasonNotPaid}},
 	{1, "Davi", "hasn't paid March's either", failure(steward.FailureReasonNotPaid)},
+	{1, "Elisa", "has an expired card", failure(steward.FailureReasonInvalidMethod)},
 	{2, "Bruno", "disputes R$ 30,00", steward.EventDisputeOpened{Invoice: "mar", Dispute: "roaming", Amount: 30_00}},
 	{2, "Davi", "agrees to pay both in three installments", steward.EventAgreementMade{Agreement: "deal", Terms: steward.Terms{
 		Invoices: []string{"feb", "mar"}, Total: 179_80, Installments: 3, FirstDate: steward.TimeDate{Year: 2027, Month: 3, Day: 11},
@@ -48,6 +50,8 @@ var story = []struct {
 	{6, "Ana", "has paid by the retry", steward.EventPaymentConfirmed{Invoice: "mar", Payment: "mar/retry-1", Amount: 89_90}},
 	{6, "Carla", "promises to pay by 12 March", steward.EventPaymentPromised{Invoice: "mar", PayBy: steward.TimeDate{Year: 2027, Month: 3, Day: 12}}},
 	{9, "Bruno", "gets the warning", steward.EventNoticeDelivered{Notice: 3}},
+	{10, "Elisa", "gives a new card", steward.EventCardAdded{Card: "visa"}},
+	{11, "Elisa", "has paid by the retry", steward.EventPaymentConfirmed{Invoice: "mar", Payment: "mar/retry-1", Amount: 89_90}},
 	{11, "Davi", "pays the first installment", steward.EventPaymentConfirmed{Invoice: "feb", Payment: "pix", Amount: 59_94}},
 	{15, "Carla", "has paid", steward.EventPaymentConfirmed{Invoice: "mar", Payment: "boleto", Amount: 89_90}},
 	{31, "Bruno", "pays a boleto", steward.EventPaymentPending{Invoice: "mar", Payment: "boleto", Amount: 59_90}},

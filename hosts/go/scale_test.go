@@ -81,6 +81,25 @@ func TestHugeAgreements(t *testing.T) {
 	}
 }
 
+func TestANewCardForManyInvoices(t *testing.T) {
+	const invoices = 10_000
+	var events []steward.Event
+	for at := range invoices {
+		event := missed
+		event.Invoice, event.Reason = fmt.Sprint("invoice-", at), steward.FailureReasonDeclined
+		events = append(events, event)
+	}
+	billing := open(t, samplePolicy())
+	must(t, billing.Report(phone, march(1), append(events, invalidMethod("card"))...))
+
+	start := time.Now()
+	must(t, billing.Report(phone, march(10), newCard))
+	t.Logf("took %v", time.Since(start))
+	if got := len(takeRetries(billing)); got != invoices+1 {
+		t.Errorf("%d retries, want %d", got, invoices+1)
+	}
+}
+
 func BenchmarkLoadDecideSave(b *testing.B) {
 	for _, months := range []int{1, 120} {
 		b.Run(fmt.Sprint(months, " unpaid"), func(b *testing.B) {
