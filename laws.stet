@@ -4,7 +4,7 @@
 part of steward
 
 spec fn Account.has_recorded(self, event: Event) -> Bool {
-  record.is_recorded(event, @invoices, @agreements, @contacts.times.size, @line)
+  record.is_recorded(event, @invoices, @agreements, @cards, @contacts.times.size, @line)
     and (record.final_failure_of(event) is not some(failure)
       or record.has_heard(@final_failures, failure))
 }

@@ -154,6 +154,25 @@ export fn Account.report(edit self, policy: Policy, event: Event, now: Instant)
     }
   }
 
+  claim every id: Id {
+    if succeeds {
+      record.notes_bar(event, was, old @final_failures, old @cards, @invoices, id)
+    }
+  }
+
+  claim every card: Id {
+    record.has_card(@cards, card)
+      == (record.has_card(old @cards, card) or event == :card_added(card))
+  }
+
+  // A new card starts every known invoice's retries again, and changes nothing else about it.
+  claim if record.is_new_card(event, old @cards) {
+    @invoices.keys() == was.keys() and every id, invoice in @invoices {
+      invoice.differs_only_in_retries(was[id])
+        and every customer: Customer { record.starts_again(invoice, policy, customer, day) }
+    }
+  }
+
   // Money that was clearing counts for just as much once it's confirmed.
   claim if event is :payment_confirmed(id, payment, amount)
       and was.get(id) is some(before)
@@ -270,7 +289,7 @@ export fn Account.decide(edit self, policy: Policy, customer: Customer, now: Ins
 
   // The record gains just what the service is told to do, and the rest of it is kept.
   claim @zone == old @zone and record.keeps_reports(old @invoices, @invoices)
-  claim @final_failures == old @final_failures
+  claim @final_failures == old @final_failures and @cards == old @cards
   claim record.records_retries(result.instructions, old @invoices, @invoices, day)
   claim record.records_stops(result.instructions, old @invoices, @invoices)
   claim record.records_call_offs(result.instructions, old @invoices, @invoices)
@@ -378,9 +397,19 @@ export fn Account.decide(edit self, policy: Policy, customer: Customer, now: Ins
 
   local = @local(now)
   breaks = @break_agreements(policy, local.day())
+  prove every id, invoice in @invoices {
+    (old @invoices).get(id) is some(was)
+      and if agreement_rules.needs_new_warning(old @agreements, old @invoices, id, policy, day) {
+        invoice.warnings.is_empty()
+      } else {
+        identical(invoice, was)
+      }
+  }
+
   held = @agreements.held_invoices()
   var instructions = List<Instruction>()
   if @update_line(held, policy, customer, local) is some(change) { instructions.push(change) }
+  prove (@line is :restricted) == (old self).calls_for_restriction(policy, customer, time)
   instructions.append(breaks)
   instructions.append(@close_settled_invoices())
   instructions.append(@call_off_retries(held))
@@ -390,6 +419,7 @@ export fn Account.decide(edit self, policy: Policy, customer: Customer, now: Ins
     (old @invoices).get(id) is some(was)
       and identical(was.balance, invoice.balance)
       and was.retries.is_barred() == invoice.retries.is_barred()
+      and was.retries.has_failed_charge == invoice.retries.has_failed_charge
   }
 
   prove every instruction in instructions { rules.fits_the_debt(instruction, old @invoices) }
@@ -490,10 +520,12 @@ fn Account.end_retries(edit self, failure: FinalFailure) {
   claim if record.has_heard(old @final_failures, failure) {
     identical(self, old self)
   } else {
-    every _, invoice in @invoices { invoice.retries.is_barred() }
+    every id, invoice in @invoices {
+      invoice.retries.is_end_of((old @invoices)[id].retries, failure, id)
+    }
   }
 
-  claim @is_current() and (old self).is_current()
+  claim @final_failures is not none and old @final_failures is not none
   claim every other: FinalFailure {
     record.has_heard(@final_failures, other)
       == (record.has_heard(old @final_failures, other) or other == failure)
@@ -506,16 +538,44 @@ fn Account.end_retries(edit self, failure: FinalFailure) {
   if heard.has(failure) { return }
   heard.add(failure)
   for id, edit invoice in @invoices {
+    invariant every done, each in @invoices {
+      was = (old @invoices)[done].retries
+      if _rest.has(done) { each.retries == was } else { each.retries.is_end_of(was, failure, done) }
+    }
+
     if failure.reason is :invalid_method { invoice.retries.end() } else { invoice.retries.revoke() }
     if id == failure.invoice { invoice.retries.note_failed_charge() }
   }
 }
 
 fn Account.restart_retries(edit self, card: Id, today: Day) {
+  claim if record.has_card(old @cards, card) {
+    identical(self, old self)
+  } else {
+    every id, invoice in @invoices {
+      invoice.retries.is_restart_of((old @invoices)[id].retries, today)
+    }
+  }
+
+  claim @cards is not none and old @cards is not none
+  claim every other: Id {
+    record.has_card(@cards, other) == (record.has_card(old @cards, other) or other == card)
+  }
+
+  claim @invoices.keys() == (old @invoices).keys()
+  claim every id, invoice in @invoices { invoice.differs_only_in_retries((old @invoices)[id]) }
+
   edit cards = @cards else panic("load_account fills this in")
   if cards.has(card) { return }
   cards.add(card)
-  for _, edit invoice in @invoices { invoice.retries.restart(today) }
+  for _, edit invoice in @invoices {
+    invariant every done, each in @invoices {
+      was = (old @invoices)[done].retries
+      if _rest.has(done) { each.retries == was } else { each.retries.is_restart_of(was, today) }
+    }
+
+    invoice.retries.restart(today)
+  }
 }
 
 fn Account.record_delivery(edit self, notice: NoticeId, now: Instant) {

@@ -34,6 +34,8 @@ fn Account.recover_final_failures(edit self) {
 // Invoices didn't record whether a charge had failed, or why their retries had ended. Where the
 // record can't tell, a new card doesn't get the invoice charged (rules 11 and 17).
 fn Account.prepare_for_cards(edit self) {
+  claim @is_current()
+
   failures = @final_failures else panic("load_account fills this in first")
 
   // Nothing says which invoices were known at a revocation, so it may have reached any that's

@@ -8,7 +8,7 @@ import ./balance { Centavos, Dispute, Id, Payment }
 import ./calendar { Day, Instant }
 import ./invoice { Invoice, Invoices }
 import ./messages { Event, Instruction, Line }
-import ./policy { Policy }
+import ./policy { Customer, Policy }
 import ./retries { FinalFailure }
 import ./rules
 import ./warning { Warning }
@@ -83,13 +83,13 @@ pub spec fn is_recorded(
   event: Event,
   invoices: Invoices,
   agreements: Agreements,
+  cards: Set<Id>?,
   notices: Int,
   line: Line,
 ) -> Bool {
   match event {
     :charge_failed(id, payment, total, reason) => total_of(invoices, id) == total
       and is_overdue(invoices, id)
-      and (is_barred(invoices, id) or reason is not :invalid_method | :authorization_revoked)
       and (shows_hardship(invoices, id) or reason is not :insufficient_funds | :not_paid)
       and match payment_of(invoices, id, payment) {
         some(:confirmed(_) | :failed) => true
@@ -115,7 +115,7 @@ pub spec fn is_recorded(
       }
     }
     :agreement_made(id, terms) => agreement_rules.terms_of(agreements, id) == terms
-    :card_added(_) => true
+    :card_added(card) => has_card(cards, card)
     :cancellation_requested => line is :canceling | :canceled
   }
 }
@@ -140,6 +140,20 @@ spec fn is_barred(invoices: Invoices, id: Id) -> Bool {
   invoices.get(id) is some(invoice) and invoice.retries.is_barred()
 }
 
+spec fn is_revoked(invoices: Invoices, id: Id) -> Bool {
+  invoices.get(id) is some(invoice) and invoice.retries.is_revoked
+}
+
+spec fn has_failed_charge(invoices: Invoices, id: Id) -> Bool {
+  invoices.get(id) is some(invoice) and invoice.retries.has_failed_charge
+}
+
+pub spec fn has_card(cards: Set<Id>?, card: Id) -> Bool { cards is some(ids) and ids.has(card) }
+
+pub spec fn is_new_card(event: Event, cards: Set<Id>?) -> Bool {
+  event is :card_added(card) and not has_card(cards, card)
+}
+
 pub spec fn final_failure_of(event: Event) -> FinalFailure? {
   :charge_failed(invoice, payment, _, reason) = event else return none
   if reason is not :invalid_method | :authorization_revoked { return none }
@@ -150,8 +164,8 @@ pub spec fn has_heard(heard: Set<FinalFailure>?, failure: FinalFailure) -> Bool 
   heard is some(failures) and failures.has(failure)
 }
 
-// What a failure shows about an invoice is noted for good, and nothing else shows it. Rule 11: the
-// first report of a final one bars every invoice that was known.
+// What a failure shows about an invoice is noted for good, and nothing else shows it. Rule 17: one
+// that has only been reported as not paid has no failed charge.
 pub spec fn notes_failure(
   event: Event,
   was: Invoices,
@@ -161,11 +175,45 @@ pub spec fn notes_failure(
 ) -> Bool {
   has_failed = event is :charge_failed(about, _, _, _) and about == id
   is_short = event is :charge_failed(_, _, _, :insufficient_funds | :not_paid)
-  is_reached = final_failure_of(event) is some(failure)
-    and (has_failed or (was.has(id) and not has_heard(heard, failure)))
+  is_charge = event is :charge_failed(_, payment, _, reason)
+    and reason is not :not_paid
+    and (payment_of(was, id, payment) is not some(:confirmed(_) | :failed)
+      or is_new_final_failure(event, heard))
   is_overdue(invoices, id) == (is_overdue(was, id) or has_failed)
     and shows_hardship(invoices, id) == (shows_hardship(was, id) or (has_failed and is_short))
-    and is_barred(invoices, id) == (is_barred(was, id) or is_reached)
+    and has_failed_charge(invoices, id)
+      == (has_failed_charge(was, id) or (has_failed and is_charge))
+}
+
+spec fn is_new_final_failure(event: Event, heard: Set<FinalFailure>?) -> Bool {
+  final_failure_of(event) is some(failure) and not has_heard(heard, failure)
+}
+
+// Rules 11 and 16: the first report of a final failure bars its invoice and every one that was
+// known. A new card lifts the bar, just if no revocation has reached that invoice.
+pub spec fn notes_bar(
+  event: Event,
+  was: Invoices,
+  heard: Set<FinalFailure>?,
+  cards: Set<Id>?,
+  invoices: Invoices,
+  id: Id,
+) -> Bool {
+  is_named = event is :charge_failed(about, _, _, _) and about == id
+  is_reached = is_new_final_failure(event, heard) and (is_named or was.has(id))
+  is_revocation = event is :charge_failed(_, _, _, :authorization_revoked)
+  is_lifted = is_new_card(event, cards) and not is_revoked(was, id)
+  is_barred(invoices, id) == ((is_barred(was, id) and not is_lifted) or is_reached)
+    and is_revoked(invoices, id) == (is_revoked(was, id) or (is_reached and is_revocation))
+}
+
+// After a new card, no retry is counted, and one falls due that day if there's a charge to retry.
+pub spec fn starts_again(invoice: Invoice, policy: Policy, customer: Customer, today: Day) -> Bool {
+  retries = invoice.retries
+  retries.made == 0
+    and (retries.is_revoked
+      or retries.earliest_day(policy, customer)
+        == if retries.has_failed_charge and policy.max_retries > 0 { today } else { none })
 }
 
 // A confirmation is final, and overrides a failure. After a failure, a pending report counts only
@@ -356,6 +404,8 @@ pub spec fn keeps_reports(was: Invoices, invoices: Invoices) -> Bool {
           and after.overdue_since == before.overdue_since
           and after.shows_hardship == before.shows_hardship
           and after.retries.is_barred() == before.retries.is_barred()
+          and after.retries.is_revoked == before.retries.is_revoked
+          and after.retries.has_failed_charge == before.retries.has_failed_charge
       } else {
         true
       }

@@ -51,6 +51,19 @@ pub fn Retries.new() -> Retries { Retries { made: 0, state: :idle } }
 // For claims, which mustn't share `have_ended` with the code that they judge.
 pub spec fn Retries.is_barred(self) -> Bool { @state is :barred }
 
+// What a final failure leaves of one invoice's retries.
+pub spec fn Retries.is_end_of(self, was: Retries, failure: FinalFailure, invoice: Id) -> Bool {
+  @state is :barred
+    and @is_revoked == (was.is_revoked or failure.reason is not :invalid_method)
+    and @has_failed_charge == (was.has_failed_charge or invoice == failure.invoice)
+}
+
+// What a new card makes of them.
+pub spec fn Retries.is_restart_of(self, was: Retries, today: Day) -> Bool {
+  renewed = if was.has_failed_charge { State.due_again(today) } else { State.idle }
+  self == Retries { ..was, made: 0, state: if was.is_revoked { was.state } else { renewed } }
+}
+
 pub fn Retries.have_ended(self) -> Bool { @state is :barred }
 
 pub fn Retries.is_due(self) -> Bool { @state is :due(_, _) | :due_again(_) }
@@ -96,7 +109,7 @@ pub fn Retries.record_drop(edit self, today: Day) {
 
 // Returns the earliest day for the next retry, which may not be a banking day.
 pub fn Retries.earliest_day(self, policy: Policy, customer: Customer) -> Day? {
-  claim if @is_barred() { result is none }
+  claim if @is_barred() or not @has_failed_charge { result is none }
 
   if not @has_failed_charge or @made >= policy.max_retries { return none }
   if @state is :due_again(day) { return day }

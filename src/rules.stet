@@ -186,6 +186,7 @@ spec fn may_ask(invoice: Invoice, amount: Int) -> Bool {
 
 spec fn may_charge(invoice: Invoice, amount: Int) -> Bool {
   may_ask(invoice, amount)
+    and invoice.retries.has_failed_charge
     and not invoice.retries.is_barred()
     and every _, payment in invoice.balance.payments {
       payment is :confirmed(_) | :failed | :unpaid | :dropped
@@ -211,7 +212,7 @@ pub spec fn needs_call_off(invoice: Invoice, payment: Id, is_held: Bool) -> Bool
     and not invoice.called_off.has(payment)
 }
 
-// Rules 4 and 7: each step of collection is for money that's still owed, and not disputed.
+// Rules 4, 7 and 17: each step of collection is for money that's still owed, and not disputed.
 pub spec fn fits_the_debt(instruction: Instruction, invoices: Map<Id, Invoice>) -> Bool {
   match instruction {
     :retry_charge(id, _, amount) =>
