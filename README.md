@@ -12,7 +12,7 @@ The library is written in Stet, and compiles to a plain Go package, with no cgo.
     go run .
     go test .
 
-hosts/go is a small billing service, and its demo follows four customers for six weeks. To start
+hosts/go is a small billing service, and its demo follows five customers for six weeks. To start
 your own, copy the `require` and `replace` lines from its go.mod, and its policy.go and billing.go.
 
 ## Call it
@@ -61,13 +61,29 @@ reported. Every other pending report that follows a failure is stale. There are 
 - Earlier versions saved no reason for a failure, so the failures that they recorded are final.
   Report a late payment of such a boleto, and its confirmation, under one new id.
 
-A revoked authorization or an invalid method ends, for good, the retries of every invoice that the
-account knows of at that moment. There are two limits:
+A revoked authorization or an invalid method ends the retries of every invoice that the account
+knows of at that moment: the first for good, and the second until there's a new card. There are two
+limits:
 - An invoice that's first reported afterward is retried as usual, and a repeat of that report
   doesn't reach it. If permission is still withdrawn, report that as the reason for its own failure.
 - Earlier versions ended only the retries of the invoice that was named. Loading such an account
   also ends those of the invoices that were first reported before that one. To reach the rest,
   report the revocation again under a new payment id.
+
+When the customer gives a new card, report `steward.EventCardAdded{Card: id}`. Use a new id each
+time, even for a card that they've had before, or it's taken for a repeat. Each known invoice's
+count of retries starts again, and unless permission was revoked, a retry falls due that day if a
+charge of it has failed. The release before new cards can't load what this one saves, with or
+without a card, so don't roll back to it or run the two together. There are three limits:
+- A failure doesn't say which card it was about. So a new one counts even if it was for a charge to
+  the old card, and an invalid method ends the retries again, until the next new card.
+- Earlier versions didn't save which invoices a revocation had reached. If an account that they
+  saved has had one, a new card undoes none of the endings that they recorded. Nor does it if the
+  ending comes from the first versions, which didn't save its reason.
+- They didn't save whether a charge had failed either, so a new card retries only where their record
+  shows it. Above all, a lack of funds that was never retried looks just like a boleto that bounced,
+  once another invoice's invalid method has ended its retries. To have such an invoice retried,
+  report its failure under a new payment id before you report the card.
 
 The service has to do its part:
 - Call `Decide` after reporting, and again at `decision.NextCheck`. If an event is refused, go on
@@ -110,8 +126,14 @@ Collection
   the undisputed debt. When an invoice is settled, the next decision tells the service to stop
   collecting it, and no later one does.
 - No retry is made while another payment or retry of the invoice has no outcome.
-- After an invalid method or a revoked authorization, no invoice that was on the account at its
-  first report is ever retried. Nothing else bars an invoice's retries.
+- After a revoked authorization, no invoice that was on the account at its first report is ever
+  retried. After an invalid method, none is until there's a new card. Nothing else bars an invoice's
+  retries.
+- No retry is for an invoice that has only been reported as not paid, with or without a new card.
+- A new card is never refused. It lifts every bar that only an invalid method set, and sets each
+  known invoice's count of retries to none. Unless a revocation has reached an invoice or the policy
+  allows no retries, that day becomes the earliest for its next retry, just if a charge of it has
+  failed. The card changes nothing else about an invoice, and doesn't change the line.
 - A decision, at any hour, calls off an unanswered retry just if another payment of its invoice is
   pending, it's for more than the undisputed debt, the invoice's retries have ended or it's in an
   agreement that goes on, unless the invoice is settled or an earlier decision has called it off.
@@ -151,21 +173,24 @@ The record, which those rules go by
 - What `Save` returns always loads, and gives the same account.
 
 The proofs stop in these places:
-- They take the earliest day for a retry from the code, so they don't show that it's the right day.
+- They take the earliest day for a retry from the code, so they don't show that it's the right day,
+  except just after a new card.
 - They compare a clearing payment with a confirmed one for a single decision, and not over the days
   that follow.
 - They don't cover what an earlier version recorded or saved. In particular, it could ignore an
   invalid method or a revocation for a payment that already had an outcome. Reporting that again
   ends the retries. It also left a warning standing if a dispute's end came before its opening, and
-  those warnings still stand.
+  those warnings still stand. What a new card does for such an account is only tested.
 - They end at the instructions, and say nothing of a job that's waiting in the service's queue.
 - They take the service's word for the time, the holidays and what has happened.
 
 ## What's only tested
-- That retries happen, on the right dates and within their limit, and that a first warning is sent
-  when it's due. An independent auditor checks those, and most of the rules above, from the events
-  and instructions alone. Its random histories have every time zone, holidays, a payday on a fixed
-  date, changes of policy and a clock that's set back.
+- That retries happen, a new card's included, on the right dates and within their limit, and that a
+  first warning is sent when it's due. An independent auditor checks those, and most of the rules
+  above, from the events and instructions alone. Its random histories have every time zone,
+  holidays, a payday on a fixed date, changes of policy and a clock that's set back.
+- That an account that was saved before new cards gets the same decision as it would have, and that
+  a new card gets it no retry that a fuller record wouldn't, in random histories.
 - That a customer gets at most one notice a day and a limited number of reminders, that a promise
   holds retries, reminders, warnings and offers, and that a reminder leaves out what's clearing. The
   auditor checks these too.

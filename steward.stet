@@ -397,6 +397,9 @@ export fn Account.decide(edit self, policy: Policy, customer: Customer, now: Ins
 
   local = @local(now)
   breaks = @break_agreements(policy, local.day())
+
+  // The line is judged by the invoices as they were, apart from the warnings that a break takes
+  // off.
   prove every id, invoice in @invoices {
     (old @invoices).get(id) is some(was)
       and if agreement_rules.needs_new_warning(old @agreements, old @invoices, id, policy, day) {
