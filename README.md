@@ -108,16 +108,21 @@ These hold for every call that returns, whatever the policy, the time zone, the 
 Restrictions
 - A line is restricted, or left restricted, only over an invoice that has a delivered warning. Only
   a warning's own receipt marks it as delivered.
-- The grace of each of its delivered warnings has passed, and so has each promised date, with
-  `ClearingDays` more banking days after each. Weekends and the policy's holidays don't count.
-- It owes more than the tolerated amount, leaving out open disputes, what has come out of a dispute
-  since that warning was sent, and any payment that's within its `PendingDays` banking days. If a
-  dispute's end is reported before its opening, the whole debt counts as having come out of it.
+- The grace of each of that invoice's delivered warnings has passed, and so has each date promised
+  for it, with `ClearingDays` more banking days after each. Grace is in calendar days. Banking days
+  leave out weekends and the policy's holidays.
+- That invoice owes more than the tolerated amount, leaving out open disputes, any payment that has
+  been pending for at most `PendingDays` banking days, and what has come out of a dispute since the
+  warning was sent. If a dispute's end is reported before its opening, the whole debt counts as
+  having come out of it.
 - Such an invoice does restrict an active line, in the policy's hours on a banking day, unless an
-  agreement spares it or a retry goes first. A retry does so for at most `PendingDays` banking days
-  from the day it fell due, after any promise, and as long again from the day it's made.
-- The line is restored as soon as there's no such invoice, apart from those in an agreement whose
-  first installment is met. It never becomes restricted or restored without that instruction.
+  agreement spares it or a retry goes first.
+- A retry goes first for at most `PendingDays` banking days from the day it fell due, after any
+  promise, and as long again from the day it's made. A drop, a failure or a new card can start that
+  wait again, so there's no limit on the whole delay.
+- A decision, at any hour, restores the line if there's no such invoice. One in a running agreement
+  whose first installment is met doesn't count.
+- The line is never restricted or restored without an instruction to the service.
 - Confirming a payment that's clearing, for the same amount and within its wait, makes no difference
   to whether a decision at that moment leaves the line restricted.
 
@@ -126,17 +131,17 @@ Collection
   the undisputed debt. When an invoice is settled, the next decision tells the service to stop
   collecting it, and no later one does.
 - No retry is made while another payment or retry of the invoice has no outcome.
-- After a revoked authorization, no invoice that was on the account at its first report is ever
-  retried. After an invalid method, none is until there's a new card. Nothing else bars an invoice's
-  retries.
+- Once a revoked authorization is first accepted, no invoice that's on the account at that moment is
+  ever retried. After an invalid method, none is until there's a new card.
 - No retry is for an invoice that has only been reported as not paid, with or without a new card.
-- A new card is never refused. It lifts every bar that only an invalid method set, and sets each
-  known invoice's count of retries to none. Unless a revocation has reached an invoice or the policy
-  allows no retries, that day becomes the earliest for its next retry, just if a charge of it has
-  failed. The card changes nothing else about an invoice, and doesn't change the line.
-- A decision, at any hour, calls off an unanswered retry just if another payment of its invoice is
-  pending, it's for more than the undisputed debt, the invoice's retries have ended or it's in an
-  agreement that goes on, unless the invoice is settled or an earlier decision has called it off.
+- A new card is never refused. For each known invoice, it undoes an invalid method and starts the
+  count of retries again. It doesn't change the line, or anything about an invoice but its retries.
+- The card makes a retry due that day for each unpaid invoice whose charge has failed, unless a
+  revocation has reached it or the policy allows no retries. That it's then made is only tested.
+- A decision, at any hour, calls off an unanswered retry in these cases and no others: another
+  payment of its invoice is pending, it's for more than the undisputed debt, a revocation or an
+  invalid method has ended the invoice's retries, or the invoice is in a running agreement. No later
+  decision calls it off again, and a settled invoice gets only its stop.
 - A warning says exactly how much of its amount is clearing within its wait, which is never all.
 - Every notice is counted, and none takes any seven days over the cap. Notices and retries keep to
   the policy's hours.
@@ -146,14 +151,15 @@ Collection
 Agreements
 - The installments that `Status` gives add up to exactly the agreed total, are equal but for the odd
   centavos in the first, and have the dates and remainders that NOTES.md describes.
-- While every overdue installment is met, the agreement's invoices get no retry, reminder, warning
-  or offer, and start no restriction. While the first is met, they don't keep the line restricted.
+- Until an agreement is broken, its invoices get no retry, reminder, warning or offer, and start no
+  restriction. Nor do they keep the line restricted, as long as the first installment is met.
 - A notice of an installment gives its date, and asks for exactly its remainder. Its shares add up to
   that, and each is within what an invoice of the agreement has that's undisputed and not clearing.
   It's sent only from the reminder gap before that date until the installment is overdue, never twice
   and never once the agreement is broken.
-- A decision, at any hour, breaks an agreement just if an overdue installment isn't met. It tells the
-  service, no later decision does, and the agreement stays broken.
+- A decision, at any hour, breaks an agreement if an overdue installment isn't met, and never
+  otherwise. It tells the service, and no later decision does. The agreement stays broken, even if
+  the customer catches up.
 - If the first installment is met at that moment, every earlier warning about its invoices is taken
   off the record, so they restrict the line only after a new one and all its grace. Otherwise the
   warnings stay as they were.
@@ -163,8 +169,10 @@ The record, which those rules go by
   policy or during an agreement, a receipt for a notice that wasn't sent or a drop under an id that
   its invoice doesn't have. An agreement is refused in just the cases that NOTES.md lists. A refused
   event changes nothing, and nor does the drop of anything but an unanswered retry.
-- An accepted event goes on the record with its own amount and date, unless it's stale or a repeat.
-  Every other total, payment, dispute, promise, agreement and warning is kept, except that what
+- An accepted event goes on the record with its own amount, unless it's a repeat or an outcome has
+  overtaken it. A pending payment, a promise and a warning's receipt get their own dates too. The
+  date of a failure, which times the first warning and the retry, is only tested.
+- Every other total, payment, dispute, promise, agreement and warning is kept, except that what
   comes out of a dispute is excluded from earlier warnings.
 - A decision records each retry and warning as it instructed it, with the amount of the one and the
   grace of the other, and changes nothing that was reported, apart from the warnings that a broken
@@ -173,15 +181,16 @@ The record, which those rules go by
 - What `Save` returns always loads, and gives the same account.
 
 The proofs stop in these places:
-- They take the earliest day for a retry from the code, so they don't show that it's the right day,
-  except just after a new card.
+- They say when a retry or a notice mustn't go out, and not that one ever does. Nor do they show
+  that a retry falls due on the right day, except just after a new card.
 - They compare a clearing payment with a confirmed one for a single decision, and not over the days
   that follow.
 - They don't cover what an earlier version recorded or saved. In particular, it could ignore an
   invalid method or a revocation for a payment that already had an outcome. Reporting that again
   ends the retries. It also left a warning standing if a dispute's end came before its opening, and
   those warnings still stand. What a new card does for such an account is only tested.
-- They end at the instructions, and say nothing of a job that's waiting in the service's queue.
+- They end at the instructions. A job that waits in the service's queue can go out of date, so a
+  queued notice may ask for money that has since been paid or disputed.
 - They take the service's word for the time, the holidays and what has happened.
 
 ## What's only tested
@@ -197,7 +206,8 @@ The proofs stop in these places:
 - That each retry is made on the date that `Status` gives, if the service follows `NextCheck`. It
   gives none while the invoice's agreement runs.
 - That the predicted payday follows a schedule that best fits six months of pay, with or without a
-  one-off payment. Where two schedules fit equally well, it may be the wrong one.
+  one-off payment. Where two schedules fit equally well, it may be the wrong one. Pay that comes on
+  a Saturday isn't covered, and can give the wrong day.
 - That a dropped retry falls due again and doesn't count toward the limit, and that a call-off comes
   before any new retry and only once in a decision. The auditor checks these too.
 - That each installment does get its notice, after any first warning that's due, with the remainder
