@@ -78,3 +78,92 @@ Timing
 - Where two schedules tie, a retry can go before payday. Someone paid on the fifth banking day from
   July to December 2026 is retried on 7 January, and paid on the 8th. It was early in two months
   of 24.
+
+## 8 January 2027, of 0e6f341 (a second look)
+Two more bugs, each of which needs an unusual report. The code hasn't changed since the review above,
+so its two bugs stand. The cases have the same setup.
+
+### What I tried
+All of it went through the Go package that `stet release` built. README.md's steps to build, run the
+demo and test all work.
+- Accounts saved by the two releases that came before rule 11 (7eb289f and 97b6e67), about 2,000
+  from each with a revocation. With a new card too, no invoice was retried that README.md says is
+  safe, and reporting the revocation under a new id reached the rest.
+- 6,000 histories with the least and greatest settings and amounts, in every zone, from 1970 to
+  8999. No call was stopped, and every save loaded.
+- 1,500 histories with no agreements, decided every hour and also just at `NextCheck` and after
+  reports. The two gave the same instructions at the same times.
+- 10,000 customers who pay just what each warning or installment's notice asks, on its last day.
+  None was restricted. A lost dispute often broke an agreement, as below.
+- Paydays on pairs of fixed dates, with a thirteenth salary, weekly, and after a change of job. The
+  pairs were wrong only in May and June 2028, and the ones that I checked were ties.
+- Nil, zero and pointer arguments, slices changed after a call, `Close` while other goroutines call,
+  saved JSON with its keys sorted, and 40,000 lines in the sample service.
+
+### Bugs
+**1. A customer with an older account is charged after revoking permission.**
+- Input: a release from before rule 11 (7eb289f or 97b6e67) records that "feb" failed with an invalid
+  method on 1 March, under the payment id "card", and saves the account. This release loads it.
+  "mar" is declined on 2 March. On 3 March a revoked authorization is reported for the first time,
+  on "feb" under "card".
+- Right: "mar" is never retried, by rule 11. NOTES.md says that a revocation "counts even if that
+  payment had already failed", and is "a repeat only if it has the same invoice, payment and reason
+  as an earlier one". The same three reports on a new account give no retry. README.md's advice to
+  use a new payment id is about a revocation that the earlier version had recorded, and this is none.
+- Seen: `Report` returns no error, and "mar/retry-1" charges R$ 100 on 8 March.
+
+**2. The sample service asks for the whole debt after an agreement that's passed as a pointer.**
+- Input: under the full sample policy, "mar" is reported as not paid on 1 March, and its warning is
+  queued at 09:00 on 8 March. At 09:01 `Billing.Report` gets `&steward.EventAgreementMade{…}`, for
+  R$ 100 in two installments from 18 March. `TakeJobs` follows.
+- Right: no job, as when the event is passed by value. The library accepts the pointer, and `Status`
+  shows the agreement. NOTES.md says that an agreement drops the warnings that are still queued, and
+  rule 14 allows a request for R$ 50 at most.
+- Seen: no error, and then "warn: pay R$ 100,00 within 15 days".
+
+### For the owner to decide
+None of these is against README.md or NOTES.md, but each could hurt someone. I saw each happen.
+
+Agreements
+- **A customer who pays all that she's asked can lose her agreement.** "feb" and "mar" are declined,
+  and agreed in two installments from 11 March, with R$ 30 of "mar" disputed. She pays the first. The
+  notice of 7 April asks for R$ 70, the dispute is rejected on 8 April, and she pays the R$ 70 on
+  11 April. Nothing asks for the rest. On 15 April the agreement is broken and she's charged R$ 30.
+  Should a remainder that grows get another notice?
+- **A first installment that's merely slow to clear costs the agreement and the line.** "mar" is
+  warned of on 8 March, and agreed in three installments from 29 March. The first is pending that
+  day. On 2 April the agreement is broken and the line restricted. The confirmation on 5 April
+  restores nothing, and a new agreement is refused.
+- **A paid invoice in an agreement restores a line for nothing.** "feb" was paid on 2 March, and
+  "mar" restricts the line on 29 March. An agreement on 31 March for both, R$ 200 in two installments
+  from 10 April, restores it at once. Nothing is asked for until 6 May.
+- **A retry that's at the bank doesn't hold up an installment's notice.** With R$ 100 unanswered, the
+  notice asked for R$ 50. Both arrived, so R$ 150 was paid on a R$ 100 invoice.
+
+Restrictions
+- **Paying two bills under one invoice gets the line cut off.** With R$ 200 confirmed on "feb" and
+  nothing on "mar", "mar" was retried, and restricted the line when that failed. Neither `Report` nor
+  `Status` shows the excess.
+- **What comes out of a dispute isn't charged if the last retry succeeded.** "mar" is declined, R$ 30
+  is disputed, and the retry for R$ 70 is confirmed. The dispute is rejected on 15 March. There's a
+  warning but no retry, and the line is restricted on 2 April, with a good card and a retry to spare.
+- **The bank's outages use up the retries.** After technical failures on 1, 3 and 5 March there's no
+  other retry, and the line is restricted on 29 March.
+- **Disputes can put off a restriction again and again.** Disputing R$ 95 of R$ 100 and losing the
+  next day brings a new warning and a new grace. Three of those moved it from 29 March to 20 May.
+
+The order of reports
+- A lack of funds that's reported after "not paid", under the same id, is never retried, and the line
+  is restricted on 29 March. In the other order it's retried on 8 March. A test expects the like, but
+  NOTES.md doesn't say so, and README.md says that events may be out of order.
+
+Paydays
+- Weekly pay isn't recognized. For someone paid every Friday, 621 of 915 retries came before the next
+  payday. The second to fifth banking day from the month's end was right only 26% to 57% of the time.
+- Any two payments on a like date make a schedule. Someone paid on the 5th, with a thirteenth salary
+  on 19 November and 18 December, fails on 16 January and is retried on the 19th, not on 5 February.
+  After a change of job in November, a retry in March still went on the old job's payday.
+
+The sample service
+- `Open` accepts a customer with an impossible payday, such as 30 February. `Report` then returns an
+  error and keeps nothing, not even a request to cancel, and the customer can't be corrected.
