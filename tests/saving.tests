@@ -1,7 +1,7 @@
 import json
 import /steward { load_account }
 import /src/dates { at }
-import /src/messages { Event }
+import /src/messages { Event, Instruction }
 import ./service { Service }
 
 test "an account reads back exactly" {
@@ -50,6 +50,52 @@ test "a revocation that was saved earlier reaches every invoice if it's reported
   service.policy.weekly_contact_cap = 0
   service.report(:charge_failed("mar", "again", 100_00, :authorization_revoked))
   expect service.run_through("05-31") == []
+}
+
+// The first release saved this after "feb" failed under "card" on 1 March. It saved the same for an
+// invalid method as for a revocation.
+const reasonless_layout: Str = embed "reasonless_layout.json"
+
+// Loads that, and has "mar" declined on 2 March. Returns the retries up to 31 May.
+fn retries_after_loading(events: [(Str, Event)], reloads: Bool) -> List<(Text, Text)> {
+  var service = Service { account: load_account(reasonless_layout) }
+  service.policy.max_reminders = 0
+  var log = List<(Text, Instruction)>()
+  for (day, event) in [("03-02", Event.charge_failed("mar", "card", 100_00, :declined))] + events {
+    log.append(service.follow_through(day, [(day, event)]))
+    if reloads { service.account = load_account(service.account.save()) }
+  }
+
+  log.append(service.follow_through("05-31", []))
+  log.filter_map(((day, step)) => if step is :retry_charge(id, _, _) {
+    (day, Text(id))
+  } else {
+    none
+  })
+}
+
+test "the first revocation after loading a save with no reasons is new, and its repeat isn't" {
+  revocation = Event.charge_failed("feb", "card", 100_00, :authorization_revoked)
+  retries = retries_after_loading(
+    [
+      ("03-03", revocation),
+      ("03-05", :charge_failed("apr", "card", 100_00, :declined)),
+      ("03-06", revocation),
+    ],
+    reloads: each(false, true),
+  )
+  expect retries == [("03-10", "apr")]
+}
+
+test "an invalid method is a repeat for a save with no reasons, and a new card doesn't undo it" {
+  retries = retries_after_loading(
+    [
+      ("03-03", :charge_failed("feb", "card", 100_00, :invalid_method)),
+      ("03-10", :card_added("visa")),
+    ],
+    reloads: each(false, true),
+  )
+  expect retries == [("03-08", "mar")]
 }
 
 // Returns the invoices that are retried at once if these are reported on 10 March.

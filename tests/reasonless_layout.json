@@ -1,0 +1,1 @@
+{"zone":"brasilia","line":"active","invoices":{"feb":{"balance":{"total":10000,"payments":{"card":"failed"},"disputes":{}},"overdue_since":20878,"shows_hardship":false,"warnings":[],"promises":{"days":[]},"retries":{"made":0,"state":"barred"},"reminders":0,"is_closed":false}},"contacts":{"times":[]}}
