@@ -81,6 +81,14 @@ export fn load_account(saved: Str) -> Account fails json.Error {
 
   claim if succeeds { result.is_current() }
 
+  // Rule 11: a revocation can be taken for a repeat only if the save itself lists it.
+  claim every account: Account, failure: FinalFailure {
+    if succeeds and json.spells(saved, account) and failure.reason is :authorization_revoked {
+      record.has_heard(result.final_failures, failure)
+        == record.has_heard(account.final_failures, failure)
+    }
+  }
+
   var account = json.decode_saved<Account>(saved)
   if account.final_failures is none { account.recover_final_failures() }
   if account.cards is none { account.prepare_for_cards() }

@@ -395,6 +395,46 @@ test "an older save decides as it did, and a new card charges it for nothing mor
   }
 }
 
+// Returns it as the first versions would have saved it, with no list of final failures.
+fn without_reasons(saved: Str) -> Text {
+  (head, tail) = without_cards(saved).cut_text(`,"final_failures":`)
+  (_, agreements) = (tail else panic("no final failures")).cut_text(`,"agreements":`)
+  "{head},\"agreements\":{agreements else panic("no agreements")}"
+}
+
+fn has_retry_ahead(service: Service) -> Bool {
+  service.status().unpaid.any(invoice => invoice.next_retry is not none)
+}
+
+test "a save with no reasons heeds a revocation under any payment id, just once" (seed: u32) {
+  var rng = random.new(seed), service = Service {}, revocations = List<Event>()
+  for _ in 0..1 + rng.below(40) {
+    event = card_event(edit rng, 1, service.now)
+    service.report(event) catch _ { continue }
+    if event is :charge_failed(id, payment, _, _) | :payment_confirmed(id, payment, _) {
+      revocations.push_unique(:charge_failed(id, payment, 100_00, :authorization_revoked))
+    }
+
+    _ = service.decide()
+    service.now += 1h * rng.below(80)
+  }
+
+  service.account = load_account(without_reasons(service.account.save()))
+  service.report(:charge_failed("before", "card", 100_00, :declined))
+  for revocation in revocations {
+    var revoked = copy service
+    revoked.report(revocation)
+    expect not has_retry_ahead(revoked)
+    revoked.report(:card_added("visa"))
+    expect not has_retry_ahead(revoked)
+
+    revoked.report(:charge_failed("after", "card", 100_00, :declined))
+    revoked.account = load_account(revoked.account.save())
+    revoked.report(revocation)
+    expect has_retry_ahead(revoked)
+  }
+}
+
 // They seldom get far into an agreement, so this customer mostly pays what each notice asks.
 test "no agreement that's mostly kept breaks a rule" (seed: u32) { _ = audit_agreement(seed) }
 
