@@ -15,7 +15,8 @@
 5. I'm never contacted more often in a week than the cap allows.
 6. When I ask to cancel, the plan is canceled at once, whatever I've been offered.
 7. I'm never charged again while an earlier payment's fate is unknown, or for more than I owe.
-8. Repeating a report that was accepted, however much later, changes nothing.
+8. Repeating a report that was accepted, however much later, changes nothing. The one exception is
+   the first repeat of a revocation that was saved without its reason, which counts as new.
 9. My line is never restricted over an amount that came out of a dispute until a warning that covers
    it has reached me and its grace has passed.
 10. While my payment is clearing, within the policy's wait, my line is never restricted or kept

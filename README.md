@@ -62,13 +62,21 @@ reported. Every other pending report that follows a failure is stale. There are 
   Report a late payment of such a boleto, and its confirmation, under one new id.
 
 A revoked authorization or an invalid method ends the retries of every invoice that the account
-knows of at that moment: the first for good, and the second until there's a new card. There are two
+knows of at that moment: the first for good, and the second until there's a new card. There are four
 limits:
 - An invoice that's first reported afterward is retried as usual, and a repeat of that report
   doesn't reach it. If permission is still withdrawn, report that as the reason for its own failure.
-- Earlier versions ended only the retries of the invoice that was named. Loading such an account
+- The first versions ended only the retries of the invoice that was named. Loading such an account
   also ends those of the invoices that were first reported before that one. To reach the rest,
-  report the revocation again under a new payment id.
+  report the revocation again.
+- Nor did they save which of the two reasons it was. So once such an account is loaded, the first
+  revocation under each payment id counts as new, even if it's a repeat, and reaches every invoice
+  that's known by then. Later repeats change nothing, and nor does a repeat of an invalid method.
+- That can't be applied if a release in between has loaded that account and saved it again. It then
+  lists both reasons as reported, so a revocation under one of those old payment ids returns no
+  error and does nothing. For any account that dates from the first versions and may have been saved
+  since, report a revocation under a payment id that its invoice has never had, and keep that id for
+  its repeats. Do the same for any revocation that you've already reported on such an account.
 
 When the customer gives a new card, report `steward.EventCardAdded{Card: id}`. Use a new id each
 time, even for a card that they've had before, or it's taken for a repeat. Each known invoice's

@@ -19,7 +19,7 @@ import ./src/offers { cheaper_plan }
 import ./src/policy { Customer, Policy }
 import ./src/promises { PromiseRefusal }
 import ./src/record
-import ./src/retries { FailureReason, FinalFailure }
+import ./src/retries { FinalFailure }
 import ./src/rules
 
 // The collection history of one phone plan, across all of its invoices.

@@ -3,9 +3,12 @@
 
 part of steward
 
-// A final failure used to bar only its own invoice, and its report wasn't kept.
+// A final failure used to bar only its own invoice, and its report wasn't kept. Its reason is
+// unknown, so the bar is for good, as a revocation's is. But it's listed as an invalid method, so
+// that no revocation is taken for its repeat (rule 11).
 fn Account.recover_final_failures(edit self) {
-  claim @final_failures is not none
+  claim @final_failures is some(heard)
+    and every failure in heard { failure.reason is :invalid_method }
 
   var failures = Set<FinalFailure>()
 
@@ -13,19 +16,18 @@ fn Account.recover_final_failures(edit self) {
   // known when it was barred. Those that come after may not have been.
   var barred_ahead = @invoices.count((_, invoice) => invoice.retries.have_ended())
   for id, edit invoice in @invoices {
+    if barred_ahead == 0 { break }
     if invoice.retries.have_ended() {
       barred_ahead -= 1
 
       // It may have been over any payment that has an outcome, and a repeat has to change nothing.
       for payment, state in invoice.balance.payments {
         if state is not :failed | :confirmed(_) { continue }
-        for reason in [FailureReason.invalid_method, :authorization_revoked] {
-          failures.add(FinalFailure { invoice: id, payment, reason })
-        }
+        failures.add(FinalFailure { invoice: id, payment, reason: :invalid_method })
       }
     }
 
-    if barred_ahead > 0 { invoice.retries.end() }
+    invoice.retries.revoke()
   }
 
   @final_failures = failures

@@ -37,18 +37,18 @@ test "a payment that was saved in the first layout protects the line while it cl
 // had its retries ended.
 const revoked_layout: Str = embed "revoked_layout.json"
 
-test "a revocation that was saved earlier reaches the older invoices, and its repeat no others" {
+test "a failure that was saved with no reason ends the retries of just the older invoices" {
   var service = Service { account: load_account(revoked_layout), now: at("2027-03-04 09:00") }
   service.policy.weekly_contact_cap = 0
-  service.report(:charge_failed("mar", "card", 100_00, :authorization_revoked))
+  service.report(:charge_failed("mar", "card", 100_00, :invalid_method))
   expect service.account == load_account(revoked_layout)
   expect service.run_through("05-31") == [("03-08", :retry_charge("apr", "apr/retry-1", 100_00))]
 }
 
-test "a revocation that was saved earlier reaches every invoice if it's reported under a new id" {
+test "a revocation that was saved earlier reaches every invoice if it's reported again" {
   var service = Service { account: load_account(revoked_layout), now: at("2027-03-04 09:00") }
   service.policy.weekly_contact_cap = 0
-  service.report(:charge_failed("mar", "again", 100_00, :authorization_revoked))
+  service.report(:charge_failed("mar", each("card", "again"), 100_00, :authorization_revoked))
   expect service.run_through("05-31") == []
 }
 
@@ -96,6 +96,19 @@ test "an invalid method is a repeat for a save with no reasons, and a new card d
     reloads: each(false, true),
   )
   expect retries == [("03-08", "mar")]
+}
+
+// The same save, once the previous release had loaded it and saved it again. It lists both reasons.
+const resaved_layout: Str = embed "resaved_layout.json"
+
+test "a save with no reasons that another release has saved again needs a new payment id" {
+  (payment, expected) = each(("card", 1), ("revocation", 0))
+  retries = retried_after(resaved_layout, [
+    :charge_failed("mar", "card", 100_00, :declined),
+    :charge_failed("feb", payment, 100_00, :authorization_revoked),
+    :card_added("visa"),
+  ])
+  expect retries.size == expected
 }
 
 // Returns the invoices that are retried at once if these are reported on 10 March.
