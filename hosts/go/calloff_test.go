@@ -1,6 +1,7 @@
 package main
 
 import (
+	"errors"
 	"fmt"
 	"slices"
 	"sync"
@@ -125,5 +126,71 @@ func TestAPaymentThatRacesTheQueueIsChargedOnce(t *testing.T) {
 		if got = append(got, takeRetries(billing)...); !slices.Equal(got, sent) && !slices.Equal(got, dropped) {
 			t.Fatalf("got %#v", got)
 		}
+	}
+}
+
+func promise(day int) steward.Event {
+	return steward.EventPaymentPromised{Invoice: "mar", PayBy: steward.TimeDate{Year: 2027, Month: 3, Day: day}}
+}
+
+// declineRetries decides daily from one day to the end of May. It delivers each warning at once,
+// declines each retry a minute after it's made, and returns every job with its date.
+func declineRetries(t *testing.T, billing *Billing, from int) (log []string) {
+	for day := from; day <= 92; day++ {
+		now := march(day)
+		must(t, billing.RunDue(now))
+		for jobs := billing.TakeJobs(); len(jobs) > 0; jobs = billing.TakeJobs() {
+			now = now.Add(time.Minute)
+			for _, job := range jobs {
+				log = append(log, now.Format("02 Jan ")+describe(job.Instruction))
+				switch it := job.Instruction.(type) {
+				case steward.InstructionRetryCharge:
+					must(t, billing.Report(phone, now, declined(it.Payment)))
+				case steward.InstructionWarn:
+					must(t, billing.Report(phone, now, steward.EventNoticeDelivered{Notice: it.Notice}))
+				}
+			}
+		}
+	}
+	return log
+}
+
+func TestAPromiseDropsAQueuedRetry(t *testing.T) {
+	billing := retryQueued(t)
+	must(t, billing.Report(phone, justAfter, promise(15)))
+	expectJobs(t, billing, firstCalledOff)
+	want := []string{
+		"18 Mar charge R$ 100,00 as mar/retry-2",
+		"18 Mar warn: pay R$ 100,00 within 15 days",
+		"23 Mar charge R$ 100,00 as mar/retry-3",
+		"07 Apr restrict the line",
+	}
+	if got := declineRetries(t, billing, 9); !slices.Equal(got, want) {
+		t.Fatalf("got %q", got)
+	}
+}
+
+func TestARefusedPromiseLeavesAQueuedRetryAlone(t *testing.T) {
+	billing := retryQueued(t)
+	if err := billing.Report(phone, justAfter, promise(25)); !errors.Is(err, steward.PromiseRefusalTooFarAhead) {
+		t.Fatalf("got %v", err)
+	}
+	expectJobs(t, billing, retry(1, 100_00))
+}
+
+func TestARetryAtTheBankStillCountsAfterAPromise(t *testing.T) {
+	billing := retryQueued(t)
+	expectJobs(t, billing, retry(1, 100_00))
+	must(t, billing.Report(phone, justAfter, promise(15)))
+	expectJobs(t, billing, firstCalledOff)
+	must(t, billing.RunDue(march(9)))
+	must(t, billing.Report(phone, march(9), declined("mar/retry-1")))
+	want := []string{
+		"18 Mar charge R$ 100,00 as mar/retry-2",
+		"18 Mar warn: pay R$ 100,00 within 15 days",
+		"07 Apr restrict the line",
+	}
+	if got := declineRetries(t, billing, 10); !slices.Equal(got, want) {
+		t.Fatalf("got %q", got)
 	}
 }
