@@ -373,10 +373,21 @@ export fn Account.decide(edit self, policy: Policy, customer: Customer, now: Ins
 
   // Just the retries that would now charge wrongly are called off, at any hour, and only once.
   claim every id: Id, payment: Id {
-    is_held = agreement_rules.is_on_time(old @agreements, old @invoices, id, policy, day)
+    is_agreed = agreement_rules.is_on_time(old @agreements, old @invoices, id, policy, day)
     result.instructions.has(:call_off_retry(id, payment))
       == ((old @invoices).get(id) is some(invoice)
-        and rules.needs_call_off(invoice, payment, is_held))
+        and rules.needs_call_off(
+          invoice,
+          payment,
+          is_agreed or rules.is_promised(invoice, policy, day),
+        ))
+  }
+
+  // Rule 18: while a promise holds an invoice, it gets no new retry either.
+  claim every instruction in result.instructions {
+    if instruction is :retry_charge(id, _, _) {
+      (old @invoices).get(id) is some(invoice) and not rules.is_promised(invoice, policy, day)
+    }
   }
 
   // Every notice is logged as a contact, and none takes a week over the cap.

@@ -204,7 +204,13 @@ pub spec fn would_charge_wrongly(invoice: Invoice, amount: Int) -> Bool {
     or any _, other in invoice.balance.payments { other is :clearing(_, _) | :clearing_late(_, _) }
 }
 
-// An agreement calls it off too. A settled invoice has its stop instead.
+// Rule 18: the invoice isn't charged until every date that was promised for it has run out.
+pub spec fn is_promised(invoice: Invoice, policy: Policy, today: Int) -> Bool {
+  not are_broken(invoice.promises.days, policy, today)
+}
+
+// An agreement or a promise that holds the invoice calls it off too. A settled invoice has its stop
+// instead.
 pub spec fn needs_call_off(invoice: Invoice, payment: Id, is_held: Bool) -> Bool {
   invoice.balance.payments.get(payment) is some(:requested(amount, _))
     and (is_held or would_charge_wrongly(invoice, amount))

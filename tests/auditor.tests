@@ -104,14 +104,17 @@ fn Bill.has_unknown_fate(self) -> Bool {
   (@pending.keys() + @retried.keys()).any(payment => not @is_resolved(payment))
 }
 
-fn Bill.needs_call_off(self, retry: Str) -> Bool {
+fn Bill.needs_call_off(self, retry: Str, almanac: Almanac) -> Bool {
   amount = @standing.get(retry) else return false
   is_paying = @pending.any((payment, _) => not @is_resolved(payment))
-  is_wrong = is_paying or amount > @undisputed() or @is_barred() or @is_agreed
-  @is_unanswered(retry) and @owed() > 0 and is_wrong
+  is_wrong = is_paying or amount > @undisputed() or @is_barred()
+  is_held = @is_agreed or @is_promised(almanac)
+  @is_unanswered(retry) and @owed() > 0 and (is_wrong or is_held)
 }
 
-fn Bill.has_retry_to_call_off(self) -> Bool { @retried.any((retry, _) => @needs_call_off(retry)) }
+fn Bill.has_retry_to_call_off(self, almanac: Almanac) -> Bool {
+  @retried.any((retry, _) => @needs_call_off(retry, almanac))
+}
 
 // The day that the latest failure, drop or card has set for a retry.
 fn Bill.retry_set_for(self, pay_date: Int?, almanac: Almanac) -> Int? {
@@ -297,7 +300,7 @@ pub fn Auditor.check(edit self, instructions: [Instruction], almanac: Almanac) {
   }
 
   for _, bill in @bills {
-    expect not bill.has_retry_to_call_off()
+    expect not bill.has_retry_to_call_off(almanac)
     expect bill.is_stopped == (bill.total > 0 and bill.owed() <= 0)
   }
 }
@@ -331,7 +334,7 @@ fn Auditor.check_instruction(edit self, instruction: Instruction, almanac: Alman
   match instruction {
     :retry_charge(id, payment, amount) => {
       expect @bills[id].is_due_for_retry(@pay_date, almanac)
-      expect @bills.all((_, bill) => not bill.has_retry_to_call_off())
+      expect @bills.all((_, bill) => not bill.has_retry_to_call_off(almanac))
       edit bill = @bills[id]
       expect amount == bill.undisputed() and not bill.is_resolved(payment)
       expect not bill.dropped.has(payment)
@@ -348,7 +351,7 @@ fn Auditor.check_instruction(edit self, instruction: Instruction, almanac: Alman
       )
     }
     :call_off_retry(id, payment) => {
-      expect @bills[id].needs_call_off(payment)
+      expect @bills[id].needs_call_off(payment, almanac)
       _ = @bills[id].standing.swap_remove(payment)
     }
     :remind(notice, id, amount) => {

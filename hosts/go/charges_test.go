@@ -3,6 +3,7 @@ package main
 import (
 	"fmt"
 	"math/rand"
+	"slices"
 	"testing"
 	"time"
 
@@ -18,6 +19,7 @@ type debt struct {
 	atBank         []string // The retries that were carried out, and have no outcome yet.
 	charges        int
 	revoked        bool
+	promises       []time.Time // The midnight at which each promised date ends.
 }
 
 func pop(ids *[]string) string {
@@ -31,7 +33,13 @@ func (d *debt) failure(payment string, reason steward.FailureReason) steward.Eve
 }
 
 // start draws something new for the customer to do.
-func (d *debt) start(rng *rand.Rand, id string) steward.Event {
+func (d *debt) start(rng *rand.Rand, id string, now time.Time) steward.Event {
+	if len(d.promises) < samplePolicy().MaxPromises && rng.Intn(6) == 0 {
+		year, month, day := now.AddDate(0, 0, rng.Intn(8)).Date()
+		d.promises = append(d.promises, time.Date(year, month, day+1, 0, 0, 0, 0, brasilia))
+		return steward.EventPaymentPromised{Invoice: d.invoice, PayBy: steward.TimeDate{Year: year, Month: int(month), Day: day}}
+	}
+
 	switch draw := rng.Intn(30); {
 	case draw < 15:
 		d.pending = append(d.pending, id)
@@ -89,7 +97,7 @@ func TestEveryChargeIsRightWhenItLeavesTheQueue(t *testing.T) {
 			d := debts[step%len(debts)]
 			var event steward.Event
 			if isBusy && rng.Intn(3) == 0 {
-				event = d.start(rng, fmt.Sprint("own-", step))
+				event = d.start(rng, fmt.Sprint("own-", step), now)
 			} else {
 				event = d.finish(rng)
 			}
@@ -102,7 +110,7 @@ func TestEveryChargeIsRightWhenItLeavesTheQueue(t *testing.T) {
 				must(t, billing.Report(d.phone, now, event))
 			}
 			if !isBusy || rng.Intn(6) == 0 {
-				charge(t, seed, billing.TakeJobs(), debts)
+				charge(t, seed, billing.TakeJobs(), debts, now)
 			}
 		}
 
@@ -115,14 +123,14 @@ func TestEveryChargeIsRightWhenItLeavesTheQueue(t *testing.T) {
 	}
 }
 
-func charge(t *testing.T, seed int64, jobs []Job, debts []*debt) {
+func charge(t *testing.T, seed int64, jobs []Job, debts []*debt, now time.Time) {
 	for _, job := range jobs {
 		retry, ok := job.Instruction.(steward.InstructionRetryCharge)
 		for _, d := range debts {
 			if !ok || d.phone != job.Phone || d.invoice != retry.Invoice {
 				continue
 			}
-			if d.revoked || len(d.pending)+len(d.atBank) > 0 || retry.Amount > d.undisputed {
+			if d.revoked || slices.ContainsFunc(d.promises, now.Before) || len(d.pending)+len(d.atBank) > 0 || retry.Amount > d.undisputed {
 				t.Fatalf("seed %d: charged %d for %+v", seed, retry.Amount, *d)
 			}
 			d.atBank = append(d.atBank, retry.Payment)
