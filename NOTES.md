@@ -34,6 +34,7 @@
 16. Once I've given a new card, an invalid method that was reported before it no longer stops my
     retries.
 17. A new card never gets me charged for an invoice that has only been reported as not paid.
+18. A retry that's still queued never charges me while my promise holds that invoice.
 
 ## Other rules
 Timing
@@ -91,8 +92,9 @@ Retries and offers
   one. The account knows of an invoice from the first accepted report that names it.
 - A decision, at any hour, calls off an unanswered retry if another payment of its invoice is
   pending, however long for, if it's for more than is now undisputed, if the invoice's retries have
-  been ended, or if it's in a running agreement. It says so once, before any new retry. A settled
-  invoice gets only its stop. The retry stays unanswered until its outcome or its drop is reported.
+  been ended, or if a promise or a running agreement holds it. It says so once, before any new
+  retry. A settled invoice gets only its stop. The retry stays unanswered until its outcome or its
+  drop is reported.
 - A dropped retry doesn't count toward the limit. It falls due again that day, under a new id and
   for what's left, unless another failure has set a date. Whatever holds up a retry holds it up.
 - A report of a drop changes nothing unless that retry is unanswered. If the invoice has no payment

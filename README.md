@@ -138,7 +138,8 @@ Collection
 - No retry or notice is for an invoice that's paid or wholly disputed, and none asks for more than
   the undisputed debt. When an invoice is settled, the next decision tells the service to stop
   collecting it, and no later one does.
-- No retry is made while another payment or retry of the invoice has no outcome.
+- No retry is made while another payment or retry of the invoice has no outcome, or until each date
+  promised for it has passed, with `ClearingDays` more banking days.
 - Once a revoked authorization is first accepted, no invoice that's on the account at that moment is
   ever retried. After an invalid method, none is until there's a new card.
 - No retry is for an invoice that has only been reported as not paid, with or without a new card.
@@ -148,8 +149,8 @@ Collection
   revocation has reached it or the policy allows no retries. That it's then made is only tested.
 - A decision, at any hour, calls off an unanswered retry in these cases and no others: another
   payment of its invoice is pending, it's for more than the undisputed debt, a revocation or an
-  invalid method has ended the invoice's retries, or the invoice is in a running agreement. No later
-  decision calls it off again, and a settled invoice gets only its stop.
+  invalid method has ended the invoice's retries, or a promise or a running agreement holds the
+  invoice. No later decision calls it off again, and a settled invoice gets only its stop.
 - A warning says exactly how much of its amount is clearing within its wait, which is never all.
 - Every notice is counted, and none takes any seven days over the cap. Notices and retries keep to
   the policy's hours.
@@ -209,8 +210,8 @@ The proofs stop in these places:
 - That an account that was saved before new cards gets the same decision as it would have, and that
   a new card gets it no retry that a fuller record wouldn't, in random histories.
 - That a customer gets at most one notice a day and a limited number of reminders, that a promise
-  holds retries, reminders, warnings and offers, and that a reminder leaves out what's clearing. The
-  auditor checks these too.
+  holds reminders, warnings and offers, and that a reminder leaves out what's clearing. The auditor
+  checks these too.
 - That each retry is made on the date that `Status` gives, if the service follows `NextCheck`. It
   gives none while the invoice's agreement runs.
 - That the predicted payday follows a schedule that best fits six months of pay, with or without a
@@ -222,7 +223,8 @@ The proofs stop in these places:
   divided in the agreement's order. That a decision names each broken agreement only once, and that
   `Status` lists just the running ones. The auditor checks these too.
 - That no charge leaves the Go caller's queue for an invoice whose retries have ended, while another
-  payment is pending or for more than is undisputed, in random histories.
+  payment is pending, before a promised date is over or for more than is undisputed, in random
+  histories.
 - That a refused event drops only itself in the Go caller, in random calls.
 - That the Go caller skips just the queued jobs that were called off, in random backlogs.
 - By examples alone: two paydays a month, when reminders, offers and later warnings are sent, which

@@ -373,14 +373,10 @@ export fn Account.decide(edit self, policy: Policy, customer: Customer, now: Ins
 
   // Just the retries that would now charge wrongly are called off, at any hour, and only once.
   claim every id: Id, payment: Id {
-    is_agreed = agreement_rules.is_on_time(old @agreements, old @invoices, id, policy, day)
+    is_held = agreement_rules.is_on_time(old @agreements, old @invoices, id, policy, day)
     result.instructions.has(:call_off_retry(id, payment))
       == ((old @invoices).get(id) is some(invoice)
-        and rules.needs_call_off(
-          invoice,
-          payment,
-          is_agreed or rules.is_promised(invoice, policy, day),
-        ))
+        and rules.needs_call_off(invoice, payment, is_held, policy, day))
   }
 
   // Rule 18: while a promise holds an invoice, it gets no new retry either.
@@ -434,7 +430,7 @@ export fn Account.decide(edit self, policy: Policy, customer: Customer, now: Ins
   prove (@line is :restricted) == (old self).calls_for_restriction(policy, customer, time)
   instructions.append(breaks)
   instructions.append(@close_settled_invoices())
-  instructions.append(@call_off_retries(held))
+  instructions.append(@call_off_retries(held, policy, local.day()))
 
   // Without this step, the claim that each instruction fits the debt needs the longer search.
   prove every id, invoice in @invoices {
@@ -792,12 +788,17 @@ fn Account.close_settled_invoices(edit self) -> List<Instruction> {
   stops
 }
 
-fn Account.call_off_retries(edit self, held: Set<Id>) -> List<Instruction> {
+fn Account.call_off_retries(
+  edit self,
+  held: Set<Id>,
+  policy: Policy,
+  today: Day,
+) -> List<Instruction> {
   claim every call_off in result { call_off is :call_off_retry(_, _) }
   claim every id: Id, payment: Id {
     result.has(:call_off_retry(id, payment))
       == ((old @invoices).get(id) is some(invoice)
-        and rules.needs_call_off(invoice, payment, held.has(id)))
+        and rules.needs_call_off(invoice, payment, held.has(id), policy, today))
   }
 
   claim record.records_call_offs(result, old @invoices, @invoices)
@@ -819,10 +820,10 @@ fn Account.call_off_retries(edit self, held: Set<Id>) -> List<Instruction> {
       call_offs.has(:call_off_retry(done, payment))
         == (not _rest.has(done)
           and (old @invoices).get(done) is some(was)
-          and rules.needs_call_off(was, payment, held.has(done)))
+          and rules.needs_call_off(was, payment, held.has(done), policy, today))
     }
 
-    payments = invoice.call_off_retries(held.has(id))
+    payments = invoice.call_off_retries(held.has(id), policy, today)
     call_offs.append(payments.map(payment => :call_off_retry(id, payment)))
   }
 
@@ -840,6 +841,12 @@ fn Account.retry_charges(
     retry is :retry_charge(id, _, _)
       and not held.has(id)
       and rules.fits_the_debt(retry, old @invoices)
+  }
+
+  claim every retry in result {
+    if retry is :retry_charge(id, _, _) {
+      (old @invoices).get(id) is some(invoice) and not rules.is_promised(invoice, policy, now.day())
+    }
   }
 
   claim every id, invoice in @invoices {

@@ -125,6 +125,8 @@ fn Invoice.trusted(self, policy: Policy, today: Day) -> Int {
 
 // Returns the day of the next retry, as things stand. It's `from` at the earliest.
 pub fn Invoice.next_retry(self, policy: Policy, customer: Customer, from: Day) -> Day? {
+  claim if result is some(day) { not rules.is_promised(self, policy, day) }
+
   // However late a payment is, it may still arrive, and the customer would then have paid twice.
   if @balance.has_unresolved_payment() { return none }
   policy.calendar.roll_forward(max(try @retry_falls_due(policy, customer), from))
@@ -169,9 +171,9 @@ pub fn Invoice.record_retry(edit self, invoice: Str, today: Day) -> Id {
 
 // Calls off the unanswered retries that would now charge the customer wrongly, and returns their
 // ids. Each is returned only once.
-pub fn Invoice.call_off_retries(edit self, is_held: Bool) -> List<Id> {
+pub fn Invoice.call_off_retries(edit self, is_held: Bool, policy: Policy, today: Day) -> List<Id> {
   claim every id: Id {
-    result.has(id) == rules.needs_call_off(old self, id, is_held)
+    result.has(id) == rules.needs_call_off(old self, id, is_held, policy, today)
   }
 
   claim identical(self, Invoice { ..old self, called_off: @called_off })
@@ -181,7 +183,8 @@ pub fn Invoice.call_off_retries(edit self, is_held: Bool) -> List<Id> {
   for key, payment in @balance.payments {
     :requested(amount, _) = payment else continue
     id = Id(key)
-    if @must_call_off(amount, is_held) and not @called_off.has(id) { ids.push(id) }
+    must_wait = is_held or @promises.is_running(policy, today)
+    if @must_call_off(amount, must_wait) and not @called_off.has(id) { ids.push(id) }
   }
 
   @called_off.extend(ids)

@@ -211,9 +211,15 @@ pub spec fn is_promised(invoice: Invoice, policy: Policy, today: Int) -> Bool {
 
 // An agreement or a promise that holds the invoice calls it off too. A settled invoice has its stop
 // instead.
-pub spec fn needs_call_off(invoice: Invoice, payment: Id, is_held: Bool) -> Bool {
+pub spec fn needs_call_off(
+  invoice: Invoice,
+  payment: Id,
+  is_held: Bool,
+  policy: Policy,
+  today: Int,
+) -> Bool {
   invoice.balance.payments.get(payment) is some(:requested(amount, _))
-    and (is_held or would_charge_wrongly(invoice, amount))
+    and (is_held or is_promised(invoice, policy, today) or would_charge_wrongly(invoice, amount))
     and not is_settled(invoice)
     and not invoice.called_off.has(payment)
 }
