@@ -6,7 +6,7 @@ part laws, upgrade
 import json { Json }
 import time { Date }
 import ./src/agreement_rules
-import ./src/agreements { AgreementRefusal, Agreements }
+import ./src/agreements { AgreementRefusal, Agreements, AmountDue }
 import ./src/balance { Balance, ConflictingAmount, Id }
 import ./src/calendar { Day, Instant, LocalTime, Zone }
 import ./src/contacts { Contacts, NoticeId, is_within_cap }
@@ -494,6 +494,23 @@ export fn Account.status(self, policy: Policy, customer: Customer, now: Instant)
   }
 
   Status { line: @line, unpaid, agreements }
+}
+
+// Says what the notice of an agreement's installment would ask for now, so that one that's still
+// queued can be brought up to date. Nothing is due if the agreement is broken, or has no
+// installment on that date.
+export fn Account.amount_due(
+  self,
+  policy: Policy,
+  agreement: Id,
+  date: Date,
+  now: Instant,
+) -> AmountDue {
+  spec day = rules.day_of(now, @zone)
+
+  claim agreement_rules.is_amount_due(result, @agreements, agreement, date, @invoices, policy, day)
+
+  @agreements.amount_due(agreement, date, @invoices, policy, @local(now).day())
 }
 
 spec fn Account.calls_for_restriction(

@@ -2,7 +2,7 @@
 // judge.
 
 import time { Date }
-import ./agreements { Agreement, Agreements, Installment, Share, Terms }
+import ./agreements { Agreement, Agreements, AmountDue, Installment, Share, Terms }
 import ./balance { Id }
 import ./invoice { Invoices }
 import ./messages { Instruction }
@@ -259,6 +259,30 @@ pub spec fn asks_for_remainder(
     and 0 < amount
     and amount == remainder(before, number, invoices, policy, today)
     and divides(shares, amount, before.terms.invoices, invoices, policy, today)
+}
+
+// Rule 19: it's just the remainder of the installment that falls on that date. Nothing is due if
+// there's no such installment, or its agreement is broken.
+pub spec fn is_amount_due(
+  due: AmountDue,
+  agreements: Agreements,
+  id: Id,
+  date: Date,
+  invoices: Invoices,
+  policy: Policy,
+  today: Int,
+) -> Bool {
+  is_nothing = due.remainder == 0 and due.shares.is_empty()
+  agreement = agreements.by_id.get(id) else return is_nothing
+  has_date = any number: Int { date_of(agreement.terms, number) == date }
+  if agreement.is_broken or not has_date { return is_nothing }
+
+  divides(due.shares, due.remainder, agreement.terms.invoices, invoices, policy, today)
+    and every number: Int {
+      if date_of(agreement.terms, number) == date {
+        due.remainder == remainder(agreement, number, invoices, policy, today)
+      }
+    }
 }
 
 pub spec fn terms_of(agreements: Agreements, id: Id) -> Terms? {

@@ -80,6 +80,9 @@ pub data Installment {
 // The part of a remainder that's to be paid on one invoice.
 pub data Share { invoice: Id, amount: Centavos }
 
+// What a notice of an installment asks for. If that's nothing, it has no shares.
+pub data AmountDue { remainder: Centavos, shares: List<Share> }
+
 // What an agreement's invoices have left to pay, with and without what's disputed. Both leave out
 // what's clearing within its wait.
 data Debt { owed: Size, to_ask: Size }
@@ -103,6 +106,16 @@ fn Agreement.date(self, number: Int) -> Date {
   claim agreement_rules.date_of(@terms, number) == result
 
   @terms.first_date.plus_months(number) else panic("the last date was checked")
+}
+
+// Returns the installment that falls on this date.
+fn Agreement.number_of(self, date: Date) -> Int? {
+  claim every number: Int {
+    (result == number) == (agreement_rules.date_of(@terms, number) == date)
+  }
+
+  number = @terms.first_date.year_month().months_until(date.year_month())
+  if 0 <= number < @terms.installments and @date(number) == date { number } else { none }
 }
 
 fn Agreement.amount(self, number: Int) -> Centavos {
@@ -318,6 +331,25 @@ pub fn Agreements.protected_invoices(
   }
 
   protected
+}
+
+pub fn Agreements.amount_due(
+  self,
+  id: Id,
+  date: Date,
+  invoices: Invoices,
+  policy: Policy,
+  today: Day,
+) -> AmountDue {
+  claim agreement_rules.is_amount_due(result, self, id, date, invoices, policy, today)
+
+  nothing = AmountDue { remainder: 0, shares: [] }
+  agreement = @by_id.get(id) else return nothing
+  number = agreement.number_of(date) else return nothing
+  if agreement.is_broken { return nothing }
+
+  remainder = agreement.remainder(number, agreement.debt(invoices, policy, today))
+  AmountDue { remainder, shares: agreement.divide(remainder, invoices, policy, today) }
 }
 
 // Returns the notice of an installment, if one is due and `contacts` has room for it.

@@ -82,7 +82,7 @@ pub type Instruction =
   // answer.
   | offer(notice: NoticeId, invoice: Id, plan: Plan)
   // Ask the customer to pay `remainder` by this date, to keep this agreement. The shares say how
-  // much of it to pay on each invoice.
+  // much of it to pay on each invoice. While it's queued, keep both up to date by `amount_due`.
   | request_installment(
     notice: NoticeId,
     agreement: Id,

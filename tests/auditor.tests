@@ -2,7 +2,7 @@
 // the library's logic.
 
 import time { Date }
-import /src/agreements { Share, Terms }
+import /src/agreements { AmountDue, Share, Terms }
 import /src/calendar { Zone }
 import /src/messages { Event, Instruction, Status }
 import /src/retries { FailureReason }
@@ -484,6 +484,13 @@ fn Auditor.check_breaks(edit self, instructions: [Instruction], almanac: Almanac
 
     @deals[id].is_broken = true
   }
+}
+
+// Checks what's said to be due for the installment that has this number, counting from 0.
+pub fn Auditor.check_amount_due(self, id: Str, number: Int, due: AmountDue, almanac: Almanac) {
+  deal = @deals[id]
+  expect due.remainder == if @is_running(deal) { @remainders(deal, almanac)[number].1 } else { 0 }
+  @check_shares(deal, due.remainder, due.shares, almanac)
 }
 
 pub fn Auditor.check_status(self, status: Status, almanac: Almanac) {

@@ -177,6 +177,12 @@ fn audit_decision(edit service: Service, edit auditor: Auditor) -> List<Instruct
   instructions = service.decide()
   if would_be_spared { expect service.status().line == :active }
   auditor.check(instructions, almanac)
+  for id, deal in auditor.deals {
+    for number, date in deal.dates() {
+      auditor.check_amount_due(id, number, service.amount_due(id, date), almanac)
+    }
+  }
+
   instructions
 }
 

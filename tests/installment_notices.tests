@@ -1,6 +1,6 @@
 // The one notice that each installment gets.
 
-import /src/agreements { Terms }
+import /src/agreements { AmountDue, Share, Terms }
 import /src/dates { at, date }
 import /src/messages { Event }
 import /src/offers { Plan }
@@ -134,4 +134,23 @@ test "installments whose notices overlap get one each, in order" {
     ("04-05", request(2, "04-12", [("mar", 66_68)])),
     ("04-06", request(3, "05-12", [("mar", 100_00), ("apr", 33_34)])),
   ]
+}
+
+test "what's due for an installment follows the payments and disputes since its notice" {
+  var service = agreed()
+  _ = service.run_through("04-08")
+  service.pay("apr", 10_00)
+  service.report(:dispute_opened("mar", "fee", 60_00))
+  expect service.amount_due("deal", date("2027-04-12")) == AmountDue {
+    remainder: 56_68,
+    shares: [Share { invoice: "mar", amount: 40_00 }, Share { invoice: "apr", amount: 16_68 }],
+  }
+}
+
+test "nothing is due for an installment that was never agreed" {
+  (id, due) = each(
+    ("other", "2027-04-12"),
+    ("deal", each("0000-01-12", "2027-03-12", "2027-04-13", "2027-07-12", "9999-12-12")),
+  )
+  expect agreed().amount_due(id, date(due)) == AmountDue { remainder: 0, shares: [] }
 }

@@ -1,8 +1,9 @@
 // A stand-in for the billing service, with one account and a clock. It starts on Monday 1 March
 // 2027.
 
+import time { Date }
 import /steward { Account }
-import /src/agreements { Share, Terms }
+import /src/agreements { AmountDue, Share, Terms }
 import /src/balance { Centavos, Id }
 import /src/calendar { Calendar, Instant }
 import /src/dates { at, date }
@@ -49,6 +50,10 @@ pub fn Service.decision(edit self) -> Decision { @account.decide(@policy, @custo
 pub fn Service.decide(edit self) -> List<Instruction> { @decision().instructions }
 
 pub fn Service.status(self) -> Status { @account.status(@policy, @customer, @now) }
+
+pub fn Service.amount_due(self, agreement: Id, due: Date) -> AmountDue {
+  @account.amount_due(@policy, agreement, due, @now)
+}
 
 // Reports that an invoice for R$ 100 wasn't paid.
 pub fn Service.miss(edit self, invoice: Id) {
