@@ -35,6 +35,8 @@
     retries.
 17. A new card never gets me charged for an invoice that has only been reported as not paid.
 18. A retry that's still queued never charges me while my promise holds that invoice.
+19. A notice that's still queued never asks me for more on a running agreement than an installment's
+    remainder.
 
 ## Other rules
 Timing
@@ -149,6 +151,8 @@ Agreements
 The sample service
 - A refused event drops only itself, as does one with a bad argument. The others are kept, the
   decision is made, and every refusal is returned.
-- An agreement drops the reminders, warnings and offers that are still queued for its invoices. A
-  queued notice of an installment loses the share of an invoice that's settled, and is dropped if
-  nothing is left or the agreement breaks.
+- An agreement drops the reminders, warnings and offers that are still queued for its invoices.
+- The notice of an installment leaves the queue with its number and date, and asks for the remainder
+  as of the latest decision, divided as a new notice would be. That may be more than it was queued
+  for. It's dropped if by then there's none or the agreement is broken, and that installment gets no
+  other notice.

@@ -105,6 +105,9 @@ The service has to do its part:
   only its outcome.
 - When an agreement is accepted, drop the reminders, warnings and offers that are still queued for
   its invoices, as `dropAgreedNotices` in billing.go does. They ask for the whole debt.
+- After each decision, call `AmountDue` for each notice of an installment that's still queued, as
+  `currentRequests` in billing.go does. Send the notice with the latest remainder and shares, or drop
+  it if there's no remainder. Otherwise a customer who has just paid is asked to pay again.
 - Word a warning to ask for its `Amount` less its `Clearing`, and for all of it if that fails.
 - Carry the instructions out promptly and in order, and report each retry's outcome and each
   warning's delivery. A retry's wait starts again after a drop, so empty the queue promptly.
@@ -166,6 +169,8 @@ Agreements
   that, and each is within what an invoice of the agreement has that's undisputed and not clearing.
   It's sent only from the reminder gap before that date until the installment is overdue, never twice
   and never once the agreement is broken.
+- `AmountDue` gives exactly the remainder of the installment on that date, with shares that keep to
+  the same rules. It gives nothing if there's no such installment, or the agreement is broken.
 - A decision, at any hour, breaks an agreement if an overdue installment isn't met, and never
   otherwise. It tells the service, and no later decision does. The agreement stays broken, even if
   the customer catches up.
@@ -199,7 +204,8 @@ The proofs stop in these places:
   ends the retries. It also left a warning standing if a dispute's end came before its opening, and
   those warnings still stand. What a new card does for such an account is only tested.
 - They end at the instructions. A job that waits in the service's queue can go out of date, so a
-  queued notice may ask for money that has since been paid or disputed.
+  queued reminder or warning may ask for money that has since been paid or disputed. Keeping an
+  installment's notice up to date is the service's job.
 - They take the service's word for the time, the holidays and what has happened.
 
 ## What's only tested
@@ -220,17 +226,18 @@ The proofs stop in these places:
 - That a dropped retry falls due again and doesn't count toward the limit, and that a call-off comes
   before any new retry and only once in a decision. The auditor checks these too.
 - That each installment does get its notice, after any first warning that's due, with the remainder
-  divided in the agreement's order. That a decision names each broken agreement only once, and that
-  `Status` lists just the running ones. The auditor checks these too.
+  divided in the agreement's order, there and in `AmountDue`. That a decision names each broken
+  agreement only once, and that `Status` lists just the running ones. The auditor checks these too.
 - That no charge leaves the Go caller's queue for an invoice whose retries have ended, while another
   payment is pending, before a promised date is over or for more than is undisputed, in random
   histories.
+- That an installment's notice leaves the Go caller's queue with just the remainder as of the latest
+  decision, and that no other notice on a running agreement leaves it, in random histories.
 - That a refused event drops only itself in the Go caller, in random calls.
 - That the Go caller skips just the queued jobs that were called off, in random backlogs.
 - By examples alone: two paydays a month, when reminders, offers and later warnings are sent, which
   plan is offered, which reason a refusal gives, that an installment's notice goes before an offer,
-  the rest of `Status` and `NextCheck`, loading older accounts and the rest of the Go caller,
-  including what an agreement drops from its queue.
+  the rest of `Status` and `NextCheck`, loading older accounts and the rest of the Go caller.
 
 Arguments are checked on every call, and a bad one gives `ErrInvalidArgument`. An amount is at most
 a billion reais, and a period in the policy at most 366 days. Arithmetic is checked at run time too.

@@ -25,6 +25,8 @@ type line struct {
 	customer     steward.Customer
 	savedAccount string
 	nextCheck    *time.Time
+	// Each queued notice of an installment, by its number, as of the latest decision.
+	requests map[int]steward.InstructionRequestInstallment
 }
 
 // A Job is an instruction that's waiting to be carried out for a phone number.
@@ -80,7 +82,8 @@ func (b *Billing) RunDue(now time.Time) error {
 	return errors.Join(errs...)
 }
 
-// TakeJobs empties the outbox, oldest first. It leaves out the jobs that a later one calls off.
+// TakeJobs empties the outbox, oldest first. It leaves out the jobs that a later one calls off. The
+// notice of an installment asks for what's left of it, and is left out if that's nothing.
 func (b *Billing) TakeJobs() []Job {
 	b.mu.Lock()
 	defer b.mu.Unlock()
@@ -89,7 +92,13 @@ func (b *Billing) TakeJobs() []Job {
 	later := map[string][]steward.Instruction{}
 	for _, job := range slices.Backward(b.outbox) {
 		if request, ok := job.Instruction.(steward.InstructionRequestInstallment); ok {
-			job.Instruction = withoutStoppedShares(request, later[job.Phone])
+			requests := b.lines[job.Phone].requests
+			request = requests[request.Notice]
+			delete(requests, request.Notice)
+			if request.Remainder == 0 {
+				continue
+			}
+			job.Instruction = request
 		}
 		callsOff := func(next steward.Instruction) bool { return withdraws(next, job.Instruction) }
 		if !slices.ContainsFunc(later[job.Phone], callsOff) {
@@ -126,6 +135,10 @@ func (b *Billing) update(phone string, now time.Time, events []steward.Event) er
 	if err != nil {
 		return errors.Join(append(errs, err)...)
 	}
+	requests, err := b.currentRequests(row, account, now)
+	if err != nil {
+		return errors.Join(append(errs, err)...)
+	}
 
 	if slices.ContainsFunc(events, isAgreement) {
 		status, err := account.Status(b.policy, row.customer, now)
@@ -135,9 +148,12 @@ func (b *Billing) update(phone string, now time.Time, events []steward.Event) er
 		b.dropAgreedNotices(phone, status.Agreements)
 	}
 
-	row.savedAccount, row.nextCheck = saved, decision.NextCheck
+	row.savedAccount, row.nextCheck, row.requests = saved, decision.NextCheck, requests
 	for _, instruction := range decision.Instructions {
 		b.outbox = append(b.outbox, Job{phone, instruction})
+		if request, ok := instruction.(steward.InstructionRequestInstallment); ok {
+			row.requests[request.Notice] = request
+		}
 	}
 	return errors.Join(errs...)
 }
@@ -200,20 +216,19 @@ func (b *Billing) dropAgreedNotices(phone string, running []steward.RunningAgree
 	})
 }
 
-// withoutStoppedShares takes the invoices that have since been settled out of an installment's notice.
-// The rest is still due, and gets no other notice.
-func withoutStoppedShares(request steward.InstructionRequestInstallment, later []steward.Instruction) steward.Instruction {
-	var kept []steward.Share
-	for _, share := range request.Shares {
-		var stop steward.Instruction = steward.InstructionStopCollection{Invoice: share.Invoice}
-		if slices.Contains(later, stop) {
-			request.Remainder -= share.Amount
-		} else {
-			kept = append(kept, share)
+// currentRequests brings a line's queued notices of installments up to date. One with nothing left
+// to ask for is kept, since a pending payment may yet fail before it leaves the queue.
+func (b *Billing) currentRequests(row *line, account *steward.Account, now time.Time) (map[int]steward.InstructionRequestInstallment, error) {
+	requests := map[int]steward.InstructionRequestInstallment{}
+	for notice, request := range row.requests {
+		due, err := account.AmountDue(b.policy, request.Agreement, request.Date, now)
+		if err != nil {
+			return nil, err
 		}
+		request.Remainder, request.Shares = due.Remainder, due.Shares
+		requests[notice] = request
 	}
-	request.Shares = kept
-	return request
+	return requests, nil
 }
 
 // withdraws reports whether a new instruction calls off one that hasn't been carried out yet.
@@ -230,8 +245,6 @@ func withdraws(instruction, queued steward.Instruction) bool {
 		return stops(it.Invoice) || instruction == steward.InstructionCancel{}
 	case steward.InstructionOffer:
 		return stops(it.Invoice) || instruction == steward.InstructionCancel{}
-	case steward.InstructionRequestInstallment:
-		return len(it.Shares) == 0 || instruction == steward.InstructionBreakAgreement{Agreement: it.Agreement}
 	case steward.InstructionRestrict:
 		// Settling its invoice isn't enough, since another may keep the line restricted.
 		return instruction == steward.InstructionRestore{}
