@@ -187,3 +187,36 @@ test "the wait for a retry that's due starts after a promise" {
   ])
   expect log == [("03-31", :restrict("mar"))]
 }
+
+test "pay that comes on the fifth working day, even a Saturday, times the retry" {
+  (paydays, failed_on, expected) = each(
+    (
+      "2026-08-06 2026-09-05 2026-10-06 2026-11-07 2026-12-05 2027-01-07",
+      "2027-02-01",
+      "2027-02-05",
+    ),
+    (
+      "2026-06-05 2026-07-06 2026-08-06 2026-09-05 2026-10-06 2026-11-07",
+      "2026-12-01",
+      "2026-12-07",
+    ),
+    (
+      "2026-06-05 2026-07-06 2026-08-06 2026-09-04 2026-10-06 2026-11-06",
+      "2026-12-01",
+      "2026-12-04",
+    ),
+  )
+  holidays =
+    "2026-09-07 2026-10-12 2026-11-02 2026-11-20 2026-12-25 2027-01-01 2027-02-08 2027-02-09"
+  var service = Service { now: at("{failed_on} 09:00") }
+  service.policy.max_reminders = 0
+  service.policy.calendar.holidays = holidays.words().map(text => date(text))
+  service.customer.paydays = paydays.words().map(text => date(text))
+  service.report(:charge_failed("mar", "first", 100_00, :insufficient_funds))
+  while service.now < at("{expected} 09:00") {
+    expect service.decide() == []
+    service.now += 24h
+  }
+
+  expect service.decide() == [:retry_charge("mar", "mar/retry-1", 100_00)]
+}
