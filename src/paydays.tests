@@ -63,34 +63,57 @@ test "no paydays, or only distant ones, predict nothing" {
   expect predict(["0000-01-01", "2026-01-05", "9999-12-31"], "2027-03-01") is none
 }
 
-// The day on which an employer pays for the month that starts on `first`, if it has that day.
-fn Schedule.pays_on(self, first: Day, calendar: Calendar) -> Day? {
+// The day that it names in the month that starts on `first`, if that month has it.
+fn Schedule.names(self, first: Day, calendar: Calendar) -> Day? {
   month = List.filled_by(Date.from_day_number(first).year_month().last_day().day, at => first + at)
-  var due = match self {
+  match self {
     :on_or_after(number) | :on_or_before(number) => month[min(number, month.size) - 1]
     :nth_working_day(number) =>
       try month.filter(each => calendar.is_working_day(each)).get(number - 1)
     :nth_banking_day(number) =>
       try month.filter(each => calendar.is_banking_day(each)).get(number - 1)
   }
-
-  while not calendar.is_banking_day(due) {
-    due += if self is :on_or_after(_) { 1 } else { -1 }
-  }
-
-  due
 }
 
-// Its paydays from `first` to `last`, within two years of April 2026.
-fn Schedule.paydays(self, first: Day, last: Day) -> List<Day> {
+// The day on which a month's pay comes, from an employer who pays only on banking days and from one
+// who pays on Saturdays too.
+data Pay { on_banking_day: Day, with_saturdays: Day }
+
+// Day 2 was Saturday 3 January 1970.
+fn is_on_saturday(payday: Day) -> Bool { payday % 7 == 2 }
+
+// Its pay in each month within two years of April 2026.
+fn Schedule.months(self) -> List<Pay> {
   calendar = usual_calendar()
-  var days = List<Day>(), month = day("2026-04-01")
+  var months = List<Pay>(), month = day("2026-04-01")
   for _ in 0..24 {
-    if @pays_on(month, calendar) is some(due) { days.push(due) }
+    if @names(month, calendar) is some(named) {
+      var due = named
+      while not calendar.is_banking_day(due) {
+        due += if self is :on_or_after(_) { 1 } else { -1 }
+      }
+
+      months.push(Pay {
+        on_banking_day: due,
+        with_saturdays: if is_on_saturday(named) { named } else { due },
+      })
+    }
+
     month = Date.from_day_number(month).year_month().last_day().day_number() + 1
   }
 
-  days.filter(each => first <= each <= last)
+  months
+}
+
+fn Schedule.paydays(self, first: Day, last: Day) -> List<Day> {
+  @months().map(pay => pay.on_banking_day).filter(each => first <= each <= last)
+}
+
+fn all_schedules() -> List<Schedule> {
+  List.filled_by(31, at => Schedule.on_or_after(at + 1))
+    + List.filled_by(31, at => Schedule.on_or_before(at + 1))
+    + List.filled_by(31, at => Schedule.nth_working_day(at + 1))
+    + List.filled_by(31, at => Schedule.nth_banking_day(at + 1))
 }
 
 // The schedules that explain the most paydays. Of those, a fixed date is likelier than a count.
@@ -111,11 +134,7 @@ fn likeliest(schedules: [(Schedule, List<Day>)], past: [Day]) -> List<List<Day>>
 test "the next payday fits six months of pay, whatever one-off payment came between" (seed: u32) {
   var rng = random.new(seed)
   from = day("2026-11-01") + rng.below(365)
-  kinds = List.filled_by(31, at => Schedule.on_or_after(at + 1))
-    + List.filled_by(31, at => Schedule.on_or_before(at + 1))
-    + List.filled_by(31, at => Schedule.nth_working_day(at + 1))
-    + List.filled_by(31, at => Schedule.nth_banking_day(at + 1))
-  schedules = kinds.map(each => (each, each.paydays(from - 183, from + 40)))
+  schedules = all_schedules().map(each => (each, each.paydays(from - 183, from + 40)))
   salaries =
     schedules.map(((_, days)) => days.filter(each => each < from)).filter(days => days.size >= 5)
   salary = salaries[rng.below(salaries.size)]
@@ -126,5 +145,54 @@ test "the next payday fits six months of pay, whatever one-off payment came betw
     past = salary + [one_off]
     expected = likeliest(schedules, past).map(days => days.first_where(each => each >= from))
     expect expected.has(predict_day(past, from))
+  }
+}
+
+// The next day on which each of the likeliest schedules has pay in the bank. One that has paid on a
+// Saturday is taken to do so again.
+fn likeliest_days(schedules: [(Schedule, List<Pay>)], past: [Day], from: Day) -> List<Day?> {
+  scores = schedules.map(((schedule, months)) => {
+    fits = months.count(pay => past.has(pay.on_banking_day) or past.has(pay.with_saturdays))
+    (fits, schedule is :on_or_after(_) | :on_or_before(_))
+  })
+
+  best = scores.max()
+  var found = List<Day?>()
+  for at, (_, months) in schedules {
+    if scores[at] != best { continue }
+    has_saturdays =
+      months.any(pay => is_on_saturday(pay.with_saturdays) and past.has(pay.with_saturdays))
+    days =
+      past + months.map(pay => if has_saturdays { pay.with_saturdays } else { pay.on_banking_day })
+    found.push(
+      days
+        .map(each => usual_calendar().roll_forward(each))
+        .filter(each => from <= each <= from + 40)
+        .min()
+    )
+  }
+
+  found
+}
+
+test "it fits them too where the salary or the one-off payment came on a Saturday" (seed: u32) {
+  var rng = random.new(seed)
+  from = day("2026-11-01") + rng.below(365)
+  schedules = all_schedules().map(each => (each, each.months()))
+  pays_on_saturdays = rng.below(4) > 0
+  salaries = schedules
+    .map(((_, months)) => months.map(pay => if pays_on_saturdays {
+      pay.with_saturdays
+    } else {
+      pay.on_banking_day
+    }))
+    .map(days => days.filter(each => from - 183 <= each < from))
+    .filter(days => days.size >= 5 and days.any(is_on_saturday) == pays_on_saturdays)
+  salary = salaries[rng.below(salaries.size)]
+
+  for one_off in salary[0]..salary[salary.size - 1] {
+    if not usual_calendar().is_banking_day(one_off) and not is_on_saturday(one_off) { continue }
+    past = salary + [one_off]
+    expect likeliest_days(schedules, past, from).has(predict_day(past, from))
   }
 }
