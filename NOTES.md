@@ -114,6 +114,9 @@ Retries and offers
   working day. A fixed date is preferred where both fit, and once any schedule has repeated, one-off
   payments are left out. With none expected within `max_payday_wait_days`, the retry uses
   `retry_gap_days`.
+- Pay that came on a Saturday counts toward the schedules that name that Saturday. If one of those
+  next falls on a Saturday, the retry is on the banking day after. A schedule that has had no such
+  pay keeps to banking days, even if another of the customer's has.
 - A plan is offered only after a lack of funds or an unpaid boleto. It's the cheapest that costs
   less than the customer's and covers their data. If they accept, the service changes the plan, and
   what they already owe stays the same.

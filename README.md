@@ -36,6 +36,13 @@ last six months too, since paydays are predicted from them. Events may be repeat
 order. `Status` shows what's owed, what protects the line, when the next retry is and the schedule of
 each running agreement. [NOTES.md](NOTES.md) has the finer rules, and any open question.
 
+List pay that came on a Saturday under that Saturday's date. If its schedule next falls on a
+Saturday, the retry then waits for the banking day after. There are two limits:
+- A customer with no Saturday among the last six months' paydays is taken to be paid on banking days
+  only. If her payday then falls on a Saturday, the retry may be on the Friday, before she's paid.
+- Pay that's due on a Sunday or a holiday, and comes on the Saturday before, looks like that
+  Saturday's own. That can suggest the wrong schedule, and a retry that's a day or two early.
+
 A customer who's behind can agree to pay off several invoices in monthly installments, within the
 policy's `MaxInstallments` and `MinInstallment`:
 
@@ -221,8 +228,8 @@ The proofs stop in these places:
 - That each retry is made on the date that `Status` gives, if the service follows `NextCheck`. It
   gives none while the invoice's agreement runs.
 - That the predicted payday follows a schedule that best fits six months of pay, with or without a
-  one-off payment. Where two schedules fit equally well, it may be the wrong one. Pay that comes on
-  a Saturday isn't covered, and can give the wrong day.
+  one-off payment, and with or without Saturdays. Where two schedules fit equally well, it may be the
+  wrong one.
 - That a dropped retry falls due again and doesn't count toward the limit, and that a call-off comes
   before any new retry and only once in a decision. The auditor checks these too.
 - That each installment does get its notice, after any first warning that's due, with the remainder

@@ -58,6 +58,30 @@ test "pay that's known to come early is taken at its word" {
   expect predict(["2027-01-20", "2027-02-19", "2027-03-06"], "2027-03-01") == "2027-03-08"
 }
 
+// The salary is due on the 6th and the advance on the 20th. Both fall on Saturdays in March.
+test "a Saturday's pay waits for the banks, but only on the schedule that has had some" {
+  salary = ["2026-10-06", "2026-11-06", "2026-12-04", "2027-01-06", "2027-02-06"]
+  advance = ["2026-10-20", "2026-11-19", "2026-12-18", "2027-01-20", "2027-02-19"]
+  expect predict(salary[..] + advance, each("2027-03-01", "2027-03-07", "2027-03-08"))
+    == "2027-03-08"
+  expect predict(salary[..] + advance, "2027-03-09") == "2027-03-19"
+}
+
+test "a Saturday's pay isn't expected if the banks open too late for it" {
+  paydays = [date("2026-12-04"), date("2027-01-06"), date("2027-02-06")]
+  expect next_payday(paydays, usual_calendar(), day("2027-03-01"), day("2027-03-07")) is none
+}
+
+test "Sunday's pay that comes on the Saturday before makes no schedule of its own" {
+  paydays = ["2026-10-14", "2026-11-14", "2026-12-14", "2027-01-14", "2027-02-13", "2027-03-13"]
+  expect predict(paydays, "2027-04-01") == "2027-04-14"
+}
+
+test "one-off payments on a Friday and its Saturday make no schedule" {
+  paydays = ["2026-12-21", "2027-01-08", "2027-01-09", "2027-01-21", "2027-02-22"]
+  expect predict(paydays, "2027-03-01") == "2027-03-22"
+}
+
 test "no paydays, or only distant ones, predict nothing" {
   expect predict([], "2027-03-01") is none
   expect predict(["0000-01-01", "2026-01-05", "9999-12-31"], "2027-03-01") is none
@@ -79,8 +103,7 @@ fn Schedule.names(self, first: Day, calendar: Calendar) -> Day? {
 // who pays on Saturdays too.
 data Pay { on_banking_day: Day, with_saturdays: Day }
 
-// Day 2 was Saturday 3 January 1970.
-fn is_on_saturday(payday: Day) -> Bool { payday % 7 == 2 }
+fn is_on_saturday(payday: Day) -> Bool { Date.from_day_number(payday).weekday() == 6 }
 
 // Its pay in each month within two years of April 2026.
 fn Schedule.months(self) -> List<Pay> {
