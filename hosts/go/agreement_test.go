@@ -2,6 +2,7 @@ package main
 
 import (
 	"errors"
+	"slices"
 	"testing"
 	"time"
 
@@ -112,4 +113,25 @@ func TestAQueuedRequestLosesTheShareOfASettledInvoice(t *testing.T) {
 		steward.InstructionStopCollection{Invoice: "jan"},
 		steward.InstructionStopCollection{Invoice: "feb"},
 	)
+}
+
+func TestAnAgreementThatIsPassedAsAPointerDropsAQueuedWarning(t *testing.T) {
+	made := steward.EventAgreementMade{Agreement: "deal", Terms: steward.Terms{
+		Invoices: []string{"mar"}, Total: 100_00, Installments: 2, FirstDate: steward.TimeDate{Year: 2027, Month: 3, Day: 18},
+	}}
+	for _, event := range []steward.Event{made, &made} {
+		billing := open(t, samplePolicy())
+		must(t, billing.Report(phone, march(1), missed))
+		for day := 2; day <= 8; day++ {
+			billing.TakeJobs()
+			must(t, billing.RunDue(march(day)))
+		}
+		warning := steward.InstructionWarn{Notice: 3, Invoice: "mar", Amount: 100_00, GraceDays: 15}
+		if !slices.Equal(billing.outbox, []Job{{phone, warning}}) {
+			t.Fatalf("queued %#v", billing.outbox)
+		}
+
+		must(t, billing.Report(phone, justAfter, event))
+		expectJobs(t, billing)
+	}
 }
