@@ -154,6 +154,7 @@ Agreements
 The sample service
 - A refused event drops only itself, as does one with a bad argument. The others are kept, the
   decision is made, and every refusal is returned.
+- An event has the same effect whether it's passed by value or as a pointer.
 - An agreement drops the reminders, warnings and offers that are still queued for its invoices.
 - The notice of an installment leaves the queue with its number and date, and asks for the remainder
   as of the latest decision, divided as a new notice would be. That may be more than it was queued

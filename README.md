@@ -111,7 +111,8 @@ The service has to do its part:
   the same transaction, as `decide` in billing.go does. If the retry has gone to the bank, report
   only its outcome.
 - When an agreement is accepted, drop the reminders, warnings and offers that are still queued for
-  its invoices, as `dropAgreedNotices` in billing.go does. They ask for the whole debt.
+  its invoices, as `dropAgreedNotices` in billing.go does. They ask for the whole debt. `Report`
+  accepts a pointer to an event too, so look for both.
 - After each decision, call `AmountDue` for each notice of an installment that's still queued, as
   `currentRequests` in billing.go does. Send the notice with the latest remainder and shares, or drop
   it if there's no remainder. Otherwise a customer who has just paid is asked to pay again.
@@ -240,7 +241,8 @@ The proofs stop in these places:
   histories.
 - That an installment's notice leaves the Go caller's queue with just the remainder as of the latest
   decision, and that no other notice on a running agreement leaves it, in random histories.
-- That a refused event drops only itself in the Go caller, in random calls.
+- That a refused event drops only itself in the Go caller, and that a pointer to an event has the
+  same effect as the event, in random calls.
 - That the Go caller skips just the queued jobs that were called off, in random backlogs.
 - By examples alone: two paydays a month, when reminders, offers and later warnings are sent, which
   plan is offered, which reason a refusal gives, that an installment's notice goes before an offer,

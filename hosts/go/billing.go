@@ -188,9 +188,13 @@ func (b *Billing) decide(phone string, account *steward.Account, now time.Time) 
 	return second, err
 }
 
+// The library accepts a pointer to an event as it does the event itself.
 func isAgreement(event steward.Event) bool {
-	_, ok := event.(steward.EventAgreementMade)
-	return ok
+	switch event.(type) {
+	case steward.EventAgreementMade, *steward.EventAgreementMade:
+		return true
+	}
+	return false
 }
 
 // dropAgreedNotices drops the notices that were queued before their invoices went into an agreement.
