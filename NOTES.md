@@ -1,11 +1,10 @@
 # Notes
 
 ## Open questions
-- **Should a new card also undo a revoked authorization?** Here it doesn't, by rule 11. Nor does it
-  undo an invalid method that an earlier version saved in a way that can't be told from a
-  revocation. Rules 11 and 16 clash there, and 11 is kept. README.md says which accounts those are.
-- **Should there be a limit on new cards?** The ticket gives none. Each one gives a retry a new wait,
-  so a customer who keeps giving new cards can put off a restriction.
+- **Should Saturday pay also fit a date on the Sunday after?** Some employers bring Sunday's pay
+  forward to Saturday. The ticket fits a Saturday only to a schedule that names it, so such a
+  customer can be retried a day or two before she's paid. Fitting both would let a fixed date tie
+  with the fifth working day more often, and win.
 
 ## Rules that must always hold
 1. My line is restricted only after a warning has reached me, and all the grace it gave has passed.
@@ -32,7 +31,7 @@
 15. If I pay the first installment and miss a later one, those invoices restrict my line only after
     a new warning and all its grace.
 16. Once I've given a new card, an invalid method that was reported before it no longer stops my
-    retries.
+    retries. Rule 11 comes first where an older save can't tell it from a revocation.
 17. A new card never gets me charged for an invoice that has only been reported as not paid.
 18. A retry that's still queued never charges me while my promise holds that invoice.
 19. A notice that's still queued never asks me for more on a running agreement than an installment's
@@ -105,7 +104,8 @@ Retries and offers
 - A new card is always accepted, and is a repeat if the account has ever had its id. For each invoice
   that the account knows of, it undoes an invalid method and starts the count of retries again. If a
   charge of the invoice has failed, a retry falls due that day, in place of any other date. Whatever
-  holds up a retry holds it up. The card restores no line, and changes no warning or grace.
+  holds up a retry holds it up. The card undoes no revocation, restores no line, and changes no
+  warning or grace.
 - A charge has failed if a failure was reported for any reason but "not paid". A stale report, of a
   payment that was already confirmed or had failed for good, counts only if it ends retries.
 - A retry that's unanswered when a new card comes isn't called off for that, and doesn't count toward

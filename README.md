@@ -116,6 +116,8 @@ The service has to do its part:
 - After each decision, call `AmountDue` for each notice of an installment that's still queued, as
   `currentRequests` in billing.go does. Send the notice with the latest remainder and shares, or drop
   it if there's no remainder. Otherwise a customer who has just paid is asked to pay again.
+- Set your own limit on new cards. The library has none, and each card can bring a charge and put
+  off a restriction.
 - Word a warning to ask for its `Amount` less its `Clearing`, and for all of it if that fails.
 - Carry the instructions out promptly and in order, and report each retry's outcome and each
   warning's delivery. A retry's wait starts again after a drop, so empty the queue promptly.
