@@ -69,6 +69,7 @@ func TestHugeAgreements(t *testing.T) {
 		billing := open(t, policy)
 		start := time.Now()
 		must(t, billing.Report(phone, march(6), events...))
+		must(t, billing.Report(phone, march(6))) // This brings the queued notice up to date.
 		reported := time.Now()
 		if jobs := billing.TakeJobs(); len(jobs) != 1 {
 			t.Fatalf("%+v: %d notices", shape, len(jobs))
