@@ -203,16 +203,19 @@ The record, which those rules go by
   agreement takes off.
 - Repeating an accepted event changes nothing, whatever has been reported or decided since.
 - What `Save` returns always loads, and gives the same account.
+- Loading a save of any version puts no revocation on the record that the save doesn't list, so no
+  other is taken for a repeat.
 
 The proofs stop in these places:
 - They say when a retry or a notice mustn't go out, and not that one ever does. Nor do they show
   that a retry falls due on the right day, except just after a new card.
 - They compare a clearing payment with a confirmed one for a single decision, and not over the days
   that follow.
-- They don't cover what an earlier version recorded or saved. In particular, it could ignore an
-  invalid method or a revocation for a payment that already had an outcome. Reporting that again
-  ends the retries. It also left a warning standing if a dispute's end came before its opening, and
-  those warnings still stand. What a new card does for such an account is only tested.
+- They don't cover what an earlier version recorded or saved, so the first repeat of a revocation
+  that was saved with no reason does count. An earlier version could also ignore an invalid method
+  or a revocation for a payment that already had an outcome. Report that again, under a new payment
+  id, to end the retries. It also left a warning standing if a dispute's end came before its opening,
+  and those warnings still stand. What a new card does for such an account is only tested.
 - They end at the instructions. A job that waits in the service's queue can go out of date, so a
   queued reminder or warning may ask for money that has since been paid or disputed. Keeping an
   installment's notice up to date is the service's job.

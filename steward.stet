@@ -83,7 +83,9 @@ export fn load_account(saved: Str) -> Account fails json.Error {
 
   // Rule 11: a revocation can be taken for a repeat only if the save itself lists it.
   claim every account: Account, failure: FinalFailure {
-    if succeeds and json.spells(saved, account) and failure.reason is :authorization_revoked {
+    if succeeds
+        and json.means_as_saved(saved, account)
+        and failure.reason is :authorization_revoked {
       record.has_heard(result.final_failures, failure)
         == record.has_heard(account.final_failures, failure)
     }
