@@ -34,14 +34,15 @@ saved, _ := account.Save()
 [src/policy.stet](src/policy.stet) the settings, which include the bank holidays. List those of the
 last six months too, since paydays are predicted from them. Events may be repeated, late or out of
 order. `Status` shows what's owed, what protects the line, when the next retry is and the schedule of
-each running agreement. [NOTES.md](NOTES.md) has the finer rules, and any open question.
+each running agreement. [NOTES.md](NOTES.md) has the finer rules.
 
 List pay that came on a Saturday under that Saturday's date. If its schedule next falls on a
 Saturday, the retry then waits for the banking day after. There are two limits:
 - A customer with no Saturday among the last six months' paydays is taken to be paid on banking days
   only. If her payday then falls on a Saturday, the retry may be on the Friday, before she's paid.
-- Pay that's due on a Sunday or a holiday, and comes on the Saturday before, looks like that
-  Saturday's own. That can suggest the wrong schedule, and a retry that's a day or two early.
+- Saturday pay fits only a schedule that names that Saturday. So pay that's due on a Sunday or a
+  holiday, and comes on the Saturday before, can suggest the wrong schedule, and a retry that's a day
+  or two early.
 
 A customer who's behind can agree to pay off several invoices in monthly installments, within the
 policy's `MaxInstallments` and `MinInstallment`:

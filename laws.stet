@@ -41,7 +41,7 @@ pub fn decision_forgets_nothing(
   _ = account.decide(policy, customer, now)
 }
 
-// Rule 10, for each payment by itself. Returns the line after a decision, and what it would have
+// Rule 3, for each payment by itself. Returns the line after a decision, and what it would have
 // been if that payment had been confirmed first.
 pub fn lines_with_and_without_confirmation(
   account: Account,

@@ -81,7 +81,7 @@ export fn load_account(saved: Str) -> Account fails json.Error {
 
   claim if succeeds { result.is_current() }
 
-  // Rule 11: a revocation can be taken for a repeat only if the save itself lists it.
+  // Rule 9: a revocation can be taken for a repeat only if the save itself lists it.
   claim every account: Account, failure: FinalFailure {
     if succeeds
         and json.means_as_saved(saved, account)
@@ -381,7 +381,7 @@ export fn Account.decide(edit self, policy: Policy, customer: Customer, now: Ins
         and rules.needs_call_off(invoice, payment, is_held, policy, day))
   }
 
-  // Rule 18: while a promise holds an invoice, it gets no new retry either.
+  // Rule 7: while a promise holds an invoice, it gets no new retry either.
   claim every instruction in result.instructions {
     if instruction is :retry_charge(id, _, _) {
       (old @invoices).get(id) is some(invoice) and not rules.is_promised(invoice, policy, day)

@@ -5,7 +5,7 @@ part of steward
 
 // A final failure used to bar only its own invoice, and its report wasn't kept. Its reason is
 // unknown, so the bar is for good, as a revocation's is. But it's listed as an invalid method, so
-// that no revocation is taken for its repeat (rule 11).
+// that no revocation is taken for its repeat (rule 9).
 fn Account.recover_final_failures(edit self) {
   claim @final_failures is some(heard)
     and every failure in heard { failure.reason is :invalid_method }
@@ -34,7 +34,7 @@ fn Account.recover_final_failures(edit self) {
 }
 
 // Invoices didn't record whether a charge had failed, or why their retries had ended. Where the
-// record can't tell, a new card doesn't get the invoice charged (rules 11 and 17).
+// record can't tell, a new card doesn't get the invoice charged (rules 9 and 14).
 fn Account.prepare_for_cards(edit self) {
   claim @is_current()
 

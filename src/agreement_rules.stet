@@ -151,7 +151,7 @@ pub spec fn is_running_for(agreements: Agreements, invoices: Invoices, id: Id) -
   }
 }
 
-// Rule 13: the invoice's agreement isn't broken, and each overdue installment is met.
+// Rule 10: the invoice's agreement isn't broken, and each overdue installment is met.
 pub spec fn is_on_time(
   agreements: Agreements,
   invoices: Invoices,
@@ -167,7 +167,7 @@ pub spec fn is_on_time(
   }
 }
 
-// Rule 13: the invoice's agreement isn't broken, and its first installment is met.
+// Rule 10: the invoice's agreement isn't broken, and its first installment is met.
 pub spec fn has_met_first(
   agreements: Agreements,
   invoices: Invoices,
@@ -183,7 +183,7 @@ pub spec fn has_met_first(
   }
 }
 
-// Rule 15: the invoice's first installment is met, and a later one has been missed.
+// Rule 12: the invoice's first installment is met, and a later one has been missed.
 pub spec fn needs_new_warning(
   agreements: Agreements,
   invoices: Invoices,
@@ -240,7 +240,7 @@ pub spec fn divides(
   }
 }
 
-// Rule 14: a notice asks for just the remainder of an installment, which is marked as requested.
+// Rule 11: a notice asks for just the remainder of an installment, which is marked as requested.
 pub spec fn asks_for_remainder(
   instruction: Instruction,
   was: Agreements,
@@ -261,7 +261,7 @@ pub spec fn asks_for_remainder(
     and divides(shares, amount, before.terms.invoices, invoices, policy, today)
 }
 
-// Rule 19: it's just the remainder of the installment that falls on that date. Nothing is due if
+// Rule 11: it's just the remainder of the installment that falls on that date. Nothing is due if
 // there's no such installment, or its agreement is broken.
 pub spec fn is_amount_due(
   due: AmountDue,
@@ -376,7 +376,7 @@ pub spec fn accepts(
     and terms.total <= ids.sum(name => billed(invoices, name))
 }
 
-// Rule 14: the installments add up to the total. They're equal, but for the first.
+// Rule 11: the installments add up to the total. They're equal, but for the first.
 pub spec fn is_schedule(
   schedule: [Installment],
   agreement: Agreement,

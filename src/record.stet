@@ -164,7 +164,7 @@ pub spec fn has_heard(heard: Set<FinalFailure>?, failure: FinalFailure) -> Bool 
   heard is some(failures) and failures.has(failure)
 }
 
-// What a failure shows about an invoice is noted for good, and nothing else shows it. Rule 17: one
+// What a failure shows about an invoice is noted for good, and nothing else shows it. Rule 14: one
 // that has only been reported as not paid has no failed charge.
 pub spec fn notes_failure(
   event: Event,
@@ -189,7 +189,7 @@ spec fn is_new_final_failure(event: Event, heard: Set<FinalFailure>?) -> Bool {
   final_failure_of(event) is some(failure) and not has_heard(heard, failure)
 }
 
-// Rules 11 and 16: the first report of a final failure bars its invoice and every one that was
+// Rules 9 and 13: the first report of a final failure bars its invoice and every one that was
 // known. A new card lifts the bar, just if no revocation has reached that invoice.
 pub spec fn notes_bar(
   event: Event,

@@ -88,7 +88,7 @@ spec fn has_had_grace(invoice: Invoice, policy: Policy, now: LocalTime) -> Bool 
   }
 }
 
-// Rules 1, 2, 3 and 9.
+// Rules 1, 2 and 3.
 pub spec fn justifies_restriction(invoice: Invoice, policy: Policy, now: LocalTime) -> Bool {
   today = day_of(now.instant, now.zone)
   clearing = on_its_way(invoice.balance, policy, today)
@@ -168,7 +168,7 @@ pub spec fn waits_on_retry(invoice: Invoice, earliest: Day?, policy: Policy, tod
     })
 }
 
-// Rule 9: no warning comes to cover more than it did.
+// Rule 2: no warning comes to cover more than it did.
 pub spec fn widens_no_warning(was: Invoice, invoice: Invoice) -> Bool {
   invoice.warnings.size == was.warnings.size and every at in 0..was.warnings.size {
     warned_debt(invoice.balance, invoice.warnings[at])
@@ -197,14 +197,14 @@ pub spec fn is_settled(invoice: Invoice) -> Bool {
   invoice.balance.total is not none and debt(invoice.balance) <= 0
 }
 
-// Rules 11 and 12: a retry for this amount mustn't be carried out now.
+// Rules 7 and 9: a retry for this amount mustn't be carried out now.
 pub spec fn would_charge_wrongly(invoice: Invoice, amount: Int) -> Bool {
   amount > max(undisputed_debt(invoice.balance), 0)
     or invoice.retries.is_barred()
     or any _, other in invoice.balance.payments { other is :clearing(_, _) | :clearing_late(_, _) }
 }
 
-// Rule 18: the invoice isn't charged until every date that was promised for it has run out.
+// Rule 7: the invoice isn't charged until every date that was promised for it has run out.
 pub spec fn is_promised(invoice: Invoice, policy: Policy, today: Int) -> Bool {
   not are_broken(invoice.promises.days, policy, today)
 }
@@ -224,7 +224,7 @@ pub spec fn needs_call_off(
     and not invoice.called_off.has(payment)
 }
 
-// Rules 4, 7 and 17: each step of collection is for money that's still owed, and not disputed.
+// Rules 4, 7 and 14: each step of collection is for money that's still owed, and not disputed.
 pub spec fn fits_the_debt(instruction: Instruction, invoices: Map<Id, Invoice>) -> Bool {
   match instruction {
     :retry_charge(id, _, amount) =>
