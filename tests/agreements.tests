@@ -9,7 +9,7 @@ import ./service { Service, two_behind, two_bills, unpaid_boleto }
 // It's 25 March, and "mar" was warned of on the 8th.
 fn one_behind() -> Service {
   var service = unpaid_boleto()
-  expect service.follow_through("03-24", []) == [("03-08", :warn(1, "mar", 100_00, 15, 0))]
+  expect service.run_through("03-24") == [("03-08", :warn(1, "mar", 100_00, 15, 0))]
   service.now += 24h
   service
 }

@@ -7,7 +7,7 @@ import ./service { Service, agreed, first_paid, request, two_bills, unpaid_bolet
 
 test "with nothing paid, the line stays restricted and collection resumes" {
   var service = agreed()
-  expect service.follow_through("06-30", []) == [
+  expect service.run_through("06-30") == [
     ("04-08", request(2, "04-12", [("mar", 66_68)])),
     ("04-15", :break_agreement("deal")),
     ("04-15", :warn(3, "apr", 100_00, 15, 0)),
@@ -17,7 +17,7 @@ test "with nothing paid, the line stays restricted and collection resumes" {
 
 test "a first installment that never clears leaves the old warning standing" {
   var service = agreed()
-  expect service.follow_through("06-30", [("04-12", :payment_pending("mar", "one", 66_68))]) == [
+  expect service.run_through("06-30", [("04-12", :payment_pending("mar", "one", 66_68))]) == [
     ("04-08", request(2, "04-12", [("mar", 66_68)])),
     ("04-12", :restore),
     ("04-16", :restrict("mar")),
@@ -28,12 +28,12 @@ test "a first installment that never clears leaves the old warning standing" {
 
 test "missing a later installment takes a new warning and all its grace" {
   var service = first_paid()
-  expect service.follow_through("05-11", [])
+  expect service.run_through("05-11")
     == [("05-08", request(3, "05-12", [("mar", 33_32), ("apr", 33_34)]))]
   expect service.report(
     :payment_promised("apr", date("2027-05-20"))
   ) fails PromiseRefusal.in_agreement
-  expect service.follow_through("05-20", []) == [
+  expect service.run_through("05-20") == [
     ("05-15", :break_agreement("deal")),
     ("05-15", :warn(4, "mar", 33_32, 15, 0)),
     ("05-16", :warn(5, "apr", 100_00, 15, 0)),
@@ -52,16 +52,16 @@ test "missing a later installment takes a new warning and all its grace" {
     :agreement_made("again", again)
   ) fails AgreementRefusal.invoice_agreed_before
   expect service.account == before
-  expect service.follow_through("06-30", []) == [("06-03", :restrict("mar"))]
+  expect service.run_through("06-30") == [("06-03", :restrict("mar"))]
 }
 
 test "an installment is missed by more than is tolerated, or if it overpays one invoice" {
   (to_mar, to_apr, is_broken) = each((33_32, 28_34, false), (33_32, 28_33, true), (66_66, 0, true))
   var service = first_paid()
-  _ = service.follow_through("05-12", [])
+  _ = service.run_through("05-12")
   service.pay("mar", to_mar)
   if to_apr > 0 { service.pay("apr", to_apr) }
-  breaks = service.follow_through("06-16", []).filter(((_, step)) => step is :break_agreement(_))
+  breaks = service.run_through("06-16").filter(((_, step)) => step is :break_agreement(_))
   expect breaks.map(((day, _)) => day) == if is_broken { ["05-15"] } else { [] }
 }
 
@@ -99,7 +99,7 @@ test "an agreement breaks on a Saturday, and the restriction waits for the banks
     first_date: date("2027-03-31"),
   }
 
-  expect service.follow_through("04-30", [("03-25", :agreement_made("deal", terms))]) == [
+  expect service.run_through("04-30", [("03-25", :agreement_made("deal", terms))]) == [
     ("03-08", :warn(1, "mar", 100_00, 15, 0)),
     ("03-27", request(2, "03-31", [("mar", 33_34)])),
     ("04-03", :break_agreement("deal")),
@@ -135,7 +135,8 @@ test "a line that's still restricted is restored by the decision that finds a la
 
 test "a warning from before the agreement doesn't count if it's delivered after the break" {
   var service = unpaid_boleto()
-  expect service.run_through("03-08") == [("03-08", :warn(1, "mar", 100_00, 15, 0))]
+  expect service.run_through("03-08", delivers_warnings: false)
+    == [("03-08", :warn(1, "mar", 100_00, 15, 0))]
   terms = Terms {
     invoices: ["mar"],
     total: 100_00,

@@ -56,12 +56,13 @@ test "nobody is asked for money that's already on its way" {
   service.now = at("2027-03-04 09:00")
   service.report(:payment_confirmed("mar", "part", 40_00))
   service.report(:payment_pending("mar", "rest", 60_00))
-  expect service.run_through("03-10") == [("03-10", :warn(2, "mar", 60_00, 15, 0))]
+  expect service.run_through("03-10", delivers_warnings: false)
+    == [("03-10", :warn(2, "mar", 60_00, 15, 0))]
 }
 
 test "a warning says how much is clearing within its wait, and stands if that never arrives" {
   (pending_on, clearing) = each(("03-04", 60_00), ("03-02", 0))
   var service = unpaid_boleto()
-  log = service.follow_through("04-30", [(pending_on, :payment_pending("mar", "pix", 60_00))])
+  log = service.run_through("04-30", [(pending_on, :payment_pending("mar", "pix", 60_00))])
   expect log == [("03-08", :warn(1, "mar", 100_00, 15, clearing)), ("03-29", :restrict("mar"))]
 }

@@ -21,7 +21,7 @@ test "a dropped retry falls due again that day, for what's left, and doesn't cou
   var service = retry_queued()
   service.pay("mar", 40_00)
   expect service.decide() == [first_called_off]
-  log = service.follow_through("05-31", [
+  log = service.run_through("05-31", [
     ("03-08", first_dropped),
     ("03-09", :charge_failed("mar", "mar/retry-2", 100_00, :declined)),
     ("03-10", first_dropped),
@@ -37,7 +37,7 @@ test "a pending payment calls off a retry, and holds up the next" {
   var service = retry_queued()
   service.report(:payment_pending("mar", "pix", 100_00))
   expect service.decide() == [first_called_off]
-  log = service.follow_through("05-31", [
+  log = service.run_through("05-31", [
     ("03-08", first_dropped),
     ("03-10", :charge_failed("mar", "pix", 100_00, :declined)),
   ])
@@ -64,7 +64,7 @@ test "a revocation calls off another invoice's retry, at any hour, and none foll
 
 test "a retry that has gone to the bank is called off once, and stays unanswered" {
   var service = retry_queued()
-  log = service.follow_through("05-31", [
+  log = service.run_through("05-31", [
     ("03-08", :payment_confirmed("mar", "pix", 40_00)),
     ("03-17", :charge_failed("mar", "mar/retry-1", 100_00, :declined)),
   ])

@@ -15,7 +15,7 @@ fn second_installment(to_apr: Int) -> List<(Str, Event)> {
 
 // It's 13 May, and two installments have been paid in full.
 fn second_paid(take service: Service) -> Service {
-  expect service.follow_through("05-13", second_installment(33_34)) == [
+  expect service.run_through("05-13", second_installment(33_34)) == [
     ("05-08", request(3, "05-12", [("mar", 33_32), ("apr", 33_34)])),
     ("05-12", :stop_collection("mar")),
   ]
@@ -24,7 +24,7 @@ fn second_paid(take service: Service) -> Service {
 
 test "each installment gets one notice, and paying them all ends the agreement" {
   var service = second_paid(first_paid())
-  expect service.follow_through("07-31", [("06-16", :payment_confirmed("apr", "three", 66_66))])
+  expect service.run_through("07-31", [("06-16", :payment_confirmed("apr", "three", 66_66))])
     == [("06-08", request(4, "06-12", [("apr", 66_66)])), ("06-16", :stop_collection("apr"))]
   expect service.status().agreements == [] and service.decision().next_check is none
   service.report(:payment_promised("apr", date("2027-08-01")))
@@ -32,7 +32,7 @@ test "each installment gets one notice, and paying them all ends the agreement" 
 
 test "the last installment is missed once the banks have had their days" {
   var service = second_paid(first_paid())
-  expect service.follow_through("06-17", []) == [
+  expect service.run_through("06-17") == [
     ("06-08", request(4, "06-12", [("apr", 66_66)])),
     ("06-17", :break_agreement("deal")),
     ("06-17", :warn(5, "apr", 66_66, 15, 0)),
@@ -41,15 +41,15 @@ test "the last installment is missed once the banks have had their days" {
 
 test "a tolerated shortfall is asked for with the next installment" {
   var service = first_paid()
-  _ = service.follow_through("05-13", second_installment(28_34))
-  expect service.follow_through("06-16", []) == [("06-08", request(4, "06-12", [("apr", 71_66)]))]
+  _ = service.run_through("05-13", second_installment(28_34))
+  expect service.run_through("06-16") == [("06-08", request(4, "06-12", [("apr", 71_66)]))]
 }
 
 test "a dispute comes off the end, and losing it breaks the agreement" {
   var service = first_paid()
-  expect service.follow_through("04-20", [("04-20", :dispute_opened("apr", "fee", 30_00))]) == []
+  expect service.run_through("04-20", [("04-20", :dispute_opened("apr", "fee", 30_00))]) == []
   service = second_paid(service)
-  expect service.follow_through("07-31", [
+  expect service.run_through("07-31", [
     ("06-11", :payment_confirmed("apr", "three", 36_66)),
     ("07-01", :dispute_closed("apr", "fee", 0)),
   ])
@@ -65,7 +65,7 @@ fn paid_ahead() -> Service {
   var service = two_behind()
   service.pay("mar", 66_68)
   service.report(:agreement_made("deal", two_bills()))
-  expect service.follow_through("04-19", []) == [("04-05", :restore)]
+  expect service.run_through("04-19") == [("04-05", :restore)]
   service
 }
 
@@ -73,7 +73,7 @@ test "an installment with no remainder gets no notice, and other invoices are co
   var service = paid_ahead()
   var events = second_installment(33_34)
   events.push(("05-03", :charge_failed("may", "boleto", 100_00, :not_paid)))
-  expect service.follow_through("06-11", events) == [
+  expect service.run_through("06-11", events) == [
     ("05-08", request(2, "05-12", [("mar", 33_32), ("apr", 33_34)])),
     ("05-10", :warn(3, "may", 100_00, 15, 0)),
     ("05-12", :stop_collection("mar")),
@@ -86,7 +86,7 @@ test "a cancellation doesn't end an agreement or its notices" {
   var service = paid_ahead()
   var events = second_installment(33_34)
   events.push(("04-20", :cancellation_requested))
-  expect service.follow_through("06-11", events) == [
+  expect service.run_through("06-11", events) == [
     ("04-20", :cancel),
     ("05-08", request(2, "05-12", [("mar", 33_32), ("apr", 33_34)])),
     ("05-12", :stop_collection("mar")),
@@ -99,7 +99,7 @@ test "a notice follows the agreement's order, and leaves out what's disputed or 
   service.report(:agreement_made("deal", Terms { ..two_bills(), invoices: ["apr", "mar"] }))
   service.report(:dispute_opened("apr", "fee", 60_00))
   service.report(:payment_pending("apr", "pix", 10_00))
-  expect service.follow_through("04-08", [])
+  expect service.run_through("04-08")
     == [("04-08", request(2, "04-12", [("apr", 30_00), ("mar", 26_68)]))]
 }
 
@@ -109,7 +109,7 @@ test "a notice goes after warnings and before offers, with no limit on reminders
   service.policy.weekly_contact_cap = 7
   service.policy.warn_after_days = 3
   service.miss("may")
-  expect service.follow_through("04-10", []) == [
+  expect service.run_through("04-10") == [
     ("04-08", :warn(2, "may", 100_00, 15, 0)),
     ("04-09", request(3, "04-12", [("mar", 66_68)])),
     ("04-10", :offer(4, "may", service.policy.plans[0])),

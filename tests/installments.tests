@@ -40,7 +40,7 @@ test "an agreement calls off an unanswered retry" {
 
 test "an agreement's invoices start no restriction" {
   var service = unpaid_boleto()
-  _ = service.follow_through("03-28", [])
+  _ = service.run_through("03-28")
   service.now += 24h
   terms = Terms {
     invoices: ["mar"],

@@ -4,7 +4,7 @@ import ./service { unpaid_boleto }
 
 test "an overdue boleto that's paid late protects the line while it clears" {
   var service = unpaid_boleto()
-  log = service.follow_through("04-30", [
+  log = service.run_through("04-30", [
     ("03-25", :payment_pending("mar", "boleto", 100_00)),
     ("03-30", :payment_confirmed("mar", "boleto", 100_00)),
   ])
@@ -13,7 +13,7 @@ test "an overdue boleto that's paid late protects the line while it clears" {
 
 test "repeated reports neither end nor restart the wait for a late boleto" {
   var service = unpaid_boleto()
-  log = service.follow_through("04-30", [
+  log = service.run_through("04-30", [
     ("03-25", :payment_pending("mar", "boleto", 100_00)),
     ("03-29", :charge_failed("mar", "boleto", 100_00, :not_paid)),
     ("03-30", :payment_pending("mar", "boleto", 100_00)),
@@ -23,7 +23,7 @@ test "repeated reports neither end nor restart the wait for a late boleto" {
 
 test "a late boleto restores the line until it fails for another reason" {
   var service = unpaid_boleto()
-  log = service.follow_through("04-30", [
+  log = service.run_through("04-30", [
     ("03-30", :payment_pending("mar", "boleto", 100_00)),
     ("03-31", :charge_failed("mar", "boleto", 100_00, :declined)),
     ("04-01", :payment_pending("mar", "boleto", 100_00)),
@@ -40,13 +40,13 @@ test "a late boleto restores the line until it fails for another reason" {
 test "a late boleto counts for its own amount" {
   (amount, expected) = each((95_00, "04-01"), (94_99, "03-29"))
   var service = unpaid_boleto()
-  log = service.follow_through("04-30", [("03-25", :payment_pending("mar", "boleto", amount))])
+  log = service.run_through("04-30", [("03-25", :payment_pending("mar", "boleto", amount))])
   expect log == [("03-08", :warn(1, "mar", 100_00, 15, 0)), (expected, :restrict("mar"))]
 }
 
 test "a payment that was pending before it went unpaid stays failed" {
   var service = unpaid_boleto()
-  log = service.follow_through("04-30", [
+  log = service.run_through("04-30", [
     ("03-24", :payment_pending("mar", "pix", 100_00)),
     ("03-25", :charge_failed("mar", "pix", 100_00, :not_paid)),
     ("03-26", :payment_pending("mar", "pix", 100_00)),
@@ -56,7 +56,7 @@ test "a payment that was pending before it went unpaid stays failed" {
 
 test "an unpaid boleto that also fails for another reason stays failed, and isn't retried" {
   var service = unpaid_boleto()
-  log = service.follow_through("04-30", [
+  log = service.run_through("04-30", [
     ("03-10", :charge_failed("mar", "boleto", 100_00, :declined)),
     ("03-11", :charge_failed("mar", "boleto", 100_00, :not_paid)),
     ("03-25", :payment_pending("mar", "boleto", 100_00)),

@@ -10,7 +10,7 @@ const rejection = Event.dispute_closed("mar", "roaming", 0)
 fn warned_of_part() -> Service {
   var service = unpaid_boleto()
   service.report(:dispute_opened("mar", "roaming", 30_00))
-  expect service.follow_through("03-08", []) == [("03-08", :warn(1, "mar", 70_00, 15, 0))]
+  expect service.run_through("03-08") == [("03-08", :warn(1, "mar", 70_00, 15, 0))]
   service
 }
 
@@ -21,24 +21,23 @@ fn confirmed(amount: Int) -> Event { :payment_confirmed("mar", "pix", amount) }
 test "money that's clearing goes to what was warned of, whenever the dispute ends" {
   var service = warned_of_part()
   rejected_on = each("03-22", "03-24")
-  expect service.follow_through("03-29", [(rejected_on, rejection), ("03-23", pending(70_00))])
-    == []
+  expect service.run_through("03-29", [(rejected_on, rejection), ("03-23", pending(70_00))]) == []
   expect service.status().line == :active
   expect service.status().unpaid[0].protection == :payment_clearing
-  expect service.follow_through("04-30", [("03-30", confirmed(70_00))])
+  expect service.run_through("04-30", [("03-30", confirmed(70_00))])
     == [("03-30", :warn(2, "mar", 30_00, 15, 0)), ("04-19", :restrict("mar"))]
 }
 
 test "the tolerated amount applies to what's left, and the first warning stands after the wait" {
   (amount, expected) = each((70_00, "03-30"), (65_00, "03-30"), (64_99, "03-29"))
   var service = warned_of_part()
-  expect service.follow_through("04-30", [("03-22", rejection), ("03-23", pending(amount))])
+  expect service.run_through("04-30", [("03-22", rejection), ("03-23", pending(amount))])
     == [(expected, :restrict("mar"))]
 }
 
 test "the first warning stands if the payment fails" {
   var service = warned_of_part()
-  log = service.follow_through("04-30", [
+  log = service.run_through("04-30", [
     ("03-22", rejection),
     ("03-29", pending(70_00)),
     ("03-30", :charge_failed("mar", "pix", 100_00, :not_paid)),
@@ -48,7 +47,7 @@ test "the first warning stands if the payment fails" {
 
 test "a line that a clearing payment restored stays active when the dispute is lost" {
   var service = warned_of_part()
-  log = service.follow_through("04-30", [
+  log = service.run_through("04-30", [
     ("03-30", pending(70_00)),
     ("03-31", rejection),
     ("04-02", confirmed(70_00)),
@@ -64,7 +63,7 @@ test "a line that a clearing payment restored stays active when the dispute is l
 test "paying what was warned of restores the line after the dispute is lost" {
   var service = warned_of_part()
   payment = Event.payment_pending("mar", each("pix", "boleto"), 70_00)
-  expect service.follow_through("04-30", [("03-22", rejection), ("03-30", payment)])
+  expect service.run_through("04-30", [("03-22", rejection), ("03-30", payment)])
     == [("03-29", :restrict("mar")), ("03-30", :restore), ("04-05", :restrict("mar"))]
 }
 
@@ -78,7 +77,7 @@ test "the status names the clearing payment ahead of a promise or a grace period
 
 test "a dispute that ends with no known amount restarts the warning for all that's owed, once" {
   var service = unpaid_boleto()
-  log = service.follow_through("04-30", [
+  log = service.run_through("04-30", [
     ("03-30", :dispute_closed("mar", "roaming", 10_00)),
     ("04-22", :dispute_opened("mar", "roaming", 30_00)),
     ("04-26", :dispute_closed("mar", "roaming", 10_00)),
@@ -96,7 +95,7 @@ test "a lost dispute needs a new warning, even if its end is reported before its
   var service = unpaid_boleto()
   opening = Event.dispute_opened("mar", "roaming", 100_00)
   (first, second) = each((opening, rejection), (rejection, opening))
-  expect service.follow_through("04-30", [("03-25", first), ("03-25", second)]) == [
+  expect service.run_through("04-30", [("03-25", first), ("03-25", second)]) == [
     ("03-08", :warn(1, "mar", 100_00, 15, 0)),
     ("03-25", :warn(2, "mar", 100_00, 15, 0)),
     ("04-14", :restrict("mar")),

@@ -33,7 +33,7 @@ fn quiet_after_failure(reason: FailureReason) -> Service {
 // It's 8 March, and "mar" has been warned of, a week after its card was found to be invalid.
 fn expired() -> Service {
   var service = after_failure(:invalid_method)
-  expect service.follow_through("03-08", []) == [("03-08", warning)]
+  expect service.run_through("03-08") == [("03-08", warning)]
   service
 }
 
@@ -49,7 +49,7 @@ fn Service.fail_retry(edit self, number: Int, reason: FailureReason) -> List<Ins
 
 test "a new card gets the bill tried again that day" {
   var service = expired()
-  log = service.follow_through("05-31", [
+  log = service.run_through("05-31", [
     ("03-10", new_card),
     ("03-11", :payment_confirmed("mar", "mar/retry-1", 100_00)),
   ])
@@ -58,14 +58,14 @@ test "a new card gets the bill tried again that day" {
 
 test "a card that's given on a Saturday is tried on Monday, as the status says" {
   var service = expired()
-  expect service.follow_through("03-13", [("03-13", new_card)]) == []
+  expect service.run_through("03-13", [("03-13", new_card)]) == []
   expect service.status().unpaid[0].next_retry == date("2027-03-15")
   expect service.run_through("03-15") == [("03-15", retry(1))]
 }
 
 test "a new card's retry goes before a restriction, and gives no new grace" {
   var service = expired()
-  log = service.follow_through("05-31", [
+  log = service.run_through("05-31", [
     ("03-29", new_card),
     ("03-30", failure("mar/retry-1", :declined)),
   ])
@@ -74,7 +74,7 @@ test "a new card's retry goes before a restriction, and gives no new grace" {
 
 test "a new card restores no line until its retry is pending" {
   var service = expired()
-  log = service.follow_through("04-01", [
+  log = service.run_through("04-01", [
     ("03-31", new_card),
     ("04-01", :payment_pending("mar", "mar/retry-1", 100_00)),
   ])
@@ -83,9 +83,9 @@ test "a new card restores no line until its retry is pending" {
 
 test "another invalid method ends the retries until the next card, whatever is repeated" {
   var service = expired()
-  expect service.follow_through("03-10", [("03-10", new_card)]) == [("03-10", retry(1))]
+  expect service.run_through("03-10", [("03-10", new_card)]) == [("03-10", retry(1))]
   expect service.fail_retry(1, :invalid_method) == []
-  log = service.follow_through("03-18", [
+  log = service.run_through("03-18", [
     (each("never", "03-12"), new_card),
     ("03-18", :card_added("elo")),
   ])
@@ -98,7 +98,7 @@ test "a new card starts the count of retries again" {
   expect service.fail_retry(1, :declined) == [warning]
   expect service.run_through("03-15") == [("03-15", retry(2))]
   expect service.fail_retry(2, :declined) == []
-  expect service.follow_through("03-17", [("03-17", new_card)]) == [("03-17", retry(3))]
+  expect service.run_through("03-17", [("03-17", new_card)]) == [("03-17", retry(3))]
   expect service.fail_retry(3, :declined) == []
   expect service.run_through("03-22") == [("03-22", retry(4))]
   expect service.fail_retry(4, :declined) == []
@@ -108,7 +108,7 @@ test "a new card starts the count of retries again" {
 test "a new card brings a retry forward, for what's left" {
   var service = after_failure(:insufficient_funds)
   expect service.status().unpaid[0].next_retry == date("2027-03-08")
-  log = service.follow_through("03-08", [
+  log = service.run_through("03-08", [
     ("03-02", :payment_confirmed("mar", "pix", 30_00)),
     ("03-03", new_card),
   ])
@@ -118,7 +118,7 @@ test "a new card brings a retry forward, for what's left" {
 test "a new card reaches each invoice whose charge has failed, and no other" {
   var service = Service {}
   service.policy.max_reminders = 0
-  log = service.follow_through("05-31", [
+  log = service.run_through("05-31", [
     ("03-01", :charge_failed("jan", "first", 100_00, :not_paid)),
     ("03-01", :charge_failed("feb", "first", 100_00, :declined)),
     ("03-02", failure("first", :invalid_method)),
@@ -136,7 +136,7 @@ test "a new card has no effect on an invoice that's first reported afterward" {
   expect decision.instructions == [] and decision.next_check is none
 
   reason = each(FailureReason.declined, :invalid_method)
-  log = service.follow_through("05-31", [("03-01", failure("first", reason)), ("03-02", new_card)])
+  log = service.run_through("05-31", [("03-01", failure("first", reason)), ("03-02", new_card)])
   expect log == if reason is :declined { [("03-08", retry(1))] } else { [] }
 }
 
@@ -152,7 +152,7 @@ test "a new card doesn't undo a revocation, even if there was an invalid method 
   invalid = failure("card", :invalid_method)
   var service = quiet_after_failure(:declined)
   for event in each([revocation, invalid], [invalid, revocation]) { service.report(event) }
-  expect service.follow_through("05-31", [("03-10", new_card)]) == []
+  expect service.run_through("05-31", [("03-10", new_card)]) == []
 }
 
 test "a new card does reach an invoice that came after a revocation" {
@@ -164,7 +164,7 @@ test "a new card does reach an invoice that came after a revocation" {
 
 test "a boleto that bounced isn't charged to a new card, though a later failed charge is retried" {
   var service = quiet_after_failure(:not_paid)
-  log = service.follow_through("05-31", [
+  log = service.run_through("05-31", [
     ("03-01", :payment_pending("mar", "boleto", 100_00)),
     ("03-02", failure("boleto", :not_paid)),
     ("03-02", :charge_failed("feb", "first", 100_00, :invalid_method)),
@@ -199,7 +199,7 @@ test "a new card's retry waits for a promise, a pending payment or an agreement"
     (Event.agreement_made("deal", terms), "03-15"),
   )
   var service = quiet_after_failure(:invalid_method)
-  log = service.follow_through("05-31", [
+  log = service.run_through("05-31", [
     ("03-02", hold),
     ("03-03", new_card),
     ("03-09", failure("pix", :not_paid)),
@@ -213,7 +213,7 @@ test "a retry that's unanswered when a card comes holds up the next, and isn't c
     (failure("mar/retry-1", :technical), "03-11"),
   )
   var service = quiet_after_failure(:declined)
-  log = service.follow_through("05-31", [
+  log = service.run_through("05-31", [
     ("03-09", new_card),
     ("03-10", answer),
     ("03-15", failure("mar/retry-2", :technical)),

@@ -5,7 +5,8 @@ test "a promise silences reminders and warnings until its payment could have cle
   var service = Service {}
   service.miss("mar")
   service.report(:payment_promised("mar", date("2027-03-11")))
-  expect service.run_through("03-16") == [("03-16", :warn(1, "mar", 100_00, 15, 0))]
+  expect service.run_through("03-16", delivers_warnings: false)
+    == [("03-16", :warn(1, "mar", 100_00, 15, 0))]
 }
 
 test "a promise restores the line, and breaking it restricts the line again" {

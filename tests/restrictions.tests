@@ -7,7 +7,7 @@ test "a warning waits for room under the cap, and then goes before a reminder" {
   service.policy.weekly_contact_cap = 1
   service.policy.warn_after_days = 2
   service.miss("mar")
-  expect service.run_through("03-14")
+  expect service.run_through("03-14", delivers_warnings: false)
     == [("03-01", :remind(1, "mar", 100_00)), ("03-08", :warn(2, "mar", 100_00, 15, 0))]
 }
 
@@ -16,7 +16,7 @@ test "a warning that's never delivered is repeated, and never leads to a restric
   service.miss("mar")
   expect service.decide() == [:remind(1, "mar", 100_00)]
   service.report(:notice_delivered(1))
-  log = service.run_through("12-31")
+  log = service.run_through("12-31", delivers_warnings: false)
   expect log.all(((_, instruction)) => instruction is :remind(_, _, _) | :warn(_, _, _, _, _))
   expect log.last() is some((_, :warn(_, _, _, _, _)))
 }
@@ -32,7 +32,8 @@ test "grace runs from delivery, and the restriction waits out Easter" {
 
 test "if two warnings arrive, the later one's grace is honored" {
   var service = warned()
-  expect service.run_through("03-05") == [("03-05", :warn(2, "mar", 100_00, 15, 0))]
+  expect service.run_through("03-05", delivers_warnings: false)
+    == [("03-05", :warn(2, "mar", 100_00, 15, 0))]
   service.report(:notice_delivered(2))
   service.now = at("2027-03-08 09:00")
   service.report(:notice_delivered(1))

@@ -123,7 +123,7 @@ fn retry_due_after_grace() -> Service {
 test "a restriction waits for a retry that a clearing payment holds up" {
   var service = retry_due_after_grace()
   confirmed_on = each("03-19", "03-23")
-  log = service.follow_through("03-24", [
+  log = service.run_through("03-24", [
     ("03-19", :payment_pending("mar", "pix", 40_00)),
     (confirmed_on, :payment_confirmed("mar", "pix", 40_00)),
   ])
@@ -132,7 +132,7 @@ test "a restriction waits for a retry that a clearing payment holds up" {
 
 test "a retry that's held up delays a restriction only until the payment's wait runs out" {
   var service = retry_due_after_grace()
-  log = service.follow_through("05-31", [
+  log = service.run_through("05-31", [
     ("03-19", :payment_pending("mar", "pix", 40_00)),
     ("03-24", :payment_pending("mar", "token", 1)),
   ])
@@ -150,13 +150,13 @@ test "a centavo every three days holds off a restriction for one wait only" {
     }
   }
 
-  expect service.follow_through("04-14", events)
+  expect service.run_through("04-14", events)
     == [("03-08", :warn(1, "mar", 100_00, 15, 0)), ("04-02", :restrict("mar"))]
 }
 
 test "one centavo that's never confirmed holds it off only for its own wait" {
   var service = unpaid_boleto()
-  log = service.follow_through("04-30", [
+  log = service.run_through("04-30", [
     ("03-25", :charge_failed("mar", "card", 100_00, :technical)),
     ("03-25", :payment_pending("mar", "centavo", 1)),
   ])
@@ -170,7 +170,7 @@ test "a retry that has had its wait holds off nothing, unless it was made by the
     ("03-25", [("03-25", Instruction.restrict("mar")), ("03-25", retry)]),
   )
   var service = retry_due_after_grace()
-  log = service.follow_through("04-30", [
+  log = service.run_through("04-30", [
     ("03-19", :payment_pending("mar", "pix", 40_00)),
     (confirmed_on, :payment_confirmed("mar", "pix", 40_00)),
   ])
@@ -179,7 +179,7 @@ test "a retry that has had its wait holds off nothing, unless it was made by the
 
 test "the wait for a retry that's due starts after a promise" {
   var service = retry_due_after_grace()
-  log = service.follow_through("04-30", [
+  log = service.run_through("04-30", [
     ("03-19", :payment_promised("mar", date("2027-03-19"))),  // It protects through the 23rd.
     ("03-24", :payment_pending("mar", "first token", 1)),
     ("03-29", :payment_pending("mar", "second token", 1)),

@@ -15,7 +15,7 @@ fn february_declined() -> Service {
 test "a revocation ends the retries of every known invoice, and its repeat reaches no later one" {
   final = Event.charge_failed("mar", "card", 100_00, each(:authorization_revoked, :invalid_method))
   var service = february_declined()
-  log = service.follow_through("05-31", [
+  log = service.run_through("05-31", [
     ("03-02", final),
     ("04-01", :charge_failed("apr", "card", 100_00, :declined)),
     ("04-02", final),
@@ -30,7 +30,7 @@ test "a second revocation isn't taken for a repeat of the first" {
     Event.charge_failed("mar", "card", 100_00, :authorization_revoked),
   )
   var service = february_declined()
-  log = service.follow_through("05-31", [
+  log = service.run_through("05-31", [
     ("03-02", :charge_failed("mar", "card", 100_00, :invalid_method)),
     ("04-01", :charge_failed("apr", "card", 100_00, :declined)),
     ("04-02", second),
@@ -40,7 +40,7 @@ test "a second revocation isn't taken for a repeat of the first" {
 
 test "a revocation reaches an invoice that's known only by a payment, and fails afterward" {
   var service = february_declined()
-  log = service.follow_through("05-31", [
+  log = service.run_through("05-31", [
     ("03-01", :payment_pending("apr", "card", 100_00)),
     ("03-02", :charge_failed("mar", "card", 100_00, :authorization_revoked)),
     ("03-03", :charge_failed("apr", "card", 100_00, :declined)),

@@ -62,11 +62,11 @@ fn retries_after_loading(events: [(Str, Event)], reloads: Bool) -> List<(Text, T
   service.policy.max_reminders = 0
   var log = List<(Text, Instruction)>()
   for (day, event) in [("03-02", Event.charge_failed("mar", "card", 100_00, :declined))] + events {
-    log.append(service.follow_through(day, [(day, event)]))
+    log.append(service.run_through(day, [(day, event)]))
     if reloads { service.account = load_account(service.account.save()) }
   }
 
-  log.append(service.follow_through("05-31", []))
+  log.append(service.run_through("05-31"))
   log.filter_map(((day, step)) => if step is :retry_charge(id, _, _) {
     (day, Text(id))
   } else {

@@ -64,13 +64,30 @@ pub fn Service.pay(edit self, invoice: Id, amount: Centavos) {
   @report(:payment_confirmed(invoice, "pix-{amount}", amount))
 }
 
-// Decides once a day, up to and including a date such as "03-20". Returns each instruction with
-// its date.
-pub fn Service.run_through(edit self, last: Str) -> List<(Text, Instruction)> {
+// Decides once a day, up to and including a date such as "03-20", and reports each event before the
+// decision of its date. Returns each instruction with its date.
+pub fn Service.run_through(
+  edit self,
+  last: Str,
+  events: [(Str, Event)] = [],
+  delivers_warnings: Bool = true,
+) -> List<(Text, Instruction)> {
   var log = List<(Text, Instruction)>()
   loop {
     stamp = "{@now - 3h}"
-    for instruction in @decide() { log.push((stamp[5..10], instruction)) }
+    today = stamp[5..10]
+    for (day, event) in events {
+      if day == today { @report(event) }
+    }
+
+    for instruction in @decide() {
+      if delivers_warnings and instruction is :warn(notice, _, _, _, _) {
+        @report(:notice_delivered(notice))
+      }
+
+      log.push((today, instruction))
+    }
+
     if @now >= at("2027-{last} 00:00") { return log }
     @now += 24h
   }
@@ -107,7 +124,7 @@ pub fn unpaid_boleto() -> Service {
 // The same, on 5 April. The line has been restricted, and "apr" wasn't paid on the 1st.
 pub fn two_behind() -> Service {
   var service = unpaid_boleto()
-  log = service.follow_through("04-04", [
+  log = service.run_through("04-04", [
     ("04-01", :charge_failed("apr", "boleto", 100_00, :not_paid)),
   ])
   expect log == [("03-08", :warn(1, "mar", 100_00, 15, 0)), ("03-29", :restrict("mar"))]
@@ -130,7 +147,7 @@ pub fn agreed() -> Service {
 // The same, on 13 April. The first installment was pending on the 12th, and is now confirmed.
 pub fn first_paid() -> Service {
   var service = agreed()
-  log = service.follow_through("04-13", [
+  log = service.run_through("04-13", [
     ("04-12", :payment_pending("mar", "one", 66_68)),
     ("04-13", :payment_confirmed("mar", "one", 66_68)),
   ])
@@ -148,29 +165,4 @@ pub fn request(notice: Int, due: Str, amounts: [(Str, Int)]) -> Instruction {
     shares.sum(share => share.amount),
     shares,
   )
-}
-
-// Like `run_through`, but it reports each event before the decision of its date, and delivers each
-// warning at once.
-pub fn Service.follow_through(
-  edit self,
-  last: Str,
-  events: [(Str, Event)],
-) -> List<(Text, Instruction)> {
-  var log = List<(Text, Instruction)>()
-  loop {
-    stamp = "{@now - 3h}"
-    today = stamp[5..10]
-    for (day, event) in events {
-      if day == today { @report(event) }
-    }
-
-    for instruction in @decide() {
-      if instruction is :warn(notice, _, _, _, _) { @report(:notice_delivered(notice)) }
-      log.push((today, instruction))
-    }
-
-    if @now >= at("2027-{last} 00:00") { return log }
-    @now += 24h
-  }
 }
