@@ -3,7 +3,7 @@
 import /src/agreements { AgreementRefusal, Terms }
 import /src/dates { at, date }
 import /src/promises { PromiseRefusal }
-import ./service { Service, agreed, first_paid, request, two_bills, unpaid_boleto }
+import ./service { Service, agreed, first_paid, one_bill, request, two_bills, unpaid_boleto }
 
 test "with nothing paid, the line stays restricted and collection resumes" {
   var service = agreed()
@@ -71,14 +71,7 @@ test "a retry that an agreement called off is made when it breaks" {
   service.report(:charge_failed("mar", "card", 100_00, :declined))
   expect service.run_through("03-08") == [("03-08", :retry_charge("mar", "mar/retry-1", 100_00))]
   service.now += 1m
-  terms = Terms {
-    invoices: ["mar"],
-    total: 100_00,
-    installments: 2,
-    first_date: date("2027-03-15"),
-  }
-
-  service.report(:agreement_made("deal", terms))
+  service.report(:agreement_made("deal", one_bill(2, "03-15")))
   expect service.decide() == [:call_off_retry("mar", "mar/retry-1")]
   service.report(:retry_dropped("mar", "mar/retry-1"))
   expect service.decide() == []
@@ -92,19 +85,13 @@ test "a retry that an agreement called off is made when it breaks" {
 
 test "an agreement breaks on a Saturday, and the restriction waits for the banks" {
   var service = unpaid_boleto()
-  terms = Terms {
-    invoices: ["mar"],
-    total: 100_00,
-    installments: 3,
-    first_date: date("2027-03-31"),
-  }
-
-  expect service.run_through("04-30", [("03-25", :agreement_made("deal", terms))]) == [
-    ("03-08", :warn(1, "mar", 100_00, 15, 0)),
-    ("03-27", request(2, "03-31", [("mar", 33_34)])),
-    ("04-03", :break_agreement("deal")),
-    ("04-05", :restrict("mar")),
-  ]
+  expect service.run_through("04-30", [("03-25", :agreement_made("deal", one_bill(3, "03-31")))])
+    == [
+      ("03-08", :warn(1, "mar", 100_00, 15, 0)),
+      ("03-27", request(2, "03-31", [("mar", 33_34)])),
+      ("04-03", :break_agreement("deal")),
+      ("04-05", :restrict("mar")),
+    ]
 }
 
 test "an agreement breaks at any hour, after a cancellation, and for good" {
@@ -137,14 +124,7 @@ test "a warning from before the agreement doesn't count if it's delivered after 
   var service = unpaid_boleto()
   expect service.run_through("03-08", delivers_warnings: false)
     == [("03-08", :warn(1, "mar", 100_00, 15, 0))]
-  terms = Terms {
-    invoices: ["mar"],
-    total: 100_00,
-    installments: 2,
-    first_date: date("2027-03-08"),
-  }
-
-  service.report(:agreement_made("deal", terms))
+  service.report(:agreement_made("deal", one_bill(2, "03-08")))
   service.pay("mar", 50_00)
   service.policy.weekly_contact_cap = 0
   expect service.run_through("04-13") == [("04-13", :break_agreement("deal"))]

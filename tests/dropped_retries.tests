@@ -2,13 +2,11 @@
 
 import /src/dates { at, date }
 import /src/messages { Event, Instruction, UnknownRetry }
-import ./service { Service }
+import ./service { Service, quiet_after_failure }
 
 // Sends no notices. It's 09:01 on Monday 8 March, a minute after a retry for R$ 100 was queued.
 fn retry_queued() -> Service {
-  var service = Service {}
-  service.policy.weekly_contact_cap = 0
-  service.report(:charge_failed("mar", "first", 100_00, :declined))
+  var service = quiet_after_failure(:declined)
   expect service.run_through("03-08") == [("03-08", :retry_charge("mar", "mar/retry-1", 100_00))]
   service.now += 1m
   service

@@ -2,26 +2,16 @@
 
 import /src/agreements { Terms }
 import /src/dates { at, date }
-import /src/messages { Event }
 import /src/offers { Plan }
 import /src/promises { PromiseRefusal }
-import ./service { Service, agreed, two_behind, two_bills, unpaid_boleto }
-
-fn two_halves() -> Event {
-  :agreement_made("deal", Terms {
-    invoices: ["mar"],
-    total: 100_00,
-    installments: 2,
-    first_date: date("2027-03-15"),
-  })
-}
+import ./service { Service, agreed, one_bill, two_behind, two_bills, unpaid_boleto }
 
 test "an agreement's invoices get no retry, reminder, warning or offer" {
   var service = Service { now: at("2027-03-05 09:00") }
   service.policy.plans = [Plan { id: "small", monthly_price: 50_00, monthly_megabytes: 9_000 }]
   service.policy.warn_after_days = 0
   service.report(:charge_failed("mar", "card", 100_00, :insufficient_funds))
-  service.report(two_halves())
+  service.report(:agreement_made("deal", one_bill(2, "03-15")))
   expect service.status().unpaid[0].next_retry is none
   expect service.run_through("03-10") == []
 }
@@ -32,7 +22,7 @@ test "an agreement calls off an unanswered retry" {
   service.report(:charge_failed("mar", "card", 100_00, :declined))
   expect service.run_through("03-08") == [("03-08", :retry_charge("mar", "mar/retry-1", 100_00))]
   service.now += 1m
-  service.report(two_halves())
+  service.report(:agreement_made("deal", one_bill(2, "03-15")))
   expect service.decide() == [:call_off_retry("mar", "mar/retry-1")]
   service.report(:retry_dropped("mar", "mar/retry-1"))
   expect service.run_through("03-10") == []
@@ -42,14 +32,7 @@ test "an agreement's invoices start no restriction" {
   var service = unpaid_boleto()
   _ = service.run_through("03-28")
   service.now += 24h
-  terms = Terms {
-    invoices: ["mar"],
-    total: 100_00,
-    installments: 2,
-    first_date: date("2027-04-08"),
-  }
-
-  service.report(:agreement_made("deal", terms))
+  service.report(:agreement_made("deal", one_bill(2, "04-08")))
   expect service.run_through("04-03") == []
 }
 

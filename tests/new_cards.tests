@@ -1,34 +1,14 @@
 // The customer gives a new card, and the unpaid bills are tried again.
 
-import /src/agreements { Terms }
 import /src/dates { at, date }
 import /src/messages { Event, Instruction }
 import /src/retries { FailureReason }
-import ./service { Service }
+import ./service { Service, after_failure, failure, one_bill, quiet_after_failure }
 
 const new_card = Event.card_added("visa")
 const warning = Instruction.warn(1, "mar", 100_00, 15, 0)
 
-fn failure(payment: Str, reason: FailureReason) -> Event {
-  :charge_failed("mar", payment, 100_00, reason)
-}
-
 fn retry(number: Int) -> Instruction { :retry_charge("mar", "mar/retry-{number}", 100_00) }
-
-// Sends no reminders, and has just heard that "mar" failed, on Monday 1 March.
-fn after_failure(reason: FailureReason) -> Service {
-  var service = Service {}
-  service.policy.max_reminders = 0
-  service.report(failure("first", reason))
-  service
-}
-
-// The same, but it sends no notices at all.
-fn quiet_after_failure(reason: FailureReason) -> Service {
-  var service = after_failure(reason)
-  service.policy.weekly_contact_cap = 0
-  service
-}
 
 // It's 8 March, and "mar" has been warned of, a week after its card was found to be invalid.
 fn expired() -> Service {
@@ -186,17 +166,10 @@ test "a stale failure gives a new card nothing to retry, unless it's an invalid 
 }
 
 test "a new card's retry waits for a promise, a pending payment or an agreement" {
-  terms = Terms {
-    invoices: ["mar"],
-    total: 100_00,
-    installments: 2,
-    first_date: date("2027-03-10"),
-  }
-
   (hold, expected) = each(
     (Event.payment_promised("mar", date("2027-03-10")), "03-15"),
     (Event.payment_pending("mar", "pix", 30_00), "03-09"),
-    (Event.agreement_made("deal", terms), "03-15"),
+    (Event.agreement_made("deal", one_bill(2, "03-10")), "03-15"),
   )
   var service = quiet_after_failure(:invalid_method)
   log = service.run_through("05-31", [

@@ -1,14 +1,12 @@
 import /src/dates { at, date }
 import /src/messages { Event, Instruction }
 import /src/retries { FailureReason }
-import ./service { Service, restricted, unpaid_boleto, warned }
+import ./service { Service, quiet_after_failure, restricted, unpaid_boleto, warned }
 
-// Sends no notices, and has had a charge fail on Monday 1 March.
-fn after_failure(reason: FailureReason) -> Service {
-  var service = Service {}
-  service.policy.weekly_contact_cap = 0
+// Sends no notices. A charge has failed on Monday 1 March, and the next payday is the 19th.
+fn failed_before_payday(reason: FailureReason) -> Service {
+  var service = quiet_after_failure(reason)
   service.customer.paydays = [date("2027-01-20"), date("2027-02-19")]
-  service.report(:charge_failed("mar", "first", 100_00, reason))
   service
 }
 
@@ -18,18 +16,18 @@ test "the reason for a failure picks the date of the retry" {
     (FailureReason.declined, "03-08"),
     (FailureReason.insufficient_funds, "03-19"),
   )
-  var service = after_failure(reason)
+  var service = failed_before_payday(reason)
   expect service.run_through("05-31") == [(expected, :retry_charge("mar", "mar/retry-1", 100_00))]
 }
 
 test "a payday that's too far off isn't waited for" {
-  var service = after_failure(:insufficient_funds)
+  var service = failed_before_payday(:insufficient_funds)
   service.policy.max_payday_wait_days = 17
   expect service.run_through("05-31") == [("03-08", :retry_charge("mar", "mar/retry-1", 100_00))]
 }
 
 test "a dead card or a revoked authorization is never retried" {
-  var service = after_failure(each(:invalid_method, :authorization_revoked))
+  var service = failed_before_payday(each(:invalid_method, :authorization_revoked))
   service.report(:charge_failed("mar", "earlier", 100_00, :technical))
   expect service.run_through("05-31") == []
 }
@@ -41,13 +39,13 @@ test "a dead card or a revoked authorization ends retries, whatever was known of
     Event.payment_confirmed("mar", "card", 40_00),
   )
   final = Event.charge_failed("mar", "card", 100_00, each(:invalid_method, :authorization_revoked))
-  var service = after_failure(:technical)
+  var service = failed_before_payday(:technical)
   for event in each([earlier, final], [final, earlier]) { service.report(event) }
   expect service.run_through("05-31") == []
 }
 
 test "retries stop at the limit, and a repeated report doesn't add one" {
-  var service = after_failure(:technical)
+  var service = failed_before_payday(:technical)
   expect service.run_through("03-02") == [("03-02", :retry_charge("mar", "mar/retry-1", 100_00))]
   service.report(:charge_failed("mar", "mar/retry-1", 100_00, :declined))
   service.report(:charge_failed("mar", "first", 100_00, :technical))
@@ -57,7 +55,7 @@ test "retries stop at the limit, and a repeated report doesn't add one" {
 }
 
 test "a retry waits for another payment's outcome, however long that takes" {
-  var service = after_failure(:technical)
+  var service = failed_before_payday(:technical)
   service.report(:payment_pending("mar", "boleto", 100_00))
   expect service.run_through("05-31") == []
   service.report(:charge_failed("mar", "boleto", 100_00, :not_paid))
@@ -65,7 +63,7 @@ test "a retry waits for another payment's outcome, however long that takes" {
 }
 
 test "a retry waits for a late boleto's outcome, and a second report of not paid isn't one" {
-  var service = after_failure(:technical)
+  var service = failed_before_payday(:technical)
   service.report(:charge_failed("mar", "boleto", 100_00, :not_paid))
   service.report(:payment_pending("mar", "boleto", 100_00))
   service.report(:charge_failed("mar", "boleto", 100_00, :not_paid))
@@ -75,20 +73,20 @@ test "a retry waits for a late boleto's outcome, and a second report of not paid
 }
 
 test "a retry waits until a promise is broken" {
-  var service = after_failure(:technical)
+  var service = failed_before_payday(:technical)
   service.report(:payment_promised("mar", date("2027-03-10")))
   expect service.run_through("05-31") == [("03-15", :retry_charge("mar", "mar/retry-1", 100_00))]
 }
 
 test "a retry leaves out what's paid or disputed, and reuses no payment's id" {
-  var service = after_failure(:technical)
+  var service = failed_before_payday(:technical)
   service.report(:payment_confirmed("mar", "mar/retry-1", 20_00))
   service.report(:dispute_opened("mar", "roaming", 30_00))
   expect service.run_through("05-31") == [("03-02", :retry_charge("mar", "mar/retry-2", 50_00))]
 }
 
 test "a late confirmation of the failed charge cancels its retry" {
-  var service = after_failure(:technical)
+  var service = failed_before_payday(:technical)
   service.report(:payment_confirmed("mar", "first", 100_00))
   expect service.run_through("05-31") == [("03-01", :stop_collection("mar"))]
 }

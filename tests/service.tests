@@ -9,6 +9,7 @@ import /src/calendar { Calendar, Instant }
 import /src/dates { at, date }
 import /src/messages { Decision, Event, Instruction, Status }
 import /src/policy { Customer, Policy }
+import /src/retries { FailureReason }
 
 pub fn usual_policy() -> Policy {
   Policy {
@@ -93,6 +94,26 @@ pub fn Service.run_through(
   }
 }
 
+// A failed payment of the invoice "mar", which is for R$ 100.
+pub fn failure(payment: Str, reason: FailureReason) -> Event {
+  :charge_failed("mar", payment, 100_00, reason)
+}
+
+// Sends no reminders, and has just heard that "mar" failed, on Monday 1 March.
+pub fn after_failure(reason: FailureReason) -> Service {
+  var service = Service {}
+  service.policy.max_reminders = 0
+  service.report(failure("first", reason))
+  service
+}
+
+// The same, but it sends no notices at all.
+pub fn quiet_after_failure(reason: FailureReason) -> Service {
+  var service = after_failure(reason)
+  service.policy.weekly_contact_cap = 0
+  service
+}
+
 // Sends no reminders, and has just sent notice 1, a warning about the invoice "mar".
 pub fn warned() -> Service {
   var service = Service {
@@ -130,6 +151,11 @@ pub fn two_behind() -> Service {
   expect log == [("03-08", :warn(1, "mar", 100_00, 15, 0)), ("03-29", :restrict("mar"))]
   service.now += 24h
   service
+}
+
+// All of "mar", from a date such as "03-15".
+pub fn one_bill(installments: Int, first_date: Str) -> Terms {
+  Terms { invoices: ["mar"], total: 100_00, installments, first_date: date("2027-{first_date}") }
 }
 
 // R$ 66.68 on 12 April, and R$ 66.66 on 12 May and on 12 June.
