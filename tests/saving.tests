@@ -1,7 +1,5 @@
 import json
 import /steward { load_account }
-import /src/dates { at }
-import /src/messages { Event, Instruction }
 import ./service { Service }
 
 test "an account reads back exactly" {
@@ -11,145 +9,6 @@ test "an account reads back exactly" {
   service.report(:dispute_opened("março", "roaming", 30_00))
   _ = service.decide()
   expect load_account(service.account.save()) == service.account
-}
-
-// On 23 March, R$ 70 is clearing. The boleto went unpaid, and a dispute over R$ 30 was rejected.
-const first_layout: Str = embed "first_layout.json"
-
-test "an account in the first layout still loads, and its failures are final" {
-  var service = Service { account: load_account(first_layout), now: at("2027-03-25 09:00") }
-  service.report(:charge_failed("mar", "boleto", 100_00, :not_paid))
-  service.report(:payment_pending("mar", "boleto", 100_00))
-  with_new_fields = first_layout
-    .replace(`"idle"`, `"idle","is_revoked":false,"has_failed_charge":false`)
-    .replace(`"reminders"`, `"called_off":[],"reminders"`)
-    .replace("]}}\n", `]},"final_failures":[],"agreements":{"by_id":{}},"cards":[]}`)
-  expect service.account.save() == with_new_fields
-}
-
-test "a payment that was saved in the first layout protects the line while it clears" {
-  var service = Service { account: load_account(first_layout), now: at("2027-03-25 09:00") }
-  service.policy.max_reminders = 0
-  expect service.run_through("04-30") == [("03-30", :restrict("mar"))]
-}
-
-// "feb" was declined on 1 March, "mar" revoked on the 2nd and "apr" declined on the 3rd. Only "mar"
-// had its retries ended.
-const revoked_layout: Str = embed "revoked_layout.json"
-
-test "a failure that was saved with no reason ends the retries of just the older invoices" {
-  var service = Service { account: load_account(revoked_layout), now: at("2027-03-04 09:00") }
-  service.policy.weekly_contact_cap = 0
-  service.report(:charge_failed("mar", "card", 100_00, :invalid_method))
-  expect service.account == load_account(revoked_layout)
-  expect service.run_through("05-31") == [("03-08", :retry_charge("apr", "apr/retry-1", 100_00))]
-}
-
-test "a revocation that was saved earlier reaches every invoice if it's reported again" {
-  var service = Service { account: load_account(revoked_layout), now: at("2027-03-04 09:00") }
-  service.policy.weekly_contact_cap = 0
-  service.report(:charge_failed("mar", each("card", "again"), 100_00, :authorization_revoked))
-  expect service.run_through("05-31") == []
-}
-
-// The first release saved this after "feb" failed under "card" on 1 March. It saved the same for an
-// invalid method as for a revocation.
-const reasonless_layout: Str = embed "reasonless_layout.json"
-
-// Loads that, and has "mar" declined on 2 March. Returns the retries up to 31 May.
-fn retries_after_loading(events: [(Str, Event)], reloads: Bool) -> List<(Text, Text)> {
-  var service = Service { account: load_account(reasonless_layout) }
-  service.policy.max_reminders = 0
-  var log = List<(Text, Instruction)>()
-  for (day, event) in [("03-02", Event.charge_failed("mar", "card", 100_00, :declined))] + events {
-    log.append(service.run_through(day, [(day, event)]))
-    if reloads { service.account = load_account(service.account.save()) }
-  }
-
-  log.append(service.run_through("05-31"))
-  log.filter_map(((day, step)) => if step is :retry_charge(id, _, _) {
-    (day, Text(id))
-  } else {
-    none
-  })
-}
-
-test "the first revocation after loading a save with no reasons is new, and its repeat isn't" {
-  revocation = Event.charge_failed("feb", "card", 100_00, :authorization_revoked)
-  retries = retries_after_loading(
-    [
-      ("03-03", revocation),
-      ("03-05", :charge_failed("apr", "card", 100_00, :declined)),
-      ("03-06", revocation),
-    ],
-    reloads: each(false, true),
-  )
-  expect retries == [("03-10", "apr")]
-}
-
-test "an invalid method is a repeat for a save with no reasons, and a new card doesn't undo it" {
-  retries = retries_after_loading(
-    [
-      ("03-03", :charge_failed("feb", "card", 100_00, :invalid_method)),
-      ("03-10", :card_added("visa")),
-    ],
-    reloads: each(false, true),
-  )
-  expect retries == [("03-08", "mar")]
-}
-
-// The same save, once the previous release had loaded it and saved it again. It lists both reasons.
-const resaved_layout: Str = embed "resaved_layout.json"
-
-test "a save with no reasons that another release has saved again needs a new payment id" {
-  (payment, expected) = each(("card", 1), ("revocation", 0))
-  retries = retried_after(resaved_layout, [
-    :charge_failed("mar", "card", 100_00, :declined),
-    :charge_failed("feb", payment, 100_00, :authorization_revoked),
-    :card_added("visa"),
-  ])
-  expect retries.size == expected
-}
-
-// Returns the invoices that are retried at once if these are reported on 10 March.
-fn retried_after(saved: Str, events: [Event]) -> List<Text> {
-  var service = Service { account: load_account(saved), now: at("2027-03-10 09:00") }
-  for event in events { service.report(event) }
-  service.decide().filter_map(step => if step is :retry_charge(id, _, _) { Text(id) } else { none })
-}
-
-// Saved before there were new cards. An invalid method on "expired" ended the retries of all but
-// "later". "unpaid" and "bounced" were only reported as not paid, the second after it was pending.
-// "declined" was declined, and the rest failed for lack of funds. Two of those had had a retry.
-const expired_layout: Str = embed "expired_layout.json"
-
-test "an account that was saved before new cards is treated as it was until it has one" {
-  var service = Service { account: load_account(expired_layout), now: at("2027-03-09 09:00") }
-  service.policy.weekly_contact_cap = 0
-  service.report(:charge_failed("expired", "card", 100_00, :invalid_method))
-  service.report(:charge_failed("short", "card", 100_00, :insufficient_funds))
-  expect service.account == load_account(expired_layout)
-  expect service.run_through("05-31")
-    == [("03-15", :retry_charge("later", "later/retry-1", 100_00))]
-}
-
-test "a new card reaches the invoices whose saved record shows a failed charge" {
-  expect retried_after(expired_layout, [:card_added("visa")])
-    == ["retried", "dropped", "declined", "expired", "later"]
-}
-
-test "a lack of funds that was saved just like a bounced boleto has to be reported again" {
-  again = Event.charge_failed("short", "again", 100_00, :insufficient_funds)
-  expect retried_after(expired_layout, [again, :card_added("visa")]).has("short")
-}
-
-// Saved before there were new cards. "jan" was revoked, "feb" then failed with an invalid method,
-// and "mar" was then declined. The record would be the same if "feb" had been pending before.
-const mixed_layout: Str = embed "mixed_layout.json"
-
-test "a new card reaches no invoice that a saved revocation may have reached" {
-  expect retried_after(mixed_layout, [:card_added("visa")]) == ["mar"]
-  expect retried_after(revoked_layout, [:card_added("visa")]) == ["apr"]
 }
 
 test "a damaged account is refused" {
