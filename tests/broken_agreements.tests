@@ -1,6 +1,6 @@
 // Missing an installment.
 
-import /src/agreements { AgreementRefusal, Terms }
+import /src/agreements { AgreementRefusal, Share, Terms }
 import /src/dates { at, date }
 import /src/promises { PromiseRefusal }
 import ./service { Service, agreed, first_paid, one_bill, request, two_bills, unpaid_boleto }
@@ -130,4 +130,28 @@ test "a warning from before the agreement doesn't count if it's delivered after 
   expect service.run_through("04-13") == [("04-13", :break_agreement("deal"))]
   service.report(:notice_delivered(1))
   expect service.run_through("06-30") == []
+}
+
+test "one agreement can break while another runs on" {
+  var service = Service {}
+  service.policy.max_reminders = 0
+  for invoice in ["feb", "mar"] { service.miss(invoice) }
+  halves = one_bill(2, "03-11")
+  log = service.run_through("04-07", [
+    ("03-02", :agreement_made("one", Terms { ..halves, invoices: ["feb"] })),
+    ("03-02", :agreement_made("two", halves)),
+    ("03-11", :payment_confirmed("feb", "pix", 50_00)),
+  ])
+
+  on_feb = Share { invoice: "feb", amount: 50_00 }
+  on_mar = Share { invoice: "mar", amount: 50_00 }
+  expect log == [
+    ("03-07", :request_installment(1, "one", date("2027-03-11"), 50_00, [on_feb])),
+    ("03-08", :request_installment(2, "two", date("2027-03-11"), 50_00, [on_mar])),
+    ("03-16", :break_agreement("two")),
+    ("03-16", :warn(3, "mar", 100_00, 15, 0)),
+    ("04-05", :restrict("mar")),
+    ("04-07", :request_installment(4, "one", date("2027-04-11"), 50_00, [on_feb])),
+  ]
+  expect service.status().agreements.map(running => running.id) == ["one"]
 }

@@ -194,3 +194,13 @@ test "a retry that's unanswered when a card comes holds up the next, and isn't c
   ])
   expect log == [("03-08", retry(1)), (expected, retry(2)), ("03-16", retry(3))]
 }
+
+test "a new card gets a canceled plan's debt retried, and nothing else" {
+  var service = after_failure(:invalid_method)
+  expect service.run_through("03-10", [("03-02", :cancellation_requested), ("03-10", new_card)])
+    == [("03-02", :cancel), ("03-10", retry(1))]
+  expect service.fail_retry(1, :declined) == []
+  expect service.run_through("03-15") == [("03-15", retry(2))]
+  expect service.fail_retry(2, :declined) == []
+  expect service.run_through("05-31") == []
+}

@@ -1,4 +1,7 @@
-import /src/dates { date }
+import /steward { Account }
+import /src/calendar { Zone }
+import /src/dates { at, date }
+import /src/promises { PromiseRefusal }
 import ./service { Service, restricted }
 
 test "a promise silences reminders and warnings until its payment could have cleared" {
@@ -32,4 +35,21 @@ test "a repeated promise counts once" {
   }
 
   expect service.report(:payment_promised("mar", date("2027-03-04"))) fails :too_many
+}
+
+test "a promised date passes, and the next check comes, by the customer's own clock" {
+  (zone, next_check) = each((Zone.acre, "11:00"), (Zone.brasilia, "09:00"))
+  var service = Service { account: Account.new(zone), now: at("2027-03-01 12:00") }
+  service.policy.max_reminders = 0
+  service.miss("mar")
+  expect service.decide() == []
+
+  service.now = at("2027-03-02 01:30")
+  var refusal: PromiseRefusal? = none
+  service.report(:payment_promised("mar", date("2027-03-01"))) catch PromiseRefusal(e) {
+    refusal = e
+  }
+
+  expect refusal == if zone is :acre { none } else { PromiseRefusal.date_passed }
+  expect service.decision().next_check == at("2027-03-02 {next_check}")
 }

@@ -1,7 +1,7 @@
 import /src/dates { at, date }
 import /src/messages { Event, Instruction }
 import /src/retries { FailureReason }
-import ./service { Service, quiet_after_failure, restricted, unpaid_boleto, warned }
+import ./service { Service, failure, quiet_after_failure, restricted, unpaid_boleto, warned }
 
 // Sends no notices. A charge has failed on Monday 1 March, and the next payday is the 19th.
 fn failed_before_payday(reason: FailureReason) -> Service {
@@ -217,4 +217,22 @@ test "pay that comes on the fifth working day, even a Saturday, times the retry"
   }
 
   expect service.decide() == [:retry_charge("mar", "mar/retry-1", 100_00)]
+}
+
+// She's paid on the 20th, or on the day before if that's a Sunday or a holiday.
+test "Sunday's pay that came on two Saturdays can bring a retry a day early" {
+  holidays = "2026-09-07 2026-10-12 2026-11-02 2026-11-20 2026-12-25 2027-01-01"
+  paydays = "2026-07-20 2026-08-20 2026-09-19 2026-10-20 2026-11-19 2026-12-19"
+  var service = Service { now: at("2027-01-04 09:00") }
+  service.policy.max_reminders = 0
+  service.policy.calendar.holidays = holidays.words().map(text => date(text))
+  service.customer.paydays = paydays.words().map(text => date(text))
+  service.report(failure("first", :insufficient_funds))
+  expect service.run_through("01-19") == [
+    ("01-11", :warn(1, "mar", 100_00, 15, 0)),
+    ("01-19", :retry_charge("mar", "mar/retry-1", 100_00)),
+  ]
+  service.now += 1m
+  expect service.run_through("01-20", [("01-19", failure("mar/retry-1", :insufficient_funds))])
+    == [("01-20", :retry_charge("mar", "mar/retry-2", 100_00))]
 }

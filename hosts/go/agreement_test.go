@@ -17,30 +17,11 @@ func agreement(installments int, invoices ...string) steward.Event {
 	}}
 }
 
-func missedInvoice(invoice string) steward.Event {
-	event := missed
-	event.Invoice = invoice
-	return event
-}
-
-func payment(invoice string, amount int) steward.Event {
-	return steward.EventPaymentConfirmed{Invoice: invoice, Payment: "pix", Amount: amount}
-}
-
-// queuedRequest has a notice queued on 6 March, for R$ 100 on "jan" and R$ 50 on "feb".
-func queuedRequest(t *testing.T) *Billing {
-	billing := open(t, samplePolicy())
-	must(t, billing.Report(phone, march(1),
-		missedInvoice("jan"), missedInvoice("feb"), missed, agreement(2, "jan", "feb", "mar")))
-	must(t, billing.RunDue(march(6)))
-	return billing
-}
-
 func TestAnAgreementDropsAQueuedRetry(t *testing.T) {
 	policy := samplePolicy()
 	policy.MaxReminders = 0
 	billing := open(t, policy)
-	must(t, billing.Report(phone, march(1), declined("card")))
+	must(t, billing.Report(phone, march(1), failed("mar", "card", declined)))
 	must(t, billing.RunDue(march(8)))
 	must(t, billing.Report(phone, march(8).Add(time.Minute), agreement(2, "mar")))
 	expectJobs(t, billing,
@@ -64,7 +45,7 @@ func TestAnAgreementDropsJustItsInvoicesQueuedNotices(t *testing.T) {
 	billing := NewBilling(policy)
 	for _, who := range []string{phone, "other"} {
 		must(t, billing.Open(who, steward.ZoneBrasilia, customers["Ana"]))
-		must(t, billing.Report(who, march(1), missed, missedInvoice("feb")))
+		must(t, billing.Report(who, march(1), failed("mar", "first", notPaid), failed("feb", "first", notPaid)))
 	}
 	for day := 2; day <= 4; day++ {
 		must(t, billing.RunDue(march(day)))
@@ -86,42 +67,13 @@ func TestAnAgreementDropsJustItsInvoicesQueuedNotices(t *testing.T) {
 	)
 }
 
-func TestABreakDropsAQueuedRequestAndARepeatDropsNothing(t *testing.T) {
-	billing := queuedRequest(t)
-	must(t, billing.RunDue(march(15)))
-	must(t, billing.Report(phone, march(15), agreement(2, "jan", "feb", "mar")))
-	expectJobs(t, billing,
-		steward.InstructionBreakAgreement{Agreement: "deal"},
-		steward.InstructionWarn{Notice: 2, Invoice: "jan", Amount: 100_00, GraceDays: 15},
-	)
-}
-
-func TestAQueuedRequestLosesTheShareOfASettledInvoice(t *testing.T) {
-	billing := queuedRequest(t)
-	must(t, billing.Report(phone, march(7), payment("jan", 100_00)))
-	expectJobs(t, billing,
-		steward.InstructionRequestInstallment{
-			Notice: 1, Agreement: "deal", Date: march10, Remainder: 50_00,
-			Shares: []steward.Share{{Invoice: "feb", Amount: 50_00}},
-		},
-		steward.InstructionStopCollection{Invoice: "jan"},
-	)
-
-	billing = queuedRequest(t)
-	must(t, billing.Report(phone, march(7), payment("jan", 100_00), payment("feb", 100_00)))
-	expectJobs(t, billing,
-		steward.InstructionStopCollection{Invoice: "jan"},
-		steward.InstructionStopCollection{Invoice: "feb"},
-	)
-}
-
 func TestAnAgreementThatIsPassedAsAPointerDropsAQueuedWarning(t *testing.T) {
 	made := steward.EventAgreementMade{Agreement: "deal", Terms: steward.Terms{
 		Invoices: []string{"mar"}, Total: 100_00, Installments: 2, FirstDate: steward.TimeDate{Year: 2027, Month: 3, Day: 18},
 	}}
 	for _, event := range []steward.Event{made, &made} {
 		billing := open(t, samplePolicy())
-		must(t, billing.Report(phone, march(1), missed))
+		must(t, billing.Report(phone, march(1), failed("mar", "first", notPaid)))
 		for day := 2; day <= 8; day++ {
 			billing.TakeJobs()
 			must(t, billing.RunDue(march(day)))

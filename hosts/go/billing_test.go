@@ -2,7 +2,6 @@ package main
 
 import (
 	"errors"
-	"reflect"
 	"sync"
 	"sync/atomic"
 	"testing"
@@ -11,40 +10,9 @@ import (
 	"stet/steward"
 )
 
-const phone = "11 90000-0000"
-
-var missed = steward.EventChargeFailed{
-	Invoice: "mar", Payment: "first", InvoiceTotal: 100_00, Reason: steward.FailureReasonNotPaid,
-}
-
-func must(t testing.TB, err error) {
-	t.Helper()
-	if err != nil {
-		t.Fatal(err)
-	}
-}
-
-func open(t testing.TB, policy steward.Policy) *Billing {
-	t.Helper()
-	billing := NewBilling(policy)
-	must(t, billing.Open(phone, steward.ZoneBrasilia, steward.Customer{}))
-	return billing
-}
-
-func expectJobs(t *testing.T, billing *Billing, want ...steward.Instruction) {
-	t.Helper()
-	var got []steward.Instruction
-	for _, job := range billing.TakeJobs() {
-		got = append(got, job.Instruction)
-	}
-	if !reflect.DeepEqual(got, want) {
-		t.Fatalf("got %#v\nwant %#v", got, want)
-	}
-}
-
 func TestRemindersEndWithPayment(t *testing.T) {
 	billing := open(t, samplePolicy())
-	must(t, billing.Report(phone, march(1), missed))
+	must(t, billing.Report(phone, march(1), failed("mar", "first", notPaid)))
 	expectJobs(t, billing, steward.InstructionRemind{Notice: 1, Invoice: "mar", Amount: 100_00})
 
 	must(t, billing.RunDue(march(5)))
@@ -59,7 +27,7 @@ func TestRemindersEndWithPayment(t *testing.T) {
 
 func TestBadArgumentsAreRefused(t *testing.T) {
 	billing := open(t, samplePolicy())
-	negative, unnamed := missed, missed
+	negative, unnamed := failed("mar", "first", notPaid), failed("mar", "first", notPaid)
 	negative.InvoiceTotal = -1
 	unnamed.Invoice = ""
 
@@ -69,8 +37,8 @@ func TestBadArgumentsAreRefused(t *testing.T) {
 		"empty id":        billing.Report(phone, march(1), unnamed),
 		"empty card id":   billing.Report(phone, march(1), steward.EventCardAdded{}),
 		"nil event":       billing.Report(phone, march(1), nil),
-		"zero time":       billing.Report(phone, time.Time{}, missed),
-		"zero policy":     open(t, steward.Policy{}).Report(phone, march(1), missed),
+		"zero time":       billing.Report(phone, time.Time{}, failed("mar", "first", notPaid)),
+		"zero policy":     open(t, steward.Policy{}).Report(phone, march(1), failed("mar", "first", notPaid)),
 	} {
 		if !errors.Is(err, steward.ErrInvalidArgument) {
 			t.Errorf("%s: got %v", name, err)
@@ -86,7 +54,7 @@ func TestSimultaneousReportsSendOneReminder(t *testing.T) {
 		group.Add(1)
 		go func() {
 			defer group.Done()
-			if err := billing.Report(phone, march(1), missed); err != nil {
+			if err := billing.Report(phone, march(1), failed("mar", "first", notPaid)); err != nil {
 				t.Error(err)
 			}
 		}()
@@ -121,7 +89,7 @@ func TestGoroutinesThatShareAnAccountChargeOnce(t *testing.T) {
 		group.Add(1)
 		go func() {
 			defer group.Done()
-			reportErr := account.Report(samplePolicy(), failure(steward.FailureReasonTechnical), march(1))
+			reportErr := account.Report(samplePolicy(), failure(technical), march(1))
 			decision, err := account.Decide(samplePolicy(), steward.Customer{}, march(2))
 			if err := errors.Join(reportErr, err); err != nil {
 				t.Error(err)

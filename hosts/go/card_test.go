@@ -9,19 +9,15 @@ import (
 
 var newCard = steward.EventCardAdded{Card: "visa"}
 
-func invalidMethod(payment string) steward.Event {
-	return steward.EventChargeFailed{Invoice: "mar", Payment: payment, InvoiceTotal: 100_00, Reason: steward.FailureReasonInvalidMethod}
-}
-
 func TestSimultaneousReportsOfANewCardChargeOnce(t *testing.T) {
 	billing := open(t, samplePolicy())
-	must(t, billing.Report(phone, march(1), invalidMethod("first")))
+	must(t, billing.Report(phone, march(1), failed("mar", "first", invalidMethod)))
 	var group sync.WaitGroup
 	for range 16 {
 		group.Add(1)
 		go func() {
 			defer group.Done()
-			if err := billing.Report(phone, march(10), newCard, invalidMethod("first")); err != nil {
+			if err := billing.Report(phone, march(10), newCard, failed("mar", "first", invalidMethod)); err != nil {
 				t.Error(err)
 			}
 		}()

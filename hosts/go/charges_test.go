@@ -28,10 +28,6 @@ func pop(ids *[]string) string {
 	return id
 }
 
-func (d *debt) failure(payment string, reason steward.FailureReason) steward.Event {
-	return steward.EventChargeFailed{Invoice: d.invoice, Payment: payment, InvoiceTotal: 100_00, Reason: reason}
-}
-
 // start draws something new for the customer to do.
 func (d *debt) start(rng *rand.Rand, id string, now time.Time) steward.Event {
 	if len(d.promises) < samplePolicy().MaxPromises && rng.Intn(6) == 0 {
@@ -52,7 +48,7 @@ func (d *debt) start(rng *rand.Rand, id string, now time.Time) steward.Event {
 		d.disputes = append(d.disputes, id)
 		return steward.EventDisputeOpened{Invoice: d.invoice, Dispute: id, Amount: 30_00}
 	}
-	return d.failure(id, steward.FailureReasonAuthorizationRevoked)
+	return failed(d.invoice, id, revoked)
 }
 
 // finish ends one thing that's under way. It returns nil if there's none.
@@ -62,10 +58,10 @@ func (d *debt) finish(rng *rand.Rand) steward.Event {
 		d.undisputed -= 20_00
 		return steward.EventPaymentConfirmed{Invoice: d.invoice, Payment: pop(&d.pending), Amount: 20_00}
 	case len(d.pending) > 0:
-		reasons := []steward.FailureReason{steward.FailureReasonNotPaid, steward.FailureReasonTechnical}
-		return d.failure(pop(&d.pending), reasons[rng.Intn(2)])
+		reasons := []steward.FailureReason{notPaid, technical}
+		return failed(d.invoice, pop(&d.pending), reasons[rng.Intn(2)])
 	case len(d.atBank) > 0:
-		return d.failure(pop(&d.atBank), steward.FailureReasonTechnical)
+		return failed(d.invoice, pop(&d.atBank), technical)
 	case len(d.disputes) > 0:
 		d.undisputed += 30_00
 		return steward.EventDisputeClosed{Invoice: d.invoice, Dispute: pop(&d.disputes)}
@@ -84,7 +80,7 @@ func TestEveryChargeIsRightWhenItLeavesTheQueue(t *testing.T) {
 			must(t, billing.Open(who, steward.ZoneBrasilia, steward.Customer{}))
 			for _, invoice := range []string{"feb", "mar"} {
 				d := &debt{phone: who, invoice: invoice, undisputed: 100_00}
-				must(t, billing.Report(who, now, d.failure("first", steward.FailureReasonTechnical)))
+				must(t, billing.Report(who, now, failed(d.invoice, "first", technical)))
 				debts = append(debts, d)
 			}
 		}
@@ -101,7 +97,7 @@ func TestEveryChargeIsRightWhenItLeavesTheQueue(t *testing.T) {
 			} else {
 				event = d.finish(rng)
 			}
-			if it, ok := event.(steward.EventChargeFailed); ok && it.Reason == steward.FailureReasonAuthorizationRevoked {
+			if it, ok := event.(steward.EventChargeFailed); ok && it.Reason == revoked {
 				for _, each := range debts {
 					each.revoked = each.revoked || each.phone == d.phone
 				}

@@ -13,7 +13,7 @@ import (
 
 func TestPaymentDropsAQueuedCharge(t *testing.T) {
 	billing := open(t, samplePolicy())
-	must(t, billing.Report(phone, march(1), failure(steward.FailureReasonTechnical)))
+	must(t, billing.Report(phone, march(1), failure(technical)))
 	must(t, billing.RunDue(march(2)))
 
 	paid := steward.EventPaymentConfirmed{Invoice: "mar", Payment: "pix", Amount: 89_90}
@@ -24,7 +24,7 @@ func TestPaymentDropsAQueuedCharge(t *testing.T) {
 func TestCancellationDropsAQueuedOffer(t *testing.T) {
 	billing := NewBilling(samplePolicy())
 	must(t, billing.Open(phone, steward.ZoneBrasilia, customers["Ana"]))
-	must(t, billing.Report(phone, march(1), missed))
+	must(t, billing.Report(phone, march(1), failed("mar", "first", notPaid)))
 	must(t, billing.RunDue(march(4)))
 
 	must(t, billing.Report(phone, march(4).Add(time.Minute), steward.EventCancellationRequested{}))
@@ -41,13 +41,12 @@ func jobsAfter(t *testing.T, seed int64, events ...steward.Event) (mine, others 
 	policy := samplePolicy()
 	policy.WeeklyContactCap, policy.GraceDays = 7, 1+rng.Intn(10)
 	billing := NewBilling(policy)
-	reasons := []steward.FailureReason{steward.FailureReasonNotPaid, steward.FailureReasonInsufficientFunds}
+	reasons := []steward.FailureReason{notPaid, insufficientFunds}
 	reason, last := reasons[rng.Intn(2)], 1+rng.Intn(30)
 	for _, who := range []string{phone, "other"} {
 		must(t, billing.Open(who, steward.ZoneBrasilia, customers["Ana"]))
 		for _, invoice := range []string{"feb", "mar"} {
-			failed := steward.EventChargeFailed{Invoice: invoice, Payment: "first", InvoiceTotal: 100_00, Reason: reason}
-			must(t, billing.Report(who, march(1), failed))
+			must(t, billing.Report(who, march(1), failed(invoice, "first", reason)))
 		}
 	}
 
@@ -73,16 +72,13 @@ func jobsAfter(t *testing.T, seed int64, events ...steward.Event) (mine, others 
 }
 
 func TestABacklogKeepsJustTheJobsThatStillApply(t *testing.T) {
-	pay := func(invoice string) steward.Event {
-		return steward.EventPaymentConfirmed{Invoice: invoice, Payment: "pix", Amount: 100_00}
-	}
 	for _, test := range []struct {
 		name   string
 		events []steward.Event
 		stale  *regexp.Regexp
 	}{
-		{"pays one", []steward.Event{pay("mar")}, regexp.MustCompile(`(RetryCharge|Remind|Warn|Offer)\{.*"mar"`)},
-		{"pays both", []steward.Event{pay("feb"), pay("mar")}, regexp.MustCompile(`RetryCharge|Remind|Warn|Offer|Restrict`)},
+		{"pays one", []steward.Event{payment("mar", 100_00)}, regexp.MustCompile(`(RetryCharge|Remind|Warn|Offer)\{.*"mar"`)},
+		{"pays both", []steward.Event{payment("feb", 100_00), payment("mar", 100_00)}, regexp.MustCompile(`RetryCharge|Remind|Warn|Offer|Restrict`)},
 		{"cancels", []steward.Event{steward.EventCancellationRequested{}}, regexp.MustCompile(`Warn|Offer`)},
 	} {
 		isStale := func(it steward.Instruction) bool { return test.stale.MatchString(fmt.Sprintf("%#v", it)) }

@@ -18,7 +18,7 @@ func pointerTo(event steward.Event) steward.Event {
 // One service gets each event by value, and its twin gets a pointer to it, while their jobs pile up.
 func TestAnEventHasTheSameEffectHoweverItIsPassed(t *testing.T) {
 	events := []steward.Event{
-		declined("card"),
+		failed("mar", "card", declined),
 		firstPending,
 		partPaid,
 		payment("feb", 100_00),
@@ -37,7 +37,7 @@ func TestAnEventHasTheSameEffectHoweverItIsPassed(t *testing.T) {
 		rng := rand.New(rand.NewSource(seed))
 		billing, twin := open(t, samplePolicy()), open(t, samplePolicy())
 		for _, each := range []*Billing{billing, twin} {
-			must(t, each.Report(phone, march(1), missed, missedInvoice("feb")))
+			must(t, each.Report(phone, march(1), failed("mar", "first", notPaid), failed("feb", "first", notPaid)))
 		}
 		for day := 2; day <= 20; day++ {
 			event := events[rng.Intn(len(events))]

@@ -16,11 +16,9 @@ var (
 )
 
 func TestARefusedPromiseDoesNotLoseACancellation(t *testing.T) {
-	policy := samplePolicy()
-	policy.MaxReminders, policy.Plans = 0, nil
 	for _, events := range [][]steward.Event{{cancel, farPromise}, {farPromise, cancel}} {
-		billing := open(t, policy)
-		must(t, billing.Report(phone, march(1), missed))
+		billing := open(t, quietPolicy())
+		must(t, billing.Report(phone, march(1), failed("mar", "first", notPaid)))
 		if err := billing.Report(phone, march(2), events...); !errors.Is(err, steward.PromiseRefusalTooFarAhead) {
 			t.Errorf("got %v", err)
 		}
@@ -33,7 +31,7 @@ func TestARefusedEventDropsOnlyItself(t *testing.T) {
 	accepted := []steward.Event{
 		cancel,
 		partPaid,
-		declined("card"),
+		failed("mar", "card", declined),
 		steward.EventPaymentPending{Invoice: "mar", Payment: "boleto", Amount: 30_00},
 		steward.EventDisputeOpened{Invoice: "mar", Dispute: "roaming", Amount: 20_00},
 	}
@@ -44,7 +42,7 @@ func TestARefusedEventDropsOnlyItself(t *testing.T) {
 		{farPromise, steward.PromiseRefusalTooFarAhead},
 		{steward.EventNoticeDelivered{Notice: 99}, steward.UnknownNotice{Notice: 99}},
 		{steward.EventRetryDropped{Invoice: "mar", Payment: "none"}, steward.UnknownRetry{Payment: "none"}},
-		{failure(steward.FailureReasonDeclined), steward.ConflictingAmount{Recorded: 100_00, Reported: 89_90}},
+		{failure(declined), steward.ConflictingAmount{Recorded: 100_00, Reported: 89_90}},
 		{steward.EventDisputeOpened{Invoice: "mar", Dispute: "no amount"}, steward.ErrInvalidArgument},
 		{steward.EventPaymentPromised{Invoice: "mar"}, steward.ErrInvalidArgument},
 		{nil, steward.ErrInvalidArgument},
@@ -53,7 +51,7 @@ func TestARefusedEventDropsOnlyItself(t *testing.T) {
 	for seed := range int64(100) {
 		rng := rand.New(rand.NewSource(seed))
 		billing, twin := open(t, samplePolicy()), open(t, samplePolicy())
-		must(t, errors.Join(billing.Report(phone, march(1), missed), twin.Report(phone, march(1), missed)))
+		must(t, errors.Join(billing.Report(phone, march(1), failed("mar", "first", notPaid)), twin.Report(phone, march(1), failed("mar", "first", notPaid))))
 		for day := 2; day <= 12; day++ {
 			var all, kept []steward.Event
 			var want []error

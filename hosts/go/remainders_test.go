@@ -54,7 +54,7 @@ func (l *ledger) draw(rng *rand.Rand, id string, now time.Time) steward.Event {
 	case draw == 3 && len(l.pending) > 0:
 		it := l.pending[0]
 		l.pending = l.pending[1:]
-		return steward.EventChargeFailed{Invoice: it.Invoice, Payment: it.Payment, InvoiceTotal: 100_00, Reason: steward.FailureReasonNotPaid}
+		return failed(it.Invoice, it.Payment, notPaid)
 	case draw == 4:
 		event := steward.EventDisputeOpened{Invoice: invoice, Dispute: id, Amount: 2 * amount}
 		l.disputed[invoice] += event.Amount
@@ -144,7 +144,7 @@ func TestEveryNoticeOnAnAgreementIsRightWhenItLeavesTheQueue(t *testing.T) {
 		var ledgers []*ledger
 		for _, who := range []string{phone, "other"} {
 			must(t, billing.Open(who, steward.ZoneBrasilia, customers["Ana"]))
-			must(t, billing.Report(who, march(1), missedInvoice("jan"), missedInvoice("feb"), missed))
+			must(t, billing.Report(who, march(1), failed("jan", "first", notPaid), failed("feb", "first", notPaid), failed("mar", "first", notPaid)))
 			must(t, billing.Report(who, march(4)))
 			must(t, billing.Report(who, now, agreement(3, agreedInvoices...)))
 			ledgers = append(ledgers, &ledger{

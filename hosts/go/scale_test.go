@@ -11,25 +11,20 @@ import (
 // lapseMonthly misses an invoice every 30 days, and delivers every warning. If the customer pays,
 // it's on the last of those days. It returns how many times the line was restricted.
 func lapseMonthly(t testing.TB, billing *Billing, months int, pays bool) (restrictions int) {
-	for day := range months * 30 {
-		now, invoice := march(1+day), fmt.Sprint("invoice-", day/30)
-		if day%30 == 0 {
-			event := missed
-			event.Invoice = invoice
-			must(t, billing.Report(phone, now, event))
+	report := func(day int) {
+		now, invoice := march(day), fmt.Sprint("invoice-", (day-1)/30)
+		if day%30 == 1 {
+			must(t, billing.Report(phone, now, failed(invoice, "first", notPaid)))
 		}
-		must(t, billing.RunDue(now))
-		if pays && day%30 == 29 {
-			must(t, billing.Report(phone, now, steward.EventPaymentConfirmed{Invoice: invoice, Payment: "pix", Amount: 100_00}))
+		if pays && day%30 == 0 {
+			must(t, billing.RunDue(now))
+			must(t, billing.Report(phone, now, payment(invoice, 100_00)))
 		}
-
-		for _, job := range billing.TakeJobs() {
-			switch it := job.Instruction.(type) {
-			case steward.InstructionWarn:
-				must(t, billing.Report(phone, now, steward.EventNoticeDelivered{Notice: it.Notice}))
-			case steward.InstructionRestrict:
-				restrictions++
-			}
+	}
+	done := routine{first: 1, last: months * 30, report: report}.run(t, billing)
+	for _, job := range done {
+		if _, ok := job.instruction.(steward.InstructionRestrict); ok {
+			restrictions++
 		}
 	}
 	return restrictions
@@ -59,7 +54,7 @@ func TestHugeAgreements(t *testing.T) {
 			var invoices []string
 			for at := range shape.invoices {
 				invoices = append(invoices, fmt.Sprint(deal, "-", at))
-				events = append(events, missedInvoice(invoices[at]))
+				events = append(events, failed(invoices[at], "first", notPaid))
 			}
 			event := agreement(shape.installments, invoices...).(steward.EventAgreementMade)
 			event.Agreement = fmt.Sprint(deal)
@@ -86,12 +81,10 @@ func TestANewCardForManyInvoices(t *testing.T) {
 	const invoices = 10_000
 	var events []steward.Event
 	for at := range invoices {
-		event := missed
-		event.Invoice, event.Reason = fmt.Sprint("invoice-", at), steward.FailureReasonDeclined
-		events = append(events, event)
+		events = append(events, failed(fmt.Sprint("invoice-", at), "first", declined))
 	}
 	billing := open(t, samplePolicy())
-	must(t, billing.Report(phone, march(1), append(events, invalidMethod("card"))...))
+	must(t, billing.Report(phone, march(1), append(events, failed("mar", "card", invalidMethod))...))
 
 	start := time.Now()
 	must(t, billing.Report(phone, march(10), newCard))
