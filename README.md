@@ -106,16 +106,16 @@ The service has to do its part:
   with the others, and decide all the same.
 - Store `saved` and queue `decision.Instructions` in one transaction, one at a time for each
   account. An instruction is given only once.
-- Skip each queued job that a later instruction calls off, as `TakeJobs` in billing.go does.
+- Skip each queued job that a later instruction calls off, as `goesOut` in billing.go does.
   Otherwise a customer who has just paid can still be charged.
 - When a decision calls off a retry that's still queued, report `RetryDropped` and decide again in
   the same transaction, as `decide` in billing.go does. If the retry has gone to the bank, report
   only its outcome.
 - When an agreement is accepted, drop the reminders, warnings and offers that are still queued for
-  its invoices, as `dropAgreedNotices` in billing.go does. They ask for the whole debt. `Report`
+  its invoices, as `goesOut` in billing.go does. They ask for the whole debt. `Report`
   accepts a pointer to an event too, so look for both.
 - After each decision, call `AmountDue` for each notice of an installment that's still queued, as
-  `currentRequests` in billing.go does. Send the notice with the latest remainder and shares, or drop
+  `currentInstallments` in billing.go does. Send the notice with the latest remainder and shares, or drop
   it if there's no remainder. Otherwise a customer who has just paid is asked to pay again.
 - Set your own limit on new cards. The library has none, and each card can bring a charge and put
   off a restriction.

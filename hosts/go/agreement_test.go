@@ -52,8 +52,8 @@ func TestAnAgreementDropsJustItsInvoicesQueuedNotices(t *testing.T) {
 	}
 
 	err := billing.Report(phone, march(4), agreement(1, "mar"))
-	if !errors.Is(err, steward.AgreementRefusalTooFewInstallments) || len(billing.outbox) != 8 {
-		t.Fatalf("got %v, and %#v", err, billing.outbox)
+	if !errors.Is(err, steward.AgreementRefusalTooFewInstallments) || len(billing.outbox.outgoing()) != 8 {
+		t.Fatalf("got %v, and %#v", err, billing.outbox.outgoing())
 	}
 
 	must(t, billing.Report(phone, march(4), agreement(2, "mar")))
@@ -79,8 +79,8 @@ func TestAnAgreementThatIsPassedAsAPointerDropsAQueuedWarning(t *testing.T) {
 			must(t, billing.RunDue(march(day)))
 		}
 		warning := steward.InstructionWarn{Notice: 3, Invoice: "mar", Amount: 100_00, GraceDays: 15}
-		if !slices.Equal(billing.outbox, []Job{{phone, warning}}) {
-			t.Fatalf("queued %#v", billing.outbox)
+		if !slices.Equal(billing.outbox.outgoing(), []Job{{phone, warning}}) {
+			t.Fatalf("queued %#v", billing.outbox.outgoing())
 		}
 
 		must(t, billing.Report(phone, justAfter, event))

@@ -18,15 +18,13 @@ type Billing struct {
 
 	mu     sync.Mutex
 	lines  map[string]*line
-	outbox []Job
+	outbox outbox
 }
 
 type line struct {
 	customer     steward.Customer
 	savedAccount string
 	nextCheck    *time.Time
-	// Each queued notice of an installment, by its number, as of the latest decision.
-	requests map[int]steward.InstructionRequestInstallment
 }
 
 // A Job is an instruction that's waiting to be carried out for a phone number.
@@ -36,7 +34,7 @@ type Job struct {
 }
 
 func NewBilling(policy steward.Policy) *Billing {
-	return &Billing{policy: policy, lines: map[string]*line{}}
+	return &Billing{policy: policy, lines: map[string]*line{}, outbox: newOutbox()}
 }
 
 // Open starts an account for a phone number.
@@ -82,35 +80,20 @@ func (b *Billing) RunDue(now time.Time) error {
 	return errors.Join(errs...)
 }
 
-// TakeJobs empties the outbox, oldest first. It leaves out the jobs that a later one calls off. The
-// notice of an installment asks for what's left of it, and is left out if that's nothing.
+// TakeJobs empties the outbox, and returns the jobs that still go out, oldest first.
 func (b *Billing) TakeJobs() []Job {
 	b.mu.Lock()
 	defer b.mu.Unlock()
-
-	var jobs []Job
-	later := map[string][]steward.Instruction{}
-	for _, job := range slices.Backward(b.outbox) {
-		if request, ok := job.Instruction.(steward.InstructionRequestInstallment); ok {
-			requests := b.lines[job.Phone].requests
-			request = requests[request.Notice]
-			delete(requests, request.Notice)
-			if request.Remainder == 0 {
-				continue
-			}
-			job.Instruction = request
-		}
-		callsOff := func(next steward.Instruction) bool { return withdraws(next, job.Instruction) }
-		if !slices.ContainsFunc(later[job.Phone], callsOff) {
-			jobs = append(jobs, job)
-		}
-		later[job.Phone] = append(later[job.Phone], job.Instruction)
+	if len(b.outbox.jobs) == 0 {
+		return nil
 	}
-	slices.Reverse(jobs)
-	b.outbox = nil
+
+	jobs := b.outbox.outgoing()
+	b.outbox = newOutbox()
 	return jobs
 }
 
+// update is one transaction. It stores all of its outcome or none, and a refusal doesn't stop it.
 func (b *Billing) update(phone string, now time.Time, events []steward.Event) error {
 	row := b.lines[phone]
 	if row == nil {
@@ -123,43 +106,68 @@ func (b *Billing) update(phone string, now time.Time, events []steward.Event) er
 	}
 	defer account.Close()
 
-	var errs []error
+	var refusals []error
 	for _, event := range events {
-		errs = append(errs, account.Report(b.policy, event, now))
+		refusals = append(refusals, account.Report(b.policy, event, now))
 	}
-	decision, err := b.decide(phone, account, now)
+	result, err := b.prepare(phone, account, now, events)
 	if err != nil {
-		return errors.Join(append(errs, err)...)
+		return errors.Join(append(refusals, err)...)
 	}
-	saved, err := account.Save()
-	if err != nil {
-		return errors.Join(append(errs, err)...)
-	}
-	requests, err := b.currentRequests(row, account, now)
-	if err != nil {
-		return errors.Join(append(errs, err)...)
-	}
-
-	if slices.ContainsFunc(events, isAgreement) {
-		status, err := account.Status(b.policy, row.customer, now)
-		if err != nil {
-			return errors.Join(append(errs, err)...)
-		}
-		b.dropAgreedNotices(phone, status.Agreements)
-	}
-
-	row.savedAccount, row.nextCheck, row.requests = saved, decision.NextCheck, requests
-	for _, instruction := range decision.Instructions {
-		b.outbox = append(b.outbox, Job{phone, instruction})
-		if request, ok := instruction.(steward.InstructionRequestInstallment); ok {
-			row.requests[request.Notice] = request
-		}
-	}
-	return errors.Join(errs...)
+	b.store(phone, result)
+	return errors.Join(refusals...)
 }
 
-// decide makes a decision. If that calls off retries that are still queued, TakeJobs will leave them
-// out, so it reports them as dropped and decides again.
+// An outcome is all that a transaction stores.
+type outcome struct {
+	decision     steward.Decision
+	savedAccount string
+	// The line's queued notices of installments, brought up to date, by their place in the outbox.
+	installments map[int]steward.InstructionRequestInstallment
+	// The running agreements, if one has just been reported.
+	agreements []steward.RunningAgreement
+}
+
+// prepare makes the calls that follow the reports. It stores nothing, since any of them may fail.
+func (b *Billing) prepare(phone string, account *steward.Account, now time.Time, events []steward.Event) (result outcome, err error) {
+	if result.decision, err = b.decide(phone, account, now); err != nil {
+		return outcome{}, err
+	}
+	if result.savedAccount, err = account.Save(); err != nil {
+		return outcome{}, err
+	}
+	if result.installments, err = b.currentInstallments(phone, account, now); err != nil {
+		return outcome{}, err
+	}
+	if slices.ContainsFunc(events, isAgreement) {
+		status, err := account.Status(b.policy, b.lines[phone].customer, now)
+		if err != nil {
+			return outcome{}, err
+		}
+		result.agreements = status.Agreements
+	}
+	return result, nil
+}
+
+func (b *Billing) store(phone string, result outcome) {
+	row := b.lines[phone]
+	row.savedAccount, row.nextCheck = result.savedAccount, result.decision.NextCheck
+
+	for place, notice := range result.installments {
+		b.outbox.jobs[place].Instruction = notice
+	}
+	for _, agreement := range result.agreements {
+		for _, invoice := range agreement.Invoices {
+			b.outbox.note(phone, agreed{invoice})
+		}
+	}
+	for _, instruction := range result.decision.Instructions {
+		b.outbox.add(phone, instruction)
+	}
+}
+
+// decide makes a decision. If that calls off retries that are still queued, they won't go out, so it
+// reports them as dropped and decides again.
 func (b *Billing) decide(phone string, account *steward.Account, now time.Time) (steward.Decision, error) {
 	customer := b.lines[phone].customer
 	first, err := account.Decide(b.policy, customer, now)
@@ -170,8 +178,7 @@ func (b *Billing) decide(phone string, account *steward.Account, now time.Time) 
 	hasDropped := false
 	for _, instruction := range first.Instructions {
 		callOff, ok := instruction.(steward.InstructionCallOffRetry)
-		isItsRetry := func(job Job) bool { return job.Phone == phone && withdraws(callOff, job.Instruction) }
-		if ok && slices.ContainsFunc(b.outbox, isItsRetry) {
+		if ok && b.outbox.hasRetry(phone, callOff.Invoice, callOff.Payment) {
 			drop := steward.EventRetryDropped{Invoice: callOff.Invoice, Payment: callOff.Payment}
 			if err := account.Report(b.policy, drop, now); err != nil {
 				return first, err
@@ -188,6 +195,22 @@ func (b *Billing) decide(phone string, account *steward.Account, now time.Time) 
 	return second, err
 }
 
+// currentInstallments returns what a line's queued notices of installments should ask for now.
+func (b *Billing) currentInstallments(phone string, account *steward.Account, now time.Time) (map[int]steward.InstructionRequestInstallment, error) {
+	notices := map[int]steward.InstructionRequestInstallment{}
+	for _, place := range b.outbox.places[phone] {
+		if notice, ok := b.outbox.jobs[place].Instruction.(steward.InstructionRequestInstallment); ok {
+			due, err := account.AmountDue(b.policy, notice.Agreement, notice.Date, now)
+			if err != nil {
+				return nil, err
+			}
+			notice.Remainder, notice.Shares = due.Remainder, due.Shares
+			notices[place] = notice
+		}
+	}
+	return notices, nil
+}
+
 // The library accepts a pointer to an event as it does the event itself.
 func isAgreement(event steward.Event) bool {
 	switch event.(type) {
@@ -197,61 +220,82 @@ func isAgreement(event steward.Event) bool {
 	return false
 }
 
-// dropAgreedNotices drops the notices that were queued before their invoices went into an agreement.
-// They would ask for the whole debt.
-func (b *Billing) dropAgreedNotices(phone string, running []steward.RunningAgreement) {
-	agreed := map[string]bool{}
-	for _, agreement := range running {
-		for _, invoice := range agreement.Invoices {
-			agreed[invoice] = true
-		}
-	}
-	b.outbox = slices.DeleteFunc(b.outbox, func(job Job) bool {
-		var invoice string
-		switch it := job.Instruction.(type) {
-		case steward.InstructionRemind:
-			invoice = it.Invoice
-		case steward.InstructionWarn:
-			invoice = it.Invoice
-		case steward.InstructionOffer:
-			invoice = it.Invoice
-		}
-		return job.Phone == phone && agreed[invoice]
-	})
+// An outbox keeps every job in its place until it's emptied. Only then does goesOut judge them.
+type outbox struct {
+	jobs []Job
+	// Where each phone's jobs are.
+	places map[string][]int
+	// How many jobs had been queued when each piece of news last came.
+	queuedBefore map[news]int
 }
 
-// currentRequests brings a line's queued notices of installments up to date. One with nothing left
-// to ask for is kept, since a pending payment may yet fail before it leaves the queue.
-func (b *Billing) currentRequests(row *line, account *steward.Account, now time.Time) (map[int]steward.InstructionRequestInstallment, error) {
-	requests := map[int]steward.InstructionRequestInstallment{}
-	for notice, request := range row.requests {
-		due, err := account.AmountDue(b.policy, request.Agreement, request.Date, now)
-		if err != nil {
-			return nil, err
-		}
-		request.Remainder, request.Shares = due.Remainder, due.Shares
-		requests[notice] = request
-	}
-	return requests, nil
+// News is something that overtakes the jobs that a phone already has in the outbox.
+type news struct {
+	phone string
+	what  any // An instruction that calls jobs off, or an agreed.
 }
 
-// withdraws reports whether a new instruction calls off one that hasn't been carried out yet.
-func withdraws(instruction, queued steward.Instruction) bool {
-	stops := func(invoice string) bool {
-		return instruction == steward.InstructionStopCollection{Invoice: invoice}
-	}
-	switch it := queued.(type) {
+// agreed is the news that an invoice has gone into an agreement.
+type agreed struct{ invoice string }
+
+func newOutbox() outbox {
+	return outbox{places: map[string][]int{}, queuedBefore: map[news]int{}}
+}
+
+// goesOut reports whether the job in this place is still to be carried out. It's the whole rule.
+func (o *outbox) goesOut(place int) bool {
+	job := o.jobs[place]
+	since := func(what any) bool { return place < o.queuedBefore[news{job.Phone, what}] }
+	isSettled := func(invoice string) bool { return since(steward.InstructionStopCollection{Invoice: invoice}) }
+
+	// A notice from before an agreement would ask for the whole debt.
+	mayAsk := func(invoice string) bool { return !isSettled(invoice) && !since(agreed{invoice}) }
+
+	switch it := job.Instruction.(type) {
 	case steward.InstructionRetryCharge:
-		return stops(it.Invoice) || instruction == steward.InstructionCallOffRetry{Invoice: it.Invoice, Payment: it.Payment}
+		return !isSettled(it.Invoice) && !since(steward.InstructionCallOffRetry{Invoice: it.Invoice, Payment: it.Payment})
 	case steward.InstructionRemind:
-		return stops(it.Invoice)
+		return mayAsk(it.Invoice)
 	case steward.InstructionWarn:
-		return stops(it.Invoice) || instruction == steward.InstructionCancel{}
+		return mayAsk(it.Invoice) && !since(steward.InstructionCancel{})
 	case steward.InstructionOffer:
-		return stops(it.Invoice) || instruction == steward.InstructionCancel{}
+		return mayAsk(it.Invoice) && !since(steward.InstructionCancel{})
+	case steward.InstructionRequestInstallment:
+		// Each decision updates this. It can rise again from zero, as when a pending payment fails.
+		return it.Remainder > 0
 	case steward.InstructionRestrict:
 		// Settling its invoice isn't enough, since another may keep the line restricted.
-		return instruction == steward.InstructionRestore{}
+		return !since(steward.InstructionRestore{})
 	}
-	return false
+	return true
+}
+
+func (o *outbox) outgoing() []Job {
+	var jobs []Job
+	for place, job := range o.jobs {
+		if o.goesOut(place) {
+			jobs = append(jobs, job)
+		}
+	}
+	return jobs
+}
+
+func (o *outbox) add(phone string, instruction steward.Instruction) {
+	switch instruction.(type) {
+	case steward.InstructionStopCollection, steward.InstructionCallOffRetry, steward.InstructionCancel, steward.InstructionRestore:
+		o.note(phone, instruction)
+	}
+	o.places[phone] = append(o.places[phone], len(o.jobs))
+	o.jobs = append(o.jobs, Job{phone, instruction})
+}
+
+func (o *outbox) note(phone string, what any) {
+	o.queuedBefore[news{phone, what}] = len(o.jobs)
+}
+
+func (o *outbox) hasRetry(phone, invoice, payment string) bool {
+	return slices.ContainsFunc(o.places[phone], func(place int) bool {
+		retry, ok := o.jobs[place].Instruction.(steward.InstructionRetryCharge)
+		return ok && retry.Invoice == invoice && retry.Payment == payment
+	})
 }

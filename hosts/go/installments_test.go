@@ -83,8 +83,8 @@ func TestAQueuedNoticeGrowsWhenADisputeIsLost(t *testing.T) {
 	billing := agreedInThirds(t)
 	must(t, billing.Report(phone, march(3), dispute("mar", 100_00), dispute("feb", 60_00)))
 	must(t, billing.RunDue(march(7)))
-	if !reflect.DeepEqual(billing.outbox, []Job{{phone, firstThird(0, 40_00)}}) {
-		t.Fatalf("queued %#v", billing.outbox)
+	if !reflect.DeepEqual(billing.outbox.outgoing(), []Job{{phone, firstThird(0, 40_00)}}) {
+		t.Fatalf("queued %#v", billing.outbox.outgoing())
 	}
 
 	must(t, billing.Report(phone, march(7).Add(time.Minute), steward.EventDisputeClosed{Invoice: "mar", Dispute: "fee"}))

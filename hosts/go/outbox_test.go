@@ -53,7 +53,7 @@ func jobsAfter(t *testing.T, seed int64, events ...steward.Event) (mine, others 
 	// Warnings are reported as delivered, so that some backlogs have a restriction too.
 	for day := 1; day <= last; day++ {
 		must(t, billing.RunDue(march(day)))
-		for _, job := range slices.Clone(billing.outbox) {
+		for _, job := range slices.Clone(billing.outbox.jobs) {
 			if warning, ok := job.Instruction.(steward.InstructionWarn); ok {
 				must(t, billing.Report(job.Phone, march(day), steward.EventNoticeDelivered{Notice: warning.Notice}))
 			}

@@ -51,7 +51,9 @@ func TestARefusedEventDropsOnlyItself(t *testing.T) {
 	for seed := range int64(100) {
 		rng := rand.New(rand.NewSource(seed))
 		billing, twin := open(t, samplePolicy()), open(t, samplePolicy())
-		must(t, errors.Join(billing.Report(phone, march(1), failed("mar", "first", notPaid)), twin.Report(phone, march(1), failed("mar", "first", notPaid))))
+		for _, each := range []*Billing{billing, twin} {
+			must(t, each.Report(phone, march(1), failed("mar", "first", notPaid)))
+		}
 		for day := 2; day <= 12; day++ {
 			var all, kept []steward.Event
 			var want []error
@@ -66,7 +68,7 @@ func TestARefusedEventDropsOnlyItself(t *testing.T) {
 
 			err := billing.Report(phone, march(day), all...)
 			must(t, twin.Report(phone, march(day), kept...))
-			if !reflect.DeepEqual(billing.lines, twin.lines) || !slices.Equal(billing.TakeJobs(), twin.TakeJobs()) {
+			if !reflect.DeepEqual(billing, twin) || !slices.Equal(billing.TakeJobs(), twin.TakeJobs()) {
 				t.Fatalf("seed %d: the refusals in %#v changed more", seed, all)
 			}
 			isMissing := func(refusal error) bool { return !errors.Is(err, refusal) }

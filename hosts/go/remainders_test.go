@@ -103,11 +103,11 @@ func (l *ledger) checkNotices(t *testing.T, seed int64, queued, taken []Job, pol
 	var got, want []steward.InstructionRequestInstallment
 	for _, job := range queued {
 		if it, ok := job.Instruction.(steward.InstructionRequestInstallment); ok && job.Phone == l.phone && l.isAgreed {
-			request := l.expected(it, policy)
-			if request.Remainder > 0 {
-				want = append(want, request)
+			notice := l.expected(it, policy)
+			if notice.Remainder > 0 {
+				want = append(want, notice)
 			}
-			if !reflect.DeepEqual(request, it) {
+			if !reflect.DeepEqual(notice, it) {
 				changed++
 			}
 		}
@@ -152,6 +152,7 @@ func TestEveryNoticeOnAnAgreementIsRightWhenItLeavesTheQueue(t *testing.T) {
 			})
 		}
 
+		queued := slices.Clone(billing.outbox.jobs) // Each job as it was first worded.
 		for step := range 80 {
 			now = now.Add(time.Duration(rng.Intn(24)) * time.Hour)
 			l := ledgers[rng.Intn(2)]
@@ -161,13 +162,14 @@ func TestEveryNoticeOnAnAgreementIsRightWhenItLeavesTheQueue(t *testing.T) {
 			}
 			must(t, billing.Report(l.phone, now, events...))
 			l.decided = now
+			queued = append(queued, billing.outbox.jobs[len(queued):]...)
 
 			if rng.Intn(12) == 0 {
-				queued := slices.Clone(billing.outbox)
 				taken := billing.TakeJobs()
 				for _, each := range ledgers {
 					changed += each.checkNotices(t, seed, queued, taken, policy)
 				}
+				queued = nil
 			}
 		}
 	}
