@@ -1,7 +1,7 @@
 // Decides how to handle a phone plan after a missed payment. The billing service reports what has
 // happened to an Account, and then asks it to decide what to do.
 
-part laws, upgrade
+part account/reports, account/decisions, account/notices, account/old_saves, account/laws
 
 import json { Json }
 import time { Date }
@@ -515,524 +515,4 @@ export fn Account.amount_due(
   @agreements.amount_due(agreement, date, @invoices, policy, @local(now).day())
 }
 
-spec fn Account.calls_for_restriction(
-  self,
-  policy: Policy,
-  customer: Customer,
-  now: LocalTime,
-) -> Bool {
-  today = rules.day_of(now.instant, now.zone)
-  match @line {
-    :active => rules.is_business_time(policy, now) and any id, invoice in @invoices {
-      invoice.calls_for_restriction(policy, customer, now)
-        and not agreement_rules.is_on_time(@agreements, @invoices, id, policy, today)
-        and not agreement_rules.needs_new_warning(@agreements, @invoices, id, policy, today)
-    }
-    :restricted => any id, invoice in @invoices {
-      rules.justifies_restriction(invoice, policy, now)
-        and not agreement_rules.has_met_first(@agreements, @invoices, id, policy, today)
-    }
-    :canceling | :canceled => false
-  }
-}
-
 fn Account.local(self, now: Instant) -> LocalTime { LocalTime { instant: now, zone: @zone } }
-
-// A payment or a dispute may overtake the report of the failed charge, so any of them can be the
-// first news of an invoice. The change is made to a draft, so that a refusal leaves no trace.
-// This and both `change_balance`s are inline so that the proof of `report` follows each change.
-inline fn Account.change_invoice<E>(edit self, id: Id, change: fn(edit Invoice) fails E) {
-  var draft = copy @invoices.get(id) else Invoice.new()
-  change(edit draft)
-  @invoices[id] = draft
-}
-
-inline fn Account.change_balance<E>(edit self, id: Id, change: fn(edit Balance) fails E) {
-  @change_invoice(id, (edit invoice) => invoice.change_balance(change))
-}
-
-// The library doesn't know which card pays which invoice, so the news reaches them all. It counts
-// even if that payment's fate was already known.
-fn Account.end_retries(edit self, failure: FinalFailure) {
-  claim if record.has_heard(old @final_failures, failure) {
-    identical(self, old self)
-  } else {
-    every id, invoice in @invoices {
-      invoice.retries.is_end_of((old @invoices)[id].retries, failure, id)
-    }
-  }
-
-  claim @final_failures is not none and old @final_failures is not none
-  claim every other: FinalFailure {
-    record.has_heard(@final_failures, other)
-      == (record.has_heard(old @final_failures, other) or other == failure)
-  }
-
-  claim @invoices.keys() == (old @invoices).keys()
-  claim every id, invoice in @invoices { invoice.differs_only_in_retries((old @invoices)[id]) }
-
-  edit heard = @final_failures else panic("load_account fills this in")
-  if heard.has(failure) { return }
-  heard.add(failure)
-  for id, edit invoice in @invoices {
-    invariant every done, each in @invoices {
-      was = (old @invoices)[done].retries
-      if _rest.has(done) { each.retries == was } else { each.retries.is_end_of(was, failure, done) }
-    }
-
-    if failure.reason is :invalid_method { invoice.retries.end() } else { invoice.retries.revoke() }
-    if id == failure.invoice { invoice.retries.note_failed_charge() }
-  }
-}
-
-fn Account.restart_retries(edit self, card: Id, today: Day) {
-  claim if record.has_card(old @cards, card) {
-    identical(self, old self)
-  } else {
-    every id, invoice in @invoices {
-      invoice.retries.is_restart_of((old @invoices)[id].retries, today)
-    }
-  }
-
-  claim @cards is not none and old @cards is not none
-  claim every other: Id {
-    record.has_card(@cards, other) == (record.has_card(old @cards, other) or other == card)
-  }
-
-  claim @invoices.keys() == (old @invoices).keys()
-  claim every id, invoice in @invoices { invoice.differs_only_in_retries((old @invoices)[id]) }
-
-  edit cards = @cards else panic("load_account fills this in")
-  if cards.has(card) { return }
-  cards.add(card)
-  for _, edit invoice in @invoices {
-    invariant every done, each in @invoices {
-      was = (old @invoices)[done].retries
-      if _rest.has(done) { each.retries == was } else { each.retries.is_restart_of(was, today) }
-    }
-
-    invoice.retries.restart(today)
-  }
-}
-
-fn Account.record_delivery(edit self, notice: NoticeId, now: Instant) {
-  claim fails == (notice > @contacts.times.size)
-  claim if fails { identical(self, old self) }
-  claim @invoices.keys() == (old @invoices).keys()
-  claim every id, invoice in @invoices {
-    was = (old @invoices)[id]
-    invoice.differs_only_in_warnings(was)
-      and (fails or record.marks_delivered(notice, now, was.warnings, invoice.warnings))
-  }
-
-  if notice > @contacts.times.size { fail UnknownNotice { notice } }
-  for _, edit invoice in @invoices { invoice.record_delivery(notice, now) }
-}
-
-fn Account.break_agreements(edit self, policy: Policy, today: Day) -> List<Instruction> {
-  spec was = old @agreements
-
-  claim every each in result { each is :break_agreement(_) }
-  claim every id: Id {
-    result.has(:break_agreement(id))
-      == agreement_rules.must_break(was, old @invoices, id, policy, today)
-  }
-
-  claim every id: Id {
-    agreement_rules.is_broken(@agreements, id)
-      == (agreement_rules.is_broken(was, id)
-        or agreement_rules.must_break(was, old @invoices, id, policy, today))
-  }
-
-  claim agreement_rules.differ_only_in_breaks(was, @agreements)
-  claim every id: Id {
-    agreement_rules.is_held(@agreements, id)
-      == agreement_rules.is_on_time(was, old @invoices, id, policy, today)
-  }
-
-  claim every id: Id {
-    agreement_rules.has_met_first(was, old @invoices, id, policy, today)
-      == (agreement_rules.has_met_first(@agreements, @invoices, id, policy, today)
-        or agreement_rules.needs_new_warning(was, old @invoices, id, policy, today))
-  }
-
-  claim record.keeps_reports(old @invoices, @invoices)
-  claim record.keeps_call_offs(old @invoices, @invoices)
-  claim every id: Id {
-    record.is_closed(@invoices, id) == record.is_closed(old @invoices, id)
-  }
-
-  claim every id: Id, payment: Text {
-    record.payment_of(@invoices, id, payment) == record.payment_of(old @invoices, id, payment)
-  }
-
-  claim every id: Id {
-    is_forgotten = agreement_rules.needs_new_warning(was, old @invoices, id, policy, today)
-    record.warnings_of(@invoices, id)
-      == if is_forgotten { [] } else { record.warnings_of(old @invoices, id) }
-  }
-
-  claim every id, invoice in @invoices {
-    (old @invoices).get(id) is some(before) and invoice.differs_only_in_warnings(before)
-  }
-
-  (broken, unwarned) = @agreements.break_missed(@invoices, policy, today)
-  @forget_warnings(unwarned)
-  proof agreement_rules.same_debts_give_same_standing(
-    @agreements,
-    old @invoices,
-    @invoices,
-    policy,
-    today,
-  )
-  broken.map(id => :break_agreement(id))
-}
-
-fn Account.forget_warnings(edit self, ids: Set<Id>) {
-  claim every id: Id { @invoices.has(id) == (old @invoices).has(id) }
-  claim every id, invoice in @invoices { invoice.differs_only_in_warnings((old @invoices)[id]) }
-  claim every id, invoice in @invoices {
-    if ids.has(id) {
-      invoice.warnings.is_empty()
-    } else {
-      invoice.warnings == (old @invoices)[id].warnings
-    }
-  }
-
-  for id in ids {
-    invariant every other: Id { @invoices.has(other) == (old @invoices).has(other) }
-    invariant every other, invoice in @invoices {
-      was = (old @invoices)[other]
-      invoice.differs_only_in_warnings(was)
-        and if ids.has(other) and not _rest.has(other) {
-          invoice.warnings.is_empty()
-        } else {
-          invoice.warnings == was.warnings
-        }
-    }
-
-    @invoices[id].forget_warnings()
-  }
-}
-
-fn Account.update_line(
-  edit self,
-  held: Set<Id>,
-  policy: Policy,
-  customer: Customer,
-  now: LocalTime,
-) -> Instruction? {
-  claim match result {
-    none => @line == old @line and @line is not :canceling
-    some(:restrict(_)) => old @line is :active and @line is :restricted
-    some(:restore) => old @line is :restricted and @line is :active
-    some(:cancel) => old @line is :canceling and @line is :canceled
-    else => false
-  }
-
-  claim if result is some(:restrict(id)) {
-    not held.has(id)
-      and @invoices.get(id) is some(invoice)
-      and rules.justifies_restriction(invoice, policy, now)
-      and rules.undisputed_debt(invoice.balance) > 0
-  }
-
-  claim (@line is :restricted) == match old @line {
-    :active => rules.is_business_time(policy, now) and any id, invoice in @invoices {
-      invoice.calls_for_restriction(policy, customer, now) and not held.has(id)
-    }
-    :restricted => any id, invoice in @invoices {
-      rules.justifies_restriction(invoice, policy, now)
-        and not agreement_rules.has_met_first(@agreements, @invoices, id, policy, now.day())
-    }
-    :canceling | :canceled => false
-  }
-
-  match @line {
-    :active => {
-      today = now.day()
-
-      // Only cut someone off at a time when they can do something about it.
-      if not policy.is_open(now) or not policy.calendar.is_banking_day(today) { return none }
-
-      id = try @find_invoice(
-        held,
-        invoice => invoice.protection(policy, now) is none
-          and not invoice.waits_on_retry(policy, customer, today),
-      )
-      @line = :restricted
-      :restrict(id)
-    }
-    :restricted => {
-      protected = @agreements.protected_invoices(@invoices, policy, now.day())
-      ground = @find_invoice(protected, invoice => invoice.protection(policy, now) is none)
-      if ground is not none { return none }
-      @line = :active
-      :restore
-    }
-    :canceling => {
-      @line = :canceled
-      :cancel
-    }
-    :canceled => none
-  }
-}
-
-fn Account.close_settled_invoices(edit self) -> List<Instruction> {
-  claim every stop in result {
-    stop is :stop_collection(_) and rules.fits_the_debt(stop, old @invoices)
-  }
-
-  claim every id, invoice in old @invoices {
-    if rules.is_settled(invoice) and not invoice.is_closed { result.has(:stop_collection(id)) }
-  }
-
-  claim every id, invoice in @invoices {
-    (old @invoices).get(id) is some(was) and identical(was.balance, invoice.balance)
-  }
-
-  claim record.keeps_reports(old @invoices, @invoices)
-  claim every id: Id {
-    record.warnings_of(@invoices, id) == record.warnings_of(old @invoices, id)
-  }
-
-  claim record.records_stops(result, old @invoices, @invoices)
-  claim record.keeps_call_offs(old @invoices, @invoices)
-
-  var stops = List<Instruction>()
-  for id, edit invoice in @invoices {
-    if invoice.close_if_settled() { stops.push(:stop_collection(id)) }
-  }
-
-  stops
-}
-
-fn Account.call_off_retries(
-  edit self,
-  held: Set<Id>,
-  policy: Policy,
-  today: Day,
-) -> List<Instruction> {
-  claim every call_off in result { call_off is :call_off_retry(_, _) }
-  claim every id: Id, payment: Id {
-    result.has(:call_off_retry(id, payment))
-      == ((old @invoices).get(id) is some(invoice)
-        and rules.needs_call_off(invoice, payment, held.has(id), policy, today))
-  }
-
-  claim record.records_call_offs(result, old @invoices, @invoices)
-  claim record.keeps_reports(old @invoices, @invoices)
-  claim every id, invoice in @invoices {
-    (old @invoices).get(id) is some(was)
-      and identical(was.balance, invoice.balance)
-      and was.warnings == invoice.warnings
-      and was.is_closed == invoice.is_closed
-  }
-
-  claim every id: Id, payment: Text {
-    record.payment_of(@invoices, id, payment) == record.payment_of(old @invoices, id, payment)
-  }
-
-  var call_offs = List<Instruction>()
-  for id, edit invoice in @invoices {
-    invariant every done: Id, payment: Id {
-      call_offs.has(:call_off_retry(done, payment))
-        == (not _rest.has(done)
-          and (old @invoices).get(done) is some(was)
-          and rules.needs_call_off(was, payment, held.has(done), policy, today))
-    }
-
-    payments = invoice.call_off_retries(held.has(id), policy, today)
-    call_offs.append(payments.map(payment => :call_off_retry(id, payment)))
-  }
-
-  call_offs
-}
-
-fn Account.retry_charges(
-  edit self,
-  held: Set<Id>,
-  policy: Policy,
-  customer: Customer,
-  now: LocalTime,
-) -> List<Instruction> {
-  claim every retry in result {
-    retry is :retry_charge(id, _, _)
-      and not held.has(id)
-      and rules.fits_the_debt(retry, old @invoices)
-  }
-
-  claim every retry in result {
-    if retry is :retry_charge(id, _, _) {
-      (old @invoices).get(id) is some(invoice) and not rules.is_promised(invoice, policy, now.day())
-    }
-  }
-
-  claim every id, invoice in @invoices {
-    (old @invoices).get(id) is some(was)
-      and rules.debt(was.balance) == rules.debt(invoice.balance)
-      and rules.undisputed_debt(was.balance) == rules.undisputed_debt(invoice.balance)
-      and rules.on_its_way(was.balance, policy, now.day())
-        == rules.on_its_way(invoice.balance, policy, now.day())
-  }
-
-  claim record.keeps_reports(old @invoices, @invoices)
-  claim every id: Id {
-    record.warnings_of(@invoices, id) == record.warnings_of(old @invoices, id)
-  }
-
-  claim every id: Id {
-    record.is_closed(@invoices, id) == record.is_closed(old @invoices, id)
-  }
-
-  claim record.records_retries(result, old @invoices, @invoices, now.day())
-  claim record.keeps_call_offs(old @invoices, @invoices)
-  claim rules.charges_once(result)
-  claim result.is_empty() or rules.is_in_hours(policy, now)
-
-  var retries = List<Instruction>()
-  if not policy.is_open(now) { return retries }
-
-  today = now.day()
-  for id, edit invoice in @invoices {
-    if held.has(id) or invoice.next_retry(policy, customer, today) != today { continue }
-    payment = invoice.record_retry(id, today)
-    retries.push(:retry_charge(id, payment, invoice.balance.undisputed()))
-  }
-
-  retries
-}
-
-fn Account.send_notice(
-  edit self,
-  held: Set<Id>,
-  policy: Policy,
-  customer: Customer,
-  now: LocalTime,
-) -> Instruction? {
-  claim if result is some(notice) {
-    rules.is_contact(notice) and rules.fits_the_debt(notice, old @invoices)
-  }
-
-  claim if result is some(notice) {
-    rules.tells_what_is_clearing(notice, old @invoices, policy, now.day())
-  }
-
-  claim @contacts.times
-    == if result is none { old @contacts.times } else { old @contacts.times + [now.instant] }
-  claim if result is not none {
-    is_within_cap(@contacts.times, now.instant, policy.weekly_contact_cap)
-  }
-
-  claim if result is some(notice) {
-    rules.notice_of(notice) == @contacts.times.size and rules.is_in_hours(policy, now)
-  }
-
-  claim if result is some(:warn(_, _, _, _, _) | :offer(_, _, _)) { @line is not :canceled }
-  claim record.keeps_reports(old @invoices, @invoices)
-  claim record.keeps_call_offs(old @invoices, @invoices)
-  claim every id: Id {
-    record.is_closed(@invoices, id) == record.is_closed(old @invoices, id)
-  }
-
-  claim every id: Id, payment: Text {
-    record.payment_of(@invoices, id, payment) == record.payment_of(old @invoices, id, payment)
-  }
-
-  claim every id: Id {
-    record.records_warnings(
-      if result is some(notice) { [notice] } else { [] },
-      id,
-      record.warnings_of(old @invoices, id),
-      old @invoices,
-      @invoices,
-      now.instant,
-    )
-  }
-
-  claim if result is some(notice) and agreement_rules.collects(notice) is some(id) {
-    not held.has(id)
-  }
-
-  claim if result is some(notice) {
-    agreement_rules.asks_for_remainder(
-      notice,
-      old @agreements,
-      @agreements,
-      old @invoices,
-      policy,
-      now.day(),
-    )
-  }
-
-  claim agreement_rules.keeps_terms(old @agreements, @agreements)
-  claim every id: Id {
-    agreement_rules.is_broken(@agreements, id) == agreement_rules.is_broken(old @agreements, id)
-  }
-
-  if not policy.is_open(now) { return none }
-  today = now.day()
-  if @contacts.times.any(sent => @local(sent).day() == today) { return none }
-
-  if @line is :canceled {
-    return @send_request(policy, now) else @send_reminder(held, policy, now)
-  }
-
-  @send_warning(held, policy, now)
-    else @send_request(policy, now)
-    else @send_offer(held, policy, customer, now)
-    else @send_reminder(held, policy, now)
-}
-
-fn Account.send_warning(edit self, held: Set<Id>, policy: Policy, now: LocalTime) -> Instruction? {
-  id = try @find_invoice(held, invoice => invoice.needs_warning(policy, now))
-  notice = try @contacts.add(now.instant, policy.weekly_contact_cap)
-  @invoices[id].record_warning(notice, policy, now)
-  amount = @invoices[id].balance.undisputed()
-  clearing = amount - @invoices[id].amount_to_ask(policy, now.day())
-  :warn(notice, id, amount, policy.grace_days, clearing)
-}
-
-fn Account.send_request(edit self, policy: Policy, now: LocalTime) -> Instruction? {
-  @agreements.send_request(edit @contacts, @invoices, policy, now)
-}
-
-fn Account.send_offer(
-  edit self,
-  held: Set<Id>,
-  policy: Policy,
-  customer: Customer,
-  now: LocalTime,
-) -> Instruction? {
-  today = now.day()
-  if @last_offer is some(sent) and today - sent < policy.offer_gap_days { return none }
-
-  id = try @find_invoice(held, invoice => invoice.calls_for_offer(policy, today))
-  plan = try cheaper_plan(policy.plans, customer.monthly_price, customer.monthly_megabytes)
-  notice = try @contacts.add(now.instant, policy.weekly_contact_cap)
-  @last_offer = today
-  :offer(notice, id, plan)
-}
-
-fn Account.send_reminder(edit self, held: Set<Id>, policy: Policy, now: LocalTime) -> Instruction? {
-  today = now.day()
-  id = try @find_invoice(held, invoice => invoice.needs_reminder(policy, today))
-  notice = try @contacts.add(now.instant, policy.weekly_contact_cap)
-  @invoices[id].record_reminder(today)
-  :remind(notice, id, @invoices[id].amount_to_ask(policy, today))
-}
-
-// Returns the id of the earliest reported invoice that matches, apart from those that are skipped.
-fn Account.find_invoice(self, skipped: Set<Id>, matches: pure fn(Invoice) -> Bool) -> Id? {
-  for id, invoice in @invoices {
-    if not skipped.has(id) and matches(invoice) { return id }
-  }
-
-  none
-}
-
-// Every deadline is a whole day, so a daily check meets them all, and picks up changes of policy.
-fn Account.next_check(self, policy: Policy, now: LocalTime) -> Moment? {
-  if @invoices.all((_, invoice) => invoice.balance.undisputed() == 0) { return none }
-  policy.next_opening(now)
-}
