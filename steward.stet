@@ -375,10 +375,10 @@ export fn Account.decide(edit self, policy: Policy, customer: Customer, now: Ins
 
   // Just the retries that would now charge wrongly are called off, at any hour, and only once.
   claim every id: Id, payment: Id {
-    is_held = agreement_rules.is_on_time(old @agreements, old @invoices, id, policy, day)
+    is_agreed = agreement_rules.is_on_time(old @agreements, old @invoices, id, policy, day)
     result.instructions.has(:call_off_retry(id, payment))
       == ((old @invoices).get(id) is some(invoice)
-        and rules.needs_call_off(invoice, payment, is_held, policy, day))
+        and rules.needs_call_off(invoice, payment, is_agreed, policy, day))
   }
 
   // Rule 7: while a promise holds an invoice, it gets no new retry either.
@@ -426,13 +426,13 @@ export fn Account.decide(edit self, policy: Policy, customer: Customer, now: Ins
       }
   }
 
-  held = @agreements.held_invoices()
+  agreed = @agreements.agreed_invoices()
   var instructions = List<Instruction>()
-  if @update_line(held, policy, customer, local) is some(change) { instructions.push(change) }
+  if @update_line(agreed, policy, customer, local) is some(change) { instructions.push(change) }
   prove (@line is :restricted) == (old self).calls_for_restriction(policy, customer, time)
   instructions.append(breaks)
   instructions.append(@close_settled_invoices())
-  instructions.append(@call_off_retries(held, policy, local.day()))
+  instructions.append(@call_off_retries(agreed, policy, local.day()))
 
   // Without this step, the claim that each instruction fits the debt needs the longer search.
   prove every id, invoice in @invoices {
@@ -443,13 +443,13 @@ export fn Account.decide(edit self, policy: Policy, customer: Customer, now: Ins
   }
 
   prove every instruction in instructions { rules.fits_the_debt(instruction, old @invoices) }
-  instructions.append(@retry_charges(held, policy, customer, local))
+  instructions.append(@retry_charges(agreed, policy, customer, local))
   prove every instruction in instructions { rules.fits_the_debt(instruction, old @invoices) }
 
   // Without this one, so does the claim that each retry is recorded.
   prove record.records_retries(instructions, old @invoices, @invoices, local.day())
   proof agreement_rules.same_debts_add_up(old @invoices, @invoices, policy, day)
-  if @send_notice(held, policy, customer, local) is some(notice) { instructions.push(notice) }
+  if @send_notice(agreed, policy, customer, local) is some(notice) { instructions.push(notice) }
   Decision { instructions, next_check: @next_check(policy, local) }
 }
 
@@ -467,13 +467,13 @@ export fn Account.status(self, policy: Policy, customer: Customer, now: Instant)
   }
 
   local = @local(now)
-  held = @agreements.held_invoices()
+  agreed = @agreements.agreed_invoices()
   protected = @agreements.protected_invoices(@invoices, policy, local.day())
   var unpaid = List<UnpaidInvoice>()
   for id, invoice in @invoices {
     if invoice.balance.owed() == 0 { continue }
-    agreed = if protected.has(id) { Protection.in_agreement } else { none }
-    retry_day = if held.has(id) {
+    by_agreement = if protected.has(id) { Protection.in_agreement } else { none }
+    retry_day = if agreed.has(id) {
       none
     } else {
       invoice.next_retry(policy, customer, policy.first_open_day(local))
@@ -483,7 +483,7 @@ export fn Account.status(self, policy: Policy, customer: Customer, now: Instant)
       id,
       owed: invoice.balance.owed(),
       undisputed: invoice.balance.undisputed(),
-      protection: invoice.protection(policy, local) else agreed,
+      protection: invoice.protection(policy, local) else by_agreement,
       next_retry: retry_day.map(day => Date.from_day_number(day)),
     })
   }

@@ -19,7 +19,7 @@ fn Account.break_agreements(edit self, policy: Policy, today: Day) -> List<Instr
 
   claim agreement_rules.differ_only_in_breaks(was, @agreements)
   claim every id: Id {
-    agreement_rules.is_held(@agreements, id)
+    agreement_rules.is_agreed(@agreements, id)
       == agreement_rules.is_on_time(was, old @invoices, id, policy, today)
   }
 
@@ -90,7 +90,7 @@ fn Account.forget_warnings(edit self, ids: Set<Id>) {
 
 fn Account.update_line(
   edit self,
-  held: Set<Id>,
+  agreed: Set<Id>,
   policy: Policy,
   customer: Customer,
   now: LocalTime,
@@ -104,7 +104,7 @@ fn Account.update_line(
   }
 
   claim if result is some(:restrict(id)) {
-    not held.has(id)
+    not agreed.has(id)
       and @invoices.get(id) is some(invoice)
       and rules.justifies_restriction(invoice, policy, now)
       and rules.undisputed_debt(invoice.balance) > 0
@@ -112,7 +112,7 @@ fn Account.update_line(
 
   claim (@line is :restricted) == match old @line {
     :active => rules.is_business_time(policy, now) and any id, invoice in @invoices {
-      invoice.calls_for_restriction(policy, customer, now) and not held.has(id)
+      invoice.calls_for_restriction(policy, customer, now) and not agreed.has(id)
     }
     :restricted => any id, invoice in @invoices {
       rules.justifies_restriction(invoice, policy, now)
@@ -129,7 +129,7 @@ fn Account.update_line(
       if not policy.is_open(now) or not policy.calendar.is_banking_day(today) { return none }
 
       id = try @find_invoice(
-        held,
+        agreed,
         invoice => invoice.protection(policy, now) is none
           and not invoice.waits_on_retry(policy, customer, today),
       )
@@ -182,7 +182,7 @@ fn Account.close_settled_invoices(edit self) -> List<Instruction> {
 
 fn Account.call_off_retries(
   edit self,
-  held: Set<Id>,
+  agreed: Set<Id>,
   policy: Policy,
   today: Day,
 ) -> List<Instruction> {
@@ -190,7 +190,7 @@ fn Account.call_off_retries(
   claim every id: Id, payment: Id {
     result.has(:call_off_retry(id, payment))
       == ((old @invoices).get(id) is some(invoice)
-        and rules.needs_call_off(invoice, payment, held.has(id), policy, today))
+        and rules.needs_call_off(invoice, payment, agreed.has(id), policy, today))
   }
 
   claim record.records_call_offs(result, old @invoices, @invoices)
@@ -212,10 +212,10 @@ fn Account.call_off_retries(
       call_offs.has(:call_off_retry(done, payment))
         == (not _rest.has(done)
           and (old @invoices).get(done) is some(was)
-          and rules.needs_call_off(was, payment, held.has(done), policy, today))
+          and rules.needs_call_off(was, payment, agreed.has(done), policy, today))
     }
 
-    payments = invoice.call_off_retries(held.has(id), policy, today)
+    payments = invoice.call_off_retries(agreed.has(id), policy, today)
     call_offs.append(payments.map(payment => :call_off_retry(id, payment)))
   }
 
@@ -224,14 +224,14 @@ fn Account.call_off_retries(
 
 fn Account.retry_charges(
   edit self,
-  held: Set<Id>,
+  agreed: Set<Id>,
   policy: Policy,
   customer: Customer,
   now: LocalTime,
 ) -> List<Instruction> {
   claim every retry in result {
     retry is :retry_charge(id, _, _)
-      and not held.has(id)
+      and not agreed.has(id)
       and rules.fits_the_debt(retry, old @invoices)
   }
 
@@ -268,7 +268,7 @@ fn Account.retry_charges(
 
   today = now.day()
   for id, edit invoice in @invoices {
-    if held.has(id) or invoice.next_retry(policy, customer, today) != today { continue }
+    if agreed.has(id) or invoice.next_retry(policy, customer, today) != today { continue }
     payment = invoice.record_retry(id, today)
     retries.push(:retry_charge(id, payment, invoice.balance.undisputed()))
   }

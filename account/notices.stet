@@ -4,7 +4,7 @@ part of steward
 
 fn Account.send_notice(
   edit self,
-  held: Set<Id>,
+  agreed: Set<Id>,
   policy: Policy,
   customer: Customer,
   now: LocalTime,
@@ -50,7 +50,7 @@ fn Account.send_notice(
   }
 
   claim if result is some(notice) and agreement_rules.collects(notice) is some(id) {
-    not held.has(id)
+    not agreed.has(id)
   }
 
   claim if result is some(notice) {
@@ -74,17 +74,22 @@ fn Account.send_notice(
   if @contacts.times.any(sent => @local(sent).day() == today) { return none }
 
   if @line is :canceled {
-    return @send_request(policy, now) else @send_reminder(held, policy, now)
+    return @send_installment_notice(policy, now) else @send_reminder(agreed, policy, now)
   }
 
-  @send_warning(held, policy, now)
-    else @send_request(policy, now)
-    else @send_offer(held, policy, customer, now)
-    else @send_reminder(held, policy, now)
+  @send_warning(agreed, policy, now)
+    else @send_installment_notice(policy, now)
+    else @send_offer(agreed, policy, customer, now)
+    else @send_reminder(agreed, policy, now)
 }
 
-fn Account.send_warning(edit self, held: Set<Id>, policy: Policy, now: LocalTime) -> Instruction? {
-  id = try @find_invoice(held, invoice => invoice.needs_warning(policy, now))
+fn Account.send_warning(
+  edit self,
+  agreed: Set<Id>,
+  policy: Policy,
+  now: LocalTime,
+) -> Instruction? {
+  id = try @find_invoice(agreed, invoice => invoice.needs_warning(policy, now))
   notice = try @contacts.add(now.instant, policy.weekly_contact_cap)
   @invoices[id].record_warning(notice, policy, now)
   amount = @invoices[id].balance.undisputed()
@@ -92,13 +97,13 @@ fn Account.send_warning(edit self, held: Set<Id>, policy: Policy, now: LocalTime
   :warn(notice, id, amount, policy.grace_days, clearing)
 }
 
-fn Account.send_request(edit self, policy: Policy, now: LocalTime) -> Instruction? {
-  @agreements.send_request(edit @contacts, @invoices, policy, now)
+fn Account.send_installment_notice(edit self, policy: Policy, now: LocalTime) -> Instruction? {
+  @agreements.send_installment_notice(edit @contacts, @invoices, policy, now)
 }
 
 fn Account.send_offer(
   edit self,
-  held: Set<Id>,
+  agreed: Set<Id>,
   policy: Policy,
   customer: Customer,
   now: LocalTime,
@@ -106,16 +111,21 @@ fn Account.send_offer(
   today = now.day()
   if @last_offer is some(sent) and today - sent < policy.offer_gap_days { return none }
 
-  id = try @find_invoice(held, invoice => invoice.calls_for_offer(policy, today))
+  id = try @find_invoice(agreed, invoice => invoice.calls_for_offer(policy, today))
   plan = try cheaper_plan(policy.plans, customer.monthly_price, customer.monthly_megabytes)
   notice = try @contacts.add(now.instant, policy.weekly_contact_cap)
   @last_offer = today
   :offer(notice, id, plan)
 }
 
-fn Account.send_reminder(edit self, held: Set<Id>, policy: Policy, now: LocalTime) -> Instruction? {
+fn Account.send_reminder(
+  edit self,
+  agreed: Set<Id>,
+  policy: Policy,
+  now: LocalTime,
+) -> Instruction? {
   today = now.day()
-  id = try @find_invoice(held, invoice => invoice.needs_reminder(policy, today))
+  id = try @find_invoice(agreed, invoice => invoice.needs_reminder(policy, today))
   notice = try @contacts.add(now.instant, policy.weekly_contact_cap)
   @invoices[id].record_reminder(today)
   :remind(notice, id, @invoices[id].amount_to_ask(policy, today))

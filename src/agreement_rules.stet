@@ -134,7 +134,7 @@ pub spec fn is_missed(
 }
 
 // The invoice is in an agreement that isn't broken. That covers one that runs, and one that's paid.
-pub spec fn is_held(agreements: Agreements, id: Id) -> Bool {
+pub spec fn is_agreed(agreements: Agreements, id: Id) -> Bool {
   opaque
   any _, agreement in agreements.by_id {
     not agreement.is_broken and agreement.terms.invoices.has(id)
@@ -209,12 +209,12 @@ pub spec fn collects(instruction: Instruction) -> Id? {
   }
 }
 
-pub spec fn has_requested(agreements: Agreements, id: Id, number: Int) -> Bool {
+pub spec fn has_had_notice(agreements: Agreements, id: Id, number: Int) -> Bool {
   agreements.by_id.get(id) is some(agreement) and agreement.requested.has(number)
 }
 
 // It's time for this installment's notice, and it hasn't had one.
-pub spec fn is_due_for_request(
+pub spec fn is_due_for_notice(
   agreement: Agreement,
   number: Int,
   policy: Policy,
@@ -240,7 +240,7 @@ pub spec fn divides(
   }
 }
 
-// Rule 11: a notice asks for just the remainder of an installment, which is marked as requested.
+// Rule 11: a notice asks for just the remainder of an installment, and goes on the record.
 pub spec fn asks_for_remainder(
   instruction: Instruction,
   was: Agreements,
@@ -254,7 +254,7 @@ pub spec fn asks_for_remainder(
     and agreements.by_id.get(id) is some(after)
     and not after.is_broken
     and after.requested.last() is some(number)
-    and is_due_for_request(before, number, policy, today)
+    and is_due_for_notice(before, number, policy, today)
     and date_of(before.terms, number) == date
     and 0 < amount
     and amount == remainder(before, number, invoices, policy, today)
@@ -313,7 +313,7 @@ pub spec fn differ_only_in_breaks(was: Agreements, agreements: Agreements) -> Bo
 // No agreement comes or goes, and each keeps its terms and the notices that it has had.
 pub spec fn keeps_terms(was: Agreements, agreements: Agreements) -> Bool {
   (every id: Id { terms_of(agreements, id) == terms_of(was, id) }) and every id: Id, number: Int {
-    if has_requested(was, id, number) { has_requested(agreements, id, number) }
+    if has_had_notice(was, id, number) { has_had_notice(agreements, id, number) }
   }
 }
 

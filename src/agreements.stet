@@ -85,12 +85,13 @@ pub data AmountDue { remainder: Centavos, shares: List<Share> }
 
 // What an agreement's invoices have left to pay, with and without what's disputed. Both leave out
 // what's clearing within its wait.
-data Debt { owed: Size, to_ask: Size }
+data Debt { to_come: Size, to_ask: Size }
 
 // Its installments are numbered from 0.
 pub type Agreement {
   pub readonly terms: Terms,
-  // The installments that have had their notice.
+  // The installments that have had their notice. The name is saved, and has nothing to do with a
+  // `requested` payment, which is a retry.
   pub readonly requested: List<Int>,
   pub readonly is_broken: Bool,
 } where terms.installments >= 2
@@ -124,20 +125,20 @@ fn Agreement.amount(self, number: Int) -> Centavos {
 }
 
 fn Agreement.debt(self, invoices: Invoices, policy: Policy, today: Day) -> Debt {
-  claim result.owed == agreement_rules.all_to_come(@terms.invoices, invoices, policy, today)
+  claim result.to_come == agreement_rules.all_to_come(@terms.invoices, invoices, policy, today)
   claim result.to_ask == agreement_rules.all_to_ask(@terms.invoices, invoices, policy, today)
 
   Debt {
-    owed: @terms.invoices.sum(id => invoices[id].amount_to_come(policy, today)),
+    to_come: @terms.invoices.sum(id => invoices[id].amount_to_come(policy, today)),
     to_ask: @terms.invoices.sum(id => invoices[id].amount_to_ask(policy, today)),
   }
 }
 
 fn Agreement.remainder(self, number: Int, debt: Debt) -> Centavos {
-  claim result == min(max(debt.owed - agreement_rules.later(self, number), 0), debt.to_ask)
+  claim result == min(max(debt.to_come - agreement_rules.later(self, number), 0), debt.to_ask)
 
   later = (@terms.installments - 1 - number) * (@terms.total / @terms.installments)
-  min(max(debt.owed - later, 0), debt.to_ask)
+  min(max(debt.to_come - later, 0), debt.to_ask)
 }
 
 fn Agreement.is_met(self, number: Int, debt: Debt, policy: Policy) -> Bool {
@@ -171,10 +172,10 @@ fn Agreement.is_missed(self, invoices: Invoices, policy: Policy, today: Day) -> 
 }
 
 // Returns the earliest installment that's due for its notice.
-fn Agreement.next_to_request(self, debt: Debt, policy: Policy, today: Day) -> Int? {
+fn Agreement.next_for_notice(self, debt: Debt, policy: Policy, today: Day) -> Int? {
   claim if result is some(number) {
-    agreement_rules.is_due_for_request(self, number, policy, today)
-      and min(debt.owed - agreement_rules.later(self, number), debt.to_ask) > 0
+    agreement_rules.is_due_for_notice(self, number, policy, today)
+      and min(debt.to_come - agreement_rules.later(self, number), debt.to_ask) > 0
   }
 
   for number in 0..@terms.installments {
@@ -298,17 +299,17 @@ pub fn Agreements.is_running_for(self, id: Id, invoices: Invoices) -> Bool {
   @by_id.any((_, agreement) => agreement.terms.invoices.has(id) and agreement.is_running(invoices))
 }
 
-// The invoices whose collection is on hold. Those of an agreement that was paid off stay among
+// The invoices of every agreement that isn't broken. Those of one that was paid off stay among
 // them, since they have nothing to collect.
-pub fn Agreements.held_invoices(self) -> Set<Id> {
-  claim every id: Id { result.has(id) == agreement_rules.is_held(self, id) }
+pub fn Agreements.agreed_invoices(self) -> Set<Id> {
+  claim every id: Id { result.has(id) == agreement_rules.is_agreed(self, id) }
 
-  var held = Set<Id>()
+  var agreed = Set<Id>()
   for _, agreement in @by_id {
-    if not agreement.is_broken { held.extend(agreement.terms.invoices) }
+    if not agreement.is_broken { agreed.extend(agreement.terms.invoices) }
   }
 
-  held
+  agreed
 }
 
 // Those of them that can't keep the line restricted, since the first installment is met.
@@ -353,19 +354,26 @@ pub fn Agreements.amount_due(
 }
 
 // Returns the notice of an installment, if one is due and `contacts` has room for it.
-pub fn Agreements.send_request(
+pub fn Agreements.send_installment_notice(
   edit self,
   edit contacts: Contacts,
   invoices: Invoices,
   policy: Policy,
   now: LocalTime,
 ) -> Instruction? {
-  claim if result is some(request) {
-    request is :request_installment(notice, _, _, _, _)
+  claim if result is some(instruction) {
+    instruction is :request_installment(notice, _, _, _, _)
       and notice == contacts.times.size
       and contacts.times == (old contacts).times + [now.instant]
       and is_within_cap(contacts.times, now.instant, policy.weekly_contact_cap)
-      and agreement_rules.asks_for_remainder(request, old self, self, invoices, policy, now.day())
+      and agreement_rules.asks_for_remainder(
+        instruction,
+        old self,
+        self,
+        invoices,
+        policy,
+        now.day(),
+      )
   } else {
     identical(self, old self) and contacts == old contacts
   }
@@ -379,7 +387,7 @@ pub fn Agreements.send_request(
   for id, edit agreement in @by_id {
     if agreement.is_broken { continue }
     debt = agreement.debt(invoices, policy, today)
-    number = agreement.next_to_request(debt, policy, today) else continue
+    number = agreement.next_for_notice(debt, policy, today) else continue
     notice = try contacts.add(now.instant, policy.weekly_contact_cap)
     agreement.requested.push(number)
     remainder = agreement.remainder(number, debt)
@@ -418,7 +426,7 @@ pub fn Agreements.break_missed(
   }
 
   claim every id: Id {
-    agreement_rules.is_held(self, id)
+    agreement_rules.is_agreed(self, id)
       == agreement_rules.is_on_time(old self, invoices, id, policy, today)
   }
 

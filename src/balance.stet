@@ -22,7 +22,8 @@ pub ConflictingAmount is Shown {
 }
 
 pub type Payment =
-  // A retry that the library has asked for, and heard nothing about.
+  // A retry that the library has asked for, and heard nothing about. The name is saved, and the
+  // rest of the code calls this an unanswered retry.
   | requested(amount: Centavos, since: Day)
   | clearing(amount: Centavos, since: Day)
   | confirmed(Centavos)
@@ -95,8 +96,8 @@ pub fn Balance.has_unresolved_payment(self) -> Bool {
   @payments.any((_, payment) => payment.unresolved_since() is not none)
 }
 
-// Records a charge for all that's undisputed, under an id that no other payment has.
-pub fn Balance.request_payment(edit self, invoice: Str, today: Day) -> Id {
+// Records a retry for all that's undisputed, under an id that no other payment has.
+pub fn Balance.add_retry(edit self, invoice: Str, today: Day) -> Id {
   claim rules.debt(self) == rules.debt(old self)
   claim rules.undisputed_debt(self) == rules.undisputed_debt(old self)
   claim every policy: Policy, day: Int {

@@ -166,14 +166,19 @@ pub fn Invoice.record_retry(edit self, invoice: Str, today: Day) -> Id {
   claim rules.undisputed_debt(@balance) == rules.undisputed_debt(old @balance)
 
   @retries.record_retry()
-  @balance.request_payment(invoice, today)
+  @balance.add_retry(invoice, today)
 }
 
 // Calls off the unanswered retries that would now charge the customer wrongly, and returns their
 // ids. Each is returned only once.
-pub fn Invoice.call_off_retries(edit self, is_held: Bool, policy: Policy, today: Day) -> List<Id> {
+pub fn Invoice.call_off_retries(
+  edit self,
+  is_agreed: Bool,
+  policy: Policy,
+  today: Day,
+) -> List<Id> {
   claim every id: Id {
-    result.has(id) == rules.needs_call_off(old self, id, is_held, policy, today)
+    result.has(id) == rules.needs_call_off(old self, id, is_agreed, policy, today)
   }
 
   claim identical(self, Invoice { ..old self, called_off: @called_off })
@@ -183,7 +188,7 @@ pub fn Invoice.call_off_retries(edit self, is_held: Bool, policy: Policy, today:
   for key, payment in @balance.payments {
     :requested(amount, _) = payment else continue
     id = Id(key)
-    must_wait = is_held or @promises.is_running(policy, today)
+    must_wait = is_agreed or @promises.is_running(policy, today)
     if @must_call_off(amount, must_wait) and not @called_off.has(id) { ids.push(id) }
   }
 
@@ -191,12 +196,12 @@ pub fn Invoice.call_off_retries(edit self, is_held: Bool, policy: Policy, today:
   ids
 }
 
-fn Invoice.must_call_off(self, amount: Centavos, is_held: Bool) -> Bool {
+fn Invoice.must_call_off(self, amount: Centavos, must_wait: Bool) -> Bool {
   claim result
-    == ((is_held or rules.would_charge_wrongly(self, amount)) and not rules.is_settled(self))
+    == ((must_wait or rules.would_charge_wrongly(self, amount)) and not rules.is_settled(self))
 
   if @balance.is_settled() { return false }  // Its stop calls off everything.
-  is_held
+  must_wait
     or @balance.has_pending_payment()
     or amount > @balance.undisputed()
     or @retries.have_ended()

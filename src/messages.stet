@@ -81,8 +81,9 @@ pub type Instruction =
   // Offer this plan for the months to come, since this invoice went unpaid. Nothing waits for an
   // answer.
   | offer(notice: NoticeId, invoice: Id, plan: Plan)
-  // Ask the customer to pay `remainder` by this date, to keep this agreement. The shares say how
-  // much of it to pay on each invoice. While it's queued, keep both up to date by `amount_due`.
+  // The notice of an installment, which charges nothing. Ask the customer to pay `remainder` by
+  // this date, to keep this agreement. The shares say how much of it to pay on each invoice. While
+  // it's queued, keep both up to date by `amount_due`.
   | request_installment(
     notice: NoticeId,
     agreement: Id,
@@ -117,6 +118,7 @@ pub data RunningAgreement { id: Id, invoices: List<Id>, schedule: List<Installme
 
 pub data UnpaidInvoice {
   id: Id,
+  // What's neither confirmed nor credited, so it includes what's clearing.
   owed: Centavos,
   // The part of `owed` that's being collected.
   undisputed: Centavos,

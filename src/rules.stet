@@ -214,12 +214,12 @@ pub spec fn is_promised(invoice: Invoice, policy: Policy, today: Int) -> Bool {
 pub spec fn needs_call_off(
   invoice: Invoice,
   payment: Id,
-  is_held: Bool,
+  is_agreed: Bool,
   policy: Policy,
   today: Int,
 ) -> Bool {
   invoice.balance.payments.get(payment) is some(:requested(amount, _))
-    and (is_held or is_promised(invoice, policy, today) or would_charge_wrongly(invoice, amount))
+    and (is_agreed or is_promised(invoice, policy, today) or would_charge_wrongly(invoice, amount))
     and not is_settled(invoice)
     and not invoice.called_off.has(payment)
 }

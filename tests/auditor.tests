@@ -24,8 +24,10 @@ pub data Bill {
   pending: Map<Text, (Int, Moment)> = Map(),
   disputed: Map<Text, Int> = Map(),
   credited: Map<Text, Int> = Map(),
+  // Whether it has been sent a warning that still counts.
+  is_warned: Bool = false,
   // The disputes that were already over when each warning was sent.
-  closed_before: Map<Int, List<Text>> = Map(),
+  disputes_closed_before: Map<Int, List<Text>> = Map(),
   promised_days: List<Int> = [],
   // When each warning was delivered, and the days of grace that it stated.
   delivered: Map<Int, (Moment, Int)> = Map(),
@@ -55,7 +57,7 @@ fn Bill.undisputed(self) -> Int {
 fn Bill.warned_of(self, notice: Int) -> Int {
   var amount = @owed()
   for id, disputed in @disputed {
-    if not @closed_before[notice].has(id) {
+    if not @disputes_closed_before[notice].has(id) {
       amount -= max(disputed - (@credited.get(id) else 0), 0)
     }
   }
@@ -108,8 +110,8 @@ fn Bill.needs_call_off(self, retry: Str, almanac: Almanac) -> Bool {
   amount = @standing.get(retry) else return false
   is_paying = @pending.any((payment, _) => not @is_resolved(payment))
   is_wrong = is_paying or amount > @undisputed() or @is_barred()
-  is_held = @is_agreed or @is_promised(almanac)
-  @is_unanswered(retry) and @owed() > 0 and (is_wrong or is_held)
+  must_wait = @is_agreed or @is_promised(almanac)
+  @is_unanswered(retry) and @owed() > 0 and (is_wrong or must_wait)
 }
 
 fn Bill.has_retry_to_call_off(self, almanac: Almanac) -> Bool {
@@ -178,9 +180,7 @@ fn Bill.may_be_warned(self, almanac: Almanac) -> Bool {
 }
 
 fn Bill.is_due_for_first_warning(self, almanac: Almanac) -> Bool {
-  @closed_before.is_empty()
-    and @retried.all((payment, _) => @is_resolved(payment))
-    and @may_be_warned(almanac)
+  not @is_warned and @retried.all((payment, _) => @is_resolved(payment)) and @may_be_warned(almanac)
 }
 
 pub data Auditor {
@@ -365,7 +365,8 @@ fn Auditor.check_instruction(edit self, instruction: Instruction, almanac: Alman
       expect 0 < amount <= @bills[id].undisputed() and days == policy.grace_days
       expect not @wants_to_cancel and @bills[id].may_be_warned(almanac)
       @warnings[notice] = (id, days)
-      @bills[id].closed_before[notice] = @bills[id].credited.keys()
+      @bills[id].is_warned = true
+      @bills[id].disputes_closed_before[notice] = @bills[id].credited.keys()
       @check_notice(notice, id, almanac)
     }
     :offer(notice, id, _) => {
@@ -479,7 +480,7 @@ fn Auditor.check_breaks(edit self, instructions: [Instruction], almanac: Almanac
       if not @has_met_first(invoice, almanac) { continue }
       @warnings.retain((_, (about, _)) => about != invoice)
       @bills[invoice].delivered.clear()
-      @bills[invoice].closed_before.clear()
+      @bills[invoice].is_warned = false
     }
 
     @deals[id].is_broken = true

@@ -3,12 +3,14 @@
 import /src/agreements { AgreementRefusal, Share, Terms }
 import /src/dates { at, date }
 import /src/promises { PromiseRefusal }
-import ./service { Service, agreed, first_paid, one_bill, request, two_bills, unpaid_boleto }
+import ./service {
+  Service, agreed, first_paid, installment_notice, one_bill, two_bills, unpaid_boleto,
+}
 
 test "with nothing paid, the line stays restricted and collection resumes" {
   var service = agreed()
   expect service.run_through("06-30") == [
-    ("04-08", request(2, "04-12", [("mar", 66_68)])),
+    ("04-08", installment_notice(2, "04-12", [("mar", 66_68)])),
     ("04-15", :break_agreement("deal")),
     ("04-15", :warn(3, "apr", 100_00, 15, 0)),
   ]
@@ -18,7 +20,7 @@ test "with nothing paid, the line stays restricted and collection resumes" {
 test "a first installment that never clears leaves the old warning standing" {
   var service = agreed()
   expect service.run_through("06-30", [("04-12", :payment_pending("mar", "one", 66_68))]) == [
-    ("04-08", request(2, "04-12", [("mar", 66_68)])),
+    ("04-08", installment_notice(2, "04-12", [("mar", 66_68)])),
     ("04-12", :restore),
     ("04-16", :restrict("mar")),
     ("04-16", :break_agreement("deal")),
@@ -29,7 +31,7 @@ test "a first installment that never clears leaves the old warning standing" {
 test "missing a later installment takes a new warning and all its grace" {
   var service = first_paid()
   expect service.run_through("05-11")
-    == [("05-08", request(3, "05-12", [("mar", 33_32), ("apr", 33_34)]))]
+    == [("05-08", installment_notice(3, "05-12", [("mar", 33_32), ("apr", 33_34)]))]
   expect service.report(
     :payment_promised("apr", date("2027-05-20"))
   ) fails PromiseRefusal.in_agreement
@@ -77,7 +79,7 @@ test "a retry that an agreement called off is made when it breaks" {
   expect service.decide() == []
   service.now = at("2027-03-09 09:00")
   expect service.run_through("03-18") == [
-    ("03-11", request(1, "03-15", [("mar", 50_00)])),
+    ("03-11", installment_notice(1, "03-15", [("mar", 50_00)])),
     ("03-18", :break_agreement("deal")),
     ("03-18", :retry_charge("mar", "mar/retry-2", 100_00)),
   ]
@@ -88,7 +90,7 @@ test "an agreement breaks on a Saturday, and the restriction waits for the banks
   expect service.run_through("04-30", [("03-25", :agreement_made("deal", one_bill(3, "03-31")))])
     == [
       ("03-08", :warn(1, "mar", 100_00, 15, 0)),
-      ("03-27", request(2, "03-31", [("mar", 33_34)])),
+      ("03-27", installment_notice(2, "03-31", [("mar", 33_34)])),
       ("04-03", :break_agreement("deal")),
       ("04-05", :restrict("mar")),
     ]

@@ -4,7 +4,7 @@ import /src/agreements { AmountDue, Share, Terms }
 import /src/dates { at, date }
 import /src/messages { Event }
 import /src/offers { Plan }
-import ./service { Service, agreed, first_paid, request, two_behind, two_bills }
+import ./service { Service, agreed, first_paid, installment_notice, two_behind, two_bills }
 
 fn second_installment(to_apr: Int) -> List<(Str, Event)> {
   [
@@ -16,7 +16,7 @@ fn second_installment(to_apr: Int) -> List<(Str, Event)> {
 // It's 13 May, and two installments have been paid in full.
 fn second_paid(take service: Service) -> Service {
   expect service.run_through("05-13", second_installment(33_34)) == [
-    ("05-08", request(3, "05-12", [("mar", 33_32), ("apr", 33_34)])),
+    ("05-08", installment_notice(3, "05-12", [("mar", 33_32), ("apr", 33_34)])),
     ("05-12", :stop_collection("mar")),
   ]
   service
@@ -24,8 +24,10 @@ fn second_paid(take service: Service) -> Service {
 
 test "each installment gets one notice, and paying them all ends the agreement" {
   var service = second_paid(first_paid())
-  expect service.run_through("07-31", [("06-16", :payment_confirmed("apr", "three", 66_66))])
-    == [("06-08", request(4, "06-12", [("apr", 66_66)])), ("06-16", :stop_collection("apr"))]
+  expect service.run_through("07-31", [("06-16", :payment_confirmed("apr", "three", 66_66))]) == [
+    ("06-08", installment_notice(4, "06-12", [("apr", 66_66)])),
+    ("06-16", :stop_collection("apr")),
+  ]
   expect service.status().agreements == [] and service.decision().next_check is none
   service.report(:payment_promised("apr", date("2027-08-01")))
 }
@@ -33,7 +35,7 @@ test "each installment gets one notice, and paying them all ends the agreement" 
 test "the last installment is missed once the banks have had their days" {
   var service = second_paid(first_paid())
   expect service.run_through("06-17") == [
-    ("06-08", request(4, "06-12", [("apr", 66_66)])),
+    ("06-08", installment_notice(4, "06-12", [("apr", 66_66)])),
     ("06-17", :break_agreement("deal")),
     ("06-17", :warn(5, "apr", 66_66, 15, 0)),
   ]
@@ -42,7 +44,8 @@ test "the last installment is missed once the banks have had their days" {
 test "a tolerated shortfall is asked for with the next installment" {
   var service = first_paid()
   _ = service.run_through("05-13", second_installment(28_34))
-  expect service.run_through("06-16") == [("06-08", request(4, "06-12", [("apr", 71_66)]))]
+  expect service.run_through("06-16")
+    == [("06-08", installment_notice(4, "06-12", [("apr", 71_66)]))]
 }
 
 test "a dispute comes off the end, and losing it breaks the agreement" {
@@ -54,7 +57,7 @@ test "a dispute comes off the end, and losing it breaks the agreement" {
     ("07-01", :dispute_closed("apr", "fee", 0)),
   ])
     == [
-      ("06-08", request(4, "06-12", [("apr", 36_66)])),
+      ("06-08", installment_notice(4, "06-12", [("apr", 36_66)])),
       ("07-01", :break_agreement("deal")),
       ("07-01", :warn(5, "apr", 30_00, 15, 0)),
       ("07-21", :restrict("apr")),
@@ -74,11 +77,11 @@ test "an installment with no remainder gets no notice, and other invoices are co
   var events = second_installment(33_34)
   events.push(("05-03", :charge_failed("may", "boleto", 100_00, :not_paid)))
   expect service.run_through("06-11", events) == [
-    ("05-08", request(2, "05-12", [("mar", 33_32), ("apr", 33_34)])),
+    ("05-08", installment_notice(2, "05-12", [("mar", 33_32), ("apr", 33_34)])),
     ("05-10", :warn(3, "may", 100_00, 15, 0)),
     ("05-12", :stop_collection("mar")),
     ("05-28", :restrict("may")),
-    ("06-08", request(4, "06-12", [("apr", 66_66)])),
+    ("06-08", installment_notice(4, "06-12", [("apr", 66_66)])),
   ]
 }
 
@@ -88,9 +91,9 @@ test "a cancellation doesn't end an agreement or its notices" {
   events.push(("04-20", :cancellation_requested))
   expect service.run_through("06-11", events) == [
     ("04-20", :cancel),
-    ("05-08", request(2, "05-12", [("mar", 33_32), ("apr", 33_34)])),
+    ("05-08", installment_notice(2, "05-12", [("mar", 33_32), ("apr", 33_34)])),
     ("05-12", :stop_collection("mar")),
-    ("06-08", request(3, "06-12", [("apr", 66_66)])),
+    ("06-08", installment_notice(3, "06-12", [("apr", 66_66)])),
   ]
 }
 
@@ -100,7 +103,7 @@ test "a notice follows the agreement's order, and leaves out what's disputed or 
   service.report(:dispute_opened("apr", "fee", 60_00))
   service.report(:payment_pending("apr", "pix", 10_00))
   expect service.run_through("04-08")
-    == [("04-08", request(2, "04-12", [("apr", 30_00), ("mar", 26_68)]))]
+    == [("04-08", installment_notice(2, "04-12", [("apr", 30_00), ("mar", 26_68)]))]
 }
 
 test "a notice goes after warnings and before offers, with no limit on reminders" {
@@ -111,7 +114,7 @@ test "a notice goes after warnings and before offers, with no limit on reminders
   service.miss("may")
   expect service.run_through("04-10") == [
     ("04-08", :warn(2, "may", 100_00, 15, 0)),
-    ("04-09", request(3, "04-12", [("mar", 66_68)])),
+    ("04-09", installment_notice(3, "04-12", [("mar", 66_68)])),
     ("04-10", :offer(4, "may", service.policy.plans[0])),
   ]
 }
@@ -124,15 +127,16 @@ test "a notice waits for the cap, but only until its installment is overdue" {
   expect service.run_through("04-13") == [("04-05", :restore)]
   service.policy.weekly_contact_cap = 2
   service.now = at("2027-{room_on} 09:00")
-  expect service.decide() == if is_sent { [request(2, "04-12", [("mar", 68)])] } else { [] }
+  expect service.decide()
+    == if is_sent { [installment_notice(2, "04-12", [("mar", 68)])] } else { [] }
 }
 
 test "installments whose notices overlap get one each, in order" {
   var service = agreed()
   service.policy.reminder_gap_days = 40
   expect service.run_through("04-14") == [
-    ("04-05", request(2, "04-12", [("mar", 66_68)])),
-    ("04-06", request(3, "05-12", [("mar", 100_00), ("apr", 33_34)])),
+    ("04-05", installment_notice(2, "04-12", [("mar", 66_68)])),
+    ("04-06", installment_notice(3, "05-12", [("mar", 100_00), ("apr", 33_34)])),
   ]
 }
 

@@ -177,12 +177,12 @@ pub fn first_paid() -> Service {
     ("04-12", :payment_pending("mar", "one", 66_68)),
     ("04-13", :payment_confirmed("mar", "one", 66_68)),
   ])
-  expect log == [("04-08", request(2, "04-12", [("mar", 66_68)])), ("04-12", :restore)]
+  expect log == [("04-08", installment_notice(2, "04-12", [("mar", 66_68)])), ("04-12", :restore)]
   service
 }
 
 // The notice of an installment of the agreement "deal", for a date such as "04-12".
-pub fn request(notice: Int, due: Str, amounts: [(Str, Int)]) -> Instruction {
+pub fn installment_notice(notice: Int, due: Str, amounts: [(Str, Int)]) -> Instruction {
   shares = amounts.map(((invoice, amount)) => Share { invoice, amount })
   :request_installment(
     notice,
