@@ -19,7 +19,7 @@ import ./src/offers { cheaper_plan }
 import ./src/policy { Customer, Policy }
 import ./src/promises { PromiseRefusal }
 import ./src/record
-import ./src/retries { FinalFailure }
+import ./src/retries { Ending }
 import ./src/rules
 
 // The collection history of one phone plan, across all of its invoices.
@@ -29,9 +29,9 @@ pub type Account {
   invoices: Map<Id, Invoice>,
   contacts: Contacts,
   last_offer: Day?,
-  // Kept so that a repeat of one doesn't reach the invoices that have come since. Earlier versions
-  // saved none, and `load_account` fills it in.
-  final_failures: Set<FinalFailure>?,
+  // Each ending, so that its repeat doesn't reach the invoices that have come since. The name is
+  // saved. Earlier versions saved none, and `load_account` fills it in.
+  final_failures: Set<Ending>?,
   agreements: Agreements = Agreements.new(),
   // The id of each new card, so that a repeat changes nothing. `load_account` fills this in too.
   cards: Set<Id>?,
@@ -49,7 +49,7 @@ export fn Account.new(zone: Zone) -> Account {
   claim result.zone == zone and result.line is :active
   claim result.invoices.is_empty() and result.contacts.times.is_empty()
   claim result.agreements.by_id.is_empty()
-  claim result.final_failures is some(failures) and failures.is_empty()
+  claim result.final_failures is some(endings) and endings.is_empty()
   claim result.cards is some(cards) and cards.is_empty()
 
   Account {
@@ -58,7 +58,7 @@ export fn Account.new(zone: Zone) -> Account {
     invoices: Map(),
     contacts: Contacts.new(),
     last_offer: none,
-    final_failures: Set<FinalFailure>(),
+    final_failures: Set<Ending>(),
     cards: Set<Id>(),
   }
 }
@@ -82,17 +82,17 @@ export fn load_account(saved: Str) -> Account fails json.Error {
   claim if succeeds { result.is_current() }
 
   // Rule 9: a revocation can be taken for a repeat only if the save itself lists it.
-  claim every account: Account, failure: FinalFailure {
+  claim every account: Account, ending: Ending {
     if succeeds
         and json.means_as_saved(saved, account)
-        and failure.reason is :authorization_revoked {
-      record.has_heard(result.final_failures, failure)
-        == record.has_heard(account.final_failures, failure)
+        and ending.reason is :authorization_revoked {
+      record.has_heard(result.final_failures, ending)
+        == record.has_heard(account.final_failures, ending)
     }
   }
 
   var account = json.decode_saved<Account>(saved)
-  if account.final_failures is none { account.recover_final_failures() }
+  if account.final_failures is none { account.recover_endings() }
   if account.cards is none { account.prepare_for_cards() }
   account
 }
@@ -156,17 +156,16 @@ export fn Account.report(edit self, policy: Policy, event: Event, now: Instant)
     }
   }
 
-  claim every failure: FinalFailure {
+  claim every ending: Ending {
     if succeeds {
-      record.has_heard(@final_failures, failure)
-        == (record.has_heard(old @final_failures, failure)
-          or record.final_failure_of(event) == failure)
+      record.has_heard(@final_failures, ending)
+        == (record.has_heard(old @final_failures, ending) or record.ending_of(event) == ending)
     }
   }
 
   claim every id: Id {
     if succeeds {
-      record.notes_bar(event, was, old @final_failures, old @cards, @invoices, id)
+      record.notes_ending(event, was, old @final_failures, old @cards, @invoices, id)
     }
   }
 
@@ -237,7 +236,7 @@ export fn Account.report(edit self, policy: Policy, event: Event, now: Instant)
   match event {
     :charge_failed(id, payment, total, reason) => {
       @change_invoice(id, (edit invoice) => invoice.fail_charge(payment, total, reason, today))
-      if reason.ends_retries() { @end_retries(FinalFailure { invoice: id, payment, reason }) }
+      if reason.ends_retries() { @end_retries(Ending { invoice: id, payment, reason }) }
     }
     :retry_dropped(id, payment) => @change_invoice(id, (edit invoice) => {
       if not invoice.balance.payments.has(payment) { fail UnknownRetry { payment } }
@@ -438,7 +437,7 @@ export fn Account.decide(edit self, policy: Policy, customer: Customer, now: Ins
   prove every id, invoice in @invoices {
     (old @invoices).get(id) is some(was)
       and identical(was.balance, invoice.balance)
-      and was.retries.is_barred() == invoice.retries.is_barred()
+      and was.retries.are_ended() == invoice.retries.are_ended()
       and was.retries.has_failed_charge == invoice.retries.has_failed_charge
   }
 

@@ -3,34 +3,34 @@
 
 part of steward
 
-// A final failure used to bar only its own invoice, and its report wasn't kept. Its reason is
-// unknown, so the bar is for good, as a revocation's is. But it's listed as an invalid method, so
+// An ending used to reach only its own invoice, and its report wasn't kept. Its reason is
+// unknown, so it's for good, as a revocation's is. But it's listed as an invalid method, so
 // that no revocation is taken for its repeat (rule 9).
-fn Account.recover_final_failures(edit self) {
+fn Account.recover_endings(edit self) {
   claim @final_failures is some(heard)
-    and every failure in heard { failure.reason is :invalid_method }
+    and every ending in heard { ending.reason is :invalid_method }
 
-  var failures = Set<FinalFailure>()
+  var endings = Set<Ending>()
 
-  // Invoices are in the order of their first reports, so those that come before a barred one were
-  // known when it was barred. Those that come after may not have been.
-  var barred_ahead = @invoices.count((_, invoice) => invoice.retries.have_ended())
+  // Invoices are in the order of their first reports, so those that come before an ended one were
+  // known at its ending. Those that come after may not have been.
+  var ended_ahead = @invoices.count((_, invoice) => invoice.retries.have_ended())
   for id, edit invoice in @invoices {
-    if barred_ahead == 0 { break }
+    if ended_ahead == 0 { break }
     if invoice.retries.have_ended() {
-      barred_ahead -= 1
+      ended_ahead -= 1
 
       // It may have been over any payment that has an outcome, and a repeat has to change nothing.
       for payment, state in invoice.balance.payments {
         if state is not :failed | :confirmed(_) { continue }
-        failures.add(FinalFailure { invoice: id, payment, reason: :invalid_method })
+        endings.add(Ending { invoice: id, payment, reason: :invalid_method })
       }
     }
 
     invoice.retries.revoke()
   }
 
-  @final_failures = failures
+  @final_failures = endings
 }
 
 // Invoices didn't record whether a charge had failed, or why their retries had ended. Where the
@@ -38,12 +38,12 @@ fn Account.recover_final_failures(edit self) {
 fn Account.prepare_for_cards(edit self) {
   claim @is_current()
 
-  failures = @final_failures else panic("load_account fills this in first")
+  endings = @final_failures else panic("load_account fills this in first")
 
-  // Nothing says which invoices were known at a revocation, so it may have reached any that's
-  // barred.
-  has_revoked = failures.any(failure => failure.reason is :authorization_revoked)
-  named = Set.of(failures.map(failure => failure.invoice))
+  // Nothing says which invoices were known at a revocation, so it may have reached any whose
+  // retries have ended.
+  has_revoked = endings.any(ending => ending.reason is :authorization_revoked)
+  named = Set.of(endings.map(ending => ending.invoice))
   for id, edit invoice in @invoices {
     if has_revoked and invoice.retries.have_ended() { invoice.retries.revoke() }
     if named.has(id) or shows_failed_charge(invoice) { invoice.retries.note_failed_charge() }

@@ -17,35 +17,35 @@ inline fn Account.change_balance<E>(edit self, id: Id, change: fn(edit Balance) 
 
 // The library doesn't know which card pays which invoice, so the news reaches them all. It counts
 // even if that payment's fate was already known.
-fn Account.end_retries(edit self, failure: FinalFailure) {
-  claim if record.has_heard(old @final_failures, failure) {
+fn Account.end_retries(edit self, ending: Ending) {
+  claim if record.has_heard(old @final_failures, ending) {
     identical(self, old self)
   } else {
     every id, invoice in @invoices {
-      invoice.retries.is_end_of((old @invoices)[id].retries, failure, id)
+      invoice.retries.is_end_of((old @invoices)[id].retries, ending, id)
     }
   }
 
   claim @final_failures is not none and old @final_failures is not none
-  claim every other: FinalFailure {
+  claim every other: Ending {
     record.has_heard(@final_failures, other)
-      == (record.has_heard(old @final_failures, other) or other == failure)
+      == (record.has_heard(old @final_failures, other) or other == ending)
   }
 
   claim @invoices.keys() == (old @invoices).keys()
   claim every id, invoice in @invoices { invoice.differs_only_in_retries((old @invoices)[id]) }
 
   edit heard = @final_failures else panic("load_account fills this in")
-  if heard.has(failure) { return }
-  heard.add(failure)
+  if heard.has(ending) { return }
+  heard.add(ending)
   for id, edit invoice in @invoices {
     invariant every done, each in @invoices {
       was = (old @invoices)[done].retries
-      if _rest.has(done) { each.retries == was } else { each.retries.is_end_of(was, failure, done) }
+      if _rest.has(done) { each.retries == was } else { each.retries.is_end_of(was, ending, done) }
     }
 
-    if failure.reason is :invalid_method { invoice.retries.end() } else { invoice.retries.revoke() }
-    if id == failure.invoice { invoice.retries.note_failed_charge() }
+    if ending.reason is :invalid_method { invoice.retries.end() } else { invoice.retries.revoke() }
+    if id == ending.invoice { invoice.retries.note_failed_charge() }
   }
 }
 

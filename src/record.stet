@@ -9,7 +9,7 @@ import ./calendar { Day, Instant }
 import ./invoice { Invoice, Invoices }
 import ./messages { Event, Instruction, Line }
 import ./policy { Customer, Policy }
-import ./retries { FinalFailure }
+import ./retries { Ending }
 import ./rules
 import ./warning { Warning }
 
@@ -136,8 +136,8 @@ spec fn shows_hardship(invoices: Invoices, id: Id) -> Bool {
   invoices.get(id) is some(invoice) and invoice.shows_hardship
 }
 
-spec fn is_barred(invoices: Invoices, id: Id) -> Bool {
-  invoices.get(id) is some(invoice) and invoice.retries.is_barred()
+spec fn has_ended_retries(invoices: Invoices, id: Id) -> Bool {
+  invoices.get(id) is some(invoice) and invoice.retries.are_ended()
 }
 
 spec fn is_revoked(invoices: Invoices, id: Id) -> Bool {
@@ -154,14 +154,14 @@ pub spec fn is_new_card(event: Event, cards: Set<Id>?) -> Bool {
   event is :card_added(card) and not has_card(cards, card)
 }
 
-pub spec fn final_failure_of(event: Event) -> FinalFailure? {
+pub spec fn ending_of(event: Event) -> Ending? {
   :charge_failed(invoice, payment, _, reason) = event else return none
   if reason is not :invalid_method | :authorization_revoked { return none }
-  FinalFailure { invoice, payment, reason }
+  Ending { invoice, payment, reason }
 }
 
-pub spec fn has_heard(heard: Set<FinalFailure>?, failure: FinalFailure) -> Bool {
-  heard is some(failures) and failures.has(failure)
+pub spec fn has_heard(heard: Set<Ending>?, ending: Ending) -> Bool {
+  heard is some(endings) and endings.has(ending)
 }
 
 // What a failure shows about an invoice is noted for good, and nothing else shows it. Rule 14: one
@@ -169,7 +169,7 @@ pub spec fn has_heard(heard: Set<FinalFailure>?, failure: FinalFailure) -> Bool 
 pub spec fn notes_failure(
   event: Event,
   was: Invoices,
-  heard: Set<FinalFailure>?,
+  heard: Set<Ending>?,
   invoices: Invoices,
   id: Id,
 ) -> Bool {
@@ -178,32 +178,32 @@ pub spec fn notes_failure(
   is_charge = event is :charge_failed(_, payment, _, reason)
     and reason is not :not_paid
     and (payment_of(was, id, payment) is not some(:confirmed(_) | :failed)
-      or is_new_final_failure(event, heard))
+      or is_new_ending(event, heard))
   is_overdue(invoices, id) == (is_overdue(was, id) or has_failed)
     and shows_hardship(invoices, id) == (shows_hardship(was, id) or (has_failed and is_short))
     and has_failed_charge(invoices, id)
       == (has_failed_charge(was, id) or (has_failed and is_charge))
 }
 
-spec fn is_new_final_failure(event: Event, heard: Set<FinalFailure>?) -> Bool {
-  final_failure_of(event) is some(failure) and not has_heard(heard, failure)
+spec fn is_new_ending(event: Event, heard: Set<Ending>?) -> Bool {
+  ending_of(event) is some(ending) and not has_heard(heard, ending)
 }
 
-// Rules 9 and 13: the first report of a final failure bars its invoice and every one that was
-// known. A new card lifts the bar, just if no revocation has reached that invoice.
-pub spec fn notes_bar(
+// Rules 9 and 13: the first report of an ending ends the retries of its invoice, and of every one
+// that was known. A new card undoes that, just if no revocation has reached the invoice.
+pub spec fn notes_ending(
   event: Event,
   was: Invoices,
-  heard: Set<FinalFailure>?,
+  heard: Set<Ending>?,
   cards: Set<Id>?,
   invoices: Invoices,
   id: Id,
 ) -> Bool {
   is_named = event is :charge_failed(about, _, _, _) and about == id
-  is_reached = is_new_final_failure(event, heard) and (is_named or was.has(id))
+  is_reached = is_new_ending(event, heard) and (is_named or was.has(id))
   is_revocation = event is :charge_failed(_, _, _, :authorization_revoked)
-  is_lifted = is_new_card(event, cards) and not is_revoked(was, id)
-  is_barred(invoices, id) == ((is_barred(was, id) and not is_lifted) or is_reached)
+  is_undone = is_new_card(event, cards) and not is_revoked(was, id)
+  has_ended_retries(invoices, id) == ((has_ended_retries(was, id) and not is_undone) or is_reached)
     and is_revoked(invoices, id) == (is_revoked(was, id) or (is_reached and is_revocation))
 }
 
@@ -403,7 +403,7 @@ pub spec fn keeps_reports(was: Invoices, invoices: Invoices) -> Bool {
           and after.promises == before.promises
           and after.overdue_since == before.overdue_since
           and after.shows_hardship == before.shows_hardship
-          and after.retries.is_barred() == before.retries.is_barred()
+          and after.retries.are_ended() == before.retries.are_ended()
           and after.retries.is_revoked == before.retries.is_revoked
           and after.retries.has_failed_charge == before.retries.has_failed_charge
       } else {

@@ -24,21 +24,22 @@ pub type FailureReason =
 // Whether it's news about the means of payment, and not about one charge.
 pub fn FailureReason.ends_retries(self) -> Bool { self is :invalid_method | :authorization_revoked }
 
-// The report of a failure that ends retries.
-pub data FinalFailure { invoice: Id, payment: Text, reason: FailureReason }
+// The report of an invalid method or a revocation, which ends retries.
+pub data Ending { invoice: Id, payment: Text, reason: FailureReason }
 
 type State =
   | idle
   | due(failed_on: Day, reason: FailureReason)
   // A retry was dropped on this day, or the customer gave a new card.
   | due_again(day: Day)
+  // The retries have ended. The name is saved.
   | barred
 
 pub type Retries {
   // Since the latest new card.
   pub readonly made: Size,
   state: State,
-  // Whether they're barred for good, and not just until there's a new card.
+  // Whether they've ended for good, and not just until there's a new card.
   pub readonly is_revoked: Bool = false,
   // Whether there's a charge to retry, and not just a payment that didn't arrive.
   pub readonly has_failed_charge: Bool = false,
@@ -49,13 +50,13 @@ pub Retries is Json
 pub fn Retries.new() -> Retries { Retries { made: 0, state: :idle } }
 
 // For claims, which mustn't share `have_ended` with the code that they judge.
-pub spec fn Retries.is_barred(self) -> Bool { @state is :barred }
+pub spec fn Retries.are_ended(self) -> Bool { @state is :barred }
 
-// What a final failure leaves of one invoice's retries.
-pub spec fn Retries.is_end_of(self, was: Retries, failure: FinalFailure, invoice: Id) -> Bool {
+// What an ending leaves of one invoice's retries.
+pub spec fn Retries.is_end_of(self, was: Retries, ending: Ending, invoice: Id) -> Bool {
   @state is :barred
-    and @is_revoked == (was.is_revoked or failure.reason is not :invalid_method)
-    and @has_failed_charge == (was.has_failed_charge or invoice == failure.invoice)
+    and @is_revoked == (was.is_revoked or ending.reason is not :invalid_method)
+    and @has_failed_charge == (was.has_failed_charge or invoice == ending.invoice)
 }
 
 // What a new card makes of them.
@@ -109,7 +110,7 @@ pub fn Retries.record_drop(edit self, today: Day) {
 
 // Returns the earliest day for the next retry, which may not be a banking day.
 pub fn Retries.earliest_day(self, policy: Policy, customer: Customer) -> Day? {
-  claim if @is_barred() or not @has_failed_charge { result is none }
+  claim if @are_ended() or not @has_failed_charge { result is none }
 
   if not @has_failed_charge or @made >= policy.max_retries { return none }
   if @state is :due_again(day) { return day }

@@ -187,7 +187,7 @@ spec fn may_ask(invoice: Invoice, amount: Int) -> Bool {
 spec fn may_charge(invoice: Invoice, amount: Int) -> Bool {
   may_ask(invoice, amount)
     and invoice.retries.has_failed_charge
-    and not invoice.retries.is_barred()
+    and not invoice.retries.are_ended()
     and every _, payment in invoice.balance.payments {
       payment is :confirmed(_) | :failed | :unpaid | :dropped
     }
@@ -200,7 +200,7 @@ pub spec fn is_settled(invoice: Invoice) -> Bool {
 // Rules 7 and 9: a retry for this amount mustn't be carried out now.
 pub spec fn would_charge_wrongly(invoice: Invoice, amount: Int) -> Bool {
   amount > max(undisputed_debt(invoice.balance), 0)
-    or invoice.retries.is_barred()
+    or invoice.retries.are_ended()
     or any _, other in invoice.balance.payments { other is :clearing(_, _) | :clearing_late(_, _) }
 }
 

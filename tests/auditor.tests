@@ -45,7 +45,7 @@ pub data Bill {
   is_agreed: Bool = false,
 }
 
-fn Bill.is_barred(self) -> Bool { @has_invalid_method or @is_revoked }
+fn Bill.has_ended_retries(self) -> Bool { @has_invalid_method or @is_revoked }
 
 fn Bill.owed(self) -> Int { @total - @paid.values().sum() - @credited.values().sum() }
 
@@ -109,7 +109,7 @@ fn Bill.has_unknown_fate(self) -> Bool {
 fn Bill.needs_call_off(self, retry: Str, almanac: Almanac) -> Bool {
   amount = @standing.get(retry) else return false
   is_paying = @pending.any((payment, _) => not @is_resolved(payment))
-  is_wrong = is_paying or amount > @undisputed() or @is_barred()
+  is_wrong = is_paying or amount > @undisputed() or @has_ended_retries()
   must_wait = @is_agreed or @is_promised(almanac)
   @is_unanswered(retry) and @owed() > 0 and (is_wrong or must_wait)
 }
@@ -134,7 +134,7 @@ fn Bill.retry_set_for(self, pay_date: Int?, almanac: Almanac) -> Int? {
 
 // The day on which the next retry fell due, if it has, whether or not a payment holds it up.
 fn Bill.retry_due_since(self, pay_date: Int?, almanac: Almanac) -> Int? {
-  if @is_barred() or @counted.size >= almanac.policy.max_retries or @undisputed() <= 0 {
+  if @has_ended_retries() or @counted.size >= almanac.policy.max_retries or @undisputed() <= 0 {
     return none
   }
 
@@ -215,14 +215,14 @@ pub fn Auditor.note(edit self, event: Event, now: Moment) {
         :invalid_method | :authorization_revoked | :not_paid => {}
       }
 
-      is_final = reason is :invalid_method | :authorization_revoked and not is_repeat
+      is_ending = reason is :invalid_method | :authorization_revoked and not is_repeat
       is_stale = bill.paid.has(payment) or bill.failed.has(payment)
-      if is_final or (reason is not :not_paid and not is_stale) { bill.has_failed_charge = true }
+      if is_ending or (reason is not :not_paid and not is_stale) { bill.has_failed_charge = true }
 
       can_be_paid =
         reason is :not_paid and (bill.unpaid.has(payment) or not bill.pending.has(payment))
       if can_be_paid { bill.unpaid.add(payment) } else { bill.failed.add(payment) }
-      if not is_final { return }
+      if not is_ending { return }
       for _, edit known in @bills {
         if reason is :invalid_method {
           known.has_invalid_method = true

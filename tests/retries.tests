@@ -38,9 +38,9 @@ test "a dead card or a revoked authorization ends retries, whatever was known of
     Event.charge_failed("mar", "card", 100_00, :not_paid),
     Event.payment_confirmed("mar", "card", 40_00),
   )
-  final = Event.charge_failed("mar", "card", 100_00, each(:invalid_method, :authorization_revoked))
+  ending = Event.charge_failed("mar", "card", 100_00, each(:invalid_method, :authorization_revoked))
   var service = failed_before_payday(:technical)
-  for event in each([earlier, final], [final, earlier]) { service.report(event) }
+  for event in each([earlier, ending], [ending, earlier]) { service.report(event) }
   expect service.run_through("05-31") == []
 }
 

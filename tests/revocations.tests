@@ -13,12 +13,12 @@ fn february_declined() -> Service {
 }
 
 test "a revocation ends the retries of every known invoice, and its repeat reaches no later one" {
-  final = Event.charge_failed("mar", "card", 100_00, each(:authorization_revoked, :invalid_method))
+  ending = Event.charge_failed("mar", "card", 100_00, each(:authorization_revoked, :invalid_method))
   var service = february_declined()
   log = service.run_through("05-31", [
-    ("03-02", final),
+    ("03-02", ending),
     ("04-01", :charge_failed("apr", "card", 100_00, :declined)),
-    ("04-02", final),
+    ("04-02", ending),
   ])
   expect log == [("04-06", :retry_charge("apr", "apr/retry-1", 100_00))]
 }
