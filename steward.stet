@@ -10,7 +10,7 @@ import ./src/agreements { AgreementRefusal, Agreements, AmountDue }
 import ./src/balance { Balance, ConflictingAmount, Id }
 import ./src/calendar { Day, Instant, LocalTime, Zone }
 import ./src/contacts { Contacts, NoticeId, is_within_cap }
-import ./src/invoice { Invoice, Protection }
+import ./src/invoice { Invoice, Invoices, Protection }
 import ./src/messages {
   Decision, Event, Instruction, Line, RunningAgreement, Status, UnknownNotice, UnknownRetry,
   UnpaidInvoice,
@@ -30,27 +30,24 @@ pub type Account {
   contacts: Contacts,
   last_offer: Day?,
   // Each ending, so that its repeat doesn't reach the invoices that have come since. The name is
-  // saved. Earlier versions saved none, and `load_account` fills it in.
+  // saved. account/old_saves.stet says why this and `cards` are optional.
   final_failures: Set<Ending>?,
   agreements: Agreements = Agreements.new(),
-  // The id of each new card, so that a repeat changes nothing. `load_account` fills this in too.
+  // The id of each new card, so that a repeat changes nothing.
   cards: Set<Id>?,
 }
+  claim every pub method { @is_current() == (old self).is_current() }
 
-// Only a field that earlier versions didn't save has a default, so that any other that has gone
+// Only a field that an older layout lacks has a default, so that any other that has gone
 // missing is an error.
 Account is Json { is_saved = true }
-
-// Every account that a caller holds is, since each call that makes or edits one claims so.
-spec fn Account.is_current(self) -> Bool { @final_failures is not none and @cards is not none }
 
 // Starts an account whose line is active, in the customer's time zone.
 export fn Account.new(zone: Zone) -> Account {
   claim result.zone == zone and result.line is :active
   claim result.invoices.is_empty() and result.contacts.times.is_empty()
   claim result.agreements.by_id.is_empty()
-  claim result.final_failures is some(endings) and endings.is_empty()
-  claim result.cards is some(cards) and cards.is_empty()
+  claim result.is_current() and result.endings().is_empty() and result.card_ids().is_empty()
 
   Account {
     zone,
@@ -86,14 +83,12 @@ export fn load_account(saved: Str) -> Account fails json.Error {
     if succeeds
         and json.means_as_saved(saved, account)
         and ending.reason is :authorization_revoked {
-      record.has_heard(result.final_failures, ending)
-        == record.has_heard(account.final_failures, ending)
+      result.endings().has(ending) == account.endings().has(ending)
     }
   }
 
   var account = json.decode_saved<Account>(saved)
-  if account.final_failures is none { account.recover_endings() }
-  if account.cards is none { account.prepare_for_cards() }
+  account.upgrade()
   account
 }
 
@@ -109,7 +104,6 @@ export fn Account.report(edit self, policy: Policy, event: Event, now: Instant)
 
   claim if fails { identical(self, old self) }
   claim @contacts == old @contacts and @zone == old @zone and @last_offer == old @last_offer
-  claim @is_current() == (old self).is_current()
 
   // The record changes just as the event says, and the rest of it is kept.
   claim every id: Id {
@@ -152,30 +146,29 @@ export fn Account.report(edit self, policy: Policy, event: Event, now: Instant)
 
   claim every id: Id {
     if succeeds {
-      record.notes_failure(event, was, old @final_failures, @invoices, id)
+      record.notes_failure(event, was, (old self).endings(), @invoices, id)
     }
   }
 
   claim every ending: Ending {
     if succeeds {
-      record.has_heard(@final_failures, ending)
-        == (record.has_heard(old @final_failures, ending) or record.ending_of(event) == ending)
+      @endings().has(ending)
+        == ((old self).endings().has(ending) or record.ending_of(event) == ending)
     }
   }
 
   claim every id: Id {
     if succeeds {
-      record.notes_ending(event, was, old @final_failures, old @cards, @invoices, id)
+      record.notes_ending(event, was, (old self).endings(), (old self).card_ids(), @invoices, id)
     }
   }
 
   claim every card: Id {
-    record.has_card(@cards, card)
-      == (record.has_card(old @cards, card) or event == :card_added(card))
+    @card_ids().has(card) == ((old self).card_ids().has(card) or event == :card_added(card))
   }
 
   // A new card starts every known invoice's retries again, and changes nothing else about it.
-  claim if record.is_new_card(event, old @cards) {
+  claim if record.is_new_card(event, (old self).card_ids()) {
     @invoices.keys() == was.keys() and every id, invoice in @invoices {
       invoice.differs_only_in_retries(was[id])
         and every customer: Customer { record.starts_again(invoice, policy, customer, day) }
@@ -236,13 +229,16 @@ export fn Account.report(edit self, policy: Policy, event: Event, now: Instant)
   match event {
     :charge_failed(id, payment, total, reason) => {
       @change_invoice(id, (edit invoice) => invoice.fail_charge(payment, total, reason, today))
-      if reason.ends_retries() { @end_retries(Ending { invoice: id, payment, reason }) }
+      if reason.ends_retries() {
+        ending = Ending { invoice: id, payment, reason }
+        if add_if_new(edit @final_failures, ending) { @end_retries(ending) }
+      }
     }
     :retry_dropped(id, payment) => @change_invoice(id, (edit invoice) => {
       if not invoice.balance.payments.has(payment) { fail UnknownRetry { payment } }
       invoice.drop_retry(payment, today)
     })
-    :card_added(card) => @restart_retries(card, today)
+    :card_added(card) => if add_if_new(edit @cards, card) { @restart_retries(today) }
     :payment_promised(id, pay_by) => {
       is_in_agreement = @agreements.is_running_for(id, @invoices)
       @change_invoice(

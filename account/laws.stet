@@ -4,8 +4,8 @@
 part of steward
 
 spec fn Account.has_recorded(self, event: Event) -> Bool {
-  record.is_recorded(event, @invoices, @agreements, @cards, @contacts.times.size, @line)
-    and (record.ending_of(event) is not some(ending) or record.has_heard(@final_failures, ending))
+  record.is_recorded(event, @invoices, @agreements, @card_ids(), @contacts.times.size, @line)
+    and (record.ending_of(event) is not some(ending) or @endings().has(ending))
 }
 
 // Rule 8. `report` claims that repeating an event that's on the record changes nothing. These three

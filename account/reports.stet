@@ -18,26 +18,11 @@ inline fn Account.change_balance<E>(edit self, id: Id, change: fn(edit Balance) 
 // The library doesn't know which card pays which invoice, so the news reaches them all. It counts
 // even if that payment's fate was already known.
 fn Account.end_retries(edit self, ending: Ending) {
-  claim if record.has_heard(old @final_failures, ending) {
-    identical(self, old self)
-  } else {
-    every id, invoice in @invoices {
-      invoice.retries.is_end_of((old @invoices)[id].retries, ending, id)
-    }
+  claim record.differ_only_in_retries(old @invoices, @invoices)
+  claim every id, invoice in @invoices {
+    invoice.retries.is_end_of((old @invoices)[id].retries, ending, id)
   }
 
-  claim @final_failures is not none and old @final_failures is not none
-  claim every other: Ending {
-    record.has_heard(@final_failures, other)
-      == (record.has_heard(old @final_failures, other) or other == ending)
-  }
-
-  claim @invoices.keys() == (old @invoices).keys()
-  claim every id, invoice in @invoices { invoice.differs_only_in_retries((old @invoices)[id]) }
-
-  edit heard = @final_failures else panic("load_account fills this in")
-  if heard.has(ending) { return }
-  heard.add(ending)
   for id, edit invoice in @invoices {
     invariant every done, each in @invoices {
       was = (old @invoices)[done].retries
@@ -49,26 +34,12 @@ fn Account.end_retries(edit self, ending: Ending) {
   }
 }
 
-fn Account.restart_retries(edit self, card: Id, today: Day) {
-  claim if record.has_card(old @cards, card) {
-    identical(self, old self)
-  } else {
-    every id, invoice in @invoices {
-      invoice.retries.is_restart_of((old @invoices)[id].retries, today)
-    }
+fn Account.restart_retries(edit self, today: Day) {
+  claim record.differ_only_in_retries(old @invoices, @invoices)
+  claim every id, invoice in @invoices {
+    invoice.retries.is_restart_of((old @invoices)[id].retries, today)
   }
 
-  claim @cards is not none and old @cards is not none
-  claim every other: Id {
-    record.has_card(@cards, other) == (record.has_card(old @cards, other) or other == card)
-  }
-
-  claim @invoices.keys() == (old @invoices).keys()
-  claim every id, invoice in @invoices { invoice.differs_only_in_retries((old @invoices)[id]) }
-
-  edit cards = @cards else panic("load_account fills this in")
-  if cards.has(card) { return }
-  cards.add(card)
   for _, edit invoice in @invoices {
     invariant every done, each in @invoices {
       was = (old @invoices)[done].retries

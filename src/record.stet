@@ -83,7 +83,7 @@ pub spec fn is_recorded(
   event: Event,
   invoices: Invoices,
   agreements: Agreements,
-  cards: Set<Id>?,
+  cards: Set<Id>,
   notices: Int,
   line: Line,
 ) -> Bool {
@@ -115,7 +115,7 @@ pub spec fn is_recorded(
       }
     }
     :agreement_made(id, terms) => agreement_rules.terms_of(agreements, id) == terms
-    :card_added(card) => has_card(cards, card)
+    :card_added(card) => cards.has(card)
     :cancellation_requested => line is :canceling | :canceled
   }
 }
@@ -148,10 +148,8 @@ spec fn has_failed_charge(invoices: Invoices, id: Id) -> Bool {
   invoices.get(id) is some(invoice) and invoice.retries.has_failed_charge
 }
 
-pub spec fn has_card(cards: Set<Id>?, card: Id) -> Bool { cards is some(ids) and ids.has(card) }
-
-pub spec fn is_new_card(event: Event, cards: Set<Id>?) -> Bool {
-  event is :card_added(card) and not has_card(cards, card)
+pub spec fn is_new_card(event: Event, cards: Set<Id>) -> Bool {
+  event is :card_added(card) and not cards.has(card)
 }
 
 pub spec fn ending_of(event: Event) -> Ending? {
@@ -160,16 +158,12 @@ pub spec fn ending_of(event: Event) -> Ending? {
   Ending { invoice, payment, reason }
 }
 
-pub spec fn has_heard(heard: Set<Ending>?, ending: Ending) -> Bool {
-  heard is some(endings) and endings.has(ending)
-}
-
 // What a failure shows about an invoice is noted for good, and nothing else shows it. Rule 14: one
 // that has only been reported as not paid has no failed charge.
 pub spec fn notes_failure(
   event: Event,
   was: Invoices,
-  heard: Set<Ending>?,
+  endings: Set<Ending>,
   invoices: Invoices,
   id: Id,
 ) -> Bool {
@@ -178,15 +172,15 @@ pub spec fn notes_failure(
   is_charge = event is :charge_failed(_, payment, _, reason)
     and reason is not :not_paid
     and (payment_of(was, id, payment) is not some(:confirmed(_) | :failed)
-      or is_new_ending(event, heard))
+      or is_new_ending(event, endings))
   is_overdue(invoices, id) == (is_overdue(was, id) or has_failed)
     and shows_hardship(invoices, id) == (shows_hardship(was, id) or (has_failed and is_short))
     and has_failed_charge(invoices, id)
       == (has_failed_charge(was, id) or (has_failed and is_charge))
 }
 
-spec fn is_new_ending(event: Event, heard: Set<Ending>?) -> Bool {
-  ending_of(event) is some(ending) and not has_heard(heard, ending)
+spec fn is_new_ending(event: Event, endings: Set<Ending>) -> Bool {
+  ending_of(event) is some(ending) and not endings.has(ending)
 }
 
 // Rules 9 and 13: the first report of an ending ends the retries of its invoice, and of every one
@@ -194,17 +188,22 @@ spec fn is_new_ending(event: Event, heard: Set<Ending>?) -> Bool {
 pub spec fn notes_ending(
   event: Event,
   was: Invoices,
-  heard: Set<Ending>?,
-  cards: Set<Id>?,
+  endings: Set<Ending>,
+  cards: Set<Id>,
   invoices: Invoices,
   id: Id,
 ) -> Bool {
   is_named = event is :charge_failed(about, _, _, _) and about == id
-  is_reached = is_new_ending(event, heard) and (is_named or was.has(id))
+  is_reached = is_new_ending(event, endings) and (is_named or was.has(id))
   is_revocation = event is :charge_failed(_, _, _, :authorization_revoked)
   is_undone = is_new_card(event, cards) and not is_revoked(was, id)
   has_ended_retries(invoices, id) == ((has_ended_retries(was, id) and not is_undone) or is_reached)
     and is_revoked(invoices, id) == (is_revoked(was, id) or (is_reached and is_revocation))
+}
+
+pub spec fn differ_only_in_retries(was: Invoices, invoices: Invoices) -> Bool {
+  invoices.keys() == was.keys()
+    and every id, invoice in invoices { invoice.differs_only_in_retries(was[id]) }
 }
 
 // After a new card, no retry is counted, and one falls due that day if there's a charge to retry.
