@@ -1,4 +1,4 @@
-// Accounts that were saved in an older layout.
+// Accounts that were saved in an older layout. account/old_saves.stet lists the layouts.
 
 import random
 import /steward { load_account }
@@ -8,51 +8,51 @@ import ./generators { card_event, random_event }
 import ./service { Service }
 
 // On 23 March, R$ 70 is clearing. The boleto went unpaid, and a dispute over R$ 30 was rejected.
-const first_layout: Str = embed "first_layout.json"
+const layout_1_clearing: Str = embed "saves/layout_1_clearing.json"
 
-test "an account in the first layout still loads, and its failures are final" {
-  var service = Service { account: load_account(first_layout), now: at("2027-03-25 09:00") }
+test "an account in layout 1 still loads, and its failures are final" {
+  var service = Service { account: load_account(layout_1_clearing), now: at("2027-03-25 09:00") }
   service.report(:charge_failed("mar", "boleto", 100_00, :not_paid))
   service.report(:payment_pending("mar", "boleto", 100_00))
-  with_new_fields = first_layout
+  with_new_fields = layout_1_clearing
     .replace(`"idle"`, `"idle","is_revoked":false,"has_failed_charge":false`)
     .replace(`"reminders"`, `"called_off":[],"reminders"`)
     .replace("]}}\n", `]},"final_failures":[],"agreements":{"by_id":{}},"cards":[]}`)
   expect service.account.save() == with_new_fields
 }
 
-test "a payment that was saved in the first layout protects the line while it clears" {
-  var service = Service { account: load_account(first_layout), now: at("2027-03-25 09:00") }
+test "a payment that was saved in layout 1 protects the line while it clears" {
+  var service = Service { account: load_account(layout_1_clearing), now: at("2027-03-25 09:00") }
   service.policy.max_reminders = 0
   expect service.run_through("04-30") == [("03-30", :restrict("mar"))]
 }
 
 // "feb" was declined on 1 March, "mar" revoked on the 2nd and "apr" declined on the 3rd. Only "mar"
 // had its retries ended.
-const revoked_layout: Str = embed "revoked_layout.json"
+const layout_2_revoked: Str = embed "saves/layout_2_revoked.json"
 
 test "a failure that was saved with no reason ends the retries of just the older invoices" {
-  var service = Service { account: load_account(revoked_layout), now: at("2027-03-04 09:00") }
+  var service = Service { account: load_account(layout_2_revoked), now: at("2027-03-04 09:00") }
   service.policy.weekly_contact_cap = 0
   service.report(:charge_failed("mar", "card", 100_00, :invalid_method))
-  expect service.account == load_account(revoked_layout)
+  expect service.account == load_account(layout_2_revoked)
   expect service.run_through("05-31") == [("03-08", :retry_charge("apr", "apr/retry-1", 100_00))]
 }
 
 test "a revocation that was saved earlier reaches every invoice if it's reported again" {
-  var service = Service { account: load_account(revoked_layout), now: at("2027-03-04 09:00") }
+  var service = Service { account: load_account(layout_2_revoked), now: at("2027-03-04 09:00") }
   service.policy.weekly_contact_cap = 0
   service.report(:charge_failed("mar", each("card", "again"), 100_00, :authorization_revoked))
   expect service.run_through("05-31") == []
 }
 
-// The first release saved this after "feb" failed under "card" on 1 March. It saved the same for an
-// invalid method as for a revocation.
-const reasonless_layout: Str = embed "reasonless_layout.json"
+// "feb" failed under "card" on 1 March. This layout is the same for an invalid method as for a
+// revocation.
+const layout_1_ended: Str = embed "saves/layout_1_ended.json"
 
 // Loads that, and has "mar" declined on 2 March. Returns the retries up to 31 May.
 fn retries_after_loading(events: [(Str, Event)], reloads: Bool) -> List<(Text, Text)> {
-  var service = Service { account: load_account(reasonless_layout) }
+  var service = Service { account: load_account(layout_1_ended) }
   service.policy.max_reminders = 0
   var log = List<(Text, Instruction)>()
   for (day, event) in [("03-02", Event.charge_failed("mar", "card", 100_00, :declined))] + events {
@@ -92,12 +92,12 @@ test "an invalid method is a repeat for a save with no reasons, and a new card d
   expect retries == [("03-08", "mar")]
 }
 
-// The same save, once the previous release had loaded it and saved it again. It lists both reasons.
-const resaved_layout: Str = embed "resaved_layout.json"
+// The same save, once an older release had loaded it and saved it again. It lists both reasons.
+const layout_7_resaved: Str = embed "saves/layout_7_resaved.json"
 
 test "a save with no reasons that another release has saved again needs a new payment id" {
   (payment, expected) = each(("card", 1), ("revocation", 0))
-  retries = retried_after(resaved_layout, [
+  retries = retried_after(layout_7_resaved, [
     :charge_failed("mar", "card", 100_00, :declined),
     :charge_failed("feb", payment, 100_00, :authorization_revoked),
     :card_added("visa"),
@@ -112,42 +112,46 @@ fn retried_after(saved: Str, events: [Event]) -> List<Text> {
   service.decide().filter_map(step => if step is :retry_charge(id, _, _) { Text(id) } else { none })
 }
 
-// Saved before there were new cards. An invalid method on "expired" ended the retries of all but
-// "later". "unpaid" and "bounced" were only reported as not paid, the second after it was pending.
-// "declined" was declined, and the rest failed for lack of funds. Two of those had had a retry.
-const expired_layout: Str = embed "expired_layout.json"
+// An invalid method on "expired" ended the retries of all but "later". "unpaid" and "bounced" were
+// only reported as not paid, the second after it was pending. "declined" was declined, and the rest
+// failed for lack of funds. Two of those had had a retry.
+const layout_6_invalid_method: Str = embed "saves/layout_6_invalid_method.json"
 
 test "an account that was saved before new cards is treated as it was until it has one" {
-  var service = Service { account: load_account(expired_layout), now: at("2027-03-09 09:00") }
+  var service = Service {
+    account: load_account(layout_6_invalid_method),
+    now: at("2027-03-09 09:00"),
+  }
+
   service.policy.weekly_contact_cap = 0
   service.report(:charge_failed("expired", "card", 100_00, :invalid_method))
   service.report(:charge_failed("short", "card", 100_00, :insufficient_funds))
-  expect service.account == load_account(expired_layout)
+  expect service.account == load_account(layout_6_invalid_method)
   expect service.run_through("05-31")
     == [("03-15", :retry_charge("later", "later/retry-1", 100_00))]
 }
 
 test "a new card reaches the invoices whose saved record shows a failed charge" {
-  expect retried_after(expired_layout, [:card_added("visa")])
+  expect retried_after(layout_6_invalid_method, [:card_added("visa")])
     == ["retried", "dropped", "declined", "expired", "later"]
 }
 
 test "a lack of funds that was saved just like a bounced boleto has to be reported again" {
   again = Event.charge_failed("short", "again", 100_00, :insufficient_funds)
-  expect retried_after(expired_layout, [again, :card_added("visa")]).has("short")
+  expect retried_after(layout_6_invalid_method, [again, :card_added("visa")]).has("short")
 }
 
-// Saved before there were new cards. "jan" was revoked, "feb" then failed with an invalid method,
-// and "mar" was then declined. The record would be the same if "feb" had been pending before.
-const mixed_layout: Str = embed "mixed_layout.json"
+// "jan" was revoked, "feb" then failed with an invalid method, and "mar" was then declined. The
+// record would be the same if "feb" had been pending before.
+const layout_6_both_endings: Str = embed "saves/layout_6_both_endings.json"
 
 test "a new card reaches no invoice that a saved revocation may have reached" {
-  expect retried_after(mixed_layout, [:card_added("visa")]) == ["mar"]
-  expect retried_after(revoked_layout, [:card_added("visa")]) == ["apr"]
+  expect retried_after(layout_6_both_endings, [:card_added("visa")]) == ["mar"]
+  expect retried_after(layout_2_revoked, [:card_added("visa")]) == ["apr"]
 }
 
-// Returns what the version before new cards would have saved.
-fn without_cards(saved: Str) -> Text {
+// Returns a save that has no cards as it would be in layout 6.
+fn in_layout_6(saved: Str) -> Text {
   var older = saved.replace(`,"cards":[]`, "")
   for field in ["is_revoked", "has_failed_charge"] {
     for value in [true, false] { older = older.replace(",\"{field}\":{value}", "") }
@@ -167,7 +171,7 @@ test "an older save decides as it did, and a new card charges it for nothing mor
 
     service.report(draw) catch _ { continue }
 
-    var loaded = Service { ..service, account: load_account(without_cards(service.account.save())) }
+    var loaded = Service { ..service, account: load_account(in_layout_6(service.account.save())) }
     expect loaded.status() == service.status()
     expect loaded.decide() == service.decide()
 
@@ -182,9 +186,9 @@ test "an older save decides as it did, and a new card charges it for nothing mor
   }
 }
 
-// Returns it as the first versions would have saved it, with no list of final failures.
-fn without_reasons(saved: Str) -> Text {
-  (head, tail) = without_cards(saved).cut_text(`,"final_failures":`)
+// Returns it with no list of endings either, as in layouts 1 and 2.
+fn without_endings(saved: Str) -> Text {
+  (head, tail) = in_layout_6(saved).cut_text(`,"final_failures":`)
   (_, agreements) = (tail else panic("no final failures")).cut_text(`,"agreements":`)
   "{head},\"agreements\":{agreements else panic("no agreements")}"
 }
@@ -206,7 +210,7 @@ test "a save with no reasons heeds a revocation under any payment id, just once"
     service.now += 1h * rng.below(80)
   }
 
-  service.account = load_account(without_reasons(service.account.save()))
+  service.account = load_account(without_endings(service.account.save()))
   service.report(:charge_failed("before", "card", 100_00, :declined))
   for revocation in revocations {
     var revoked = copy service
