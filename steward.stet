@@ -135,7 +135,7 @@ export fn Account.report(edit self, policy: Policy, event: Event, now: Instant)
     if succeeds { record.keeps_warnings(event, was, @invoices, id, now) }
   }
 
-  claim every id: Id { record.is_closed(@invoices, id) == record.is_closed(was, id) }
+  claim record.keeps_stops(was, @invoices)
   claim record.keeps_call_offs(was, @invoices)
 
   claim if succeeds and event is :agreement_made(id, terms) {

@@ -5,6 +5,7 @@ part of steward
 fn Account.break_agreements(edit self, policy: Policy, today: Day) -> List<Instruction> {
   spec was = old @agreements
 
+  claim record.changes_only(:warnings, old @invoices, @invoices)
   claim every each in result { each is :break_agreement(_) }
   claim every id: Id {
     result.has(:break_agreement(id))
@@ -27,16 +28,6 @@ fn Account.break_agreements(edit self, policy: Policy, today: Day) -> List<Instr
     agreement_rules.has_met_first(was, old @invoices, id, policy, today)
       == (agreement_rules.has_met_first(@agreements, @invoices, id, policy, today)
         or agreement_rules.needs_new_warning(was, old @invoices, id, policy, today))
-  }
-
-  claim record.keeps_reports(old @invoices, @invoices)
-  claim record.keeps_call_offs(old @invoices, @invoices)
-  claim every id: Id {
-    record.is_closed(@invoices, id) == record.is_closed(old @invoices, id)
-  }
-
-  claim every id: Id, payment: Text {
-    record.payment_of(@invoices, id, payment) == record.payment_of(old @invoices, id, payment)
   }
 
   claim every id: Id {
@@ -152,6 +143,7 @@ fn Account.update_line(
 }
 
 fn Account.close_settled_invoices(edit self) -> List<Instruction> {
+  claim record.changes_only(:stops, old @invoices, @invoices)
   claim every stop in result {
     stop is :stop_collection(_) and rules.fits_the_debt(stop, old @invoices)
   }
@@ -160,17 +152,7 @@ fn Account.close_settled_invoices(edit self) -> List<Instruction> {
     if rules.is_settled(invoice) and not invoice.is_closed { result.has(:stop_collection(id)) }
   }
 
-  claim every id, invoice in @invoices {
-    (old @invoices).get(id) is some(was) and identical(was.balance, invoice.balance)
-  }
-
-  claim record.keeps_reports(old @invoices, @invoices)
-  claim every id: Id {
-    record.warnings_of(@invoices, id) == record.warnings_of(old @invoices, id)
-  }
-
   claim record.records_stops(result, old @invoices, @invoices)
-  claim record.keeps_call_offs(old @invoices, @invoices)
 
   var stops = List<Instruction>()
   for id, edit invoice in @invoices {
@@ -186,6 +168,7 @@ fn Account.call_off_retries(
   policy: Policy,
   today: Day,
 ) -> List<Instruction> {
+  claim record.changes_only(:call_offs, old @invoices, @invoices)
   claim every call_off in result { call_off is :call_off_retry(_, _) }
   claim every id: Id, payment: Id {
     result.has(:call_off_retry(id, payment))
@@ -194,17 +177,6 @@ fn Account.call_off_retries(
   }
 
   claim record.records_call_offs(result, old @invoices, @invoices)
-  claim record.keeps_reports(old @invoices, @invoices)
-  claim every id, invoice in @invoices {
-    (old @invoices).get(id) is some(was)
-      and identical(was.balance, invoice.balance)
-      and was.warnings == invoice.warnings
-      and was.is_closed == invoice.is_closed
-  }
-
-  claim every id: Id, payment: Text {
-    record.payment_of(@invoices, id, payment) == record.payment_of(old @invoices, id, payment)
-  }
 
   var call_offs = List<Instruction>()
   for id, edit invoice in @invoices {
@@ -229,6 +201,7 @@ fn Account.retry_charges(
   customer: Customer,
   now: LocalTime,
 ) -> List<Instruction> {
+  claim record.changes_only(:payments, old @invoices, @invoices)
   claim every retry in result {
     retry is :retry_charge(id, _, _)
       and not agreed.has(id)
@@ -249,17 +222,7 @@ fn Account.retry_charges(
         == rules.on_its_way(invoice.balance, policy, now.day())
   }
 
-  claim record.keeps_reports(old @invoices, @invoices)
-  claim every id: Id {
-    record.warnings_of(@invoices, id) == record.warnings_of(old @invoices, id)
-  }
-
-  claim every id: Id {
-    record.is_closed(@invoices, id) == record.is_closed(old @invoices, id)
-  }
-
   claim record.records_retries(result, old @invoices, @invoices, now.day())
-  claim record.keeps_call_offs(old @invoices, @invoices)
   claim rules.charges_once(result)
   claim result.is_empty() or rules.is_in_hours(policy, now)
 

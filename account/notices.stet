@@ -9,6 +9,7 @@ fn Account.send_notice(
   customer: Customer,
   now: LocalTime,
 ) -> Instruction? {
+  claim record.changes_only(:warnings, old @invoices, @invoices)
   claim if result is some(notice) {
     rules.is_contact(notice) and rules.fits_the_debt(notice, old @invoices)
   }
@@ -28,16 +29,6 @@ fn Account.send_notice(
   }
 
   claim if result is some(:warn(_, _, _, _, _) | :offer(_, _, _)) { @line is not :canceled }
-  claim record.keeps_reports(old @invoices, @invoices)
-  claim record.keeps_call_offs(old @invoices, @invoices)
-  claim every id: Id {
-    record.is_closed(@invoices, id) == record.is_closed(old @invoices, id)
-  }
-
-  claim every id: Id, payment: Text {
-    record.payment_of(@invoices, id, payment) == record.payment_of(old @invoices, id, payment)
-  }
-
   claim every id: Id {
     record.records_warnings(
       if result is some(notice) { [notice] } else { [] },

@@ -370,6 +370,10 @@ pub spec fn records_stops(instructions: [Instruction], was: Invoices, invoices: 
   }
 }
 
+pub spec fn keeps_stops(was: Invoices, invoices: Invoices) -> Bool {
+  every id: Id { is_closed(invoices, id) == is_closed(was, id) }
+}
+
 pub spec fn is_called_off(invoices: Invoices, id: Id, payment: Id) -> Bool {
   invoices.get(id) is some(invoice) and invoice.called_off.has(payment)
 }
@@ -408,6 +412,24 @@ pub spec fn keeps_reports(was: Invoices, invoices: Invoices) -> Bool {
       } else {
         true
       }
+  }
+}
+
+// The parts of the record that a decision may change.
+pub type Part = payments | warnings | stops | call_offs
+
+// A step of a decision changes at most this part, and the rest of the record is kept.
+pub spec fn changes_only(part: Part, was: Invoices, invoices: Invoices) -> Bool {
+  keeps_reports(was, invoices)
+    and (part is :payments or keeps_balances(was, invoices))
+    and (part is :warnings or every id: Id { warnings_of(invoices, id) == warnings_of(was, id) })
+    and (part is :stops or keeps_stops(was, invoices))
+    and (part is :call_offs or keeps_call_offs(was, invoices))
+}
+
+spec fn keeps_balances(was: Invoices, invoices: Invoices) -> Bool {
+  every id, after in invoices {
+    was.get(id) is some(before) and identical(before.balance, after.balance)
   }
 }
 
