@@ -102,39 +102,14 @@ export fn Account.report(edit self, policy: Policy, event: Event, now: Instant)
   claim fails
     == record.is_refused(event, was, old @agreements, (old @contacts).times.size, policy, day)
 
-  claim if fails { identical(self, old self) }
-  claim @contacts == old @contacts and @zone == old @zone and @last_offer == old @last_offer
-
   // The record changes just as the event says, and the rest of it is kept.
-  claim every id: Id {
-    if succeeds {
-      record.total_of(@invoices, id) == record.total_after(event, was, id)
-    }
+  claim if succeeds {
+    record.records_event(event, was, @invoices, now, day)
+  } else {
+    identical(self, old self)
   }
 
-  claim every id: Id, payment: Text {
-    if succeeds {
-      record.payment_of(@invoices, id, payment)
-        == record.payment_after(event, was, id, payment, day)
-    }
-  }
-
-  claim every id: Id, dispute: Text {
-    if succeeds {
-      record.dispute_of(@invoices, id, dispute) == record.dispute_after(event, was, id, dispute)
-    }
-  }
-
-  claim every id: Id {
-    if succeeds {
-      record.promises_of(@invoices, id) == record.promises_after(event, was, id)
-    }
-  }
-
-  claim every id: Id {
-    if succeeds { record.keeps_warnings(event, was, @invoices, id, now) }
-  }
-
+  claim @contacts == old @contacts and @zone == old @zone and @last_offer == old @last_offer
   claim record.keeps_stops(was, @invoices)
   claim record.keeps_call_offs(was, @invoices)
 
@@ -195,16 +170,6 @@ export fn Account.report(edit self, policy: Policy, event: Event, now: Instant)
   claim if event is :retry_dropped(id, payment)
       and record.payment_of(was, id, payment) is not some(:requested(_, _)) {
     self == old self and @invoices.keys() == was.keys()
-  }
-
-  // A warning counts as delivered only by its own receipt, and from no earlier than that.
-  claim every id, invoice in @invoices {
-    every warning in invoice.warnings {
-      if warning.delivered is some(at) {
-        rules.was_delivered(old @invoices, id, warning.notice, at)
-          or (event == :notice_delivered(warning.notice) and at >= now)
-      }
-    }
   }
 
   // What comes out of a dispute isn't covered by a warning that was sent before.
@@ -282,15 +247,6 @@ export fn Account.decide(edit self, policy: Policy, customer: Customer, now: Ins
 
   // Such an invoice does restrict the line, unless it's the wrong time or a retry goes first.
   claim (@line is :restricted) == (old self).calls_for_restriction(policy, customer, time)
-
-  // Deciding never marks a warning as delivered.
-  claim every id, invoice in @invoices {
-    every warning in invoice.warnings {
-      if warning.delivered is some(at) {
-        rules.was_delivered(old @invoices, id, warning.notice, at)
-      }
-    }
-  }
 
   // The record gains just what the service is told to do, and the rest of it is kept.
   claim @zone == old @zone and record.keeps_reports(old @invoices, @invoices)

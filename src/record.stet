@@ -120,7 +120,28 @@ pub spec fn is_recorded(
   }
 }
 
-pub spec fn total_after(event: Event, was: Invoices, id: Id) -> Centavos? {
+// Each total, payment, dispute, promise and warning is as an accepted event should leave it.
+pub spec fn records_event(
+  event: Event,
+  was: Invoices,
+  invoices: Invoices,
+  now: Instant,
+  today: Day,
+) -> Bool {
+  every id: Id {
+    total_of(invoices, id) == total_after(event, was, id)
+      and (every payment: Text {
+        payment_of(invoices, id, payment) == payment_after(event, was, id, payment, today)
+      })
+      and (every dispute: Text {
+        dispute_of(invoices, id, dispute) == dispute_after(event, was, id, dispute)
+      })
+      and promises_of(invoices, id) == promises_after(event, was, id)
+      and keeps_warnings(event, was, invoices, id, now)
+  }
+}
+
+spec fn total_after(event: Event, was: Invoices, id: Id) -> Centavos? {
   if event is :charge_failed(about, _, total, _) and about == id {
     total
   } else {
@@ -217,13 +238,7 @@ pub spec fn starts_again(invoice: Invoice, policy: Policy, customer: Customer, t
 
 // A confirmation is final, and overrides a failure. After a failure, a pending report counts only
 // if the payment has only ever gone unpaid.
-pub spec fn payment_after(
-  event: Event,
-  was: Invoices,
-  id: Id,
-  payment: Text,
-  today: Day,
-) -> Payment? {
+spec fn payment_after(event: Event, was: Invoices, id: Id, payment: Text, today: Day) -> Payment? {
   state = payment_of(was, id, payment)
   match event {
     :payment_confirmed(about, which, amount) if about == id and which == payment =>
@@ -247,7 +262,7 @@ pub spec fn payment_after(
   }
 }
 
-pub spec fn dispute_after(event: Event, was: Invoices, id: Id, dispute: Text) -> Dispute? {
+spec fn dispute_after(event: Event, was: Invoices, id: Id, dispute: Text) -> Dispute? {
   state = dispute_of(was, id, dispute)
   match event {
     :dispute_opened(about, which, amount) if about == id and which == dispute and state is none =>
@@ -257,7 +272,7 @@ pub spec fn dispute_after(event: Event, was: Invoices, id: Id, dispute: Text) ->
   }
 }
 
-pub spec fn promises_after(event: Event, was: Invoices, id: Id) -> [Day] {
+spec fn promises_after(event: Event, was: Invoices, id: Id) -> [Day] {
   days = promises_of(was, id)
   if event is :payment_promised(about, date) and about == id and not days.has(date.day_number()) {
     return days + [date.day_number()]
@@ -269,7 +284,7 @@ pub spec fn promises_after(event: Event, was: Invoices, id: Id) -> [Day] {
 // An event changes a warning in only two ways: its first receipt marks it as delivered, and the end
 // of a dispute excludes from it all that this adds to the debt, or all of the debt if the dispute's
 // opening isn't on the record.
-pub spec fn keeps_warnings(
+spec fn keeps_warnings(
   event: Event,
   was: Invoices,
   invoices: Invoices,

@@ -281,8 +281,3 @@ pub spec fn charges_once(instructions: [Instruction]) -> Bool {
     }
   }
 }
-
-pub spec fn was_delivered(invoices: Map<Id, Invoice>, id: Id, notice: Int, at: Moment) -> Bool {
-  invoices.get(id) is some(invoice)
-    and any warning in invoice.warnings { warning.notice == notice and warning.delivered == at }
-}
