@@ -1,7 +1,8 @@
 // Decides how to handle a phone plan after a missed payment. The billing service reports what has
 // happened to an Account, and then asks it to decide what to do.
 
-part account/reports, account/decisions, account/notices, account/old_saves, account/laws
+part account/reports, account/decisions, account/notices, account/old_saves
+part account/guarantees, account/laws
 
 import json { Json }
 import time { Date }
@@ -230,138 +231,17 @@ export fn Account.report(edit self, policy: Policy, event: Event, now: Instant)
 export fn Account.decide(edit self, policy: Policy, customer: Customer, now: Instant) -> Decision {
   spec time = LocalTime { instant: now, zone: old @zone }
   spec day = rules.day_of(now, old @zone)
+  spec call = Deciding { was: old self, policy, customer, time }
 
-  // A line is restricted only over an invoice that justifies it, and only for as long as one does.
-  claim every instruction in result.instructions {
-    if instruction is :restrict(id) {
-      @line is :restricted
-        and (old @invoices).get(id) is some(invoice)
-        and rules.justifies_restriction(invoice, policy, time)
-        and not agreement_rules.needs_new_warning(old @agreements, old @invoices, id, policy, day)
-    }
-  }
-
-  claim if @line is :restricted {
-    any _, invoice in old @invoices { rules.justifies_restriction(invoice, policy, time) }
-  }
-
-  // Such an invoice does restrict the line, unless it's the wrong time or a retry goes first.
-  claim (@line is :restricted) == (old self).calls_for_restriction(policy, customer, time)
-
-  // The record gains just what the service is told to do, and the rest of it is kept.
-  claim @zone == old @zone and record.keeps_reports(old @invoices, @invoices)
-  claim @final_failures == old @final_failures and @cards == old @cards
-  claim record.records_retries(result.instructions, old @invoices, @invoices, day)
-  claim record.records_stops(result.instructions, old @invoices, @invoices)
-  claim record.records_call_offs(result.instructions, old @invoices, @invoices)
-
-  // The only warnings to go are those of a customer who met the first installment and missed
-  // another.
-  claim every id: Id {
-    is_forgotten =
-      agreement_rules.needs_new_warning(old @agreements, old @invoices, id, policy, day)
-    kept = if is_forgotten { [] } else { record.warnings_of(old @invoices, id) }
-    record.records_warnings(result.instructions, id, kept, old @invoices, @invoices, now)
-  }
-
-  // Just the agreements with a missed installment are broken, for good, and the service is told
-  // once.
-  claim every id: Id {
-    result.instructions.has(:break_agreement(id))
-      == agreement_rules.must_break(old @agreements, old @invoices, id, policy, day)
-  }
-
-  claim every id: Id {
-    agreement_rules.is_broken(@agreements, id)
-      == (agreement_rules.is_broken(old @agreements, id)
-        or agreement_rules.must_break(old @agreements, old @invoices, id, policy, day))
-  }
-
-  claim agreement_rules.keeps_terms(old @agreements, @agreements)
-
-  // A customer who keeps to an agreement is asked for its installments, and for nothing else on it.
-  claim every instruction in result.instructions {
-    if agreement_rules.collects(instruction) is some(id) {
-      not agreement_rules.is_on_time(old @agreements, old @invoices, id, policy, day)
-    }
-  }
-
-  claim every instruction in result.instructions {
-    agreement_rules.asks_for_remainder(
-      instruction,
-      old @agreements,
-      @agreements,
-      old @invoices,
-      policy,
-      day,
-    )
-  }
-
-  // The service is told whenever a restriction starts or ends.
-  claim result.instructions.any(instruction => instruction is :restrict(_))
-    == (old @line is not :restricted and @line is :restricted)
-  claim result.instructions.has(:restore) == (old @line is :restricted and @line is :active)
-
-  // Each notice and each retry is within the policy's hours.
-  claim every instruction in result.instructions {
-    if rules.is_contact(instruction) or instruction is :retry_charge(_, _, _) {
-      rules.is_in_hours(policy, time)
-    }
-  }
-
-  // Nothing that's paid or disputed is collected, and the service is told to drop what it has
-  // queued.
-  claim every instruction in result.instructions { rules.fits_the_debt(instruction, old @invoices) }
-  claim rules.charges_once(result.instructions)
-  claim every id, invoice in old @invoices {
-    if rules.is_settled(invoice) and not invoice.is_closed {
-      result.instructions.has(:stop_collection(id))
-    }
-  }
-
-  // A warning says how much is on its way, so that nobody is asked for it twice.
-  claim every instruction in result.instructions {
-    rules.tells_what_is_clearing(instruction, old @invoices, policy, day)
-  }
-
-  // Just the retries that would now charge wrongly are called off, at any hour, and only once.
-  claim every id: Id, payment: Id {
-    is_agreed = agreement_rules.is_on_time(old @agreements, old @invoices, id, policy, day)
-    result.instructions.has(:call_off_retry(id, payment))
-      == ((old @invoices).get(id) is some(invoice)
-        and rules.needs_call_off(invoice, payment, is_agreed, policy, day))
-  }
-
-  // Rule 7: while a promise holds an invoice, it gets no new retry either.
-  claim every instruction in result.instructions {
-    if instruction is :retry_charge(id, _, _) {
-      (old @invoices).get(id) is some(invoice) and not rules.is_promised(invoice, policy, day)
-    }
-  }
-
-  // Every notice is logged as a contact, and none takes a week over the cap.
-  spec notices = result.instructions.count(instruction => rules.is_contact(instruction))
-  claim if notices == 0 {
-    @contacts.times == old @contacts.times
-  } else {
-    notices == 1
-      and @contacts.times == old @contacts.times + [now]
-      and is_within_cap(@contacts.times, now, policy.weekly_contact_cap)
-  }
-
-  // Each notice has the next number, so that no receipt can be taken for another notice's.
-  claim every instruction in result.instructions {
-    if rules.notice_of(instruction) is some(notice) { notice == @contacts.times.size }
-  }
-
-  // A requested cancellation comes first, whatever else is going on, and is final.
-  claim result.instructions.has(:cancel) == (old @line is :canceling)
-  claim if old @line is :canceling { result.instructions.first() is some(:cancel) }
-  claim (@line is :canceling | :canceled) == (old @line is :canceling | :canceled)
-  claim @line is not :canceling
-  claim every instruction in result.instructions {
-    if instruction is :warn(_, _, _, _, _) | :offer(_, _, _) { @line is not :canceled }
-  }
+  // account/guarantees.stet spells these out.
+  claim call.cancels_at_once(self, result.instructions)
+  claim call.restricts_just_with_cause(self, result.instructions)
+  claim call.breaks_just_missed_agreements(self, result.instructions)
+  claim call.asks_only_for_installments(self, result.instructions)
+  claim call.collects_only_what_is_owed(result.instructions)
+  claim call.leaves_no_wrong_retry(result.instructions)
+  claim call.keeps_to_hours_and_cap(self, result.instructions)
+  claim call.records_just_its_instructions(self, result.instructions)
 
   local = @local(now)
   breaks = @break_agreements(policy, local.day())

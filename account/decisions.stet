@@ -253,24 +253,3 @@ fn Account.next_check(self, policy: Policy, now: LocalTime) -> Moment? {
   if @invoices.all((_, invoice) => invoice.balance.undisputed() == 0) { return none }
   policy.next_opening(now)
 }
-
-spec fn Account.calls_for_restriction(
-  self,
-  policy: Policy,
-  customer: Customer,
-  now: LocalTime,
-) -> Bool {
-  today = rules.day_of(now.instant, now.zone)
-  match @line {
-    :active => rules.is_business_time(policy, now) and any id, invoice in @invoices {
-      invoice.calls_for_restriction(policy, customer, now)
-        and not agreement_rules.is_on_time(@agreements, @invoices, id, policy, today)
-        and not agreement_rules.needs_new_warning(@agreements, @invoices, id, policy, today)
-    }
-    :restricted => any id, invoice in @invoices {
-      rules.justifies_restriction(invoice, policy, now)
-        and not agreement_rules.has_met_first(@agreements, @invoices, id, policy, today)
-    }
-    :canceling | :canceled => false
-  }
-}
