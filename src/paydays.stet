@@ -18,28 +18,31 @@ type Schedule =
 // pay on a Saturday.
 data Slot { schedule: Schedule, day: Day }
 
+// What one day's pay shows about the schedules.
+data Evidence {
+  // The slots that it fits, starting with its own date. Each is a vote for its schedule.
+  slots: List<Slot>,
+  // The slots whose pay it may be, come early. They get no vote.
+  early_for: List<Slot> = [],
+}
+
+// The schedules that a customer is expected to be paid on.
+data Forecast {
+  schedules: List<Schedule>,
+  // Those of them that have paid on a Saturday, and so are expected to again.
+  with_saturdays: List<Schedule>,
+}
+
 // Returns the first banking day from `first` to `last` on which pay is expected to be in the bank.
 pub fn next_payday(paydays: [Date], calendar: Calendar, first: Day, last: Day) -> Day? {
   require first >= 0  // It follows a failure, and no `Instant` is before 1970.
 
   days = paydays.map(payday => payday.day_number())
   recent = days.filter(day => first - history_days <= day <= last)
-  known = Set.of(recent.map(day => if is_saturday(day) { day } else { calendar.roll_forward(day) }))
-  schedules = best_schedules(known.keys(), calendar)
-
-  // A schedule that has paid on a Saturday is expected to do so again.
-  saturdays = known.keys().filter(is_saturday).flat_map(day => slots_of(day, calendar))
-  with_saturdays = Set.of(saturdays.map(slot => slot.schedule))
-
+  known = Set.of(recent.map(day => paid_on(day, calendar)))
+  forecast = Forecast.new(known.keys().sorted(), calendar)
   for day in closed_since(first, calendar)..=last {
-    may_pay = if is_saturday(day) { not saturdays.is_empty() } else { calendar.is_banking_day(day) }
-    if not may_pay { continue }
-    is_expected = slots_of(day, calendar).any(slot => {
-      is_paid_on_saturday = is_saturday(slot.day) and with_saturdays.has(slot.schedule)
-      schedules.has(slot.schedule) and is_paid_on_saturday == is_saturday(day)
-    })
-
-    if not known.has(day) and not is_expected { continue }
+    if not known.has(day) and not forecast.pays_on(day, calendar) { continue }
     banked = calendar.roll_forward(day)
     if banked <= last { return banked }
   }
@@ -47,36 +50,72 @@ pub fn next_payday(paydays: [Date], calendar: Calendar, first: Day, last: Day) -
   none
 }
 
-// Takes the schedule that explains the most paydays, and then does the same for those that are
-// left, so a salary and its mid-month advance each get their own. Once any schedule has repeated,
-// one-off payments are left out.
-fn best_schedules(paydays: [Day], calendar: Calendar) -> List<Schedule> {
-  var unexplained = paydays.sorted().map(day => slots_of(day, calendar))
-  var repeated = List<Schedule>()
-  while most_common(unexplained) is some((schedule, count)) and count > 1 {
-    repeated.push(schedule)
-    unexplained.retain(slots => not schedule.explains(slots, calendar))
+// Pay comes on a banking day or on a Saturday. This and the next three functions are the only ones
+// that tell the two apart.
+fn paid_on(listed: Day, calendar: Calendar) -> Day {
+  if is_saturday(listed) { listed } else { calendar.roll_forward(listed) }
+}
+
+// Saturday pay fits only a schedule that names that Saturday. It may really be the pay of the
+// Sunday or holiday after, but a vote for that date too would let fixed dates tie with the fifth
+// working day more often, and win.
+fn Evidence.new(payday: Day, calendar: Calendar) -> Evidence {
+  if not is_saturday(payday) { return Evidence { slots: slots_paid_on(payday, calendar) } }
+
+  Evidence {
+    slots: slots_naming(payday, calendar),
+    early_for: slots_paid_on(calendar.roll_forward(payday), calendar),
+  }
+}
+
+// The paydays are in order of date.
+fn Forecast.new(paydays: [Day], calendar: Calendar) -> Forecast {
+  schedules = best_schedules(paydays.map(day => Evidence.new(day, calendar)))
+  saturdays = paydays.filter(is_saturday).flat_map(day => slots_naming(day, calendar))
+  with_saturdays = schedules.filter(schedule => schedule.is_among(saturdays))
+  Forecast { schedules, with_saturdays }
+}
+
+fn Forecast.pays_on(self, day: Day, calendar: Calendar) -> Bool {
+  if is_saturday(day) {
+    return @with_saturdays.any(schedule => schedule.is_among(slots_naming(day, calendar)))
   }
 
-  if repeated.is_empty() { unexplained.map(slots => slots[0].schedule) } else { repeated }
+  calendar.is_banking_day(day) and slots_paid_on(day, calendar).any(slot => {
+    // Pay that comes on its Saturday doesn't move to the Friday too, or a retry would go before it.
+    stays_on_saturday = is_saturday(slot.day) and @with_saturdays.has(slot.schedule)
+    @schedules.has(slot.schedule) and not stays_on_saturday
+  })
 }
 
-// Whether it accounts for the payday that has these slots. A Saturday's pay may be Sunday's come
-// early, and two of those mustn't make a schedule of their own.
-fn Schedule.explains(self, slots: [Slot], calendar: Calendar) -> Bool {
-  payday = slots[0].day
-  slots.any(slot => slot.schedule == self)
-    or (is_saturday(payday)
-      and slots_of(calendar.roll_forward(payday), calendar).any(slot => slot.schedule == self))
+// Takes the schedule that fits the most paydays, and then does the same for those that it doesn't
+// explain, so a salary and its mid-month advance each get their own. Once any schedule has
+// repeated, one-off payments are left out.
+fn best_schedules(take paydays: List<Evidence>) -> List<Schedule> {
+  var unexplained = paydays, repeated = List<Schedule>()
+  while most_common(unexplained) is some((schedule, count)) and count > 1 {
+    repeated.push(schedule)
+    unexplained.retain(payday => not schedule.explains(payday))
+  }
+
+  if repeated.is_empty() { unexplained.map(payday => payday.slots[0].schedule) } else { repeated }
 }
 
-// Returns the schedule that has the most slots in these lists, and how many. They're in order of
-// date, and a slot that a Saturday shares with its neighbor counts once. A fixed date wins a tie.
-fn most_common(lists: [List<Slot>]) -> (Schedule, Int)? {
+// A schedule that has been chosen also explains its pay that came early, which then votes for no
+// other. Until then that pay does vote, so it can win and make a schedule of its own.
+fn Schedule.explains(self, payday: Evidence) -> Bool {
+  @is_among(payday.slots) or @is_among(payday.early_for)
+}
+
+fn Schedule.is_among(self, slots: [Slot]) -> Bool { slots.any(slot => slot.schedule == self) }
+
+// Returns the schedule that has the most votes, and how many. A fixed date wins a tie.
+fn most_common(paydays: [Evidence]) -> (Schedule, Int)? {
   var votes = Map<Schedule, Int>()
-  for at, slots in lists {
-    for slot in slots {
-      if at == 0 or not lists[at - 1].has(slot) { votes.increment(slot.schedule) }
+  for at, payday in paydays {
+    for slot in payday.slots {
+      // A slot is paid only once, so it gets one vote if two paydays in a row both fit it.
+      if at == 0 or not paydays[at - 1].slots.has(slot) { votes.increment(slot.schedule) }
     }
   }
 
@@ -85,13 +124,22 @@ fn most_common(lists: [List<Slot>]) -> (Schedule, Int)? {
     .max_by(((schedule, count)) => (count, schedule is :on_or_after(_) | :on_or_before(_)))
 }
 
-// Lists the slots whose pay could come on this banking day or Saturday, starting with its own date.
-// A Saturday has only those that name it.
-fn slots_of(payday: Day, calendar: Calendar) -> List<Slot> {
-  is_banking_day = calendar.is_banking_day(payday)
-  first = if is_banking_day { closed_since(payday, calendar) } else { payday }
-  end = if is_banking_day { calendar.roll_forward(payday + 1) } else { payday + 1 }
+// Lists the slots whose pay could come on this banking day, starting with its own date.
+fn slots_paid_on(payday: Day, calendar: Calendar) -> List<Slot> {
+  reopens = calendar.roll_forward(payday + 1)
+  var slots = slots_moved_to(payday, closed_since(payday, calendar), reopens, calendar)
+  number = month_through(payday).count(day => calendar.is_banking_day(day))
+  slots.push(Slot { schedule: :nth_banking_day(number), day: payday })
+  slots
+}
 
+// Lists the slots that fall on this very day, when the banks are closed.
+fn slots_naming(day: Day, calendar: Calendar) -> List<Slot> {
+  slots_moved_to(day, day, day + 1, calendar)
+}
+
+// Lists the fixed dates and working days in `first..end` whose pay would move toward this day.
+fn slots_moved_to(payday: Day, first: Day, end: Day, calendar: Calendar) -> List<Slot> {
   var slots = List<Slot>()
   for day in reverse first..payday + 1 {
     for number in days_of_month(day) { slots.push(Slot { schedule: :on_or_after(number), day }) }
@@ -103,11 +151,6 @@ fn slots_of(payday: Day, calendar: Calendar) -> List<Slot> {
       number = month_through(day).count(each => calendar.is_working_day(each))
       slots.push(Slot { schedule: :nth_working_day(number), day })
     }
-  }
-
-  if is_banking_day {
-    number = month_through(payday).count(day => calendar.is_banking_day(day))
-    slots.push(Slot { schedule: :nth_banking_day(number), day: payday })
   }
 
   slots

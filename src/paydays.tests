@@ -72,7 +72,7 @@ test "a Saturday's pay isn't expected if the banks open too late for it" {
   expect next_payday(paydays, usual_calendar(), day("2027-03-01"), day("2027-03-07")) is none
 }
 
-test "Sunday's pay that comes on the Saturday before makes no schedule of its own" {
+test "once a date has won, its Sundays' pay that came on Saturdays makes no second schedule" {
   paydays = ["2026-10-14", "2026-11-14", "2026-12-14", "2027-01-14", "2027-02-13", "2027-03-13"]
   expect predict(paydays, "2027-04-01") == "2027-04-14"
 }
@@ -128,10 +128,6 @@ fn Schedule.months(self) -> List<Pay> {
   months
 }
 
-fn Schedule.paydays(self, first: Day, last: Day) -> List<Day> {
-  @months().map(pay => pay.on_banking_day).filter(each => first <= each <= last)
-}
-
 fn all_schedules() -> List<Schedule> {
   List.filled_by(31, at => Schedule.on_or_after(at + 1))
     + List.filled_by(31, at => Schedule.on_or_before(at + 1))
@@ -139,40 +135,25 @@ fn all_schedules() -> List<Schedule> {
     + List.filled_by(31, at => Schedule.nth_banking_day(at + 1))
 }
 
-// The schedules that explain the most paydays. Of those, a fixed date is likelier than a count.
-fn likeliest(schedules: [(Schedule, List<Day>)], past: [Day]) -> List<List<Day>> {
-  scores = schedules.map(((schedule, days)) => {
-    (days.count(each => past.has(each)), schedule is :on_or_after(_) | :on_or_before(_))
-  })
-
-  best = scores.max()
-  var found = List<List<Day>>()
-  for at, (_, days) in schedules {
-    if scores[at] == best { found.push(days) }
-  }
-
-  found
+// The last six months' pay on each schedule that had at least five paydays in them.
+fn past_salaries(
+  schedules: [(Schedule, List<Pay>)],
+  from: Day,
+  pays_on_saturdays: Bool,
+) -> List<List<Day>> {
+  schedules
+    .map(((_, months)) => months.map(pay => if pays_on_saturdays {
+      pay.with_saturdays
+    } else {
+      pay.on_banking_day
+    }))
+    .map(days => days.filter(each => from - 183 <= each < from))
+    .filter(days => days.size >= 5)
 }
 
-test "the next payday fits six months of pay, whatever one-off payment came between" (seed: u32) {
-  var rng = random.new(seed)
-  from = day("2026-11-01") + rng.below(365)
-  schedules = all_schedules().map(each => (each, each.paydays(from - 183, from + 40)))
-  salaries =
-    schedules.map(((_, days)) => days.filter(each => each < from)).filter(days => days.size >= 5)
-  salary = salaries[rng.below(salaries.size)]
-
-  // The first of these is a payday already, which leaves the salary by itself.
-  for one_off in salary[0]..salary[salary.size - 1] {
-    if not usual_calendar().is_banking_day(one_off) { continue }
-    past = salary + [one_off]
-    expected = likeliest(schedules, past).map(days => days.first_where(each => each >= from))
-    expect expected.has(predict_day(past, from))
-  }
-}
-
-// The next day on which each of the likeliest schedules has pay in the bank. One that has paid on a
-// Saturday is taken to do so again.
+// The next day on which each of the likeliest schedules has pay in the bank. Those fit the most
+// paydays, and a fixed date is likelier than a count. One that has paid on a Saturday does so
+// again.
 fn likeliest_days(schedules: [(Schedule, List<Pay>)], past: [Day], from: Day) -> List<Day?> {
   scores = schedules.map(((schedule, months)) => {
     fits = months.count(pay => past.has(pay.on_banking_day) or past.has(pay.with_saturdays))
@@ -198,19 +179,28 @@ fn likeliest_days(schedules: [(Schedule, List<Pay>)], past: [Day], from: Day) ->
   found
 }
 
+test "the next payday fits six months of pay, whatever one-off payment came between" (seed: u32) {
+  var rng = random.new(seed)
+  from = day("2026-11-01") + rng.below(365)
+  schedules = all_schedules().map(each => (each, each.months()))
+  salaries = past_salaries(schedules, from, pays_on_saturdays: false)
+  salary = salaries[rng.below(salaries.size)]
+
+  // The first of these is a payday already, which leaves the salary by itself.
+  for one_off in salary[0]..salary[salary.size - 1] {
+    if not usual_calendar().is_banking_day(one_off) { continue }
+    past = salary + [one_off]
+    expect likeliest_days(schedules, past, from).has(predict_day(past, from))
+  }
+}
+
 test "it fits them too where the salary or the one-off payment came on a Saturday" (seed: u32) {
   var rng = random.new(seed)
   from = day("2026-11-01") + rng.below(365)
   schedules = all_schedules().map(each => (each, each.months()))
   pays_on_saturdays = rng.below(4) > 0
-  salaries = schedules
-    .map(((_, months)) => months.map(pay => if pays_on_saturdays {
-      pay.with_saturdays
-    } else {
-      pay.on_banking_day
-    }))
-    .map(days => days.filter(each => from - 183 <= each < from))
-    .filter(days => days.size >= 5 and days.any(is_on_saturday) == pays_on_saturdays)
+  salaries = past_salaries(schedules, from, pays_on_saturdays)
+    .filter(days => days.any(is_on_saturday) == pays_on_saturdays)
   salary = salaries[rng.below(salaries.size)]
 
   for one_off in salary[0]..salary[salary.size - 1] {
