@@ -322,7 +322,7 @@ Tests check the following, and no proof does.
   warning is sent when it's due. An independent auditor checks those, and most of the rules above,
   from the events and instructions alone. Its random histories have every time zone, holidays, a
   payday on a fixed date, changes of policy and a clock that's set back.
-- An account that was saved in layout 6 gets the same decision as it would have, and that a new card
+- An account that was saved in layout 6 gets the same decision as it would have, and a new card
   gets it no retry that a fuller record wouldn't, in random histories.
 - A customer gets at most one notice a day and a limited number of reminders, a promise holds
   reminders, warnings and offers, and a reminder leaves out what's clearing. The auditor checks
